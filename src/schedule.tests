@@ -1,0 +1,63 @@
+import ./job { Search }
+import ./samples { blade, strong_heater }
+
+const heater = Heater { ..strong_heater, max_c: 65, max_ramp_c_per_hour: 60 }
+
+// Writes each candidate as the start, end and temperature of its ramps.
+fn candidates(job: Job) -> List<Text> {
+  var found = List<Text>()
+  each_candidate(job, heater, schedule => {
+    found.push(schedule.ramps.map(r => "{r.start_minute}-{r.end_minute}:{r.to_c}").join(" "))
+  })
+
+  found
+}
+
+test "the setpoint climbs along each ramp, and holds after it" {
+  schedule = Schedule(heater, 25).then(0, 45, 1).then(10, 65, 2)
+  expect [0, 5, 20, 25, 30, 32, 70, 9999].map(minute => schedule.setpoint_c(minute))
+    == [25.0, 30.0, 45.0, 45.0, 45.0, 46.0, 65.0, 65.0]
+}
+
+test "a ramp's time is rounded up to whole minutes" {
+  expect Schedule(Heater { ..heater, max_ramp_c_per_hour: 90 }, 25).then(0, 65, 1).last_hold_start()
+    == 27
+}
+
+test "every mix of temperatures, speeds and holds that fits in the time is tried" {
+  search = Search { max_minutes: 80, temperature_step_c: 20, hold_step_minutes: 20, ramp_speeds: 2 }
+  expect candidates(Job { ..blade(), search }) == [
+    "0-40:65",
+    "0-80:65",
+    "0-20:45",
+    "0-20:45 40-60:65",
+    "0-20:45 40-80:65",
+    "0-20:45 60-80:65",
+    "0-40:45",
+    "0-40:45 60-80:65",
+  ]
+}
+
+test "max_holds limits the number of ramps" {
+  search = Search { max_minutes: 60, temperature_step_c: 15, hold_step_minutes: 10, ramp_speeds: 1 }
+  three_ramps = "0-10:35 20-35:50 45-60:65"
+  expect not candidates(Job { ..blade(), search }).has(three_ramps)
+  expect candidates(Job { ..blade(), search: Search { ..search, max_holds: 3 } }).has(three_ramps)
+}
+
+test "the mold is never set to the temperature limit or above it" {
+  search = Search { max_holds: 1, temperature_step_c: 10, ramp_speeds: 1 }
+  expect candidates(Job { ..blade(), limit_c: 55, search }) == ["0-20:45", "0-10:35"]
+}
+
+test "minute by minute, no setpoint is beyond its heater" (rate: u8, extra_c: u8) {
+  tried = Heater { ..heater, max_c: 26 + Int(extra_c), max_ramp_c_per_hour: 1 + Int(rate) }
+  search = Search { max_minutes: 60, temperature_step_c: 17, hold_step_minutes: 19, ramp_speeds: 2 }
+  each_candidate(Job { ..blade(), search }, tried, schedule => {
+    for minute in 1..=60 {
+      climb = schedule.setpoint_c(minute) - schedule.setpoint_c(minute - 1)
+      expect 0.0 <= climb <= F32(tried.max_ramp_c_per_hour) / 60.0 + 0.0001
+      expect schedule.setpoint_c(minute) <= F32(tried.max_c)
+    }
+  })
+}
