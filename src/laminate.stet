@@ -1,0 +1,118 @@
+// A zone's layers as a row of points from the mold to the top surface, with a point on both faces
+// of every slice. Each point holds the heat and the resin of the half slices beside it.
+//
+// Heat flow is implicit (backward Euler), so it's stable however thin a layer is. Its tridiagonal
+// system is the same for every step and schedule, so it's factored here, once. That leaves two
+// sweeps for each step. The one down blends each point with what's above it, the heater then
+// decides the mold's temperature, and the one up blends each point with the one below it.
+import ./job { Job, Zone }
+import ./reaction { Reaction }
+
+const zero_c_in_kelvin: F32 = 273.15
+
+pub inline fn to_kelvin(celsius: F32) -> F32 { celsius + zero_c_in_kelvin }
+pub fn to_celsius(kelvin: F32) -> F32 { kelvin - zero_c_in_kelvin }
+
+pub data Point {
+  has_resin: Bool,
+  full_cure_rise_k: F32,  // How much its resin would heat it, if none of the heat left.
+  share_from_above: F32,
+  share_from_below: F32,
+}
+
+// A point with no resin has nothing left to cure.
+pub fn Point.start_cure(self) -> F32 {
+  if @has_resin { 0.0 } else { 1.0 }
+}
+
+// The points on a layer's two faces. Neighboring layers share the one between them.
+pub data Span { first: Size, last: Size }
+
+pub data Laminate {
+  points: List<Point>,
+  layers: List<Span>,
+  reaction: Reaction,
+  steps_per_minute: Size,
+  room_k: F32,
+  max_heating_k: F32,  // How far the heater can raise the mold's temperature in one step.
+  max_cooling_k: F32,
+} where points.size > 0
+
+// A point's properties for each square meter of mold, in SI units.
+type Lump { capacity: F64 = 0.0, resin_kg: F64 = 0.0, conductance_below: F64 = 0.0 }
+
+pub fn Laminate.new(job: Job, zone: Zone, steps_per_minute: Size) -> Laminate {
+  require steps_per_minute > 0
+
+  step_seconds = 60.0 / F64(steps_per_minute)
+  (lumps, layers) = slice_layers(job, zone)
+
+  // `above` is the heat that a point passes upward in a step, for each kelvin that it's hotter than
+  // the blend of what's above it. With its own capacity, that makes its `inertia`.
+  var points = List<Point>(), above = zone.top_loss_w_per_m2_k * step_seconds, inertia = 0.0
+  for lump in reverse lumps {
+    inertia = lump.capacity + above
+    below = lump.conductance_below * step_seconds
+    points.push(Point {
+      has_resin: lump.resin_kg > 0.0,
+      full_cure_rise_k: F32(lump.resin_kg * 1000.0 * job.resin.heat_j_per_g / lump.capacity),
+      share_from_above: F32(above / inertia),
+      share_from_below: F32(below / (inertia + below)),
+    })
+
+    above = inertia * below / (inertia + below)
+  }
+
+  points.reverse()
+  Laminate {
+    points,
+    layers,
+    reaction: Reaction(job.resin, step_seconds),
+    steps_per_minute,
+    room_k: to_kelvin(F32(job.room_c)),
+    max_heating_k: F32(zone.heater.max_heating_w_per_m2 * step_seconds / inertia),
+    max_cooling_k: F32(zone.heater.max_cooling_w_per_m2 * step_seconds / inertia),
+  }
+}
+
+fn slice_layers(job: Job, zone: Zone) -> (List<Lump>, List<Span>) {
+  var lumps: List<Lump> = [Lump {}], spans = List<Span>()
+  for layer in zone.layers {
+    material = job.material_of(layer)
+    slices = (layer.thickness_mm / job.search.max_slice_mm).ceil().to_int()
+      else panic("both lengths have ranges")
+    slice_m = layer.thickness_mm / 1000.0 / F64(slices)
+    half_kg = material.density_kg_per_m3 * slice_m / 2.0
+    capacity = half_kg * material.specific_heat_j_per_kg_k
+    resin_kg = half_kg * material.resin_mass_percent / 100.0
+
+    first = lumps.size - 1
+    spans.push(Span { first, last: first + slices })
+    for below in first..first + slices {
+      lumps[below].capacity += capacity
+      lumps[below].resin_kg += resin_kg
+      lumps.push(Lump {
+        capacity,
+        resin_kg,
+        conductance_below: material.conductivity_w_per_m_k / slice_m,
+      })
+    }
+  }
+
+  (lumps, spans)
+}
+
+// Returns the mold's temperature after a step, given what it would be with the heater off. The
+// heater brings it to the setpoint, or as near as its power allows.
+pub inline fn Laminate.thermostat(self, unheated_k: F32, setpoint_k: F32) -> F32 {
+  hottest = unheated_k + @max_heating_k
+  coolest = unheated_k - @max_cooling_k
+  reached = if setpoint_k < hottest { setpoint_k } else { hottest }
+  if reached > coolest { reached } else { coolest }
+}
+
+// Moves from one temperature toward another. Equal ones give exactly the same back, so rounding
+// can't make heat in a laminate that's at rest.
+pub inline fn blend(from: F32, toward: F32, share: F32) -> F32 {
+  (toward - from).mul_add(share, from)
+}

@@ -1,0 +1,81 @@
+import math { pi }
+import ./job { Heater, Job, Layer, Material, Resin, Search, Zone }
+import ./laminate { to_celsius }
+import ./samples { blade, strong_heater }
+
+// The example's glass has these.
+const conductivity = 0.35
+const density = 1900.0
+const specific_heat = 1100.0
+
+fn slab(thickness_mm: F64, heater: Heater, top_loss: F64 = 0.0) -> Zone {
+  layers: List<Layer> = [Layer { material: "glass", thickness_mm }]
+  Zone { name: "slab", layers, heater, top_loss_w_per_m2_k: top_loss }
+}
+
+fn without_reaction_heat() -> Job {
+  job = blade()
+  Job { ..job, resin: Resin { ..job.resin, heat_j_per_g: 0.0 } }
+}
+
+fn simulate_hold(job: Job, zone: Zone, hold_c: Int, minutes: Int) -> List<PointState> {
+  schedule = Schedule(zone.heater, job.room_c).then(0, hold_c, 1)
+  profile_after(Laminate(job, zone, 6), schedule, minutes).points
+}
+
+fn celsius_at(state: PointState) -> F64 { F64(to_celsius(state.kelvin)) }
+
+test "a slab warms as the Fourier series says" {
+  job = Job { ..without_reaction_heat(), search: Search { max_slice_mm: 1.0 } }
+  heater = Heater { ..strong_heater, max_ramp_c_per_hour: 3600 }
+  points = simulate_hold(job, slab(20.0, heater), 85, 20)
+
+  // The ramp takes a minute, which is much like a jump halfway through it.
+  fourier = conductivity / (density * specific_heat) * 19.5 * 60.0 / (0.02 * 0.02)
+  for i, state in points {
+    var left = 0.0
+    for odd in 1..20 by 2 {
+      wave = F64(odd) * pi / 2.0
+      left += 2.0 / wave * (wave * F64(i) / 20.0).sin() * (-wave * wave * fourier).exp()
+    }
+
+    expect (celsius_at(state) - (85.0 - 60.0 * left)).abs() < 0.15
+  }
+}
+
+test "layers in a steady state act as resistances in series" {
+  job = without_reaction_heat()
+  zone = Zone { ..job.zones[2], heater: strong_heater }
+  points = simulate_hold(job, zone, 85, 300)
+  resistance = 0.0006 / 0.2 + 0.004 / 0.35 + 0.006 / 0.08 + 1.0 / 6.0
+  expect (celsius_at(points[points.size - 1]) - (25.0 + 60.0 / resistance / 6.0)).abs() < 0.01
+}
+
+test "a heater gives no more than its power" {
+  heater = Heater { ..strong_heater, max_ramp_c_per_hour: 3600, max_heating_w_per_m2: 100.0 }
+  [bottom, top] = simulate_hold(without_reaction_heat(), slab(3.0, heater), 90, 10)
+    else panic("one slice has two faces")
+  rise = 100.0 * 600.0 / (0.003 * density * specific_heat)
+  expect ((celsius_at(bottom) + celsius_at(top)) / 2.0 - (25.0 + rise)).abs() < 0.01
+}
+
+test "an insulated slab keeps all of its resin's heat, if the mold can't cool it" {
+  heater = Heater { ..strong_heater, max_heating_w_per_m2: 0.0, max_cooling_w_per_m2: 0.0 }
+  for state in simulate_hold(blade(), slab(6.0, heater), 30, 720) {
+    expect state.cure > 0.999
+    expect (celsius_at(state) - (25.0 + 0.28 * 430_000.0 / specific_heat)).abs() < 0.1
+  }
+}
+
+test "a very thin layer doesn't make the temperatures swing" {
+  for state in simulate_hold(without_reaction_heat(), slab(0.001, strong_heater, 10.0), 85, 30) {
+    expect 84.99 < to_celsius(state.peak_k) <= 85.0
+  }
+}
+
+test "only the points that touch resin have to cure" {
+  job = blade()
+  laminate = Laminate(job, job.zones[2], 6)
+  expect laminate.layers.map(span => (span.first, span.last)) == [(0, 1), (1, 2), (2, 4), (4, 5)]
+  expect Profile(laminate).points.map(state => state.cure) == [1.0, 0.0, 0.0, 0.0, 0.0, 0.0]
+}
