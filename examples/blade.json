@@ -22,7 +22,7 @@
         { "material": "glass", "thickness_mm": 60 }
       ],
       "heater": { "max_c": 95, "max_ramp_c_per_hour": 60, "max_heating_w_per_m2": 1500, "max_cooling_w_per_m2": 800 },
-      "top_loss_w_per_m2_k": 4
+      "top_loss_w_per_m2_k": 10
     },
     {
       "name": "spar",

@@ -43,6 +43,7 @@ type Lump { capacity: F64 = 0.0, resin_kg: F64 = 0.0, conductance_below: F64 = 0
 
 pub fn Laminate.new(job: Job, zone: Zone, steps_per_minute: Size) -> Laminate {
   require steps_per_minute > 0
+  claim result.steps_per_minute == steps_per_minute
 
   step_seconds = 60.0 / F64(steps_per_minute)
   (lumps, layers) = slice_layers(job, zone)

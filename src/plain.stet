@@ -1,6 +1,7 @@
 // The plain simulation, which follows one schedule at a time.
 import ./laminate { Laminate, blend, to_kelvin }
 import ./schedule { Schedule }
+import ./verdict { Limits, Outcome, Pass, Trial, verdict }
 
 pub data PointState { kelvin: F32, peak_k: F32, cure: F32 }
 
@@ -52,4 +53,38 @@ pub fn profile_after(laminate: Laminate, schedule: Schedule, minutes: Int) -> Pr
   var profile = Profile(laminate)
   for done in 0..minutes { profile.advance(laminate, schedule, done + 1) }
   profile
+}
+
+pub fn Profile.is_cured(self, limits: Limits) -> Bool {
+  @points.all(state => state.cure >= limits.min_cure)
+}
+
+pub fn Profile.stayed_cool(self, limits: Limits) -> Bool {
+  @points.all(state => state.peak_k < limits.limit_k)
+}
+
+fn Profile.peak_k(self) -> F32 {
+  @points.map(state => state.peak_k).max() else panic("a laminate has points")
+}
+
+pub fn outcome(laminate: Laminate, limits: Limits, schedule: Schedule) -> Outcome {
+  var profile = Profile(laminate), cured_after: Size? = none
+  for done in 0..limits.max_minutes {
+    profile.advance(laminate, schedule, done + 1)
+    if not profile.stayed_cool(limits) { return :overheats }
+    if cured_after is none and profile.is_cured(limits) { cured_after = done + 1 }
+  }
+
+  minutes = cured_after else return :stays_soft
+  :passes(Pass { minutes, peak_k: profile.peak_k() })
+}
+
+pub fn judge(trial: Trial, schedule: Schedule) -> Outcome {
+  full_step = outcome(trial.full_step, trial.limits, schedule)
+  half_step = outcome(trial.half_step, trial.limits, schedule)
+  verdict(schedule, full_step, half_step)
+}
+
+pub fn judge_all(trial: Trial, schedules: [Schedule]) -> List<Outcome> {
+  schedules.map(schedule => judge(trial, schedule))
 }

@@ -1,6 +1,7 @@
 import math { pi }
 import ./job { Heater, Job, Layer, Material, Resin, Search, Zone }
 import ./laminate { to_celsius }
+import ./reference
 import ./samples { blade, strong_heater }
 
 // The example's glass has these.
@@ -78,4 +79,68 @@ test "only the points that touch resin have to cure" {
   laminate = Laminate(job, job.zones[2], 6)
   expect laminate.layers.map(span => (span.first, span.last)) == [(0, 1), (1, 2), (2, 4), (4, 5)]
   expect Profile(laminate).points.map(state => state.cure) == [1.0, 0.0, 0.0, 0.0, 0.0, 0.0]
+}
+
+test "each zone of the example behaves as the independent model says" {
+  job = Job { ..blade(), limit_c: 300, search: Search { max_minutes: 500 } }
+  zone = job.zones[each(0..3)]
+  schedule = Schedule(zone.heater, 25).then(0, 45, 2).then(120, 85, 2)
+  ramp = F64(schedule.ramps[0].end_minute)
+  expected = reference.run(job, zone, 0.5, minute => {
+    25.0
+      + 20.0 * min(minute / ramp, 1.0)
+      + 40.0 * ((minute - ramp - 120.0) / (2.0 * ramp)).clamp(0.0, 1.0)
+  })
+
+  :passes(pass) = judge(Trial(job, zone), schedule) else panic("it should pass")
+  expect (F64(to_celsius(pass.peak_k)) - expected.peak_c).abs() < 0.5
+  expect (F64(pass.minutes) - (expected.cured_minute else panic("it should cure"))).abs() < 1.5
+}
+
+fn judge_hold(job: Job, zone: Zone, hold_c: Int) -> Outcome {
+  judge(Trial(job, zone), Schedule(zone.heater, job.room_c).then(0, hold_c, 1))
+}
+
+test "one hold can't suit the root: a hot one scorches it, and a cool one leaves it soft" {
+  job = blade()
+  expect judge_hold(job, job.zones[0], 90) == :overheats
+  expect judge_hold(job, job.zones[0], 35) == :stays_soft
+}
+
+test "a schedule fails if the zone would overheat while it waits, after it has cured enough" {
+  job = Job { ..blade(), min_cure_percent: 5.0 }
+  expect judge_hold(Job { ..job, search: Search { max_minutes: 85 } }, job.zones[0], 60)
+    is :passes(_)
+  expect judge_hold(job, job.zones[0], 60) == :overheats
+}
+
+test "a temperature that only reaches the limit isn't under it" {
+  job = without_reaction_heat()
+  expect judge_hold(Job { ..job, limit_c: 90 }, slab(1.0, strong_heater), 90) == :overheats
+  expect judge_hold(Job { ..job, limit_c: 91 }, slab(1.0, strong_heater), 90) is :passes(_)
+}
+
+test "under a blanket, the root scorches even at 35 °C, as the independent model agrees" {
+  job = blade()
+  zone = Zone { ..job.zones[0], top_loss_w_per_m2_k: 4.0 }
+  expect judge_hold(job, zone, 35) == :overheats
+  expect reference.run(job, zone, 1.0, minute => min(25.0 + minute, 35.0)).peak_c > 100.0
+}
+
+// Returns the outcome with one step a minute, and then the verdict that includes the halved step.
+fn judge_coarsely(hold_c: Int, limit_c: Int, max_minutes: Int) -> (Outcome, Outcome) {
+  job = Job { ..blade(), limit_c, search: Search { steps_per_minute: 1, max_minutes } }
+  trial = Trial(job, slab(20.0, strong_heater, 2.0))
+  schedule = Schedule(strong_heater, 25).then(0, hold_c, 1)
+  (outcome(trial.full_step, trial.limits, schedule), judge(trial, schedule))
+}
+
+test "a schedule fails if it only passes with the full time step" {
+  expect judge_coarsely(70, 124, 300) is (:passes(_), :overheats)
+  expect judge_coarsely(60, 124, 246) is (:passes(_), :stays_soft)
+}
+
+test "a schedule lasts until it has cured with both time steps" {
+  expect judge_coarsely(60, 124, 300)
+    is (:passes(Pass { minutes: 246, .. }), :passes(Pass { minutes: 247, .. }))
 }

@@ -1,0 +1,42 @@
+// What it takes for a schedule to pass.
+import ./job { Job, Minutes, Zone }
+import ./laminate { Laminate, to_kelvin }
+import ./schedule { Schedule }
+
+pub data Limits { limit_k: F32, min_cure: F32, max_minutes: Minutes }
+
+// One zone, ready to be simulated with the job's time step and with half of it.
+pub data Trial { limits: Limits, full_step: Laminate, half_step: Laminate }
+
+pub fn Trial.new(job: Job, zone: Zone) -> Trial {
+  claim result.full_step.steps_per_minute == job.search.steps_per_minute
+  claim result.half_step.steps_per_minute == 2 * job.search.steps_per_minute
+
+  Trial {
+    limits: Limits {
+      limit_k: to_kelvin(F32(job.limit_c)),
+      min_cure: F32(job.min_cure_percent / 100.0),
+      max_minutes: job.search.max_minutes,
+    },
+    full_step: Laminate(job, zone, job.search.steps_per_minute),
+    half_step: Laminate(job, zone, 2 * job.search.steps_per_minute),
+  }
+}
+
+// A simulation always goes on to max_minutes unless it overheats, since the zone may have to wait
+// that long for the others. So `peak_k` can come after `minutes`.
+pub data Pass { minutes: Size, peak_k: F32 }
+pub type Outcome = overheats | stays_soft | passes(Pass)
+
+// Combines a schedule's outcomes with the two time steps. If the first fails, the second is
+// ignored.
+pub fn verdict(schedule: Schedule, full_step: Outcome, half_step: Outcome) -> Outcome {
+  claim (result is :passes(_)) == (full_step is :passes(_) and half_step is :passes(_))
+
+  :passes(full) = full_step else return full_step
+  :passes(half) = half_step else return half_step
+  :passes(Pass {
+    minutes: max(max(full.minutes, half.minutes), schedule.last_hold_start()),
+    peak_k: max(full.peak_k, half.peak_k),
+  })
+}
