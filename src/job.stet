@@ -65,7 +65,8 @@ pub data Zone is Json {
 
 // The halved step is then at least half a second. In a shorter one, slow changes would be lost to
 // rounding.
-type StepsPerMinute = Int where 1 <= it <= 60
+pub const max_steps_per_minute = 60
+type StepsPerMinute = Int where 1 <= it <= max_steps_per_minute
 
 // Which schedules are tried, and how finely they're simulated.
 pub data Search is Json {

@@ -5,7 +5,7 @@
 // system is the same for every step and schedule, so it's factored here, once. That leaves two
 // sweeps for each step. The one down blends each point with what's above it, the heater then
 // decides the mold's temperature, and the one up blends each point with the one below it.
-import ./job { Job, Zone }
+import ./job { Job, Zone, max_steps_per_minute }
 import ./reaction { Reaction }
 
 const zero_c_in_kelvin: F32 = 273.15
@@ -28,11 +28,14 @@ pub fn Point.start_cure(self) -> F32 {
 // The points on a layer's two faces. Neighboring layers share the one between them.
 pub data Span { first: Size, last: Size }
 
+// Up to twice what a job may ask for, because of the halved step.
+type StepCount = Int where 1 <= it <= 2 * max_steps_per_minute
+
 pub data Laminate {
   points: List<Point>,
   layers: List<Span>,
   reaction: Reaction,
-  steps_per_minute: Size,
+  steps_per_minute: StepCount,
   room_k: F32,
   max_heating_k: F32,  // How far the heater can raise the mold's temperature in one step.
   max_cooling_k: F32,
@@ -41,8 +44,7 @@ pub data Laminate {
 // A point's properties for each square meter of mold, in SI units.
 type Lump { capacity: F64 = 0.0, resin_kg: F64 = 0.0, conductance_below: F64 = 0.0 }
 
-pub fn Laminate.new(job: Job, zone: Zone, steps_per_minute: Size) -> Laminate {
-  require steps_per_minute > 0
+pub fn Laminate.new(job: Job, zone: Zone, steps_per_minute: StepCount) -> Laminate {
   claim result.steps_per_minute == steps_per_minute
 
   step_seconds = 60.0 / F64(steps_per_minute)

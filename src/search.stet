@@ -1,6 +1,6 @@
 // Tries every candidate for each zone, and chooses the plan for the mold.
 import ./job { Job, Zone }
-import ./plain
+import ./vector
 import ./schedule { Schedule, each_candidate }
 import ./verdict { Outcome, Pass, Trial }
 
@@ -32,12 +32,12 @@ pub fn search_zone(job: Job, zone: Zone, batch_size: Size = default_batch_size) 
   each_candidate(job, zone.heater, schedule => {
     batch.push(schedule)
     if batch.size == batch_size {
-      findings.add(batch, plain.judge_all(trial, batch))
+      findings.add(batch, vector.judge_all(trial, batch))
       batch.clear()
     }
   })
 
-  findings.add(batch, plain.judge_all(trial, batch))
+  findings.add(batch, vector.judge_all(trial, batch))
   findings
 }
 

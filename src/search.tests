@@ -1,4 +1,5 @@
 import ./job { Search }
+import ./plain
 import ./samples { blade, strong_heater }
 
 const small_search = Search {
