@@ -3,6 +3,7 @@
 // A lane does the same float operations in the same order as plain.stet, so the two agree to the
 // last bit. Each lane keeps its own time, and takes the next schedule as soon as its own is
 // decided.
+import parallel
 import ./laminate { Laminate, Point, blend, to_kelvin }
 import ./plain
 import ./schedule { Schedule }
@@ -10,6 +11,9 @@ import ./verdict { Limits, Outcome, Pass, Trial, verdict }
 
 // Two AVX-512 vectors or four of AVX2, which hides the wait for one point's result in the next.
 const lane_count = 32
+
+// A core takes this many at a time. Fewer would leave more lanes idle at the end of each part.
+const schedules_per_part = 8 * lane_count
 
 type Row = [F32; lane_count]
 type PointRows { kelvin: Row, cure: Row }
@@ -139,10 +143,19 @@ fn outcomes(laminate: Laminate, limits: Limits, schedules: [Schedule]) -> List<O
   found.map(outcome => outcome else panic("every schedule is started once, and then decided"))
 }
 
+fn outcomes_on_all_cores(
+  laminate: Laminate,
+  limits: Limits,
+  schedules: [Schedule],
+) -> List<Outcome> {
+  parts = schedules.chunks(schedules_per_part).list()
+  parallel.map(parts, part => outcomes(laminate, limits, part)).flatten()
+}
+
 pub fn judge_all(trial: Trial, schedules: [Schedule]) -> List<Outcome> {
   tested claim same as plain.judge_all
 
-  var found = outcomes(trial.full_step, trial.limits, schedules)
+  var found = outcomes_on_all_cores(trial.full_step, trial.limits, schedules)
 
   // Only the schedules that have passed so far need the halved step.
   var survivors = List<Size>()
@@ -150,7 +163,8 @@ pub fn judge_all(trial: Trial, schedules: [Schedule]) -> List<Outcome> {
     if outcome is :passes(_) { survivors.push(i) }
   }
 
-  halved = outcomes(trial.half_step, trial.limits, survivors.map(i => copy schedules[i]))
+  halved =
+    outcomes_on_all_cores(trial.half_step, trial.limits, survivors.map(i => copy schedules[i]))
   for at, i in survivors { found[i] = verdict(schedules[i], found[i], halved[at]) }
   found
 }

@@ -96,3 +96,13 @@ test "a temperature that isn't a number counts as overheating" {
   trial.half_step.points[1].full_cure_rise_k = F32.nan()
   expect judge_all(trial, [Schedule(job.zones[2].heater, 25).then(0, 85, 1)]) == [:overheats]
 }
+
+test "outcomes stay in order when the list is split among cores" {
+  search = Search { ..coarse_search, max_minutes: 100, temperature_step_c: 7, hold_step_minutes: 6 }
+  job = Job { ..blade(), min_cure_percent: 30.0, search }
+  trial = Trial(job, job.zones[2])
+  schedules = candidates(job, job.zones[2])
+  found = judge_all(trial, schedules)
+  expect found == plain.judge_all(trial, schedules)
+  expect found.count(outcome => outcome is :passes(_)) > schedules_per_part
+}
