@@ -1,4 +1,4 @@
-// cureplan JOB [--all]
+// cureplan JOB [--all] [--plain]
 import cli
 import io
 import system
@@ -11,7 +11,8 @@ import ./search
 data Options {
   // a JSON file with the resin, layers and heaters, or - for standard input
   job_file: cli.FileOrDash,
-  all: Bool,  // also list every passing schedule, shortest first
+  all: Bool,    // also list every passing schedule, shortest first
+  plain: Bool,  // use the slow, plain simulation, to check the fast one against
 }
 
 Options is cli.Cli { job_file as "JOB" }
@@ -27,7 +28,8 @@ fn read_job(file: cli.FileOrDash) -> Job {
 
 // Prints the plan, and returns the exit code.
 fn plan(given: Job, options: Options) -> u8 {
-  findings = given.zones.map(zone => search.search_zone(given, zone))
+  simulator: search.Simulator = if options.plain { :plain } else { :vector }
+  findings = given.zones.map(zone => search.search_zone(given, zone, simulator))
   opening_minute = search.opening_minute(findings)
   io.with_stdout(print => {
     for i, zone in given.zones {

@@ -40,6 +40,7 @@ const panel_plan = """
 test "it prints each zone's shortest schedule, and one opening time" with scenarios {
   with_tool(() => {
     expect run_command("panel.json") == CommandResult { stdout: panel_plan }
+    expect run_command("panel.json --plain") == CommandResult { stdout: panel_plan }
     expect run_command("-", input: panel()) == CommandResult { stdout: panel_plan }
   })
 }

@@ -1,7 +1,8 @@
 // Tries every candidate for each zone, and chooses the plan for the mold.
 import ./job { Job, Zone }
-import ./vector
+import ./plain
 import ./schedule { Schedule, each_candidate }
+import ./vector
 import ./verdict { Outcome, Pass, Trial }
 
 // Candidates are judged this many at a time, so that only the passing ones stay in memory.
@@ -26,18 +27,32 @@ fn Findings.add(edit self, schedules: [Schedule], outcomes: [Outcome]) {
   }
 }
 
-pub fn search_zone(job: Job, zone: Zone, batch_size: Size = default_batch_size) -> Findings {
+pub type Simulator = vector | plain
+
+fn Simulator.judge_all(self, trial: Trial, schedules: [Schedule]) -> List<Outcome> {
+  match self {
+    :vector => vector.judge_all(trial, schedules)
+    :plain => plain.judge_all(trial, schedules)
+  }
+}
+
+pub fn search_zone(
+  job: Job,
+  zone: Zone,
+  simulator: Simulator,
+  batch_size: Size = default_batch_size,
+) -> Findings {
   trial = Trial(job, zone)
   var findings = Findings {}, batch = List<Schedule>()
   each_candidate(job, zone.heater, schedule => {
     batch.push(schedule)
     if batch.size == batch_size {
-      findings.add(batch, vector.judge_all(trial, batch))
+      findings.add(batch, simulator.judge_all(trial, batch))
       batch.clear()
     }
   })
 
-  findings.add(batch, vector.judge_all(trial, batch))
+  findings.add(batch, simulator.judge_all(trial, batch))
   findings
 }
 

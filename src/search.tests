@@ -1,5 +1,4 @@
 import ./job { Search }
-import ./plain
 import ./samples { blade, strong_heater }
 
 const small_search = Search {
@@ -27,12 +26,12 @@ test "the findings are those of judging each candidate alone, whatever the batch
   })
 
   expect expected.passing.size > 0 and expected.overheated > 0 and expected.stayed_soft > 0
-  expect search_zone(job, zone, batch_size: each(1, 4, 1000)) == expected
+  expect search_zone(job, zone, each(Simulator.all), batch_size: each(1, 4, 1000)) == expected
 }
 
 test "a schedule isn't over until its last ramp is, even if it cured before that" {
   job = Job { ..blade(), search: small_search }
-  found = search_zone(job, job.zones[2]).passing
+  found = search_zone(job, job.zones[2], :vector).passing
   expect found.all(one => one.schedule.last_hold_start() <= one.pass.minutes <= 400)
   expect found.any(one => one.schedule.last_hold_start() == one.pass.minutes)
 }

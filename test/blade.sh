@@ -1,0 +1,17 @@
+#!/bin/sh
+# Plans the whole example blade with the built program, $PROGRAM, and so with real vector
+# instructions on all cores.
+set -eu
+
+blade=$(dirname "$0")/../examples/blade.json
+
+"$PROGRAM" "$blade" > plan
+grep -F '7,377 of 33,639 schedules pass' plan
+grep -Fx 'Open the mold after 252 min (4 h 12 min).' plan
+
+# The plain version would take minutes on all of those, so the two are compared on fewer holds.
+sed 's/^  "zones"/  "search": { "hold_step_minutes": 150, "ramp_speeds": 2 }, "zones"/' "$blade" > fewer.json
+"$PROGRAM" fewer.json --all > vector
+"$PROGRAM" fewer.json --all --plain > plain
+diff plain vector
+test "$(grep -c ', peak ' vector)" -gt 1000
