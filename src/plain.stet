@@ -7,6 +7,12 @@ pub data PointState { kelvin: F32, peak_k: F32, cure: F32 }
 
 // The state of each of a laminate's points.
 pub type Profile { pub readonly points: List<PointState> }
+  claim every state in @points { 0.0 <= state.cure <= 1.0 }
+
+spec fn never_softened(before: Profile, after: Profile) -> Bool {
+  after.points.size == before.points.size
+    and every i in 0..before.points.size { before.points[i].cure <= after.points[i].cure }
+}
 
 pub fn Profile.new(laminate: Laminate) -> Profile {
   room_k = laminate.room_k
@@ -18,6 +24,9 @@ pub fn Profile.new(laminate: Laminate) -> Profile {
 }
 
 fn Profile.step(edit self, laminate: Laminate, setpoint_k: F32) {
+  require @points.size == laminate.points.size
+  claim never_softened(old self, self)
+
   var above_k = laminate.room_k
   for i, point in reverse laminate.points {
     edit state = @points[i]
@@ -40,18 +49,35 @@ fn Profile.step(edit self, laminate: Laminate, setpoint_k: F32) {
   }
 }
 
-// Simulates the minute that ends at `minute`.
-fn Profile.advance(edit self, laminate: Laminate, schedule: Schedule, minute: Int) {
+// Returns the profile a minute later, where that minute ends at `minute`.
+fn Profile.advanced(take self, laminate: Laminate, schedule: Schedule, minute: Int) -> Profile {
+  claim never_softened(old self, result)
+
   from_k = to_kelvin(schedule.setpoint_c(minute - 1))
   to_k = to_kelvin(schedule.setpoint_c(minute))
   for step in 1..=laminate.steps_per_minute {
     @step(laminate, blend(from_k, to_k, F32(step) / F32(laminate.steps_per_minute)))
   }
+
+  self
 }
 
-pub fn profile_after(laminate: Laminate, schedule: Schedule, minutes: Int) -> Profile {
+// The history of a simulation, which the claims below speak of.
+pub spec fn profile_at(laminate: Laminate, schedule: Schedule, minute: Size) -> Profile {
+  if minute == 0 { return Profile(laminate) }
+  profile_at(laminate, schedule, minute - 1).advanced(laminate, schedule, minute)
+}
+
+pub fn profile_after(laminate: Laminate, schedule: Schedule, minutes: Size) -> Profile {
+  claim identical(result, profile_at(laminate, schedule, minutes))
+
   var profile = Profile(laminate)
-  for done in 0..minutes { profile.advance(laminate, schedule, done + 1) }
+  for done in 0..minutes {
+    invariant identical(profile, profile_at(laminate, schedule, done))
+
+    profile = profile.advanced(laminate, schedule, done + 1)
+  }
+
   profile
 }
 
@@ -67,10 +93,47 @@ fn Profile.peak_k(self) -> F32 {
   @points.map(state => state.peak_k).max() else panic("a laminate has points")
 }
 
+// No point has reached the temperature limit in the first `minutes`.
+pub spec fn stays_cool(
+  laminate: Laminate,
+  limits: Limits,
+  schedule: Schedule,
+  minutes: Size,
+) -> Bool {
+  every minute in 1..minutes + 1 { profile_at(laminate, schedule, minute).stayed_cool(limits) }
+}
+
+// In the first `minutes`, every point is cured enough from `cured_after` on, and not before.
+pub spec fn cures_after(
+  laminate: Laminate,
+  limits: Limits,
+  schedule: Schedule,
+  cured_after: Size?,
+  minutes: Size,
+) -> Bool {
+  every minute in 1..minutes + 1 {
+    profile_at(laminate, schedule, minute).is_cured(limits)
+      == (cured_after is some(first) and first <= minute)
+  }
+}
+
 pub fn outcome(laminate: Laminate, limits: Limits, schedule: Schedule) -> Outcome {
+  spec end = limits.max_minutes
+  claim (result is not :overheats) == stays_cool(laminate, limits, schedule, end)
+  claim if result is :stays_soft { cures_after(laminate, limits, schedule, none, end) }
+  claim if result is :passes(pass) {
+    1 <= pass.minutes <= end and cures_after(laminate, limits, schedule, pass.minutes, end)
+  }
+
   var profile = Profile(laminate), cured_after: Size? = none
   for done in 0..limits.max_minutes {
-    profile.advance(laminate, schedule, done + 1)
+    invariant identical(profile, profile_at(laminate, schedule, done))
+    invariant stays_cool(laminate, limits, schedule, done)
+    invariant cures_after(laminate, limits, schedule, cured_after, done)
+    invariant if cured_after is some(first) { 1 <= first <= done and profile.is_cured(limits) }
+
+    profile = profile.advanced(laminate, schedule, done + 1)
+    prove identical(profile, profile_at(laminate, schedule, done + 1))
     if not profile.stayed_cool(limits) { return :overheats }
     if cured_after is none and profile.is_cured(limits) { cured_after = done + 1 }
   }
@@ -79,7 +142,36 @@ pub fn outcome(laminate: Laminate, limits: Limits, schedule: Schedule) -> Outcom
   :passes(Pass { minutes, peak_k: profile.peak_k() })
 }
 
+// If the mold opened at this minute, every point would be cured enough, and none would have
+// overheated.
+pub spec fn can_open(laminate: Laminate, limits: Limits, schedule: Schedule, minute: Size) -> Bool {
+  profile_at(laminate, schedule, minute).is_cured(limits)
+    and stays_cool(laminate, limits, schedule, minute)
+}
+
+pub spec fn can_open_with_both_steps(trial: Trial, schedule: Schedule, minute: Size) -> Bool {
+  can_open(trial.full_step, trial.limits, schedule, minute)
+    and can_open(trial.half_step, trial.limits, schedule, minute)
+}
+
 pub fn judge(trial: Trial, schedule: Schedule) -> Outcome {
+  claim (result is :passes(_))
+    == can_open_with_both_steps(trial, schedule, trial.limits.max_minutes)
+
+  // The mold can open when a passing schedule ends, or after any wait for the other zones.
+  claim if result is :passes(pass) {
+    every minute in pass.minutes..trial.limits.max_minutes + 1 {
+      can_open_with_both_steps(trial, schedule, minute)
+    }
+  }
+
+  // The last hold isn't a minute longer than it has to be.
+  claim if result is :passes(pass)
+      and pass.minutes > max(schedule.last_hold_start(), 1)
+      and pass.minutes <= trial.limits.max_minutes {
+    not can_open_with_both_steps(trial, schedule, pass.minutes - 1)
+  }
+
   full_step = outcome(trial.full_step, trial.limits, schedule)
   half_step = outcome(trial.half_step, trial.limits, schedule)
   verdict(schedule, full_step, half_step)

@@ -50,7 +50,7 @@ fn steps(passing: Passing) -> List<(Int, Text)> {
 }
 
 // Simulates the schedule again, and gives each layer's worst values with either time step.
-fn layer_rows(job: Job, zone: Zone, best: Passing, minutes: Int) -> List<List<Text>> {
+fn layer_rows(job: Job, zone: Zone, best: Passing, minutes: Size) -> List<List<Text>> {
   trial = Trial(job, zone)
   full = profile_after(trial.full_step, best.schedule, minutes)
   half = profile_after(trial.half_step, best.schedule, minutes)
