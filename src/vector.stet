@@ -53,9 +53,18 @@ fn Lanes.start(edit self, lane: Size, laminate: Laminate, schedule: Schedule, in
   @peak_k[lane] = laminate.room_k
 }
 
+spec fn only_hardened(before: [PointRows], after: [PointRows]) -> Bool {
+  after.size == before.size and every i in 0..before.size {
+    every k in 0..lane_count {
+      if before[i].cure[k] <= 1.0 { before[i].cure[k] <= after[i].cure[k] <= 1.0 }
+    }
+  }
+}
+
 // Idle lanes are stepped too, and their results are ignored.
 simd fn Lanes.advance_minute(edit self, laminate: Laminate) {
   require @points.size == laminate.points.size
+  claim only_hardened(old @points, @points)
 
   reaction = laminate.reaction
   var peak_k = @peak_k
