@@ -68,6 +68,9 @@ pub data Zone is Json {
 pub const max_steps_per_minute = 60
 type StepsPerMinute = Int where 1 <= it <= max_steps_per_minute
 
+// Across thinner slices, the differences in temperature would be lost to rounding.
+type SliceThickness = F64 where 0.1 <= it <= 1000.0, "must be 0.1 to 1000"
+
 // Which schedules are tried, and how finely they're simulated.
 pub data Search is Json {
   max_minutes: Minutes = 720,
@@ -76,7 +79,7 @@ pub data Search is Json {
   hold_step_minutes: Minutes = 15,
   ramp_speeds: Count = 3,
   steps_per_minute: StepsPerMinute = 6,
-  max_slice_mm: Millimeters = 3.0,
+  max_slice_mm: SliceThickness = 3.0,
 }
 
 type CurePercent = F64 where 1.0 < it <= 100.0, "must be a percentage above 1, and at most 100"

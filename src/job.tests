@@ -28,6 +28,11 @@ test "a number that isn't finite is refused" {
   expect complaint(`"m": 0.8`, "\"m\": {number}").contains("resin.m")
 }
 
+test "slices that are too thin for 32-bit floats are refused" {
+  expect complaint(`"zones"`, `"search": { "max_slice_mm": 0.001 }, "zones"`)
+    == `"search.max_slice_mm": must be 0.1 to 1000`
+}
+
 test "a misspelled field isn't left at its default" {
   expect complaint("max_cooling_w_per_m2", "max_coolng_w_per_m2").contains("max_coolng_w_per_m2")
 }

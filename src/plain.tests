@@ -144,3 +144,16 @@ test "a schedule lasts until it has cured with both time steps" {
   expect judge_coarsely(60, 124, 300)
     is (:passes(Pass { minutes: 246, .. }), :passes(Pass { minutes: 247, .. }))
 }
+
+test "the finest steps and slices that a job may ask for lose no heat to rounding" {
+  zone = slab(12.0, strong_heater, 2.0)
+  schedule = Schedule(strong_heater, 25).then(0, 80, 1)
+  peaks = [(20, 0.5), (60, 0.1)].map(((steps_per_minute, max_slice_mm)) => {
+    search = Search { max_minutes: 30, steps_per_minute, max_slice_mm }
+    trial = Trial(Job { ..blade(), search }, zone)
+    profile_after(trial.half_step, schedule, 30).peak_k()
+  })
+
+  expect to_celsius(peaks[0]) > 100.0
+  expect (peaks[1] - peaks[0]).abs() < 0.1
+}
