@@ -157,3 +157,27 @@ test "the finest steps and slices that a job may ask for lose no heat to roundin
   expect to_celsius(peaks[0]) > 100.0
   expect (peaks[1] - peaks[0]).abs() < 0.1
 }
+
+test "at the ends of every range, temperatures stay finite and no colder than the room" (
+  resin: Resin,
+  material: Material,
+  heater: Heater,
+  is_thick: Bool,
+  is_insulated: Bool,
+) {
+  search = Search { max_slice_mm: 1000.0 }
+  job = Job {
+    ..blade(),
+    room_c: -50,
+    resin,
+    materials: Map.of_pairs([("glass", material)]),
+    search,
+  }
+
+  zone = slab(if is_thick { 1000.0 } else { 0.001 }, heater, if is_insulated { 0.0 } else { 1e9 })
+  if heater.max_c == job.room_c { return }  // Such a job is refused.
+
+  for state in simulate_hold(job, zone, heater.max_c, 3) {
+    expect state.kelvin.is_finite() and to_celsius(state.kelvin) > -50.1
+  }
+}

@@ -1,4 +1,5 @@
 import ./job { Search }
+import ./reference
 import ./samples { blade, strong_heater }
 
 const small_search = Search {
@@ -47,4 +48,35 @@ test "the mold opens when the slowest zone has finished" {
   quick = Findings { passing: [passing(60), passing(500)] }
   expect opening_minute([quick, slow, quick]) == 300
   expect opening_minute([slow, Findings { overheated: 3 }]) is none
+}
+
+// What a controller would do with the schedule, worked out from its ramps alone.
+fn programmed_c(schedule: Schedule, room_c: Int, minute: F64) -> F64 {
+  var celsius = F64(room_c)
+  for ramp in schedule.ramps {
+    climbed = (minute - F64(ramp.start_minute)) / F64(ramp.end_minute - ramp.start_minute)
+    celsius += F64(ramp.to_c - ramp.from_c) * climbed.clamp(0.0, 1.0)
+  }
+
+  celsius
+}
+
+test "in the independent model, no zone is soft or scorched when the mold opens" {
+  search = Search { ..small_search, hold_step_minutes: 150, steps_per_minute: 6 }
+  job = Job { ..blade(), min_cure_percent: each(20.0, 90.0), search }
+  findings = job.zones.map(zone => search_zone(job, zone, :vector))
+  opening = opening_minute(findings) else panic("every zone should have a schedule")
+
+  until_opening = Job { ..job, search: Search { ..search, max_minutes: opening } }
+  for i, zone in job.zones {
+    best = findings[i].shortest() else panic("every zone should have a schedule")
+    found = reference.run(
+      until_opening,
+      zone,
+      1.0,
+      minute => programmed_c(best.schedule, job.room_c, minute),
+    )
+    expect found.peak_c < F64(job.limit_c)
+    expect found.cured_minute is not none
+  }
 }
