@@ -1,6 +1,6 @@
 #!/bin/sh
 # Plans the whole example blade with the built program, $PROGRAM, and so with real vector
-# instructions on all cores.
+# instructions on all cores. It takes about 10 s on an optimized build, and minutes on any other.
 set -eu
 
 blade=$(dirname "$0")/../examples/blade.json
