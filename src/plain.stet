@@ -27,6 +27,11 @@ fn Profile.step(edit self, laminate: Laminate, setpoint_k: F32) {
   require @points.size == laminate.points.size
   claim never_softened(old self, self)
 
+  // The recorded peak misses no temperature, and forgets none.
+  claim every i in 0..@points.size {
+    not @points[i].peak_k < @points[i].kelvin and not @points[i].peak_k < (old @points)[i].peak_k
+  }
+
   var above_k = laminate.room_k
   for i, point in reverse laminate.points {
     edit state = @points[i]
@@ -82,10 +87,14 @@ pub fn profile_after(laminate: Laminate, schedule: Schedule, minutes: Size) -> P
 }
 
 pub fn Profile.is_cured(self, limits: Limits) -> Bool {
+  claim result == every state in @points { state.cure >= limits.min_cure }
+
   @points.all(state => state.cure >= limits.min_cure)
 }
 
 pub fn Profile.stayed_cool(self, limits: Limits) -> Bool {
+  claim result == every state in @points { state.peak_k < limits.limit_k }
+
   @points.all(state => state.peak_k < limits.limit_k)
 }
 
