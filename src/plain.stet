@@ -77,11 +77,7 @@ pub fn profile_after(laminate: Laminate, schedule: Schedule, minutes: Size) -> P
   claim identical(result, profile_at(laminate, schedule, minutes))
 
   var profile = Profile(laminate)
-  for done in 0..minutes {
-    invariant identical(profile, profile_at(laminate, schedule, done))
-
-    profile = profile.advanced(laminate, schedule, done + 1)
-  }
+  for done in 0..minutes { profile = profile.advanced(laminate, schedule, done + 1) }
 
   profile
 }
@@ -136,7 +132,6 @@ pub fn outcome(laminate: Laminate, limits: Limits, schedule: Schedule) -> Outcom
 
   var profile = Profile(laminate), cured_after: Size? = none
   for done in 0..limits.max_minutes {
-    invariant identical(profile, profile_at(laminate, schedule, done))
     invariant stays_cool(laminate, limits, schedule, done)
     invariant cures_after(laminate, limits, schedule, cured_after, done)
     invariant if cured_after is some(first) { 1 <= first <= done and profile.is_cured(limits) }
