@@ -5,7 +5,7 @@ import ./powers { exp2_up_to_one, log2 }
 const gas_constant_kj_per_mol_k = 0.008_314_462_618
 
 // A rate constant times the time step, which is 2^(log_factor - activation_k / T).
-type Arrhenius { log_factor: F32, activation_k: F32 }
+pub data Arrhenius { log_factor: F32, activation_k: F32 }
 
 fn Arrhenius.new(per_step: F64, kj_per_mol: F64) -> Arrhenius {
   Arrhenius {
@@ -14,12 +14,12 @@ fn Arrhenius.new(per_step: F64, kj_per_mol: F64) -> Arrhenius {
   }
 }
 
-inline fn Arrhenius.log_at(self, per_kelvin: F32) -> F32 {
+pub inline fn Arrhenius.log_at(self, per_kelvin: F32) -> F32 {
   per_kelvin.mul_add(-@activation_k, @log_factor)
 }
 
 // The resin's constants as logarithms, in which each term of its rate is a single power of two.
-pub type Reaction { first: Arrhenius, second: Arrhenius, m: F32, n: F32 }
+pub data Reaction { first: Arrhenius, second: Arrhenius, m: F32, n: F32 }
 
 pub fn Reaction.new(resin: Resin, step_seconds: F64) -> Reaction {
   Reaction {

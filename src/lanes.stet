@@ -1,0 +1,191 @@
+// Simulations of one laminate that run side by side, one in each SIMD lane. Each agrees with
+// plain.stet to the last bit.
+import ./laminate { Laminate, Point, blend, to_kelvin }
+import ./rates { Rates, gain }
+import ./schedule { Ramp }
+
+// Two AVX-512 vectors or four of AVX2, which hides the wait for one point's result in the next.
+pub const lane_count = 32
+
+pub type Lane = Int where 0 <= it < lane_count
+pub type Row = [F32; lane_count]
+
+pub data PointRows {
+  kelvin: Row,
+  cure_bits: [u32; lane_count],
+  first_exponent: Row,  // The reaction's exponents, on their way from one sweep to the next.
+  second_exponent: Row,
+}
+
+// Each lane's latest ramp, and the minutes since it began.
+type Ramps { from_c: Row, climb_c: Row, minutes: Row, elapsed: Row }
+
+inline fn Ramps.setpoint_k(self, lane: Lane) -> F32 {
+  climbed = @elapsed[lane] / @minutes[lane]
+  to_kelvin(@from_c[lane] + @climb_c[lane] * (if climbed < 1.0 { climbed } else { F32(1) }))
+}
+
+pub type Lanes {
+  pub readonly points: List<PointRows>,
+  pub readonly peak_k: Row,
+  pub readonly least_cure: Row,
+  ramps: Ramps,
+}
+
+// Every lane starts at room temperature, and has to be given a ramp.
+pub fn Lanes.new(laminate: Laminate) -> Lanes {
+  room = [laminate.room_k; lane_count]
+  zeros = [F32(0); lane_count]
+  Lanes {
+    points: laminate.points.map(point => PointRows {
+      kelvin: room,
+      cure_bits: [point.start_cure().bits(); lane_count],
+      first_exponent: zeros,
+      second_exponent: zeros,
+    }),
+    peak_k: room,
+    least_cure: zeros,
+    ramps: Ramps { from_c: zeros, climb_c: zeros, minutes: [1.0; lane_count], elapsed: zeros },
+  }
+}
+
+// Sets a lane's heater to follow this ramp, which has begun by `minute`, and then to hold.
+pub fn Lanes.follow(edit self, lane: Lane, ramp: Ramp, minute: Size) {
+  @ramps.from_c[lane] = F32(ramp.from_c)
+  @ramps.climb_c[lane] = F32(ramp.to_c - ramp.from_c)
+  @ramps.minutes[lane] = F32(ramp.end_minute - ramp.start_minute)
+  @ramps.elapsed[lane] = F32(minute - ramp.start_minute)
+}
+
+// The number of words that `save` adds.
+pub fn Lanes.saved_size(self) -> Size { 2 * @points.size + 1 }
+
+// Appends a lane's temperatures, cures and peak, so that any lane can go on from them.
+pub fn Lanes.save(self, lane: Lane, edit saved: List<u32>) {
+  start = saved.size
+  saved.grow_by(@saved_size(), 0)
+  edit words = saved[start..]
+  for i, rows in @points {
+    words[2 * i] = rows.kelvin[lane].bits()
+    words[2 * i + 1] = rows.cure_bits[lane]
+  }
+
+  words[2 * @points.size] = @peak_k[lane].bits()
+}
+
+pub fn Lanes.restore(edit self, lane: Lane, words: [u32]) {
+  require words.size == 2 * @points.size + 1
+
+  for i in 0..@points.size {
+    @points[i].kelvin[lane] = F32.from_bits(words[2 * i])
+    @points[i].cure_bits[lane] = words[2 * i + 1]
+  }
+
+  @peak_k[lane] = F32.from_bits(words[2 * @points.size])
+}
+
+spec fn only_hardened(before: [PointRows], after: [PointRows]) -> Bool {
+  after.size == before.size and every i in 0..before.size {
+    every k in 0..lane_count {
+      if F32.from_bits(before[i].cure_bits[k]) <= 1.0 {
+        F32.from_bits(before[i].cure_bits[k]) <= F32.from_bits(after[i].cure_bits[k]) <= 1.0
+      }
+    }
+  }
+}
+
+// Steps every lane through a minute, including idle ones.
+//
+// Each sweep has to wait for one point before it can blend the next. So the reaction's work is
+// split between the two sweeps, to fill those waits: the one up finds the next step's exponents,
+// and the one down raises them.
+pub simd fn Lanes.advance_minute(edit self, laminate: Laminate) {
+  require @points.size == laminate.points.size
+  tested claim only_hardened(old @points, @points)
+
+  rates = Rates(laminate.reaction)
+  var from_k = [F32(0); lane_count], to_k = [F32(0); lane_count], peak_k = @peak_k
+  for k in 0..lane_count { from_k[k] = @ramps.setpoint_k(k) }
+  for k in 0..lane_count { @ramps.elapsed[k] += 1.0 }
+  for k in 0..lane_count { to_k[k] = @ramps.setpoint_k(k) }
+
+  for i, point in laminate.points {
+    if point.has_resin { @points[i].find_exponents(rates) }
+  }
+
+  for step in 1..=laminate.steps_per_minute {
+    if rates.can_overflow() { cap_exponents(edit @points) }
+
+    var swept_k = [laminate.room_k; lane_count]
+    for i, point in reverse laminate.points { @points[i].sweep_down(point, edit swept_k) }
+
+    elapsed = F32(step) / F32(laminate.steps_per_minute)
+    for k in 0..lane_count {
+      swept_k[k] = laminate.thermostat(swept_k[k], blend(from_k[k], to_k[k], elapsed))
+    }
+
+    // The mold's own point blends with itself, which leaves it as it is.
+    @points[0].kelvin = swept_k
+    for i, point in laminate.points {
+      edit rows = @points[i]
+      rows.sweep_up(point.share_from_below, edit swept_k, edit peak_k)
+      if point.has_resin and step < laminate.steps_per_minute { rows.find_exponents(rates) }
+    }
+  }
+
+  // Floats that aren't negative are in the same order as their bits.
+  var least = [F32(1).bits(); lane_count]
+  for rows in @points {
+    for k in 0..lane_count { least[k] = min(least[k], rows.cure_bits[k]) }
+  }
+
+  @peak_k = peak_k
+  for k in 0..lane_count { @least_cure[k] = F32.from_bits(least[k]) }
+}
+
+inline fn PointRows.find_exponents(edit self, rates: Rates) {
+  for k in 0..lane_count {
+    (first, second) = rates.exponents(@cure_bits[k], @kelvin[k])
+    @first_exponent[k] = first
+    @second_exponent[k] = second
+  }
+}
+
+fn cap_exponents(edit points: [PointRows]) {
+  for edit rows in points {
+    for edit exponent in rows.first_exponent { exponent = min(exponent, 0.0) }
+    for edit exponent in rows.second_exponent { exponent = min(exponent, 0.0) }
+  }
+}
+
+inline fn PointRows.sweep_down(edit self, point: Point, edit above_k: Row) {
+  Point { has_resin, full_cure_rise_k, share_from_above, .. } = point
+  var warmed_k = copy @kelvin
+  if has_resin {
+    for k in 0..lane_count {
+      cure = F32.from_bits(@cure_bits[k])
+      advanced = cure + gain(@first_exponent[k], @second_exponent[k])
+      rising = if advanced > cure { advanced } else { cure }
+      hardened = if rising < 1.0 { rising } else { F32(1) }
+      @cure_bits[k] = hardened.bits()
+      warmed_k[k] = (hardened - cure).mul_add(full_cure_rise_k, warmed_k[k])
+    }
+  }
+
+  for k in 0..lane_count {
+    above_k[k] = blend(warmed_k[k], above_k[k], share_from_above)
+  }
+
+  @kelvin = above_k
+}
+
+inline fn PointRows.sweep_up(edit self, share: F32, edit below_k: Row, edit peak_k: Row) {
+  for k in 0..lane_count {
+    below_k[k] = blend(@kelvin[k], below_k[k], share)
+
+    // A NaN spreads to every point, so this way round it ends up in the peak.
+    peak_k[k] = if peak_k[k] > below_k[k] { peak_k[k] } else { below_k[k] }
+  }
+
+  @kelvin = below_k
+}

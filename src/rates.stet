@@ -1,0 +1,74 @@
+// The reaction's rate as the SIMD lanes work it out. It gives the same cure as reaction.stet, to
+// the last bit, in fewer instructions, and in two halves that can go in different loops.
+import ./reaction { Arrhenius, Reaction }
+
+// A float's exponent starts at this bit. Logarithms are left multiplied by it, which saves a shift,
+// and m and n are divided by it. Neither changes any rounding.
+const log_scale: F32 = 8_388_608.0
+
+const sqrt_half_bits: u32 = 0x3f35_04f3
+const rounder: F32 = 12_582_912.0 + 127.0
+
+pub type Rates { first: Arrhenius, second: Arrhenius, scaled_m: F32, scaled_n: F32 }
+
+pub fn Rates.new(reaction: Reaction) -> Rates {
+  Rates {
+    first: reaction.first,
+    second: reaction.second,
+    scaled_m: reaction.m / log_scale,
+    scaled_n: reaction.n / log_scale,
+  }
+}
+
+// Returns the logarithms of the rate's two terms. The cure comes as bits, since it's cheaper to
+// turn those into a float than the other way around.
+pub inline fn Rates.exponents(self, cure_bits: u32, kelvin: F32) -> (F32, F32) {
+  // The comparison changes nothing, but it spares `bits` a longer test for NaN.
+  uncured = 1.0 - F32.from_bits(cure_bits)
+  log_uncured = scaled_log2((if uncured < 1.0 { uncured } else { F32(1) }).bits())
+
+  per_kelvin = 1.0 / kelvin
+  first = log_uncured.mul_add(@scaled_n, @first.log_at(per_kelvin))
+  second = log_uncured.mul_add(@scaled_n, @second.log_at(per_kelvin))
+  (first, scaled_log2(cure_bits).mul_add(@scaled_m, second))
+}
+
+// Says whether an exponent could be too large for `gain`. No real resin's is.
+pub fn Rates.can_overflow(self) -> Bool {
+  not (@first.log_factor < 120.0 and @second.log_factor < 120.0)
+}
+
+// Returns the cure that a step adds, given exponents below 127. The plain version stops each term
+// at 1, but that much finishes the cure either way.
+pub inline fn gain(first: F32, second: F32) -> F32 {
+  (first_fit, first_scale) = split_exp2(first)
+  (second_fit, second_scale) = split_exp2(second)
+
+  // Both products are exact, so fusing one with the sum changes nothing.
+  first_fit.mul_add(first_scale, second_fit * second_scale)
+}
+
+// Returns two numbers whose product is 2^x, by the fit in powers.stet.
+inline fn split_exp2(x: F32) -> (F32, F32) {
+  exponent = if x > -100.0 { x } else { F32(-100) }
+  rounded = exponent + rounder
+  rest = exponent - (rounded - rounder)
+  fit = rest
+    .mul_add(0.009_582_887, 0.055_906_51)
+    .mul_add(rest, 0.240_240_99)
+    .mul_add(rest, 0.693_124_2)
+    .mul_add(rest, 1.0)
+  (fit, F32.from_bits(rounded.bits() <<% 23))
+}
+
+// Returns log_scale times the logarithm of the float with these bits, by the fit in powers.stet.
+inline fn scaled_log2(bits: u32) -> F32 {
+  exponent = (bits -% sqrt_half_bits) & 0xff80_0000
+  rest = F32.from_bits(bits -% exponent) - 1.0
+  rest
+    .mul_add(0.252_662_8 * log_scale, -0.394_581_24 * log_scale)
+    .mul_add(rest, 0.486_687_06 * log_scale)
+    .mul_add(rest, -0.720_241_4 * log_scale)
+    .mul_add(rest, 1.442_578 * log_scale)
+    .mul_add(rest, F32(i32.wrap(exponent)))
+}
