@@ -72,7 +72,7 @@ fn each_extension(job: Job, start: Schedule, hold_minutes: Size, visit: fn(Sched
 
 // Counts down from the heater's maximum, so that the maximum itself is always among them if it's
 // safe.
-fn hold_temperatures(job: Job, start: Schedule) -> List<Celsius> {
+pub fn hold_temperatures(job: Job, start: Schedule) -> List<Celsius> {
   var temperatures = List<Celsius>(), to_c: Int = start.heater.max_c
   while to_c > start.last_hold_c() {
     if to_c < job.limit_c { temperatures.push(to_c) }

@@ -1,0 +1,234 @@
+// The schedules that the search tries on one heater, as a tree that's never built.
+//
+// A schedule's rank is its position in the order of `each_candidate`, where it comes just before
+// all the schedules that extend it. So those have a range of ranks, and a table of counts gives any
+// such range without visiting it.
+import ./job { Celsius, Heater, Job, Minutes }
+import ./laminate { to_kelvin }
+import ./schedule { Ramp, Schedule, hold_temperatures }
+
+// One way to ramp up from a level. Of two moves in the same chain, the hotter one has exactly the
+// other's setpoints until that one ends, so that much only has to be simulated once.
+type Move { to_level: Size, to_c: Celsius, slowdown: Size, minutes: Size, chain: Size }
+
+// A temperature that a schedule can hold.
+type Level {
+  celsius: Celsius,
+  moves: List<Move>,
+  chain_count: Size,
+  most_minutes_left: Size,
+
+  // By the ramps left, less one, and then by the minutes left, how many ways there are to go on
+  // from here, either at once or after more hold steps.
+  counts: List<List<Size>>,
+}
+
+// The levels are hottest first, and the last is the room's.
+pub type Family { heater: Heater, levels: List<Level>, hold_step: Minutes, max_ramps: Size }
+
+// A moment in a hold, at which any move that fits may start.
+pub data Branch { level: Size, minute: Size, minutes_left: Int, ramps_done: Size, first_rank: Size }
+
+// A schedule, with its last ramp. The schedules that extend it have the ranks up to `end_rank`.
+pub data Node {
+  rank: Size,
+  end_rank: Size,
+  ramp: Ramp,
+  level: Size,
+  minutes_left: Size,
+  ramp_count: Size,
+}
+
+pub fn Family.new(job: Job, heater: Heater) -> Family {
+  search = job.search
+  at_start = Schedule(heater, job.room_c)
+  temperatures = hold_temperatures(job, at_start)
+  var levels = List<Level>()
+  for i, celsius in temperatures {
+    soonest = at_start.then(0, celsius, 1).last_hold_start() + search.hold_step_minutes
+    minutes_left = if search.max_holds > 1 { max(search.max_minutes - soonest, 0) } else { 0 }
+    levels.push(
+      Level(Schedule(heater, celsius), temperatures[..i], search.ramp_speeds, minutes_left)
+    )
+  }
+
+  levels.push(Level(at_start, temperatures, search.ramp_speeds, search.max_minutes))
+  max_ramps = min(search.max_holds, temperatures.size)
+  var family = Family { heater, levels, hold_step: search.hold_step_minutes, max_ramps }
+
+  // A level's counts need those of the hotter ones, of which there are `level`.
+  for level in 0..temperatures.size {
+    for ramps_left in 1..=min(max_ramps - 1, level) { family.add_counts(level, ramps_left) }
+  }
+
+  family
+}
+
+fn Level.new(start: Schedule, hotter: [Celsius], ramp_speeds: Size, minutes_left: Size) -> Level {
+  var moves = List<Move>()
+  for to_level, to_c in hotter {
+    for slowdown in 1..=ramp_speeds {
+      minutes = start.then(0, to_c, slowdown).last_hold_start()
+      if minutes > minutes_left { break }
+      moves.push(Move { to_level, to_c, slowdown, minutes, chain: 0 })
+    }
+  }
+
+  // Each chain's longest ramp so far, and the chains that have each setpoint after one minute.
+  var longest = List<Schedule>(), by_first_minute = Map<u32, List<Size>>()
+  for i in reverse 0..moves.size {
+    schedule = start.then(0, moves[i].to_c, moves[i].slowdown)
+    edit alike = by_first_minute.get_or_insert(setpoint_bits(schedule, 1), [])
+    if alike.first_where(chain => continues(longest[chain], schedule)) is some(chain) {
+      moves[i].chain = chain
+      longest[chain] = schedule
+    } else {
+      moves[i].chain = longest.size
+      alike.push(longest.size)
+      longest.push(schedule)
+    }
+  }
+
+  Level {
+    celsius: start.last_hold_c(),
+    moves,
+    chain_count: longest.size,
+    most_minutes_left: minutes_left,
+    counts: [],
+  }
+}
+
+fn setpoint_bits(schedule: Schedule, minute: Size) -> u32 {
+  to_kelvin(schedule.setpoint_c(minute)).bits()
+}
+
+// Ramps of the same slope can still round differently, so every minute is compared.
+fn continues(shorter: Schedule, longer: Schedule) -> Bool {
+  for minute in 1..=shorter.last_hold_start() {
+    if setpoint_bits(shorter, minute) != setpoint_bits(longer, minute) { return false }
+  }
+
+  shorter.last_hold_c() < longer.last_hold_c()
+    and shorter.last_hold_start() < longer.last_hold_start()
+}
+
+fn Family.add_counts(edit self, level: Size, ramps_left: Size) {
+  var counts = List<Size>.filled(@levels[level].most_minutes_left + 1, 0)
+  for move in @levels[level].moves {
+    for minutes_left in move.minutes..counts.size {
+      counts[minutes_left] += @size_of(move, minutes_left, ramps_left)
+    }
+  }
+
+  for minutes_left in @hold_step..counts.size {
+    counts[minutes_left] += counts[minutes_left - @hold_step]
+  }
+
+  @levels[level].counts.push(counts)
+}
+
+fn Family.count_from(self, level: Size, minutes_left: Int, ramps_left: Int) -> Size {
+  // Each ramp goes up a level or more, so any others that are left can't be used.
+  usable = min(ramps_left, level)
+  if usable <= 0 or minutes_left <= 0 { return 0 }
+  @levels[level].counts[usable - 1][minutes_left]
+}
+
+// Counts the schedules that make this move, if it fits.
+inline fn Family.size_of(self, move: Move, minutes_left: Int, ramps_left: Int) -> Size {
+  if move.minutes > minutes_left { return 0 }
+  1 + @count_from(move.to_level, minutes_left - move.minutes - @hold_step, ramps_left - 1)
+}
+
+// Where every schedule starts. With a `last_minute` before the job's max_minutes, the tree only has
+// the schedules whose ramps are over by then, and their ranks close up.
+pub fn Family.root(self, last_minute: Size) -> Branch {
+  level = @levels.size - 1
+  Branch { level, minute: 0, minutes_left: last_minute, ramps_done: 0, first_rank: 0 }
+}
+
+pub fn Family.size(self, last_minute: Size) -> Size {
+  @levels[@levels.size - 1].moves.sum(move => @size_of(move, last_minute, @max_ramps))
+}
+
+pub fn Family.chain_count(self, branch: Branch) -> Size { @levels[branch.level].chain_count }
+
+// Visits the schedules whose last ramp starts at this branch, hottest first, with their chains.
+pub inline fn Family.each_node(self, branch: Branch, visit: fn(Node, Size)) {
+  var rank = branch.first_rank
+  for move in @levels[branch.level].moves {
+    size = @size_of(move, branch.minutes_left, @max_ramps - branch.ramps_done)
+    if size > 0 { visit(@node(branch, move, rank, size), move.chain) }
+    rank += size
+  }
+}
+
+inline fn Family.node(self, branch: Branch, move: Move, rank: Size, size: Size) -> Node {
+  Node {
+    rank,
+    end_rank: rank + size,
+    ramp: Ramp {
+      from_c: @levels[branch.level].celsius,
+      to_c: move.to_c,
+      start_minute: branch.minute,
+      end_minute: branch.minute + move.minutes,
+    },
+    level: move.to_level,
+    minutes_left: branch.minutes_left - move.minutes,
+    ramp_count: branch.ramps_done + 1,
+  }
+}
+
+// Returns the branch in a node's hold that leads to this rank.
+pub fn Family.branch_to(self, node: Node, rank: Size) -> Branch {
+  require node.rank < rank < node.end_rank
+
+  // The ways to go on after each hold step are the last of the node's ranks.
+  ramps_left = @max_ramps - node.ramp_count
+  var hold = @hold_step, first_rank = node.rank + 1
+  loop {
+    later = @count_from(node.level, node.minutes_left - hold - @hold_step, ramps_left)
+    if rank < node.end_rank - later { break }
+    first_rank = node.end_rank - later
+    hold += @hold_step
+  }
+
+  Branch {
+    level: node.level,
+    minute: node.ramp.end_minute + hold,
+    minutes_left: node.minutes_left - hold,
+    ramps_done: node.ramp_count,
+    first_rank,
+  }
+}
+
+// Visits each ramp of the schedule with this rank, along with its slowdown.
+pub inline fn Family.each_ramp(self, root: Branch, rank: Size, visit: fn(Ramp, Size)) {
+  var branch = root
+  loop {
+    (node, slowdown) = @node_toward(branch, rank)
+    visit(node.ramp, slowdown)
+    if node.rank == rank { return }
+    branch = @branch_to(node, rank)
+  }
+}
+
+fn Family.node_toward(self, branch: Branch, rank: Size) -> (Node, Size) {
+  var first = branch.first_rank
+  for move in @levels[branch.level].moves {
+    size = @size_of(move, branch.minutes_left, @max_ramps - branch.ramps_done)
+    if rank < first + size { return (@node(branch, move, first, size), move.slowdown) }
+    first += size
+  }
+
+  panic("the rank is beyond this branch")
+}
+
+pub fn Family.schedule(self, root: Branch, rank: Size) -> Schedule {
+  var schedule = Schedule(@heater, @levels[root.level].celsius)
+  @each_ramp(root, rank, (ramp, slowdown) => {
+    schedule = schedule.then(ramp.start_minute - schedule.last_hold_start(), ramp.to_c, slowdown)
+  })
+
+  schedule
+}

@@ -1,0 +1,66 @@
+import sim
+import ./job { Search }
+import ./samples { blade, strong_heater }
+import ./schedule { each_candidate }
+
+fn expect_candidates(job: Job, heater: Heater, last_minute: Minutes) {
+  var expected = List<Schedule>()
+  shortened = Job { ..job, search: Search { ..job.search, max_minutes: last_minute } }
+  each_candidate(shortened, heater, schedule => expected.push(schedule))
+
+  family = Family(job, heater)
+  expect family.size(last_minute) == expected.size
+  for rank, schedule in expected {
+    expect family.schedule(family.root(last_minute), rank) == schedule
+  }
+}
+
+test "the example's zones have as many schedules as the plain search visits" {
+  job = blade()
+  expect job.zones.map(zone => Family(job, zone.heater).size(720)) == [33_639, 33_639, 30_433]
+}
+
+test "a rank is a position in the plain search's order" (max_holds: u8) {
+  heater = Heater {
+    ..strong_heater,
+    max_c: 26 + Sim.below(90),
+    max_ramp_c_per_hour: sim.one_of([45, 90, 200, 100_000]),
+  }
+
+  search = Search {
+    max_minutes: 1 + Sim.below(90),
+    max_holds: 1 + Int(max_holds) % 6,
+    temperature_step_c: 14 + Sim.below(20),
+    hold_step_minutes: 15 + Sim.below(30),
+    ramp_speeds: 1 + Sim.below(2),
+  }
+
+  expect_candidates(Job { ..blade(), search }, heater, search.max_minutes)
+  expect_candidates(Job { ..blade(), search }, heater, 1 + Sim.below(search.max_minutes))
+}
+
+test "a heater whose temperatures are all at the limit or over it has no schedules" {
+  expect_candidates(Job { ..blade(), limit_c: 26 }, strong_heater, 720)
+}
+
+fn chains_from_room(max_ramp_c_per_hour: Int) -> List<(Int, Int, Int)> {
+  heater = Heater { ..strong_heater, max_c: 55, max_ramp_c_per_hour }
+  search = Search { temperature_step_c: 10, ramp_speeds: 2 }
+  family = Family(Job { ..blade(), search }, heater)
+  var found = List<(Int, Int, Int)>()
+  family.each_node(family.root(720), (node, chain) => {
+    found.push((node.ramp.to_c, node.ramp.end_minute, chain))
+  })
+
+  found
+}
+
+test "ramps of one slope share a chain" {
+  expect chains_from_room(60)
+    == [(55, 30, 1), (55, 60, 0), (45, 20, 1), (45, 40, 0), (35, 10, 1), (35, 20, 0)]
+}
+
+test "a ramp that's rounded up to another slope has a chain of its own" {
+  expect chains_from_room(90)
+    == [(55, 20, 3), (55, 40, 2), (45, 14, 1), (45, 28, 0), (35, 7, 1), (35, 14, 0)]
+}
