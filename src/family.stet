@@ -202,6 +202,12 @@ pub fn Family.branch_to(self, node: Node, rank: Size) -> Branch {
   }
 }
 
+// Returns the first rank after those that a branch in this node's hold leads to.
+pub fn Family.rank_after(self, node: Node, branch: Branch) -> Size {
+  ramps_left = @max_ramps - node.ramp_count
+  node.end_rank - @count_from(node.level, branch.minutes_left - @hold_step, ramps_left)
+}
+
 // Visits each ramp of the schedule with this rank, along with its slowdown.
 pub inline fn Family.each_ramp(self, root: Branch, rank: Size, visit: fn(Ramp, Size)) {
   var branch = root
@@ -227,7 +233,8 @@ fn Family.node_toward(self, branch: Branch, rank: Size) -> (Node, Size) {
 pub fn Family.schedule(self, root: Branch, rank: Size) -> Schedule {
   var schedule = Schedule(@heater, @levels[root.level].celsius)
   @each_ramp(root, rank, (ramp, slowdown) => {
-    schedule = schedule.then(ramp.start_minute - schedule.last_hold_start(), ramp.to_c, slowdown)
+    hold_minutes = ramp.start_minute - schedule.last_hold_start()
+    schedule = (copy schedule).then(hold_minutes, ramp.to_c, slowdown)
   })
 
   schedule

@@ -1,5 +1,6 @@
 // Simulations of one laminate that run side by side, one in each SIMD lane. Each agrees with
 // plain.stet to the last bit.
+import masks
 import ./laminate { Laminate, Point, blend, to_kelvin }
 import ./rates { Rates, gain }
 import ./schedule { Ramp }
@@ -17,11 +18,11 @@ pub data PointRows {
   second_exponent: Row,
 }
 
-// Each lane's latest ramp, and the minutes since it began.
-type Ramps { from_c: Row, climb_c: Row, minutes: Row, elapsed: Row }
+// Each lane's latest ramp.
+type Ramps { from_c: Row, climb_c: Row, start_minute: Row, minutes: Row }
 
-inline fn Ramps.setpoint_k(self, lane: Lane) -> F32 {
-  climbed = @elapsed[lane] / @minutes[lane]
+inline fn Ramps.setpoint_k(self, lane: Lane, minute: F32) -> F32 {
+  climbed = (minute - @start_minute[lane]) / @minutes[lane]
   to_kelvin(@from_c[lane] + @climb_c[lane] * (if climbed < 1.0 { climbed } else { F32(1) }))
 }
 
@@ -29,7 +30,10 @@ pub type Lanes {
   pub readonly points: List<PointRows>,
   pub readonly peak_k: Row,
   pub readonly least_cure: Row,
+  minutes: Row,  // Each lane keeps its own time.
   ramps: Ramps,
+  due_minute: Row,
+  due_cure: Row,
 }
 
 // Every lane starts at room temperature, and has to be given a ramp.
@@ -45,7 +49,10 @@ pub fn Lanes.new(laminate: Laminate) -> Lanes {
     }),
     peak_k: room,
     least_cure: zeros,
-    ramps: Ramps { from_c: zeros, climb_c: zeros, minutes: [1.0; lane_count], elapsed: zeros },
+    minutes: zeros,
+    ramps: Ramps { from_c: zeros, climb_c: zeros, start_minute: zeros, minutes: [1.0; lane_count] },
+    due_minute: zeros,
+    due_cure: zeros,
   }
 }
 
@@ -54,7 +61,24 @@ pub fn Lanes.follow(edit self, lane: Lane, ramp: Ramp, minute: Size) {
   @ramps.from_c[lane] = F32(ramp.from_c)
   @ramps.climb_c[lane] = F32(ramp.to_c - ramp.from_c)
   @ramps.minutes[lane] = F32(ramp.end_minute - ramp.start_minute)
-  @ramps.elapsed[lane] = F32(minute - ramp.start_minute)
+  @ramps.start_minute[lane] = F32(ramp.start_minute)
+  @minutes[lane] = F32(minute)
+}
+
+pub fn Lanes.minute(self, lane: Lane) -> Size {
+  @minutes[lane].to_int() else panic("a lane's time is a whole number")
+}
+
+pub fn Lanes.set_alarm(edit self, lane: Lane, minute: Size, least_cure: F32) {
+  @due_minute[lane] = F32(minute)
+  @due_cure[lane] = least_cure
+}
+
+// Returns a bit for each lane that has reached its alarm's minute or cure, or has overheated.
+pub simd fn Lanes.alarms(self, limit_k: F32) -> u32 {
+  masks.bitmask_x32(k => {
+    (@minutes[k] >= @due_minute[k]) | (@least_cure[k] >= @due_cure[k]) | (not @peak_k[k] < limit_k)
+  })
 }
 
 // The number of words that `save` adds.
@@ -105,9 +129,9 @@ pub simd fn Lanes.advance_minute(edit self, laminate: Laminate) {
 
   rates = Rates(laminate.reaction)
   var from_k = [F32(0); lane_count], to_k = [F32(0); lane_count], peak_k = @peak_k
-  for k in 0..lane_count { from_k[k] = @ramps.setpoint_k(k) }
-  for k in 0..lane_count { @ramps.elapsed[k] += 1.0 }
-  for k in 0..lane_count { to_k[k] = @ramps.setpoint_k(k) }
+  for k in 0..lane_count { from_k[k] = @ramps.setpoint_k(k, @minutes[k]) }
+  for k in 0..lane_count { @minutes[k] += 1.0 }
+  for k in 0..lane_count { to_k[k] = @ramps.setpoint_k(k, @minutes[k]) }
 
   for i, point in laminate.points {
     if point.has_resin { @points[i].find_exponents(rates) }

@@ -1,6 +1,7 @@
 // cureplan JOB [--all] [--plain]
 import cli
 import io
+import parallel
 import system
 import ./job { InvalidJob, Job }
 import ./report
@@ -29,7 +30,7 @@ fn read_job(file: cli.FileOrDash) -> Job {
 // Prints the plan, and returns the exit code.
 fn plan(given: Job, options: Options) -> u8 {
   simulator: search.Simulator = if options.plain { :plain } else { :vector }
-  findings = given.zones.map(zone => search.search_zone(given, zone, simulator))
+  findings = parallel.map(given.zones, zone => search.search_zone(given, zone, simulator))
   opening_minute = search.opening_minute(findings)
   io.with_stdout(print => {
     for i, zone in given.zones {

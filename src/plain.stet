@@ -180,7 +180,3 @@ pub fn judge(trial: Trial, schedule: Schedule) -> Outcome {
   half_step = outcome(trial.half_step, trial.limits, schedule)
   verdict(schedule, full_step, half_step)
 }
-
-pub fn judge_all(trial: Trial, schedules: [Schedule]) -> List<Outcome> {
-  schedules.map(schedule => judge(trial, schedule))
-}

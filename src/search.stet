@@ -1,12 +1,16 @@
 // Tries every candidate for each zone, and chooses the plan for the mold.
+import parallel
+import ./batch { Batch, BatchSize }
+import ./family { Family }
 import ./job { Job, Zone }
 import ./plain
 import ./schedule { Schedule, each_candidate }
 import ./vector
-import ./verdict { Outcome, Pass, Trial }
+import ./verdict { Pass, Trial }
 
-// Candidates are judged this many at a time, so that only the passing ones stay in memory.
-const default_batch_size = 1 << 15
+// A core takes this many schedules at a time. With fewer, it would spend longer getting to them
+// from minute 0, with most of its lanes idle.
+const default_batch_size = 1 << 14
 
 pub data Passing { schedule: Schedule, pass: Pass }
 
@@ -15,44 +19,54 @@ pub data Findings { passing: List<Passing> = [], overheated: Size = 0, stayed_so
 
 pub fn Findings.tried(self) -> Int { @passing.size + @overheated + @stayed_soft }
 
-fn Findings.add(edit self, schedules: [Schedule], outcomes: [Outcome]) {
-  require outcomes.size == schedules.size
-
-  for i, outcome in outcomes {
-    match outcome {
-      :overheats => @overheated += 1
-      :stays_soft => @stayed_soft += 1
-      :passes(pass) => @passing.push(Passing { schedule: schedules[i], pass })
-    }
-  }
-}
-
 pub type Simulator = vector | plain
 
-fn Simulator.judge_all(self, trial: Trial, schedules: [Schedule]) -> List<Outcome> {
-  match self {
-    :vector => vector.judge_all(trial, schedules)
-    :plain => plain.judge_all(trial, schedules)
+pub fn search_zone(job: Job, zone: Zone, simulator: Simulator) -> Findings {
+  match simulator {
+    :vector => vector_search(job, zone)
+    :plain => plain_search(job, zone)
   }
 }
 
-pub fn search_zone(
-  job: Job,
-  zone: Zone,
-  simulator: Simulator,
-  batch_size: Size = default_batch_size,
-) -> Findings {
+fn plain_search(job: Job, zone: Zone) -> Findings {
   trial = Trial(job, zone)
-  var findings = Findings {}, batch = List<Schedule>()
+  var findings = Findings {}
   each_candidate(job, zone.heater, schedule => {
-    batch.push(schedule)
-    if batch.size == batch_size {
-      findings.add(batch, simulator.judge_all(trial, batch))
-      batch.clear()
+    match plain.judge(trial, schedule) {
+      :overheats => findings.overheated += 1
+      :stays_soft => findings.stayed_soft += 1
+      :passes(pass) => findings.passing.push(Passing { schedule, pass })
     }
   })
 
-  findings.add(batch, simulator.judge_all(trial, batch))
+  findings
+}
+
+fn vector_search(job: Job, zone: Zone, batch_size: BatchSize = default_batch_size) -> Findings {
+  tested claim same as plain_search
+
+  trial = Trial(job, zone)
+  family = Family(job, zone.heater)
+  root = family.root(job.search.max_minutes)
+  size = family.size(job.search.max_minutes)
+  parts = parallel.filled_by(size.ceil_div(batch_size), part => {
+    first_rank = part * batch_size
+    batch = vector.judge(trial, family, Batch(first_rank, min(batch_size, size - first_rank)))
+    var found = Findings { overheated: batch.overheated, stayed_soft: batch.stayed_soft }
+    batch.each_pass((rank, pass) => {
+      found.passing.push(Passing { schedule: family.schedule(root, rank), pass })
+    })
+
+    found
+  })
+
+  var findings = Findings {}
+  for part in take parts {
+    findings.overheated += part.overheated
+    findings.stayed_soft += part.stayed_soft
+    findings.passing.append(part.passing)
+  }
+
   findings
 }
 

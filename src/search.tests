@@ -1,6 +1,6 @@
 import ./job { Search }
 import ./reference
-import ./samples { blade, strong_heater }
+import ./samples { blade, coarse_search, strong_heater }
 
 const small_search = Search {
   max_minutes: 400,
@@ -27,7 +27,16 @@ test "the findings are those of judging each candidate alone, whatever the batch
   })
 
   expect expected.passing.size > 0 and expected.overheated > 0 and expected.stayed_soft > 0
-  expect search_zone(job, zone, each(Simulator.all), batch_size: each(1, 4, 1000)) == expected
+  expect plain_search(job, zone) == expected
+  expect vector_search(job, zone, batch_size: each(1, 4, 1000)) == expected
+}
+
+test "passes stay in order when a zone is split among cores" {
+  search = Search { ..coarse_search, max_minutes: 100, temperature_step_c: 7, hold_step_minutes: 6 }
+  job = Job { ..blade(), min_cure_percent: 30.0, search }
+  found = vector_search(job, job.zones[2], batch_size: 200)
+  expect found == plain_search(job, job.zones[2])
+  expect found.passing.size > 256
 }
 
 test "a schedule isn't over until its last ramp is, even if it cured before that" {

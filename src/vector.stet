@@ -1,84 +1,178 @@
 // The fast simulation, in which each SIMD lane follows a schedule of its own.
 //
-// Each lane keeps its own time, and takes the next schedule as soon as its own is decided.
-import parallel
+// Schedules that begin alike are simulated as one until they part. The lane's state is then saved,
+// and each way on waits for a free lane. If a lane overheats, so does every schedule that had yet
+// to part from it.
+import masks
+import ./batch { Batch, Failure }
+import ./family { Branch, Family, Node }
 import ./laminate { Laminate }
-import ./lanes { Lanes, lane_count }
-import ./plain
-import ./schedule { Schedule }
-import ./verdict { Limits, Outcome, Pass, Trial, verdict }
+import ./lanes { Lane, Lanes, lane_count }
+import ./verdict { Limits, Pass, Trial }
 
-// A core takes this many at a time. Fewer would leave more lanes idle at the end of each part.
-const schedules_per_part = 8 * lane_count
-
-// The schedule that a lane is following, by its position in the list.
-type Run { index: Size, minutes: Size = 0, cured_after: Size? = none }
-
-// Records the minute that has just passed in a lane, and returns its outcome if that decides it.
-fn Run.record_minute(edit self, limits: Limits, peak_k: F32, least_cure: F32) -> Outcome? {
-  @minutes += 1
-  if not peak_k < limits.limit_k { return :overheats }
-  if @cured_after is none and least_cure >= limits.min_cure { @cured_after = @minutes }
-  if @minutes < limits.max_minutes { return none }
-
-  minutes = @cured_after else return :stays_soft
-  :passes(Pass { minutes, peak_k })
+// A schedule that's being followed, and those that have yet to part from it.
+type Run {
+  node: Node,
+  followers: List<Node>,  // The hotter ramps of its chain, hottest first.
+  branch: Branch?,        // The next moment in its hold that a live schedule parts from it.
+  cured_after: Size?,
 }
 
-fn outcomes(laminate: Laminate, limits: Limits, schedules: [Schedule]) -> List<Outcome> {
-  var found = List<Outcome?>.filled(schedules.size, none)
-  var lanes = Lanes(laminate), runs: [Run?; lane_count] = [none; lane_count]
-  var started: Size = 0, decided: Size = 0, at_start = List<u32>()
-  lanes.save(0, edit at_start)
-  while decided < schedules.size {
-    for lane in 0..lane_count {
-      if runs[lane] is none and started < schedules.size {
-        lanes.restore(lane, at_start)
-        runs[lane] = Run { index: started }
-        started += 1
-      }
+type Waiting { run: Run, minute: Size, saved_at: Size }
 
-      run = runs[lane] else continue
-      for ramp in schedules[run.index].ramps {
-        if ramp.start_minute == run.minutes { lanes.follow(lane, ramp, run.minutes) }
-      }
-    }
-
-    lanes.advance_minute(laminate)
-    for lane in 0..lane_count {
-      edit run = runs[lane] else continue
-      outcome = run.record_minute(limits, lanes.peak_k[lane], lanes.least_cure[lane]) else continue
-      found[run.index] = outcome
-      runs[lane] = none
-      decided += 1
-    }
-  }
-
-  found.map(outcome => outcome else panic("every schedule is started once, and then decided"))
-}
-
-fn outcomes_on_all_cores(
-  laminate: Laminate,
+// A walk through a batch's live schedules, with one time step. It goes depth first, so that few
+// states are saved at a time.
+type Walk {
+  family: read Family,
+  laminate: read Laminate,
   limits: Limits,
-  schedules: [Schedule],
-) -> List<Outcome> {
-  parts = schedules.chunks(schedules_per_part).list()
-  parallel.map(parts, part => outcomes(laminate, limits, part)).flatten()
+  batch: Batch,
+  lanes: Lanes,
+  runs: List<Run?>,
+  idle: u32 = u32.max_value(),  // A bit for each lane that has no run.
+  waiting: List<Waiting> = [],
+  saved: List<u32> = [],
+  chains: List<List<Node>> = [],  // Scratch space for `split`.
 }
 
-pub fn judge_all(trial: Trial, schedules: [Schedule]) -> List<Outcome> {
-  tested claim same as plain.judge_all
+// Judges a batch of the family's schedules. Only those that pass need the halved step.
+pub fn judge(trial: Trial, family: Family, take batch: Batch) -> Batch {
+  survivors = walk(trial.full_step, trial.limits, family, batch)
+  walk(trial.half_step, trial.limits, family, survivors)
+}
 
-  var found = outcomes_on_all_cores(trial.full_step, trial.limits, schedules)
-
-  // Only the schedules that have passed so far need the halved step.
-  var survivors = List<Size>()
-  for i, outcome in found {
-    if outcome is :passes(_) { survivors.push(i) }
+fn walk(laminate: Laminate, limits: Limits, family: Family, take batch: Batch) -> Batch {
+  runs = List<Run?>.filled(lane_count, none)
+  var walk = Walk { family, laminate, limits, batch, lanes: Lanes(laminate), runs }
+  walk.split(family.root(limits.max_minutes), walk.save(0), none)
+  while walk.fill_lanes() {
+    walk.lanes.advance_minute(laminate)
+    each_lane(walk.lanes.alarms(limits.limit_k) & ~walk.idle, lane => walk.attend(lane))
   }
 
-  halved =
-    outcomes_on_all_cores(trial.half_step, trial.limits, survivors.map(i => copy schedules[i]))
-  for at, i in survivors { found[i] = verdict(schedules[i], found[i], halved[at]) }
-  found
+  take walk.batch
+}
+
+inline fn each_lane(mask: u32, visit: fn(Lane)) {
+  var left = u64(mask)
+  while left != 0 {
+    visit(masks.first_set_bit(left))
+    left = masks.clear_first_set_bit(left)
+  }
+}
+
+// Returns where the lane's state was saved.
+fn Walk.save(edit self, lane: Lane) -> Size {
+  saved_at = @saved.size
+  @lanes.save(lane, edit @saved)
+  saved_at
+}
+
+// Gives idle lanes the runs that have waited least, and says whether any lane has one.
+fn Walk.fill_lanes(edit self) -> Bool {
+  size = @lanes.saved_size()
+  while @idle != 0 {
+    Waiting { run, minute, saved_at } = @waiting.pop() else break
+    lane = @idle.trailing_zeros()
+    @lanes.restore(lane, @saved[saved_at..saved_at + size])
+    @lanes.follow(lane, run.node.ramp, minute)
+    @resume(lane, run, minute)
+    @saved.truncate(if @waiting.last() is some(next) { next.saved_at + size } else { 0 })
+  }
+
+  @idle != u32.max_value()
+}
+
+// Has a lane go on with a run until the next thing that could happen to it.
+fn Walk.resume(edit self, lane: Lane, take run: Run, minute: Size) {
+  due_minute = if minute < run.node.ramp.end_minute {
+    run.node.ramp.end_minute
+  } else {
+    run.branch?.minute else @limits.max_minutes
+  }
+
+  due_cure = if run.cured_after is none { @limits.min_cure } else { F32.infinity() }
+  @lanes.set_alarm(lane, due_minute, due_cure)
+  @runs[lane] = run
+  @idle &= ~(u32(1) << lane)
+}
+
+fn Walk.release(edit self, lane: Lane) -> Run {
+  @idle |= u32(1) << lane
+  @runs[lane].take() else panic("a lane that isn't idle has a run")
+}
+
+// Deals with a lane whose alarm has rung.
+fn Walk.attend(edit self, lane: Lane) {
+  var run = @release(lane)
+  if not @lanes.peak_k[lane] < @limits.limit_k { return @fail_all(run, :overheats) }
+
+  minute = @lanes.minute(lane)
+  if run.cured_after is none and @lanes.least_cure[lane] >= @limits.min_cure {
+    run.cured_after = minute
+  }
+
+  node = run.node
+  if minute == node.ramp.end_minute and not run.followers.is_empty() {
+    @start_chain(replace(edit run.followers, []), minute, @save(lane), run.cured_after)
+  }
+
+  if run.branch is some(branch) and branch.minute == minute {
+    saved_at = @save(lane)
+    run.branch = @next_branch(node, @family.rank_after(node, branch))
+    cured_after = run.cured_after
+    if run.branch is not none or @is_alive(node) {
+      @waiting.push(Waiting { run, minute, saved_at })
+    }
+
+    return @split(branch, saved_at, cured_after)
+  }
+
+  if minute < @limits.max_minutes { return @resume(lane, run, minute) }
+  cured_after = run.cured_after else return @fail_all(run, :stays_soft)
+  pass = Pass { minutes: max(cured_after, node.ramp.end_minute), peak_k: @lanes.peak_k[lane] }
+  @batch.record(node.rank, pass)
+}
+
+fn Walk.is_alive(self, node: Node) -> Bool {
+  @batch.first_alive(node.rank, node.rank + 1) is not none
+}
+
+fn Walk.next_branch(self, node: Node, from_rank: Size) -> Branch? {
+  @family.branch_to(node, try @batch.first_alive(from_rank, node.end_rank))
+}
+
+// Queues the live schedules that start a ramp at this branch, as one run for each chain.
+fn Walk.split(edit self, branch: Branch, saved_at: Size, cured_after: Size?) {
+  chain_count = @family.chain_count(branch)
+  @chains.grow_to(chain_count, [])
+  @family.each_node(branch, (node, chain) => {
+    if @batch.first_alive(node.rank, node.end_rank) is not none { @chains[chain].push(node) }
+  })
+
+  for chain in 0..chain_count {
+    @start_chain(replace(edit @chains[chain], []), branch.minute, saved_at, cured_after)
+  }
+}
+
+// Queues a run for the last of these nodes, with the others as its followers.
+fn Walk.start_chain(
+  edit self,
+  take nodes: List<Node>,
+  minute: Size,
+  saved_at: Size,
+  cured_after: Size?,
+) {
+  node = nodes.pop() else return
+  run = Run { node, followers: nodes, branch: @next_branch(node, node.rank + 1), cured_after }
+  @waiting.push(Waiting { run, minute, saved_at })
+}
+
+fn Walk.fail_all(edit self, run: Run, failure: Failure) {
+  @batch.fail_all(run.node.rank, run.node.rank + 1, failure)
+  if run.branch is some(branch) {
+    @batch.fail_all(branch.first_rank, run.node.end_rank, failure)
+  }
+
+  for node in run.followers { @batch.fail_all(node.rank, node.end_rank, failure) }
 }

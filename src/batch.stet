@@ -1,0 +1,80 @@
+// A range of ranks that one core judges, and what has become of each.
+import ./verdict { Pass }
+
+pub const max_batch_size = 1 << 15
+pub type BatchSize = Int where 1 <= it <= max_batch_size
+
+pub type Failure = overheats | stays_soft
+
+pub type Batch {
+  pub readonly first_rank: Size,
+  pub readonly end_rank: Size,
+  pub readonly overheated: Size = 0,
+  pub readonly stayed_soft: Size = 0,
+  alive: List<u64>,  // A bit for each schedule that hasn't failed.
+  passes: List<Pass>,
+}
+
+pub fn Batch.new(first_rank: Size, size: BatchSize) -> Batch {
+  alive = List.filled_by(size.ceil_div(64), word => low_bits(min(size - 64 * word, 64)))
+  passes = List.filled(size, Pass { minutes: 0, peak_k: 0.0 })
+  Batch { first_rank, end_rank: first_rank + size, alive, passes }
+}
+
+inline fn low_bits(count: Int) -> u64 {
+  require 1 <= count <= 64
+
+  u64.max_value() >> (64 - count)
+}
+
+// The bits of a word that stand for the offsets from `from` up to `end`, which overlap it.
+inline fn bits_within(word: Size, from: Size, end: Size) -> u64 {
+  low_bits(min(end - 64 * word, 64)) & (u64.max_value() <<% max(from - 64 * word, 0))
+}
+
+// Returns the first of these ranks that's in the batch and hasn't failed.
+pub inline fn Batch.first_alive(self, from_rank: Size, end_rank: Size) -> Size? {
+  from = max(from_rank, @first_rank) - @first_rank
+  end = min(end_rank, @end_rank) - @first_rank
+  if from >= end { return none }
+
+  for word in from / 64..(end + 63) / 64 {
+    bits = @alive[word] & bits_within(word, from, end)
+    if bits != 0 { return @first_rank + 64 * word + bits.trailing_zeros() }
+  }
+
+  none
+}
+
+// A schedule is counted by the first way that it fails.
+pub fn Batch.fail_all(edit self, from_rank: Size, end_rank: Size, failure: Failure) {
+  from = max(from_rank, @first_rank) - @first_rank
+  end = min(end_rank, @end_rank) - @first_rank
+  if from >= end { return }
+
+  var count: Size = 0
+  for word in from / 64..(end + 63) / 64 {
+    bits = @alive[word] & bits_within(word, from, end)
+    @alive[word] ^= bits
+    count += bits.count_ones()
+  }
+
+  match failure {
+    :overheats => @overheated += count
+    :stays_soft => @stayed_soft += count
+  }
+}
+
+// Records a pass with one time step. The worse of the two steps' results is kept.
+pub fn Batch.record(edit self, rank: Size, pass: Pass) {
+  edit kept = @passes[rank - @first_rank]
+  kept = Pass { minutes: max(kept.minutes, pass.minutes), peak_k: max(kept.peak_k, pass.peak_k) }
+}
+
+pub fn Batch.each_pass(self, visit: fn(Size, Pass)) {
+  var from = @first_rank
+  while @first_alive(from, @end_rank) is some(rank) {
+    visit(rank, @passes[rank - @first_rank])
+    from = rank + 1
+  }
+}
