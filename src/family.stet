@@ -202,6 +202,13 @@ pub fn Family.branch_to(self, node: Node, rank: Size) -> Branch {
   }
 }
 
+// Returns a temperature that's not passed by a node, or by what parts from it at this branch or
+// later.
+pub fn Family.hottest_c(self, node: Node, minutes_left: Int) -> Int {
+  if minutes_left <= 0 or node.end_rank == node.rank + 1 { return node.ramp.to_c }
+  min(@levels[0].celsius, node.ramp.to_c + minutes_left * @heater.max_ramp_c_per_hour / 60)
+}
+
 // Returns the first rank after those that a branch in this node's hold leads to.
 pub fn Family.rank_after(self, node: Node, branch: Branch) -> Size {
   ramps_left = @max_ramps - node.ramp_count

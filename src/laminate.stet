@@ -42,7 +42,7 @@ pub data Laminate {
 } where points.size > 0
 
 // A point's properties for each square meter of mold, in SI units.
-type Lump { capacity: F64 = 0.0, resin_kg: F64 = 0.0, conductance_below: F64 = 0.0 }
+pub data Lump { capacity: F64 = 0.0, resin_kg: F64 = 0.0, conductance_below: F64 = 0.0 }
 
 pub fn Laminate.new(job: Job, zone: Zone, steps_per_minute: StepCount) -> Laminate {
   claim result.steps_per_minute == steps_per_minute
@@ -78,7 +78,7 @@ pub fn Laminate.new(job: Job, zone: Zone, steps_per_minute: StepCount) -> Lamina
   }
 }
 
-fn slice_layers(job: Job, zone: Zone) -> (List<Lump>, List<Span>) {
+pub fn slice_layers(job: Job, zone: Zone) -> (List<Lump>, List<Span>) {
   var lumps: List<Lump> = [Lump {}], spans = List<Span>()
   for layer in zone.layers {
     material = job.material_of(layer)

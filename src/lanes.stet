@@ -11,6 +11,21 @@ pub const lane_count = 32
 pub type Lane = Int where 0 <= it < lane_count
 pub type Row = [F32; lane_count]
 
+pub inline fn row(in_lane: fn(Lane) -> F32) -> Row {
+  var values = [F32(0); lane_count]
+  for k in 0..lane_count { values[k] = in_lane(k) }
+  values
+}
+
+// Unlike max and min, these take one instruction. They give the second number if either is NaN.
+pub inline fn higher(a: F32, b: F32) -> F32 {
+  if a > b { a } else { b }
+}
+
+pub inline fn lower(a: F32, b: F32) -> F32 {
+  if a < b { a } else { b }
+}
+
 pub data PointRows {
   kelvin: Row,
   cure_bits: [u32; lane_count],
@@ -23,7 +38,7 @@ type Ramps { from_c: Row, climb_c: Row, start_minute: Row, minutes: Row }
 
 inline fn Ramps.setpoint_k(self, lane: Lane, minute: F32) -> F32 {
   climbed = (minute - @start_minute[lane]) / @minutes[lane]
-  to_kelvin(@from_c[lane] + @climb_c[lane] * (if climbed < 1.0 { climbed } else { F32(1) }))
+  to_kelvin(@from_c[lane] + @climb_c[lane] * lower(climbed, 1.0))
 }
 
 pub type Lanes {
@@ -189,8 +204,7 @@ inline fn PointRows.sweep_down(edit self, point: Point, edit above_k: Row) {
     for k in 0..lane_count {
       cure = F32.from_bits(@cure_bits[k])
       advanced = cure + gain(@first_exponent[k], @second_exponent[k])
-      rising = if advanced > cure { advanced } else { cure }
-      hardened = if rising < 1.0 { rising } else { F32(1) }
+      hardened = lower(higher(advanced, cure), 1.0)
       @cure_bits[k] = hardened.bits()
       warmed_k[k] = (hardened - cure).mul_add(full_cure_rise_k, warmed_k[k])
     }
@@ -208,7 +222,7 @@ inline fn PointRows.sweep_up(edit self, share: F32, edit below_k: Row, edit peak
     below_k[k] = blend(@kelvin[k], below_k[k], share)
 
     // A NaN spreads to every point, so this way round it ends up in the peak.
-    peak_k[k] = if peak_k[k] > below_k[k] { peak_k[k] } else { below_k[k] }
+    peak_k[k] = higher(peak_k[k], below_k[k])
   }
 
   @kelvin = below_k

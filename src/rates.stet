@@ -1,5 +1,6 @@
 // The reaction's rate as the SIMD lanes work it out. It gives the same cure as reaction.stet, to
 // the last bit, in fewer instructions, and in two halves that can go in different loops.
+import ./powers { exp2_up_to_one }
 import ./reaction { Arrhenius, Reaction }
 
 // A float's exponent starts at this bit. Logarithms are left multiplied by it, which saves a shift,
@@ -9,7 +10,20 @@ const log_scale: F32 = 8_388_608.0
 const sqrt_half_bits: u32 = 0x3f35_04f3
 const rounder: F32 = 12_582_912.0 + 127.0
 
-pub type Rates { first: Arrhenius, second: Arrhenius, scaled_m: F32, scaled_n: F32 }
+// The fits and their rounding can move a rate by 0.04% of itself, for the largest m and n. A bound
+// on one rate that comes from another allows several times that.
+pub const rate_slack: F32 = 1.003
+
+// The most that rounding can add to a cure, or take from it, in one step.
+pub const cure_rounding: F32 = 0.000_000_06
+
+pub type Rates {
+  first: Arrhenius,
+  second: Arrhenius,
+  scaled_m: F32,
+  scaled_n: F32,
+  fastest_cure_bits: u32,  // The cure at which the second term is highest.
+}
 
 pub fn Rates.new(reaction: Reaction) -> Rates {
   Rates {
@@ -17,20 +31,48 @@ pub fn Rates.new(reaction: Reaction) -> Rates {
     second: reaction.second,
     scaled_m: reaction.m / log_scale,
     scaled_n: reaction.n / log_scale,
+    fastest_cure_bits: if reaction.m > 0.0 {
+      (reaction.m / (reaction.m + reaction.n)).bits()
+    } else {
+      0
+    },
   }
 }
 
 // Returns the logarithms of the rate's two terms. The cure comes as bits, since it's cheaper to
 // turn those into a float than the other way around.
 pub inline fn Rates.exponents(self, cure_bits: u32, kelvin: F32) -> (F32, F32) {
-  // The comparison changes nothing, but it spares `bits` a longer test for NaN.
-  uncured = 1.0 - F32.from_bits(cure_bits)
-  log_uncured = scaled_log2((if uncured < 1.0 { uncured } else { F32(1) }).bits())
-
+  log_uncured = scaled_log_uncured(cure_bits)
   per_kelvin = 1.0 / kelvin
   first = log_uncured.mul_add(@scaled_n, @first.log_at(per_kelvin))
   second = log_uncured.mul_add(@scaled_n, @second.log_at(per_kelvin))
   (first, scaled_log2(cure_bits).mul_add(@scaled_m, second))
+}
+
+inline fn scaled_log_uncured(cure_bits: u32) -> F32 {
+  // The comparison changes nothing, but it spares `bits` a longer test for NaN.
+  uncured = 1.0 - F32.from_bits(cure_bits)
+  scaled_log2((if uncured < 1.0 { uncured } else { F32(1) }).bits())
+}
+
+// Returns the highest that each exponent can be at this cure or a later one, before the temperature
+// takes its part away.
+pub inline fn Rates.highest_bases(self, cure_bits: u32) -> (F32, F32) {
+  log_uncured = scaled_log_uncured(cure_bits)
+  log_cure = scaled_log2(max(cure_bits, @fastest_cure_bits))
+  (
+    log_uncured.mul_add(@scaled_n, @first.log_factor),
+    log_cure.mul_add(@scaled_m, log_uncured.mul_add(@scaled_n, @second.log_factor)),
+  )
+}
+
+// Returns the most that a step can add to the cure that gave these bases, or to a later one, at
+// this temperature or below.
+pub inline fn Rates.most_gain(self, first_base: F32, second_base: F32, kelvin: F32) -> F32 {
+  per_kelvin = 1.0 / kelvin
+  first = exp2_up_to_one(per_kelvin.mul_add(-@first.activation_k, first_base))
+  second = exp2_up_to_one(per_kelvin.mul_add(-@second.activation_k, second_base))
+  (first + second).mul_add(rate_slack, cure_rounding)
 }
 
 // Says whether an exponent could be too large for `gain`. No real resin's is.

@@ -25,3 +25,18 @@ test "the example's resin gains the plain cure, to the last bit" {
 test "so does any other resin" (resin: Resin, cure: u16, kelvin: u16) {
   expect_plain_cure(Reaction(resin, 10.0), F32(cure) / 65_535.0, 223.0 + F32(kelvin) / 60.0)
 }
+
+test "no later cure gains more than most_gain, at that temperature or below" (
+  resin: Resin,
+  cures: [u16; 2],
+  kelvins: [u16; 2],
+) {
+  reaction = Reaction(resin, 10.0)
+  rates = Rates(reaction)
+  cure = F32(min(cures[0], cures[1])) / 65_535.0
+  later = F32(max(cures[0], cures[1])) / 65_535.0
+  cooler_k = 223.0 + F32(min(kelvins[0], kelvins[1])) / 60.0
+  hotter_k = 223.0 + F32(max(kelvins[0], kelvins[1])) / 60.0
+  (first, second) = rates.highest_bases(cure.bits())
+  expect reaction.harden(later, cooler_k) - later <= rates.most_gain(first, second, hotter_k)
+}

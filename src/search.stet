@@ -1,7 +1,6 @@
 // Tries every candidate for each zone, and chooses the plan for the mold.
 import parallel
 import ./batch { Batch, BatchSize }
-import ./family { Family }
 import ./job { Job, Zone }
 import ./plain
 import ./schedule { Schedule, each_candidate }
@@ -45,13 +44,13 @@ fn plain_search(job: Job, zone: Zone) -> Findings {
 fn vector_search(job: Job, zone: Zone, batch_size: BatchSize = default_batch_size) -> Findings {
   tested claim same as plain_search
 
-  trial = Trial(job, zone)
-  family = Family(job, zone.heater)
+  simulator = vector.Simulator(job, zone)
+  family = simulator.family
   root = family.root(job.search.max_minutes)
   size = family.size(job.search.max_minutes)
   parts = parallel.filled_by(size.ceil_div(batch_size), part => {
     first_rank = part * batch_size
-    batch = vector.judge(trial, family, Batch(first_rank, min(batch_size, size - first_rank)))
+    batch = simulator.judge(Batch(first_rank, min(batch_size, size - first_rank)))
     var found = Findings { overheated: batch.overheated, stayed_soft: batch.stayed_soft }
     batch.each_pass((rank, pass) => {
       found.passing.push(Passing { schedule: family.schedule(root, rank), pass })

@@ -5,20 +5,58 @@
 // to part from it.
 import masks
 import ./batch { Batch, Failure }
+import ./bounds { Bounds }
 import ./family { Branch, Family, Node }
-import ./laminate { Laminate }
-import ./lanes { Lane, Lanes, lane_count }
+import ./job { Job, Zone }
+import ./laminate { Laminate, to_kelvin }
+import ./lanes { Lane, Lanes, Row, lane_count }
 import ./verdict { Limits, Pass, Trial }
+
+// How often the lanes are checked for outcomes that are already certain.
+const forecast_minutes = 4
+
+// What's known about every schedule of a run.
+data Known { cured_after: Size? = none, is_peak_final: Bool = false }
 
 // A schedule that's being followed, and those that have yet to part from it.
 type Run {
   node: Node,
   followers: List<Node>,  // The hotter ramps of its chain, hottest first.
   branch: Branch?,        // The next moment in its hold that a live schedule parts from it.
-  cured_after: Size?,
+  known: Known,
 }
 
 type Waiting { run: Run, minute: Size, saved_at: Size }
+
+// A zone with one time step.
+type Model { laminate: Laminate, bounds: Bounds }
+
+// All that the batches of a zone share.
+pub type Simulator {
+  limits: Limits,
+  pub readonly family: Family,
+  full_step: Model,
+  half_step: Model,
+}
+
+pub fn Simulator.new(job: Job, zone: Zone) -> Simulator {
+  Trial { limits, full_step, half_step } = Trial(job, zone)
+  Simulator {
+    limits,
+    family: Family(job, zone.heater),
+    full_step: Model(job, zone, full_step),
+    half_step: Model(job, zone, half_step),
+  }
+}
+
+fn Model.new(job: Job, zone: Zone, take laminate: Laminate) -> Model {
+  Model { bounds: Bounds(job, zone, laminate.steps_per_minute), laminate }
+}
+
+// Judges a batch of the family's schedules. Only those that pass need the halved step.
+pub fn Simulator.judge(self, take batch: Batch) -> Batch {
+  @walk(@half_step, @walk(@full_step, batch))
+}
 
 // A walk through a batch's live schedules, with one time step. It goes depth first, so that few
 // states are saved at a time.
@@ -28,26 +66,33 @@ type Walk {
   limits: Limits,
   batch: Batch,
   lanes: Lanes,
+  bounds: Bounds,
   runs: List<Run?>,
-  idle: u32 = u32.max_value(),  // A bit for each lane that has no run.
+  hottest_k: Row = [0.0; lane_count],  // The highest setpoint of any schedule in each lane's run.
+  idle: u32 = u32.max_value(),         // A bit for each lane that has no run.
   waiting: List<Waiting> = [],
   saved: List<u32> = [],
   chains: List<List<Node>> = [],  // Scratch space for `split`.
 }
 
-// Judges a batch of the family's schedules. Only those that pass need the halved step.
-pub fn judge(trial: Trial, family: Family, take batch: Batch) -> Batch {
-  survivors = walk(trial.full_step, trial.limits, family, batch)
-  walk(trial.half_step, trial.limits, family, survivors)
-}
+fn Simulator.walk(self, model: Model, take batch: Batch) -> Batch {
+  var walk = Walk {
+    family: @family,
+    laminate: model.laminate,
+    limits: @limits,
+    batch,
+    lanes: Lanes(model.laminate),
+    bounds: model.bounds,
+    runs: List.filled(lane_count, none),
+  }
 
-fn walk(laminate: Laminate, limits: Limits, family: Family, take batch: Batch) -> Batch {
-  runs = List<Run?>.filled(lane_count, none)
-  var walk = Walk { family, laminate, limits, batch, lanes: Lanes(laminate), runs }
-  walk.split(family.root(limits.max_minutes), walk.save(0), none)
+  walk.split(@family.root(@limits.max_minutes), walk.save(0), Known {})
+  var minutes = 0
   while walk.fill_lanes() {
-    walk.lanes.advance_minute(laminate)
-    each_lane(walk.lanes.alarms(limits.limit_k) & ~walk.idle, lane => walk.attend(lane))
+    walk.lanes.advance_minute(model.laminate)
+    each_lane(walk.lanes.alarms(@limits.limit_k) & ~walk.idle, lane => walk.attend(lane))
+    minutes += 1
+    if minutes % forecast_minutes == 0 { walk.forecast() }
   }
 
   take walk.batch
@@ -91,8 +136,15 @@ fn Walk.resume(edit self, lane: Lane, take run: Run, minute: Size) {
     run.branch?.minute else @limits.max_minutes
   }
 
-  due_cure = if run.cured_after is none { @limits.min_cure } else { F32.infinity() }
+  due_cure = if run.known.cured_after is none { @limits.min_cure } else { F32.infinity() }
   @lanes.set_alarm(lane, due_minute, due_cure)
+
+  var hottest_c = @family.hottest_c(run.node, run.branch?.minutes_left else 0)
+  for node in run.followers {
+    hottest_c = max(hottest_c, @family.hottest_c(node, node.minutes_left))
+  }
+
+  @hottest_k[lane] = to_kelvin(F32(hottest_c))
   @runs[lane] = run
   @idle &= ~(u32(1) << lane)
 }
@@ -108,30 +160,44 @@ fn Walk.attend(edit self, lane: Lane) {
   if not @lanes.peak_k[lane] < @limits.limit_k { return @fail_all(run, :overheats) }
 
   minute = @lanes.minute(lane)
-  if run.cured_after is none and @lanes.least_cure[lane] >= @limits.min_cure {
-    run.cured_after = minute
+  if run.known.cured_after is none and @lanes.least_cure[lane] >= @limits.min_cure {
+    run.known.cured_after = minute
   }
 
-  node = run.node
+  Run { node, known, .. } = run
   if minute == node.ramp.end_minute and not run.followers.is_empty() {
-    @start_chain(replace(edit run.followers, []), minute, @save(lane), run.cured_after)
+    @start_chain(replace(edit run.followers, []), minute, @save(lane), known)
   }
 
   if run.branch is some(branch) and branch.minute == minute {
     saved_at = @save(lane)
     run.branch = @next_branch(node, @family.rank_after(node, branch))
-    cured_after = run.cured_after
     if run.branch is not none or @is_alive(node) {
       @waiting.push(Waiting { run, minute, saved_at })
     }
 
-    return @split(branch, saved_at, cured_after)
+    return @split(branch, saved_at, known)
   }
 
-  if minute < @limits.max_minutes { return @resume(lane, run, minute) }
-  cured_after = run.cured_after else return @fail_all(run, :stays_soft)
-  pass = Pass { minutes: max(cured_after, node.ramp.end_minute), peak_k: @lanes.peak_k[lane] }
-  @batch.record(node.rank, pass)
+  is_alone = minute >= node.ramp.end_minute and run.branch is none
+  is_over = minute == @limits.max_minutes
+  if known.cured_after is some(cured_after) and (is_over or (is_alone and known.is_peak_final)) {
+    pass = Pass { minutes: max(cured_after, node.ramp.end_minute), peak_k: @lanes.peak_k[lane] }
+    return @batch.record(node.rank, pass)
+  }
+
+  if is_over { @fail_all(run, :stays_soft) } else { @resume(lane, run, minute) }
+}
+
+// Finds the lanes that will never be hotter than they've already been.
+fn Walk.forecast(edit self) {
+  ceiling_k = @bounds.find_ceiling(@laminate, @lanes.points, @hottest_k)
+  each_lane(~@idle, lane => {
+    edit run = @runs[lane] else panic("a lane that isn't idle has a run")
+    if run.known.is_peak_final or not ceiling_k[lane] <= @lanes.peak_k[lane] { return }
+    run.known.is_peak_final = true
+    if run.known.cured_after is not none { @attend(lane) }
+  })
 }
 
 fn Walk.is_alive(self, node: Node) -> Bool {
@@ -143,7 +209,7 @@ fn Walk.next_branch(self, node: Node, from_rank: Size) -> Branch? {
 }
 
 // Queues the live schedules that start a ramp at this branch, as one run for each chain.
-fn Walk.split(edit self, branch: Branch, saved_at: Size, cured_after: Size?) {
+fn Walk.split(edit self, branch: Branch, saved_at: Size, known: Known) {
   chain_count = @family.chain_count(branch)
   @chains.grow_to(chain_count, [])
   @family.each_node(branch, (node, chain) => {
@@ -151,20 +217,14 @@ fn Walk.split(edit self, branch: Branch, saved_at: Size, cured_after: Size?) {
   })
 
   for chain in 0..chain_count {
-    @start_chain(replace(edit @chains[chain], []), branch.minute, saved_at, cured_after)
+    @start_chain(replace(edit @chains[chain], []), branch.minute, saved_at, known)
   }
 }
 
 // Queues a run for the last of these nodes, with the others as its followers.
-fn Walk.start_chain(
-  edit self,
-  take nodes: List<Node>,
-  minute: Size,
-  saved_at: Size,
-  cured_after: Size?,
-) {
+fn Walk.start_chain(edit self, take nodes: List<Node>, minute: Size, saved_at: Size, known: Known) {
   node = nodes.pop() else return
-  run = Run { node, followers: nodes, branch: @next_branch(node, node.rank + 1), cured_after }
+  run = Run { node, followers: nodes, branch: @next_branch(node, node.rank + 1), known }
   @waiting.push(Waiting { run, minute, saved_at })
 }
 

@@ -23,7 +23,9 @@ fn compare(job: Job, zone: Zone, trial: Trial, first_rank: Size, size: Size) -> 
     }
   }
 
-  batch = judge(trial, Family(job, zone.heater), Batch(first_rank, size))
+  var simulator = Simulator(job, zone)
+  simulator.half_step.laminate = trial.half_step
+  batch = simulator.judge(Batch(first_rank, size))
   var found = Judged { overheated: batch.overheated, stayed_soft: batch.stayed_soft }
   batch.each_pass((rank, pass) => found.passes.push((rank, pass)))
   expect found == expected

@@ -1,0 +1,211 @@
+// Bounds on each lane's temperatures for all time to come, so that it can be stopped early.
+//
+// While temperatures are within a factor of two of each other, `blend` subtracts exactly, and
+// rounds only once. A hotter start, a hotter setpoint or more heat then never makes any point
+// cooler after a step, even by a bit. So take a profile that's nowhere below a lane's, and step it
+// with the most heat and the hottest setpoint that the lane could still get. If no point rises,
+// it's a ceiling that the lane never passes.
+//
+// Only that check has to be right. The profiles that it's given are estimates from the balance of
+// heat, and a bad one just leaves its lane running.
+import ./job { Job, Zone }
+import ./laminate { Laminate, Point, blend, slice_layers }
+import ./lanes { PointRows, Row, higher, lane_count, lower, row }
+import ./rates { Rates }
+
+// An estimate allows for this much rounding in each step, which is two units in the last place.
+const rounding_k: F32 = 0.000_06
+
+// A point's part in the balance of heat, in joules for each square meter, kelvin and step.
+type Link {
+  capacity: F32,
+  conductance_above: F32,
+  share_down: F32,  // Of a steady flow of heat into this point, how much goes on to the one below.
+  resistance: F32,  // How much that flow warms it, if the one below is held still.
+}
+
+type BoundRows {
+  inflow: Row,      // The heat that the point's neighbors give it in a step.
+  first_base: Row,  // The parts of the reaction's exponents that don't depend on the temperature.
+  second_base: Row,
+  most_gain: Row,  // The most that its cure can gain in a step, up to `gain_holds_k`.
+  gain_holds_k: Row,
+  sweep: Row,  // What a sweep down leaves for the next one up.
+  bound_k: Row,
+}
+
+pub type Bounds { links: List<Link>, max_cooling: F32, rows: List<BoundRows> }
+
+pub fn Bounds.new(job: Job, zone: Zone, steps_per_minute: Size) -> Bounds {
+  step_seconds = 60.0 / F64(steps_per_minute)
+  (lumps, _) = slice_layers(job, zone)
+
+  // `to_room` is the conductance from a point to the room, through all that's above it.
+  var links = List<Link>(), above = zone.top_loss_w_per_m2_k * step_seconds, to_room = above
+  for lump in reverse lumps {
+    below = lump.conductance_below * step_seconds
+    links.push(Link {
+      capacity: F32(lump.capacity),
+      conductance_above: F32(above),
+      share_down: F32(below / (below + to_room)),
+      resistance: F32(1.0 / (below + to_room)),
+    })
+
+    (above, to_room) = (below, to_room * below / (below + to_room))
+  }
+
+  links.reverse()
+  zeros = [F32(0); lane_count]
+  rows = BoundRows {
+    inflow: zeros,
+    first_base: zeros,
+    second_base: zeros,
+    most_gain: zeros,
+    gain_holds_k: zeros,
+    sweep: zeros,
+    bound_k: zeros,
+  }
+
+  Bounds {
+    max_cooling: F32(zone.heater.max_cooling_w_per_m2 * step_seconds),
+    rows: List.filled(links.size, rows),
+    links,
+  }
+}
+
+// Returns a temperature that no point of each lane will ever pass, as long as its setpoint stays at
+// `setpoint_k` or below. That's infinite if no ceiling was found.
+pub simd fn Bounds.find_ceiling(
+  edit self,
+  laminate: Laminate,
+  points: [PointRows],
+  setpoint_k: Row,
+) -> Row {
+  require points.size == laminate.points.size, points.size == @links.size, points.size == @rows.size
+
+  rates = Rates(laminate.reaction)
+  @find_inflow(laminate, points)
+  for i, point in laminate.points {
+    if point.has_resin { @rows[i].start_gain(rates, points[i]) }
+  }
+
+  // The resin gives more heat as it warms, so the estimate is made again with the heat that it
+  // would give somewhat above the first one.
+  mold_k = points[0].kelvin
+  mold_rise_k = row(k => higher(setpoint_k[k] - mold_k[k], 0.0))
+  var rise_k = @gather_surplus(laminate, mold_rise_k)
+  for i, point in laminate.points {
+    edit rows = @rows[i]
+    if i > 0 { rise_k = @links[i].spread(rows.sweep, rise_k) }
+    kelvin = points[i].kelvin
+    rows.gain_holds_k = row(k => kelvin[k] + higher(rise_k[k].mul_add(1.25, 0.3), 0.0))
+    if point.has_resin {
+      rows.most_gain =
+        row(k => rates.most_gain(rows.first_base[k], rows.second_base[k], rows.gain_holds_k[k]))
+    }
+  }
+
+  rise_k = @gather_surplus(laminate, mold_rise_k)
+  for i in 0..points.size {
+    edit rows = @rows[i]
+    if i > 0 { rise_k = @links[i].spread(rows.sweep, rise_k) }
+    kelvin = points[i].kelvin
+    rows.bound_k = row(k => lower(kelvin[k] + higher(rise_k[k], 0.0), rows.gain_holds_k[k]))
+  }
+
+  @check_ceiling(laminate, points, setpoint_k)
+}
+
+inline fn BoundRows.start_gain(edit self, rates: Rates, point: PointRows) {
+  var first_base = [F32(0); lane_count], second_base = [F32(0); lane_count]
+  for k in 0..lane_count {
+    (first, second) = rates.highest_bases(point.cure_bits[k])
+    first_base[k] = first
+    second_base[k] = second
+  }
+
+  @most_gain = row(k => rates.most_gain(first_base[k], second_base[k], point.kelvin[k]))
+  @first_base = first_base
+  @second_base = second_base
+}
+
+inline fn Bounds.find_inflow(edit self, laminate: Laminate, points: [PointRows]) {
+  var from_below = [F32(0); lane_count]
+  for i, point in points {
+    above_k = if i + 1 < points.size { points[i + 1].kelvin } else { [laminate.room_k; lane_count] }
+    conductance = @links[i].conductance_above
+    to_above = row(k => (point.kelvin[k] - above_k[k]) * conductance)
+    @rows[i].inflow = row(k => from_below[k] - to_above[k])
+    from_below = to_above
+  }
+}
+
+// Estimates how far the mold would rise, if each point that's gaining heat went on gaining it at
+// the same rate until it could pass it all on. `spread` then gives each point above.
+inline fn Bounds.gather_surplus(edit self, laminate: Laminate, mold_rise_k: Row) -> Row {
+  var passed_down = [F32(0); lane_count]
+  for i in reverse 0..@rows.size {
+    edit rows = @rows[i]
+    Link { capacity, share_down, .. } = @links[i]
+    full_cure_heat = laminate.points[i].full_cure_rise_k * capacity
+    rounding = rounding_k * capacity
+    least = if i > 0 { F32(0) } else { -F32.infinity() }
+    heat = row(k => {
+      surplus = rows.most_gain[k].mul_add(full_cure_heat, rows.inflow[k] + rounding)
+      higher(surplus, least) + passed_down[k]
+    })
+
+    rows.sweep = heat
+    passed_down = row(k => heat[k] * share_down)
+  }
+
+  heat = @rows[0].sweep
+  (max_cooling, resistance) = (@max_cooling, @links[0].resistance)
+  row(k => higher((heat[k] - max_cooling) * resistance, mold_rise_k[k]))
+}
+
+// Returns a point's change in temperature, given that of the one below.
+inline fn Link.spread(self, heat: Row, below_k: Row) -> Row {
+  Link { share_down, resistance, .. } = self
+  row(k => below_k[k].mul_add(share_down, heat[k] * resistance))
+}
+
+inline fn Bounds.check_ceiling(
+  edit self,
+  laminate: Laminate,
+  points: [PointRows],
+  setpoint_k: Row,
+) -> Row {
+  var swept_k = [laminate.room_k; lane_count], hottest_k = copy setpoint_k
+  var coldest_k = [laminate.room_k; lane_count]
+  for i, point in reverse laminate.points {
+    edit rows = @rows[i]
+    Point { full_cure_rise_k, share_from_above, .. } = point
+    kelvin = points[i].kelvin
+    warmed_k = row(k => rows.most_gain[k].mul_add(full_cure_rise_k, rows.bound_k[k]))
+    hottest_k = row(k => higher(hottest_k[k], warmed_k[k]))
+    coldest_k = row(k => lower(coldest_k[k], kelvin[k]))
+    swept_k = row(k => blend(warmed_k[k], swept_k[k], share_from_above))
+    rows.sweep = swept_k
+  }
+
+  swept_k = row(k => laminate.thermostat(swept_k[k], setpoint_k[k]))
+  @rows[0].sweep = swept_k
+  var most_rise_k = [F32(0); lane_count], ceiling_k = [F32(0); lane_count]
+  for i, point in laminate.points {
+    rows = @rows[i]
+    share = point.share_from_below
+    swept_k = row(k => blend(rows.sweep[k], swept_k[k], share))
+    most_rise_k = row(k => higher(most_rise_k[k], swept_k[k] - rows.bound_k[k]))
+    ceiling_k = row(k => higher(ceiling_k[k], rows.bound_k[k]))
+  }
+
+  lowest_k = lowest_exact_k(laminate)
+  row(k => {
+    is_exact = (coldest_k[k] >= lowest_k) & (hottest_k[k] <= 2.0 * lowest_k)
+    if is_exact & (most_rise_k[k] <= 0.0) { ceiling_k[k] } else { F32.infinity() }
+  })
+}
+
+// Bounds are only used from this temperature up to twice it.
+pub inline fn lowest_exact_k(laminate: Laminate) -> F32 { laminate.room_k - 1.0 }
