@@ -116,6 +116,9 @@ pub simd fn Bounds.find_ceiling(
   @check_ceiling(laminate, points, setpoint_k)
 }
 
+// Returns a point's part of the bound that was last found. It only holds in the lanes that had one.
+pub inline fn Bounds.at(self, point: Size) -> Row { @rows[point].bound_k }
+
 inline fn BoundRows.start_gain(edit self, rates: Rates, point: PointRows) {
   var first_base = [F32(0); lane_count], second_base = [F32(0); lane_count]
   for k in 0..lane_count {

@@ -45,7 +45,7 @@ pub type Lanes {
   pub readonly points: List<PointRows>,
   pub readonly peak_k: Row,
   pub readonly least_cure: Row,
-  minutes: Row,  // Each lane keeps its own time.
+  pub readonly minutes: Row,  // Each lane keeps its own time.
   ramps: Ramps,
   due_minute: Row,
   due_cure: Row,

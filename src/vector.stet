@@ -5,8 +5,8 @@
 // to part from it.
 import masks
 import ./batch { Batch, Failure }
-import ./bounds { Bounds }
 import ./family { Branch, Family, Node }
+import ./forecast { Forecaster }
 import ./job { Job, Zone }
 import ./laminate { Laminate, to_kelvin }
 import ./lanes { Lane, Lanes, Row, lane_count }
@@ -29,7 +29,7 @@ type Run {
 type Waiting { run: Run, minute: Size, saved_at: Size }
 
 // A zone with one time step.
-type Model { laminate: Laminate, bounds: Bounds }
+type Model { laminate: Laminate, forecaster: Forecaster }
 
 // All that the batches of a zone share.
 pub type Simulator {
@@ -44,13 +44,13 @@ pub fn Simulator.new(job: Job, zone: Zone) -> Simulator {
   Simulator {
     limits,
     family: Family(job, zone.heater),
-    full_step: Model(job, zone, full_step),
-    half_step: Model(job, zone, half_step),
+    full_step: Model(job, zone, limits, full_step),
+    half_step: Model(job, zone, limits, half_step),
   }
 }
 
-fn Model.new(job: Job, zone: Zone, take laminate: Laminate) -> Model {
-  Model { bounds: Bounds(job, zone, laminate.steps_per_minute), laminate }
+fn Model.new(job: Job, zone: Zone, limits: Limits, take laminate: Laminate) -> Model {
+  Model { forecaster: Forecaster(job, zone, laminate, limits), laminate }
 }
 
 // Judges a batch of the family's schedules. Only those that pass need the halved step.
@@ -66,7 +66,7 @@ type Walk {
   limits: Limits,
   batch: Batch,
   lanes: Lanes,
-  bounds: Bounds,
+  forecaster: Forecaster,
   runs: List<Run?>,
   hottest_k: Row = [0.0; lane_count],  // The highest setpoint of any schedule in each lane's run.
   idle: u32 = u32.max_value(),         // A bit for each lane that has no run.
@@ -82,7 +82,7 @@ fn Simulator.walk(self, model: Model, take batch: Batch) -> Batch {
     limits: @limits,
     batch,
     lanes: Lanes(model.laminate),
-    bounds: model.bounds,
+    forecaster: model.forecaster,
     runs: List.filled(lane_count, none),
   }
 
@@ -189,12 +189,13 @@ fn Walk.attend(edit self, lane: Lane) {
   if is_over { @fail_all(run, :stays_soft) } else { @resume(lane, run, minute) }
 }
 
-// Finds the lanes that will never be hotter than they've already been.
+// Stops the lanes whose outcomes are already certain.
 fn Walk.forecast(edit self) {
-  ceiling_k = @bounds.find_ceiling(@laminate, @lanes.points, @hottest_k)
-  each_lane(~@idle, lane => {
+  forecast = @forecaster.forecast(@laminate, @limits, @lanes, @hottest_k)
+  each_lane(forecast.stays_soft & ~@idle, lane => @fail_all(@release(lane), :stays_soft))
+  each_lane(forecast.is_peak_final & ~@idle, lane => {
     edit run = @runs[lane] else panic("a lane that isn't idle has a run")
-    if run.known.is_peak_final or not ceiling_k[lane] <= @lanes.peak_k[lane] { return }
+    if run.known.is_peak_final { return }
     run.known.is_peak_final = true
     if run.known.cured_after is not none { @attend(lane) }
   })

@@ -1,0 +1,88 @@
+// Bounds on how long resin takes to cure.
+//
+// A step's gain is its pace, k1 + k2, which depends only on the temperature, times a shape from 0
+// to 1 that depends almost only on the cure. So the paces of the steps that are still needed add up
+// to a dose, which can be tabled by the cure.
+import ./lanes { higher }
+import ./powers { exp2_up_to_one }
+import ./rates { cure_rounding, rate_slack }
+import ./reaction { Arrhenius, Reaction }
+
+// A power of two, so that finding a cure's cell is exact.
+const cell_count = 1024
+
+pub type Doses {
+  first: Arrhenius,
+  second: Arrhenius,
+
+  // The table holds up to this temperature, and from this pace, below which rounding would matter
+  // too much.
+  hottest_k: F32,
+  slowest_pace: F32,
+  least: List<F32>,  // By cell, with one more for a cure of 1.
+}
+
+pub fn Doses.new(reaction: Reaction, min_cure: F32, coldest_k: F32, hottest_k: F32) -> Doses {
+  fastest_pace = min(exact_pace(reaction, hottest_k), 2.0)
+  slowest_pace = max(fastest_pace / 64.0, 1e-18)
+  rounding = F64(cure_rounding) / slowest_pace
+  most_share = max(first_share(reaction, coldest_k), first_share(reaction, hottest_k))
+
+  // A step keeps the shape that it started with, so a cell takes the highest of any that reach it.
+  var highest = List.filled(cell_count, 0.0)
+  for cell in 0..cell_count {
+    top = shape(reaction, most_share, edge(cell + 1), edge(cell)) * F64(rate_slack) + rounding
+    reach = (top * max(fastest_pace, slowest_pace) * F64(cell_count)).to_int_clamped(0, cell_count)
+    for edit other in highest[cell..min(cell + reach + 3, cell_count)] { other = max(other, top) }
+  }
+
+  var least = List.filled(cell_count + 1, F32(0)), dose = 0.0
+  for cell in reverse 0..cell_count {
+    least[cell] = F32(dose)
+    dose += max(min(edge(cell + 1), F64(min_cure)) - edge(cell), 0.0) / highest[cell]
+  }
+
+  Doses {
+    first: reaction.first,
+    second: reaction.second,
+    hottest_k,
+    slowest_pace: F32(slowest_pace),
+    least,
+  }
+}
+
+fn edge(cell: Size) -> F64 { F64(cell) / F64(cell_count) }
+
+fn exact_log(term: Arrhenius, kelvin: F32) -> F64 {
+  F64(term.log_factor) - F64(term.activation_k) / F64(kelvin)
+}
+
+fn exact_pace(reaction: Reaction, kelvin: F32) -> F64 {
+  exact_log(reaction.first, kelvin).exp2() + exact_log(reaction.second, kelvin).exp2()
+}
+
+// The share of the pace that's k1. It only rises or only falls with the temperature.
+fn first_share(reaction: Reaction, kelvin: F32) -> F64 {
+  1.0 / (1.0 + (exact_log(reaction.second, kelvin) - exact_log(reaction.first, kelvin)).exp2())
+}
+
+// The cure is given twice, since the shape rises with one use of it and falls with the other.
+fn shape(reaction: Reaction, share: F64, catalyst: F64, used_up: F64) -> F64 {
+  (share + (1.0 - share) * catalyst.pow(F64(reaction.m))) * (1.0 - used_up).pow(F64(reaction.n))
+}
+
+inline fn Doses.pace(self, kelvin: F32) -> F32 {
+  per_kelvin = 1.0 / kelvin
+  exp2_up_to_one(@first.log_at(per_kelvin)) + exp2_up_to_one(@second.log_at(per_kelvin))
+}
+
+inline fn cell_of(cure: F32) -> Size { (cure * F32(cell_count)).to_int_clamped(0, cell_count) }
+
+pub inline fn Doses.least_needed(self, cure: F32) -> F32 { @least[cell_of(cure)] }
+
+// Returns the most that a step adds to the dose at this temperature or below, which is infinite
+// beyond the table's range.
+pub inline fn Doses.most_per_step(self, kelvin: F32) -> F32 {
+  pace = @pace(kelvin)
+  if (kelvin <= @hottest_k) & (pace < 1.0) { higher(pace, @slowest_pace) } else { F32.infinity() }
+}
