@@ -1,8 +1,9 @@
 // A range of ranks that one core judges, and what has become of each.
+import sorted/numbers
+import ./entry { Entry, pack, pass_of, place_bits }
 import ./verdict { Pass }
 
-pub const max_batch_size = 1 << 15
-pub type BatchSize = Int where 1 <= it <= max_batch_size
+pub type BatchSize = Int where 1 <= it <= 1 << place_bits
 
 pub type Failure = overheats | stays_soft
 
@@ -12,13 +13,12 @@ pub type Batch {
   pub readonly overheated: Size = 0,
   pub readonly stayed_soft: Size = 0,
   alive: List<u64>,  // A bit for each schedule that hasn't failed.
-  passes: List<Pass>,
+  entries: List<Entry>,
 }
 
 pub fn Batch.new(first_rank: Size, size: BatchSize) -> Batch {
   alive = List.filled_by(size.ceil_div(64), word => low_bits(min(size - 64 * word, 64)))
-  passes = List.filled(size, Pass { minutes: 0, peak_k: 0.0 })
-  Batch { first_rank, end_rank: first_rank + size, alive, passes }
+  Batch { first_rank, end_rank: first_rank + size, alive, entries: List.filled(size, 0) }
 }
 
 inline fn low_bits(count: Int) -> u64 {
@@ -66,15 +66,23 @@ pub fn Batch.fail_all(edit self, from_rank: Size, end_rank: Size, failure: Failu
 }
 
 // Records a pass with one time step. The worse of the two steps' results is kept.
-pub fn Batch.record(edit self, rank: Size, pass: Pass) {
-  edit kept = @passes[rank - @first_rank]
-  kept = Pass { minutes: max(kept.minutes, pass.minutes), peak_k: max(kept.peak_k, pass.peak_k) }
+pub fn Batch.record(edit self, rank: Size, ramp_count: Size, pass: Pass) {
+  place = rank - @first_rank
+  kept = pass_of(@entries[place])
+  worse = Pass { minutes: max(kept.minutes, pass.minutes), peak_k: max(kept.peak_k, pass.peak_k) }
+  @entries[place] = pack(worse, ramp_count, place)
 }
 
-pub fn Batch.each_pass(self, visit: fn(Size, Pass)) {
-  var from = @first_rank
+pub fn Batch.alive_count(self) -> Size { @alive.sum(word => word.count_ones()) }
+
+pub fn Batch.sorted_passes(self) -> List<Entry> {
+  var passes = List<Entry>(), from = @first_rank
+  passes.reserve(@alive_count())
   while @first_alive(from, @end_rank) is some(rank) {
-    visit(rank, @passes[rank - @first_rank])
+    passes.push(@entries[rank - @first_rank])
     from = rank + 1
   }
+
+  numbers.sort_ints(edit passes)
+  passes
 }

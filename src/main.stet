@@ -3,9 +3,10 @@ import cli
 import io
 import parallel
 import system
-import ./job { InvalidJob, Job }
+import ./job { InvalidJob, Job, Zone }
+import ./listing { Listing }
 import ./report
-import ./search
+import ./search { Passing, Summary }
 
 // Finds the shortest heating schedule that cures each zone of a blade's mold without overheating
 // it.
@@ -27,17 +28,39 @@ fn read_job(file: cli.FileOrDash) -> Job {
   job.parse(source)
 }
 
+// A zone's passing schedules, if they're to be printed.
+type Passes = unlisted | plain(List<Passing>) | packed(Listing)
+
+fn search_zone(given: Job, zone: Zone, options: Options) -> (Summary, Passes) {
+  if options.plain {
+    findings = search.plain_search(given, zone)
+    return (
+      findings.summary(),
+      if options.all { :plain(findings.shortest_first()) } else { :unlisted },
+    )
+  }
+
+  if not options.all { return (search.summarize(given, zone), :unlisted) }
+  (summary, listing) = search.list(given, zone)
+  (summary, :packed(listing))
+}
+
 // Prints the plan, and returns the exit code.
 fn plan(given: Job, options: Options) -> u8 {
-  simulator: search.Simulator = if options.plain { :plain } else { :vector }
-  findings = parallel.map(given.zones, zone => search.search_zone(given, zone, simulator))
-  opening_minute = search.opening_minute(findings)
+  found = parallel.map(given.zones, zone => search_zone(given, zone, options))
+  opening_minute = search.opening_minute(found.map(((summary, _)) => copy summary))
+  texts = parallel.filled_by(found.size, i => {
+    report.zone_text(given, given.zones[i], found[i].0, opening_minute)
+  })
+
   io.with_stdout(print => {
-    for i, zone in given.zones {
-      print(report.zone_text(given, zone, findings[i], opening_minute))
-      if options.all and not findings[i].passing.is_empty() {
-        print("\n")
-        for passing in findings[i].shortest_first() { print(report.passing_line(passing)) }
+    for i, (summary, passes) in found {
+      print(texts[i])
+      if options.all and summary.passed > 0 { print("\n") }
+      match passes {
+        :unlisted => {}
+        :plain(list) => for passing in list { print(report.passing_line(passing)) }
+        :packed(listing) => report.print_listing(listing, print)
       }
 
       print("\n")

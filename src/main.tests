@@ -51,6 +51,7 @@ test "--all lists every passing schedule, shortest first" with scenarios {
       .lines()
       .filter(line => line.contains(", peak "))
       .map(line => "{line}")
+    expect run_command("panel.json --all") == run_command("panel.json --all --plain")
     expect listed.size == 2 + 9
     expect listed[..3] == [
       "  159 min, peak 95.63 °C: ramp to 50 °C in 25 min, hold 45 min, ramp to 70 °C in 20 min, hold 69 min",

@@ -2,13 +2,17 @@
 import unicode
 import ./job { Job, Zone }
 import ./laminate { to_celsius }
+import ./listing { Listing, Ranked }
 import ./plain { profile_after }
-import ./search { Findings, Passing }
-import ./verdict { Trial }
+import ./search { Passing, Summary }
+import ./verdict { Pass, Trial }
 
-pub fn zone_text(job: Job, zone: Zone, findings: Findings, opening_minute: Size?) -> Text {
-  counts = counts_text(findings)
-  best = findings.shortest() else return "Zone {zone.name}: no schedule passes\n  {counts}\n"
+const lines_per_block = 2048
+const lines_per_text = 128
+
+pub fn zone_text(job: Job, zone: Zone, summary: Summary, opening_minute: Size?) -> Text {
+  counts = counts_text(summary)
+  best = summary.shortest else return "Zone {zone.name}: no schedule passes\n  {counts}\n"
   title = "Zone {zone.name}: {duration_text(best.pass.minutes)}\n  {counts}\n"
 
   var timetable: List<List<Text>> = [["minute", "heater"]]
@@ -25,13 +29,13 @@ pub fn zone_text(job: Job, zone: Zone, findings: Findings, opening_minute: Size?
   "{title}\n{table_text(timetable)}\n{table_text(layer_rows(job, zone, best, last_minute))}"
 }
 
-fn counts_text(findings: Findings) -> Text {
-  if findings.tried() == 0 {
+fn counts_text(summary: Summary) -> Text {
+  if summary.tried() == 0 {
     return "The search has none to try. Raise max_minutes, or lower temperature_step_c."
   }
 
-  "{findings.passing.size.with_commas()} of {findings.tried().with_commas()} schedules pass, "
-    + "{findings.overheated.with_commas()} overheat, {findings.stayed_soft.with_commas()} stay soft"
+  "{summary.passed.with_commas()} of {summary.tried().with_commas()} schedules pass, "
+    + "{summary.overheated.with_commas()} overheat, {summary.stayed_soft.with_commas()} stay soft"
 }
 
 // Returns each ramp and hold, with the minute that it starts.
@@ -76,6 +80,42 @@ fn layer_rows(job: Job, zone: Zone, best: Passing, minutes: Size) -> List<List<T
 pub fn passing_line(passing: Passing) -> Text {
   actions = steps(passing).map(((_, action)) => copy action).join(", ")
   "  {passing.pass.minutes} min, peak {to_celsius(passing.pass.peak_k).to_fixed(2)} °C: {actions}\n"
+}
+
+// Prints what `passing_line` would for each schedule, shortest first. All cores write the lines, a
+// block at a time.
+pub fn print_listing<E>(listing: Listing, print: fn([u8]) fails E) {
+  var reader = listing.shortest_first(), block = List<Ranked>()
+  var texts = List<Text>.filled(lines_per_block / lines_per_text, "")
+  loop {
+    block.clear()
+    while block.size < lines_per_block and reader.next() is some(ranked) { block.push(ranked) }
+    if block.is_empty() { return }
+
+    texts.parallel_each((i, edit text) => {
+      text.clear()
+      start = min(i * lines_per_text, block.size)
+      for ranked in block[start..].first_items(lines_per_text) {
+        add_line(edit text, listing, ranked)
+      }
+    })
+
+    for text in texts { print(text) }
+  }
+}
+
+fn add_line(edit text: Text, listing: Listing, ranked: Ranked) {
+  Pass { minutes, peak_k } = ranked.pass
+  text.add("  {minutes} min, peak {to_celsius(peak_k).to_fixed(2)} °C: ")
+  var ramp_end: Size = 0
+  listing.each_ramp(ranked.rank, ramp => {
+    if ramp_end > 0 { text.add(", hold {ramp.start_minute - ramp_end} min, ") }
+    text.add("ramp to {ramp.to_c} °C in {ramp.end_minute - ramp.start_minute} min")
+    ramp_end = ramp.end_minute
+  })
+
+  if minutes > ramp_end { text.add(", hold {minutes - ramp_end} min") }
+  text.push('\n')
 }
 
 pub fn opening_line(opening_minute: Size?) -> Text {

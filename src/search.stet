@@ -2,9 +2,10 @@
 import parallel
 import ./batch { Batch, BatchSize }
 import ./job { Job, Zone }
+import ./listing { Listing, Part }
 import ./plain
 import ./schedule { Schedule, each_candidate }
-import ./vector
+import ./vector { Simulator }
 import ./verdict { Pass, Trial }
 
 // A core takes this many schedules at a time. With fewer, it would spend longer getting to them
@@ -13,21 +14,21 @@ const default_batch_size = 1 << 14
 
 pub data Passing { schedule: Schedule, pass: Pass }
 
-// What the search found for one zone. `passing` is in the order that the schedules were tried.
-pub data Findings { passing: List<Passing> = [], overheated: Size = 0, stayed_soft: Size = 0 }
-
-pub fn Findings.tried(self) -> Int { @passing.size + @overheated + @stayed_soft }
-
-pub type Simulator = vector | plain
-
-pub fn search_zone(job: Job, zone: Zone, simulator: Simulator) -> Findings {
-  match simulator {
-    :vector => vector_search(job, zone)
-    :plain => plain_search(job, zone)
-  }
+// What the report says of a zone, unless it lists every passing schedule.
+pub data Summary {
+  passed: Size = 0,
+  overheated: Size = 0,
+  stayed_soft: Size = 0,
+  shortest: Passing? = none,
 }
 
-fn plain_search(job: Job, zone: Zone) -> Findings {
+pub fn Summary.tried(self) -> Int { @passed + @overheated + @stayed_soft }
+
+// What the plain search found for one zone. `passing` is in the order that the schedules were
+// tried.
+pub data Findings { passing: List<Passing> = [], overheated: Size = 0, stayed_soft: Size = 0 }
+
+pub fn plain_search(job: Job, zone: Zone) -> Findings {
   trial = Trial(job, zone)
   var findings = Findings {}
   each_candidate(job, zone.heater, schedule => {
@@ -37,34 +38,6 @@ fn plain_search(job: Job, zone: Zone) -> Findings {
       :passes(pass) => findings.passing.push(Passing { schedule, pass })
     }
   })
-
-  findings
-}
-
-fn vector_search(job: Job, zone: Zone, batch_size: BatchSize = default_batch_size) -> Findings {
-  tested claim same as plain_search
-
-  simulator = vector.Simulator(job, zone)
-  family = simulator.family
-  root = family.root(job.search.max_minutes)
-  size = family.size(job.search.max_minutes)
-  parts = parallel.filled_by(size.ceil_div(batch_size), part => {
-    first_rank = part * batch_size
-    batch = simulator.judge(Batch(first_rank, min(batch_size, size - first_rank)))
-    var found = Findings { overheated: batch.overheated, stayed_soft: batch.stayed_soft }
-    batch.each_pass((rank, pass) => {
-      found.passing.push(Passing { schedule: family.schedule(root, rank), pass })
-    })
-
-    found
-  })
-
-  var findings = Findings {}
-  for part in take parts {
-    findings.overheated += part.overheated
-    findings.stayed_soft += part.stayed_soft
-    findings.passing.append(part.passing)
-  }
 
   findings
 }
@@ -91,26 +64,71 @@ pub fn Findings.shortest_first(self) -> List<Passing> {
   @passing.sorted_by(passing => passing.rank())
 }
 
+pub fn Findings.summary(self) -> Summary {
+  Summary {
+    passed: @passing.size,
+    overheated: @overheated,
+    stayed_soft: @stayed_soft,
+    shortest: @shortest(),
+  }
+}
+
+// Finds every passing schedule of a zone, with the fast simulation.
+pub fn list(
+  job: Job,
+  zone: Zone,
+  batch_size: BatchSize = default_batch_size,
+) -> (Summary, Listing) {
+  simulator = Simulator(job, zone)
+  last_minute = job.search.max_minutes
+  size = simulator.family.size(last_minute)
+  judged = parallel.filled_by(size.ceil_div(batch_size), i => {
+    first_rank = i * batch_size
+    batch = simulator.judge(Batch(first_rank, min(batch_size, size - first_rank)))
+    (batch.overheated, batch.stayed_soft, Part { first_rank, entries: batch.sorted_passes() })
+  })
+
+  var summary = Summary {}, listing = Listing { family: simulator.family, last_minute, parts: [] }
+  for (overheated, stayed_soft, part) in take judged {
+    summary.overheated += overheated
+    summary.stayed_soft += stayed_soft
+    listing.parts.push(part)
+  }
+
+  summary.passed = listing.size()
+  summary.shortest = shortest_in(listing)
+  (summary, listing)
+}
+
+fn shortest_in(listing: Listing) -> Passing? {
+  best = try listing.shortest_first().first()
+  Passing { schedule: listing.schedule(best.rank), pass: best.pass }
+}
+
+pub fn summarize(job: Job, zone: Zone) -> Summary {
+  tested claim same as plain_summary
+
+  list(job, zone).0
+}
+
+fn plain_summary(job: Job, zone: Zone) -> Summary { plain_search(job, zone).summary() }
+
 // Returns the first minute by which every zone has finished, or none if one has no passing
 // schedule.
-pub fn opening_minute(zones: [Findings]) -> Size? {
-  claim (result is none) == zones.any(zone => zone.passing.is_empty())
+pub fn opening_minute(zones: [Summary]) -> Size? {
+  claim (result is none) == zones.any(zone => zone.shortest is none)
 
   // The mold never opens before a zone's schedule is over.
   claim if result is some(minute) {
-    every zone in zones {
-      zone.shortest() is some(best) and best.pass.minutes <= minute
-    }
+    every zone in zones { zone.shortest is some(best) and best.pass.minutes <= minute }
   }
 
-  // Nor does it wait for nothing: some zone has no schedule that's over any sooner.
+  // Nor does it wait for nothing: some zone's schedule isn't over any sooner.
   claim if result is some(minute) and minute > 0 {
-    any zone in zones {
-      every other in zone.passing { minute <= other.pass.minutes }
-    }
+    any zone in zones { zone.shortest is some(best) and minute <= best.pass.minutes }
   }
 
   var minute: Size = 0
-  for zone in zones { minute = max(minute, (try zone.shortest()).pass.minutes) }
+  for zone in zones { minute = max(minute, (try zone.shortest).pass.minutes) }
   minute
 }

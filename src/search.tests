@@ -1,6 +1,6 @@
 import ./job { Search }
 import ./reference
-import ./samples { blade, coarse_search, strong_heater }
+import ./samples { any_job, blade, coarse_search, strong_heater }
 
 const small_search = Search {
   max_minutes: 400,
@@ -13,6 +13,24 @@ const small_search = Search {
 
 fn passing(minutes: Size, peak_k: F32 = 350.0) -> Passing {
   Passing { schedule: Schedule(strong_heater, 25).then(0, 60, 1), pass: Pass { minutes, peak_k } }
+}
+
+// Compares all that the fast search finds with the plain one's findings, and returns those.
+fn expect_listed(job: Job, zone: Zone, batch_size: BatchSize) -> ignorable Findings {
+  expected = plain_search(job, zone)
+  (summary, listing) = list(job, zone, batch_size)
+  expect summary == expected.summary()
+  expect summarize(job, zone) == summary
+  expect listing.shortest_first().map(one => {
+    Passing { schedule: listing.schedule(one.rank), pass: one.pass }
+  }) == expected.shortest_first()
+
+  expected
+}
+
+test "generated jobs give the plain search's list" (extra_layers: u8, batch_size: u8) {
+  job = any_job(1 + extra_layers % 3)
+  expect_listed(job, job.zones[0], 1 + Int(batch_size))
 }
 
 test "the findings are those of judging each candidate alone, whatever the batch size" {
@@ -28,20 +46,18 @@ test "the findings are those of judging each candidate alone, whatever the batch
 
   expect expected.passing.size > 0 and expected.overheated > 0 and expected.stayed_soft > 0
   expect plain_search(job, zone) == expected
-  expect vector_search(job, zone, batch_size: each(1, 4, 1000)) == expected
+  expect_listed(job, zone, batch_size: each(1, 4, 1000))
 }
 
 test "passes stay in order when a zone is split among cores" {
   search = Search { ..coarse_search, max_minutes: 100, temperature_step_c: 7, hold_step_minutes: 6 }
   job = Job { ..blade(), min_cure_percent: 30.0, search }
-  found = vector_search(job, job.zones[2], batch_size: 200)
-  expect found == plain_search(job, job.zones[2])
-  expect found.passing.size > 256
+  expect expect_listed(job, job.zones[2], batch_size: 200).passing.size > 256
 }
 
 test "a schedule isn't over until its last ramp is, even if it cured before that" {
   job = Job { ..blade(), search: small_search }
-  found = search_zone(job, job.zones[2], :vector).passing
+  found = expect_listed(job, job.zones[2], default_batch_size).passing
   expect found.all(one => one.schedule.last_hold_start() <= one.pass.minutes <= 400)
   expect found.any(one => one.schedule.last_hold_start() == one.pass.minutes)
 }
@@ -53,10 +69,10 @@ test "the coolest of the shortest schedules wins" {
 }
 
 test "the mold opens when the slowest zone has finished" {
-  slow = Findings { passing: [passing(400), passing(300)] }
-  quick = Findings { passing: [passing(60), passing(500)] }
+  slow = Findings { passing: [passing(400), passing(300)] }.summary()
+  quick = Findings { passing: [passing(60), passing(500)] }.summary()
   expect opening_minute([quick, slow, quick]) == 300
-  expect opening_minute([slow, Findings { overheated: 3 }]) is none
+  expect opening_minute([slow, Summary { overheated: 3 }]) is none
 }
 
 // What a controller would do with the schedule, worked out from its ramps alone.
@@ -73,12 +89,12 @@ fn programmed_c(schedule: Schedule, room_c: Int, minute: F64) -> F64 {
 test "in the independent model, no zone is soft or scorched when the mold opens" {
   search = Search { ..small_search, hold_step_minutes: 150, steps_per_minute: 6 }
   job = Job { ..blade(), min_cure_percent: each(20.0, 90.0), search }
-  findings = job.zones.map(zone => search_zone(job, zone, :vector))
+  findings = job.zones.map(zone => summarize(job, zone))
   opening = opening_minute(findings) else panic("every zone should have a schedule")
 
   until_opening = Job { ..job, search: Search { ..search, max_minutes: opening } }
   for i, zone in job.zones {
-    best = findings[i].shortest() else panic("every zone should have a schedule")
+    best = findings[i].shortest else panic("every zone should have a schedule")
     found = reference.run(
       until_opening,
       zone,

@@ -34,7 +34,7 @@ type Model { laminate: Laminate, forecaster: Forecaster }
 // All that the batches of a zone share.
 pub type Simulator {
   limits: Limits,
-  pub readonly family: Family,
+  pub readonly family: Frozen<Family>,
   full_step: Model,
   half_step: Model,
 }
@@ -43,7 +43,7 @@ pub fn Simulator.new(job: Job, zone: Zone) -> Simulator {
   Trial { limits, full_step, half_step } = Trial(job, zone)
   Simulator {
     limits,
-    family: Family(job, zone.heater),
+    family: Frozen.of(Family(job, zone.heater)),
     full_step: Model(job, zone, limits, full_step),
     half_step: Model(job, zone, limits, half_step),
   }
@@ -77,7 +77,7 @@ type Walk {
 
 fn Simulator.walk(self, model: Model, take batch: Batch) -> Batch {
   var walk = Walk {
-    family: @family,
+    family: @family.value,
     laminate: model.laminate,
     limits: @limits,
     batch,
@@ -183,7 +183,7 @@ fn Walk.attend(edit self, lane: Lane) {
   is_over = minute == @limits.max_minutes
   if known.cured_after is some(cured_after) and (is_over or (is_alone and known.is_peak_final)) {
     pass = Pass { minutes: max(cured_after, node.ramp.end_minute), peak_k: @lanes.peak_k[lane] }
-    return @batch.record(node.rank, pass)
+    return @batch.record(node.rank, node.ramp_count, pass)
   }
 
   if is_over { @fail_all(run, :stays_soft) } else { @resume(lane, run, minute) }

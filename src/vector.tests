@@ -1,4 +1,5 @@
 import sim
+import ./entry { pass_of, place_of }
 import ./job { Job, Search, Zone }
 import ./plain
 import ./samples { any_job, blade, coarse_search }
@@ -27,7 +28,10 @@ fn compare(job: Job, zone: Zone, trial: Trial, first_rank: Size, size: Size) -> 
   simulator.half_step.laminate = trial.half_step
   batch = simulator.judge(Batch(first_rank, size))
   var found = Judged { overheated: batch.overheated, stayed_soft: batch.stayed_soft }
-  batch.each_pass((rank, pass) => found.passes.push((rank, pass)))
+  for entry in batch.sorted_passes().sorted_by(place_of) {
+    found.passes.push((first_rank + place_of(entry), pass_of(entry)))
+  }
+
   expect found == expected
   found
 }
