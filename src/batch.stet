@@ -16,9 +16,14 @@ pub type Batch {
   entries: List<Entry>,
 }
 
-pub fn Batch.new(first_rank: Size, size: BatchSize) -> Batch {
+pub fn Batch.new(first_rank: Size, size: BatchSize, is_listed: Bool) -> Batch {
   alive = List.filled_by(size.ceil_div(64), word => low_bits(min(size - 64 * word, 64)))
-  Batch { first_rank, end_rank: first_rank + size, alive, entries: List.filled(size, 0) }
+  Batch {
+    first_rank,
+    end_rank: first_rank + size,
+    alive,
+    entries: List.filled(if is_listed { size } else { 0 }, 0),
+  }
 }
 
 inline fn low_bits(count: Int) -> u64 {

@@ -8,8 +8,9 @@
 //
 // Only that check has to be right. The profiles that it's given are estimates from the balance of
 // heat, and a bad one just leaves its lane running.
+import masks
 import ./job { Job, Zone }
-import ./laminate { Laminate, Point, blend, slice_layers }
+import ./laminate { Laminate, blend, slice_layers }
 import ./lanes { PointRows, Row, higher, lane_count, lower, row }
 import ./rates { Rates }
 
@@ -34,7 +35,7 @@ type BoundRows {
   bound_k: Row,
 }
 
-pub type Bounds { links: List<Link>, max_cooling: F32, rows: List<BoundRows> }
+pub type Bounds { links: List<Link>, max_heating: F32, max_cooling: F32, rows: List<BoundRows> }
 
 pub fn Bounds.new(job: Job, zone: Zone, steps_per_minute: Size) -> Bounds {
   step_seconds = 60.0 / F64(steps_per_minute)
@@ -67,6 +68,7 @@ pub fn Bounds.new(job: Job, zone: Zone, steps_per_minute: Size) -> Bounds {
   }
 
   Bounds {
+    max_heating: F32(zone.heater.max_heating_w_per_m2 * step_seconds),
     max_cooling: F32(zone.heater.max_cooling_w_per_m2 * step_seconds),
     rows: List.filled(links.size, rows),
     links,
@@ -143,28 +145,39 @@ inline fn Bounds.find_inflow(edit self, laminate: Laminate, points: [PointRows])
   }
 }
 
-// Estimates how far the mold would rise, if each point that's gaining heat went on gaining it at
-// the same rate until it could pass it all on. `spread` then gives each point above.
 inline fn Bounds.gather_surplus(edit self, laminate: Laminate, mold_rise_k: Row) -> Row {
+  @gather(@max_cooling, mold_rise_k, (i, link, rows) => {
+    full_cure_heat = laminate.points[i].full_cure_rise_k * link.capacity
+    row(k => rows.most_gain[k].mul_add(full_cure_heat, rows.inflow[k]))
+  })
+}
+
+// Estimates how far the mold would rise, if each point that's gaining heat went on gaining it at
+// the same rate until it could pass it all on. The mold takes up to `max_flow` of it, and rises by
+// `least_k` in any case. `spread` then gives each point above.
+//
+// Given the heat that each point is losing, it estimates the fall in the same way.
+inline fn Bounds.gather(
+  edit self,
+  max_flow: F32,
+  least_k: Row,
+  surplus: fn(Size, Link, BoundRows) -> Row,
+) -> Row {
   var passed_down = [F32(0); lane_count]
   for i in reverse 0..@rows.size {
     edit rows = @rows[i]
-    Link { capacity, share_down, .. } = @links[i]
-    full_cure_heat = laminate.points[i].full_cure_rise_k * capacity
-    rounding = rounding_k * capacity
+    own = surplus(i, @links[i], rows)
+    rounding = rounding_k * @links[i].capacity
     least = if i > 0 { F32(0) } else { -F32.infinity() }
-    heat = row(k => {
-      surplus = rows.most_gain[k].mul_add(full_cure_heat, rows.inflow[k] + rounding)
-      higher(surplus, least) + passed_down[k]
-    })
-
+    heat = row(k => higher(own[k] + rounding, least) + passed_down[k])
     rows.sweep = heat
+    share_down = @links[i].share_down
     passed_down = row(k => heat[k] * share_down)
   }
 
   heat = @rows[0].sweep
-  (max_cooling, resistance) = (@max_cooling, @links[0].resistance)
-  row(k => higher((heat[k] - max_cooling) * resistance, mold_rise_k[k]))
+  resistance = @links[0].resistance
+  row(k => higher((heat[k] - max_flow) * resistance, least_k[k]))
 }
 
 // Returns a point's change in temperature, given that of the one below.
@@ -179,35 +192,93 @@ inline fn Bounds.check_ceiling(
   points: [PointRows],
   setpoint_k: Row,
 ) -> Row {
-  var swept_k = [laminate.room_k; lane_count], hottest_k = copy setpoint_k
-  var coldest_k = [laminate.room_k; lane_count]
-  for i, point in reverse laminate.points {
-    edit rows = @rows[i]
-    Point { full_cure_rise_k, share_from_above, .. } = point
-    kelvin = points[i].kelvin
-    warmed_k = row(k => rows.most_gain[k].mul_add(full_cure_rise_k, rows.bound_k[k]))
-    hottest_k = row(k => higher(hottest_k[k], warmed_k[k]))
-    coldest_k = row(k => lower(coldest_k[k], kelvin[k]))
-    swept_k = row(k => blend(warmed_k[k], swept_k[k], share_from_above))
-    rows.sweep = swept_k
-  }
-
-  swept_k = row(k => laminate.thermostat(swept_k[k], setpoint_k[k]))
-  @rows[0].sweep = swept_k
+  var hottest_k = copy setpoint_k, coldest_k = [laminate.room_k; lane_count]
   var most_rise_k = [F32(0); lane_count], ceiling_k = [F32(0); lane_count]
-  for i, point in laminate.points {
-    rows = @rows[i]
-    share = point.share_from_below
-    swept_k = row(k => blend(rows.sweep[k], swept_k[k], share))
-    most_rise_k = row(k => higher(most_rise_k[k], swept_k[k] - rows.bound_k[k]))
-    ceiling_k = row(k => higher(ceiling_k[k], rows.bound_k[k]))
-  }
+  @step(
+    laminate,
+    setpoint_k,
+    (i, rows) => {
+      full_cure_rise_k = laminate.points[i].full_cure_rise_k
+      kelvin = points[i].kelvin
+      warmed_k = row(k => rows.most_gain[k].mul_add(full_cure_rise_k, rows.bound_k[k]))
+      hottest_k = row(k => higher(hottest_k[k], warmed_k[k]))
+      coldest_k = row(k => lower(coldest_k[k], kelvin[k]))
+      warmed_k
+    },
+    (rows, stepped_k) => {
+      most_rise_k = row(k => higher(most_rise_k[k], stepped_k[k] - rows.bound_k[k]))
+      ceiling_k = row(k => higher(ceiling_k[k], rows.bound_k[k]))
+    },
+  )
 
   lowest_k = lowest_exact_k(laminate)
   row(k => {
     is_exact = (coldest_k[k] >= lowest_k) & (hottest_k[k] <= 2.0 * lowest_k)
     if is_exact & (most_rise_k[k] <= 0.0) { ceiling_k[k] } else { F32.infinity() }
   })
+}
+
+// Finds a profile that each lane never falls below, as long as its setpoint stays at `setpoint_k`
+// or above, and returns a bit for each lane that has one. It counts on no heat from the resin.
+//
+// This goes on from `find_ceiling`, and only holds in the lanes that got a ceiling.
+pub simd fn Bounds.find_floor(
+  edit self,
+  laminate: Laminate,
+  points: [PointRows],
+  setpoint_k: Row,
+) -> u32 {
+  require points.size == laminate.points.size, points.size == @links.size, points.size == @rows.size
+
+  mold_k = points[0].kelvin
+  mold_fall_k = row(k => higher(mold_k[k] - setpoint_k[k], 0.0))
+  var fall_k = @gather(@max_heating, mold_fall_k, (_, _, rows) => row(k => -rows.inflow[k]))
+  lowest_k = lowest_exact_k(laminate)
+  for i in 0..points.size {
+    edit rows = @rows[i]
+    if i > 0 { fall_k = @links[i].spread(rows.sweep, fall_k) }
+    kelvin = points[i].kelvin
+    rows.bound_k = row(k => higher(kelvin[k] - higher(fall_k[k], 0.0), lowest_k))
+  }
+
+  var most_fall_k = [F32(0); lane_count]
+  @step(
+    laminate,
+    setpoint_k,
+    (_, rows) => rows.bound_k,
+    (rows, stepped_k) => {
+      most_fall_k = row(k => higher(most_fall_k[k], rows.bound_k[k] - stepped_k[k]))
+    },
+  )
+
+  masks.bitmask_x32(k => most_fall_k[k] <= 0.0)
+}
+
+// Takes a profile through the heat flow of one step, exactly as a lane would. `warmed` gives each
+// point's temperature with its resin's heat, and `visit` gets the result.
+inline fn Bounds.step(
+  edit self,
+  laminate: Laminate,
+  setpoint_k: Row,
+  warmed: fn(Size, BoundRows) -> Row,
+  visit: fn(BoundRows, Row),
+) {
+  var swept_k = [laminate.room_k; lane_count]
+  for i, point in reverse laminate.points {
+    warmed_k = warmed(i, @rows[i])
+    share = point.share_from_above
+    swept_k = row(k => blend(warmed_k[k], swept_k[k], share))
+    @rows[i].sweep = swept_k
+  }
+
+  swept_k = row(k => laminate.thermostat(swept_k[k], setpoint_k[k]))
+  @rows[0].sweep = swept_k
+  for i, point in laminate.points {
+    rows = @rows[i]
+    share = point.share_from_below
+    swept_k = row(k => blend(rows.sweep[k], swept_k[k], share))
+    visit(rows, swept_k)
+  }
 }
 
 // Bounds are only used from this temperature up to twice it.

@@ -3,7 +3,7 @@
 // A step's gain is its pace, k1 + k2, which depends only on the temperature, times a shape from 0
 // to 1 that depends almost only on the cure. So the paces of the steps that are still needed add up
 // to a dose, which can be tabled by the cure.
-import ./lanes { higher }
+import ./lanes { higher, lower }
 import ./powers { exp2_up_to_one }
 import ./rates { cure_rounding, rate_slack }
 import ./reaction { Arrhenius, Reaction }
@@ -19,27 +19,40 @@ pub type Doses {
   // too much.
   hottest_k: F32,
   slowest_pace: F32,
-  least: List<F32>,  // By cell, with one more for a cure of 1.
+  needs: List<Need>,  // By cell, with one more for a cure of 1.
 }
 
-pub fn Doses.new(reaction: Reaction, min_cure: F32, coldest_k: F32, hottest_k: F32) -> Doses {
-  fastest_pace = min(exact_pace(reaction, hottest_k), 2.0)
-  slowest_pace = max(fastest_pace / 64.0, 1e-18)
-  rounding = F64(cure_rounding) / slowest_pace
-  most_share = max(first_share(reaction, coldest_k), first_share(reaction, hottest_k))
+// The dose that takes a cure to the job's minimum is between these.
+pub data Need { least: F32, most: F32 }
 
-  // A step keeps the shape that it started with, so a cell takes the highest of any that reach it.
-  var highest = List.filled(cell_count, 0.0)
+pub fn Doses.new(reaction: Reaction, min_cure: F32, coldest_k: F32, hottest_k: F32) -> Doses {
+  fastest_pace = exact_pace(reaction, hottest_k).clamp(1e-18, 2.0)
+  slowest_pace = fastest_pace / 64.0
+  rounding = F64(cure_rounding) / slowest_pace
+  shares = [first_share(reaction, coldest_k), first_share(reaction, hottest_k)]
+
+  // A step keeps the shape that it started with, so a cell's range takes in those of all the cells
+  // that can reach it.
+  var highest = List.filled(cell_count, 0.0), lowest = List.filled(cell_count, 1.0)
   for cell in 0..cell_count {
-    top = shape(reaction, most_share, edge(cell + 1), edge(cell)) * F64(rate_slack) + rounding
-    reach = (top * max(fastest_pace, slowest_pace) * F64(cell_count)).to_int_clamped(0, cell_count)
-    for edit other in highest[cell..min(cell + reach + 3, cell_count)] { other = max(other, top) }
+    top = shape(reaction, max(shares[0], shares[1]), edge(cell + 1), edge(cell))
+    bottom = shape(reaction, min(shares[0], shares[1]), edge(cell), edge(cell + 1))
+    high = top * F64(rate_slack) + rounding
+    low = max(bottom / F64(rate_slack) - rounding, 0.0)
+    reach = (high * fastest_pace * F64(cell_count)).to_int_clamped(0, cell_count)
+    for reached in cell..min(cell + reach + 3, cell_count) {
+      highest[reached] = max(highest[reached], high)
+      lowest[reached] = min(lowest[reached], low)
+    }
   }
 
-  var least = List.filled(cell_count + 1, F32(0)), dose = 0.0
+  var needs = List.filled(cell_count + 1, Need { least: 0.0, most: 0.0 }), least = 0.0, most = 0.0
   for cell in reverse 0..cell_count {
-    least[cell] = F32(dose)
-    dose += max(min(edge(cell + 1), F64(min_cure)) - edge(cell), 0.0) / highest[cell]
+    width = min(edge(cell + 1), F64(min_cure)) - edge(cell)
+    if width <= 0.0 { continue }
+    most += width / lowest[cell]
+    needs[cell] = Need { least: F32(least), most: F32(most) }
+    least += width / highest[cell]
   }
 
   Doses {
@@ -47,7 +60,7 @@ pub fn Doses.new(reaction: Reaction, min_cure: F32, coldest_k: F32, hottest_k: F
     second: reaction.second,
     hottest_k,
     slowest_pace: F32(slowest_pace),
-    least,
+    needs,
   }
 }
 
@@ -78,11 +91,17 @@ inline fn Doses.pace(self, kelvin: F32) -> F32 {
 
 inline fn cell_of(cure: F32) -> Size { (cure * F32(cell_count)).to_int_clamped(0, cell_count) }
 
-pub inline fn Doses.least_needed(self, cure: F32) -> F32 { @least[cell_of(cure)] }
+pub inline fn Doses.need(self, cure: F32) -> Need { @needs[cell_of(cure)] }
 
 // Returns the most that a step adds to the dose at this temperature or below, which is infinite
 // beyond the table's range.
 pub inline fn Doses.most_per_step(self, kelvin: F32) -> F32 {
   pace = @pace(kelvin)
   if (kelvin <= @hottest_k) & (pace < 1.0) { higher(pace, @slowest_pace) } else { F32.infinity() }
+}
+
+// Returns the least that a step adds to the dose at this temperature or above.
+pub inline fn Doses.least_per_step(self, kelvin: F32) -> F32 {
+  pace = @pace(lower(kelvin, @hottest_k))
+  if pace >= @slowest_pace { pace } else { F32(0) }
 }

@@ -18,7 +18,8 @@ test "for the example's resin, the bounds are within a tenth of the steps that i
   doses = Doses(reaction, 0.95, 297.0, 373.0)
   (cure, kelvin) = (F32(each(0.0, 0.3, 0.9)), F32(each(335.0, 370.0)))
   steps = F32(steps_to_cure(reaction, cure, 0.95, kelvin) else panic("it should cure"))
-  expect 0.9 * steps < doses.least_needed(cure) / doses.most_per_step(kelvin) <= steps
+  expect 0.9 * steps < doses.need(cure).least / doses.most_per_step(kelvin) <= steps
+  expect steps - 1.0 < doses.need(cure).most / doses.least_per_step(kelvin) < 1.1 * steps
 }
 
 // A resin with about this pace at 350 K.
@@ -43,7 +44,11 @@ test "no resin cures outside its bounds" (start: u16) {
   min_cure = F32(sim.one_of([0.02, 0.5, 0.95, 1.0]))
   doses = Doses(reaction, min_cure, 297.0, 373.0)
   (cure, kelvin) = (F32(start) / 65_535.0 * min_cure, F32(297 + Sim.below(90)))
-  if steps_to_cure(reaction, cure, min_cure, kelvin) is some(steps) {
-    expect not F32(steps) * doses.most_per_step(kelvin) < doses.least_needed(cure)
+  steps = steps_to_cure(reaction, cure, min_cure, kelvin)
+  if steps is some(enough) {
+    expect not F32(enough) * doses.most_per_step(kelvin) < doses.need(cure).least
   }
+
+  too_few = (steps else 3001) - 1
+  expect not F32(too_few) * doses.least_per_step(kelvin) > doses.need(cure).most
 }

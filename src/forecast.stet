@@ -1,19 +1,26 @@
 // What's already certain about each lane's future, however its heater is set within its range.
 import masks
 import ./bounds { Bounds, lowest_exact_k }
-import ./doses { Doses }
+import ./doses { Doses, Need }
 import ./job { Job, Zone }
 import ./laminate { Laminate, to_kelvin }
-import ./lanes { Lanes, Row, lane_count, row }
+import ./lanes { Lanes, Row, higher, lane_count, lower, row }
 import ./verdict { Limits }
 
 // Doses are tabled up to this far above the heater's maximum. A wider range would loosen them.
 const most_overshoot_k = 20
 
+// What a search is after. Schedules have to be cured by `last_minute`, but they still have to stay
+// cool until the job's max_minutes. Unless they're being listed, their times and peaks aren't
+// needed.
+pub data Aim { last_minute: Size, is_listing: Bool }
+
 // Each of these has a bit for each lane, which is only set if it's certain.
 pub data Forecast {
+  stays_cool: u32,
   is_peak_final: u32,
-  stays_soft: u32,  // It will neither overheat nor cure in time.
+  fails_somehow: u32,  // If it stays cool, it won't be cured by the last minute.
+  passes: u32,         // This isn't looked for while listing.
 }
 
 pub type Forecaster { bounds: Bounds, doses: Frozen<Doses> }
@@ -28,16 +35,18 @@ pub fn Forecaster.new(job: Job, zone: Zone, laminate: Laminate, limits: Limits) 
   }
 }
 
-// `setpoint_k` is the highest that each lane's setpoint can still go.
+// `hottest_k` is the highest that each lane's setpoint can still go.
 pub simd fn Forecaster.forecast(
   edit self,
   laminate: Laminate,
   limits: Limits,
+  aim: Aim,
   lanes: Lanes,
-  setpoint_k: Row,
+  hottest_k: Row,
 ) -> Forecast {
-  ceiling_k = @bounds.find_ceiling(laminate, lanes.points, setpoint_k)
-  stays_cool = masks.bitmask_x32(k => ceiling_k[k] < limits.limit_k)
+  ceiling_k = @bounds.find_ceiling(laminate, lanes.points, hottest_k)
+  limit_k = limits.limit_k
+  stays_cool = masks.bitmask_x32(k => ceiling_k[k] < limit_k)
 
   // One point that can't cure in time is enough, and the softest is the likeliest.
   var softest = [F32(1); lane_count], its_ceiling_k = copy ceiling_k
@@ -45,16 +54,51 @@ pub simd fn Forecaster.forecast(
     cure = row(k => F32.from_bits(point.cure_bits[k]))
     bound_k = @bounds.at(i)
     its_ceiling_k = row(k => if cure[k] < softest[k] { bound_k[k] } else { its_ceiling_k[k] })
-    softest = row(k => if cure[k] < softest[k] { cure[k] } else { softest[k] })
+    softest = row(k => lower(cure[k], softest[k]))
   }
 
   doses = @doses.value
-  steps_left =
-    row(k => (F32(limits.max_minutes) - lanes.minutes[k]) * F32(laminate.steps_per_minute))
-  most_dose = row(k => steps_left[k] * doses.most_per_step(its_ceiling_k[k]))
-  least_needed = row(k => doses.least_needed(softest[k]))
-  Forecast {
-    is_peak_final: masks.bitmask_x32(k => ceiling_k[k] <= lanes.peak_k[k]),
-    stays_soft: stays_cool & masks.bitmask_x32(k => most_dose[k] < least_needed[k]),
+  var least_needed = [F32(0); lane_count], most_needed = [F32(0); lane_count]
+  for k in 0..lane_count {
+    Need { least, most } = doses.need(softest[k])
+    least_needed[k] = least
+    most_needed[k] = most
   }
+
+  // Without a ceiling, a lane can still only pass by staying under the limit.
+  (last_minute, steps_per_minute) = (F32(aim.last_minute), F32(laminate.steps_per_minute))
+  steps_left = row(k => higher(last_minute - lanes.minutes[k], 0.0) * steps_per_minute)
+  most_dose = row(k => {
+    steps_left[k]
+      * doses.most_per_step(if ceiling_k[k] < limit_k { its_ceiling_k[k] } else { limit_k })
+  })
+
+  var forecast = Forecast {
+    stays_cool,
+    is_peak_final: masks.bitmask_x32(k => ceiling_k[k] <= lanes.peak_k[k]),
+    fails_somehow: masks.bitmask_x32(k => most_dose[k] < least_needed[k]),
+    passes: 0,
+  }
+
+  if aim.is_listing or stays_cool & ~forecast.fails_somehow == 0 { return forecast }
+
+  // No point takes longer than one that's as soft as the softest, and as cold as the coldest.
+  has_floor = @bounds.find_floor(laminate, lanes.points, lanes.setpoints_k())
+  min_cure = limits.min_cure
+  var coldest_k = [limit_k; lane_count]
+  for i, point in lanes.points {
+    bound_k = @bounds.at(i)
+    coldest_k = row(k => {
+      if F32.from_bits(point.cure_bits[k]) < min_cure {
+        lower(bound_k[k], coldest_k[k])
+      } else {
+        coldest_k[k]
+      }
+    })
+  }
+
+  least_dose = row(k => steps_left[k] * doses.least_per_step(coldest_k[k]))
+  will_cure = has_floor & masks.bitmask_x32(k => least_dose[k] > most_needed[k])
+  forecast.passes = stays_cool & (will_cure | masks.bitmask_x32(k => softest[k] >= min_cure))
+  forecast
 }

@@ -80,6 +80,8 @@ pub fn Lanes.follow(edit self, lane: Lane, ramp: Ramp, minute: Size) {
   @minutes[lane] = F32(minute)
 }
 
+pub inline fn Lanes.setpoints_k(self) -> Row { row(k => @ramps.setpoint_k(k, @minutes[k])) }
+
 pub fn Lanes.minute(self, lane: Lane) -> Size {
   @minutes[lane].to_int() else panic("a lane's time is a whole number")
 }
@@ -143,10 +145,10 @@ pub simd fn Lanes.advance_minute(edit self, laminate: Laminate) {
   tested claim only_hardened(old @points, @points)
 
   rates = Rates(laminate.reaction)
-  var from_k = [F32(0); lane_count], to_k = [F32(0); lane_count], peak_k = @peak_k
-  for k in 0..lane_count { from_k[k] = @ramps.setpoint_k(k, @minutes[k]) }
+  from_k = @setpoints_k()
   for k in 0..lane_count { @minutes[k] += 1.0 }
-  for k in 0..lane_count { to_k[k] = @ramps.setpoint_k(k, @minutes[k]) }
+  to_k = @setpoints_k()
+  var peak_k = @peak_k
 
   for i, point in laminate.points {
     if point.has_resin { @points[i].find_exponents(rates) }

@@ -1,6 +1,8 @@
 // Tries every candidate for each zone, and chooses the plan for the mold.
 import parallel
 import ./batch { Batch, BatchSize }
+import ./entry { Entry }
+import ./forecast { Aim }
 import ./job { Job, Zone }
 import ./listing { Listing, Part }
 import ./plain
@@ -79,25 +81,31 @@ pub fn list(
   zone: Zone,
   batch_size: BatchSize = default_batch_size,
 ) -> (Summary, Listing) {
-  simulator = Simulator(job, zone)
-  last_minute = job.search.max_minutes
-  size = simulator.family.size(last_minute)
+  aim = Aim { last_minute: job.search.max_minutes, is_listing: true }
+  (counts, listing) = judge_all(Simulator(job, zone), aim, batch_size)
+  (Summary { ..counts, shortest: shortest_in(listing) }, listing)
+}
+
+// Shares a zone's schedules among all cores. The listing is empty unless the aim asks for one.
+fn judge_all(simulator: Simulator, aim: Aim, batch_size: BatchSize) -> (Summary, Listing) {
+  size = simulator.family.size(aim.last_minute)
   judged = parallel.filled_by(size.ceil_div(batch_size), i => {
     first_rank = i * batch_size
-    batch = simulator.judge(Batch(first_rank, min(batch_size, size - first_rank)))
-    (batch.overheated, batch.stayed_soft, Part { first_rank, entries: batch.sorted_passes() })
+    batch =
+      simulator.judge(aim, Batch(first_rank, min(batch_size, size - first_rank), aim.is_listing))
+    entries: List<Entry> = if aim.is_listing { batch.sorted_passes() } else { [] }
+    (batch.overheated, batch.stayed_soft, Part { first_rank, entries })
   })
 
-  var summary = Summary {}, listing = Listing { family: simulator.family, last_minute, parts: [] }
+  var counts = Summary {}, parts = List<Part>()
   for (overheated, stayed_soft, part) in take judged {
-    summary.overheated += overheated
-    summary.stayed_soft += stayed_soft
-    listing.parts.push(part)
+    counts.overheated += overheated
+    counts.stayed_soft += stayed_soft
+    parts.push(part)
   }
 
-  summary.passed = listing.size()
-  summary.shortest = shortest_in(listing)
-  (summary, listing)
+  counts.passed = size - counts.overheated - counts.stayed_soft
+  (counts, Listing { family: simulator.family, last_minute: aim.last_minute, parts })
 }
 
 fn shortest_in(listing: Listing) -> Passing? {
@@ -105,10 +113,25 @@ fn shortest_in(listing: Listing) -> Passing? {
   Passing { schedule: listing.schedule(best.rank), pass: best.pass }
 }
 
-pub fn summarize(job: Job, zone: Zone) -> Summary {
+// Counts a zone's outcomes and finds its shortest schedule, without timing every one that passes.
+pub fn summarize(job: Job, zone: Zone, batch_size: BatchSize = default_batch_size) -> Summary {
   tested claim same as plain_summary
 
-  list(job, zone).0
+  simulator = Simulator(job, zone)
+  max_minutes = job.search.max_minutes
+  (counts, _) =
+    judge_all(simulator, Aim { last_minute: max_minutes, is_listing: false }, batch_size)
+  if counts.passed == 0 { return counts }
+
+  // Few schedules end by an early deadline, and most of those are soon seen to be too slow.
+  var last_minute = 0
+  while last_minute < max_minutes {
+    last_minute = min(last_minute + last_minute / 6 + 10, max_minutes)
+    (_, listing) = judge_all(simulator, Aim { last_minute, is_listing: true }, batch_size)
+    if shortest_in(listing) is some(best) { return Summary { ..counts, shortest: best } }
+  }
+
+  panic("a schedule that was counted as passing is listed by max_minutes")
 }
 
 fn plain_summary(job: Job, zone: Zone) -> Summary { plain_search(job, zone).summary() }

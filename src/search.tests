@@ -1,4 +1,4 @@
-import ./job { Search }
+import ./job { Heater, Resin, Search }
 import ./reference
 import ./samples { any_job, blade, coarse_search, strong_heater }
 
@@ -20,7 +20,7 @@ fn expect_listed(job: Job, zone: Zone, batch_size: BatchSize) -> ignorable Findi
   expected = plain_search(job, zone)
   (summary, listing) = list(job, zone, batch_size)
   expect summary == expected.summary()
-  expect summarize(job, zone) == summary
+  expect summarize(job, zone, batch_size) == summary
   expect listing.shortest_first().map(one => {
     Passing { schedule: listing.schedule(one.rank), pass: one.pass }
   }) == expected.shortest_first()
@@ -104,4 +104,16 @@ test "in the independent model, no zone is soft or scorched when the mold opens"
     expect found.peak_c < F64(job.limit_c)
     expect found.cured_minute is not none
   }
+}
+
+test "a schedule that has cured by an early deadline isn't dropped while its peak is still open" {
+  search = Search { ..coarse_search, max_minutes: 60, max_holds: 1 }
+  job = Job {
+    ..blade(),
+    resin: Resin { ..blade().resin, a1_per_s: 1e100, heat_j_per_g: 0.0 },
+    search,
+  }
+
+  zone = Zone { ..job.zones[0], heater: Heater { ..strong_heater, max_heating_w_per_m2: 500.0 } }
+  expect expect_listed(job, zone, default_batch_size).shortest()?.pass.minutes == 1
 }

@@ -6,7 +6,7 @@
 import masks
 import ./batch { Batch, Failure }
 import ./family { Branch, Family, Node }
-import ./forecast { Forecaster }
+import ./forecast { Aim, Forecaster }
 import ./job { Job, Zone }
 import ./laminate { Laminate, to_kelvin }
 import ./lanes { Lane, Lanes, Row, lane_count }
@@ -54,8 +54,10 @@ fn Model.new(job: Job, zone: Zone, limits: Limits, take laminate: Laminate) -> M
 }
 
 // Judges a batch of the family's schedules. Only those that pass need the halved step.
-pub fn Simulator.judge(self, take batch: Batch) -> Batch {
-  @walk(@half_step, @walk(@full_step, batch))
+//
+// If the aim's last minute is before max_minutes, the counts of how schedules failed mean nothing.
+pub fn Simulator.judge(self, aim: Aim, take batch: Batch) -> Batch {
+  @walk(@half_step, aim, @walk(@full_step, aim, batch))
 }
 
 // A walk through a batch's live schedules, with one time step. It goes depth first, so that few
@@ -64,6 +66,7 @@ type Walk {
   family: read Family,
   laminate: read Laminate,
   limits: Limits,
+  aim: Aim,
   batch: Batch,
   lanes: Lanes,
   forecaster: Forecaster,
@@ -75,18 +78,19 @@ type Walk {
   chains: List<List<Node>> = [],  // Scratch space for `split`.
 }
 
-fn Simulator.walk(self, model: Model, take batch: Batch) -> Batch {
+fn Simulator.walk(self, model: Model, aim: Aim, take batch: Batch) -> Batch {
   var walk = Walk {
     family: @family.value,
     laminate: model.laminate,
     limits: @limits,
+    aim,
     batch,
     lanes: Lanes(model.laminate),
     forecaster: model.forecaster,
     runs: List.filled(lane_count, none),
   }
 
-  walk.split(@family.root(@limits.max_minutes), walk.save(0), Known {})
+  walk.split(@family.root(aim.last_minute), walk.save(0), Known {})
   var minutes = 0
   while walk.fill_lanes() {
     walk.lanes.advance_minute(model.laminate)
@@ -132,8 +136,12 @@ fn Walk.fill_lanes(edit self) -> Bool {
 fn Walk.resume(edit self, lane: Lane, take run: Run, minute: Size) {
   due_minute = if minute < run.node.ramp.end_minute {
     run.node.ramp.end_minute
+  } else if run.branch is some(branch) {
+    branch.minute
+  } else if run.known.cured_after is none {
+    @aim.last_minute
   } else {
-    run.branch?.minute else @limits.max_minutes
+    @limits.max_minutes
   }
 
   due_cure = if run.known.cured_after is none { @limits.min_cure } else { F32.infinity() }
@@ -179,20 +187,32 @@ fn Walk.attend(edit self, lane: Lane) {
     return @split(branch, saved_at, known)
   }
 
-  is_alone = minute >= node.ramp.end_minute and run.branch is none
-  is_over = minute == @limits.max_minutes
-  if known.cured_after is some(cured_after) and (is_over or (is_alone and known.is_peak_final)) {
-    pass = Pass { minutes: max(cured_after, node.ramp.end_minute), peak_k: @lanes.peak_k[lane] }
-    return @batch.record(node.rank, node.ramp_count, pass)
+  if minute < node.ramp.end_minute or run.branch is not none { return @resume(lane, run, minute) }
+  cured_after = known.cured_after else {
+    return if minute < @aim.last_minute {
+      @resume(lane, run, minute)
+    } else {
+      @fail_all(run, :stays_soft)
+    }
   }
 
-  if is_over { @fail_all(run, :stays_soft) } else { @resume(lane, run, minute) }
+  if minute < @limits.max_minutes and not known.is_peak_final { return @resume(lane, run, minute) }
+  if @aim.is_listing {
+    pass = Pass { minutes: max(cured_after, node.ramp.end_minute), peak_k: @lanes.peak_k[lane] }
+    @batch.record(node.rank, node.ramp_count, pass)
+  }
 }
 
-// Stops the lanes whose outcomes are already certain.
+// Stops the lanes whose outcomes are already certain. A schedule that's left alive has passed.
 fn Walk.forecast(edit self) {
-  forecast = @forecaster.forecast(@laminate, @limits, @lanes, @hottest_k)
-  each_lane(forecast.stays_soft & ~@idle, lane => @fail_all(@release(lane), :stays_soft))
+  forecast = @forecaster.forecast(@laminate, @limits, @aim, @lanes, @hottest_k)
+  needs_reason = @aim.last_minute == @limits.max_minutes
+  failing =
+    forecast.fails_somehow & (if needs_reason { forecast.stays_cool } else { u32.max_value() })
+  each_lane(failing & ~@idle, lane => @fail_all(@release(lane), :stays_soft))
+  each_lane(forecast.passes & ~@idle, lane => { _ = @release(lane) })
+  if not @aim.is_listing { return }
+
   each_lane(forecast.is_peak_final & ~@idle, lane => {
     edit run = @runs[lane] else panic("a lane that isn't idle has a run")
     if run.known.is_peak_final { return }

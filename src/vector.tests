@@ -26,7 +26,11 @@ fn compare(job: Job, zone: Zone, trial: Trial, first_rank: Size, size: Size) -> 
 
   var simulator = Simulator(job, zone)
   simulator.half_step.laminate = trial.half_step
-  batch = simulator.judge(Batch(first_rank, size))
+  last_minute = job.search.max_minutes
+  counted = simulator.judge(Aim { last_minute, is_listing: false }, Batch(first_rank, size, false))
+  expect (counted.overheated, counted.stayed_soft) == (expected.overheated, expected.stayed_soft)
+
+  batch = simulator.judge(Aim { last_minute, is_listing: true }, Batch(first_rank, size, true))
   var found = Judged { overheated: batch.overheated, stayed_soft: batch.stayed_soft }
   for entry in batch.sorted_passes().sorted_by(place_of) {
     found.passes.push((first_rank + place_of(entry), pass_of(entry)))
