@@ -13,16 +13,50 @@ pub type Batch {
   pub readonly overheated: Size = 0,
   pub readonly stayed_soft: Size = 0,
   alive: List<u64>,  // A bit for each schedule that hasn't failed.
-  entries: List<Entry>,
+  entries: List<Entry> = [],
+
+  // While counting, a minute before which no pass ends, for each word of `alive`.
+  soonest: List<u32> = [],
 }
 
-pub fn Batch.new(first_rank: Size, size: BatchSize, is_listed: Bool) -> Batch {
+fn Batch.new(first_rank: Size, size: BatchSize) -> Batch {
   alive = List.filled_by(size.ceil_div(64), word => low_bits(min(size - 64 * word, 64)))
+  Batch { first_rank, end_rank: first_rank + size, alive }
+}
+
+pub fn Batch.to_list(first_rank: Size, size: BatchSize) -> Batch {
+  Batch { ..Batch(first_rank, size), entries: List.filled(size, 0) }
+}
+
+pub fn Batch.to_count(first_rank: Size, size: BatchSize) -> Batch {
+  Batch { ..Batch(first_rank, size), soonest: List.filled(size.ceil_div(64), u32.max_value()) }
+}
+
+// Given a batch that has been counted, returns one to list, with the passes that may end by then.
+pub fn Batch.contenders(self, deadline: Size) -> Batch? {
+  alive =
+    List.filled_by(@alive.size, word => if @soonest[word] <= deadline { @alive[word] } else { 0 })
+  if alive.all(word => word == 0) { return none }
   Batch {
-    first_rank,
-    end_rank: first_rank + size,
+    first_rank: @first_rank,
+    end_rank: @end_rank,
     alive,
-    entries: List.filled(if is_listed { size } else { 0 }, 0),
+    entries: List.filled(@end_rank - @first_rank, 0),
+  }
+}
+
+pub fn Batch.soonest_pass(self) -> Size { @soonest.min() else panic("a batch isn't empty") }
+
+// Notes that the live schedules in this range pass with one time step, and end no sooner than this.
+pub fn Batch.pass_all(edit self, from_rank: Size, end_rank: Size, soonest: Size) {
+  from = max(from_rank, @first_rank) - @first_rank
+  end = min(end_rank, @end_rank) - @first_rank
+  if from >= end { return }
+
+  for word in from / 64..(end + 63) / 64 {
+    if @alive[word] & bits_within(word, from, end) != 0 {
+      @soonest[word] = min(@soonest[word], u32(soonest))
+    }
   }
 }
 

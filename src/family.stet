@@ -140,15 +140,16 @@ inline fn Family.size_of(self, move: Move, minutes_left: Int, ramps_left: Int) -
   1 + @count_from(move.to_level, minutes_left - move.minutes - @hold_step, ramps_left - 1)
 }
 
-// Where every schedule starts. With a `last_minute` before the job's max_minutes, the tree only has
-// the schedules whose ramps are over by then, and their ranks close up.
-pub fn Family.root(self, last_minute: Size) -> Branch {
+// Where every schedule starts.
+pub fn Family.root(self) -> Branch {
   level = @levels.size - 1
-  Branch { level, minute: 0, minutes_left: last_minute, ramps_done: 0, first_rank: 0 }
+  minutes_left = @levels[level].most_minutes_left
+  Branch { level, minute: 0, minutes_left, ramps_done: 0, first_rank: 0 }
 }
 
-pub fn Family.size(self, last_minute: Size) -> Size {
-  @levels[@levels.size - 1].moves.sum(move => @size_of(move, last_minute, @max_ramps))
+pub fn Family.size(self) -> Size {
+  root = @root()
+  @levels[root.level].moves.sum(move => @size_of(move, root.minutes_left, @max_ramps))
 }
 
 pub fn Family.chain_count(self, branch: Branch) -> Size { @levels[branch.level].chain_count }
@@ -216,8 +217,8 @@ pub fn Family.rank_after(self, node: Node, branch: Branch) -> Size {
 }
 
 // Visits each ramp of the schedule with this rank, along with its slowdown.
-pub inline fn Family.each_ramp(self, root: Branch, rank: Size, visit: fn(Ramp, Size)) {
-  var branch = root
+pub inline fn Family.each_ramp(self, rank: Size, visit: fn(Ramp, Size)) {
+  var branch = @root()
   loop {
     (node, slowdown) = @node_toward(branch, rank)
     visit(node.ramp, slowdown)
@@ -237,9 +238,9 @@ fn Family.node_toward(self, branch: Branch, rank: Size) -> (Node, Size) {
   panic("the rank is beyond this branch")
 }
 
-pub fn Family.schedule(self, root: Branch, rank: Size) -> Schedule {
-  var schedule = Schedule(@heater, @levels[root.level].celsius)
-  @each_ramp(root, rank, (ramp, slowdown) => {
+pub fn Family.schedule(self, rank: Size) -> Schedule {
+  var schedule = Schedule(@heater, @levels[@root().level].celsius)
+  @each_ramp(rank, (ramp, slowdown) => {
     hold_minutes = ramp.start_minute - schedule.last_hold_start()
     schedule = (copy schedule).then(hold_minutes, ramp.to_c, slowdown)
   })

@@ -3,21 +3,18 @@ import ./job { Search }
 import ./samples { blade, strong_heater }
 import ./schedule { each_candidate }
 
-fn expect_candidates(job: Job, heater: Heater, last_minute: Minutes) {
+fn expect_candidates(job: Job, heater: Heater) {
   var expected = List<Schedule>()
-  shortened = Job { ..job, search: Search { ..job.search, max_minutes: last_minute } }
-  each_candidate(shortened, heater, schedule => expected.push(schedule))
+  each_candidate(job, heater, schedule => expected.push(schedule))
 
   family = Family(job, heater)
-  expect family.size(last_minute) == expected.size
-  for rank, schedule in expected {
-    expect family.schedule(family.root(last_minute), rank) == schedule
-  }
+  expect family.size() == expected.size
+  for rank, schedule in expected { expect family.schedule(rank) == schedule }
 }
 
 test "the example's zones have as many schedules as the plain search visits" {
   job = blade()
-  expect job.zones.map(zone => Family(job, zone.heater).size(720)) == [33_639, 33_639, 30_433]
+  expect job.zones.map(zone => Family(job, zone.heater).size()) == [33_639, 33_639, 30_433]
 }
 
 test "a rank is a position in the plain search's order" (max_holds: u8) {
@@ -35,12 +32,11 @@ test "a rank is a position in the plain search's order" (max_holds: u8) {
     ramp_speeds: 1 + Sim.below(2),
   }
 
-  expect_candidates(Job { ..blade(), search }, heater, search.max_minutes)
-  expect_candidates(Job { ..blade(), search }, heater, 1 + Sim.below(search.max_minutes))
+  expect_candidates(Job { ..blade(), search }, heater)
 }
 
 test "a heater whose temperatures are all at the limit or over it has no schedules" {
-  expect_candidates(Job { ..blade(), limit_c: 26 }, strong_heater, 720)
+  expect_candidates(Job { ..blade(), limit_c: 26 }, strong_heater)
 }
 
 fn chains_from_room(max_ramp_c_per_hour: Int) -> List<(Int, Int, Int)> {
@@ -48,7 +44,7 @@ fn chains_from_room(max_ramp_c_per_hour: Int) -> List<(Int, Int, Int)> {
   search = Search { temperature_step_c: 10, ramp_speeds: 2 }
   family = Family(Job { ..blade(), search }, heater)
   var found = List<(Int, Int, Int)>()
-  family.each_node(family.root(720), (node, chain) => {
+  family.each_node(family.root(), (node, chain) => {
     found.push((node.ramp.to_c, node.ramp.end_minute, chain))
   })
 

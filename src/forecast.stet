@@ -20,6 +20,7 @@ pub data Forecast {
   stays_cool: u32,
   is_peak_final: u32,
   fails_somehow: u32,  // If it stays cool, it won't be cured by the last minute.
+  soonest_cure: Row,   // For a lane that passes, a minute that it's not cured before.
   passes: u32,         // This isn't looked for while listing.
 }
 
@@ -68,15 +69,19 @@ pub simd fn Forecaster.forecast(
   // Without a ceiling, a lane can still only pass by staying under the limit.
   (last_minute, steps_per_minute) = (F32(aim.last_minute), F32(laminate.steps_per_minute))
   steps_left = row(k => higher(last_minute - lanes.minutes[k], 0.0) * steps_per_minute)
-  most_dose = row(k => {
-    steps_left[k]
-      * doses.most_per_step(if ceiling_k[k] < limit_k { its_ceiling_k[k] } else { limit_k })
+  most_per_step = row(k => {
+    doses.most_per_step(if ceiling_k[k] < limit_k { its_ceiling_k[k] } else { limit_k })
   })
+
+  most_dose = row(k => steps_left[k] * most_per_step[k])
 
   var forecast = Forecast {
     stays_cool,
     is_peak_final: masks.bitmask_x32(k => ceiling_k[k] <= lanes.peak_k[k]),
     fails_somehow: masks.bitmask_x32(k => most_dose[k] < least_needed[k]),
+    soonest_cure: row(
+      k => lanes.minutes[k] + least_needed[k] / (most_per_step[k] * steps_per_minute)
+    ),
     passes: 0,
   }
 

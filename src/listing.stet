@@ -1,7 +1,6 @@
 // A zone's passing schedules, each kept as a rank until it's printed.
 import ./entry { Entry, merit_of, pass_of, place_of }
 import ./family { Family }
-import ./schedule { Ramp, Schedule }
 import ./verdict { Pass }
 
 // One batch's passes, sorted.
@@ -9,18 +8,7 @@ pub data Part { first_rank: Size, entries: List<Entry> }
 
 pub data Ranked { rank: Size, pass: Pass }
 
-// The ranks are those of the schedules that end their ramps by `last_minute`.
-pub data Listing { family: Frozen<Family>, last_minute: Size, parts: List<Part> }
-
-pub fn Listing.size(self) -> Size { @parts.sum(part => part.entries.size) }
-
-pub fn Listing.schedule(self, rank: Size) -> Schedule {
-  @family.schedule(@family.root(@last_minute), rank)
-}
-
-pub inline fn Listing.each_ramp(self, rank: Size, visit: fn(Ramp)) {
-  @family.each_ramp(@family.root(@last_minute), rank, (ramp, _) => visit(ramp))
-}
+pub data Listing { family: Frozen<Family>, parts: List<Part> }
 
 // The first entry of a part that hasn't been read yet.
 type Head { merit: Int, part: Size, at: Size }

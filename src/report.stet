@@ -108,7 +108,7 @@ fn add_line(edit text: Text, listing: Listing, ranked: Ranked) {
   Pass { minutes, peak_k } = ranked.pass
   text.add("  {minutes} min, peak {to_celsius(peak_k).to_fixed(2)} °C: ")
   var ramp_end: Size = 0
-  listing.each_ramp(ranked.rank, ramp => {
+  listing.family.each_ramp(ranked.rank, (ramp, _) => {
     if ramp_end > 0 { text.add(", hold {ramp.start_minute - ramp_end} min, ") }
     text.add("ramp to {ramp.to_c} °C in {ramp.end_minute - ramp.start_minute} min")
     ramp_end = ramp.end_minute

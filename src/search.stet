@@ -1,7 +1,6 @@
 // Tries every candidate for each zone, and chooses the plan for the mold.
 import parallel
 import ./batch { Batch, BatchSize }
-import ./entry { Entry }
 import ./forecast { Aim }
 import ./job { Job, Zone }
 import ./listing { Listing, Part }
@@ -81,36 +80,54 @@ pub fn list(
   zone: Zone,
   batch_size: BatchSize = default_batch_size,
 ) -> (Summary, Listing) {
+  simulator = Simulator(job, zone)
   aim = Aim { last_minute: job.search.max_minutes, is_listing: true }
-  (counts, listing) = judge_all(Simulator(job, zone), aim, batch_size)
-  (Summary { ..counts, shortest: shortest_in(listing) }, listing)
-}
-
-// Shares a zone's schedules among all cores. The listing is empty unless the aim asks for one.
-fn judge_all(simulator: Simulator, aim: Aim, batch_size: BatchSize) -> (Summary, Listing) {
-  size = simulator.family.size(aim.last_minute)
-  judged = parallel.filled_by(size.ceil_div(batch_size), i => {
-    first_rank = i * batch_size
-    batch =
-      simulator.judge(aim, Batch(first_rank, min(batch_size, size - first_rank), aim.is_listing))
-    entries: List<Entry> = if aim.is_listing { batch.sorted_passes() } else { [] }
-    (batch.overheated, batch.stayed_soft, Part { first_rank, entries })
+  judged = map_batches(simulator, batch_size, (first_rank, size) => {
+    batch = simulator.judge(aim, Batch.to_list(first_rank, size))
+    (Summary.of(batch), Part { first_rank, entries: batch.sorted_passes() })
   })
 
-  var counts = Summary {}, parts = List<Part>()
-  for (overheated, stayed_soft, part) in take judged {
-    counts.overheated += overheated
-    counts.stayed_soft += stayed_soft
-    parts.push(part)
+  var summary = Summary {}, listing = Listing { family: simulator.family, parts: [] }
+  for (counts, part) in take judged {
+    summary.add_counts(counts)
+    listing.parts.push(part)
   }
 
-  counts.passed = size - counts.overheated - counts.stayed_soft
-  (counts, Listing { family: simulator.family, last_minute: aim.last_minute, parts })
+  (Summary { ..summary, shortest: shortest_in(listing) }, listing)
+}
+
+// Shares a zone's schedules among all cores.
+fn map_batches<T>(
+  simulator: Simulator,
+  batch_size: BatchSize,
+  judge: pure fn(Size, BatchSize) -> T,
+) -> List<T> {
+  size = simulator.family.size()
+  count = size.ceil_div(batch_size)
+  even_size = size.ceil_div(max(count, 1))
+  parallel.filled_by(
+    size.ceil_div(max(even_size, 1)),
+    i => judge(i * even_size, min(even_size, size - i * even_size)),
+  )
+}
+
+fn Summary.of(batch: Batch) -> Summary {
+  Summary {
+    passed: batch.alive_count(),
+    overheated: batch.overheated,
+    stayed_soft: batch.stayed_soft,
+  }
+}
+
+fn Summary.add_counts(edit self, other: Summary) {
+  @passed += other.passed
+  @overheated += other.overheated
+  @stayed_soft += other.stayed_soft
 }
 
 fn shortest_in(listing: Listing) -> Passing? {
   best = try listing.shortest_first().first()
-  Passing { schedule: listing.schedule(best.rank), pass: best.pass }
+  Passing { schedule: listing.family.schedule(best.rank), pass: best.pass }
 }
 
 // Counts a zone's outcomes and finds its shortest schedule, without timing every one that passes.
@@ -119,19 +136,36 @@ pub fn summarize(job: Job, zone: Zone, batch_size: BatchSize = default_batch_siz
 
   simulator = Simulator(job, zone)
   max_minutes = job.search.max_minutes
-  (counts, _) =
-    judge_all(simulator, Aim { last_minute: max_minutes, is_listing: false }, batch_size)
-  if counts.passed == 0 { return counts }
+  counted = map_batches(simulator, batch_size, (first_rank, size) => {
+    simulator.judge(
+      Aim { last_minute: max_minutes, is_listing: false },
+      Batch.to_count(first_rank, size),
+    )
+  })
 
-  // Few schedules end by an early deadline, and most of those are soon seen to be too slow.
-  var last_minute = 0
-  while last_minute < max_minutes {
-    last_minute = min(last_minute + last_minute / 6 + 10, max_minutes)
-    (_, listing) = judge_all(simulator, Aim { last_minute, is_listing: true }, batch_size)
-    if shortest_in(listing) is some(best) { return Summary { ..counts, shortest: best } }
+  var summary = Summary {}
+  for batch in counted { summary.add_counts(Summary.of(batch)) }
+  if summary.passed == 0 { return summary }
+
+  // The passes that may end by a deadline are timed, and it's put off until one of them does. Its
+  // steps are small, since the number to time grows fast once it's past the shortest.
+  var deadline = counted.map(batch => batch.soonest_pass()).min() else panic("a schedule passed")
+  loop {
+    deadline = min(deadline + deadline / 12 + 2, max_minutes)
+    parts = parallel.map(counted, batch => {
+      contenders = batch.contenders(deadline) else return Part { first_rank: 0, entries: [] }
+      listed = simulator.judge(Aim { last_minute: deadline, is_listing: true }, contenders)
+      Part { first_rank: batch.first_rank, entries: listed.sorted_passes() }
+    })
+
+    if shortest_in(Listing { family: simulator.family, parts }) is some(best) {
+      return Summary { ..summary, shortest: best }
+    }
+
+    if deadline == max_minutes {
+      panic("a schedule that was counted as passing is listed in the end")
+    }
   }
-
-  panic("a schedule that was counted as passing is listed by max_minutes")
 }
 
 fn plain_summary(job: Job, zone: Zone) -> Summary { plain_search(job, zone).summary() }

@@ -22,7 +22,7 @@ fn expect_listed(job: Job, zone: Zone, batch_size: BatchSize) -> ignorable Findi
   expect summary == expected.summary()
   expect summarize(job, zone, batch_size) == summary
   expect listing.shortest_first().map(one => {
-    Passing { schedule: listing.schedule(one.rank), pass: one.pass }
+    Passing { schedule: listing.family.schedule(one.rank), pass: one.pass }
   }) == expected.shortest_first()
 
   expected

@@ -90,7 +90,7 @@ fn Simulator.walk(self, model: Model, aim: Aim, take batch: Batch) -> Batch {
     runs: List.filled(lane_count, none),
   }
 
-  walk.split(@family.root(aim.last_minute), walk.save(0), Known {})
+  walk.split(@family.root(), walk.save(0), Known {})
   var minutes = 0
   while walk.fill_lanes() {
     walk.lanes.advance_minute(model.laminate)
@@ -188,6 +188,7 @@ fn Walk.attend(edit self, lane: Lane) {
   }
 
   if minute < node.ramp.end_minute or run.branch is not none { return @resume(lane, run, minute) }
+  if not @is_alive(node) { return }
   cured_after = known.cured_after else {
     return if minute < @aim.last_minute {
       @resume(lane, run, minute)
@@ -200,6 +201,8 @@ fn Walk.attend(edit self, lane: Lane) {
   if @aim.is_listing {
     pass = Pass { minutes: max(cured_after, node.ramp.end_minute), peak_k: @lanes.peak_k[lane] }
     @batch.record(node.rank, node.ramp_count, pass)
+  } else {
+    @pass_all(run, cured_after)
   }
 }
 
@@ -210,7 +213,14 @@ fn Walk.forecast(edit self) {
   failing =
     forecast.fails_somehow & (if needs_reason { forecast.stays_cool } else { u32.max_value() })
   each_lane(failing & ~@idle, lane => @fail_all(@release(lane), :stays_soft))
-  each_lane(forecast.passes & ~@idle, lane => { _ = @release(lane) })
+  each_lane(forecast.passes & ~@idle, lane => {
+    run = @release(lane)
+    @pass_all(
+      run,
+      run.known.cured_after else forecast.soonest_cure[lane].to_int_clamped(0, @limits.max_minutes),
+    )
+  })
+
   if not @aim.is_listing { return }
 
   each_lane(forecast.is_peak_final & ~@idle, lane => {
@@ -225,8 +235,11 @@ fn Walk.is_alive(self, node: Node) -> Bool {
   @batch.first_alive(node.rank, node.rank + 1) is not none
 }
 
-fn Walk.next_branch(self, node: Node, from_rank: Size) -> Branch? {
-  @family.branch_to(node, try @batch.first_alive(from_rank, node.end_rank))
+fn Walk.next_branch(edit self, node: Node, from_rank: Size) -> Branch? {
+  branch = @family.branch_to(node, try @batch.first_alive(from_rank, node.end_rank))
+  if branch.minute < @aim.last_minute { return branch }
+  @batch.fail_all(branch.first_rank, node.end_rank, :stays_soft)
+  none
 }
 
 // Queues the live schedules that start a ramp at this branch, as one run for each chain.
@@ -234,7 +247,12 @@ fn Walk.split(edit self, branch: Branch, saved_at: Size, known: Known) {
   chain_count = @family.chain_count(branch)
   @chains.grow_to(chain_count, [])
   @family.each_node(branch, (node, chain) => {
-    if @batch.first_alive(node.rank, node.end_rank) is not none { @chains[chain].push(node) }
+    if @batch.first_alive(node.rank, node.end_rank) is none { return }
+    if node.ramp.end_minute > @aim.last_minute {
+      @batch.fail_all(node.rank, node.end_rank, :stays_soft)
+    } else {
+      @chains[chain].push(node)
+    }
   })
 
   for chain in 0..chain_count {
@@ -256,4 +274,15 @@ fn Walk.fail_all(edit self, run: Run, failure: Failure) {
   }
 
   for node in run.followers { @batch.fail_all(node.rank, node.end_rank, failure) }
+}
+
+fn Walk.pass_all(edit self, run: Run, soonest_cure: Size) {
+  @batch.pass_all(run.node.rank, run.node.rank + 1, max(soonest_cure, run.node.ramp.end_minute))
+  if run.branch is some(branch) {
+    @batch.pass_all(branch.first_rank, run.node.end_rank, max(soonest_cure, branch.minute))
+  }
+
+  for node in run.followers {
+    @batch.pass_all(node.rank, node.end_rank, max(soonest_cure, node.ramp.end_minute))
+  }
 }

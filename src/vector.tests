@@ -27,10 +27,11 @@ fn compare(job: Job, zone: Zone, trial: Trial, first_rank: Size, size: Size) -> 
   var simulator = Simulator(job, zone)
   simulator.half_step.laminate = trial.half_step
   last_minute = job.search.max_minutes
-  counted = simulator.judge(Aim { last_minute, is_listing: false }, Batch(first_rank, size, false))
+  counted =
+    simulator.judge(Aim { last_minute, is_listing: false }, Batch.to_count(first_rank, size))
   expect (counted.overheated, counted.stayed_soft) == (expected.overheated, expected.stayed_soft)
 
-  batch = simulator.judge(Aim { last_minute, is_listing: true }, Batch(first_rank, size, true))
+  batch = simulator.judge(Aim { last_minute, is_listing: true }, Batch.to_list(first_rank, size))
   var found = Judged { overheated: batch.overheated, stayed_soft: batch.stayed_soft }
   for entry in batch.sorted_passes().sorted_by(place_of) {
     found.passes.push((first_rank + place_of(entry), pass_of(entry)))
