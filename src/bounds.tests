@@ -22,7 +22,7 @@ fn check_bounds(job: Job, zone: Zone) -> Row {
     found_k = bounds.find_ceiling(laminate, lanes.points, last_k)
     ceiling_k = row(k => min(ceiling_k[k], found_k[k]))
     peak_k = copy lanes.peak_k
-    lanes.advance_minute(laminate)
+    lanes.advance_minute(laminate, u32.max_value())
     for k in 0..lane_count {
       expect lanes.points.all(point => point.kelvin[k] <= ceiling_k[k])
       expect lanes.peak_k[k] <= max(peak_k[k], ceiling_k[k])

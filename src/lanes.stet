@@ -2,7 +2,7 @@
 // plain.stet to the last bit.
 import masks
 import ./laminate { Laminate, Point, blend, to_kelvin }
-import ./rates { Rates, gain }
+import ./rates { Rates, gain, late_cure_bits }
 import ./schedule { Ramp }
 
 // Two AVX-512 vectors or four of AVX2, which hides the wait for one point's result in the next.
@@ -46,6 +46,7 @@ pub type Lanes {
   pub readonly peak_k: Row,
   pub readonly least_cure: Row,
   pub readonly minutes: Row,  // Each lane keeps its own time.
+  are_late: List<Bool>,  // By point, whether every busy lane began this minute with a late cure.
   ramps: Ramps,
   due_minute: Row,
   due_cure: Row,
@@ -65,6 +66,7 @@ pub fn Lanes.new(laminate: Laminate) -> Lanes {
     peak_k: room,
     least_cure: zeros,
     minutes: zeros,
+    are_late: List.filled(laminate.points.size, false),
     ramps: Ramps { from_c: zeros, climb_c: zeros, start_minute: zeros, minutes: [1.0; lane_count] },
     due_minute: zeros,
     due_cure: zeros,
@@ -135,13 +137,13 @@ spec fn only_hardened(before: [PointRows], after: [PointRows]) -> Bool {
   }
 }
 
-// Steps every lane through a minute, including idle ones.
+// Steps the lanes that have a bit in `busy` through a minute. What the others hold is lost.
 //
 // Each sweep has to wait for one point before it can blend the next. So the reaction's work is
 // split between the two sweeps, to fill those waits: the one up finds the next step's exponents,
 // and the one down raises them.
-pub simd fn Lanes.advance_minute(edit self, laminate: Laminate) {
-  require @points.size == laminate.points.size
+pub simd fn Lanes.advance_minute(edit self, laminate: Laminate, busy: u32) {
+  require @points.size == laminate.points.size, @are_late.size == laminate.points.size
   tested claim only_hardened(old @points, @points)
 
   rates = Rates(laminate.reaction)
@@ -151,7 +153,9 @@ pub simd fn Lanes.advance_minute(edit self, laminate: Laminate) {
   var peak_k = @peak_k
 
   for i, point in laminate.points {
-    if point.has_resin { @points[i].find_exponents(rates) }
+    edit rows = @points[i]
+    @are_late[i] = masks.bitmask_x32(k => rows.cure_bits[k] < late_cure_bits) & busy == 0
+    if point.has_resin { rows.find_exponents(rates, @are_late[i]) }
   }
 
   for step in 1..=laminate.steps_per_minute {
@@ -170,7 +174,9 @@ pub simd fn Lanes.advance_minute(edit self, laminate: Laminate) {
     for i, point in laminate.points {
       edit rows = @points[i]
       rows.sweep_up(point.share_from_below, edit swept_k, edit peak_k)
-      if point.has_resin and step < laminate.steps_per_minute { rows.find_exponents(rates) }
+      if point.has_resin and step < laminate.steps_per_minute {
+        rows.find_exponents(rates, @are_late[i])
+      }
     }
   }
 
@@ -184,9 +190,14 @@ pub simd fn Lanes.advance_minute(edit self, laminate: Laminate) {
   for k in 0..lane_count { @least_cure[k] = F32.from_bits(least[k]) }
 }
 
-inline fn PointRows.find_exponents(edit self, rates: Rates) {
+inline fn PointRows.find_exponents(edit self, rates: Rates, is_late: Bool) {
+  // The test is made once for the row, and not in each lane.
+  if is_late { @fill_exponents(rates, true) } else { @fill_exponents(rates, false) }
+}
+
+inline fn PointRows.fill_exponents(edit self, rates: Rates, is_late: Bool) {
   for k in 0..lane_count {
-    (first, second) = rates.exponents(@cure_bits[k], @kelvin[k])
+    (first, second) = rates.exponents(@cure_bits[k], @kelvin[k], is_late)
     @first_exponent[k] = first
     @second_exponent[k] = second
   }

@@ -39,26 +39,31 @@ pub fn Rates.new(reaction: Reaction) -> Rates {
   }
 }
 
+// From this cure up to 1, its logarithm needs no exponent taken out.
+pub const late_cure_bits = sqrt_half_bits
+
 // Returns the logarithms of the rate's two terms. The cure comes as bits, since it's cheaper to
-// turn those into a float than the other way around.
-pub inline fn Rates.exponents(self, cure_bits: u32, kelvin: F32) -> (F32, F32) {
-  log_uncured = scaled_log_uncured(cure_bits)
+// turn those into a float than the other way around. `is_late` promises a late cure.
+pub inline fn Rates.exponents(self, cure_bits: u32, kelvin: F32, is_late: Bool) -> (F32, F32) {
+  uncured = uncured_part(cure_bits)
+  log_uncured = scaled_log2(uncured.bits())
+  log_cure = if is_late { scaled_log2_below_one(uncured) } else { scaled_log2(cure_bits) }
   per_kelvin = 1.0 / kelvin
   first = log_uncured.mul_add(@scaled_n, @first.log_at(per_kelvin))
   second = log_uncured.mul_add(@scaled_n, @second.log_at(per_kelvin))
-  (first, scaled_log2(cure_bits).mul_add(@scaled_m, second))
+  (first, log_cure.mul_add(@scaled_m, second))
 }
 
-inline fn scaled_log_uncured(cure_bits: u32) -> F32 {
+inline fn uncured_part(cure_bits: u32) -> F32 {
   // The comparison changes nothing, but it spares `bits` a longer test for NaN.
   uncured = 1.0 - F32.from_bits(cure_bits)
-  scaled_log2((if uncured < 1.0 { uncured } else { F32(1) }).bits())
+  if uncured < 1.0 { uncured } else { F32(1) }
 }
 
 // Returns the highest that each exponent can be at this cure or a later one, before the temperature
 // takes its part away.
 pub inline fn Rates.highest_bases(self, cure_bits: u32) -> (F32, F32) {
-  log_uncured = scaled_log_uncured(cure_bits)
+  log_uncured = scaled_log2(uncured_part(cure_bits).bits())
   log_cure = scaled_log2(max(cure_bits, @fastest_cure_bits))
   (
     log_uncured.mul_add(@scaled_n, @first.log_factor),
@@ -113,4 +118,15 @@ inline fn scaled_log2(bits: u32) -> F32 {
     .mul_add(rest, -0.720_241_4 * log_scale)
     .mul_add(rest, 1.442_578 * log_scale)
     .mul_add(rest, F32(i32.wrap(exponent)))
+}
+
+// The same for a number that's this far below 1. Each partial sum is the one above, or its
+// negative.
+inline fn scaled_log2_below_one(gap: F32) -> F32 {
+  fit = gap
+    .mul_add(-0.252_662_8 * log_scale, -0.394_581_24 * log_scale)
+    .mul_add(gap, -0.486_687_06 * log_scale)
+    .mul_add(gap, -0.720_241_4 * log_scale)
+    .mul_add(gap, -1.442_578 * log_scale)
+  fit * gap
 }

@@ -3,7 +3,11 @@ import ./samples { blade }
 
 fn expect_plain_cure(reaction: Reaction, cure: F32, kelvin: F32) {
   rates = Rates(reaction)
-  (first, second) = rates.exponents(cure.bits(), kelvin)
+  (first, second) = rates.exponents(cure.bits(), kelvin, false)
+  if cure.bits() >= late_cure_bits {
+    expect rates.exponents(cure.bits(), kelvin, true) == (first, second)
+  }
+
   gained = if rates.can_overflow() {
     gain(min(first, 0.0), min(second, 0.0))
   } else {

@@ -93,7 +93,7 @@ fn Simulator.walk(self, model: Model, aim: Aim, take batch: Batch) -> Batch {
   walk.split(@family.root(), walk.save(0), Known {})
   var minutes = 0
   while walk.fill_lanes() {
-    walk.lanes.advance_minute(model.laminate)
+    walk.lanes.advance_minute(model.laminate, ~walk.idle)
     each_lane(walk.lanes.alarms(@limits.limit_k) & ~walk.idle, lane => walk.attend(lane))
     minutes += 1
     if minutes % forecast_minutes == 0 { walk.forecast() }
