@@ -3,7 +3,8 @@ import sorted/numbers
 import ./entry { Entry, pack, pass_of, place_bits }
 import ./verdict { Pass }
 
-pub type BatchSize = Int where 1 <= it <= 1 << place_bits
+pub const max_batch_size = 1 << place_bits
+pub type BatchSize = Int where 1 <= it <= max_batch_size
 
 pub type Failure = overheats | stays_soft
 

@@ -100,7 +100,7 @@ pub simd fn Bounds.find_ceiling(
     edit rows = @rows[i]
     if i > 0 { rise_k = @links[i].spread(rows.sweep, rise_k) }
     kelvin = points[i].kelvin
-    rows.gain_holds_k = row(k => kelvin[k] + higher(rise_k[k].mul_add(1.25, 0.3), 0.0))
+    rows.gain_holds_k = row(k => kelvin[k] + higher(rise_k[k].mul_add(1.6, 0.7), 0.0))
     if point.has_resin {
       rows.most_gain =
         row(k => rates.most_gain(rows.first_base[k], rows.second_base[k], rows.gain_holds_k[k]))

@@ -9,7 +9,7 @@ import ./rates { cure_rounding, rate_slack }
 import ./reaction { Arrhenius, Reaction }
 
 // A power of two, so that finding a cure's cell is exact.
-const cell_count = 1024
+const cell_count = 2048
 
 pub type Doses {
   first: Arrhenius,

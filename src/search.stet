@@ -1,6 +1,6 @@
 // Tries every candidate for each zone, and chooses the plan for the mold.
 import parallel
-import ./batch { Batch, BatchSize }
+import ./batch { Batch, BatchSize, max_batch_size }
 import ./forecast { Aim }
 import ./job { Job, Zone }
 import ./listing { Listing, Part }
@@ -9,9 +9,9 @@ import ./schedule { Schedule, each_candidate }
 import ./vector { Simulator }
 import ./verdict { Pass, Trial }
 
-// A core takes this many schedules at a time. With fewer, it would spend longer getting to them
-// from minute 0, with most of its lanes idle.
-const default_batch_size = 1 << 14
+// A batch starts and ends with most of its lanes idle, so there are only enough to keep cores busy.
+const batches_per_job = 24
+const min_batch_size = 2048
 
 pub data Passing { schedule: Schedule, pass: Pass }
 
@@ -75,14 +75,10 @@ pub fn Findings.summary(self) -> Summary {
 }
 
 // Finds every passing schedule of a zone, with the fast simulation.
-pub fn list(
-  job: Job,
-  zone: Zone,
-  batch_size: BatchSize = default_batch_size,
-) -> (Summary, Listing) {
+pub fn list(job: Job, zone: Zone, batch_size: BatchSize? = none) -> (Summary, Listing) {
   simulator = Simulator(job, zone)
   aim = Aim { last_minute: job.search.max_minutes, is_listing: true }
-  judged = map_batches(simulator, batch_size, (first_rank, size) => {
+  judged = map_batches(job, simulator, batch_size, (first_rank, size) => {
     batch = simulator.judge(aim, Batch.to_list(first_rank, size))
     (Summary.of(batch), Part { first_rank, entries: batch.sorted_passes() })
   })
@@ -96,19 +92,21 @@ pub fn list(
   (Summary { ..summary, shortest: shortest_in(listing) }, listing)
 }
 
-// Shares a zone's schedules among all cores.
+// Shares a zone's schedules among all cores, in batches of about equal size.
 fn map_batches<T>(
+  job: Job,
   simulator: Simulator,
-  batch_size: BatchSize,
+  batch_size: BatchSize?,
   judge: pure fn(Size, BatchSize) -> T,
 ) -> List<T> {
   size = simulator.family.size()
-  count = size.ceil_div(batch_size)
-  even_size = size.ceil_div(max(count, 1))
-  parallel.filled_by(
-    size.ceil_div(max(even_size, 1)),
-    i => judge(i * even_size, min(even_size, size - i * even_size)),
+  count = size.ceil_div(
+    batch_size else (size / batches_per_job * job.zones.size).clamp(min_batch_size, max_batch_size)
   )
+  parallel.filled_by(count, i => {
+    (even_size, extra) = (size / count, size % count)
+    judge(i * even_size + min(i, extra), even_size + Int(i < extra))
+  })
 }
 
 fn Summary.of(batch: Batch) -> Summary {
@@ -131,12 +129,12 @@ fn shortest_in(listing: Listing) -> Passing? {
 }
 
 // Counts a zone's outcomes and finds its shortest schedule, without timing every one that passes.
-pub fn summarize(job: Job, zone: Zone, batch_size: BatchSize = default_batch_size) -> Summary {
+pub fn summarize(job: Job, zone: Zone, batch_size: BatchSize? = none) -> Summary {
   tested claim same as plain_summary
 
   simulator = Simulator(job, zone)
   max_minutes = job.search.max_minutes
-  counted = map_batches(simulator, batch_size, (first_rank, size) => {
+  counted = map_batches(job, simulator, batch_size, (first_rank, size) => {
     simulator.judge(
       Aim { last_minute: max_minutes, is_listing: false },
       Batch.to_count(first_rank, size),

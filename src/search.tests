@@ -57,7 +57,7 @@ test "passes stay in order when a zone is split among cores" {
 
 test "a schedule isn't over until its last ramp is, even if it cured before that" {
   job = Job { ..blade(), search: small_search }
-  found = expect_listed(job, job.zones[2], default_batch_size).passing
+  found = expect_listed(job, job.zones[2], max_batch_size).passing
   expect found.all(one => one.schedule.last_hold_start() <= one.pass.minutes <= 400)
   expect found.any(one => one.schedule.last_hold_start() == one.pass.minutes)
 }
@@ -115,5 +115,5 @@ test "a schedule that has cured by an early deadline isn't dropped while its pea
   }
 
   zone = Zone { ..job.zones[0], heater: Heater { ..strong_heater, max_heating_w_per_m2: 500.0 } }
-  expect expect_listed(job, zone, default_batch_size).shortest()?.pass.minutes == 1
+  expect expect_listed(job, zone, max_batch_size).shortest()?.pass.minutes == 1
 }

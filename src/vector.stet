@@ -12,9 +12,6 @@ import ./laminate { Laminate, to_kelvin }
 import ./lanes { Lane, Lanes, Row, lane_count }
 import ./verdict { Limits, Pass, Trial }
 
-// How often the lanes are checked for outcomes that are already certain.
-const forecast_minutes = 4
-
 // What's known about every schedule of a run.
 data Known { cured_after: Size? = none, is_peak_final: Bool = false }
 
@@ -91,6 +88,7 @@ fn Simulator.walk(self, model: Model, aim: Aim, take batch: Batch) -> Batch {
   }
 
   walk.split(@family.root(), walk.save(0), Known {})
+  forecast_minutes = minutes_between_forecasts(aim, model.laminate)
   var minutes = 0
   while walk.fill_lanes() {
     walk.lanes.advance_minute(model.laminate, ~walk.idle)
@@ -100,6 +98,12 @@ fn Simulator.walk(self, model: Model, aim: Aim, take batch: Batch) -> Batch {
   }
 
   take walk.batch
+}
+
+// A forecast costs as much as two or three steps, and each minute until the next one keeps some
+// lane running for nothing. This balances the two. Lanes run for longer when they're being listed.
+fn minutes_between_forecasts(aim: Aim, laminate: Laminate) -> Size {
+  ((if aim.is_listing { 800 } else { 200 }) / laminate.steps_per_minute).isqrt()
 }
 
 inline fn each_lane(mask: u32, visit: fn(Lane)) {
