@@ -35,15 +35,15 @@ pub fn Batch.to_count(first_rank: Size, size: BatchSize) -> Batch {
 
 // Given a batch that has been counted, returns one to list, with the passes that may end by then.
 pub fn Batch.contenders(self, deadline: Size) -> Batch? {
-  alive =
-    List.filled_by(@alive.size, word => if @soonest[word] <= deadline { @alive[word] } else { 0 })
-  if alive.all(word => word == 0) { return none }
-  Batch {
-    first_rank: @first_rank,
-    end_rank: @end_rank,
-    alive,
-    entries: List.filled(@end_rank - @first_rank, 0),
+  first = try @soonest.find_where(soonest => soonest <= deadline)
+  last = try @soonest.find_last_where(soonest => soonest <= deadline)
+  first_rank = @first_rank + 64 * first
+  var batch = Batch.to_list(first_rank, min(@first_rank + 64 * last + 64, @end_rank) - first_rank)
+  for word in first..=last {
+    batch.alive[word - first] = if @soonest[word] <= deadline { @alive[word] } else { 0 }
   }
+
+  batch
 }
 
 pub fn Batch.soonest_pass(self) -> Size { @soonest.min() else panic("a batch isn't empty") }

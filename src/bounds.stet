@@ -35,9 +35,12 @@ type BoundRows {
   bound_k: Row,
 }
 
-pub type Bounds { links: List<Link>, max_heating: F32, max_cooling: F32, rows: List<BoundRows> }
+// A zone's balance of heat, with one time step.
+pub type Balance { links: List<Link>, max_heating: F32, max_cooling: F32 }
 
-pub fn Bounds.new(job: Job, zone: Zone, steps_per_minute: Size) -> Bounds {
+pub type Bounds { links: [Link], max_heating: F32, max_cooling: F32, rows: List<BoundRows> }
+
+pub fn Balance.new(job: Job, zone: Zone, steps_per_minute: Size) -> Balance {
   step_seconds = 60.0 / F64(steps_per_minute)
   (lumps, _) = slice_layers(job, zone)
 
@@ -56,6 +59,14 @@ pub fn Bounds.new(job: Job, zone: Zone, steps_per_minute: Size) -> Bounds {
   }
 
   links.reverse()
+  Balance {
+    links,
+    max_heating: F32(zone.heater.max_heating_w_per_m2 * step_seconds),
+    max_cooling: F32(zone.heater.max_cooling_w_per_m2 * step_seconds),
+  }
+}
+
+pub fn Bounds.new(balance: Balance) -> Bounds {
   zeros = [F32(0); lane_count]
   rows = BoundRows {
     inflow: zeros,
@@ -68,10 +79,10 @@ pub fn Bounds.new(job: Job, zone: Zone, steps_per_minute: Size) -> Bounds {
   }
 
   Bounds {
-    max_heating: F32(zone.heater.max_heating_w_per_m2 * step_seconds),
-    max_cooling: F32(zone.heater.max_cooling_w_per_m2 * step_seconds),
-    rows: List.filled(links.size, rows),
-    links,
+    links: balance.links,
+    max_heating: balance.max_heating,
+    max_cooling: balance.max_cooling,
+    rows: List.filled(balance.links.size, rows),
   }
 }
 

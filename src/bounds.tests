@@ -9,7 +9,8 @@ import ./schedule { Schedule }
 // that comes after it. Returns the lowest ceiling of each lane, less its last setpoint.
 fn check_bounds(job: Job, zone: Zone) -> Row {
   laminate = Laminate(job, zone, job.search.steps_per_minute)
-  var lanes = Lanes(laminate), bounds = Bounds(job, zone, job.search.steps_per_minute)
+  balance = Balance(job, zone, job.search.steps_per_minute)
+  var lanes = Lanes(laminate), bounds = Bounds(balance)
   var last_k = [F32(0); lane_count]
   for lane in 0..lane_count {
     to_c = zone.heater.max_c - lane * (zone.heater.max_c - job.room_c) / lane_count

@@ -24,19 +24,32 @@ type Level {
 }
 
 // The levels are hottest first, and the last is the room's.
-pub type Family { heater: Heater, levels: List<Level>, hold_step: Minutes, max_ramps: Size }
+pub type Family {
+  heater: Heater,
+  levels: List<Level>,
+  max_minutes: Minutes,
+  hold_step: Minutes,
+  max_ramps: Size,
+}
 
 // A moment in a hold, at which any move that fits may start.
-pub data Branch { level: Size, minute: Size, minutes_left: Int, ramps_done: Size, first_rank: Size }
+pub data Branch { level: u16, ramps_done: u16, minute: u32, first_rank: Size }
 
 // A schedule, with its last ramp. The schedules that extend it have the ranks up to `end_rank`.
+// Hundreds of these wait in each walk, so the fields are narrow.
 pub data Node {
   rank: Size,
   end_rank: Size,
-  ramp: Ramp,
-  level: Size,
-  minutes_left: Size,
-  ramp_count: Size,
+  start_minute: u32,
+  end_minute: u32,
+  from_c: i16,
+  to_c: i16,
+  level: u16,
+  ramp_count: u16,
+}
+
+pub inline fn Node.ramp(self) -> Ramp {
+  Ramp { from_c: @from_c, to_c: @to_c, start_minute: @start_minute, end_minute: @end_minute }
 }
 
 pub fn Family.new(job: Job, heater: Heater) -> Family {
@@ -54,7 +67,13 @@ pub fn Family.new(job: Job, heater: Heater) -> Family {
 
   levels.push(Level(at_start, temperatures, search.ramp_speeds, search.max_minutes))
   max_ramps = min(search.max_holds, temperatures.size)
-  var family = Family { heater, levels, hold_step: search.hold_step_minutes, max_ramps }
+  var family = Family {
+    heater,
+    levels,
+    max_minutes: search.max_minutes,
+    hold_step: search.hold_step_minutes,
+    max_ramps,
+  }
 
   // A level's counts need those of the hotter ones, of which there are `level`.
   for level in 0..temperatures.size {
@@ -142,14 +161,11 @@ inline fn Family.size_of(self, move: Move, minutes_left: Int, ramps_left: Int) -
 
 // Where every schedule starts.
 pub fn Family.root(self) -> Branch {
-  level = @levels.size - 1
-  minutes_left = @levels[level].most_minutes_left
-  Branch { level, minute: 0, minutes_left, ramps_done: 0, first_rank: 0 }
+  Branch { level: u16(@levels.size - 1), ramps_done: 0, minute: 0, first_rank: 0 }
 }
 
 pub fn Family.size(self) -> Size {
-  root = @root()
-  @levels[root.level].moves.sum(move => @size_of(move, root.minutes_left, @max_ramps))
+  @levels[@root().level].moves.sum(move => @size_of(move, @max_minutes, @max_ramps))
 }
 
 pub fn Family.chain_count(self, branch: Branch) -> Size { @levels[branch.level].chain_count }
@@ -158,7 +174,7 @@ pub fn Family.chain_count(self, branch: Branch) -> Size { @levels[branch.level].
 pub inline fn Family.each_node(self, branch: Branch, visit: fn(Node, Size)) {
   var rank = branch.first_rank
   for move in @levels[branch.level].moves {
-    size = @size_of(move, branch.minutes_left, @max_ramps - branch.ramps_done)
+    size = @size_of(move, @max_minutes - branch.minute, @max_ramps - branch.ramps_done)
     if size > 0 { visit(@node(branch, move, rank, size), move.chain) }
     rank += size
   }
@@ -168,14 +184,11 @@ inline fn Family.node(self, branch: Branch, move: Move, rank: Size, size: Size) 
   Node {
     rank,
     end_rank: rank + size,
-    ramp: Ramp {
-      from_c: @levels[branch.level].celsius,
-      to_c: move.to_c,
-      start_minute: branch.minute,
-      end_minute: branch.minute + move.minutes,
-    },
-    level: move.to_level,
-    minutes_left: branch.minutes_left - move.minutes,
+    start_minute: branch.minute,
+    end_minute: u32(branch.minute + move.minutes),
+    from_c: i16(@levels[branch.level].celsius),
+    to_c: i16(move.to_c),
+    level: u16(move.to_level),
     ramp_count: branch.ramps_done + 1,
   }
 }
@@ -186,34 +199,28 @@ pub fn Family.branch_to(self, node: Node, rank: Size) -> Branch {
 
   // The ways to go on after each hold step are the last of the node's ranks.
   ramps_left = @max_ramps - node.ramp_count
-  var hold = @hold_step, first_rank = node.rank + 1
+  var minute = node.end_minute + @hold_step, first_rank = node.rank + 1
   loop {
-    later = @count_from(node.level, node.minutes_left - hold - @hold_step, ramps_left)
+    later = @count_from(node.level, @max_minutes - minute - @hold_step, ramps_left)
     if rank < node.end_rank - later { break }
     first_rank = node.end_rank - later
-    hold += @hold_step
+    minute += @hold_step
   }
 
-  Branch {
-    level: node.level,
-    minute: node.ramp.end_minute + hold,
-    minutes_left: node.minutes_left - hold,
-    ramps_done: node.ramp_count,
-    first_rank,
-  }
+  Branch { level: node.level, ramps_done: node.ramp_count, minute: u32(minute), first_rank }
 }
 
-// Returns a temperature that's not passed by a node, or by what parts from it at this branch or
+// Returns a temperature that's not passed by a node, or by what parts from it at this minute or
 // later.
-pub fn Family.hottest_c(self, node: Node, minutes_left: Int) -> Int {
-  if minutes_left <= 0 or node.end_rank == node.rank + 1 { return node.ramp.to_c }
-  min(@levels[0].celsius, node.ramp.to_c + minutes_left * @heater.max_ramp_c_per_hour / 60)
+pub inline fn Family.hottest_c(self, node: Node, minute: Size) -> Int {
+  if node.end_rank == node.rank + 1 { return node.to_c }
+  min(@levels[0].celsius, node.to_c + (@max_minutes - minute) * @heater.max_ramp_c_per_hour / 60)
 }
 
 // Returns the first rank after those that a branch in this node's hold leads to.
 pub fn Family.rank_after(self, node: Node, branch: Branch) -> Size {
   ramps_left = @max_ramps - node.ramp_count
-  node.end_rank - @count_from(node.level, branch.minutes_left - @hold_step, ramps_left)
+  node.end_rank - @count_from(node.level, @max_minutes - branch.minute - @hold_step, ramps_left)
 }
 
 // Visits each ramp of the schedule with this rank, along with its slowdown.
@@ -221,7 +228,7 @@ pub inline fn Family.each_ramp(self, rank: Size, visit: fn(Ramp, Size)) {
   var branch = @root()
   loop {
     (node, slowdown) = @node_toward(branch, rank)
-    visit(node.ramp, slowdown)
+    visit(node.ramp(), slowdown)
     if node.rank == rank { return }
     branch = @branch_to(node, rank)
   }
@@ -230,7 +237,7 @@ pub inline fn Family.each_ramp(self, rank: Size, visit: fn(Ramp, Size)) {
 fn Family.node_toward(self, branch: Branch, rank: Size) -> (Node, Size) {
   var first = branch.first_rank
   for move in @levels[branch.level].moves {
-    size = @size_of(move, branch.minutes_left, @max_ramps - branch.ramps_done)
+    size = @size_of(move, @max_minutes - branch.minute, @max_ramps - branch.ramps_done)
     if rank < first + size { return (@node(branch, move, first, size), move.slowdown) }
     first += size
   }

@@ -45,7 +45,7 @@ fn chains_from_room(max_ramp_c_per_hour: Int) -> List<(Int, Int, Int)> {
   family = Family(Job { ..blade(), search }, heater)
   var found = List<(Int, Int, Int)>()
   family.each_node(family.root(), (node, chain) => {
-    found.push((node.ramp.to_c, node.ramp.end_minute, chain))
+    found.push((node.to_c, node.end_minute, chain))
   })
 
   found

@@ -1,6 +1,6 @@
 // What's already certain about each lane's future, however its heater is set within its range.
 import masks
-import ./bounds { Bounds, lowest_exact_k }
+import ./bounds { Balance, Bounds, lowest_exact_k }
 import ./doses { Doses, Need }
 import ./job { Job, Zone }
 import ./laminate { Laminate, to_kelvin }
@@ -24,28 +24,27 @@ pub data Forecast {
   passes: u32,         // This isn't looked for while listing.
 }
 
-pub type Forecaster { bounds: Bounds, doses: Frozen<Doses> }
+pub type Forecaster { pub readonly balance: Balance, doses: Doses }
 
 pub fn Forecaster.new(job: Job, zone: Zone, laminate: Laminate, limits: Limits) -> Forecaster {
   hottest_k = to_kelvin(F32(min(job.limit_c, zone.heater.max_c + most_overshoot_k)))
   Forecaster {
-    bounds: Bounds(job, zone, laminate.steps_per_minute),
-    doses: Frozen.of(
-      Doses(laminate.reaction, limits.min_cure, lowest_exact_k(laminate), hottest_k)
-    ),
+    balance: Balance(job, zone, laminate.steps_per_minute),
+    doses: Doses(laminate.reaction, limits.min_cure, lowest_exact_k(laminate), hottest_k),
   }
 }
 
 // `hottest_k` is the highest that each lane's setpoint can still go.
 pub simd fn Forecaster.forecast(
-  edit self,
+  self,
+  edit bounds: Bounds,
   laminate: Laminate,
   limits: Limits,
   aim: Aim,
   lanes: Lanes,
   hottest_k: Row,
 ) -> Forecast {
-  ceiling_k = @bounds.find_ceiling(laminate, lanes.points, hottest_k)
+  ceiling_k = bounds.find_ceiling(laminate, lanes.points, hottest_k)
   limit_k = limits.limit_k
   stays_cool = masks.bitmask_x32(k => ceiling_k[k] < limit_k)
 
@@ -53,12 +52,12 @@ pub simd fn Forecaster.forecast(
   var softest = [F32(1); lane_count], its_ceiling_k = copy ceiling_k
   for i, point in lanes.points {
     cure = row(k => F32.from_bits(point.cure_bits[k]))
-    bound_k = @bounds.at(i)
+    bound_k = bounds.at(i)
     its_ceiling_k = row(k => if cure[k] < softest[k] { bound_k[k] } else { its_ceiling_k[k] })
     softest = row(k => lower(cure[k], softest[k]))
   }
 
-  doses = @doses.value
+  doses = @doses
   var least_needed = [F32(0); lane_count], most_needed = [F32(0); lane_count]
   for k in 0..lane_count {
     Need { least, most } = doses.need(softest[k])
@@ -88,11 +87,11 @@ pub simd fn Forecaster.forecast(
   if aim.is_listing or stays_cool & ~forecast.fails_somehow == 0 { return forecast }
 
   // No point takes longer than one that's as soft as the softest, and as cold as the coldest.
-  has_floor = @bounds.find_floor(laminate, lanes.points, lanes.setpoints_k())
+  has_floor = bounds.find_floor(laminate, lanes.points, lanes.setpoints_k())
   min_cure = limits.min_cure
   var coldest_k = [limit_k; lane_count]
   for i, point in lanes.points {
-    bound_k = @bounds.at(i)
+    bound_k = bounds.at(i)
     coldest_k = row(k => {
       if F32.from_bits(point.cure_bits[k]) < min_cure {
         lower(bound_k[k], coldest_k[k])

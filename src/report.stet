@@ -7,8 +7,8 @@ import ./plain { profile_after }
 import ./search { Passing, Summary }
 import ./verdict { Pass, Trial }
 
-const lines_per_block = 2048
-const lines_per_text = 128
+const lines_per_block = 1024
+const lines_per_text = 64
 
 pub fn zone_text(job: Job, zone: Zone, summary: Summary, opening_minute: Size?) -> Text {
   counts = counts_text(summary)

@@ -153,7 +153,7 @@ pub fn summarize(job: Job, zone: Zone, batch_size: BatchSize? = none) -> Summary
     parts = parallel.map(counted, batch => {
       contenders = batch.contenders(deadline) else return Part { first_rank: 0, entries: [] }
       listed = simulator.judge(Aim { last_minute: deadline, is_listing: true }, contenders)
-      Part { first_rank: batch.first_rank, entries: listed.sorted_passes() }
+      Part { first_rank: listed.first_rank, entries: listed.sorted_passes() }
     })
 
     if shortest_in(Listing { family: simulator.family, parts }) is some(best) {

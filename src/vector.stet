@@ -5,6 +5,7 @@
 // to part from it.
 import masks
 import ./batch { Batch, Failure }
+import ./bounds { Bounds }
 import ./family { Branch, Family, Node }
 import ./forecast { Aim, Forecaster }
 import ./job { Job, Zone }
@@ -66,7 +67,8 @@ type Walk {
   aim: Aim,
   batch: Batch,
   lanes: Lanes,
-  forecaster: Forecaster,
+  forecaster: read Forecaster,
+  bounds: Bounds,
   runs: List<Run?>,
   hottest_k: Row = [0.0; lane_count],  // The highest setpoint of any schedule in each lane's run.
   idle: u32 = u32.max_value(),         // A bit for each lane that has no run.
@@ -84,6 +86,7 @@ fn Simulator.walk(self, model: Model, aim: Aim, take batch: Batch) -> Batch {
     batch,
     lanes: Lanes(model.laminate),
     forecaster: model.forecaster,
+    bounds: Bounds(model.forecaster.balance),
     runs: List.filled(lane_count, none),
   }
 
@@ -128,7 +131,7 @@ fn Walk.fill_lanes(edit self) -> Bool {
     Waiting { run, minute, saved_at } = @waiting.pop() else break
     lane = @idle.trailing_zeros()
     @lanes.restore(lane, @saved[saved_at..saved_at + size])
-    @lanes.follow(lane, run.node.ramp, minute)
+    @lanes.follow(lane, run.node.ramp(), minute)
     @resume(lane, run, minute)
     @saved.truncate(if @waiting.last() is some(next) { next.saved_at + size } else { 0 })
   }
@@ -138,8 +141,8 @@ fn Walk.fill_lanes(edit self) -> Bool {
 
 // Has a lane go on with a run until the next thing that could happen to it.
 fn Walk.resume(edit self, lane: Lane, take run: Run, minute: Size) {
-  due_minute = if minute < run.node.ramp.end_minute {
-    run.node.ramp.end_minute
+  due_minute = if minute < run.node.end_minute {
+    run.node.end_minute
   } else if run.branch is some(branch) {
     branch.minute
   } else if run.known.cured_after is none {
@@ -151,9 +154,9 @@ fn Walk.resume(edit self, lane: Lane, take run: Run, minute: Size) {
   due_cure = if run.known.cured_after is none { @limits.min_cure } else { F32.infinity() }
   @lanes.set_alarm(lane, due_minute, due_cure)
 
-  var hottest_c = @family.hottest_c(run.node, run.branch?.minutes_left else 0)
+  var hottest_c = @family.hottest_c(run.node, run.branch?.minute else @limits.max_minutes)
   for node in run.followers {
-    hottest_c = max(hottest_c, @family.hottest_c(node, node.minutes_left))
+    hottest_c = max(hottest_c, @family.hottest_c(node, node.end_minute))
   }
 
   @hottest_k[lane] = to_kelvin(F32(hottest_c))
@@ -177,7 +180,7 @@ fn Walk.attend(edit self, lane: Lane) {
   }
 
   Run { node, known, .. } = run
-  if minute == node.ramp.end_minute and not run.followers.is_empty() {
+  if minute == node.end_minute and not run.followers.is_empty() {
     @start_chain(replace(edit run.followers, []), minute, @save(lane), known)
   }
 
@@ -191,7 +194,7 @@ fn Walk.attend(edit self, lane: Lane) {
     return @split(branch, saved_at, known)
   }
 
-  if minute < node.ramp.end_minute or run.branch is not none { return @resume(lane, run, minute) }
+  if minute < node.end_minute or run.branch is not none { return @resume(lane, run, minute) }
   if not @is_alive(node) { return }
   cured_after = known.cured_after else {
     return if minute < @aim.last_minute {
@@ -203,7 +206,7 @@ fn Walk.attend(edit self, lane: Lane) {
 
   if minute < @limits.max_minutes and not known.is_peak_final { return @resume(lane, run, minute) }
   if @aim.is_listing {
-    pass = Pass { minutes: max(cured_after, node.ramp.end_minute), peak_k: @lanes.peak_k[lane] }
+    pass = Pass { minutes: max(cured_after, node.end_minute), peak_k: @lanes.peak_k[lane] }
     @batch.record(node.rank, node.ramp_count, pass)
   } else {
     @pass_all(run, cured_after)
@@ -212,7 +215,7 @@ fn Walk.attend(edit self, lane: Lane) {
 
 // Stops the lanes whose outcomes are already certain. A schedule that's left alive has passed.
 fn Walk.forecast(edit self) {
-  forecast = @forecaster.forecast(@laminate, @limits, @aim, @lanes, @hottest_k)
+  forecast = @forecaster.forecast(edit @bounds, @laminate, @limits, @aim, @lanes, @hottest_k)
   needs_reason = @aim.last_minute == @limits.max_minutes
   failing =
     forecast.fails_somehow & (if needs_reason { forecast.stays_cool } else { u32.max_value() })
@@ -252,7 +255,7 @@ fn Walk.split(edit self, branch: Branch, saved_at: Size, known: Known) {
   @chains.grow_to(chain_count, [])
   @family.each_node(branch, (node, chain) => {
     if @batch.first_alive(node.rank, node.end_rank) is none { return }
-    if node.ramp.end_minute > @aim.last_minute {
+    if node.end_minute > @aim.last_minute {
       @batch.fail_all(node.rank, node.end_rank, :stays_soft)
     } else {
       @chains[chain].push(node)
@@ -281,12 +284,12 @@ fn Walk.fail_all(edit self, run: Run, failure: Failure) {
 }
 
 fn Walk.pass_all(edit self, run: Run, soonest_cure: Size) {
-  @batch.pass_all(run.node.rank, run.node.rank + 1, max(soonest_cure, run.node.ramp.end_minute))
+  @batch.pass_all(run.node.rank, run.node.rank + 1, max(soonest_cure, run.node.end_minute))
   if run.branch is some(branch) {
     @batch.pass_all(branch.first_rank, run.node.end_rank, max(soonest_cure, branch.minute))
   }
 
   for node in run.followers {
-    @batch.pass_all(node.rank, node.end_rank, max(soonest_cure, node.ramp.end_minute))
+    @batch.pass_all(node.rank, node.end_rank, max(soonest_cure, node.end_minute))
   }
 }
