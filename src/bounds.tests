@@ -1,31 +1,33 @@
-import sim
 import ./job { Search }
-import ./laminate { to_kelvin }
 import ./lanes { Lanes }
-import ./samples { any_job, blade }
-import ./schedule { Schedule }
+import ./samples { any_job, blade, start_ramps }
 
-// Gives each lane a ramp of its own, finds ceilings at every minute, and checks each against all
-// that comes after it. Returns the lowest ceiling of each lane, less its last setpoint.
+// Finds bounds at every minute, and checks each against all that comes after it. Returns the lowest
+// ceiling of each lane, less its last setpoint.
 fn check_bounds(job: Job, zone: Zone) -> Row {
   laminate = Laminate(job, zone, job.search.steps_per_minute)
   balance = Balance(job, zone, job.search.steps_per_minute)
   var lanes = Lanes(laminate), bounds = Bounds(balance)
-  var last_k = [F32(0); lane_count]
-  for lane in 0..lane_count {
-    to_c = zone.heater.max_c - lane * (zone.heater.max_c - job.room_c) / lane_count
-    lanes.follow(lane, Schedule(zone.heater, job.room_c).then(0, to_c, 1 + lane % 2).ramps[0], 0)
-    last_k[lane] = to_kelvin(F32(to_c))
-  }
+  last_k = start_ramps(job, zone, edit lanes)
 
   var ceiling_k = [F32.infinity(); lane_count]
+  var floors_k = List.filled(laminate.points.size, [F32(0); lane_count])
   for _ in 0..job.search.max_minutes {
     found_k = bounds.find_ceiling(laminate, lanes.points, last_k)
     ceiling_k = row(k => min(ceiling_k[k], found_k[k]))
+    has_floor = bounds.find_floor(laminate, lanes.points, lanes.setpoints_k())
+    for i, edit floor_k in floors_k {
+      for k in 0..lane_count {
+        if (has_floor >> k) & 1 == 1 and found_k[k].is_finite() {
+          floor_k[k] = max(floor_k[k], bounds.at(i)[k])
+        }
+      }
+    }
+
     peak_k = copy lanes.peak_k
     lanes.advance_minute(laminate, u32.max_value())
     for k in 0..lane_count {
-      expect lanes.points.all(point => point.kelvin[k] <= ceiling_k[k])
+      for i, point in lanes.points { expect floors_k[i][k] <= point.kelvin[k] <= ceiling_k[k] }
       expect lanes.peak_k[k] <= max(peak_k[k], ceiling_k[k])
     }
   }
@@ -33,13 +35,13 @@ fn check_bounds(job: Job, zone: Zone) -> Row {
   row(k => ceiling_k[k] - last_k[k])
 }
 
-test "in the example, no ceiling is passed, and each hot lane's comes down to its setpoint" {
+test "in the example, no bound is passed, and each hot lane's comes down to its setpoint" {
   search = Search { max_minutes: 400, steps_per_minute: 1, max_slice_mm: 15.0 }
   job = Job { ..blade(), search }
   expect check_bounds(job, job.zones[each(0..3)])[..8].all(above_k => above_k == 0.0)
 }
 
-test "in generated jobs, no ceiling is passed" (extra_layers: u8) {
+test "in generated jobs, no bound is passed" (extra_layers: u8) {
   job = any_job(1 + extra_layers % 3)
   _ = check_bounds(job, job.zones[0])
 }

@@ -30,13 +30,18 @@ pub fn Doses.new(reaction: Reaction, min_cure: F32, coldest_k: F32, hottest_k: F
   slowest_pace = fastest_pace / 64.0
   rounding = F64(cure_rounding) / slowest_pace
   shares = [first_share(reaction, coldest_k), first_share(reaction, hottest_k)]
+  (least_share, most_share) = (min(shares[0], shares[1]), max(shares[0], shares[1]))
+
+  // The shape is (share + (1 - share) c^m) (1 - c)^n, whose first power rises and second falls.
+  rising = List.filled_by(cell_count + 1, cell => edge(cell).pow(F64(reaction.m)))
+  falling = List.filled_by(cell_count + 1, cell => (1.0 - edge(cell)).pow(F64(reaction.n)))
 
   // A step keeps the shape that it started with, so a cell's range takes in those of all the cells
   // that can reach it.
   var highest = List.filled(cell_count, 0.0), lowest = List.filled(cell_count, 1.0)
   for cell in 0..cell_count {
-    top = shape(reaction, max(shares[0], shares[1]), edge(cell + 1), edge(cell))
-    bottom = shape(reaction, min(shares[0], shares[1]), edge(cell), edge(cell + 1))
+    top = (most_share + (1.0 - most_share) * rising[cell + 1]) * falling[cell]
+    bottom = (least_share + (1.0 - least_share) * rising[cell]) * falling[cell + 1]
     high = top * F64(rate_slack) + rounding
     low = max(bottom / F64(rate_slack) - rounding, 0.0)
     reach = (high * fastest_pace * F64(cell_count)).to_int_clamped(0, cell_count)
@@ -77,11 +82,6 @@ fn exact_pace(reaction: Reaction, kelvin: F32) -> F64 {
 // The share of the pace that's k1. It only rises or only falls with the temperature.
 fn first_share(reaction: Reaction, kelvin: F32) -> F64 {
   1.0 / (1.0 + (exact_log(reaction.second, kelvin) - exact_log(reaction.first, kelvin)).exp2())
-}
-
-// The cure is given twice, since the shape rises with one use of it and falls with the other.
-fn shape(reaction: Reaction, share: F64, catalyst: F64, used_up: F64) -> F64 {
-  (share + (1.0 - share) * catalyst.pow(F64(reaction.m))) * (1.0 - used_up).pow(F64(reaction.n))
 }
 
 inline fn Doses.pace(self, kelvin: F32) -> F32 {

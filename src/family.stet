@@ -66,7 +66,10 @@ pub fn Family.new(job: Job, heater: Heater) -> Family {
   }
 
   levels.push(Level(at_start, temperatures, search.ramp_speeds, search.max_minutes))
-  max_ramps = min(search.max_holds, temperatures.size)
+
+  // A ramp takes a minute or more, and each but the first comes after a hold.
+  most_in_time = 1 + (search.max_minutes - 1) / (search.hold_step_minutes + 1)
+  max_ramps = min(min(search.max_holds, temperatures.size), most_in_time)
   var family = Family {
     heater,
     levels,

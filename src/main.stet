@@ -3,6 +3,7 @@ import cli
 import io
 import parallel
 import system
+import ./fast_search
 import ./job { InvalidJob, Job, Zone }
 import ./listing { Listing }
 import ./report
@@ -40,8 +41,8 @@ fn search_zone(given: Job, zone: Zone, options: Options) -> (Summary, Passes) {
     )
   }
 
-  if not options.all { return (search.summarize(given, zone), :unlisted) }
-  (summary, listing) = search.list(given, zone)
+  if not options.all { return (fast_search.summarize(given, zone), :unlisted) }
+  (summary, listing) = fast_search.list(given, zone)
   (summary, :packed(listing))
 }
 

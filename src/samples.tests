@@ -1,6 +1,9 @@
 // Jobs for the tests of several modules.
 import sim
 import ./job { Heater, Job, Layer, Resin, Search, Zone, parse }
+import ./laminate { to_kelvin }
+import ./lanes { Lanes, Row, lane_count }
+import ./schedule { Schedule }
 
 const blade_bytes: [u8] = embed "../examples/blade.json"
 
@@ -64,4 +67,33 @@ pub fn any_job(layer_count: Int) -> Job {
       max_slice_mm: 8.0,
     },
   }
+}
+
+// A job that takes a few hours, with a resin and heaters more like real ones.
+pub fn any_slow_job(layer_count: Int) -> Job {
+  var job = any_job(layer_count)
+  job.resin.a1_per_s = sim.one_of([2e4, 1e5])
+  job.resin.a2_per_s = sim.one_of([0.0, 1.2e5, 5e5])
+  job.min_cure_percent = sim.one_of([30.0, 70.0, 95.0])
+  job.zones[0].heater.max_ramp_c_per_hour = sim.one_of([90, 120, 200])
+  job.search = Search {
+    ..job.search,
+    max_minutes: 60 + Sim.below(100),
+    temperature_step_c: 30,
+    hold_step_minutes: 35,
+  }
+
+  job
+}
+
+// Starts each lane on a ramp of its own, and returns the temperatures that they end at.
+pub fn start_ramps(job: Job, zone: Zone, edit lanes: Lanes) -> Row {
+  var last_k = [F32(0); lane_count]
+  for lane in 0..lane_count {
+    to_c = zone.heater.max_c - lane * (zone.heater.max_c - job.room_c) / lane_count
+    lanes.follow(lane, Schedule(zone.heater, job.room_c).then(0, to_c, 1 + lane % 2).ramps[0], 0)
+    last_k[lane] = to_kelvin(F32(to_c))
+  }
+
+  last_k
 }

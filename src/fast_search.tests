@@ -1,0 +1,121 @@
+import ./job { Heater, Resin, Search }
+import ./plain
+import ./reference
+import ./samples { any_job, any_slow_job, blade, coarse_search, strong_heater }
+import ./schedule { Schedule, each_candidate }
+import ./search { Findings, opening_minute }
+import ./verdict { Trial }
+
+const small_search = Search {
+  max_minutes: 400,
+  temperature_step_c: 15,
+  hold_step_minutes: 90,
+  ramp_speeds: 1,
+  steps_per_minute: 1,
+  max_slice_mm: 10.0,
+}
+
+// Compares all that the fast search finds with the plain one's findings, and returns those.
+fn expect_listed(job: Job, zone: Zone, batch_size: BatchSize) -> ignorable Findings {
+  expected = plain_search(job, zone)
+  search = FastSearch { ..FastSearch(job, zone), batch_size }
+  (summary, listing) = search.list()
+  expect summary == expected.summary()
+  expect search.count() == summary
+  expect listing.shortest_first().map(one => {
+    Passing { schedule: listing.family.schedule(one.rank), pass: one.pass }
+  }) == expected.shortest_first()
+
+  expected
+}
+
+test "generated jobs give the plain search's list" (extra_layers: u8, batch_size: u8) {
+  job = any_job(1 + extra_layers % 3)
+  expect_listed(job, job.zones[0], 1 + Int(batch_size))
+}
+
+test "so do generated jobs that run long enough for many forecasts" (extra_layers: u8) {
+  job = any_slow_job(1 + extra_layers % 2)
+  expect_listed(job, job.zones[0], 64)
+}
+
+test "the findings are those of judging each candidate alone, whatever the batch size" {
+  job = Job { ..blade(), search: small_search }
+  zone = job.zones[1]
+  var expected = Findings {}
+  each_candidate(job, zone.heater, schedule => {
+    outcome = plain.judge(Trial(job, zone), schedule)
+    if outcome is :passes(pass) { expected.passing.push(Passing { schedule, pass }) }
+    expected.overheated += Int(outcome == :overheats)
+    expected.stayed_soft += Int(outcome == :stays_soft)
+  })
+
+  expect expected.passing.size > 0 and expected.overheated > 0 and expected.stayed_soft > 0
+  expect plain_search(job, zone) == expected
+  expect_listed(job, zone, batch_size: each(1, 4, 1000))
+}
+
+test "passes stay in order when a zone is split among cores" {
+  search = Search { ..coarse_search, max_minutes: 100, temperature_step_c: 7, hold_step_minutes: 6 }
+  job = Job { ..blade(), min_cure_percent: 30.0, search }
+  expect expect_listed(job, job.zones[2], batch_size: 200).passing.size > 256
+}
+
+test "a schedule isn't over until its last ramp is, even if it cured before that" {
+  job = Job { ..blade(), search: small_search }
+  found = expect_listed(job, job.zones[2], max_batch_size).passing
+  expect found.all(one => one.schedule.last_hold_start() <= one.pass.minutes <= 400)
+  expect found.any(one => one.schedule.last_hold_start() == one.pass.minutes)
+}
+
+// What a controller would do with the schedule, worked out from its ramps alone.
+fn programmed_c(schedule: Schedule, room_c: Int, minute: F64) -> F64 {
+  var celsius = F64(room_c)
+  for ramp in schedule.ramps {
+    climbed = (minute - F64(ramp.start_minute)) / F64(ramp.end_minute - ramp.start_minute)
+    celsius += F64(ramp.to_c - ramp.from_c) * climbed.clamp(0.0, 1.0)
+  }
+
+  celsius
+}
+
+test "in the independent model, no zone is soft or scorched when the mold opens" {
+  search = Search { ..small_search, hold_step_minutes: 150, steps_per_minute: 6 }
+  job = Job { ..blade(), min_cure_percent: each(20.0, 90.0), search }
+  findings = job.zones.map(zone => FastSearch(job, zone).count())
+  opening = opening_minute(findings) else panic("every zone should have a schedule")
+
+  until_opening = Job { ..job, search: Search { ..search, max_minutes: opening } }
+  for i, zone in job.zones {
+    best = findings[i].shortest else panic("every zone should have a schedule")
+    found = reference.run(
+      until_opening,
+      zone,
+      1.0,
+      minute => programmed_c(best.schedule, job.room_c, minute),
+    )
+    expect found.peak_c < F64(job.limit_c)
+    expect found.cured_minute is not none
+  }
+}
+
+test "a schedule that has cured by an early deadline isn't dropped while its peak is still open" {
+  search = Search { ..coarse_search, max_minutes: 60, max_holds: 1 }
+  job = Job {
+    ..blade(),
+    resin: Resin { ..blade().resin, a1_per_s: 1e100, heat_j_per_g: 0.0 },
+    search,
+  }
+
+  zone = Zone { ..job.zones[0], heater: Heater { ..strong_heater, max_heating_w_per_m2: 500.0 } }
+  expect expect_listed(job, zone, max_batch_size).shortest()?.pass.minutes == 1
+}
+
+test "a search too large to time at once gives the plain summary" {
+  set_max_claim_steps(100_000_000)
+  search = Search { ..coarse_search, max_minutes: 60, temperature_step_c: 5, hold_step_minutes: 3 }
+  job = Job { ..blade(), min_cure_percent: 10.0, search }
+  found = summarize(job, job.zones[2])
+  expect found == plain_summary(job, job.zones[2])
+  expect found.tried() > few_schedules and found.passed > 0 and found.stayed_soft > 0
+}
