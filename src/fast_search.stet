@@ -8,7 +8,7 @@ import ./search { Passing, Summary, plain_search }
 import ./vector { Simulator }
 
 // A batch starts and ends with most of its lanes idle, so there are only enough to keep cores busy.
-const batches_per_job = 24
+const batches_per_job = 48
 const min_batch_size = 2048
 
 // Up to this many schedules, it's quicker to time them all at once than to count them first.
