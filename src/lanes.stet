@@ -144,7 +144,7 @@ spec fn only_hardened(before: [PointRows], after: [PointRows]) -> Bool {
 // and the one down raises them.
 pub simd fn Lanes.advance_minute(edit self, laminate: Laminate, busy: u32) {
   require @points.size == laminate.points.size, @are_late.size == laminate.points.size
-  tested claim only_hardened(old @points, @points)
+  claim only_hardened(old @points, @points)
 
   rates = Rates(laminate.reaction)
   from_k = @setpoints_k()
