@@ -1,6 +1,6 @@
 #!/bin/sh
 # Plans the whole example blade with the built program, $PROGRAM, and so with real vector
-# instructions on all cores. It takes about 10 s on an optimized build, and minutes on any other.
+# instructions on all cores. It takes a few seconds on an optimized build, and far longer on any other.
 set -eu
 
 blade=$(dirname "$0")/../examples/blade.json
@@ -15,3 +15,9 @@ sed 's/^  "zones"/  "search": { "hold_step_minutes": 150, "ramp_speeds": 2 }, "z
 "$PROGRAM" fewer.json --all --plain > plain
 diff plain vector
 test "$(grep -c ', peak ' vector)" -gt 1000
+
+# Without --all, most passes are only counted, as long as a zone has over 1,024 schedules.
+"$PROGRAM" fewer.json > vector
+"$PROGRAM" fewer.json --plain > plain
+diff plain vector
+grep -F 'of 1,451 schedules pass' vector
