@@ -46,7 +46,7 @@ pub simd fn Forecaster.forecast(
 ) -> Forecast {
   ceiling_k = bounds.find_ceiling(laminate, lanes.points, hottest_k)
   limit_k = limits.limit_k
-  stays_cool = masks.bitmask_x32(k => ceiling_k[k] < limit_k)
+  stays_cool = masks.bitmask_x32(k => (ceiling_k[k] < limit_k) & (lanes.peak_k[k] < limit_k))
 
   // One point that can't cure in time is enough, and the softest is the likeliest.
   var softest = [F32(1); lane_count], its_ceiling_k = copy ceiling_k

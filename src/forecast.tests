@@ -53,3 +53,12 @@ test "in generated jobs, every forecast comes true" (extra_layers: u8) {
   job = any_slow_job(1 + extra_layers % 3)
   _ = check_forecasts(job, job.zones[0])
 }
+
+test "a lane that has overheated and cooled again isn't said to stay cool" {
+  job = Job {
+    ..blade(),
+    search: Search { max_minutes: 400, steps_per_minute: 1, max_slice_mm: 10.0 },
+  }
+
+  expect check_forecasts(job, job.zones[1]).stays_cool & 1 == 0
+}
