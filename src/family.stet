@@ -30,6 +30,7 @@ pub type Family {
   max_minutes: Minutes,
   hold_step: Minutes,
   max_ramps: Size,
+  pub readonly size: Size = 0,
 }
 
 // A moment in a hold, at which any move that fits may start.
@@ -51,6 +52,8 @@ pub data Node {
 pub inline fn Node.ramp(self) -> Ramp {
   Ramp { from_c: @from_c, to_c: @to_c, start_minute: @start_minute, end_minute: @end_minute }
 }
+
+pub data TooManySchedules {}
 
 pub fn Family.new(job: Job, heater: Heater) -> Family {
   search = job.search
@@ -81,6 +84,10 @@ pub fn Family.new(job: Job, heater: Heater) -> Family {
   // A level's counts need those of the hotter ones, of which there are `level`.
   for level in 0..temperatures.size {
     for ramps_left in 1..=min(max_ramps - 1, level) { family.add_counts(level, ramps_left) }
+  }
+
+  for move in copy family.levels[temperatures.size].moves {
+    family.size = add(family.size, family.size_of(move, search.max_minutes, max_ramps))
   }
 
   family
@@ -138,15 +145,21 @@ fn Family.add_counts(edit self, level: Size, ramps_left: Size) {
   var counts = List<Size>.filled(@levels[level].most_minutes_left + 1, 0)
   for move in @levels[level].moves {
     for minutes_left in move.minutes..counts.size {
-      counts[minutes_left] += @size_of(move, minutes_left, ramps_left)
+      counts[minutes_left] = add(counts[minutes_left], @size_of(move, minutes_left, ramps_left))
     }
   }
 
   for minutes_left in @hold_step..counts.size {
-    counts[minutes_left] += counts[minutes_left - @hold_step]
+    counts[minutes_left] = add(counts[minutes_left], counts[minutes_left - @hold_step])
   }
 
   @levels[level].counts.push(counts)
+}
+
+// A search of 2^55 schedules would take centuries.
+inline fn add(count: Size, more: Size) -> Size {
+  if count + more >= 1 << 55 { fail TooManySchedules {} }
+  count + more
 }
 
 fn Family.count_from(self, level: Size, minutes_left: Int, ramps_left: Int) -> Size {
@@ -165,10 +178,6 @@ inline fn Family.size_of(self, move: Move, minutes_left: Int, ramps_left: Int) -
 // Where every schedule starts.
 pub fn Family.root(self) -> Branch {
   Branch { level: u16(@levels.size - 1), ramps_done: 0, minute: 0, first_rank: 0 }
-}
-
-pub fn Family.size(self) -> Size {
-  @levels[@root().level].moves.sum(move => @size_of(move, @max_minutes, @max_ramps))
 }
 
 pub fn Family.chain_count(self, branch: Branch) -> Size { @levels[branch.level].chain_count }

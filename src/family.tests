@@ -8,13 +8,13 @@ fn expect_candidates(job: Job, heater: Heater) {
   each_candidate(job, heater, schedule => expected.push(schedule))
 
   family = Family(job, heater)
-  expect family.size() == expected.size
+  expect family.size == expected.size
   for rank, schedule in expected { expect family.schedule(rank) == schedule }
 }
 
 test "the example's zones have as many schedules as the plain search visits" {
   job = blade()
-  expect job.zones.map(zone => Family(job, zone.heater).size()) == [33_639, 33_639, 30_433]
+  expect job.zones.map(zone => Family(job, zone.heater).size) == [33_639, 33_639, 30_433]
 }
 
 test "a rank is a position in the plain search's order" (max_holds: u8) {

@@ -1,6 +1,7 @@
 // The fast search, which shares a zone's schedules among all cores in batches.
 import parallel
 import ./batch { Batch, BatchSize, max_batch_size }
+import ./family { Family }
 import ./forecast { Aim }
 import ./job { Job, Minutes, Zone }
 import ./listing { Listing, Part }
@@ -18,7 +19,7 @@ type FastSearch { simulator: Simulator, max_minutes: Minutes, size: Size, batch_
 
 fn FastSearch.new(job: Job, zone: Zone) -> FastSearch {
   simulator = Simulator(job, zone)
-  size = simulator.family.size()
+  size = simulator.family.size
   batches_per_zone = batches_per_job.ceil_div(job.zones.size)
   batch_size = size.ceil_div(batches_per_zone).clamp(min_batch_size, max_batch_size)
   FastSearch { simulator, max_minutes: job.search.max_minutes, size, batch_size }
@@ -34,7 +35,10 @@ pub fn summarize(job: Job, zone: Zone) -> Summary {
   if search.size <= few_schedules { search.list().0 } else { search.count() }
 }
 
-fn plain_summary(job: Job, zone: Zone) -> Summary { plain_search(job, zone).summary() }
+fn plain_summary(job: Job, zone: Zone) -> Summary {
+  _ = Family(job, zone.heater)  // This fails where the plain search would never finish.
+  plain_search(job, zone).summary()
+}
 
 fn FastSearch.list(self) -> (Summary, Listing) {
   aim = Aim { last_minute: @max_minutes, is_listing: true }

@@ -112,7 +112,6 @@ test "a schedule that has cured by an early deadline isn't dropped while its pea
 }
 
 test "a search too large to time at once gives the plain summary" {
-  set_max_claim_steps(100_000_000)
   search = Search { ..coarse_search, max_minutes: 60, temperature_step_c: 5, hold_step_minutes: 3 }
   job = Job { ..blade(), min_cure_percent: 10.0, search }
   found = summarize(job, job.zones[2])

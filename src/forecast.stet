@@ -15,13 +15,14 @@ const most_overshoot_k = 20
 // needed.
 pub data Aim { last_minute: Size, is_listing: Bool }
 
-// Each of these has a bit for each lane, which is only set if it's certain.
+// The masks have a bit for each lane, which is only set if it's certain.
 pub data Forecast {
   stays_cool: u32,
   is_peak_final: u32,
   fails_somehow: u32,  // If it stays cool, it won't be cured by the last minute.
-  soonest_cure: Row,   // For a lane that passes, a minute that it's not cured before.
   passes: u32,         // This isn't looked for while listing.
+  // For a lane that passes and isn't cured yet, a minute that it won't be before.
+  soonest_cure: Row,
 }
 
 pub type Forecaster { pub readonly balance: Balance, doses: Doses }

@@ -3,6 +3,7 @@ import cli
 import io
 import parallel
 import system
+import ./family { TooManySchedules }
 import ./fast_search
 import ./job { InvalidJob, Job, Zone }
 import ./listing { Listing }
@@ -80,6 +81,11 @@ fn main() -> u8 {
   }
 
   plan(given, options) catch e {
-    io.report(lost_output_code, "cureplan: the output is incomplete: {e}")
+    match e {
+      TooManySchedules(_) =>
+        io.report(bad_input_code, "cureplan: the search has too many schedules to ever finish")
+      io.Error(reason) =>
+        io.report(lost_output_code, "cureplan: the output is incomplete: {reason}")
+    }
   }
 }

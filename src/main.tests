@@ -97,3 +97,18 @@ test "a reader that goes away ends the tool with 141" with scenarios {
     expect process.wait_for_exit(1m) == 141
   })
 }
+
+test "a search with too many schedules to number is refused" with scenarios {
+  with_tool(() => {
+    endless = panel()
+      .replace(`"max_minutes": 180`, `"max_minutes": 180, "max_holds": 1000`)
+      .replace(
+        `"temperature_step_c": 20, "hold_step_minutes": 45`,
+        `"temperature_step_c": 2, "hold_step_minutes": 1`,
+      )
+    expect run_command("-", input: endless) == CommandResult {
+      exit_code: 2,
+      stderr: "cureplan: the search has too many schedules to ever finish\n",
+    }
+  })
+}
