@@ -32,3 +32,5 @@
 - If a zone has no passing schedule, the other zones are still printed, but there's no opening time.
 - A job is refused if it has an unknown field, a number outside the ranges in src/job.stet, two zones of
   one name, or a zone with no resin.
+- A job is also refused if a zone has 2^55 schedules or more, which would take centuries. `--plain`
+  doesn't count them first, and just runs.

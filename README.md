@@ -27,8 +27,16 @@ Open the mold after 252 min (4 h 12 min).
 the SIMD one. The exit code is 0 for a plan, 1 if some zone has no passing schedule, 2 for a bad job
 or option, and 3 if the output was lost.
 
-The example's 97,711 schedules take 2.7 s on four cores with AVX-512, 10 s on one of them, and 172 s
-with `--plain`.
+These times are for four cores with AVX-512, on a shared machine where they vary by a quarter. With
+AVX2 they're about half as long again.
+
+| Job | Schedules | Plan | With `--all` |
+|-|-|-|-|
+| [examples/blade.json](examples/blade.json) | 97,711 | 0.15 s, 4 MB | 0.4 s, 5 MB |
+| [examples/twelve_zones.json](examples/twelve_zones.json) | 390,844 | 0.6 s, 5 MB | 1.4 s, 6 MB |
+| The first, with three holds in 360 minutes | 3,815,067 | 1.7 s, 6 MB | 3.7 s, 13 MB |
+
+With `--plain`, the first takes about two minutes.
 
 ## The job file
 
@@ -61,6 +69,20 @@ and its last hold lasts until the zone has cured.
 The shortest schedule is often close to the limit, and no margin is added, so put yours in `limit_c`.
 In the example, much finer steps and slices move a peak by about half a degree.
 
+## How the search is fast
+
+It takes the plain version's steps, to the last bit, but far fewer of them.
+
+- Schedules that begin alike are simulated as one until they part (src/family.stet, src/vector.stet).
+- A lane stops as soon as its outcome is certain (src/forecast.stet). That rests on a ceiling and a
+  floor for its temperatures (src/bounds.stet), and on the heat that its resin still needs
+  (src/doses.stet). A lane that they leave in doubt keeps running.
+- Without `--all`, passes are only counted, and just those that could be the shortest are timed
+  (src/fast_search.stet).
+
+A zone gets no early stops where its temperatures could reach twice the room's in kelvin, which is
+about 320 °C in a room at 25 °C.
+
 ## What's proved, and what's tested
 
 Proved:
@@ -69,13 +91,16 @@ Proved:
 - In the plain version, a schedule passes exactly when every simulated point cures enough and its
   recorded peak stays under the limit, both with the time step and with half of it. That's then true
   at every minute from the schedule's end to `max_minutes`, so a zone can wait for the others.
-- The schedule chosen for a zone is in its passing list, and none in that list is shorter. The opening
-  time is when the last of the chosen schedules ends.
-- No ramp in a schedule goes hotter or climbs faster than its heater can.
+- In the plain version, the schedule chosen for a zone is in its passing list, and none in that list is
+  shorter.
+- The opening time is when the last of the chosen schedules ends.
+- No ramp in a zone's chosen schedule, or in any that the plain version tries, goes hotter or climbs
+  faster than its heater can.
 
 Only tested:
-- The SIMD version's passing list is identical to the plain one's, to the last bit of each peak. That's
-  compared on generated jobs, and in the built program.
+- The SIMD version's counts, shortest schedule and passing list are identical to the plain one's, to
+  the last bit of each peak. That's compared on generated jobs, and in the built program.
+- The bounds that stop a lane early. They're also compared with what then happens, minute by minute.
 - The temperatures, peaks and rates themselves. They're compared with exact solutions, and with an
   independent model in 64-bit floats, but not with a real blade.
 - That the search tries every schedule described above and lists all that pass, how ramps become
