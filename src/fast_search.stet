@@ -1,7 +1,6 @@
 // The fast search, which shares a zone's schedules among all cores in batches.
 import parallel
 import ./batch { Batch, BatchSize, max_batch_size }
-import ./family { Family }
 import ./forecast { Aim }
 import ./job { Job, Minutes, Zone }
 import ./listing { Listing, Part }
@@ -11,6 +10,9 @@ import ./vector { Simulator }
 // A batch starts and ends with most of its lanes idle, so there are only enough to keep cores busy.
 const batches_per_job = 48
 const min_batch_size = 2048
+
+// A vast search only takes room for its results as it gets to them.
+const batches_per_round = 1024
 
 // Up to this many schedules, it's quicker to time them all at once than to count them first.
 const few_schedules = 1024
@@ -36,7 +38,7 @@ pub fn summarize(job: Job, zone: Zone) -> Summary {
 }
 
 fn plain_summary(job: Job, zone: Zone) -> Summary {
-  _ = Family(job, zone.heater)  // This fails where the plain search would never finish.
+  _ = Simulator(job, zone)  // This fails where the plain search would never finish.
   plain_search(job, zone).summary()
 }
 
@@ -88,10 +90,16 @@ fn FastSearch.shortest(self, counted: [Batch]) -> Passing {
 // The batches' sizes differ by one at most.
 fn FastSearch.map_batches<T>(self, judge: pure fn(Size, BatchSize) -> T) -> List<T> {
   count = @size.ceil_div(@batch_size)
-  parallel.filled_by(count, i => {
+  var results = List<T>()
+  for done in 0..count by batches_per_round {
     (size, extra) = (@size / count, @size % count)
-    judge(i * size + min(i, extra), size + Int(i < extra))
-  })
+    results.append(parallel.filled_by(min(count - done, batches_per_round), k => {
+      i = done + k
+      judge(i * size + min(i, extra), size + Int(i < extra))
+    }))
+  }
+
+  results
 }
 
 fn counts_of(batch: Batch) -> Summary {

@@ -118,3 +118,15 @@ test "a search too large to time at once gives the plain summary" {
   expect found == plain_summary(job, job.zones[2])
   expect found.tried() > few_schedules and found.passed > 0 and found.stayed_soft > 0
 }
+
+test "batches cover every rank once, in order, however many rounds they take" {
+  job = blade()
+  search = FastSearch { ..FastSearch(job, job.zones[2]), batch_size: each(11, max_batch_size) }
+  var next_rank = 0
+  for (first_rank, size) in search.map_batches((first_rank, size) => (first_rank, size)) {
+    expect first_rank == next_rank
+    next_rank += size
+  }
+
+  expect next_rank == 30_433
+}
