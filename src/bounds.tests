@@ -1,6 +1,6 @@
 import ./job { Search }
 import ./lanes { Lanes }
-import ./samples { any_job, blade, start_ramps }
+import ./samples { any_job, any_root_job, blade, start_ramps }
 
 // Finds bounds at every minute, and checks each against all that comes after it. Returns the lowest
 // ceiling of each lane, less its last setpoint.
@@ -43,6 +43,11 @@ test "in the example, no bound is passed, and each hot lane's comes down to its 
 
 test "in generated jobs, no bound is passed" (extra_layers: u8) {
   job = any_job(1 + extra_layers % 3)
+  _ = check_bounds(job, job.zones[0])
+}
+
+test "in generated roots, no bound is passed" (extra_plies: u8) {
+  job = any_root_job(1 + extra_plies % 5)
   _ = check_bounds(job, job.zones[0])
 }
 

@@ -1,7 +1,9 @@
+import sim
 import ./job { Heater, Resin, Search }
+import ./laminate { to_celsius }
 import ./plain
 import ./reference
-import ./samples { any_job, any_slow_job, blade, coarse_search, strong_heater }
+import ./samples { any_job, any_root_job, any_slow_job, blade, coarse_search, strong_heater }
 import ./schedule { Schedule, each_candidate }
 import ./search { Findings, opening_minute }
 import ./verdict { Trial }
@@ -36,6 +38,35 @@ test "generated jobs give the plain search's list" (extra_layers: u8, batch_size
 
 test "so do generated jobs that run long enough for many forecasts" (extra_layers: u8) {
   job = any_slow_job(1 + extra_layers % 2)
+  expect_listed(job, job.zones[0], 64)
+}
+
+test "so do generated roots" (extra_plies: u8) {
+  job = any_root_job(1 + extra_plies % 5)
+  expect_listed(job, job.zones[0], 64)
+}
+
+// Moves a job's limits to just either side of what one of its schedules reaches, where an early
+// stop has the least room to be wrong.
+fn with_tight_limits(job: Job) -> Job {
+  zone = job.zones[0]
+  var schedules = List<Schedule>()
+  each_candidate(job, zone.heater, schedule => schedules.push(schedule))
+
+  trial = Trial(job, zone)
+  laminate = sim.one_of([trial.full_step, trial.half_step])
+  points = plain.profile_after(laminate, sim.one_of(schedules), job.search.max_minutes).points
+  peak_k = points.map(point => point.peak_k).max() else panic("a laminate has points")
+  cure = points.map(point => point.cure).min() else panic("a laminate has points")
+  Job {
+    ..job,
+    limit_c: to_celsius(peak_k).floor().to_int_clamped(job.room_c + 1, 999) + Sim.below(2),
+    min_cure_percent: (100.0 * F64(cure) + sim.one_of([0.0, 1e-5, -0.01])).clamp(1.1, 100.0),
+  }
+}
+
+test "so do roots in which a schedule only just passes or fails" (extra_plies: u8) {
+  job = with_tight_limits(any_root_job(1 + extra_plies % 5))
   expect_listed(job, job.zones[0], 64)
 }
 

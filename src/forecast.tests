@@ -1,5 +1,5 @@
 import ./job { Search }
-import ./samples { any_slow_job, blade, start_ramps }
+import ./samples { any_root_job, any_slow_job, blade, start_ramps }
 import ./verdict { Trial }
 
 // The lanes that a forecast has been sure of, at any minute so far.
@@ -15,12 +15,18 @@ fn check_forecasts(job: Job, zone: Zone) -> Sure {
   last_k = start_ramps(job, zone, edit lanes)
 
   var sure = Sure {}, by_half_time = Sure {}, soonest_cure = [F32(0); lane_count]
+  var final_peak_k = [F32.infinity(); lane_count]
   for minute in 1..=limits.max_minutes {
     forecast = forecaster.forecast(edit bounds, full_step, limits, aim, lanes, last_k)
     sure.stays_cool |= forecast.stays_cool
     sure.fails_somehow |= forecast.fails_somehow
     sure.passes |= forecast.passes
     if minute <= limits.max_minutes / 2 { by_half_time = sure }
+    for k in 0..lane_count {
+      if (forecast.is_peak_final >> k) & 1 == 1 {
+        final_peak_k[k] = min(final_peak_k[k], lanes.peak_k[k])
+      }
+    }
 
     was_cured = masks.bitmask_x32(k => lanes.least_cure[k] >= limits.min_cure)
     lanes.advance_minute(full_step, u32.max_value())
@@ -37,6 +43,7 @@ fn check_forecasts(job: Job, zone: Zone) -> Sure {
   stayed_cool = masks.bitmask_x32(k => lanes.peak_k[k] < limits.limit_k)
   passed = stayed_cool & masks.bitmask_x32(k => lanes.least_cure[k] >= limits.min_cure)
   expect sure.stays_cool & ~stayed_cool == 0
+  for k in 0..lane_count { expect lanes.peak_k[k] <= final_peak_k[k] }
   expect sure.passes & ~passed == 0
   expect sure.fails_somehow & passed == 0
   by_half_time
@@ -51,6 +58,11 @@ test "in the example's tip, most outcomes are sure by half time, and all come tr
 
 test "in generated jobs, every forecast comes true" (extra_layers: u8) {
   job = any_slow_job(1 + extra_layers % 3)
+  _ = check_forecasts(job, job.zones[0])
+}
+
+test "in generated roots, every forecast comes true" (extra_plies: u8) {
+  job = any_root_job(1 + extra_plies % 5)
   _ = check_forecasts(job, job.zones[0])
 }
 

@@ -1,6 +1,6 @@
 // Jobs for the tests of several modules.
 import sim
-import ./job { Heater, Job, Layer, Resin, Search, Zone, parse }
+import ./job { Heater, Job, Layer, Material, Resin, Search, Zone, parse }
 import ./laminate { to_kelvin }
 import ./lanes { Lanes, Row, lane_count }
 import ./schedule { Schedule }
@@ -84,6 +84,76 @@ pub fn any_slow_job(layer_count: Int) -> Job {
   }
 
   job
+}
+
+// Returns a number in this range, as likely to be in one doubling as in another.
+fn any_between(low: F64, high: F64) -> F64 { low * (high / low).pow(F64(Sim.below(101)) / 100.0) }
+
+// Returns the factor that gives a reaction this rate at 80 °C.
+fn factor_for(per_s: F64, kj_per_mol: F64) -> F64 { per_s * (kj_per_mol / 2.936).exp() }
+
+// Epoxies and polyesters, which take from minutes to hours at 80 °C.
+fn any_real_resin() -> Resin {
+  (e1, e2) = (any_between(30.0, 130.0), any_between(30.0, 130.0))
+  Resin {
+    heat_j_per_g: any_between(200.0, 600.0),
+    a1_per_s: factor_for(any_between(1e-4, 1e-3), e1),
+    e1_kj_per_mol: e1,
+    a2_per_s: factor_for(sim.one_of([1e-3, 0.0, 3e-4, 4e-3]), e2),
+    e2_kj_per_mol: e2,
+    m: any_between(0.2, 1.5),
+    n: any_between(0.7, 2.0),
+  }
+}
+
+fn any_real_material(resin_mass_percent: F64) -> Material {
+  Material {
+    conductivity_w_per_m_k: any_between(0.15, 0.9),
+    density_kg_per_m3: any_between(1100.0, 2100.0),
+    specific_heat_j_per_kg_k: any_between(800.0, 1600.0),
+    resin_mass_percent,
+  }
+}
+
+// A root that's 30 to 150 mm thick, and has 4 to 16 hours to cure. Its mold is the first layer. It
+// has a few dozen schedules, so that the plain search can try them all.
+pub fn any_root_job(ply_count: Int) -> Job {
+  thickness_mm = any_between(30.0, 150.0)
+  var layers: List<Layer> = [Layer { material: "mold", thickness_mm: any_between(0.5, 10.0) }]
+  for _ in 0..ply_count {
+    material = sim.one_of(["lean", "rich"])
+    layers.push(Layer { material, thickness_mm: thickness_mm / F64(ply_count) })
+  }
+
+  heater = Heater {
+    max_c: 75 + Sim.below(45),
+    max_ramp_c_per_hour: sim.one_of([60, 20, 47, 120]),
+    max_heating_w_per_m2: any_between(600.0, 5000.0),
+    max_cooling_w_per_m2: sim.one_of([800.0, 0.0, 100.0, 3000.0]),
+  }
+
+  max_minutes = 240 + Sim.below(721)
+  Job {
+    room_c: 10 + Sim.below(25),
+    limit_c: heater.max_c - 5 + Sim.below(60),
+    min_cure_percent: sim.one_of([90.0, 60.0, 80.0, 95.0, 98.0]),
+    resin: any_real_resin(),
+    materials: Map.of_pairs([
+      ("mold", any_real_material(0.0)),
+      ("lean", any_real_material(any_between(20.0, 30.0))),
+      ("rich", any_real_material(any_between(30.0, 45.0))),
+    ]),
+    zones: [Zone { name: "root", layers, heater, top_loss_w_per_m2_k: F64(Sim.below(12)) }],
+    search: Search {
+      max_minutes,
+      max_holds: 2 + Sim.below(2),
+      temperature_step_c: 20 + Sim.below(10),
+      hold_step_minutes: max_minutes / 4,
+      ramp_speeds: 1,
+      steps_per_minute: 1,
+      max_slice_mm: thickness_mm / 4.5,
+    },
+  }
 }
 
 // Starts each lane on a ramp of its own, and returns the temperatures that they end at.
