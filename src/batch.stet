@@ -1,5 +1,4 @@
 // A range of ranks that one core judges, and what has become of each.
-import sorted/numbers
 import ./entry { Entry, pack, pass_of, place_bits }
 import ./verdict { Pass }
 
@@ -115,7 +114,7 @@ pub fn Batch.record(edit self, rank: Size, ramp_count: Size, pass: Pass) {
 
 pub fn Batch.alive_count(self) -> Size { @alive.sum(word => word.count_ones()) }
 
-pub fn Batch.sorted_passes(self) -> List<Entry> {
+pub fn Batch.passes(self) -> List<Entry> {
   var passes = List<Entry>(), from = @first_rank
   passes.reserve(@alive_count())
   while @first_alive(from, @end_rank) is some(rank) {
@@ -123,6 +122,5 @@ pub fn Batch.sorted_passes(self) -> List<Entry> {
     from = rank + 1
   }
 
-  numbers.sort_ints(edit passes)
   passes
 }

@@ -15,21 +15,41 @@ const lowest_peak: u32 = F32(128).bits()
 const peak_shift = place_bits + ramp_count_bits
 const minutes_shift = peak_shift + peak_bits
 
-pub type Entry = Int
+pub type Entry = u64
 
 pub inline fn pack(pass: Pass, ramp_count: Size, place: Size) -> Entry {
   require 128.0 <= pass.peak_k < 2048.0, ramp_count < 1 << ramp_count_bits, place < 1 << place_bits
+  claim identical(pass_of(result), pass)
+  claim ramp_count_of(result) == ramp_count and place_of(result) == place
 
   peak = Int(pass.peak_k.bits() - lowest_peak)
-  (pass.minutes << minutes_shift) | (peak << peak_shift) | (ramp_count << place_bits) | place
+  u64((pass.minutes << minutes_shift) | (peak << peak_shift) | (ramp_count << place_bits) | place)
 }
 
 pub inline fn pass_of(entry: Entry) -> Pass {
   peak = u32((entry >> peak_shift) & ((1 << peak_bits) - 1))
-  Pass { minutes: entry >> minutes_shift, peak_k: F32.from_bits(lowest_peak + peak) }
+  Pass { minutes: Int(entry >> minutes_shift), peak_k: F32.from_bits(lowest_peak + peak) }
 }
 
-pub inline fn place_of(entry: Entry) -> Size { entry & ((1 << place_bits) - 1) }
+pub inline fn place_of(entry: Entry) -> Size { Int(entry & ((1 << place_bits) - 1)) }
+
+pub spec fn ramp_count_of(entry: Entry) -> Int {
+  Int(entry >> place_bits) & ((1 << ramp_count_bits) - 1)
+}
 
 // Entries of different batches are compared by this, and then by their batches.
-pub inline fn merit_of(entry: Entry) -> Int { entry >> place_bits }
+pub inline fn merit_of(entry: Entry) -> Int { Int(entry >> place_bits) }
+
+// The shorter schedule has the lower merit, then the cooler one, and then the one with fewer ramps.
+pub proof fn merit_is_in_report_order(a: Entry, b: Entry) {
+  spec x = pass_of(a)
+  spec y = pass_of(b)
+  claim (merit_of(a) < merit_of(b))
+    == if x.minutes != y.minutes {
+      x.minutes < y.minutes
+    } else if x.peak_k != y.peak_k {
+      x.peak_k < y.peak_k
+    } else {
+      ramp_count_of(a) < ramp_count_of(b)
+    }
+}

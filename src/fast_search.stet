@@ -46,7 +46,7 @@ fn FastSearch.list(self) -> (Summary, Listing) {
   aim = Aim { last_minute: @max_minutes, is_listing: true }
   judged = @map_batches((first_rank, size) => {
     batch = @simulator.judge(aim, Batch.to_list(first_rank, size))
-    (counts_of(batch), Part { first_rank, entries: batch.sorted_passes() })
+    (counts_of(batch), Part(first_rank, batch.passes()))
   })
 
   var summary = Summary {}, listing = Listing { family: @simulator.family, parts: [] }
@@ -77,9 +77,9 @@ fn FastSearch.shortest(self, counted: [Batch]) -> Passing {
   loop {
     deadline = min(deadline + deadline / 12 + 2, @max_minutes)
     parts = parallel.map(counted, batch => {
-      contenders = batch.contenders(deadline) else return Part { first_rank: 0, entries: [] }
+      contenders = batch.contenders(deadline) else return Part(0, [])
       timed = @simulator.judge(Aim { last_minute: deadline, is_listing: true }, contenders)
-      Part { first_rank: timed.first_rank, entries: timed.sorted_passes() }
+      Part(timed.first_rank, timed.passes())
     })
 
     if shortest_in(Listing { family: @simulator.family, parts }) is some(best) { return best }
@@ -117,6 +117,6 @@ fn add_counts(edit total: Summary, counts: Summary) {
 }
 
 fn shortest_in(listing: Listing) -> Passing? {
-  best = try listing.shortest_first().first()
+  best = try listing.shortest()
   Passing { schedule: listing.family.schedule(best.rank), pass: best.pass }
 }

@@ -33,7 +33,7 @@ fn compare(job: Job, zone: Zone, trial: Trial, first_rank: Size, size: Size) -> 
 
   batch = simulator.judge(Aim { last_minute, is_listing: true }, Batch.to_list(first_rank, size))
   var found = Judged { overheated: batch.overheated, stayed_soft: batch.stayed_soft }
-  for entry in batch.sorted_passes().sorted_by(place_of) {
+  for entry in batch.passes() {
     found.passes.push((first_rank + place_of(entry), pass_of(entry)))
   }
 
