@@ -1,6 +1,6 @@
 // A range of ranks that one core judges, and what has become of each.
-import ./entry { Entry, pack, pass_of, place_bits }
-import ./verdict { Pass }
+import ./entry { Entry, pack, pass_of, place_bits, place_of, ramp_count_of }
+import ./verdict { Pass, is_worse_of }
 
 pub const max_batch_size = 1 << place_bits
 pub type BatchSize = Int where 1 <= it <= max_batch_size
@@ -19,21 +19,56 @@ pub type Batch {
   soonest: List<u32> = [],
 }
 
+spec fn has_place(words: [u64], place: Int) -> Bool {
+  place >= 0 and words.get(place / 64) is some(word) and has_bit(word, place % 64)
+}
+
+// The schedule with this rank is in the batch, and hasn't failed.
+pub spec fn Batch.is_alive(self, rank: Int) -> Bool {
+  rank < @end_rank and has_place(@alive, rank - @first_rank)
+}
+
+// It has been counted as a pass that may end by this minute.
+pub spec fn Batch.may_end_by(self, rank: Int, minute: Int) -> Bool {
+  rank >= @first_rank
+    and @soonest.get((rank - @first_rank) / 64) is some(soonest)
+    and soonest <= minute
+}
+
+pub spec fn Batch.entry(self, rank: Int) -> Entry? { @entries.get(rank - @first_rank) }
+
 fn Batch.new(first_rank: Size, size: BatchSize) -> Batch {
+  claim every rank: Size {
+    result.is_alive(rank) == (first_rank <= rank < first_rank + size)
+  }
+
   alive = List.filled_by(size.ceil_div(64), word => low_bits(min(size - 64 * word, 64)))
   Batch { first_rank, end_rank: first_rank + size, alive }
 }
 
 pub fn Batch.to_list(first_rank: Size, size: BatchSize) -> Batch {
+  claim every rank: Size {
+    result.is_alive(rank) == (first_rank <= rank < first_rank + size)
+  }
+
   Batch { ..Batch(first_rank, size), entries: List.filled(size, 0) }
 }
 
 pub fn Batch.to_count(first_rank: Size, size: BatchSize) -> Batch {
+  claim every rank: Size {
+    result.is_alive(rank) == (first_rank <= rank < first_rank + size)
+  }
+
   Batch { ..Batch(first_rank, size), soonest: List.filled(size.ceil_div(64), u32.max_value()) }
 }
 
 // Given a batch that has been counted, returns one to list, with the passes that may end by then.
 pub fn Batch.contenders(self, deadline: Size) -> Batch? {
+  claim every rank: Size {
+    (result is some(kept) and kept.is_alive(rank))
+      == (@is_alive(rank) and @may_end_by(rank, deadline))
+  }
+
   first = try @soonest.find_where(soonest => soonest <= deadline)
   last = try @soonest.find_last_where(soonest => soonest <= deadline)
   first_rank = @first_rank + 64 * first
@@ -49,11 +84,23 @@ pub fn Batch.soonest_pass(self) -> Size { @soonest.min() else panic("a batch isn
 
 // Notes that the live schedules in this range pass with one time step, and end no sooner than this.
 pub fn Batch.pass_all(edit self, from_rank: Size, end_rank: Size, soonest: Size) {
+  claim identical(self, Batch { ..old self, soonest: @soonest })
+  claim every rank in from_rank..end_rank {
+    if @is_alive(rank) { @may_end_by(rank, soonest) }
+  }
+
+  claim @soonest.size == old @soonest.size
+  claim every word in 0..@soonest.size { @soonest[word] <= (old @soonest)[word] }
+
   from = max(from_rank, @first_rank) - @first_rank
   end = min(end_rank, @end_rank) - @first_rank
   if from >= end { return }
 
   for word in from / 64..(end + 63) / 64 {
+    invariant every rank in from_rank..min(end_rank, @first_rank + 64 * word) {
+      if @is_alive(rank) { @may_end_by(rank, soonest) }
+    }
+
     if @alive[word] & bits_within(word, from, end) != 0 {
       @soonest[word] = min(@soonest[word], u32(soonest))
     }
@@ -62,17 +109,25 @@ pub fn Batch.pass_all(edit self, from_rank: Size, end_rank: Size, soonest: Size)
 
 inline fn low_bits(count: Int) -> u64 {
   require 1 <= count <= 64
+  claim every k in 0..64 { has_bit(result, k) == (k < count) }
 
   u64.max_value() >> (64 - count)
 }
 
 // The bits of a word that stand for the offsets from `from` up to `end`, which overlap it.
 inline fn bits_within(word: Size, from: Size, end: Size) -> u64 {
+  claim if from < 64 * word + 64 {
+    every k in 0..64 { has_bit(result, k) == (from <= 64 * word + k < end) }
+  }
+
   low_bits(min(end - 64 * word, 64)) & (u64.max_value() <<% max(from - 64 * word, 0))
 }
 
 // Returns the first of these ranks that's in the batch and hasn't failed.
 pub inline fn Batch.first_alive(self, from_rank: Size, end_rank: Size) -> Size? {
+  claim if result is some(first) { from_rank <= first < end_rank and @is_alive(first) }
+  claim every rank in from_rank..(result else end_rank) { not @is_alive(rank) }
+
   from = max(from_rank, @first_rank) - @first_rank
   end = min(end_rank, @end_rank) - @first_rank
   if from >= end { return none }
@@ -87,6 +142,10 @@ pub inline fn Batch.first_alive(self, from_rank: Size, end_rank: Size) -> Size? 
 
 // A schedule is counted by the first way that it fails.
 pub fn Batch.fail_all(edit self, from_rank: Size, end_rank: Size, failure: Failure) {
+  claim every rank: Size {
+    @is_alive(rank) == ((old self).is_alive(rank) and not from_rank <= rank < end_rank)
+  }
+
   from = max(from_rank, @first_rank) - @first_rank
   end = min(end_rank, @end_rank) - @first_rank
   if from >= end { return }
@@ -106,6 +165,14 @@ pub fn Batch.fail_all(edit self, from_rank: Size, end_rank: Size, failure: Failu
 
 // Records a pass with one time step. The worse of the two steps' results is kept.
 pub fn Batch.record(edit self, rank: Size, ramp_count: Size, pass: Pass) {
+  claim identical(self, Batch { ..old self, entries: @entries })
+  claim every other: Size { other == rank or @entry(other) == (old self).entry(other) }
+  claim (old self).entry(rank) is some(before)
+    and @entry(rank) is some(after)
+    and is_worse_of(pass_of(after), pass_of(before), pass)
+    and ramp_count_of(after) == ramp_count
+    and @first_rank + place_of(after) == rank
+
   place = rank - @first_rank
   kept = pass_of(@entries[place])
   worse = Pass { minutes: max(kept.minutes, pass.minutes), peak_k: max(kept.peak_k, pass.peak_k) }
@@ -115,9 +182,21 @@ pub fn Batch.record(edit self, rank: Size, ramp_count: Size, pass: Pass) {
 pub fn Batch.alive_count(self) -> Size { @alive.sum(word => word.count_ones()) }
 
 pub fn Batch.passes(self) -> List<Entry> {
+  claim every entry in result {
+    any rank in @first_rank..@end_rank { @is_alive(rank) and @entry(rank) == entry }
+  }
+
+  claim every rank: Size {
+    if @is_alive(rank) { @entry(rank) is some(entry) and result.has(entry) }
+  }
+
   var passes = List<Entry>(), from = @first_rank
   passes.reserve(@alive_count())
   while @first_alive(from, @end_rank) is some(rank) {
+    invariant every done in 0..from {
+      if @is_alive(done) { @entry(done) is some(entry) and passes.has(entry) }
+    }
+
     passes.push(@entries[rank - @first_rank])
     from = rank + 1
   }

@@ -28,10 +28,22 @@ pub fn Trial.new(job: Job, zone: Zone) -> Trial {
 pub data Pass { minutes: Size, peak_k: F32 }
 pub type Outcome = overheats | stays_soft | passes(Pass)
 
+// How passes with the two time steps are joined: by the later end, and the higher peak.
+pub spec fn is_worse_of(joined: Pass, a: Pass, b: Pass) -> Bool {
+  joined.minutes == max(a.minutes, b.minutes) and identical(joined.peak_k, max(a.peak_k, b.peak_k))
+}
+
 // Combines a schedule's outcomes with the two time steps. If the first fails, the second is
 // ignored.
 pub fn verdict(schedule: Schedule, full_step: Outcome, half_step: Outcome) -> Outcome {
   claim (result is :passes(_)) == (full_step is :passes(_) and half_step is :passes(_))
+  claim if result is :passes(joined) and full_step is :passes(full) and half_step is :passes(half) {
+    is_worse_of(
+      joined,
+      Pass { ..full, minutes: max(full.minutes, schedule.last_hold_start()) },
+      half,
+    )
+  }
 
   :passes(full) = full_step else return full_step
   :passes(half) = half_step else return half_step
