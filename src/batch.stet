@@ -37,6 +37,25 @@ pub spec fn Batch.may_end_by(self, rank: Int, minute: Int) -> Bool {
 
 pub spec fn Batch.entry(self, rank: Int) -> Entry? { @entries.get(rank - @first_rank) }
 
+// This is the pass that's recorded for this rank.
+pub spec fn Batch.lists(self, rank: Int, pass: Pass) -> Bool {
+  @entry(rank) is some(entry)
+    and @first_rank + place_of(entry) == rank
+    and identical(pass_of(entry), pass)
+}
+
+// It has room to be listed or counted, and nothing is recorded in it yet.
+pub spec fn Batch.is_blank(self, is_listing: Bool) -> Bool {
+  size = @end_rank - @first_rank
+  0 < size
+    and @alive.size == (size + 63) / 64
+    and if is_listing {
+      @entries.size == size and every entry in @entries { entry == 0 }
+    } else {
+      @soonest.size == @alive.size
+    }
+}
+
 fn Batch.new(first_rank: Size, size: BatchSize) -> Batch {
   claim every rank: Size {
     result.is_alive(rank) == (first_rank <= rank < first_rank + size)
@@ -47,6 +66,7 @@ fn Batch.new(first_rank: Size, size: BatchSize) -> Batch {
 }
 
 pub fn Batch.to_list(first_rank: Size, size: BatchSize) -> Batch {
+  claim result.is_blank(is_listing: true)
   claim every rank: Size {
     result.is_alive(rank) == (first_rank <= rank < first_rank + size)
   }
@@ -55,6 +75,7 @@ pub fn Batch.to_list(first_rank: Size, size: BatchSize) -> Batch {
 }
 
 pub fn Batch.to_count(first_rank: Size, size: BatchSize) -> Batch {
+  claim result.is_blank(is_listing: false)
   claim every rank: Size {
     result.is_alive(rank) == (first_rank <= rank < first_rank + size)
   }
@@ -64,6 +85,10 @@ pub fn Batch.to_count(first_rank: Size, size: BatchSize) -> Batch {
 
 // Given a batch that has been counted, returns one to list, with the passes that may end by then.
 pub fn Batch.contenders(self, deadline: Size) -> Batch? {
+  claim if result is some(kept) {
+    kept.is_blank(is_listing: true) and kept.end_rank <= @end_rank
+  }
+
   claim every rank: Size {
     (result is some(kept) and kept.is_alive(rank))
       == (@is_alive(rank) and @may_end_by(rank, deadline))
@@ -179,7 +204,13 @@ pub fn Batch.record(edit self, rank: Size, ramp_count: Size, pass: Pass) {
   @entries[place] = pack(worse, ramp_count, place)
 }
 
-pub fn Batch.alive_count(self) -> Size { @alive.sum(word => word.count_ones()) }
+pub fn Batch.alive_count(self) -> Size {
+  claim every rank: Size {
+    if @is_alive(rank) { result > 0 }
+  }
+
+  @alive.sum(word => word.count_ones())
+}
 
 pub fn Batch.passes(self) -> List<Entry> {
   claim every entry in result {

@@ -266,3 +266,6 @@ pub fn Family.schedule(self, rank: Size) -> Schedule {
 
   schedule
 }
+
+// To a proof, this is none if `schedule` doesn't return.
+pub fn Family.find(self, rank: Size) -> Schedule? { @schedule(rank) }

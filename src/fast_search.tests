@@ -24,9 +24,7 @@ fn expect_listed(job: Job, zone: Zone, batch_size: BatchSize) -> ignorable Findi
   (summary, listing) = search.list()
   expect summary == expected.summary()
   expect search.count() == summary
-  expect listing.shortest_first().map(one => {
-    Passing { schedule: listing.family.schedule(one.rank), pass: one.pass }
-  }) == expected.shortest_first()
+  expect unpack(listing) == expected.shortest_first()
 
   expected
 }
@@ -148,6 +146,12 @@ test "a search too large to time at once gives the plain summary" {
   found = summarize(job, job.zones[2])
   expect found == plain_summary(job, job.zones[2])
   expect found.tried() > few_schedules and found.passed > 0 and found.stayed_soft > 0
+}
+
+test "the example's passing lists keep their claim" {
+  set_max_claim_steps(100_000_000)
+  job = Job { ..blade(), min_cure_percent: 90.0, search: small_search }
+  expect list(job, job.zones[each(0..3)]).0.passed > 0
 }
 
 test "batches cover every rank once, in order, however many rounds they take" {

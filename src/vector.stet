@@ -11,7 +11,8 @@ import ./forecast { Aim, Forecaster }
 import ./job { Job, Zone }
 import ./laminate { Laminate, to_kelvin }
 import ./lanes { Lane, Lanes, Row, lane_count }
-import ./verdict { Limits, Pass, Trial }
+import ./plain
+import ./verdict { Limits, Outcome, Pass, Trial }
 
 // What's known about every schedule of a run.
 data Known { cured_after: Size? = none, is_peak_final: Bool = false }
@@ -31,13 +32,15 @@ type Model { laminate: Laminate, forecaster: Forecaster }
 
 // All that the batches of a zone share.
 pub type Simulator {
-  limits: Limits,
+  pub readonly limits: Limits,
   pub readonly family: Frozen<Family>,
   full_step: Model,
   half_step: Model,
 }
 
 pub fn Simulator.new(job: Job, zone: Zone) -> Simulator {
+  claim if succeeds { identical(result.trial(), Trial(job, zone)) }
+
   Trial { limits, full_step, half_step } = Trial(job, zone)
   Simulator {
     limits,
@@ -51,11 +54,79 @@ fn Model.new(job: Job, zone: Zone, limits: Limits, take laminate: Laminate) -> M
   Model { forecaster: Forecaster(job, zone, laminate, limits), laminate }
 }
 
+fn Simulator.trial(self) -> Trial {
+  Trial { limits: @limits, full_step: @full_step.laminate, half_step: @half_step.laminate }
+}
+
+// A schedule's pass in the plain simulation, if it has one. Only claims use this.
+fn Simulator.judge_plainly(self, rank: Size) -> Pass? {
+  :passes(pass) = plain.judge(@trial(), @family.schedule(rank)) else return none
+  pass
+}
+
+// The same, if it ends by this minute.
+pub spec fn Simulator.plain_pass(self, rank: Int, last_minute: Int) -> Pass? {
+  if not 0 <= rank < @family.size { return none }
+  pass = try @judge_plainly(rank)
+  if pass.minutes <= last_minute { pass } else { none }
+}
+
+pub spec fn Simulator.can_judge(self, aim: Aim, batch: Batch) -> Bool {
+  batch.is_blank(aim.is_listing)
+    and batch.end_rank <= @family.size
+    and 1 <= aim.last_minute <= @limits.max_minutes
+    and (aim.is_listing or aim.last_minute == @limits.max_minutes)
+}
+
+// Just the live schedules that pass in the plain simulation are left alive. If they're listed, it's
+// with the plain time and peak, and if they're counted, it's not as ending later than they do.
+pub spec fn Simulator.is_plain(self, aim: Aim, before: Batch, after: Batch) -> Bool {
+  after.first_rank == before.first_rank
+    and after.end_rank == before.end_rank
+    and every rank in before.first_rank..before.end_rank {
+      if before.is_alive(rank) and @plain_pass(rank, aim.last_minute) is some(pass) {
+        after.is_alive(rank)
+          and if aim.is_listing {
+            after.lists(rank, pass)
+          } else {
+            after.may_end_by(rank, pass.minutes)
+          }
+      } else {
+        not after.is_alive(rank)
+      }
+    }
+}
+
+// To a proof, this is none if `judge` doesn't return.
+fn Simulator.judged(self, aim: Aim, batch: Batch) -> Batch? { @judge(aim, batch) }
+
+// `judge` gives the plain outcomes for every batch. The fast search's proofs take this as their
+// condition. It's only tested, by the claim on `judge_in_zone`.
+pub spec fn Simulator.is_faithful(self) -> Bool {
+  opaque
+  every aim: Aim {
+    every batch: Batch {
+      if @can_judge(aim, batch) and @judged(aim, batch) is some(judged) {
+        @is_plain(aim, batch, judged)
+      }
+    }
+  }
+}
+
 // Judges a batch of the family's schedules. Only those that pass need the halved step.
 //
 // If the aim's last minute is before max_minutes, the counts of how schedules failed mean nothing.
 pub fn Simulator.judge(self, aim: Aim, take batch: Batch) -> Batch {
   @walk(@half_step, aim, @walk(@full_step, aim, batch))
+}
+
+// The claim isn't on `judge`, since it only holds if a simulator's parts come from one zone.
+fn judge_in_zone(job: Job, zone: Zone, aim: Aim, batch: Batch) -> Batch {
+  tested claim if Simulator(job, zone) returns simulator and simulator.can_judge(aim, batch) {
+    succeeds and simulator.is_plain(aim, batch, result)
+  }
+
+  Simulator(job, zone).judge(aim, batch)
 }
 
 // A walk through a batch's live schedules, with one time step. It goes depth first, so that few

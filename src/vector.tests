@@ -1,8 +1,7 @@
 import sim
 import ./entry { pass_of, place_of }
 import ./job { Job, Search, Zone }
-import ./plain
-import ./samples { any_job, blade, coarse_search }
+import ./samples { any_job, any_root_job, blade, coarse_search }
 import ./schedule { Schedule, each_candidate }
 
 data Judged { passes: List<(Size, Pass)> = [], overheated: Size = 0, stayed_soft: Size = 0 }
@@ -70,6 +69,46 @@ test "generated jobs give the plain outcomes, whole and in any part" (extra_laye
   _ = compare(job, zone, Trial(job, zone), 0, size)
   first_rank = Sim.below(size)
   _ = compare(job, zone, Trial(job, zone), first_rank, 1 + Sim.below(size - first_rank))
+}
+
+// Leaves gaps in a zone's schedules, counts the rest, and lists those that end by a deadline.
+// `is_faithful` has to hold of any such batch, or the fast search's proofs would say nothing.
+fn expect_passes_by(job: Job, zone: Zone, deadline: Size, is_gap: fn(Size) -> Bool) {
+  schedules = candidates(job, zone)
+  if schedules.is_empty() { return }
+
+  trial = Trial(job, zone)
+  var batch = Batch.to_count(0, schedules.size), expected = List<(Size, Pass)>()
+  for rank, schedule in schedules {
+    if is_gap(rank) {
+      batch.fail_all(rank, rank + 1, :stays_soft)
+    } else if plain.judge(trial, schedule) is :passes(pass) and pass.minutes <= deadline {
+      expected.push((rank, pass))
+    }
+  }
+
+  counting = Aim { last_minute: job.search.max_minutes, is_listing: false }
+  var found = List<(Size, Pass)>()
+  if judge_in_zone(job, zone, counting, batch).contenders(deadline) is some(contenders) {
+    timed = judge_in_zone(job, zone, Aim { last_minute: deadline, is_listing: true }, contenders)
+    for entry in timed.passes() {
+      found.push((timed.first_rank + place_of(entry), pass_of(entry)))
+    }
+  }
+
+  expect found == expected
+}
+
+test "in the example, a deadline keeps just the passes that end by it" {
+  set_max_claim_steps(100_000_000)
+  job = Job { ..blade(), search: coarse_search }
+  expect_passes_by(job, job.zones[each(1, 2)], 200, rank => rank % 3 == 0)
+}
+
+test "so it does in generated jobs" (extra_layers: u8) {
+  job = if extra_layers % 2 == 0 { any_job(1 + extra_layers % 3) } else { any_root_job(2) }
+  deadline = job.search.max_minutes - Sim.below(job.search.max_minutes)
+  expect_passes_by(job, job.zones[0], deadline, _ => Sim.below(3) == 1)
 }
 
 test "a temperature that isn't a number counts as overheating" {
