@@ -12,6 +12,8 @@ pub type Lane = Int where 0 <= it < lane_count
 pub type Row = [F32; lane_count]
 
 pub inline fn row(in_lane: fn(Lane) -> F32) -> Row {
+  claim every k in 0..lane_count { identical(result[k], in_lane(k)) }
+
   var values = [F32(0); lane_count]
   for k in 0..lane_count { values[k] = in_lane(k) }
   values
@@ -50,6 +52,8 @@ pub type Lanes {
   ramps: Ramps,
   due_minute: Row,
   due_cure: Row,
+  // The points after each step of this minute.
+  steps: ProofOnly<List<List<PointRows>>> = proof_only([]),
 }
 
 // Every lane starts at room temperature, and has to be given a ramp.
@@ -95,6 +99,8 @@ pub fn Lanes.set_alarm(edit self, lane: Lane, minute: Size, least_cure: F32) {
 
 // Returns a bit for each lane that has reached its alarm's minute or cure, or has overheated.
 pub simd fn Lanes.alarms(self, limit_k: F32) -> u32 {
+  claim every k in 0..lane_count { @peak_k[k] < limit_k or has_bit32(result, k) }
+
   masks.bitmask_x32(k => {
     (@minutes[k] >= @due_minute[k]) | (@least_cure[k] >= @due_cure[k]) | (not @peak_k[k] < limit_k)
   })
@@ -103,8 +109,19 @@ pub simd fn Lanes.alarms(self, limit_k: F32) -> u32 {
 // The number of words that `save` adds.
 pub fn Lanes.saved_size(self) -> Size { 2 * @points.size + 1 }
 
+spec fn Lanes.is_saved_as(self, lane: Lane, words: [u32]) -> Bool {
+  words.size == 2 * @points.size + 1
+    and identical(F32.from_bits(words[2 * @points.size]), @peak_k[lane])
+    and every i, rows in @points {
+      identical(F32.from_bits(words[2 * i]), rows.kelvin[lane])
+        and words[2 * i + 1] == rows.cure_bits[lane]
+    }
+}
+
 // Appends a lane's temperatures, cures and peak, so that any lane can go on from them.
 pub fn Lanes.save(self, lane: Lane, edit saved: List<u32>) {
+  claim (old saved).is_prefix_of(saved) and @is_saved_as(lane, saved[old saved.size..])
+
   start = saved.size
   saved.grow_by(@saved_size(), 0)
   edit words = saved[start..]
@@ -118,6 +135,12 @@ pub fn Lanes.save(self, lane: Lane, edit saved: List<u32>) {
 
 pub fn Lanes.restore(edit self, lane: Lane, words: [u32]) {
   require words.size == 2 * @points.size + 1
+  claim @is_saved_as(lane, words)
+  claim every other in 0..lane_count {
+    every kept: List<u32> {
+      if other != lane and (old self).is_saved_as(other, kept) { @is_saved_as(other, kept) }
+    }
+  }
 
   for i in 0..@points.size {
     @points[i].kelvin[lane] = F32.from_bits(words[2 * i])
@@ -137,20 +160,49 @@ spec fn only_hardened(before: [PointRows], after: [PointRows]) -> Bool {
   }
 }
 
+// A peak is at least this temperature, or else it isn't a number, which counts as overheating.
+spec fn covers(peak_k: F32, kelvin: F32) -> Bool { not peak_k < kelvin }
+
+spec fn covers_all(peak_k: Row, points: [PointRows]) -> Bool {
+  every i in 0..points.size {
+    every k in 0..lane_count { covers(peak_k[k], points[i].kelvin[k]) }
+  }
+}
+
+spec fn never_fell(before: Row, after: Row) -> Bool {
+  every k in 0..lane_count { before[k] <= after[k] or after[k].is_nan() }
+}
+
+pub const full_cure_bits = F32(1).bits()
+
 // Steps the lanes that have a bit in `busy` through a minute. What the others hold is lost.
-//
-// Each sweep has to wait for one point before it can blend the next. So the reaction's work is
-// split between the two sweeps, to fill those waits: the one up finds the next step's exponents,
-// and the one down raises them.
 pub simd fn Lanes.advance_minute(edit self, laminate: Laminate, busy: u32) {
   require @points.size == laminate.points.size, @are_late.size == laminate.points.size
   claim only_hardened(old @points, @points)
+
+  // A lane's peak misses no point after any step, and forgets none.
+  claim @steps.size == laminate.steps_per_minute and identical(@steps.last(), @points)
+  claim every points in @steps { covers_all(@peak_k, points) }
+  claim never_fell(old @peak_k, @peak_k)
+  claim every rows in @points {
+    every k in 0..lane_count {
+      if rows.kelvin[k].is_nan() { @peak_k[k].is_nan() }
+    }
+  }
+
+  // Its least cure is that of its softest point.
+  claim every k in 0..lane_count {
+    if every rows in @points { rows.cure_bits[k] <= full_cure_bits } {
+      (every rows in @points { @least_cure[k] <= F32.from_bits(rows.cure_bits[k]) })
+        and any rows in @points { @least_cure[k] == F32.from_bits(rows.cure_bits[k]) }
+    }
+  }
 
   rates = Rates(laminate.reaction)
   from_k = @setpoints_k()
   for k in 0..lane_count { @minutes[k] += 1.0 }
   to_k = @setpoints_k()
-  var peak_k = @peak_k
+  var peak_k = copy @peak_k
 
   for i, point in laminate.points {
     edit rows = @points[i]
@@ -158,36 +210,89 @@ pub simd fn Lanes.advance_minute(edit self, laminate: Laminate, busy: u32) {
     if point.has_resin { rows.find_exponents(rates, @are_late[i]) }
   }
 
-  for step in 1..=laminate.steps_per_minute {
-    if rates.can_overflow() { cap_exponents(edit @points) }
+  @steps = proof_only([])
+  for done in 0..laminate.steps_per_minute {
+    invariant only_hardened(old @points, @points)
+    invariant @steps.size == done and (done == 0 or identical(@steps.last(), @points))
+    invariant every points in @steps { covers_all(peak_k, points) }
+    invariant never_fell(old @peak_k, peak_k)
 
-    var swept_k = [laminate.room_k; lane_count]
-    for i, point in reverse laminate.points { @points[i].sweep_down(point, edit swept_k) }
+    elapsed = F32(done + 1) / F32(laminate.steps_per_minute)
+    setpoint_k = row(k => blend(from_k[k], to_k[k], elapsed))
+    is_last = done + 1 == laminate.steps_per_minute
+    step(edit @points, edit peak_k, laminate, setpoint_k, rates, @are_late, is_last)
+    @steps = proof_only(@steps + [@points])
+  }
 
-    elapsed = F32(step) / F32(laminate.steps_per_minute)
-    for k in 0..lane_count {
-      swept_k[k] = laminate.thermostat(swept_k[k], blend(from_k[k], to_k[k], elapsed))
-    }
+  @peak_k = with_nans(peak_k, @points)
+  least = least_cure_bits(@points)
+  @least_cure = row(k => F32.from_bits(least[k]))
+}
 
-    // The mold's own point blends with itself, which leaves it as it is.
-    @points[0].kelvin = swept_k
-    for i, point in laminate.points {
-      edit rows = @points[i]
-      rows.sweep_up(point.share_from_below, edit swept_k, edit peak_k)
-      if point.has_resin and step < laminate.steps_per_minute {
-        rows.find_exponents(rates, @are_late[i])
-      }
+// Each sweep has to wait for one point before it can blend the next. So the reaction's work is
+// split between the two sweeps, to fill those waits: the one up finds the next step's exponents,
+// and the one down raises them.
+inline fn step(
+  edit points: [PointRows],
+  edit peak_k: Row,
+  laminate: Laminate,
+  setpoint_k: Row,
+  rates: Rates,
+  are_late: [Bool],
+  is_last: Bool,
+) {
+  require points.size == laminate.points.size, are_late.size == laminate.points.size
+  claim only_hardened(old points, points)
+  claim covers_all(peak_k, points) and never_fell(old peak_k, peak_k)
+
+  if rates.can_overflow() { cap_exponents(edit points) }
+
+  var swept_k = [laminate.room_k; lane_count]
+  for i, point in reverse laminate.points { points[i].sweep_down(point, edit swept_k) }
+
+  for k in 0..lane_count { swept_k[k] = laminate.thermostat(swept_k[k], setpoint_k[k]) }
+
+  // The mold's own point blends with itself, which leaves it as it is.
+  points[0].kelvin = swept_k
+  for i, point in laminate.points {
+    invariant covers_all(peak_k, points[..i]) and never_fell(old peak_k, peak_k)
+
+    edit rows = points[i]
+    rows.sweep_up(point.share_from_below, edit swept_k, edit peak_k)
+    if point.has_resin and not is_last { rows.find_exponents(rates, are_late[i]) }
+  }
+}
+
+// A temperature that isn't a number stays that way, so it's enough to look once a minute.
+inline fn with_nans(peak_k: Row, points: [PointRows]) -> Row {
+  claim never_fell(peak_k, result)
+  claim every rows in points {
+    every k in 0..lane_count {
+      if rows.kelvin[k].is_nan() { result[k].is_nan() }
     }
   }
 
-  // Floats that aren't negative are in the same order as their bits.
-  var least = [F32(1).bits(); lane_count]
-  for rows in @points {
+  var marked_k = copy peak_k
+  for rows in points {
+    marked_k = row(k => if rows.kelvin[k].is_nan() { rows.kelvin[k] } else { marked_k[k] })
+  }
+
+  marked_k
+}
+
+// Floats that aren't negative are in the same order as their bits.
+inline fn least_cure_bits(points: [PointRows]) -> [u32; lane_count] {
+  claim every k in 0..lane_count {
+    (every rows in points { result[k] <= rows.cure_bits[k] })
+      and (result[k] == full_cure_bits or any rows in points { result[k] == rows.cure_bits[k] })
+  }
+
+  var least = [full_cure_bits; lane_count]
+  for rows in points {
     for k in 0..lane_count { least[k] = min(least[k], rows.cure_bits[k]) }
   }
 
-  @peak_k = peak_k
-  for k in 0..lane_count { @least_cure[k] = F32.from_bits(least[k]) }
+  least
 }
 
 inline fn PointRows.find_exponents(edit self, rates: Rates, is_late: Bool) {
@@ -231,11 +336,14 @@ inline fn PointRows.sweep_down(edit self, point: Point, edit above_k: Row) {
 }
 
 inline fn PointRows.sweep_up(edit self, share: F32, edit below_k: Row, edit peak_k: Row) {
+  claim every k in 0..lane_count { covers(peak_k[k], @kelvin[k]) }
+  claim never_fell(old peak_k, peak_k)
+
   for k in 0..lane_count {
     below_k[k] = blend(@kelvin[k], below_k[k], share)
 
-    // A NaN spreads to every point, so this way round it ends up in the peak.
-    peak_k[k] = higher(peak_k[k], below_k[k])
+    // This way round, a peak that isn't a number stays that way.
+    peak_k[k] = higher(below_k[k], peak_k[k])
   }
 
   @kelvin = below_k

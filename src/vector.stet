@@ -240,8 +240,22 @@ fn Walk.release(edit self, lane: Lane) -> Run {
   @runs[lane].take() else panic("a lane that isn't idle has a run")
 }
 
+// A lane's peak is under the limit and can rise no more, and its softest point has cured enough.
+spec fn Walk.has_passed(self, lane: Lane) -> Bool {
+  @runs.get(lane) is some(some(run))
+    and @lanes.peak_k[lane] < @limits.limit_k
+    and (run.known.is_peak_final or @lanes.minutes[lane] >= F32(@limits.max_minutes))
+    and (run.known.cured_after is not none or @lanes.least_cure[lane] >= @limits.min_cure)
+}
+
 // Deals with a lane whose alarm has rung.
 fn Walk.attend(edit self, lane: Lane) {
+  claim before Batch.record(_, _, _, pass) {
+    (old self).has_passed(lane) and identical(pass.peak_k, (old self).lanes.peak_k[lane])
+  }
+
+  claim before Batch.pass_all(_, _, _, _) { (old self).has_passed(lane) }
+
   var run = @release(lane)
   if not @lanes.peak_k[lane] < @limits.limit_k { return @fail_all(run, :overheats) }
 
