@@ -12,7 +12,8 @@ pub type Batch {
   pub readonly end_rank: Size,
   pub readonly overheated: Size = 0,
   pub readonly stayed_soft: Size = 0,
-  alive: List<u64>,  // A bit for each schedule that hasn't failed.
+  alive: List<u64>,   // A bit for each schedule that hasn't failed.
+  passed: List<u64>,  // A bit for each that has passed with the current time step.
   entries: List<Entry> = [],
 
   // While counting, a minute before which no pass ends, for each word of `alive`.
@@ -27,6 +28,8 @@ spec fn has_place(words: [u64], place: Int) -> Bool {
 pub spec fn Batch.is_alive(self, rank: Int) -> Bool {
   rank < @end_rank and has_place(@alive, rank - @first_rank)
 }
+
+spec fn Batch.has_passed(self, rank: Int) -> Bool { has_place(@passed, rank - @first_rank) }
 
 // It has been counted as a pass that may end by this minute.
 pub spec fn Batch.may_end_by(self, rank: Int, minute: Int) -> Bool {
@@ -62,7 +65,7 @@ fn Batch.new(first_rank: Size, size: BatchSize) -> Batch {
   }
 
   alive = List.filled_by(size.ceil_div(64), word => low_bits(min(size - 64 * word, 64)))
-  Batch { first_rank, end_rank: first_rank + size, alive }
+  Batch { first_rank, end_rank: first_rank + size, passed: List.filled(alive.size, 0), alive }
 }
 
 pub fn Batch.to_list(first_rank: Size, size: BatchSize) -> Batch {
@@ -109,7 +112,7 @@ pub fn Batch.soonest_pass(self) -> Size { @soonest.min() else panic("a batch isn
 
 // Notes that the live schedules in this range pass with one time step, and end no sooner than this.
 pub fn Batch.pass_all(edit self, from_rank: Size, end_rank: Size, soonest: Size) {
-  claim identical(self, Batch { ..old self, soonest: @soonest })
+  claim identical(self, Batch { ..old self, soonest: @soonest, passed: @passed })
   claim every rank in from_rank..end_rank {
     if @is_alive(rank) { @may_end_by(rank, soonest) }
   }
@@ -126,6 +129,7 @@ pub fn Batch.pass_all(edit self, from_rank: Size, end_rank: Size, soonest: Size)
       if @is_alive(rank) { @may_end_by(rank, soonest) }
     }
 
+    @passed[word] |= bits_within(word, from, end)
     if @alive[word] & bits_within(word, from, end) != 0 {
       @soonest[word] = min(@soonest[word], u32(soonest))
     }
@@ -190,7 +194,7 @@ pub fn Batch.fail_all(edit self, from_rank: Size, end_rank: Size, failure: Failu
 
 // Records a pass with one time step. The worse of the two steps' results is kept.
 pub fn Batch.record(edit self, rank: Size, ramp_count: Size, pass: Pass) {
-  claim identical(self, Batch { ..old self, entries: @entries })
+  claim identical(self, Batch { ..old self, entries: @entries, passed: @passed })
   claim every other: Size { other == rank or @entry(other) == (old self).entry(other) }
   claim (old self).entry(rank) is some(before)
     and @entry(rank) is some(after)
@@ -202,6 +206,24 @@ pub fn Batch.record(edit self, rank: Size, ramp_count: Size, pass: Pass) {
   kept = pass_of(@entries[place])
   worse = Pass { minutes: max(kept.minutes, pass.minutes), peak_k: max(kept.peak_k, pass.peak_k) }
   @entries[place] = pack(worse, ramp_count, place)
+  @passed[place / 64] |= u64(1) << (place % 64)
+}
+
+// Ends the judging with one time step. A schedule that's left alive counts as passing, so this
+// checks that none was just overlooked.
+pub fn Batch.finish_step(edit self) {
+  claim identical(self, Batch { ..old self, passed: @passed })
+  claim every rank: Size {
+    if @is_alive(rank) { (old self).has_passed(rank) }
+  }
+
+  claim every rank: Size { not @has_passed(rank) }
+
+  for word, bits in @alive {
+    if bits & ~@passed[word] != 0 { panic("each schedule either passes or fails") }
+  }
+
+  @passed.fill(0)
 }
 
 pub fn Batch.alive_count(self) -> Size {

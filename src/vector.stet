@@ -117,6 +117,11 @@ pub spec fn Simulator.is_faithful(self) -> Bool {
 //
 // If the aim's last minute is before max_minutes, the counts of how schedules failed mean nothing.
 pub fn Simulator.judge(self, aim: Aim, take batch: Batch) -> Batch {
+  claim any Simulator.walk(_, model, _, _) returned _ { identical(model, @full_step) }
+  claim any Simulator.walk(_, model, _, _) returned judged {
+    identical(model, @half_step) and identical(judged, result)
+  }
+
   @walk(@half_step, aim, @walk(@full_step, aim, batch))
 }
 
@@ -149,6 +154,8 @@ type Walk {
 }
 
 fn Simulator.walk(self, model: Model, aim: Aim, take batch: Batch) -> Batch {
+  claim Batch.finish_step called
+
   var walk = Walk {
     family: @family.value,
     laminate: model.laminate,
@@ -171,6 +178,7 @@ fn Simulator.walk(self, model: Model, aim: Aim, take batch: Batch) -> Batch {
     if minutes % forecast_minutes == 0 { walk.forecast() }
   }
 
+  walk.batch.finish_step()
   take walk.batch
 }
 
@@ -298,7 +306,7 @@ fn Walk.attend(edit self, lane: Lane) {
   }
 }
 
-// Stops the lanes whose outcomes are already certain. A schedule that's left alive has passed.
+// Stops the lanes whose outcomes are already certain.
 fn Walk.forecast(edit self) {
   forecast = @forecaster.forecast(edit @bounds, @laminate, @limits, @aim, @lanes, @hottest_k)
   needs_reason = @aim.last_minute == @limits.max_minutes
