@@ -9,6 +9,7 @@
 // Only that check has to be right. The profiles that it's given are estimates from the balance of
 // heat, and a bad one just leaves its lane running.
 import masks
+import ./flow { lowest_exact_k }
 import ./job { Job, Zone }
 import ./laminate { Laminate, blend, slice_layers }
 import ./lanes { PointRows, Row, higher, lane_count, lower, row }
@@ -291,6 +292,3 @@ inline fn Bounds.step(
     visit(rows, swept_k)
   }
 }
-
-// Bounds are only used from this temperature up to twice it.
-pub inline fn lowest_exact_k(laminate: Laminate) -> F32 { laminate.room_k - 1.0 }

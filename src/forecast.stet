@@ -1,7 +1,8 @@
 // What's already certain about each lane's future, however its heater is set within its range.
 import masks
-import ./bounds { Balance, Bounds, lowest_exact_k }
+import ./bounds { Balance, Bounds }
 import ./doses { Doses, Need }
+import ./flow { lowest_exact_k }
 import ./job { Job, Zone }
 import ./laminate { Laminate, to_kelvin }
 import ./lanes { Lanes, Row, higher, lane_count, lower, row }

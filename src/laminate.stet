@@ -13,12 +13,14 @@ const zero_c_in_kelvin: F32 = 273.15
 pub inline fn to_kelvin(celsius: F32) -> F32 { celsius + zero_c_in_kelvin }
 pub fn to_celsius(kelvin: F32) -> F32 { kelvin - zero_c_in_kelvin }
 
+pub type Share = F32 where 0.0 <= it <= 1.0
+
 pub data Point {
   has_resin: Bool,
   full_cure_rise_k: F32,  // How much its resin would heat it, if none of the heat left.
-  share_from_above: F32,
-  share_from_below: F32,
-}
+  share_from_above: Share,
+  share_from_below: Share,
+} where not full_cure_rise_k < 0.0
 
 // A point with no resin has nothing left to cure.
 pub fn Point.start_cure(self) -> F32 {
@@ -31,15 +33,18 @@ pub data Span { first: Size, last: Size }
 // Up to twice what a job may ask for, because of the halved step.
 type StepCount = Int where 1 <= it <= 2 * max_steps_per_minute
 
+// The strongest heater on the thinnest, lightest layer comes to about 1e15.
+type Swing = F32 where 0.0 <= it <= 1e20
+
 pub data Laminate {
   points: List<Point>,
   layers: List<Span>,
   reaction: Reaction,
   steps_per_minute: StepCount,
   room_k: F32,
-  max_heating_k: F32,  // How far the heater can raise the mold's temperature in one step.
-  max_cooling_k: F32,
-} where points.size > 0
+  max_heating_k: Swing,  // How far the heater can raise the mold's temperature in one step.
+  max_cooling_k: Swing,
+} where points.size > 0, 223.0 <= room_k <= 1274.0
 
 // A point's properties for each square meter of mold, in SI units.
 pub data Lump { capacity: F64 = 0.0, resin_kg: F64 = 0.0, conductance_below: F64 = 0.0 }
@@ -108,6 +113,20 @@ pub fn slice_layers(job: Job, zone: Zone) -> (List<Lump>, List<Span>) {
 // Returns the mold's temperature after a step, given what it would be with the heater off. The
 // heater brings it to the setpoint, or as near as its power allows.
 pub inline fn Laminate.thermostat(self, unheated_k: F32, setpoint_k: F32) -> F32 {
+  spec is_real = 0.0 < unheated_k <= 1e9 and 0.0 < setpoint_k <= 1e9
+  spec coolest_k = unheated_k - @max_cooling_k
+  spec hottest_k = unheated_k + @max_heating_k
+
+  // It never overshoots the setpoint, or uses more power than it has, or less than it needs.
+  claim if is_real {
+    unheated_k <= result <= setpoint_k or setpoint_k <= result <= unheated_k
+  }
+
+  claim if is_real { coolest_k <= result <= hottest_k }
+  claim if is_real and result != setpoint_k {
+    result == if result < setpoint_k { hottest_k } else { coolest_k }
+  }
+
   hottest = unheated_k + @max_heating_k
   coolest = unheated_k - @max_cooling_k
   reached = if setpoint_k < hottest { setpoint_k } else { hottest }

@@ -1,6 +1,7 @@
 // Simulations of one laminate that run side by side, one in each SIMD lane. Each agrees with
 // plain.stet to the last bit.
 import masks
+import ./flow { flowed, swept_down }
 import ./laminate { Laminate, Point, blend, to_kelvin }
 import ./rates { Rates, gain, late_cure_bits }
 import ./schedule { Ramp }
@@ -217,6 +218,7 @@ pub simd fn Lanes.advance_minute(edit self, laminate: Laminate, busy: u32) {
     invariant every points in @steps { covers_all(peak_k, points) }
     invariant never_fell(old @peak_k, peak_k)
 
+    if rates.can_overflow() { cap_exponents(edit @points) }
     elapsed = F32(done + 1) / F32(laminate.steps_per_minute)
     setpoint_k = row(k => blend(from_k[k], to_k[k], elapsed))
     is_last = done + 1 == laminate.steps_per_minute
@@ -227,6 +229,37 @@ pub simd fn Lanes.advance_minute(edit self, laminate: Laminate, busy: u32) {
   @peak_k = with_nans(peak_k, @points)
   least = least_cure_bits(@points)
   @least_cure = row(k => F32.from_bits(least[k]))
+}
+
+// A point's cure after the next step.
+spec fn PointRows.next_cure(self, lane: Lane) -> F32 {
+  cure = F32.from_bits(@cure_bits[lane])
+  lower(higher(cure + gain(@first_exponent[lane], @second_exponent[lane]), cure), 1.0)
+}
+
+pub spec fn PointRows.next_gain(self, lane: Lane) -> F32 {
+  @next_cure(lane) - F32.from_bits(@cure_bits[lane])
+}
+
+// A point's temperature with the heat that its resin gives in the next step.
+pub spec fn PointRows.warmed(self, point: Point, lane: Lane) -> F32 {
+  if point.has_resin {
+    @next_gain(lane).mul_add(point.full_cure_rise_k, @kelvin[lane])
+  } else {
+    @kelvin[lane]
+  }
+}
+
+pub spec fn warmed_lane(laminate: Laminate, points: [PointRows], lane: Lane) -> [F32] {
+  opaque
+
+  claim result.size == min(points.size, laminate.points.size)
+  claim every i in 0..result.size {
+    identical(result[i], points[i].warmed(laminate.points[i], lane))
+  }
+
+  range_list(0, min(points.size, laminate.points.size))
+    .map(i => points[i].warmed(laminate.points[i], lane))
 }
 
 // Each sweep has to wait for one point before it can blend the next. So the reaction's work is
@@ -244,18 +277,60 @@ inline fn step(
   require points.size == laminate.points.size, are_late.size == laminate.points.size
   claim only_hardened(old points, points)
   claim covers_all(peak_k, points) and never_fell(old peak_k, peak_k)
-
-  if rates.can_overflow() { cap_exponents(edit points) }
+  claim every k in 0..lane_count {
+    every i in 0..points.size {
+      identical(
+        points[i].kelvin[k],
+        flowed(laminate, warmed_lane(laminate, old points, k), setpoint_k[k], i),
+      )
+    }
+  }
 
   var swept_k = [laminate.room_k; lane_count]
-  for i, point in reverse laminate.points { points[i].sweep_down(point, edit swept_k) }
+  for i, point in reverse laminate.points {
+    invariant only_hardened(old points, points)
+    invariant every j in 0..i { identical(points[j], (old points)[j]) }
+    invariant every k in 0..lane_count {
+      identical(swept_k[k], swept_down(laminate, warmed_lane(laminate, old points, k), i))
+    }
+
+    invariant every k in 0..lane_count {
+      every j in i..points.size {
+        identical(
+          points[j].kelvin[k],
+          swept_down(laminate, warmed_lane(laminate, old points, k), j),
+        )
+      }
+    }
+
+    points[i].sweep_down(point, edit swept_k)
+  }
 
   for k in 0..lane_count { swept_k[k] = laminate.thermostat(swept_k[k], setpoint_k[k]) }
 
   // The mold's own point blends with itself, which leaves it as it is.
   points[0].kelvin = swept_k
+  spec halfway = points
   for i, point in laminate.points {
+    invariant only_hardened(old points, points)
     invariant covers_all(peak_k, points[..i]) and never_fell(old peak_k, peak_k)
+    invariant every k in 0..lane_count {
+      identical(
+        swept_k[k],
+        flowed(laminate, warmed_lane(laminate, old points, k), setpoint_k[k], i - 1),
+      )
+    }
+
+    invariant every k in 0..lane_count {
+      every j in 0..i {
+        identical(
+          points[j].kelvin[k],
+          flowed(laminate, warmed_lane(laminate, old points, k), setpoint_k[k], j),
+        )
+      }
+    }
+
+    invariant every j in i..points.size { identical(points[j], halfway[j]) }
 
     edit rows = points[i]
     rows.sweep_up(point.share_from_below, edit swept_k, edit peak_k)
@@ -296,6 +371,8 @@ inline fn least_cure_bits(points: [PointRows]) -> [u32; lane_count] {
 }
 
 inline fn PointRows.find_exponents(edit self, rates: Rates, is_late: Bool) {
+  claim identical(@kelvin, old @kelvin) and @cure_bits == old @cure_bits
+
   // The test is made once for the row, and not in each lane.
   if is_late { @fill_exponents(rates, true) } else { @fill_exponents(rates, false) }
 }
@@ -316,6 +393,14 @@ fn cap_exponents(edit points: [PointRows]) {
 }
 
 inline fn PointRows.sweep_down(edit self, point: Point, edit above_k: Row) {
+  claim only_hardened([old self], [self]) and identical(@kelvin, above_k)
+  claim every k in 0..lane_count {
+    identical(
+      above_k[k],
+      blend((old self).warmed(point, k), (old above_k)[k], point.share_from_above),
+    )
+  }
+
   Point { has_resin, full_cure_rise_k, share_from_above, .. } = point
   var warmed_k = copy @kelvin
   if has_resin {
@@ -336,6 +421,11 @@ inline fn PointRows.sweep_down(edit self, point: Point, edit above_k: Row) {
 }
 
 inline fn PointRows.sweep_up(edit self, share: F32, edit below_k: Row, edit peak_k: Row) {
+  claim identical(@kelvin, below_k) and @cure_bits == old @cure_bits
+  claim every k in 0..lane_count {
+    identical(below_k[k], blend((old @kelvin)[k], (old below_k)[k], share))
+  }
+
   claim every k in 0..lane_count { covers(peak_k[k], @kelvin[k]) }
   claim never_fell(old peak_k, peak_k)
 
