@@ -4,15 +4,20 @@
 // rounds only once. A hotter start, a hotter setpoint or more heat then never makes any point
 // cooler after a step, even by a bit. So take a profile that's nowhere below a lane's, and step it
 // with the most heat and the hottest setpoint that the lane could still get. If no point rises,
-// it's a ceiling that the lane never passes.
+// it's a ceiling that the lane never passes. proofs/bounds.stet has the proof.
 //
 // Only that check has to be right. The profiles that it's given are estimates from the balance of
 // heat, and a bad one just leaves its lane running.
+part proofs/bounds
+
 import masks
-import ./flow { lowest_exact_k }
+import ./flow {
+  all_in_order, blend_rises_with_its_start, flow_keeps_order, flowed, in_order, is_exact,
+  lowest_exact_k, swept_down,
+}
 import ./job { Job, Zone }
-import ./laminate { Laminate, blend, slice_layers }
-import ./lanes { PointRows, Row, higher, lane_count, lower, row }
+import ./laminate { Laminate, Point, Swing, blend, max_swing_k, slice_layers }
+import ./lanes { Lane, PointRows, Row, higher, is_step, lane_count, lower, row, warmed_lane }
 import ./rates { Rates }
 
 // An estimate allows for this much rounding in each step, which is two units in the last place.
@@ -34,6 +39,7 @@ type BoundRows {
   gain_holds_k: Row,
   sweep: Row,  // What a sweep down leaves for the next one up.
   bound_k: Row,
+  warmed_k: Row,  // The bound, with the heat that it counts on from the resin.
 }
 
 // A zone's balance of heat, with one time step.
@@ -77,6 +83,7 @@ pub fn Bounds.new(balance: Balance) -> Bounds {
     gain_holds_k: zeros,
     sweep: zeros,
     bound_k: zeros,
+    warmed_k: zeros,
   }
 
   Bounds {
@@ -96,6 +103,17 @@ pub simd fn Bounds.find_ceiling(
   setpoint_k: Row,
 ) -> Row {
   require points.size == laminate.points.size, points.size == @links.size, points.size == @rows.size
+  claim every k in 0..lane_count {
+    result[k] == F32.infinity() or @has_ceiling(laminate, points, k, setpoint_k[k], result[k])
+  }
+
+  claim every i, point in laminate.points {
+    if point.has_resin { @rows[i].allows_for(Rates(laminate.reaction), points[i]) }
+  }
+
+  claim every rows in @rows {
+    every k in 0..lane_count { not rows.bound_k[k] > rows.gain_holds_k[k] }
+  }
 
   rates = Rates(laminate.reaction)
   @find_inflow(laminate, points)
@@ -109,6 +127,12 @@ pub simd fn Bounds.find_ceiling(
   mold_rise_k = row(k => higher(setpoint_k[k] - mold_k[k], 0.0))
   var rise_k = @gather_surplus(laminate, mold_rise_k)
   for i, point in laminate.points {
+    invariant every j, other in laminate.points {
+      if other.has_resin {
+        @rows[j].has_bases(rates, points[j]) and (j >= i or @rows[j].allows_for(rates, points[j]))
+      }
+    }
+
     edit rows = @rows[i]
     if i > 0 { rise_k = @links[i].spread(rows.sweep, rise_k) }
     kelvin = points[i].kelvin
@@ -121,6 +145,14 @@ pub simd fn Bounds.find_ceiling(
 
   rise_k = @gather_surplus(laminate, mold_rise_k)
   for i in 0..points.size {
+    invariant every j, point in laminate.points {
+      if point.has_resin { @rows[j].allows_for(rates, points[j]) }
+    }
+
+    invariant every j in 0..i {
+      every k in 0..lane_count { not @rows[j].bound_k[k] > @rows[j].gain_holds_k[k] }
+    }
+
     edit rows = @rows[i]
     if i > 0 { rise_k = @links[i].spread(rows.sweep, rise_k) }
     kelvin = points[i].kelvin
@@ -134,6 +166,8 @@ pub simd fn Bounds.find_ceiling(
 pub inline fn Bounds.at(self, point: Size) -> Row { @rows[point].bound_k }
 
 inline fn BoundRows.start_gain(edit self, rates: Rates, point: PointRows) {
+  claim @has_bases(rates, point)
+
   var first_base = [F32(0); lane_count], second_base = [F32(0); lane_count]
   for k in 0..lane_count {
     (first, second) = rates.highest_bases(point.cure_bits[k])
@@ -158,6 +192,8 @@ inline fn Bounds.find_inflow(edit self, laminate: Laminate, points: [PointRows])
 }
 
 inline fn Bounds.gather_surplus(edit self, laminate: Laminate, mold_rise_k: Row) -> Row {
+  claim same_bound(old @rows, @rows)
+
   @gather(@max_cooling, mold_rise_k, (i, link, rows) => {
     full_cure_heat = laminate.points[i].full_cure_rise_k * link.capacity
     row(k => rows.most_gain[k].mul_add(full_cure_heat, rows.inflow[k]))
@@ -204,30 +240,74 @@ inline fn Bounds.check_ceiling(
   points: [PointRows],
   setpoint_k: Row,
 ) -> Row {
-  var hottest_k = copy setpoint_k, coldest_k = [laminate.room_k; lane_count]
-  var most_rise_k = [F32(0); lane_count], ceiling_k = [F32(0); lane_count]
-  @step(
-    laminate,
-    setpoint_k,
-    (i, rows) => {
-      full_cure_rise_k = laminate.points[i].full_cure_rise_k
-      kelvin = points[i].kelvin
-      warmed_k = row(k => rows.most_gain[k].mul_add(full_cure_rise_k, rows.bound_k[k]))
-      hottest_k = row(k => higher(hottest_k[k], warmed_k[k]))
-      coldest_k = row(k => lower(coldest_k[k], kelvin[k]))
-      warmed_k
-    },
-    (rows, stepped_k) => {
-      most_rise_k = row(k => higher(most_rise_k[k], stepped_k[k] - rows.bound_k[k]))
-      ceiling_k = row(k => higher(ceiling_k[k], rows.bound_k[k]))
-    },
-  )
+  require points.size == laminate.points.size, points.size == @rows.size
+  claim same_bound(old @rows, @rows)
+  claim every k in 0..lane_count {
+    result[k] == F32.infinity() or @has_ceiling(laminate, points, k, setpoint_k[k], result[k])
+  }
 
-  lowest_k = lowest_exact_k(laminate)
-  row(k => {
-    is_exact = (coldest_k[k] >= lowest_k) & (hottest_k[k] <= 2.0 * lowest_k)
-    if is_exact & (most_rise_k[k] <= 0.0) { ceiling_k[k] } else { F32.infinity() }
-  })
+  fits = warm_bound(edit @rows, laminate, points)
+  step_bound(edit @rows, laminate, setpoint_k)
+
+  (lowest_k, highest_k) = (lowest_exact_k(laminate), 2.0 * lowest_exact_k(laminate))
+  var holds =
+    fits & masks.bitmask_x32(k => (lowest_k <= setpoint_k[k]) & (setpoint_k[k] <= highest_k))
+  var ceiling_k = [F32(0); lane_count]
+  for i, rows in @rows {
+    invariant every k in 0..lane_count {
+      if has_bit32(holds, k) {
+        has_bit32(fits, k)
+          and is_exact(laminate, setpoint_k[k])
+          and ceiling_k[k] >= 0.0
+          and every j in 0..i { @rows[j].sweep[k] <= @rows[j].bound_k[k] <= ceiling_k[k] }
+      }
+    }
+
+    holds &= masks.bitmask_x32(k => rows.sweep[k] <= rows.bound_k[k])
+    ceiling_k = row(k => higher(ceiling_k[k], rows.bound_k[k]))
+  }
+
+  row(k => if (holds >> k) & 1 == 1 { ceiling_k[k] } else { F32.infinity() })
+}
+
+// Adds the resin's most heat to the bound, and returns a bit for each lane that it fits.
+inline fn warm_bound(edit bound: [BoundRows], laminate: Laminate, points: [PointRows]) -> u32 {
+  require points.size == laminate.points.size, points.size == bound.size
+  claim same_bound(old bound, bound)
+  claim every k in 0..lane_count {
+    if has_bit32(result, k) {
+      every i in 0..bound.size {
+        bound[i].fits(laminate, laminate.points[i], k)
+          and in_order(laminate, points[i].kelvin[k], bound[i].bound_k[k])
+      }
+    }
+  }
+
+  (lowest_k, highest_k) = (lowest_exact_k(laminate), 2.0 * lowest_exact_k(laminate))
+  var fits = u32.max_value()
+  for i, point in laminate.points {
+    invariant every k in 0..lane_count {
+      if has_bit32(fits, k) {
+        every j in 0..i {
+          bound[j].fits(laminate, laminate.points[j], k)
+            and in_order(laminate, points[j].kelvin[k], bound[j].bound_k[k])
+        }
+      }
+    }
+
+    edit rows = bound[i]
+    (kelvin, full_cure_rise_k) = (points[i].kelvin, point.full_cure_rise_k)
+    if not 0.0 <= full_cure_rise_k <= max_swing_k { return 0 }
+    rows.warmed_k = row(k => rows.most_gain[k].mul_add(full_cure_rise_k, rows.bound_k[k]))
+    fits &= masks.bitmask_x32(k => {
+      (lowest_k <= kelvin[k])
+        & (kelvin[k] <= rows.bound_k[k])
+        & (rows.bound_k[k] <= rows.warmed_k[k])
+        & (rows.warmed_k[k] <= highest_k)
+    })
+  }
+
+  fits
 }
 
 // Finds a profile that each lane never falls below, as long as its setpoint stays at `setpoint_k`
@@ -241,6 +321,9 @@ pub simd fn Bounds.find_floor(
   setpoint_k: Row,
 ) -> u32 {
   require points.size == laminate.points.size, points.size == @links.size, points.size == @rows.size
+  claim every k in 0..lane_count {
+    if has_bit32(result, k) { @has_floor(laminate, points, k, setpoint_k[k]) }
+  }
 
   mold_k = points[0].kelvin
   mold_fall_k = row(k => higher(mold_k[k] - setpoint_k[k], 0.0))
@@ -253,42 +336,104 @@ pub simd fn Bounds.find_floor(
     rows.bound_k = row(k => higher(kelvin[k] - higher(fall_k[k], 0.0), lowest_k))
   }
 
-  var most_fall_k = [F32(0); lane_count]
-  @step(
-    laminate,
-    setpoint_k,
-    (_, rows) => rows.bound_k,
-    (rows, stepped_k) => {
-      most_fall_k = row(k => higher(most_fall_k[k], rows.bound_k[k] - stepped_k[k]))
-    },
-  )
-
-  masks.bitmask_x32(k => most_fall_k[k] <= 0.0)
+  @check_floor(laminate, points, setpoint_k)
 }
 
-// Takes a profile through the heat flow of one step, exactly as a lane would. `warmed` gives each
-// point's temperature with its resin's heat, and `visit` gets the result.
-inline fn Bounds.step(
+inline fn Bounds.check_floor(
   edit self,
   laminate: Laminate,
+  points: [PointRows],
   setpoint_k: Row,
-  warmed: fn(Size, BoundRows) -> Row,
-  visit: fn(BoundRows, Row),
-) {
+) -> u32 {
+  require points.size == laminate.points.size, points.size == @rows.size
+  claim every k in 0..lane_count {
+    if has_bit32(result, k) { @has_floor(laminate, points, k, setpoint_k[k]) }
+  }
+
+  for edit rows in @rows { rows.warmed_k = rows.bound_k }
+  step_bound(edit @rows, laminate, setpoint_k)
+
+  lowest_k = lowest_exact_k(laminate)
+  var holds = u32.max_value()
+  for i, rows in @rows {
+    invariant every k in 0..lane_count {
+      if has_bit32(holds, k) {
+        every j in 0..i {
+          lowest_k <= @rows[j].bound_k[k] <= points[j].kelvin[k]
+            and @rows[j].bound_k[k] <= @rows[j].sweep[k]
+        }
+      }
+    }
+
+    kelvin = points[i].kelvin
+    holds &= masks.bitmask_x32(k => {
+      (lowest_k <= rows.bound_k[k])
+        & (rows.bound_k[k] <= kelvin[k])
+        & (rows.bound_k[k] <= rows.sweep[k])
+    })
+  }
+
+  holds
+}
+
+// Takes `warmed_k` through the heat flow of one step, exactly as a lane would, into `sweep`.
+inline fn step_bound(edit bound: [BoundRows], laminate: Laminate, setpoint_k: Row) {
+  require bound.size == laminate.points.size
+  claim every i in 0..bound.size {
+    identical(bound[i], BoundRows { ..(old bound)[i], sweep: bound[i].sweep })
+  }
+
+  claim every k in 0..lane_count {
+    every i in 0..bound.size {
+      identical(bound[i].sweep[k], flowed(laminate, warmed_bound(bound, k), setpoint_k[k], i))
+    }
+  }
+
   var swept_k = [laminate.room_k; lane_count]
   for i, point in reverse laminate.points {
-    warmed_k = warmed(i, @rows[i])
+    invariant every j in 0..bound.size {
+      identical(bound[j], BoundRows { ..(old bound)[j], sweep: bound[j].sweep })
+    }
+
+    invariant every k in 0..lane_count {
+      identical(swept_k[k], swept_down(laminate, warmed_bound(old bound, k), i))
+        and every j in i..bound.size {
+          identical(bound[j].sweep[k], swept_down(laminate, warmed_bound(old bound, k), j))
+        }
+    }
+
+    edit rows = bound[i]
     share = point.share_from_above
-    swept_k = row(k => blend(warmed_k[k], swept_k[k], share))
-    @rows[i].sweep = swept_k
+    swept_k = row(k => blend(rows.warmed_k[k], swept_k[k], share))
+    rows.sweep = swept_k
   }
 
   swept_k = row(k => laminate.thermostat(swept_k[k], setpoint_k[k]))
-  @rows[0].sweep = swept_k
+  bound[0].sweep = swept_k
+  spec halfway = bound
   for i, point in laminate.points {
-    rows = @rows[i]
+    invariant every j in 0..bound.size {
+      identical(bound[j], BoundRows { ..(old bound)[j], sweep: bound[j].sweep })
+    }
+
+    invariant every j in i..bound.size { identical(bound[j], halfway[j]) }
+    invariant every k in 0..lane_count {
+      identical(swept_k[k], flowed(laminate, warmed_bound(old bound, k), setpoint_k[k], i - 1))
+        and every j in 0..i {
+          identical(
+            bound[j].sweep[k],
+            flowed(laminate, warmed_bound(old bound, k), setpoint_k[k], j),
+          )
+        }
+    }
+
+    edit rows = bound[i]
     share = point.share_from_below
     swept_k = row(k => blend(rows.sweep[k], swept_k[k], share))
-    visit(rows, swept_k)
+    rows.sweep = swept_k
+  }
+
+  prove every k in 0..lane_count {
+    identical(warmed_bound(bound, k), warmed_bound(old bound, k))
   }
 }

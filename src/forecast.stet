@@ -46,6 +46,21 @@ pub simd fn Forecaster.forecast(
   lanes: Lanes,
   hottest_k: Row,
 ) -> Forecast {
+  // A lane is only said to stay cool or to have peaked if it has a ceiling that shows it, and only
+  // said to pass if it stays cool.
+  claim any Bounds.find_ceiling(_, of, points, setpoint_k) returned found_k {
+    identical(of, laminate)
+      and identical(points, lanes.points)
+      and identical(setpoint_k, hottest_k)
+      and every k in 0..lane_count {
+        has_bit32(result.stays_cool, k)
+            == (found_k[k] < limits.limit_k and lanes.peak_k[k] < limits.limit_k)
+          and has_bit32(result.is_peak_final, k) == (found_k[k] <= lanes.peak_k[k])
+      }
+  }
+
+  claim result.passes & ~result.stays_cool == 0
+
   ceiling_k = bounds.find_ceiling(laminate, lanes.points, hottest_k)
   limit_k = limits.limit_k
   stays_cool = masks.bitmask_x32(k => (ceiling_k[k] < limit_k) & (lanes.peak_k[k] < limit_k))

@@ -15,12 +15,16 @@ pub fn to_celsius(kelvin: F32) -> F32 { kelvin - zero_c_in_kelvin }
 
 pub type Share = F32 where 0.0 <= it <= 1.0
 
+// The strongest heater on the thinnest, lightest layer warms it by about 1e15 K in a step.
+pub const max_swing_k: F32 = 1e20
+pub type Swing = F32 where 0.0 <= it <= max_swing_k
+
 pub data Point {
   has_resin: Bool,
   full_cure_rise_k: F32,  // How much its resin would heat it, if none of the heat left.
   share_from_above: Share,
   share_from_below: Share,
-} where not full_cure_rise_k < 0.0
+}
 
 // A point with no resin has nothing left to cure.
 pub fn Point.start_cure(self) -> F32 {
@@ -32,9 +36,6 @@ pub data Span { first: Size, last: Size }
 
 // Up to twice what a job may ask for, because of the halved step.
 type StepCount = Int where 1 <= it <= 2 * max_steps_per_minute
-
-// The strongest heater on the thinnest, lightest layer comes to about 1e15.
-type Swing = F32 where 0.0 <= it <= 1e20
 
 pub data Laminate {
   points: List<Point>,

@@ -262,6 +262,22 @@ pub spec fn warmed_lane(laminate: Laminate, points: [PointRows], lane: Lane) -> 
     .map(i => points[i].warmed(laminate.points[i], lane))
 }
 
+// In this lane, one step with this setpoint leads from the first temperatures to the second.
+pub spec fn is_step(
+  laminate: Laminate,
+  before: [PointRows],
+  after: [PointRows],
+  lane: Lane,
+  setpoint_k: F32,
+) -> Bool {
+  after.size == before.size and every i in 0..after.size {
+    identical(
+      after[i].kelvin[lane],
+      flowed(laminate, warmed_lane(laminate, before, lane), setpoint_k, i),
+    )
+  }
+}
+
 // Each sweep has to wait for one point before it can blend the next. So the reaction's work is
 // split between the two sweeps, to fill those waits: the one up finds the next step's exponents,
 // and the one down raises them.
@@ -277,14 +293,7 @@ inline fn step(
   require points.size == laminate.points.size, are_late.size == laminate.points.size
   claim only_hardened(old points, points)
   claim covers_all(peak_k, points) and never_fell(old peak_k, peak_k)
-  claim every k in 0..lane_count {
-    every i in 0..points.size {
-      identical(
-        points[i].kelvin[k],
-        flowed(laminate, warmed_lane(laminate, old points, k), setpoint_k[k], i),
-      )
-    }
-  }
+  claim every k in 0..lane_count { is_step(laminate, old points, points, k, setpoint_k[k]) }
 
   var swept_k = [laminate.room_k; lane_count]
   for i, point in reverse laminate.points {

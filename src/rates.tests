@@ -1,5 +1,6 @@
+import sim
 import ./job { Resin }
-import ./samples { blade }
+import ./samples { any_real_resin, blade }
 
 fn expect_plain_cure(reaction: Reaction, cure: F32, kelvin: F32) {
   rates = Rates(reaction)
@@ -43,4 +44,24 @@ test "no later cure gains more than most_gain, at that temperature or below" (
   hotter_k = 223.0 + F32(max(kelvins[0], kelvins[1])) / 60.0
   (first, second) = rates.highest_bases(cure.bits())
   expect reaction.harden(later, cooler_k) - later <= rates.most_gain(first, second, hotter_k)
+}
+
+test "a real resin gains the plain cure, and no more than most_gain even just after it" (
+  step_s: u8,
+) {
+  reaction = Reaction(any_real_resin(), 0.5 + F64(step_s % 60))
+  rates = Rates(reaction)
+  kelvin = 280.0 + F32(Sim.below(2000)) / 10.0
+  for hundredths in 0..=100 {
+    cure = F32(hundredths) / 100.0
+    expect_plain_cure(reaction, cure, kelvin)
+    (first, second) = rates.highest_bases(cure.bits())
+    for gap in [F32(0), 1e-6, 0.01, 0.2] {
+      later = min(cure + gap, 1.0)
+      expect 0.0
+        <= reaction.harden(later, kelvin) - later
+        <= rates.most_gain(first, second, kelvin)
+        <= 3.0
+    }
+  }
 }

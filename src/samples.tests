@@ -93,7 +93,7 @@ fn any_between(low: F64, high: F64) -> F64 { low * (high / low).pow(F64(Sim.belo
 fn factor_for(per_s: F64, kj_per_mol: F64) -> F64 { per_s * (kj_per_mol / 2.936).exp() }
 
 // Epoxies and polyesters, which take from minutes to hours at 80 °C.
-fn any_real_resin() -> Resin {
+pub fn any_real_resin() -> Resin {
   (e1, e2) = (any_between(30.0, 130.0), any_between(30.0, 130.0))
   Resin {
     heat_j_per_g: any_between(200.0, 600.0),
