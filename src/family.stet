@@ -25,12 +25,20 @@ type Level {
 
 // The levels are hottest first, and the last is the room's.
 pub type Family {
-  heater: Heater,
+  pub readonly heater: Heater,
   levels: List<Level>,
   max_minutes: Minutes,
   hold_step: Minutes,
   max_ramps: Size,
   pub readonly size: Size = 0,
+}
+  claim every level in @levels {
+    every move in level.moves { can_make(@heater, level.celsius, move) }
+  }
+
+spec fn can_make(heater: Heater, from_c: Int, move: Move) -> Bool {
+  from_c < move.to_c <= heater.max_c
+    and 60 * (move.to_c - from_c) <= heater.max_ramp_c_per_hour * move.minutes
 }
 
 // A moment in a hold, at which any move that fits may start.
@@ -38,16 +46,20 @@ pub data Branch { level: u16, ramps_done: u16, minute: u32, first_rank: Size }
 
 // A schedule, with its last ramp. The schedules that extend it have the ranks up to `end_rank`.
 // Hundreds of these wait in each walk, so the fields are narrow.
-pub data Node {
-  rank: Size,
-  end_rank: Size,
-  start_minute: u32,
-  end_minute: u32,
-  from_c: i16,
-  to_c: i16,
+pub type Node {
+  pub readonly rank: Size,
+  pub readonly end_rank: Size,
+  pub readonly start_minute: u32,
+  pub readonly end_minute: u32,
+  pub readonly from_c: i16,
+  pub readonly to_c: i16,
+  pub readonly ramp_count: u16,
   level: u16,
-  ramp_count: u16,
+  heater: ProofOnly<Heater>,
 }
+  // No ramp that the fast search tries goes hotter or climbs faster than its heater can.
+  claim @from_c < @to_c <= @heater.max_c
+  claim 60 * (@to_c - @from_c) <= @heater.max_ramp_c_per_hour * (@end_minute - @start_minute)
 
 pub inline fn Node.ramp(self) -> Ramp {
   Ramp { from_c: @from_c, to_c: @to_c, start_minute: @start_minute, end_minute: @end_minute }
@@ -56,6 +68,8 @@ pub inline fn Node.ramp(self) -> Ramp {
 pub data TooManySchedules {}
 
 pub fn Family.new(job: Job, heater: Heater) -> Family {
+  claim if succeeds { identical(result.heater, heater) }
+
   search = job.search
   at_start = Schedule(heater, job.room_c)
   temperatures = hold_temperatures(job, at_start)
@@ -94,6 +108,8 @@ pub fn Family.new(job: Job, heater: Heater) -> Family {
 }
 
 fn Level.new(start: Schedule, hotter: [Celsius], ramp_speeds: Size, minutes_left: Size) -> Level {
+  claim every move in result.moves { can_make(start.heater, result.celsius, move) }
+
   var moves = List<Move>()
   for to_level, to_c in hotter {
     for slowdown in 1..=ramp_speeds {
@@ -193,6 +209,9 @@ pub inline fn Family.each_node(self, branch: Branch, visit: fn(Node, Size)) {
 }
 
 inline fn Family.node(self, branch: Branch, move: Move, rank: Size, size: Size) -> Node {
+  proved require @levels.get(branch.level) is some(level) and can_make(@heater, level.celsius, move)
+  claim identical(result.heater, @heater)
+
   Node {
     rank,
     end_rank: rank + size,
@@ -202,6 +221,7 @@ inline fn Family.node(self, branch: Branch, move: Move, rank: Size, size: Size) 
     to_c: i16(move.to_c),
     level: u16(move.to_level),
     ramp_count: branch.ramps_done + 1,
+    heater: proof_only(@heater),
   }
 }
 

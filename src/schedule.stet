@@ -10,7 +10,11 @@ spec fn can_climb(heater: Heater, ramp: Ramp) -> Bool {
 }
 
 // The heater's setpoint starts at room temperature, and holds between the ramps and after the last.
-pub type Schedule { heater: Heater, room_c: Celsius, pub readonly ramps: List<Ramp> }
+pub type Schedule {
+  pub readonly heater: Heater,
+  pub readonly room_c: Celsius,
+  pub readonly ramps: List<Ramp>,
+}
   // No ramp goes hotter or climbs faster than the heater can.
   claim every ramp in @ramps { can_climb(@heater, ramp) }
 

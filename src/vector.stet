@@ -39,7 +39,9 @@ pub type Simulator {
 }
 
 pub fn Simulator.new(job: Job, zone: Zone) -> Simulator {
-  claim if succeeds { identical(result.trial(), Trial(job, zone)) }
+  claim if succeeds {
+    identical(result.trial(), Trial(job, zone)) and identical(result.family.heater, zone.heater)
+  }
 
   Trial { limits, full_step, half_step } = Trial(job, zone)
   Simulator {
@@ -155,6 +157,9 @@ type Walk {
 
 fn Simulator.walk(self, model: Model, aim: Aim, take batch: Batch) -> Batch {
   claim Batch.finish_step called
+
+  // A lane only follows a node's ramp, which is within its heater's limits.
+  claim before Lanes.follow(_, _, ramp, _) { last Node.ramp returned given and given == ramp }
 
   var walk = Walk {
     family: @family.value,
