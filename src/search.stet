@@ -1,7 +1,7 @@
 // The plain search, which tries each of a zone's candidates in turn, and the plan for the mold.
 import ./job { Job, Zone }
 import ./plain
-import ./schedule { Schedule, each_candidate }
+import ./schedule { Candidates, Schedule }
 import ./verdict { Pass, Trial }
 
 pub data Passing { schedule: Schedule, pass: Pass }
@@ -20,16 +20,40 @@ pub fn Summary.tried(self) -> Int { @passed + @overheated + @stayed_soft }
 // tried.
 pub data Findings { passing: List<Passing> = [], overheated: Size = 0, stayed_soft: Size = 0 }
 
+// The plain simulation gives this schedule this pass. To a proof, it's none if that doesn't return.
+fn pass_in(trial: Trial, schedule: Schedule) -> Pass? {
+  :passes(pass) = plain.judge(trial, schedule) else return none
+  pass
+}
+
+spec fn is_passing(job: Job, zone: Zone, trial: Trial, one: Passing) -> Bool {
+  one.schedule.is_for(job, zone.heater) and identical(pass_in(trial, one.schedule), one.pass)
+}
+
 pub fn plain_search(job: Job, zone: Zone) -> Findings {
+  // It lists every candidate that passes, and nothing else.
+  claim every one: Passing {
+    is_passing(job, zone, Trial(job, zone), one)
+      == any listed in result.passing { identical(listed, one) }
+  }
+
   trial = Trial(job, zone)
-  var findings = Findings {}
-  each_candidate(job, zone.heater, schedule => {
+  var findings = Findings {}, candidates = Candidates(job, zone.heater)
+  while candidates.next() is some(schedule) {
+    invariant identical(candidates.job, job) and identical(candidates.heater, zone.heater)
+    invariant every listed in findings.passing { is_passing(job, zone, trial, listed) }
+    invariant every one: Passing {
+      if is_passing(job, zone, trial, one) and not candidates.will_reach(one.schedule.ramps) {
+        any listed in findings.passing { identical(listed, one) }
+      }
+    }
+
     match plain.judge(trial, schedule) {
       :overheats => findings.overheated += 1
       :stays_soft => findings.stayed_soft += 1
       :passes(pass) => findings.passing.push(Passing { schedule, pass })
     }
-  })
+  }
 
   findings
 }
