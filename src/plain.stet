@@ -158,6 +158,28 @@ pub spec fn can_open_with_both_steps(trial: Trial, schedule: Schedule, minute: S
     and can_open(trial.half_step, trial.limits, schedule, minute)
 }
 
+// Returns the profile as the mold opens, or none if a point is still soft or has overheated.
+pub fn profile_at_opening(
+  laminate: Laminate,
+  limits: Limits,
+  schedule: Schedule,
+  minutes: Size,
+) -> Profile? {
+  claim (result is not none) == can_open(laminate, limits, schedule, minutes)
+  claim if result is some(opened) { identical(opened, profile_at(laminate, schedule, minutes)) }
+
+  var profile = Profile(laminate)
+  for done in 0..minutes {
+    invariant stays_cool(laminate, limits, schedule, done)
+
+    profile = profile.advanced(laminate, schedule, done + 1)
+    prove identical(profile, profile_at(laminate, schedule, done + 1))
+    if not profile.stayed_cool(limits) { return none }
+  }
+
+  if profile.is_cured(limits) { profile } else { none }
+}
+
 pub fn judge(trial: Trial, schedule: Schedule) -> Outcome {
   claim (result is :passes(_))
     == can_open_with_both_steps(trial, schedule, trial.limits.max_minutes)

@@ -3,7 +3,7 @@ import unicode
 import ./job { Job, Zone }
 import ./laminate { to_celsius }
 import ./listing { Listing, Ranked }
-import ./plain { profile_after }
+import ./plain { can_open_with_both_steps, profile_at_opening }
 import ./search { Passing, Summary }
 import ./verdict { Pass, Trial }
 
@@ -11,6 +11,16 @@ const lines_per_block = 1024
 const lines_per_text = 64
 
 pub fn zone_text(job: Job, zone: Zone, summary: Summary, opening_minute: Size?) -> Text {
+  // Whatever the search did, no plan is printed that leaves a zone soft or scorched as the mold
+  // opens. That's checked on every call.
+  claim if summary.shortest is some(chosen) {
+    can_open_with_both_steps(
+      Trial(job, zone),
+      chosen.schedule,
+      opening_minute else chosen.pass.minutes,
+    )
+  }
+
   counts = counts_text(summary)
   best = summary.shortest else return "Zone {zone.name}: no schedule passes\n  {counts}\n"
   title = "Zone {zone.name}: {duration_text(best.pass.minutes)}\n  {counts}\n"
@@ -56,8 +66,10 @@ fn steps(passing: Passing) -> List<(Int, Text)> {
 // Simulates the schedule again, and gives each layer's worst values with either time step.
 fn layer_rows(job: Job, zone: Zone, best: Passing, minutes: Size) -> List<List<Text>> {
   trial = Trial(job, zone)
-  full = profile_after(trial.full_step, best.schedule, minutes)
-  half = profile_after(trial.half_step, best.schedule, minutes)
+  full = profile_at_opening(trial.full_step, trial.limits, best.schedule, minutes)
+    else panic("a chosen schedule passes with the full time step")
+  half = profile_at_opening(trial.half_step, trial.limits, best.schedule, minutes)
+    else panic("a chosen schedule passes with the halved time step")
 
   var rows: List<List<Text>> = [["layer", "thickness", "peak", "cure at {minutes} min"]]
   for i, layer in zone.layers {
