@@ -4,8 +4,10 @@
 // keep the simulation's 32-bit floats finite.
 import json { Json }
 
+pub const most_minutes = 100_000
+
 pub type Celsius = Int where -50 <= it <= 1000
-pub type Minutes = Int where 1 <= it <= 100_000
+pub type Minutes = Int where 1 <= it <= most_minutes
 pub type RampRate = Int where 1 <= it <= 100_000
 type Count = Int where 1 <= it <= 1000
 type Millimeters = F64 where 0.001 <= it <= 1000.0, "must be 0.001 to 1000"

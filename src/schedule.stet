@@ -1,5 +1,5 @@
 // Heating schedules, and the family of them that the search tries.
-import ./job { Celsius, Heater, Job, Search }
+import ./job { Celsius, Heater, Job, Search, most_minutes }
 
 pub data Ramp { from_c: Celsius, to_c: Celsius, start_minute: Size, end_minute: Size }
 
@@ -22,6 +22,12 @@ pub type Schedule {
   claim if @ramps.size > 0 { @ramps[0].from_c == @room_c }
   claim every i in 1..@ramps.size {
     @ramps[i].from_c == @ramps[i - 1].to_c and @ramps[i].start_minute >= @ramps[i - 1].end_minute
+  }
+
+  // So no two ramps overlap.
+  claim every j, later in @ramps {
+    later.start_minute < later.end_minute
+      and every i in 0..j { @ramps[i].end_minute <= later.start_minute }
   }
 
 pub fn Schedule.new(heater: Heater, room_c: Celsius) -> Schedule {
@@ -48,11 +54,51 @@ pub fn Schedule.then(self, hold_minutes: Size, to_c: Celsius, slowdown: Int) -> 
   Schedule { ..self, ramps: @ramps + [ramp] }
 }
 
+// Where a ramp's straight line is at this minute, in 64-bit floats.
+pub spec fn Ramp.exact_c(self, minute: Int) -> F64 {
+  share = F64(minute - @start_minute) / F64(@end_minute - @start_minute)
+  F64(@from_c) + F64(@to_c - @from_c) * share
+}
+
+fn Ramp.setpoint_c(self, minute: Int) -> F32 {
+  require @start_minute < minute
+  claim if minute >= @end_minute { identical(result, F32(@to_c)) }
+  claim if minute < @end_minute <= most_minutes { (F64(result) - @exact_c(minute)).abs() <= 0.001 }
+
+  if minute >= @end_minute { return F32(@to_c) }
+  climbed = F32(minute - @start_minute) / F32(@end_minute - @start_minute)
+  spec share = F64(minute - @start_minute) / F64(@end_minute - @start_minute)
+  prove 0.0 <= share <= 1.0 and 0.0 <= climbed <= 1.0
+  prove if @end_minute <= most_minutes { (F64(climbed) - share).abs() <= 3e-7 } by {
+    share_is_close(minute - @start_minute, @end_minute - @start_minute)
+  }
+
+  F32(@from_c) + F32(@to_c - @from_c) * climbed
+}
+
+proof fn share_is_close(done: Int, whole: Int) {
+  require 0 < done < whole <= most_minutes
+  claim (F64(F32(done) / F32(whole)) - F64(done) / F64(whole)).abs() <= 3e-7
+
+  prove F64(done) <= F64(whole)
+}
+
 pub fn Schedule.setpoint_c(self, minute: Int) -> F32 {
+  claim if every ramp in @ramps { minute <= ramp.start_minute } { result == F32(@room_c) }
+  claim every ramp in @ramps {
+    if ramp.start_minute < minute < ramp.end_minute <= most_minutes {
+      (F64(result) - ramp.exact_c(minute)).abs() <= 0.001
+    }
+  }
+
+  claim every i, ramp in @ramps {
+    if ramp.end_minute <= minute <= (@ramps.get(i + 1)?.start_minute else minute) {
+      result == F32(ramp.to_c)
+    }
+  }
+
   ramp = @ramps.last_where(ramp => ramp.start_minute < minute) else return F32(@room_c)
-  if minute >= ramp.end_minute { return F32(ramp.to_c) }
-  climbed = F32(minute - ramp.start_minute) / F32(ramp.end_minute - ramp.start_minute)
-  F32(ramp.from_c) + F32(ramp.to_c - ramp.from_c) * climbed
+  ramp.setpoint_c(minute)
 }
 
 spec fn is_hold_temperature(job: Job, heater: Heater, celsius: Int) -> Bool {
