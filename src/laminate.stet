@@ -28,6 +28,8 @@ pub data Point {
 
 // A point with no resin has nothing left to cure.
 pub fn Point.start_cure(self) -> F32 {
+  claim if @has_resin { result == 0.0 }
+
   if @has_resin { 0.0 } else { 1.0 }
 }
 
@@ -48,10 +50,40 @@ pub data Laminate {
 } where points.size > 0, 223.0 <= room_k <= 1274.0
 
 // A point's properties for each square meter of mold, in SI units.
-pub data Lump { capacity: F64 = 0.0, resin_kg: F64 = 0.0, conductance_below: F64 = 0.0 }
+pub data Lump {
+  capacity: F64 = 0.0,
+  has_resin: Bool = false,
+  resin_kg: F64 = 0.0,
+  conductance_below: F64 = 0.0,
+}
+
+// Each layer has a span, which starts where the one below it ends, and they cover all the points.
+spec fn are_stacked(spans: [Span], point_count: Int) -> Bool {
+  (spans.last()?.last else 0) == point_count - 1 and every i, span in spans {
+    span.first < span.last < point_count
+      and span.first == if i == 0 { 0 } else { spans[i - 1].last }
+  }
+}
+
+// This point is in a layer that has resin, or on one of its faces.
+spec fn touches_resin(job: Job, zone: Zone, spans: [Span], point: Int) -> Bool {
+  any i in 0..spans.size {
+    spans[i].first <= point <= spans[i].last
+      and zone.layers.get(i) is some(layer)
+      and job.materials.get(layer.material) is some(material)
+      and material.resin_mass_percent > 0.0
+  }
+}
 
 pub fn Laminate.new(job: Job, zone: Zone, steps_per_minute: StepCount) -> Laminate {
   claim result.steps_per_minute == steps_per_minute
+  claim (F64(result.room_k) - (F64(job.room_c) + 273.15)).abs() <= 0.001
+  claim result.layers.size == zone.layers.size and are_stacked(result.layers, result.points.size)
+
+  // No layer's resin is left out of what has to cure.
+  claim every i, point in result.points {
+    if touches_resin(job, zone, result.layers, i) { point.has_resin }
+  }
 
   step_seconds = 60.0 / F64(steps_per_minute)
   (lumps, layers) = slice_layers(job, zone)
@@ -59,11 +91,14 @@ pub fn Laminate.new(job: Job, zone: Zone, steps_per_minute: StepCount) -> Lamina
   // `above` is the heat that a point passes upward in a step, for each kelvin that it's hotter than
   // the blend of what's above it. With its own capacity, that makes its `inertia`.
   var points = List<Point>(), above = zone.top_loss_w_per_m2_k * step_seconds, inertia = 0.0
-  for lump in reverse lumps {
+  for i, lump in reverse lumps {
+    invariant points.size == lumps.size - i
+    invariant every j, point in points { point.has_resin == lumps[lumps.size - 1 - j].has_resin }
+
     inertia = lump.capacity + above
     below = lump.conductance_below * step_seconds
     points.push(Point {
-      has_resin: lump.resin_kg > 0.0,
+      has_resin: lump.has_resin,
       full_cure_rise_k: F32(lump.resin_kg * 1000.0 * job.resin.heat_j_per_g / lump.capacity),
       share_from_above: F32(above / inertia),
       share_from_below: F32(below / (inertia + below)),
@@ -85,23 +120,45 @@ pub fn Laminate.new(job: Job, zone: Zone, steps_per_minute: StepCount) -> Lamina
 }
 
 pub fn slice_layers(job: Job, zone: Zone) -> (List<Lump>, List<Span>) {
+  claim result.1.size == zone.layers.size and are_stacked(result.1, result.0.size)
+  claim every i, lump in result.0 {
+    if touches_resin(job, zone, result.1, i) { lump.has_resin }
+  }
+
   var lumps: List<Lump> = [Lump {}], spans = List<Span>()
-  for layer in zone.layers {
+  for done, layer in zone.layers {
+    invariant spans.size == done and are_stacked(spans, lumps.size)
+    invariant every i, lump in lumps {
+      if touches_resin(job, zone, spans, i) { lump.has_resin }
+    }
+
     material = job.material_of(layer)
-    slices = (layer.thickness_mm / job.search.max_slice_mm).ceil().to_int()
+    slices = (layer.thickness_mm / job.search.max_slice_mm).ceil().to_int(1, 10_000)
       else panic("both lengths have ranges")
     slice_m = layer.thickness_mm / 1000.0 / F64(slices)
     half_kg = material.density_kg_per_m3 * slice_m / 2.0
     capacity = half_kg * material.specific_heat_j_per_kg_k
     resin_kg = half_kg * material.resin_mass_percent / 100.0
+    has_resin = material.resin_mass_percent > 0.0
 
     first = lumps.size - 1
+    spec lower_spans = spans
     spans.push(Span { first, last: first + slices })
     for below in first..first + slices {
+      invariant lumps.size == below + 1
+      invariant every i, lump in lumps {
+        if touches_resin(job, zone, lower_spans, i)
+            or (has_resin and i >= first and below > first) {
+          lump.has_resin
+        }
+      }
+
       lumps[below].capacity += capacity
+      lumps[below].has_resin |= has_resin
       lumps[below].resin_kg += resin_kg
       lumps.push(Lump {
         capacity,
+        has_resin,
         resin_kg,
         conductance_below: material.conductivity_w_per_m_k / slice_m,
       })

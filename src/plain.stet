@@ -15,6 +15,11 @@ spec fn never_softened(before: Profile, after: Profile) -> Bool {
 }
 
 pub fn Profile.new(laminate: Laminate) -> Profile {
+  claim result.points.size == laminate.points.size
+  claim every i, state in result.points {
+    state.kelvin == laminate.room_k and (state.cure == 0.0 or not laminate.points[i].has_resin)
+  }
+
   room_k = laminate.room_k
   Profile {
     points: laminate.points.map(point => {

@@ -81,6 +81,17 @@ test "only the points that touch resin have to cure" {
   expect Profile(laminate).points.map(state => state.cure) == [1.0, 0.0, 0.0, 0.0, 0.0, 0.0]
 }
 
+test "a layer has to cure even if its resin is too little to weigh" {
+  var job = blade()
+  job.materials["glass"].resin_mass_percent = 5e-324
+  expect judge_hold(job, slab(1.0, strong_heater), 30) == :stays_soft
+}
+
+test "the thickest layer can be cut into the thinnest slices" {
+  job = Job { ..blade(), search: Search { max_slice_mm: 0.1 } }
+  expect Laminate(job, slab(1000.0, strong_heater), 1).points.size == 10_001
+}
+
 test "each zone of the example behaves as the independent model says" {
   job = Job { ..blade(), limit_c: 300, search: Search { max_minutes: 500 } }
   zone = job.zones[each(0..3)]

@@ -12,6 +12,11 @@ pub fn Trial.new(job: Job, zone: Zone) -> Trial {
   claim result.full_step.steps_per_minute == job.search.steps_per_minute
   claim result.half_step.steps_per_minute == 2 * job.search.steps_per_minute
 
+  // The limits are the job's, but for rounding to 32-bit floats.
+  claim (F64(result.limits.limit_k) - (F64(job.limit_c) + 273.15)).abs() <= 0.001
+  claim (100.0 * F64(result.limits.min_cure) - job.min_cure_percent).abs() <= 0.000_01
+  claim result.limits.max_minutes == job.search.max_minutes
+
   Trial {
     limits: Limits {
       limit_k: to_kelvin(F32(job.limit_c)),
