@@ -1,8 +1,9 @@
 import math { pi }
+import sim
 import ./job { Heater, Job, Layer, Material, Resin, Search, Zone }
 import ./laminate { to_celsius }
 import ./reference
-import ./samples { blade, strong_heater }
+import ./samples { any_root_job, blade, strong_heater }
 
 // The example's glass has these.
 const conductivity = 0.35
@@ -190,5 +191,61 @@ test "at the ends of every range, temperatures stay finite and no colder than th
 
   for state in simulate_hold(job, zone, heater.max_c, 3) {
     expect state.kelvin.is_finite() and to_celsius(state.kelvin) > -50.1
+  }
+}
+
+// Both versions share the laminate and the thermostat, so this holds them against the job's own
+// numbers, through the independent model's slices.
+test "in generated roots, each step balances every point's heat and keeps to the heater's power" (
+  extra_plies: u8,
+) {
+  job = any_root_job(1 + extra_plies % 5)
+  zone = job.zones[0]
+  steps_per_minute = sim.one_of([1, 2, 6])
+  step_s = 60.0 / F64(steps_per_minute)
+  laminate = Laminate(job, zone, steps_per_minute)
+  (nodes, conductances) = reference.slice(job, zone)
+
+  var profile = Profile(laminate)
+  expect profile.points.size == nodes.size
+  for step in 0..150 {
+    // The heater has to climb, then hold, and then cool.
+    setpoint_c = if step < 120 { zone.heater.max_c } else { job.room_c }
+    before = copy profile.points
+    profile.step(laminate, to_kelvin(F32(setpoint_c)))
+
+    after_c = profile.points.map(celsius_at)
+    for i, node in nodes {
+      gained = F64(profile.points[i].cure) - F64(before[i].cure)
+      if node.resin_kg > 0.0 {
+        rate = reference.cure_rate(job.resin, F64(before[i].cure), celsius_at(before[i]))
+        expect (gained - min(rate * step_s, 1.0 - F64(before[i].cure))).abs() < 1e-3 * gained + 1e-6
+      }
+
+      (above, above_c) = if i + 1 < nodes.size {
+        (conductances[i], after_c[i + 1])
+      } else {
+        (zone.top_loss_w_per_m2_k, F64(job.room_c))
+      }
+
+      (below, below_c) = if i > 0 { (conductances[i - 1], after_c[i - 1]) } else { (0.0, 0.0) }
+      stored_w = node.capacity * (after_c[i] - celsius_at(before[i])) / step_s
+      lost_w = above * (after_c[i] - above_c) + below * (after_c[i] - below_c)
+      heater_w =
+        stored_w + lost_w - gained * node.resin_kg * 1000.0 * job.resin.heat_j_per_g / step_s
+
+      // Rounding moves each temperature by less than this many kelvin.
+      rounding_k = 0.0002
+      slack_w = rounding_k * (node.capacity / step_s + above + below)
+      (least_w, most_w) = if i > 0 {
+        (0.0, 0.0)
+      } else {
+        (-zone.heater.max_cooling_w_per_m2, zone.heater.max_heating_w_per_m2)
+      }
+
+      expect least_w - slack_w <= heater_w <= most_w + slack_w
+      if after_c[i] < F64(setpoint_c) - rounding_k { expect heater_w >= most_w - slack_w }
+      if after_c[i] > F64(setpoint_c) + rounding_k { expect heater_w <= least_w + slack_w }
+    }
   }
 }

@@ -1,12 +1,13 @@
 // An independent model of the physics, which shares no code with the program. It uses 64-bit
 // floats, the library's exp and pow, and explicit steps that are short enough to be stable.
-import ./job { Job, Zone }
+import ./job { Job, Resin, Zone }
 
 pub data Reference { peak_c: F64, cured_minute: F64? }
 
-type Node { capacity: F64 = 0.0, resin_kg: F64 = 0.0, celsius: F64, cure: F64 = 0.0 }
+pub data Node { capacity: F64 = 0.0, resin_kg: F64 = 0.0, celsius: F64, cure: F64 = 0.0 }
 
-pub fn run(job: Job, zone: Zone, step_s: F64, setpoint_c: fn(F64) -> F64) -> Reference {
+// Returns the nodes from the mold upward, and the conductances between them.
+pub fn slice(job: Job, zone: Zone) -> (List<Node>, List<F64>) {
   room = F64(job.room_c)
   var nodes: List<Node> = [Node { celsius: room }], conductances = List<F64>()
   for layer in zone.layers {
@@ -25,7 +26,20 @@ pub fn run(job: Job, zone: Zone, step_s: F64, setpoint_c: fn(F64) -> F64) -> Ref
     }
   }
 
-  resin = job.resin
+  (nodes, conductances)
+}
+
+pub fn cure_rate(resin: Resin, cure: F64, celsius: F64) -> F64 {
+  rt = 8.314462618 * (celsius + 273.15)
+  k1 = resin.a1_per_s * (-1000.0 * resin.e1_kj_per_mol / rt).exp()
+  k2 = resin.a2_per_s * (-1000.0 * resin.e2_kj_per_mol / rt).exp()
+  (k1 + k2 * cure.pow(resin.m)) * (1.0 - cure).pow(resin.n)
+}
+
+pub fn run(job: Job, zone: Zone, step_s: F64, setpoint_c: fn(F64) -> F64) -> Reference {
+  (room, resin) = (F64(job.room_c), job.resin)
+  (at_start, conductances) = slice(job, zone)
+  var nodes = copy at_start
   var seconds = 0.0, found = Reference { peak_c: room, cured_minute: none }
   while seconds < 60.0 * F64(job.search.max_minutes) {
     seconds += step_s
@@ -39,10 +53,7 @@ pub fn run(job: Job, zone: Zone, step_s: F64, setpoint_c: fn(F64) -> F64) -> Ref
     watts[nodes.size - 1] -= zone.top_loss_w_per_m2_k * (nodes[nodes.size - 1].celsius - room)
     for i in 0..nodes.size {
       edit node = nodes[i]
-      rt = 8.314462618 * (node.celsius + 273.15)
-      k1 = resin.a1_per_s * (-1000.0 * resin.e1_kj_per_mol / rt).exp()
-      k2 = resin.a2_per_s * (-1000.0 * resin.e2_kj_per_mol / rt).exp()
-      rate = (k1 + k2 * node.cure.pow(resin.m)) * (1.0 - node.cure).pow(resin.n)
+      rate = cure_rate(resin, node.cure, node.celsius)
       node.cure += rate * step_s
       watts[i] += rate * node.resin_kg * resin.heat_j_per_g * 1000.0
       if i == 0 {
