@@ -5,7 +5,7 @@
 // such range without visiting it.
 import ./job { Celsius, Heater, Job, Minutes }
 import ./laminate { to_kelvin }
-import ./schedule { Ramp, Schedule, hold_temperatures }
+import ./schedule { Ramp, Schedule, climbing_takes_time, hold_temperatures }
 
 // One way to ramp up from a level. Of two moves in the same chain, the hotter one has exactly the
 // other's setpoints until that one ends, so that much only has to be simulated once.
@@ -242,9 +242,36 @@ pub fn Family.branch_to(self, node: Node, rank: Size) -> Branch {
   Branch { level: node.level, ramps_done: node.ramp_count, minute: u32(minute), first_rank }
 }
 
+// This schedule is for the family's heater, ends in time, and holds no higher than its top level.
+spec fn Family.has_room_for(self, schedule: Schedule) -> Bool {
+  identical(schedule.heater, @heater)
+    and schedule.last_hold_start() <= @max_minutes
+    and @levels.first() is some(top)
+    and schedule.last_hold_c() <= top.celsius
+}
+
 // Returns a temperature that's not passed by a node, or by what parts from it at this minute or
 // later.
 pub inline fn Family.hottest_c(self, node: Node, minute: Size) -> Int {
+  claim if node.end_rank != node.rank + 1 {
+    every schedule: Schedule {
+      every ramp in schedule.ramps {
+        if @has_room_for(schedule) and ramp.from_c == node.to_c and ramp.start_minute >= minute {
+          schedule.last_hold_c() <= result
+        }
+      }
+    }
+  }
+
+  prove every schedule: Schedule {
+    every i, ramp in schedule.ramps {
+      60 * (schedule.last_hold_c() - ramp.from_c)
+        <= schedule.heater.max_ramp_c_per_hour * (schedule.last_hold_start() - ramp.start_minute)
+    }
+  } by {
+    climbing_takes_time(schedule, i, schedule.ramps.size - 1)
+  }
+
   if node.end_rank == node.rank + 1 { return node.to_c }
   min(@levels[0].celsius, node.to_c + (@max_minutes - minute) * @heater.max_ramp_c_per_hour / 60)
 }

@@ -86,6 +86,25 @@ pub fn any_slow_job(layer_count: Int) -> Job {
   job
 }
 
+// A job of a few minutes, whose ramps and holds can take just one. So they often end together, or
+// just as the time is up.
+pub fn any_brief_job() -> Job {
+  var job = any_job(1)
+  job.resin.a1_per_s = sim.one_of([4e6, 4e5, 4e7])
+  job.min_cure_percent = sim.one_of([30.0, 5.0, 90.0])
+  job.zones[0].heater.max_ramp_c_per_hour = sim.one_of([1200, 600, 1700, 100_000])
+  job.search = Search {
+    ..job.search,
+    max_minutes: 3 + Sim.below(6),
+    max_holds: 2 + Sim.below(2),
+    temperature_step_c: 20,
+    hold_step_minutes: 1 + Sim.below(2),
+    steps_per_minute: 1,
+  }
+
+  job
+}
+
 // Returns a number in this range, as likely to be in one doubling as in another.
 fn any_between(low: F64, high: F64) -> F64 { low * (high / low).pow(F64(Sim.below(101)) / 100.0) }
 

@@ -37,6 +37,19 @@ pub fn Schedule.new(heater: Heater, room_c: Celsius) -> Schedule {
 pub fn Schedule.last_hold_c(self) -> Celsius { @ramps.last()?.to_c else @room_c }
 pub fn Schedule.last_hold_start(self) -> Size { @ramps.last()?.end_minute else 0 }
 
+// From the start of one ramp to the end of a later one, the heater climbs no faster than it can.
+pub proof fn climbing_takes_time(schedule: Schedule, first: Size, last: Size) {
+  require first <= last < schedule.ramps.size
+  decreases last
+
+  spec from = schedule.ramps[first]
+  spec to = schedule.ramps[last]
+  claim 60 * (to.to_c - from.from_c)
+    <= schedule.heater.max_ramp_c_per_hour * (to.end_minute - from.start_minute)
+
+  if first < last { climbing_takes_time(schedule, first, last - 1) }
+}
+
 // Returns this schedule with a hold and then one more ramp, which takes `slowdown` times as long as
 // the heater's fastest.
 pub fn Schedule.then(self, hold_minutes: Size, to_c: Celsius, slowdown: Int) -> Schedule {

@@ -161,6 +161,19 @@ fn Simulator.walk(self, model: Model, aim: Aim, take batch: Batch) -> Batch {
   // A lane only follows a node's ramp, which is within its heater's limits.
   claim before Lanes.follow(_, _, ramp, _) { last Node.ramp returned given and given == ramp }
 
+  forecast_minutes = minutes_between_forecasts(aim, model.laminate)
+  var walk = @start_walk(model, aim, batch), minutes = 0
+  while walk.fill_lanes() {
+    walk.advance_minute()
+    minutes += 1
+    if minutes % forecast_minutes == 0 { walk.forecast() }
+  }
+
+  walk.batch.finish_step()
+  take walk.batch
+}
+
+fn Simulator.start_walk(self, model: Model, aim: Aim, take batch: Batch) -> Walk {
   var walk = Walk {
     family: @family.value,
     laminate: model.laminate,
@@ -174,17 +187,12 @@ fn Simulator.walk(self, model: Model, aim: Aim, take batch: Batch) -> Batch {
   }
 
   walk.split(@family.root(), walk.save(0), Known {})
-  forecast_minutes = minutes_between_forecasts(aim, model.laminate)
-  var minutes = 0
-  while walk.fill_lanes() {
-    walk.lanes.advance_minute(model.laminate, ~walk.idle)
-    each_lane(walk.lanes.alarms(@limits.limit_k) & ~walk.idle, lane => walk.attend(lane))
-    minutes += 1
-    if minutes % forecast_minutes == 0 { walk.forecast() }
-  }
+  walk
+}
 
-  walk.batch.finish_step()
-  take walk.batch
+inline fn Walk.advance_minute(edit self) {
+  @lanes.advance_minute(@laminate, ~@idle)
+  each_lane(@lanes.alarms(@limits.limit_k) & ~@idle, lane => @attend(lane))
 }
 
 // A forecast costs as much as two or three steps, and each minute until the next one keeps some

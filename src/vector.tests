@@ -1,7 +1,7 @@
 import sim
 import ./entry { pass_of, place_of }
 import ./job { Job, Search, Zone }
-import ./samples { any_job, any_root_job, blade, coarse_search }
+import ./samples { any_brief_job, any_job, any_root_job, blade, coarse_search }
 import ./schedule { Schedule, each_candidate }
 
 data Judged { passes: List<(Size, Pass)> = [], overheated: Size = 0, stayed_soft: Size = 0 }
@@ -117,4 +117,51 @@ test "a temperature that isn't a number counts as overheating" {
   expect compare(job, job.zones[2], trial, 0, 1).passes.size == 1
   trial.half_step.points[1].full_cure_rise_k = F32.nan()
   expect compare(job, job.zones[2], trial, 0, 1) == Judged { overheated: 1 }
+}
+
+// The ranks that a run stands for.
+fn Run.ranks(self) -> List<Size> {
+  var ranks: List<Size> = [@node.rank]
+  for rank in (@branch?.first_rank else @node.end_rank)..@node.end_rank { ranks.push(rank) }
+  for node in @followers {
+    for rank in node.rank..node.end_rank { ranks.push(rank) }
+  }
+
+  ranks
+}
+
+// Takes a walk with no early stops, and looks at every lane after every minute. Sharing a lane is
+// only right if the schedules' setpoints are the same, and its ceiling only if none goes hotter.
+fn expect_shared_setpoints(job: Job, zone: Zone) {
+  schedules = candidates(job, zone)
+  if schedules.is_empty() { return }
+
+  simulator = Simulator(job, zone)
+  aim = Aim { last_minute: job.search.max_minutes, is_listing: true }
+  var walk = simulator.start_walk(simulator.full_step, aim, Batch.to_list(0, schedules.size))
+  while walk.fill_lanes() {
+    (runs, hottest_k) = (copy walk.runs, copy walk.hottest_k)
+    walk.advance_minute()
+    setpoints_k = walk.lanes.setpoints_k()
+    for lane, run in runs {
+      minute = walk.lanes.minute(lane)
+      for rank in run?.ranks() else [] {
+        expect setpoints_k[lane] == to_kelvin(schedules[rank].setpoint_c(minute))
+        expect to_kelvin(F32(schedules[rank].last_hold_c())) <= hottest_k[lane]
+      }
+    }
+  }
+}
+
+test "a lane has the setpoint of each schedule that it stands for, and knows the hottest" {
+  search = Search { ..coarse_search, max_minutes: 70, max_holds: 3, hold_step_minutes: 5 }
+  job = Job { ..blade(), search }
+  var zone = copy job.zones[2]
+  zone.heater.max_ramp_c_per_hour = each(60, 90, 47)
+  expect_shared_setpoints(job, zone)
+}
+
+test "so it does in generated jobs with ramps and holds of a minute" (_: u8) {
+  job = any_brief_job()
+  expect_shared_setpoints(job, job.zones[0])
 }
