@@ -119,36 +119,72 @@ fn Level.new(start: Schedule, hotter: [Celsius], ramp_speeds: Size, minutes_left
     }
   }
 
-  // Each chain's longest ramp so far, and the chains that have each setpoint after one minute.
-  var longest = List<Schedule>(), by_first_minute = Map<u32, List<Size>>()
-  for i in reverse 0..moves.size {
-    schedule = start.then(0, moves[i].to_c, moves[i].slowdown)
-    edit alike = by_first_minute.get_or_insert(setpoint_bits(schedule, 1), [])
-    if alike.first_where(chain => continues(longest[chain], schedule)) is some(chain) {
-      moves[i].chain = chain
-      longest[chain] = schedule
-    } else {
-      moves[i].chain = longest.size
-      alike.push(longest.size)
-      longest.push(schedule)
-    }
-  }
+  (chains, chain_count) = find_chains(moves.map(move => start.then(0, move.to_c, move.slowdown)))
+  for i, edit move in moves { move.chain = chains[i] }
 
   Level {
     celsius: start.last_hold_c(),
     moves,
-    chain_count: longest.size,
+    chain_count,
     most_minutes_left: minutes_left,
     counts: [],
   }
+}
+
+// Given ramps with the hottest first, returns each one's chain, and the number of chains.
+fn find_chains(ramps: [Schedule]) -> (List<Size>, Size) {
+  claim result.0.size == ramps.size and every chain in result.0 { chain < result.1 }
+
+  // Two ramps only share a chain if one simulation is right for both.
+  claim every j in 0..ramps.size {
+    every i in 0..j {
+      if result.0[i] == result.0[j] { begins_alike(ramps[j], ramps[i]) }
+    }
+  }
+
+  // Each chain's longest ramp so far, and the chains that have each setpoint after one minute.
+  var longest = List<Size>(), by_first_minute = Map<u32, List<Size>>()
+  var chains = List<Size>.filled(ramps.size, 0)
+  for next, ramp in reverse ramps {
+    invariant every chain, i in longest { next <= i < ramps.size and chains[i] == chain }
+    invariant every j in next..ramps.size { longest.get(chains[j]) is some(i) and i <= j }
+    invariant every j in next..ramps.size {
+      every i in next..j {
+        if chains[i] == chains[j] { begins_alike(ramps[j], ramps[i]) }
+      }
+    }
+
+    edit alike = by_first_minute.get_or_insert(setpoint_bits(ramp, 1), [])
+    if alike.first_where(chain => continues(ramps[longest[chain]], ramp)) is some(chain) {
+      chains[next] = chain
+      longest[chain] = next
+    } else {
+      chains[next] = longest.size
+      alike.push(longest.size)
+      longest.push(next)
+    }
+  }
+
+  (chains, longest.size)
 }
 
 fn setpoint_bits(schedule: Schedule, minute: Size) -> u32 {
   to_kelvin(schedule.setpoint_c(minute)).bits()
 }
 
+// The longer schedule is hotter, and has exactly the other's setpoints until that one's ramps end.
+spec fn begins_alike(shorter: Schedule, longer: Schedule) -> Bool {
+  shorter.last_hold_c() < longer.last_hold_c()
+    and shorter.last_hold_start() < longer.last_hold_start()
+    and every minute in 1..shorter.last_hold_start() + 1 {
+      setpoint_bits(shorter, minute) == setpoint_bits(longer, minute)
+    }
+}
+
 // Ramps of the same slope can still round differently, so every minute is compared.
 fn continues(shorter: Schedule, longer: Schedule) -> Bool {
+  claim result == begins_alike(shorter, longer)
+
   for minute in 1..=shorter.last_hold_start() {
     if setpoint_bits(shorter, minute) != setpoint_bits(longer, minute) { return false }
   }
