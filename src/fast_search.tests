@@ -3,7 +3,9 @@ import ./job { Heater, Resin, Search }
 import ./laminate { to_celsius }
 import ./plain
 import ./reference
-import ./samples { any_job, any_root_job, any_slow_job, blade, coarse_search, strong_heater }
+import ./samples {
+  any_brief_job, any_job, any_root_job, any_slow_job, blade, coarse_search, strong_heater,
+}
 import ./schedule { Schedule, each_candidate }
 import ./search { Findings, opening_minute }
 import ./verdict { Trial }
@@ -37,6 +39,11 @@ test "generated jobs give the plain search's list" (extra_layers: u8, batch_size
 test "so do generated jobs that run long enough for many forecasts" (extra_layers: u8) {
   job = any_slow_job(1 + extra_layers % 2)
   expect_listed(job, job.zones[0], 64)
+}
+
+test "so do generated jobs with ramps and holds of a minute" (batch_size: u8) {
+  job = any_brief_job()
+  expect_listed(job, job.zones[0], 1 + Int(batch_size))
 }
 
 test "so do generated roots" (extra_plies: u8) {

@@ -1,7 +1,8 @@
 import sim
+import ./batch { BatchSize }
 import ./entry { pass_of, place_of }
-import ./job { Job, Search, Zone }
-import ./samples { any_brief_job, any_job, any_root_job, blade, coarse_search }
+import ./job { Heater, Job, Resin, Search, Zone }
+import ./samples { any_brief_job, any_job, any_root_job, blade, coarse_search, strong_heater }
 import ./schedule { Schedule, each_candidate }
 
 data Judged { passes: List<(Size, Pass)> = [], overheated: Size = 0, stayed_soft: Size = 0 }
@@ -109,6 +110,77 @@ test "so it does in generated jobs" (extra_layers: u8) {
   job = if extra_layers % 2 == 0 { any_job(1 + extra_layers % 3) } else { any_root_job(2) }
   deadline = job.search.max_minutes - Sim.below(job.search.max_minutes)
   expect_passes_by(job, job.zones[0], deadline, _ => Sim.below(3) == 1)
+}
+
+test "so does every deadline, where a last ramp of one minute can end just on it" {
+  search = Search {
+    ..coarse_search,
+    max_minutes: 6,
+    temperature_step_c: 25,
+    hold_step_minutes: 1,
+    max_holds: 3,
+  }
+
+  job = Job {
+    ..blade(),
+    resin: Resin { ..blade().resin, a1_per_s: 1e100, heat_j_per_g: 0.0 },
+    search,
+  }
+
+  zone = Zone { ..job.zones[2], heater: Heater { ..strong_heater, max_ramp_c_per_hour: 1500 } }
+  expect_passes_by(job, zone, each(1..7), _ => false)
+}
+
+// A counted batch only keeps the soonest end among each 64 ranks, so a neighbor can hide one that's
+// too late. This leaves one schedule alive in each 64, and returns how many of them pass.
+fn expect_sample(job: Job, zone: Zone, first_rank: Size, size: BatchSize, offset: Size) -> Size {
+  simulator = Simulator(job, zone)
+  var batch = Batch.to_count(first_rank, size)
+  for start in first_rank..first_rank + size by 64 {
+    batch.fail_all(start, start + offset, :stays_soft)
+    batch.fail_all(start + offset + 1, start + 64, :stays_soft)
+  }
+
+  counted = simulator.judge(Aim { last_minute: job.search.max_minutes, is_listing: false }, batch)
+  for rank in first_rank + offset..first_rank + size by 64 {
+    pass = simulator.judge_plainly(rank)
+    expect (counted.first_alive(rank, rank + 1) == rank) == (pass is not none)
+    if pass is some(found) {
+      expect counted.contenders(found.minutes)?.first_alive(rank, rank + 1) == rank
+    }
+  }
+
+  counted.alive_count()
+}
+
+// With so little cure asked for, many schedules end with their last ramp.
+test "samples of the example's search are counted as the plain ones, and none as ending late" {
+  search = Search {
+    max_minutes: 240,
+    max_holds: each(2, 3),
+    steps_per_minute: 1,
+    max_slice_mm: 20.0,
+  }
+
+  job = Job { ..blade(), min_cure_percent: each(5.0, 60.0), search }
+  size = min(Family(job, job.zones[2].heater).size, 8192)
+  expect expect_sample(job, job.zones[2], 0, size, 17) > 20
+}
+
+test "so are samples from anywhere in a generated root's search of three holds" (offset: u8) {
+  var job = any_root_job(1 + offset % 3)
+  job.min_cure_percent = sim.one_of([job.min_cure_percent, 10.0])
+  job.search = Search {
+    ..job.search,
+    max_holds: 3,
+    temperature_step_c: 5,
+    hold_step_minutes: 15,
+    ramp_speeds: 3,
+  }
+
+  size = Family(job, job.zones[0].heater).size
+  first_rank = Sim.below(size)
+  _ = expect_sample(job, job.zones[0], first_rank, min(size - first_rank, 1024), offset % 64)
 }
 
 test "a temperature that isn't a number counts as overheating" {
