@@ -5,7 +5,7 @@ import ./doses { Doses, Need }
 import ./flow { lowest_exact_k }
 import ./job { Job, Zone }
 import ./laminate { Laminate, to_kelvin }
-import ./lanes { Lanes, Row, higher, lane_count, lower, row }
+import ./lanes { Lane, Lanes, PointRows, Row, higher, lane_count, lower, row }
 import ./verdict { Limits }
 
 // Doses are tabled up to this far above the heater's maximum. A wider range would loosen them.
@@ -61,19 +61,24 @@ pub simd fn Forecaster.forecast(
 
   claim result.passes & ~result.stays_cool == 0
 
+  // Unless it has cured already, it also has a floor, which counts on no hotter setpoint than now.
+  claim every k in 0..lane_count {
+    if has_bit32(result.passes, k) and not has_cured(lanes.points, k, limits.min_cure) {
+      any Bounds.find_floor(_, of, points, setpoint_k) returned has_floor {
+        identical(of, laminate)
+          and identical(points, lanes.points)
+          and identical(setpoint_k, lanes.setpoints_k())
+          and has_bit32(has_floor, k)
+      }
+    }
+  }
+
   ceiling_k = bounds.find_ceiling(laminate, lanes.points, hottest_k)
   limit_k = limits.limit_k
   stays_cool = masks.bitmask_x32(k => (ceiling_k[k] < limit_k) & (lanes.peak_k[k] < limit_k))
 
   // One point that can't cure in time is enough, and the softest is the likeliest.
-  var softest = [F32(1); lane_count], its_ceiling_k = copy ceiling_k
-  for i, point in lanes.points {
-    cure = row(k => F32.from_bits(point.cure_bits[k]))
-    bound_k = bounds.at(i)
-    its_ceiling_k = row(k => if cure[k] < softest[k] { bound_k[k] } else { its_ceiling_k[k] })
-    softest = row(k => lower(cure[k], softest[k]))
-  }
-
+  (softest, its_ceiling_k) = softest_point(lanes.points, bounds, ceiling_k)
   doses = @doses
   var least_needed = [F32(0); lane_count], most_needed = [F32(0); lane_count]
   for k in 0..lane_count {
@@ -106,8 +111,59 @@ pub simd fn Forecaster.forecast(
   // No point takes longer than one that's as soft as the softest, and as cold as the coldest.
   has_floor = bounds.find_floor(laminate, lanes.points, lanes.setpoints_k())
   min_cure = limits.min_cure
+  coldest_k = coldest_soft_point(lanes.points, bounds, limits)
+  least_dose = row(k => steps_left[k] * doses.least_per_step(coldest_k[k]))
+  will_cure = has_floor & masks.bitmask_x32(k => least_dose[k] > most_needed[k])
+  forecast.passes = stays_cool & (will_cure | masks.bitmask_x32(k => softest[k] >= min_cure))
+  forecast
+}
+
+spec fn has_cured(points: [PointRows], lane: Lane, min_cure: F32) -> Bool {
+  every rows in points { not F32.from_bits(rows.cure_bits[lane]) < min_cure }
+}
+
+// Returns the least cure in each lane, and the bound of the point that has it.
+inline fn softest_point(points: [PointRows], bounds: Bounds, ceiling_k: Row) -> (Row, Row) {
+  claim every k in 0..lane_count { has_cured(points, k, result.0[k]) and result.0[k] <= 1.0 }
+  claim every k in 0..lane_count {
+    result.0[k] == 1.0 or any i, rows in points {
+      result.0[k] == F32.from_bits(rows.cure_bits[k]) and identical(result.1[k], bounds.at(i)[k])
+    }
+  }
+
+  var softest = [F32(1); lane_count], its_ceiling_k = copy ceiling_k
+  for i, point in points {
+    invariant every k in 0..lane_count {
+      has_cured(points[..i], k, softest[k]) and softest[k] <= 1.0
+    }
+
+    invariant every k in 0..lane_count {
+      softest[k] == 1.0 or any j in 0..i {
+        softest[k] == F32.from_bits(points[j].cure_bits[k])
+          and identical(its_ceiling_k[k], bounds.at(j)[k])
+      }
+    }
+
+    cure = row(k => F32.from_bits(point.cure_bits[k]))
+    bound_k = bounds.at(i)
+    its_ceiling_k = row(k => if cure[k] < softest[k] { bound_k[k] } else { its_ceiling_k[k] })
+    softest = row(k => lower(cure[k], softest[k]))
+  }
+
+  (softest, its_ceiling_k)
+}
+
+// Returns the lowest bound of any point that has yet to cure enough.
+inline fn coldest_soft_point(points: [PointRows], bounds: Bounds, limits: Limits) -> Row {
+  claim every i, rows in points {
+    every k in 0..lane_count {
+      if F32.from_bits(rows.cure_bits[k]) < limits.min_cure { not bounds.at(i)[k] < result[k] }
+    }
+  }
+
+  Limits { limit_k, min_cure, .. } = limits
   var coldest_k = [limit_k; lane_count]
-  for i, point in lanes.points {
+  for i, point in points {
     bound_k = bounds.at(i)
     coldest_k = row(k => {
       if F32.from_bits(point.cure_bits[k]) < min_cure {
@@ -118,8 +174,5 @@ pub simd fn Forecaster.forecast(
     })
   }
 
-  least_dose = row(k => steps_left[k] * doses.least_per_step(coldest_k[k]))
-  will_cure = has_floor & masks.bitmask_x32(k => least_dose[k] > most_needed[k])
-  forecast.passes = stays_cool & (will_cure | masks.bitmask_x32(k => softest[k] >= min_cure))
-  forecast
+  coldest_k
 }
