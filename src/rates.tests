@@ -65,3 +65,44 @@ test "a real resin gains the plain cure, and no more than most_gain even just af
     }
   }
 }
+
+// There are only about five million of them.
+test "every late cure has the same logarithm by the shorter way" {
+  for bits in late_cure_bits..=F32(1).bits() {
+    expect scaled_log2_below_one(uncured_part(bits)) == scaled_log2(bits)
+  }
+}
+
+test "either term alone can be too large for gain" {
+  resin = Resin {
+    ..blade().resin,
+    e1_kj_per_mol: 0.0,
+    e2_kj_per_mol: 0.0,
+    a1_per_s: 1e-3,
+    a2_per_s: 1e-3,
+  }
+
+  for power in 30..100 {
+    factor = F64(10).powi(power)
+    for large in [Resin { ..resin, a1_per_s: factor }, Resin { ..resin, a2_per_s: factor }] {
+      expect_plain_cure(Reaction(large, 1.0), 0.5, 300.0)
+    }
+  }
+}
+
+// The fits' errors jump where a logarithm's or a power's exponent does, so a rate can rise there
+// while the true one falls.
+test "most_gain allows for the fits' errors, and for rounding a small gain up" {
+  (m, n) = each((0.0, 10.0), (10.0, 10.0), (0.8, 1.4), (0.0, 0.0))
+  a2_per_s = each(5e-8, 0.01, 1.0)
+  resin = Resin { ..blade().resin, a1_per_s: 1e-30, a2_per_s, e2_kj_per_mol: 0.0, m, n }
+  reaction = Reaction(resin, 1.0)
+  rates = Rates(reaction)
+  var least_allowed = F32.infinity()
+  for step in 0..=20_000 {
+    cure = F32(step) / 20_000.0
+    (first, second) = rates.highest_bases(cure.bits())
+    least_allowed = min(least_allowed, rates.most_gain(first, second, 300.0))
+    expect reaction.harden(cure, 300.0) - cure <= least_allowed
+  }
+}
