@@ -19,6 +19,11 @@ pub type Batch {
   // While counting, a minute before which no pass ends, for each word of `alive`.
   soonest: List<u32> = [],
 }
+  claim 0 < @end_rank - @first_rank <= max_batch_size
+  claim @alive.size == (@end_rank - @first_rank + 63) / 64 and @passed.size == @alive.size
+
+  // The last word's spare bits are clear, or they'd be counted as passes.
+  claim every place in @end_rank - @first_rank..64 * @alive.size { not has_place(@alive, place) }
 
 spec fn has_place(words: [u64], place: Int) -> Bool {
   place >= 0 and words.get(place / 64) is some(word) and has_bit(word, place % 64)
@@ -50,8 +55,8 @@ pub spec fn Batch.lists(self, rank: Int, pass: Pass) -> Bool {
 // It has room to be listed or counted, and nothing is recorded in it yet.
 pub spec fn Batch.is_blank(self, is_listing: Bool) -> Bool {
   size = @end_rank - @first_rank
-  0 < size
-    and @alive.size == (size + 63) / 64
+  @overheated + @stayed_soft <= size
+    and (every word in @passed { word == 0 })
     and if is_listing {
       @entries.size == size and every entry in @entries { entry == 0 }
     } else {
@@ -64,7 +69,8 @@ fn Batch.new(first_rank: Size, size: BatchSize) -> Batch {
     result.is_alive(rank) == (first_rank <= rank < first_rank + size)
   }
 
-  alive = List.filled_by(size.ceil_div(64), word => low_bits(min(size - 64 * word, 64)))
+  var alive = List.filled((size - 1) / 64, u64.max_value())
+  alive.push(low_bits(size - 64 * alive.size))
   Batch { first_rank, end_rank: first_rank + size, passed: List.filled(alive.size, 0), alive }
 }
 
