@@ -202,22 +202,37 @@ fn Run.ranks(self) -> List<Size> {
   ranks
 }
 
+// If this run were stopped as a pass, the schedule with this rank would get this soonest end.
+fn Walk.soonest_if_stopped(edit self, run: Run, rank: Size) -> Size {
+  kept = replace(edit @batch, Batch.to_count(rank, 1))
+  @pass_all(run, 0)
+  replace(edit @batch, kept).soonest_pass()
+}
+
 // Takes a walk with no early stops, and looks at every lane after every minute. Sharing a lane is
-// only right if the schedules' setpoints are the same, and its ceiling only if none goes hotter.
-fn expect_shared_setpoints(job: Job, zone: Zone) {
+// only right if the schedules' setpoints are the same. Stopping it is only right if none goes
+// hotter than it allows for, and none is then counted as ending later than it can.
+fn expect_shared_setpoints(job: Job, zone: Zone, is_gap: fn(Schedule) -> Bool) {
   schedules = candidates(job, zone)
   if schedules.is_empty() { return }
 
   simulator = Simulator(job, zone)
   aim = Aim { last_minute: job.search.max_minutes, is_listing: true }
-  var walk = simulator.start_walk(simulator.full_step, aim, Batch.to_list(0, schedules.size))
+  var batch = Batch.to_list(0, schedules.size)
+  for rank, schedule in schedules {
+    if is_gap(schedule) { batch.fail_all(rank, rank + 1, :stays_soft) }
+  }
+
+  var walk = simulator.start_walk(simulator.full_step, aim, batch)
   while walk.fill_lanes() {
     (runs, hottest_k) = (copy walk.runs, copy walk.hottest_k)
     walk.advance_minute()
     setpoints_k = walk.lanes.setpoints_k()
-    for lane, run in runs {
+    for lane, in_lane in runs {
+      run = in_lane else continue
       minute = walk.lanes.minute(lane)
-      for rank in run?.ranks() else [] {
+      for rank in run.ranks() {
+        expect walk.soonest_if_stopped(run, rank) <= schedules[rank].last_hold_start()
         expect setpoints_k[lane] == to_kelvin(schedules[rank].setpoint_c(minute))
         expect to_kelvin(F32(schedules[rank].last_hold_c())) <= hottest_k[lane]
       }
@@ -230,10 +245,16 @@ test "a lane has the setpoint of each schedule that it stands for, and knows the
   job = Job { ..blade(), search }
   var zone = copy job.zones[2]
   zone.heater.max_ramp_c_per_hour = each(60, 90, 47)
-  expect_shared_setpoints(job, zone)
+  expect_shared_setpoints(job, zone, _ => false)
+
+  // A cool ramp that nothing extends then leads hotter ones that are extended.
+  expect_shared_setpoints(job, zone, schedule => {
+    schedule.ramps[0].to_c < 50 and schedule.ramps.size > 1
+  })
 }
 
 test "so it does in generated jobs with ramps and holds of a minute" (_: u8) {
   job = any_brief_job()
-  expect_shared_setpoints(job, job.zones[0])
+  expect_shared_setpoints(job, job.zones[0], _ => false)
+  expect_shared_setpoints(job, job.zones[0], _ => Sim.below(2) == 1)
 }
