@@ -127,12 +127,6 @@ pub simd fn Bounds.find_ceiling(
   mold_rise_k = row(k => higher(setpoint_k[k] - mold_k[k], 0.0))
   var rise_k = @gather_surplus(laminate, mold_rise_k)
   for i, point in laminate.points {
-    invariant every j, other in laminate.points {
-      if other.has_resin {
-        @rows[j].has_bases(rates, points[j]) and (j >= i or @rows[j].allows_for(rates, points[j]))
-      }
-    }
-
     edit rows = @rows[i]
     if i > 0 { rise_k = @links[i].spread(rows.sweep, rise_k) }
     kelvin = points[i].kelvin
@@ -145,14 +139,6 @@ pub simd fn Bounds.find_ceiling(
 
   rise_k = @gather_surplus(laminate, mold_rise_k)
   for i in 0..points.size {
-    invariant every j, point in laminate.points {
-      if point.has_resin { @rows[j].allows_for(rates, points[j]) }
-    }
-
-    invariant every j in 0..i {
-      every k in 0..lane_count { not @rows[j].bound_k[k] > @rows[j].gain_holds_k[k] }
-    }
-
     edit rows = @rows[i]
     if i > 0 { rise_k = @links[i].spread(rows.sweep, rise_k) }
     kelvin = points[i].kelvin
@@ -391,6 +377,7 @@ inline fn step_bound(edit bound: [BoundRows], laminate: Laminate, setpoint_k: Ro
 
   var swept_k = [laminate.room_k; lane_count]
   for i, point in reverse laminate.points {
+    // Only `sweep` changes, which is why the rest can speak of the bound as it was.
     invariant every j in 0..bound.size {
       identical(bound[j], BoundRows { ..(old bound)[j], sweep: bound[j].sweep })
     }
@@ -410,13 +397,7 @@ inline fn step_bound(edit bound: [BoundRows], laminate: Laminate, setpoint_k: Ro
 
   swept_k = row(k => laminate.thermostat(swept_k[k], setpoint_k[k]))
   bound[0].sweep = swept_k
-  spec halfway = bound
   for i, point in laminate.points {
-    invariant every j in 0..bound.size {
-      identical(bound[j], BoundRows { ..(old bound)[j], sweep: bound[j].sweep })
-    }
-
-    invariant every j in i..bound.size { identical(bound[j], halfway[j]) }
     invariant every k in 0..lane_count {
       identical(swept_k[k], flowed(laminate, warmed_bound(old bound, k), setpoint_k[k], i - 1))
         and every j in 0..i {
@@ -431,9 +412,5 @@ inline fn step_bound(edit bound: [BoundRows], laminate: Laminate, setpoint_k: Ro
     share = point.share_from_below
     swept_k = row(k => blend(rows.sweep[k], swept_k[k], share))
     rows.sweep = swept_k
-  }
-
-  prove every k in 0..lane_count {
-    identical(warmed_bound(bound, k), warmed_bound(old bound, k))
   }
 }

@@ -151,11 +151,8 @@ fn FastSearch.count(self) -> Summary {
     }
   }
 
-  prove if @simulator.is_faithful() { keep_every_pass(@simulator, counted) }
-
   var summary = Summary {}
   for i, batch in counted {
-    invariant summary.shortest is none
     invariant summary.passed > 0 or every j in 0..i { counted[j].alive_count() == 0 }
 
     add_counts(edit summary, counts_of(batch))

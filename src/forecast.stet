@@ -133,17 +133,6 @@ inline fn softest_point(points: [PointRows], bounds: Bounds, ceiling_k: Row) -> 
 
   var softest = [F32(1); lane_count], its_ceiling_k = copy ceiling_k
   for i, point in points {
-    invariant every k in 0..lane_count {
-      has_cured(points[..i], k, softest[k]) and softest[k] <= 1.0
-    }
-
-    invariant every k in 0..lane_count {
-      softest[k] == 1.0 or any j in 0..i {
-        softest[k] == F32.from_bits(points[j].cure_bits[k])
-          and identical(its_ceiling_k[k], bounds.at(j)[k])
-      }
-    }
-
     cure = row(k => F32.from_bits(point.cure_bits[k]))
     bound_k = bounds.at(i)
     its_ceiling_k = row(k => if cure[k] < softest[k] { bound_k[k] } else { its_ceiling_k[k] })

@@ -213,10 +213,8 @@ pub simd fn Lanes.advance_minute(edit self, laminate: Laminate, busy: u32) {
 
   @steps = proof_only([])
   for done in 0..laminate.steps_per_minute {
-    invariant only_hardened(old @points, @points)
-    invariant @steps.size == done and (done == 0 or identical(@steps.last(), @points))
+    // The peak takes in every step, and not just the minute's last.
     invariant every points in @steps { covers_all(peak_k, points) }
-    invariant never_fell(old @peak_k, peak_k)
 
     if rates.can_overflow() { cap_exponents(edit @points) }
     elapsed = F32(done + 1) / F32(laminate.steps_per_minute)
@@ -298,7 +296,6 @@ inline fn step(
   var swept_k = [laminate.room_k; lane_count]
   for i, point in reverse laminate.points {
     invariant only_hardened(old points, points)
-    invariant every j in 0..i { identical(points[j], (old points)[j]) }
     invariant every k in 0..lane_count {
       identical(swept_k[k], swept_down(laminate, warmed_lane(laminate, old points, k), i))
     }
@@ -321,8 +318,6 @@ inline fn step(
   points[0].kelvin = swept_k
   spec halfway = points
   for i, point in laminate.points {
-    invariant only_hardened(old points, points)
-    invariant covers_all(peak_k, points[..i]) and never_fell(old peak_k, peak_k)
     invariant every k in 0..lane_count {
       identical(
         swept_k[k],

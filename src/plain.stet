@@ -137,7 +137,6 @@ pub fn outcome(laminate: Laminate, limits: Limits, schedule: Schedule) -> Outcom
 
   var profile = Profile(laminate), cured_after: Size? = none
   for done in 0..limits.max_minutes {
-    invariant stays_cool(laminate, limits, schedule, done)
     invariant cures_after(laminate, limits, schedule, cured_after, done)
     invariant if cured_after is some(first) { 1 <= first <= done and profile.is_cured(limits) }
 
@@ -175,8 +174,6 @@ pub fn profile_at_opening(
 
   var profile = Profile(laminate)
   for done in 0..minutes {
-    invariant stays_cool(laminate, limits, schedule, done)
-
     profile = profile.advanced(laminate, schedule, done + 1)
     prove identical(profile, profile_at(laminate, schedule, done + 1))
     if not profile.stayed_cool(limits) { return none }

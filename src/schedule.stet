@@ -92,8 +92,6 @@ fn Ramp.setpoint_c(self, minute: Int) -> F32 {
 proof fn share_is_close(done: Int, whole: Int) {
   require 0 < done < whole <= most_minutes
   claim (F64(F32(done) / F32(whole)) - F64(done) / F64(whole)).abs() <= 3e-7
-
-  prove F64(done) <= F64(whole)
 }
 
 pub fn Schedule.setpoint_c(self, minute: Int) -> F32 {
@@ -233,11 +231,6 @@ fn extensions(job: Job, start: Schedule) -> List<Schedule> {
   var found = List<Schedule>(), hold_minutes: Size = hold_step_minutes
   while start.last_hold_start() + hold_minutes <= max_minutes {
     invariant hold_minutes > 0 and hold_minutes % hold_step_minutes == 0
-    invariant every next in found {
-      next.ramps.last() is some(ramp)
-        and next.adds(start, ramp)
-        and can_follow(job, start.heater, start.ramps, ramp)
-    }
 
     invariant every ramp: Ramp {
       if can_follow(job, start.heater, start.ramps, ramp)
@@ -277,8 +270,6 @@ fn after_hold(job: Job, start: Schedule, hold_minutes: Size) -> List<Schedule> {
   var found = List<Schedule>()
   temperatures = hold_temperatures(job, start)
   for i, to_c in temperatures {
-    invariant every next in found { next.goes_on_from(job, start, hold_minutes) }
-
     invariant every ramp: Ramp {
       if start.leads_to(hold_minutes, ramp)
           and is_wanted(job, start.heater, ramp)

@@ -40,7 +40,6 @@ pub fn plain_search(job: Job, zone: Zone) -> Findings {
   trial = Trial(job, zone)
   var findings = Findings {}, candidates = Candidates(job, zone.heater)
   while candidates.next() is some(schedule) {
-    invariant identical(candidates.job, job) and identical(candidates.heater, zone.heater)
     invariant every listed in findings.passing { is_passing(job, zone, trial, listed) }
     invariant every one: Passing {
       if is_passing(job, zone, trial, one) and not candidates.will_reach(one.schedule.ramps) {
