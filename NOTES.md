@@ -26,7 +26,8 @@
   time step is counted by how it failed there.
 - The mold's face follows the setpoint as closely as the heater's power allows. The mold stores no heat,
   unless it's given as a layer with no resin.
-- A layer with no resin has nothing to cure, but has to stay under the limit too.
+- A layer with no resin has nothing to cure, but has to stay under the limit too. One with any resin at
+  all has to cure.
 - The table of layers has each one's worst values with either time step, up to the opening time. The
   peaks that `--all` lists go on to `max_minutes`.
 - If a zone has no passing schedule, the other zones are still printed, but there's no opening time.

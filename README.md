@@ -85,23 +85,63 @@ about 320 °C in a room at 25 °C.
 
 ## What's proved, and what's tested
 
-Proved:
-- A simulation's steps never reverse hardening or take it past 100%, in the plain version or in any
-  SIMD lane.
-- In the plain version, a schedule passes exactly when every simulated point cures enough and its
-  recorded peak stays under the limit, both with the time step and with half of it. That's then true
-  at every minute from the schedule's end to `max_minutes`, so a zone can wait for the others.
-- In the plain version, the schedule chosen for a zone is in its passing list, and none in that list is
-  shorter.
-- The opening time is when the last of the chosen schedules ends.
-- No ramp in a zone's chosen schedule, or in any that the plain version tries, goes hotter or climbs
-  faster than its heater can.
+All of this is about the simulation. Nothing has been compared with a real blade.
 
-Only tested:
-- The SIMD version's counts, shortest schedule and passing list are identical to the plain one's, to
-  the last bit of each peak. That's compared on generated jobs, and in the built program.
-- The bounds that stop a lane early. They're also compared with what then happens, minute by minute.
-- The temperatures, peaks and rates themselves. They're compared with exact solutions, and with an
-  independent model in 64-bit floats, but not with a real blade.
-- That the search tries every schedule described above and lists all that pass, how ramps become
-  setpoints, reading the job, and the printed report.
+### Proved
+
+In both versions:
+- A step never reverses hardening or takes it past 100%, in the plain version or in any SIMD lane.
+- The limits are the job's, but for rounding to 32-bit floats, and every point of a layer with resin
+  has to cure. The halved step has twice as many steps in a minute.
+- No ramp that's tried goes hotter or climbs faster than its heater can.
+- The thermostat never overshoots its setpoint, and uses as much of its power as it needs, and no more
+  than it has. Turning the job's watts into that power is only tested.
+- The schedule chosen for a zone is in the list that it's chosen from, and none in that list is shorter.
+- The opening time is when the last of the chosen schedules ends.
+
+In the plain version:
+- A schedule passes exactly when every simulated point cures enough and its recorded peak stays under
+  the limit, both with the time step and with half of it. That's then true at every minute from the
+  schedule's end to `max_minutes`, so a zone can wait for the others.
+- The passing list has every schedule described above that passes, and no other.
+- At each whole minute, the setpoint is within 0.001 °C of the schedule's ramp or hold.
+
+In the fast version:
+- **If a batch of schedules gets the plain outcomes,** then `--all` finds exactly the numbered schedules
+  that pass, with their plain times and peaks. With or without it, no numbered schedule that passes is
+  shorter than the chosen one. That covers the batches, the deadlines, the packed entries and their
+  merge. The condition is only tested, and so is that the numbered schedules are the plain version's.
+- A lane's peak misses no point after any step, and its least cure is its softest point's. Saving and
+  restoring a lane loses nothing, and the two time steps' passes are joined as in the plain version.
+- Two ramps are only put in one chain, to share a lane, if their setpoints are the same to the last bit
+  until the shorter one ends.
+- A lane is only forecast to stay cool if it has a checked ceiling under the limit. It's only forecast
+  to pass if it also has a checked floor, or has cured already.
+- A lane that's between a ceiling and a floor is still there after a step, and so after any number. That
+  takes three things as given, which are only tested: rounding keeps two blended temperatures in order,
+  the resin gains no more than the ceiling allows for, and the setpoint stays in the range that the
+  bounds were found for.
+
+### Checked on every run
+
+If one of these checks failed, the command would stop with exit code 101 and print no plan.
+- Each chosen schedule is run again in the plain simulation, with both time steps, up to the opening
+  time. It's proved that a zone's text is only made if that leaves every point cured and under the
+  limit. So a slip in the fast search could miss a shorter schedule or spoil the list, but can't get a
+  soft or scorched zone into the plan.
+- The fast search has given every schedule an outcome, so that none passes by being overlooked.
+
+### Only tested
+
+- That a batch gets the plain outcomes, to the last bit of each peak. This takes in the lanes' reaction
+  rate, the walk that shares lanes among schedules (src/vector.stet), and the heat that a resin still
+  needs (src/doses.stet). The bounds and forecasts are also held against what then happens.
+- That the fast search numbers the plain version's schedules, and so that its counts, its shortest
+  schedule and its passing list are identical, in the same order. They're compared on generated jobs,
+  from thin panels with ramps of a minute to 150 mm roots with their own resins and up to 16 hours, at
+  limits that a schedule only just meets, and in the built program.
+- The temperatures, peaks and rates themselves, which both versions take from the same laminate. They're
+  compared with exact solutions and with an independent model in 64-bit floats, and each step's balance
+  of heat is held against the job's own numbers.
+- Reading the job, the counts of schedules, how src/main.stet puts the parts together, and the printed
+  text, which the tests read back as ramps and holds.
