@@ -88,6 +88,22 @@ test "a layer has to cure even if its resin is too little to weigh" {
   expect judge_hold(job, slab(1.0, strong_heater), 30) == :stays_soft
 }
 
+// The times are those of the same equations in 64-bit floats.
+test "the slow end of a cure isn't lost to rounding" {
+  (n, min_cure_percent, hold_c, steps_per_minute, minutes) =
+    each((1.4, 99.9, 70, 60, 867), (0.8, 100.0, 90, 6, 78))
+  job = Job {
+    ..blade(),
+    min_cure_percent,
+    resin: Resin { ..blade().resin, n },
+    search: Search { max_minutes: 1000, steps_per_minute },
+  }
+
+  heater = Heater { ..job.zones[2].heater, max_cooling_w_per_m2: 800.0 }
+  :passes(pass) = judge_hold(job, slab(4.0, heater, 6.0), hold_c) else panic("it should pass")
+  expect (pass.minutes - minutes).abs() <= 1
+}
+
 test "the thickest layer can be cut into the thinnest slices" {
   job = Job { ..blade(), search: Search { max_slice_mm: 0.1 } }
   expect Laminate(job, slab(1000.0, strong_heater), 1).points.size == 10_001
