@@ -3,7 +3,7 @@ import sim
 import ./job { Heater, Job, Layer, Material, Resin, Search, Zone }
 import ./laminate { to_celsius }
 import ./reference
-import ./samples { any_root_job, blade, strong_heater }
+import ./samples { any_real_resin, any_root_job, blade, strong_heater }
 
 // The example's glass has these.
 const conductivity = 0.35
@@ -264,4 +264,25 @@ test "in generated roots, each step balances every point's heat and keeps to the
       if after_c[i] > F64(setpoint_c) + rounding_k { expect heater_w <= least_w + slack_w }
     }
   }
+}
+
+// A step may round, but that mustn't pile up over many of them.
+test "however little each step adds, a cure grows by the sum of its rates" (_: u8) {
+  resin = Resin { ..any_real_resin(), heat_j_per_g: 0.0 }
+  job = Job { ..blade(), room_c: Sim.below(120) - 20, resin }
+  steps_per_minute = sim.one_of([120, 1, 12, 40])
+  laminate = Laminate(job, slab(1.0, strong_heater), steps_per_minute)
+
+  var profile = Profile(laminate)
+  start = F32(sim.one_of([0.999, 0.0, 0.3, 0.6, 0.95, 0.999_99]))
+  profile.points[0].cure = start
+  var expected = 0.0
+  for _ in 0..1000 {
+    cure = F64(profile.points[0].cure)
+    rate = reference.cure_rate(resin, cure, F64(job.room_c))
+    expected += min(rate * 60.0 / F64(steps_per_minute), 1.0 - cure)
+    profile.step(laminate, laminate.room_k)
+  }
+
+  expect (F64(profile.points[0].cure - start) - expected).abs() < 1e-3 * expected + 2e-7
 }
