@@ -26,6 +26,7 @@
   time step is counted by how it failed there.
 - The mold's face follows the setpoint as closely as the heater's power allows. The mold stores no heat,
   unless it's given as a layer with no resin.
+- A cure is compared to about seven digits, so one that's within 0.000003 points of 100% counts as 100%.
 - A layer with no resin has nothing to cure, but has to stay under the limit too. One with any resin at
   all has to cure.
 - The table of layers has each one's worst values with either time step, up to the opening time. The

@@ -4,10 +4,10 @@ import ./samples { any_real_resin, blade }
 
 // Returns the number of steps in which a cure reaches `min_cure`, unless that's over 3,000.
 fn steps_to_cure(reaction: Reaction, start: F32, min_cure: F32, kelvin: F32) -> Size? {
-  var cure = start
+  var cure = start, carry = F32(0)
   for steps in 0..=3000 {
     if cure >= min_cure { return steps }
-    cure = reaction.harden(cure, kelvin)
+    (cure, carry) = reaction.harden(cure, carry, kelvin)
   }
 
   none
@@ -62,11 +62,11 @@ fn expect_bounds_on_the_way(
   kelvin_at: fn(Size) -> F32,
 ) {
   doses = Doses(reaction, min_cure, 297.0, 373.0)
-  var steps = List<(F32, F32)>(), cure = start
+  var steps = List<(F32, F32)>(), cure = start, carry = F32(0)
   while cure < min_cure and steps.size < 2000 {
     kelvin = kelvin_at(steps.size)
     steps.push((cure, kelvin))
-    cure = reaction.harden(cure, kelvin)
+    (cure, carry) = reaction.harden(cure, carry, kelvin)
   }
 
   var most_dose = 0.0, least_dose = 0.0
@@ -111,7 +111,8 @@ test "the bounds hold at both ends of the table and beyond it, whichever term he
   }
 }
 
-// Near a cure of 1, a float's last place is 6e-8, so a gain can be rounded to twice itself or to 0.
+// Near a cure of 1, a float's last place is 6e-8, so a step can gain far more than its rate, or
+// nothing.
 test "the bounds hold where rounding changes a step's gain the most" {
   reaction = two_term_reaction(each(2e-8, 3.2e-8, 8e-8, 1e-7, 2e-6), (60.0, 60.0), 0.0, 0.0)
   kelvin = F32(each(297.0, 350.0, 373.0))

@@ -32,6 +32,7 @@ pub inline fn lower(a: F32, b: F32) -> F32 {
 pub data PointRows {
   kelvin: Row,
   cure_bits: [u32; lane_count],
+  carry: Row,           // What rounding has left out of the cure so far.
   first_exponent: Row,  // The reaction's exponents, on their way from one sweep to the next.
   second_exponent: Row,
 }
@@ -65,6 +66,7 @@ pub fn Lanes.new(laminate: Laminate) -> Lanes {
     points: laminate.points.map(point => PointRows {
       kelvin: room,
       cure_bits: [point.start_cure().bits(); lane_count],
+      carry: zeros,
       first_exponent: zeros,
       second_exponent: zeros,
     }),
@@ -108,18 +110,19 @@ pub simd fn Lanes.alarms(self, limit_k: F32) -> u32 {
 }
 
 // The number of words that `save` adds.
-pub fn Lanes.saved_size(self) -> Size { 2 * @points.size + 1 }
+pub fn Lanes.saved_size(self) -> Size { 3 * @points.size + 1 }
 
 spec fn Lanes.is_saved_as(self, lane: Lane, words: [u32]) -> Bool {
-  words.size == 2 * @points.size + 1
-    and identical(F32.from_bits(words[2 * @points.size]), @peak_k[lane])
+  words.size == 3 * @points.size + 1
+    and identical(F32.from_bits(words[3 * @points.size]), @peak_k[lane])
     and every i, rows in @points {
-      identical(F32.from_bits(words[2 * i]), rows.kelvin[lane])
-        and words[2 * i + 1] == rows.cure_bits[lane]
+      identical(F32.from_bits(words[3 * i]), rows.kelvin[lane])
+        and words[3 * i + 1] == rows.cure_bits[lane]
+        and identical(F32.from_bits(words[3 * i + 2]), rows.carry[lane])
     }
 }
 
-// Appends a lane's temperatures, cures and peak, so that any lane can go on from them.
+// Appends a lane's temperatures, cures, carries and peak, so that any lane can go on from them.
 pub fn Lanes.save(self, lane: Lane, edit saved: List<u32>) {
   claim (old saved).is_prefix_of(saved) and @is_saved_as(lane, saved[old saved.size..])
 
@@ -127,15 +130,16 @@ pub fn Lanes.save(self, lane: Lane, edit saved: List<u32>) {
   saved.grow_by(@saved_size(), 0)
   edit words = saved[start..]
   for i, rows in @points {
-    words[2 * i] = rows.kelvin[lane].bits()
-    words[2 * i + 1] = rows.cure_bits[lane]
+    words[3 * i] = rows.kelvin[lane].bits()
+    words[3 * i + 1] = rows.cure_bits[lane]
+    words[3 * i + 2] = rows.carry[lane].bits()
   }
 
-  words[2 * @points.size] = @peak_k[lane].bits()
+  words[3 * @points.size] = @peak_k[lane].bits()
 }
 
 pub fn Lanes.restore(edit self, lane: Lane, words: [u32]) {
-  require words.size == 2 * @points.size + 1
+  require words.size == 3 * @points.size + 1
   claim @is_saved_as(lane, words)
   claim every other in 0..lane_count {
     every kept: List<u32> {
@@ -144,11 +148,12 @@ pub fn Lanes.restore(edit self, lane: Lane, words: [u32]) {
   }
 
   for i in 0..@points.size {
-    @points[i].kelvin[lane] = F32.from_bits(words[2 * i])
-    @points[i].cure_bits[lane] = words[2 * i + 1]
+    @points[i].kelvin[lane] = F32.from_bits(words[3 * i])
+    @points[i].cure_bits[lane] = words[3 * i + 1]
+    @points[i].carry[lane] = F32.from_bits(words[3 * i + 2])
   }
 
-  @peak_k[lane] = F32.from_bits(words[2 * @points.size])
+  @peak_k[lane] = F32.from_bits(words[3 * @points.size])
 }
 
 spec fn only_hardened(before: [PointRows], after: [PointRows]) -> Bool {
@@ -232,7 +237,8 @@ pub simd fn Lanes.advance_minute(edit self, laminate: Laminate, busy: u32) {
 // A point's cure after the next step.
 spec fn PointRows.next_cure(self, lane: Lane) -> F32 {
   cure = F32.from_bits(@cure_bits[lane])
-  lower(higher(cure + gain(@first_exponent[lane], @second_exponent[lane]), cure), 1.0)
+  owed = gain(@first_exponent[lane], @second_exponent[lane]) + @carry[lane]
+  lower(higher(cure + owed, cure), 1.0)
 }
 
 pub spec fn PointRows.next_gain(self, lane: Lane) -> F32 {
@@ -410,9 +416,11 @@ inline fn PointRows.sweep_down(edit self, point: Point, edit above_k: Row) {
   if has_resin {
     for k in 0..lane_count {
       cure = F32.from_bits(@cure_bits[k])
-      advanced = cure + gain(@first_exponent[k], @second_exponent[k])
+      owed = gain(@first_exponent[k], @second_exponent[k]) + @carry[k]
+      advanced = cure + owed
       hardened = lower(higher(advanced, cure), 1.0)
       @cure_bits[k] = hardened.bits()
+      @carry[k] = owed - (advanced - cure)
       warmed_k[k] = (hardened - cure).mul_add(full_cure_rise_k, warmed_k[k])
     }
   }

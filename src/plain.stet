@@ -3,7 +3,7 @@ import ./laminate { Laminate, blend, to_kelvin }
 import ./schedule { Schedule }
 import ./verdict { Limits, Outcome, Pass, Trial, verdict }
 
-pub data PointState { kelvin: F32, peak_k: F32, cure: F32 }
+pub data PointState { kelvin: F32, peak_k: F32, cure: F32, carry: F32 = 0.0 }
 
 // The state of each of a laminate's points.
 pub type Profile { pub readonly points: List<PointState> }
@@ -40,10 +40,11 @@ fn Profile.step(edit self, laminate: Laminate, setpoint_k: F32) {
   var above_k = laminate.room_k
   for i, point in reverse laminate.points {
     edit state = @points[i]
-    cure = laminate.reaction.harden(state.cure, state.kelvin)
+    (cure, carry) = laminate.reaction.harden(state.cure, state.carry, state.kelvin)
     warmed_k = (cure - state.cure).mul_add(point.full_cure_rise_k, state.kelvin)
     above_k = blend(warmed_k, above_k, point.share_from_above)
     state.cure = cure
+    state.carry = carry
     state.kelvin = above_k
   }
 

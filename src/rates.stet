@@ -14,8 +14,9 @@ const rounder: F32 = 12_582_912.0 + 127.0
 // on one rate that comes from another allows several times that.
 pub const rate_slack: F32 = 1.003
 
-// The most that rounding can add to a cure, or take from it, in one step.
-pub const cure_rounding: F32 = 0.000_000_06
+// The most that rounding can add to a cure, or take from it, in one step. That's a carry of up to
+// its last place, which is 6e-8, and half as much for the step itself.
+pub const cure_rounding: F32 = 0.000_000_1
 
 pub type Rates {
   first: Arrhenius,

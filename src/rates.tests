@@ -2,6 +2,14 @@ import sim
 import ./job { Resin }
 import ./samples { any_real_resin, blade }
 
+// No carry is further from 0 than this. It's the last place of a cure from 0.5 to 1.
+const largest_carry: F32 = 1.0 / 16_777_216.0
+
+// What a step adds to a cure, with the most that can have been carried into it.
+fn highest_gain(reaction: Reaction, cure: F32, kelvin: F32) -> F32 {
+  reaction.harden(cure, largest_carry, kelvin).0 - cure
+}
+
 fn expect_plain_cure(reaction: Reaction, cure: F32, kelvin: F32) {
   rates = Rates(reaction)
   (first, second) = rates.exponents(cure.bits(), kelvin, false)
@@ -15,7 +23,9 @@ fn expect_plain_cure(reaction: Reaction, cure: F32, kelvin: F32) {
     gain(first, second)
   }
 
-  expect min(cure + gained, 1.0).bits() == reaction.harden(cure, kelvin).bits()
+  (hardened, carry) = reaction.harden(cure, 0.0, kelvin)
+  expect min(cure + gained, 1.0).bits() == hardened.bits()
+  expect hardened == 1.0 or carry.abs() <= largest_carry
 }
 
 test "the example's resin gains the plain cure, to the last bit" {
@@ -43,7 +53,7 @@ test "no later cure gains more than most_gain, at that temperature or below" (
   cooler_k = 223.0 + F32(min(kelvins[0], kelvins[1])) / 60.0
   hotter_k = 223.0 + F32(max(kelvins[0], kelvins[1])) / 60.0
   (first, second) = rates.highest_bases(cure.bits())
-  expect reaction.harden(later, cooler_k) - later <= rates.most_gain(first, second, hotter_k)
+  expect highest_gain(reaction, later, cooler_k) <= rates.most_gain(first, second, hotter_k)
 }
 
 test "a real resin gains the plain cure, and no more than most_gain even just after it" (
@@ -59,7 +69,7 @@ test "a real resin gains the plain cure, and no more than most_gain even just af
     for gap in [F32(0), 1e-6, 0.01, 0.2] {
       later = min(cure + gap, 1.0)
       expect 0.0
-        <= reaction.harden(later, kelvin) - later
+        <= highest_gain(reaction, later, kelvin)
         <= rates.most_gain(first, second, kelvin)
         <= 3.0
     }
@@ -103,6 +113,6 @@ test "most_gain allows for the fits' errors, and for rounding a small gain up" {
     cure = F32(step) / 20_000.0
     (first, second) = rates.highest_bases(cure.bits())
     least_allowed = min(least_allowed, rates.most_gain(first, second, 300.0))
-    expect reaction.harden(cure, 300.0) - cure <= least_allowed
+    expect highest_gain(reaction, cure, 300.0) <= least_allowed
   }
 }

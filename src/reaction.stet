@@ -30,15 +30,18 @@ pub fn Reaction.new(resin: Resin, step_seconds: F64) -> Reaction {
   }
 }
 
-// Returns the cure after one time step at this temperature.
-pub inline fn Reaction.harden(self, cure: F32, kelvin: F32) -> F32 {
+// Returns the cure and the carry after one time step at this temperature. A slow step gains less
+// than a cure's last place, so what rounding leaves out is carried into the next one.
+pub inline fn Reaction.harden(self, cure: F32, carry: F32, kelvin: F32) -> (F32, F32) {
   // Hardening never reverses or exceeds 100%, whatever the constants and the temperature are.
-  claim if cure <= 1.0 { cure <= result <= 1.0 }
+  claim if cure <= 1.0 { cure <= result.0 <= 1.0 }
+
+  owed = @gain(cure, kelvin) + carry
+  advanced = cure + owed
+  rising = if advanced > cure { advanced } else { cure }
 
   // A step that's too long for a fast reaction overshoots, but there's only so much resin.
-  advanced = cure + @gain(cure, kelvin)
-  rising = if advanced > cure { advanced } else { cure }
-  if rising < 1.0 { rising } else { 1.0 }
+  (if rising < 1.0 { rising } else { F32(1) }, owed - (advanced - cure))
 }
 
 inline fn Reaction.gain(self, cure: F32, kelvin: F32) -> F32 {

@@ -31,12 +31,12 @@ test "a first-order reaction leaves half of the resin after its half-life" {
   rate = F64(2).ln() / half_life_s
   reaction =
     Reaction(Resin { ..epoxy, a1_per_s: rate, e1_kj_per_mol: 0.0, a2_per_s: 0.0, n: 1.0 }, 1.0)
-  var cure = F32(0)
-  for _ in 0..600 { cure = reaction.harden(cure, 300.0) }
+  var cure = F32(0), carry = F32(0)
+  for _ in 0..600 { (cure, carry) = reaction.harden(cure, carry, 300.0) }
   expect (cure - 0.5).abs() < 0.0005
 }
 
 test "a reaction that's far too fast for the step stops at 100%" {
   reaction = Reaction(Resin { ..epoxy, a1_per_s: 1e100 }, 60.0)
-  expect reaction.harden(each(0.0, 0.5, 1.0), 300.0) == 1.0
+  expect reaction.harden(each(0.0, 0.5, 1.0), 0.0, 300.0).0 == 1.0
 }
