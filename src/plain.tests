@@ -104,6 +104,28 @@ test "the slow end of a cure isn't lost to rounding" {
   expect (pass.minutes - minutes).abs() <= 1
 }
 
+// In 64-bit floats, the same equations leave it 38% cured after 2,634 minutes.
+test "a root that warms for two days isn't called cured too soon" {
+  set_time_limit(120s)
+  resin = Resin {
+    heat_j_per_g: 490.0,
+    a1_per_s: 2.5,
+    e1_kj_per_mol: 35.7,
+    a2_per_s: 1.85e12,
+    e2_kj_per_mol: 105.3,
+    m: 1.2,
+    n: 1.4,
+  }
+
+  search = Search { max_minutes: 2640, steps_per_minute: 60 }
+  job = Job { ..blade(), room_c: 26, limit_c: 184, min_cure_percent: 85.0, resin, search }
+  heater = Heater { max_c: 127, max_ramp_c_per_hour: 60, max_heating_w_per_m2: 2000.0 }
+  schedule = Schedule(heater, 26).then(0, 47, 1).then(2304, 87, 1)
+  :passes(pass) =
+    judge(Trial(job, slab(100.0, heater, 10.0)), schedule) else panic("it should pass")
+  expect pass.minutes == 2638
+}
+
 test "the thickest layer can be cut into the thinnest slices" {
   job = Job { ..blade(), search: Search { max_slice_mm: 0.1 } }
   expect Laminate(job, slab(1000.0, strong_heater), 1).points.size == 10_001
