@@ -308,3 +308,32 @@ test "however little each step adds, a cure grows by the sum of its rates" (_: u
 
   expect (F64(profile.points[0].cure - start) - expected).abs() < 1e-3 * expected + 2e-7
 }
+
+test "however little each step moves, a root keeps all the heat that it's given" (extra_plies: u8) {
+  var job = any_root_job(1 + extra_plies % 3)
+  job.resin.heat_j_per_g *= sim.one_of([0.001, 1.0])
+  zone = job.zones[0]
+  steps_per_minute = sim.one_of([120, 1, 12, 40])
+  step_s = 60.0 / F64(steps_per_minute)
+  laminate = Laminate(job, zone, steps_per_minute)
+  (nodes, conductances) = reference.slice(job, zone)
+  setpoint_k = to_kelvin(F32(job.room_c + sim.one_of([1, 10, 40])))
+
+  // The heat that has flowed up out of each point, in joules for each square meter.
+  var profile = Profile(laminate), flowed_j = List.filled(nodes.size, 0.0)
+  for _ in 0..300 {
+    profile.step(laminate, setpoint_k)
+    for i, state in profile.points {
+      above_k = F64(profile.points.get(i + 1)?.kelvin else laminate.room_k)
+      conductance = conductances.get(i) else zone.top_loss_w_per_m2_k
+      flowed_j[i] += conductance * (F64(state.kelvin) - above_k) * step_s
+    }
+  }
+
+  for i in 1..nodes.size {
+    state = profile.points[i]
+    reaction_j = F64(state.cure) * nodes[i].resin_kg * 1000.0 * job.resin.heat_j_per_g
+    expected_k = (flowed_j[i - 1] - flowed_j[i] + reaction_j) / nodes[i].capacity
+    expect (F64(state.kelvin) - F64(laminate.room_k) - expected_k).abs() < 1e-5
+  }
+}
