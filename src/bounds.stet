@@ -17,35 +17,37 @@ import ./flow {
 }
 import ./job { Job, Zone }
 import ./laminate { Laminate, Point, Swing, blend, max_swing_k, slice_layers }
-import ./lanes { Lane, PointRows, Row, higher, is_step, lane_count, lower, row, warmed_lane }
+import ./lanes {
+  Lane, PointRows, Row, WideRow, higher, is_step, lane_count, lower, row, warmed_lane, wide_row,
+}
 import ./rates { Rates }
 
-// An estimate allows for this much rounding in each step, which is two units in the last place.
-const rounding_k: F32 = 0.000_06
+// An estimate allows for this much rounding in each step, which is far more than there is.
+const rounding_k = 1e-9
 
 // A point's part in the balance of heat, in joules for each square meter, kelvin and step.
 type Link {
-  capacity: F32,
-  conductance_above: F32,
-  share_down: F32,  // Of a steady flow of heat into this point, how much goes on to the one below.
-  resistance: F32,  // How much that flow warms it, if the one below is held still.
+  capacity: F64,
+  conductance_above: F64,
+  share_down: F64,  // Of a steady flow of heat into this point, how much goes on to the one below.
+  resistance: F64,  // How much that flow warms it, if the one below is held still.
 }
 
 type BoundRows {
-  inflow: Row,      // The heat that the point's neighbors give it in a step.
+  inflow: WideRow,  // The heat that the point's neighbors give it in a step.
   first_base: Row,  // The parts of the reaction's exponents that don't depend on the temperature.
   second_base: Row,
   most_gain: Row,  // The most that its cure can gain in a step, up to `gain_holds_k`.
   gain_holds_k: Row,
-  sweep: Row,  // What a sweep down leaves for the next one up.
-  bound_k: Row,
-  warmed_k: Row,  // The bound, with the heat that it counts on from the resin.
+  sweep: WideRow,  // What a sweep down leaves for the next one up.
+  bound_k: WideRow,
+  warmed_k: WideRow,  // The bound, with the heat that it counts on from the resin.
 }
 
 // A zone's balance of heat, with one time step.
-pub type Balance { links: List<Link>, max_heating: F32, max_cooling: F32 }
+pub type Balance { links: List<Link>, max_heating: F64, max_cooling: F64 }
 
-pub type Bounds { links: [Link], max_heating: F32, max_cooling: F32, rows: List<BoundRows> }
+pub type Bounds { links: [Link], max_heating: F64, max_cooling: F64, rows: List<BoundRows> }
 
 pub fn Balance.new(job: Job, zone: Zone, steps_per_minute: Size) -> Balance {
   step_seconds = 60.0 / F64(steps_per_minute)
@@ -56,10 +58,10 @@ pub fn Balance.new(job: Job, zone: Zone, steps_per_minute: Size) -> Balance {
   for lump in reverse lumps {
     below = lump.conductance_below * step_seconds
     links.push(Link {
-      capacity: F32(lump.capacity),
-      conductance_above: F32(above),
-      share_down: F32(below / (below + to_room)),
-      resistance: F32(1.0 / (below + to_room)),
+      capacity: lump.capacity,
+      conductance_above: above,
+      share_down: below / (below + to_room),
+      resistance: 1.0 / (below + to_room),
     })
 
     (above, to_room) = (below, to_room * below / (below + to_room))
@@ -68,22 +70,22 @@ pub fn Balance.new(job: Job, zone: Zone, steps_per_minute: Size) -> Balance {
   links.reverse()
   Balance {
     links,
-    max_heating: F32(zone.heater.max_heating_w_per_m2 * step_seconds),
-    max_cooling: F32(zone.heater.max_cooling_w_per_m2 * step_seconds),
+    max_heating: zone.heater.max_heating_w_per_m2 * step_seconds,
+    max_cooling: zone.heater.max_cooling_w_per_m2 * step_seconds,
   }
 }
 
 pub fn Bounds.new(balance: Balance) -> Bounds {
-  zeros = [F32(0); lane_count]
+  (zeros, wide_zeros) = ([F32(0); lane_count], [0.0; lane_count])
   rows = BoundRows {
-    inflow: zeros,
+    inflow: wide_zeros,
     first_base: zeros,
     second_base: zeros,
     most_gain: zeros,
     gain_holds_k: zeros,
-    sweep: zeros,
-    bound_k: zeros,
-    warmed_k: zeros,
+    sweep: wide_zeros,
+    bound_k: wide_zeros,
+    warmed_k: wide_zeros,
   }
 
   Bounds {
@@ -94,7 +96,7 @@ pub fn Bounds.new(balance: Balance) -> Bounds {
   }
 }
 
-// Returns a temperature that no point of each lane will ever pass, as long as its setpoint stays at
+// Returns a peak that no point of each lane will ever pass, as long as its setpoint stays at
 // `setpoint_k` or below. That's infinite if no ceiling was found.
 pub simd fn Bounds.find_ceiling(
   edit self,
@@ -124,13 +126,13 @@ pub simd fn Bounds.find_ceiling(
   // The resin gives more heat as it warms, so the estimate is made again with the heat that it
   // would give somewhat above the first one.
   mold_k = points[0].kelvin
-  mold_rise_k = row(k => higher(setpoint_k[k] - mold_k[k], 0.0))
+  mold_rise_k = wide_row(k => higher(F64(setpoint_k[k]) - mold_k[k], 0.0))
   var rise_k = @gather_surplus(laminate, mold_rise_k)
   for i, point in laminate.points {
     edit rows = @rows[i]
     if i > 0 { rise_k = @links[i].spread(rows.sweep, rise_k) }
     kelvin = points[i].kelvin
-    rows.gain_holds_k = row(k => kelvin[k] + higher(rise_k[k].mul_add(1.6, 0.7), 0.0))
+    rows.gain_holds_k = row(k => F32(kelvin[k] + higher(rise_k[k].mul_add(1.6, 0.7), 0.0)))
     if point.has_resin {
       rows.most_gain =
         row(k => rates.most_gain(rows.first_base[k], rows.second_base[k], rows.gain_holds_k[k]))
@@ -142,14 +144,15 @@ pub simd fn Bounds.find_ceiling(
     edit rows = @rows[i]
     if i > 0 { rise_k = @links[i].spread(rows.sweep, rise_k) }
     kelvin = points[i].kelvin
-    rows.bound_k = row(k => lower(kelvin[k] + higher(rise_k[k], 0.0), rows.gain_holds_k[k]))
+    rows.bound_k =
+      wide_row(k => lower(kelvin[k] + higher(rise_k[k], 0.0), F64(rows.gain_holds_k[k])))
   }
 
   @check_ceiling(laminate, points, setpoint_k)
 }
 
 // Returns a point's part of the bound that was last found. It only holds in the lanes that had one.
-pub inline fn Bounds.at(self, point: Size) -> Row { @rows[point].bound_k }
+pub inline fn Bounds.at(self, point: Size) -> Row { row(k => F32(@rows[point].bound_k[k])) }
 
 inline fn BoundRows.start_gain(edit self, rates: Rates, point: PointRows) {
   claim @has_bases(rates, point)
@@ -161,28 +164,29 @@ inline fn BoundRows.start_gain(edit self, rates: Rates, point: PointRows) {
     second_base[k] = second
   }
 
-  @most_gain = row(k => rates.most_gain(first_base[k], second_base[k], point.kelvin[k]))
+  @most_gain = row(k => rates.most_gain(first_base[k], second_base[k], F32(point.kelvin[k])))
   @first_base = first_base
   @second_base = second_base
 }
 
 inline fn Bounds.find_inflow(edit self, laminate: Laminate, points: [PointRows]) {
-  var from_below = [F32(0); lane_count]
+  room_k = [F64(laminate.room_k); lane_count]
+  var from_below = [0.0; lane_count]
   for i, point in points {
-    above_k = if i + 1 < points.size { points[i + 1].kelvin } else { [laminate.room_k; lane_count] }
+    above_k = if i + 1 < points.size { points[i + 1].kelvin } else { room_k }
     conductance = @links[i].conductance_above
-    to_above = row(k => (point.kelvin[k] - above_k[k]) * conductance)
-    @rows[i].inflow = row(k => from_below[k] - to_above[k])
+    to_above = wide_row(k => (point.kelvin[k] - above_k[k]) * conductance)
+    @rows[i].inflow = wide_row(k => from_below[k] - to_above[k])
     from_below = to_above
   }
 }
 
-inline fn Bounds.gather_surplus(edit self, laminate: Laminate, mold_rise_k: Row) -> Row {
+inline fn Bounds.gather_surplus(edit self, laminate: Laminate, mold_rise_k: WideRow) -> WideRow {
   claim same_bound(old @rows, @rows)
 
   @gather(@max_cooling, mold_rise_k, (i, link, rows) => {
     full_cure_heat = laminate.points[i].full_cure_rise_k * link.capacity
-    row(k => rows.most_gain[k].mul_add(full_cure_heat, rows.inflow[k]))
+    wide_row(k => F64(rows.most_gain[k]).mul_add(full_cure_heat, rows.inflow[k]))
   })
 }
 
@@ -193,31 +197,31 @@ inline fn Bounds.gather_surplus(edit self, laminate: Laminate, mold_rise_k: Row)
 // Given the heat that each point is losing, it estimates the fall in the same way.
 inline fn Bounds.gather(
   edit self,
-  max_flow: F32,
-  least_k: Row,
-  surplus: fn(Size, Link, BoundRows) -> Row,
-) -> Row {
-  var passed_down = [F32(0); lane_count]
+  max_flow: F64,
+  least_k: WideRow,
+  surplus: fn(Size, Link, BoundRows) -> WideRow,
+) -> WideRow {
+  var passed_down = [0.0; lane_count]
   for i in reverse 0..@rows.size {
     edit rows = @rows[i]
     own = surplus(i, @links[i], rows)
     rounding = rounding_k * @links[i].capacity
-    least = if i > 0 { F32(0) } else { -F32.infinity() }
-    heat = row(k => higher(own[k] + rounding, least) + passed_down[k])
+    least = if i > 0 { 0.0 } else { -F64.infinity() }
+    heat = wide_row(k => higher(own[k] + rounding, least) + passed_down[k])
     rows.sweep = heat
     share_down = @links[i].share_down
-    passed_down = row(k => heat[k] * share_down)
+    passed_down = wide_row(k => heat[k] * share_down)
   }
 
   heat = @rows[0].sweep
   resistance = @links[0].resistance
-  row(k => higher((heat[k] - max_flow) * resistance, least_k[k]))
+  wide_row(k => higher((heat[k] - max_flow) * resistance, least_k[k]))
 }
 
 // Returns a point's change in temperature, given that of the one below.
-inline fn Link.spread(self, heat: Row, below_k: Row) -> Row {
+inline fn Link.spread(self, heat: WideRow, below_k: WideRow) -> WideRow {
   Link { share_down, resistance, .. } = self
-  row(k => below_k[k].mul_add(share_down, heat[k] * resistance))
+  wide_row(k => below_k[k].mul_add(share_down, heat[k] * resistance))
 }
 
 inline fn Bounds.check_ceiling(
@@ -245,12 +249,14 @@ inline fn Bounds.check_ceiling(
         has_bit32(fits, k)
           and is_exact(laminate, setpoint_k[k])
           and ceiling_k[k] >= 0.0
-          and every j in 0..i { @rows[j].sweep[k] <= @rows[j].bound_k[k] <= ceiling_k[k] }
+          and every j in 0..i {
+            @rows[j].sweep[k] <= @rows[j].bound_k[k] and F32(@rows[j].bound_k[k]) <= ceiling_k[k]
+          }
       }
     }
 
     holds &= masks.bitmask_x32(k => rows.sweep[k] <= rows.bound_k[k])
-    ceiling_k = row(k => higher(ceiling_k[k], rows.bound_k[k]))
+    ceiling_k = row(k => higher(ceiling_k[k], F32(rows.bound_k[k])))
   }
 
   row(k => if (holds >> k) & 1 == 1 { ceiling_k[k] } else { F32.infinity() })
@@ -284,7 +290,7 @@ inline fn warm_bound(edit bound: [BoundRows], laminate: Laminate, points: [Point
     edit rows = bound[i]
     (kelvin, full_cure_rise_k) = (points[i].kelvin, point.full_cure_rise_k)
     if not 0.0 <= full_cure_rise_k <= max_swing_k { return 0 }
-    rows.warmed_k = row(k => rows.most_gain[k].mul_add(full_cure_rise_k, rows.bound_k[k]))
+    rows.warmed_k = wide_row(k => F64(rows.most_gain[k]).mul_add(full_cure_rise_k, rows.bound_k[k]))
     fits &= masks.bitmask_x32(k => {
       (lowest_k <= kelvin[k])
         & (kelvin[k] <= rows.bound_k[k])
@@ -312,14 +318,14 @@ pub simd fn Bounds.find_floor(
   }
 
   mold_k = points[0].kelvin
-  mold_fall_k = row(k => higher(mold_k[k] - setpoint_k[k], 0.0))
-  var fall_k = @gather(@max_heating, mold_fall_k, (_, _, rows) => row(k => -rows.inflow[k]))
+  mold_fall_k = wide_row(k => higher(mold_k[k] - F64(setpoint_k[k]), 0.0))
+  var fall_k = @gather(@max_heating, mold_fall_k, (_, _, rows) => wide_row(k => -rows.inflow[k]))
   lowest_k = lowest_exact_k(laminate)
   for i in 0..points.size {
     edit rows = @rows[i]
     if i > 0 { fall_k = @links[i].spread(rows.sweep, fall_k) }
     kelvin = points[i].kelvin
-    rows.bound_k = row(k => higher(kelvin[k] - higher(fall_k[k], 0.0), lowest_k))
+    rows.bound_k = wide_row(k => higher(kelvin[k] - higher(fall_k[k], 0.0), lowest_k))
   }
 
   @check_floor(laminate, points, setpoint_k)
@@ -375,7 +381,7 @@ inline fn step_bound(edit bound: [BoundRows], laminate: Laminate, setpoint_k: Ro
     }
   }
 
-  var swept_k = [laminate.room_k; lane_count]
+  var swept_k = [F64(laminate.room_k); lane_count]
   for i, point in reverse laminate.points {
     // Only `sweep` changes, which is why the rest can speak of the bound as it was.
     invariant every j in 0..bound.size {
@@ -391,11 +397,11 @@ inline fn step_bound(edit bound: [BoundRows], laminate: Laminate, setpoint_k: Ro
 
     edit rows = bound[i]
     share = point.share_from_above
-    swept_k = row(k => blend(rows.warmed_k[k], swept_k[k], share))
+    swept_k = wide_row(k => blend(rows.warmed_k[k], swept_k[k], share))
     rows.sweep = swept_k
   }
 
-  swept_k = row(k => laminate.thermostat(swept_k[k], setpoint_k[k]))
+  swept_k = wide_row(k => laminate.thermostat(swept_k[k], setpoint_k[k]))
   bound[0].sweep = swept_k
   for i, point in laminate.points {
     invariant every k in 0..lane_count {
@@ -410,7 +416,7 @@ inline fn step_bound(edit bound: [BoundRows], laminate: Laminate, setpoint_k: Ro
 
     edit rows = bound[i]
     share = point.share_from_below
-    swept_k = row(k => blend(rows.sweep[k], swept_k[k], share))
+    swept_k = wide_row(k => blend(rows.sweep[k], swept_k[k], share))
     rows.sweep = swept_k
   }
 }

@@ -27,7 +27,10 @@ fn check_bounds(job: Job, zone: Zone) -> Row {
     peak_k = copy lanes.peak_k
     lanes.advance_minute(laminate, u32.max_value())
     for k in 0..lane_count {
-      for i, point in lanes.points { expect floors_k[i][k] <= point.kelvin[k] <= ceiling_k[k] }
+      for i, point in lanes.points {
+        expect floors_k[i][k] <= F32(point.kelvin[k]) <= ceiling_k[k]
+      }
+
       expect lanes.peak_k[k] <= max(peak_k[k], ceiling_k[k])
     }
   }

@@ -3,14 +3,14 @@
 import ./laminate { Laminate, Share, blend }
 
 // Bounds are only used from this temperature up to twice it.
-pub inline fn lowest_exact_k(laminate: Laminate) -> F32 { laminate.room_k - 1.0 }
+pub inline fn lowest_exact_k(laminate: Laminate) -> F64 { F64(laminate.room_k) - 1.0 }
 
-pub spec fn is_exact(laminate: Laminate, kelvin: F32) -> Bool {
+pub spec fn is_exact(laminate: Laminate, kelvin: F64) -> Bool {
   lowest_exact_k(laminate) <= kelvin <= 2.0 * lowest_exact_k(laminate)
 }
 
 // What the sweep down leaves at a point, given each one's temperature with its resin's heat.
-pub spec fn swept_down(laminate: Laminate, warmed_k: [F32], point: Int) -> F32 {
+pub spec fn swept_down(laminate: Laminate, warmed_k: [F64], point: Int) -> F64 {
   decreases max(warmed_k.size - point, 0)
 
   if not 0 <= point < min(warmed_k.size, laminate.points.size) { return laminate.room_k }
@@ -19,7 +19,7 @@ pub spec fn swept_down(laminate: Laminate, warmed_k: [F32], point: Int) -> F32 {
 }
 
 // A point's temperature after the step. The mold's, as the heater leaves it, counts as point -1.
-pub spec fn flowed(laminate: Laminate, warmed_k: [F32], setpoint_k: F32, point: Int) -> F32 {
+pub spec fn flowed(laminate: Laminate, warmed_k: [F64], setpoint_k: F64, point: Int) -> F64 {
   decreases max(point + 1, 0)
 
   if not 0 <= point < laminate.points.size {
@@ -32,7 +32,7 @@ pub spec fn flowed(laminate: Laminate, warmed_k: [F32], setpoint_k: F32, point: 
 }
 
 // Both temperatures are in the exact range, and the second is no cooler.
-pub spec fn in_order(laminate: Laminate, cool_k: F32, hot_k: F32) -> Bool {
+pub spec fn in_order(laminate: Laminate, cool_k: F64, hot_k: F64) -> Bool {
   is_exact(laminate, cool_k) and is_exact(laminate, hot_k) and cool_k <= hot_k
 }
 
@@ -40,8 +40,8 @@ pub spec fn in_order(laminate: Laminate, cool_k: F32, hot_k: F32) -> Bool {
 // prover can't show that, so the lemmas take this as a condition, and flow.tests tries it.
 pub spec fn blend_rises_with_its_start(laminate: Laminate) -> Bool {
   opaque
-  every start_k: (F32, F32) {
-    every toward_k: F32 {
+  every start_k: (F64, F64) {
+    every toward_k: F64 {
       every share: Share {
         if in_order(laminate, start_k.0, start_k.1) and is_exact(laminate, toward_k) {
           blend(start_k.0, toward_k, share) <= blend(start_k.1, toward_k, share)
@@ -51,7 +51,7 @@ pub spec fn blend_rises_with_its_start(laminate: Laminate) -> Bool {
   }
 }
 
-proof fn blend_keeps_order(laminate: Laminate, from: (F32, F32), toward: (F32, F32), share: Share) {
+proof fn blend_keeps_order(laminate: Laminate, from: (F64, F64), toward: (F64, F64), share: Share) {
   require blend_rises_with_its_start(laminate)
   require in_order(laminate, from.0, from.1), in_order(laminate, toward.0, toward.1)
   claim in_order(laminate, blend(from.0, toward.0, share), blend(from.1, toward.1, share))
@@ -66,13 +66,13 @@ proof fn blend_keeps_order(laminate: Laminate, from: (F32, F32), toward: (F32, F
   prove blend(from.1, toward.1, share) <= blend(high, toward.1, share) <= high
 }
 
-pub spec fn all_in_order(laminate: Laminate, cool_k: [F32], hot_k: [F32]) -> Bool {
+pub spec fn all_in_order(laminate: Laminate, cool_k: [F64], hot_k: [F64]) -> Bool {
   cool_k.size == laminate.points.size
     and hot_k.size == laminate.points.size
     and every i in 0..cool_k.size { in_order(laminate, cool_k[i], hot_k[i]) }
 }
 
-proof fn sweep_keeps_order(laminate: Laminate, cool_k: [F32], hot_k: [F32], point: Int) {
+proof fn sweep_keeps_order(laminate: Laminate, cool_k: [F64], hot_k: [F64], point: Int) {
   require blend_rises_with_its_start(laminate),
     all_in_order(laminate, cool_k, hot_k),
     0 <= point <= cool_k.size
@@ -91,7 +91,7 @@ proof fn sweep_keeps_order(laminate: Laminate, cool_k: [F32], hot_k: [F32], poin
   }
 }
 
-proof fn thermostat_keeps_order(laminate: Laminate, unheated: (F32, F32), setpoints: (F32, F32)) {
+proof fn thermostat_keeps_order(laminate: Laminate, unheated: (F64, F64), setpoints: (F64, F64)) {
   require in_order(laminate, unheated.0, unheated.1), in_order(laminate, setpoints.0, setpoints.1)
   claim in_order(
     laminate,
@@ -106,9 +106,9 @@ proof fn thermostat_keeps_order(laminate: Laminate, unheated: (F32, F32), setpoi
 
 pub proof fn flow_keeps_order(
   laminate: Laminate,
-  cool_k: [F32],
-  hot_k: [F32],
-  setpoints_k: (F32, F32),
+  cool_k: [F64],
+  hot_k: [F64],
+  setpoints_k: (F64, F64),
   point: Int,
 ) {
   require blend_rises_with_its_start(laminate), all_in_order(laminate, cool_k, hot_k)

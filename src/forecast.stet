@@ -32,7 +32,7 @@ pub fn Forecaster.new(job: Job, zone: Zone, laminate: Laminate, limits: Limits) 
   hottest_k = to_kelvin(F32(min(job.limit_c, zone.heater.max_c + most_overshoot_k)))
   Forecaster {
     balance: Balance(job, zone, laminate.steps_per_minute),
-    doses: Doses(laminate.reaction, limits.min_cure, lowest_exact_k(laminate), hottest_k),
+    doses: Doses(laminate.reaction, limits.min_cure, F32(lowest_exact_k(laminate)), hottest_k),
   }
 }
 

@@ -1,7 +1,7 @@
 // What the process engineer supplies, as it's written in the job file.
 //
 // The ranges are far wider than any real blade needs. They catch a value in the wrong unit, and
-// keep the simulation's 32-bit floats finite.
+// keep the simulation's floats finite.
 import json { Json }
 
 pub const most_minutes = 100_000
@@ -65,12 +65,10 @@ pub data Zone is Json {
   top_loss_w_per_m2_k: Flow,
 }
 
-// The halved step is then at least half a second. In a shorter one, slow changes would be lost to
-// rounding.
+// The halved step is then at least half a second.
 pub const max_steps_per_minute = 60
 type StepsPerMinute = Int where 1 <= it <= max_steps_per_minute
 
-// Across thinner slices, the differences in temperature would be lost to rounding.
 type SliceThickness = F64 where 0.1 <= it <= 1000.0, "must be 0.1 to 1000"
 
 // Which schedules are tried, and how finely they're simulated.

@@ -28,7 +28,7 @@ test "a number that isn't finite is refused" {
   expect complaint(`"m": 0.8`, "\"m\": {number}").contains("resin.m")
 }
 
-test "slices that are too thin for 32-bit floats are refused" {
+test "slices that are too thin are refused" {
   expect complaint(`"zones"`, `"search": { "max_slice_mm": 0.001 }, "zones"`)
     == `"search.max_slice_mm": must be 0.1 to 1000`
 }

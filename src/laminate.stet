@@ -5,6 +5,9 @@
 // system is the same for every step and schedule, so it's factored here, once. That leaves two
 // sweeps for each step. The one down blends each point with what's above it, the heater then
 // decides the mold's temperature, and the one up blends each point with the one below it.
+//
+// Temperatures are stepped in 64-bit floats, since a thick layer can move by less than a 32-bit
+// one's last place in a step. The reaction's rate and the peaks take them rounded to 32 bits.
 import ./job { Job, Zone, max_steps_per_minute }
 import ./reaction { Reaction }
 
@@ -13,15 +16,15 @@ const zero_c_in_kelvin: F32 = 273.15
 pub inline fn to_kelvin(celsius: F32) -> F32 { celsius + zero_c_in_kelvin }
 pub fn to_celsius(kelvin: F32) -> F32 { kelvin - zero_c_in_kelvin }
 
-pub type Share = F32 where 0.0 <= it <= 1.0
+pub type Share = F64 where 0.0 <= it <= 1.0
 
 // The strongest heater on the thinnest, lightest layer warms it by about 1e15 K in a step.
-pub const max_swing_k: F32 = 1e20
-pub type Swing = F32 where 0.0 <= it <= max_swing_k
+pub const max_swing_k: F64 = 1e20
+pub type Swing = F64 where 0.0 <= it <= max_swing_k
 
 pub data Point {
   has_resin: Bool,
-  full_cure_rise_k: F32,  // How much its resin would heat it, if none of the heat left.
+  full_cure_rise_k: F64,  // How much its resin would heat it, if none of the heat left.
   share_from_above: Share,
   share_from_below: Share,
 }
@@ -99,9 +102,9 @@ pub fn Laminate.new(job: Job, zone: Zone, steps_per_minute: StepCount) -> Lamina
     below = lump.conductance_below * step_seconds
     points.push(Point {
       has_resin: lump.has_resin,
-      full_cure_rise_k: F32(lump.resin_kg * 1000.0 * job.resin.heat_j_per_g / lump.capacity),
-      share_from_above: F32(above / inertia),
-      share_from_below: F32(below / (inertia + below)),
+      full_cure_rise_k: lump.resin_kg * 1000.0 * job.resin.heat_j_per_g / lump.capacity,
+      share_from_above: above / inertia,
+      share_from_below: below / (inertia + below),
     })
 
     above = inertia * below / (inertia + below)
@@ -114,8 +117,8 @@ pub fn Laminate.new(job: Job, zone: Zone, steps_per_minute: StepCount) -> Lamina
     reaction: Reaction(job.resin, step_seconds),
     steps_per_minute,
     room_k: to_kelvin(F32(job.room_c)),
-    max_heating_k: F32(zone.heater.max_heating_w_per_m2 * step_seconds / inertia),
-    max_cooling_k: F32(zone.heater.max_cooling_w_per_m2 * step_seconds / inertia),
+    max_heating_k: zone.heater.max_heating_w_per_m2 * step_seconds / inertia,
+    max_cooling_k: zone.heater.max_cooling_w_per_m2 * step_seconds / inertia,
   }
 }
 
@@ -170,7 +173,7 @@ pub fn slice_layers(job: Job, zone: Zone) -> (List<Lump>, List<Span>) {
 
 // Returns the mold's temperature after a step, given what it would be with the heater off. The
 // heater brings it to the setpoint, or as near as its power allows.
-pub inline fn Laminate.thermostat(self, unheated_k: F32, setpoint_k: F32) -> F32 {
+pub inline fn Laminate.thermostat(self, unheated_k: F64, setpoint_k: F64) -> F64 {
   spec is_real = 0.0 < unheated_k <= 1e9 and 0.0 < setpoint_k <= 1e9
   spec coolest_k = unheated_k - @max_cooling_k
   spec hottest_k = unheated_k + @max_heating_k
@@ -193,6 +196,6 @@ pub inline fn Laminate.thermostat(self, unheated_k: F32, setpoint_k: F32) -> F32
 
 // Moves from one temperature toward another. Equal ones give exactly the same back, so rounding
 // can't make heat in a laminate that's at rest.
-pub inline fn blend(from: F32, toward: F32, share: F32) -> F32 {
+pub inline fn blend(from: F64, toward: F64, share: F64) -> F64 {
   (toward - from).mul_add(share, from)
 }

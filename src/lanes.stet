@@ -6,11 +6,13 @@ import ./laminate { Laminate, Point, blend, to_kelvin }
 import ./rates { Rates, gain, late_cure_bits }
 import ./schedule { Ramp }
 
-// Two AVX-512 vectors or four of AVX2, which hides the wait for one point's result in the next.
+// A Row is two AVX-512 vectors or four of AVX2, which hides the wait for one point's result in the
+// next.
 pub const lane_count = 32
 
 pub type Lane = Int where 0 <= it < lane_count
 pub type Row = [F32; lane_count]
+pub type WideRow = [F64; lane_count]
 
 pub inline fn row(in_lane: fn(Lane) -> F32) -> Row {
   claim every k in 0..lane_count { identical(result[k], in_lane(k)) }
@@ -20,17 +22,25 @@ pub inline fn row(in_lane: fn(Lane) -> F32) -> Row {
   values
 }
 
+pub inline fn wide_row(in_lane: fn(Lane) -> F64) -> WideRow {
+  claim every k in 0..lane_count { identical(result[k], in_lane(k)) }
+
+  var values = [0.0; lane_count]
+  for k in 0..lane_count { values[k] = in_lane(k) }
+  values
+}
+
 // Unlike max and min, these take one instruction. They give the second number if either is NaN.
-pub inline fn higher(a: F32, b: F32) -> F32 {
+pub inline fn higher<T: Ordered + Plain>(a: T, b: T) -> T {
   if a > b { a } else { b }
 }
 
-pub inline fn lower(a: F32, b: F32) -> F32 {
+pub inline fn lower<T: Ordered + Plain>(a: T, b: T) -> T {
   if a < b { a } else { b }
 }
 
 pub data PointRows {
-  kelvin: Row,
+  kelvin: WideRow,
   cure_bits: [u32; lane_count],
   carry: Row,           // What rounding has left out of the cure so far.
   first_exponent: Row,  // The reaction's exponents, on their way from one sweep to the next.
@@ -60,17 +70,16 @@ pub type Lanes {
 
 // Every lane starts at room temperature, and has to be given a ramp.
 pub fn Lanes.new(laminate: Laminate) -> Lanes {
-  room = [laminate.room_k; lane_count]
   zeros = [F32(0); lane_count]
   Lanes {
     points: laminate.points.map(point => PointRows {
-      kelvin: room,
+      kelvin: [F64(laminate.room_k); lane_count],
       cure_bits: [point.start_cure().bits(); lane_count],
       carry: zeros,
       first_exponent: zeros,
       second_exponent: zeros,
     }),
-    peak_k: room,
+    peak_k: [laminate.room_k; lane_count],
     least_cure: zeros,
     minutes: zeros,
     are_late: List.filled(laminate.points.size, false),
@@ -112,18 +121,18 @@ pub simd fn Lanes.alarms(self, limit_k: F32) -> u32 {
 // The number of words that `save` adds.
 pub fn Lanes.saved_size(self) -> Size { 3 * @points.size + 1 }
 
-spec fn Lanes.is_saved_as(self, lane: Lane, words: [u32]) -> Bool {
+spec fn Lanes.is_saved_as(self, lane: Lane, words: [u64]) -> Bool {
   words.size == 3 * @points.size + 1
-    and identical(F32.from_bits(words[3 * @points.size]), @peak_k[lane])
+    and identical(F32.from_bits(u32.wrap(words[3 * @points.size])), @peak_k[lane])
     and every i, rows in @points {
-      identical(F32.from_bits(words[3 * i]), rows.kelvin[lane])
-        and words[3 * i + 1] == rows.cure_bits[lane]
-        and identical(F32.from_bits(words[3 * i + 2]), rows.carry[lane])
+      identical(F64.from_bits(words[3 * i]), rows.kelvin[lane])
+        and u32.wrap(words[3 * i + 1]) == rows.cure_bits[lane]
+        and identical(F32.from_bits(u32.wrap(words[3 * i + 2])), rows.carry[lane])
     }
 }
 
 // Appends a lane's temperatures, cures, carries and peak, so that any lane can go on from them.
-pub fn Lanes.save(self, lane: Lane, edit saved: List<u32>) {
+pub fn Lanes.save(self, lane: Lane, edit saved: List<u64>) {
   claim (old saved).is_prefix_of(saved) and @is_saved_as(lane, saved[old saved.size..])
 
   start = saved.size
@@ -138,22 +147,22 @@ pub fn Lanes.save(self, lane: Lane, edit saved: List<u32>) {
   words[3 * @points.size] = @peak_k[lane].bits()
 }
 
-pub fn Lanes.restore(edit self, lane: Lane, words: [u32]) {
+pub fn Lanes.restore(edit self, lane: Lane, words: [u64]) {
   require words.size == 3 * @points.size + 1
   claim @is_saved_as(lane, words)
   claim every other in 0..lane_count {
-    every kept: List<u32> {
+    every kept: List<u64> {
       if other != lane and (old self).is_saved_as(other, kept) { @is_saved_as(other, kept) }
     }
   }
 
   for i in 0..@points.size {
-    @points[i].kelvin[lane] = F32.from_bits(words[3 * i])
-    @points[i].cure_bits[lane] = words[3 * i + 1]
-    @points[i].carry[lane] = F32.from_bits(words[3 * i + 2])
+    @points[i].kelvin[lane] = F64.from_bits(words[3 * i])
+    @points[i].cure_bits[lane] = u32.wrap(words[3 * i + 1])
+    @points[i].carry[lane] = F32.from_bits(u32.wrap(words[3 * i + 2]))
   }
 
-  @peak_k[lane] = F32.from_bits(words[3 * @points.size])
+  @peak_k[lane] = F32.from_bits(u32.wrap(words[3 * @points.size]))
 }
 
 spec fn only_hardened(before: [PointRows], after: [PointRows]) -> Bool {
@@ -167,7 +176,7 @@ spec fn only_hardened(before: [PointRows], after: [PointRows]) -> Bool {
 }
 
 // A peak is at least this temperature, or else it isn't a number, which counts as overheating.
-spec fn covers(peak_k: F32, kelvin: F32) -> Bool { not peak_k < kelvin }
+spec fn covers(peak_k: F32, kelvin: F64) -> Bool { not peak_k < F32(kelvin) }
 
 spec fn covers_all(peak_k: Row, points: [PointRows]) -> Bool {
   every i in 0..points.size {
@@ -222,8 +231,8 @@ pub simd fn Lanes.advance_minute(edit self, laminate: Laminate, busy: u32) {
     invariant every points in @steps { covers_all(peak_k, points) }
 
     if rates.can_overflow() { cap_exponents(edit @points) }
-    elapsed = F32(done + 1) / F32(laminate.steps_per_minute)
-    setpoint_k = row(k => blend(from_k[k], to_k[k], elapsed))
+    elapsed = F64(done + 1) / F64(laminate.steps_per_minute)
+    setpoint_k = wide_row(k => blend(from_k[k], to_k[k], elapsed))
     is_last = done + 1 == laminate.steps_per_minute
     step(edit @points, edit peak_k, laminate, setpoint_k, rates, @are_late, is_last)
     @steps = proof_only(@steps + [@points])
@@ -246,15 +255,15 @@ pub spec fn PointRows.next_gain(self, lane: Lane) -> F32 {
 }
 
 // A point's temperature with the heat that its resin gives in the next step.
-pub spec fn PointRows.warmed(self, point: Point, lane: Lane) -> F32 {
+pub spec fn PointRows.warmed(self, point: Point, lane: Lane) -> F64 {
   if point.has_resin {
-    @next_gain(lane).mul_add(point.full_cure_rise_k, @kelvin[lane])
+    F64(@next_gain(lane)).mul_add(point.full_cure_rise_k, @kelvin[lane])
   } else {
     @kelvin[lane]
   }
 }
 
-pub spec fn warmed_lane(laminate: Laminate, points: [PointRows], lane: Lane) -> [F32] {
+pub spec fn warmed_lane(laminate: Laminate, points: [PointRows], lane: Lane) -> [F64] {
   opaque
 
   claim result.size == min(points.size, laminate.points.size)
@@ -272,7 +281,7 @@ pub spec fn is_step(
   before: [PointRows],
   after: [PointRows],
   lane: Lane,
-  setpoint_k: F32,
+  setpoint_k: F64,
 ) -> Bool {
   after.size == before.size and every i in 0..after.size {
     identical(
@@ -289,7 +298,7 @@ inline fn step(
   edit points: [PointRows],
   edit peak_k: Row,
   laminate: Laminate,
-  setpoint_k: Row,
+  setpoint_k: WideRow,
   rates: Rates,
   are_late: [Bool],
   is_last: Bool,
@@ -299,7 +308,7 @@ inline fn step(
   claim covers_all(peak_k, points) and never_fell(old peak_k, peak_k)
   claim every k in 0..lane_count { is_step(laminate, old points, points, k, setpoint_k[k]) }
 
-  var swept_k = [laminate.room_k; lane_count]
+  var swept_k = [F64(laminate.room_k); lane_count]
   for i, point in reverse laminate.points {
     invariant only_hardened(old points, points)
     invariant every k in 0..lane_count {
@@ -359,7 +368,7 @@ inline fn with_nans(peak_k: Row, points: [PointRows]) -> Row {
 
   var marked_k = copy peak_k
   for rows in points {
-    marked_k = row(k => if rows.kelvin[k].is_nan() { rows.kelvin[k] } else { marked_k[k] })
+    marked_k = row(k => if rows.kelvin[k].is_nan() { F32.nan() } else { marked_k[k] })
   }
 
   marked_k
@@ -389,7 +398,7 @@ inline fn PointRows.find_exponents(edit self, rates: Rates, is_late: Bool) {
 
 inline fn PointRows.fill_exponents(edit self, rates: Rates, is_late: Bool) {
   for k in 0..lane_count {
-    (first, second) = rates.exponents(@cure_bits[k], @kelvin[k], is_late)
+    (first, second) = rates.exponents(@cure_bits[k], F32(@kelvin[k]), is_late)
     @first_exponent[k] = first
     @second_exponent[k] = second
   }
@@ -402,7 +411,7 @@ fn cap_exponents(edit points: [PointRows]) {
   }
 }
 
-inline fn PointRows.sweep_down(edit self, point: Point, edit above_k: Row) {
+inline fn PointRows.sweep_down(edit self, point: Point, edit above_k: WideRow) {
   claim only_hardened([old self], [self]) and identical(@kelvin, above_k)
   claim every k in 0..lane_count {
     identical(
@@ -421,7 +430,7 @@ inline fn PointRows.sweep_down(edit self, point: Point, edit above_k: Row) {
       hardened = lower(higher(advanced, cure), 1.0)
       @cure_bits[k] = hardened.bits()
       @carry[k] = owed - (advanced - cure)
-      warmed_k[k] = (hardened - cure).mul_add(full_cure_rise_k, warmed_k[k])
+      warmed_k[k] = F64(hardened - cure).mul_add(full_cure_rise_k, warmed_k[k])
     }
   }
 
@@ -432,7 +441,7 @@ inline fn PointRows.sweep_down(edit self, point: Point, edit above_k: Row) {
   @kelvin = above_k
 }
 
-inline fn PointRows.sweep_up(edit self, share: F32, edit below_k: Row, edit peak_k: Row) {
+inline fn PointRows.sweep_up(edit self, share: F64, edit below_k: WideRow, edit peak_k: Row) {
   claim identical(@kelvin, below_k) and @cure_bits == old @cure_bits
   claim every k in 0..lane_count {
     identical(below_k[k], blend((old @kelvin)[k], (old below_k)[k], share))
@@ -445,7 +454,7 @@ inline fn PointRows.sweep_up(edit self, share: F32, edit below_k: Row, edit peak
     below_k[k] = blend(@kelvin[k], below_k[k], share)
 
     // This way round, a peak that isn't a number stays that way.
-    peak_k[k] = higher(below_k[k], peak_k[k])
+    peak_k[k] = higher(F32(below_k[k]), peak_k[k])
   }
 
   @kelvin = below_k

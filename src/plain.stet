@@ -3,7 +3,7 @@ import ./laminate { Laminate, blend, to_kelvin }
 import ./schedule { Schedule }
 import ./verdict { Limits, Outcome, Pass, Trial, verdict }
 
-pub data PointState { kelvin: F32, peak_k: F32, cure: F32, carry: F32 = 0.0 }
+pub data PointState { kelvin: F64, peak_k: F32, cure: F32, carry: F32 = 0.0 }
 
 // The state of each of a laminate's points.
 pub type Profile { pub readonly points: List<PointState> }
@@ -28,20 +28,21 @@ pub fn Profile.new(laminate: Laminate) -> Profile {
   }
 }
 
-fn Profile.step(edit self, laminate: Laminate, setpoint_k: F32) {
+fn Profile.step(edit self, laminate: Laminate, setpoint_k: F64) {
   require @points.size == laminate.points.size
   claim never_softened(old self, self)
 
   // The recorded peak misses no temperature, and forgets none.
   claim every i in 0..@points.size {
-    not @points[i].peak_k < @points[i].kelvin and not @points[i].peak_k < (old @points)[i].peak_k
+    not @points[i].peak_k < F32(@points[i].kelvin)
+      and not @points[i].peak_k < (old @points)[i].peak_k
   }
 
-  var above_k = laminate.room_k
+  var above_k = F64(laminate.room_k)
   for i, point in reverse laminate.points {
     edit state = @points[i]
-    (cure, carry) = laminate.reaction.harden(state.cure, state.carry, state.kelvin)
-    warmed_k = (cure - state.cure).mul_add(point.full_cure_rise_k, state.kelvin)
+    (cure, carry) = laminate.reaction.harden(state.cure, state.carry, F32(state.kelvin))
+    warmed_k = F64(cure - state.cure).mul_add(point.full_cure_rise_k, state.kelvin)
     above_k = blend(warmed_k, above_k, point.share_from_above)
     state.cure = cure
     state.carry = carry
@@ -56,7 +57,7 @@ fn Profile.step(edit self, laminate: Laminate, setpoint_k: F32) {
     }
 
     state.kelvin = below_k
-    state.peak_k = max(state.peak_k, below_k)
+    state.peak_k = max(state.peak_k, F32(below_k))
   }
 }
 
@@ -67,7 +68,7 @@ fn Profile.advanced(take self, laminate: Laminate, schedule: Schedule, minute: I
   from_k = to_kelvin(schedule.setpoint_c(minute - 1))
   to_k = to_kelvin(schedule.setpoint_c(minute))
   for step in 1..=laminate.steps_per_minute {
-    @step(laminate, blend(from_k, to_k, F32(step) / F32(laminate.steps_per_minute)))
+    @step(laminate, blend(from_k, to_k, F64(step) / F64(laminate.steps_per_minute)))
   }
 
   self

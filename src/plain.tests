@@ -25,7 +25,7 @@ fn simulate_hold(job: Job, zone: Zone, hold_c: Int, minutes: Int) -> List<PointS
   profile_after(Laminate(job, zone, 6), schedule, minutes).points
 }
 
-fn celsius_at(state: PointState) -> F64 { F64(to_celsius(state.kelvin)) }
+fn celsius_at(state: PointState) -> F64 { state.kelvin - 273.15 }
 
 test "a slab warms as the Fourier series says" {
   job = Job { ..without_reaction_heat(), search: Search { max_slice_mm: 1.0 } }
@@ -228,7 +228,7 @@ test "at the ends of every range, temperatures stay finite and no colder than th
   if heater.max_c == job.room_c { return }  // Such a job is refused.
 
   for state in simulate_hold(job, zone, heater.max_c, 3) {
-    expect state.kelvin.is_finite() and to_celsius(state.kelvin) > -50.1
+    expect state.kelvin.is_finite() and celsius_at(state) > -50.1
   }
 }
 
@@ -324,9 +324,9 @@ test "however little each step moves, a root keeps all the heat that it's given"
   for _ in 0..300 {
     profile.step(laminate, setpoint_k)
     for i, state in profile.points {
-      above_k = F64(profile.points.get(i + 1)?.kelvin else laminate.room_k)
+      above_k = profile.points.get(i + 1)?.kelvin else F64(laminate.room_k)
       conductance = conductances.get(i) else zone.top_loss_w_per_m2_k
-      flowed_j[i] += conductance * (F64(state.kelvin) - above_k) * step_s
+      flowed_j[i] += conductance * (state.kelvin - above_k) * step_s
     }
   }
 
@@ -334,6 +334,6 @@ test "however little each step moves, a root keeps all the heat that it's given"
     state = profile.points[i]
     reaction_j = F64(state.cure) * nodes[i].resin_kg * 1000.0 * job.resin.heat_j_per_g
     expected_k = (flowed_j[i - 1] - flowed_j[i] + reaction_j) / nodes[i].capacity
-    expect (F64(state.kelvin) - F64(laminate.room_k) - expected_k).abs() < 1e-5
+    expect (state.kelvin - F64(laminate.room_k) - expected_k).abs() < 1e-5
   }
 }

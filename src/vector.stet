@@ -151,7 +151,7 @@ type Walk {
   hottest_k: Row = [0.0; lane_count],  // The highest setpoint of any schedule in each lane's run.
   idle: u32 = u32.max_value(),         // A bit for each lane that has no run.
   waiting: List<Waiting> = [],
-  saved: List<u32> = [],
+  saved: List<u64> = [],
   chains: List<List<Node>> = [],  // Scratch space for `split`.
 }
 

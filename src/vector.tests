@@ -187,7 +187,7 @@ test "a temperature that isn't a number counts as overheating" {
   job = Job { ..blade(), search: coarse_search }
   var trial = Trial(job, job.zones[2])
   expect compare(job, job.zones[2], trial, 0, 1).passes.size == 1
-  trial.half_step.points[1].full_cure_rise_k = F32.nan()
+  trial.half_step.points[1].full_cure_rise_k = F64.nan()
   expect compare(job, job.zones[2], trial, 0, 1) == Judged { overheated: 1 }
 }
 

@@ -14,7 +14,7 @@ expect_checksum() {
 }
 
 expect_checksum '1745411653 5566' "$examples/twelve_zones.json"
-expect_checksum '2181747991 13646061' "$examples/twelve_zones.json" --all
+expect_checksum '1878195370 13646061' "$examples/twelve_zones.json" --all
 
 sed 's/^  "zones"/  "search": { "max_holds": 3, "max_minutes": 360 }, "zones"/' "$examples/blade.json" > three.json
-expect_checksum '3062097052 1466' three.json
+expect_checksum '3986782814 1466' three.json

@@ -1,7 +1,7 @@
 // What it means for a lane to have a ceiling or a floor, and why it still has it after a step.
 part of bounds
 
-spec fn warmed_bound(bound: [BoundRows], lane: Lane) -> [F32] {
+spec fn warmed_bound(bound: [BoundRows], lane: Lane) -> [F64] {
   bound.map(rows => rows.warmed_k[lane])
 }
 
@@ -27,7 +27,7 @@ spec fn same_bound(before: [BoundRows], after: [BoundRows]) -> Bool {
 
 // The bound has been warmed by the resin's most heat, and is in the exact range even so.
 spec fn BoundRows.fits(self, laminate: Laminate, point: Point, lane: Lane) -> Bool {
-  identical(@warmed_k[lane], @most_gain[lane].mul_add(point.full_cure_rise_k, @bound_k[lane]))
+  identical(@warmed_k[lane], F64(@most_gain[lane]).mul_add(point.full_cure_rise_k, @bound_k[lane]))
     and 0.0 <= point.full_cure_rise_k <= max_swing_k
     and in_order(laminate, @bound_k[lane], @warmed_k[lane])
 }
@@ -38,7 +38,7 @@ pub spec fn Bounds.has_ceiling(
   laminate: Laminate,
   points: [PointRows],
   lane: Lane,
-  setpoint_k: F32,
+  setpoint_k: F64,
   ceiling_k: F32,
 ) -> Bool {
   points.size == laminate.points.size
@@ -47,9 +47,8 @@ pub spec fn Bounds.has_ceiling(
     and every i, rows in @rows {
       rows.fits(laminate, laminate.points[i], lane)
         and in_order(laminate, points[i].kelvin[lane], rows.bound_k[lane])
-        and flowed(laminate, warmed_bound(@rows, lane), setpoint_k, i)
-          <= rows.bound_k[lane]
-          <= ceiling_k
+        and flowed(laminate, warmed_bound(@rows, lane), setpoint_k, i) <= rows.bound_k[lane]
+        and F32(rows.bound_k[lane]) <= ceiling_k
     }
 }
 
@@ -60,7 +59,7 @@ pub spec fn Bounds.has_floor(
   laminate: Laminate,
   points: [PointRows],
   lane: Lane,
-  setpoint_k: F32,
+  setpoint_k: F64,
 ) -> Bool {
   points.size == laminate.points.size and points.size == @rows.size and every i, rows in @rows {
     identical(rows.warmed_k[lane], rows.bound_k[lane])
@@ -77,8 +76,8 @@ pub proof fn a_ceiling_lasts(
   before: [PointRows],
   after: [PointRows],
   lane: Lane,
-  setpoint_k: F32,
-  hottest_k: F32,
+  setpoint_k: F64,
+  hottest_k: F64,
   ceiling_k: F32,
 ) {
   require blend_rises_with_its_start(laminate)
@@ -92,7 +91,7 @@ pub proof fn a_ceiling_lasts(
   }
 
   claim bounds.has_ceiling(laminate, after, lane, hottest_k, ceiling_k)
-  claim every rows in after { rows.kelvin[lane] <= ceiling_k }
+  claim every rows in after { F32(rows.kelvin[lane]) <= ceiling_k }
 
   (cool_k, hot_k) = (warmed_lane(laminate, before, lane), warmed_bound(bounds.rows, lane))
   prove every i in 0..before.size { in_order(laminate, cool_k[i], hot_k[i]) } by {
@@ -114,9 +113,9 @@ pub proof fn a_ceiling_lasts(
   }
 }
 
-proof fn heat_keeps_order(gains: (F32, F32), rise_k: Swing, cool_k: F32, hot_k: F32) {
+proof fn heat_keeps_order(gains: (F32, F32), rise_k: Swing, cool_k: F64, hot_k: F64) {
   require 0.0 <= gains.0 <= gains.1 <= 3.0, 200.0 <= cool_k <= hot_k <= 3000.0
-  claim cool_k <= gains.0.mul_add(rise_k, cool_k) <= gains.1.mul_add(rise_k, hot_k)
+  claim cool_k <= F64(gains.0).mul_add(rise_k, cool_k) <= F64(gains.1).mul_add(rise_k, hot_k)
 }
 
 // A lane keeps its floor too, as long as its resin only warms it, and not beyond the exact range. A
@@ -127,8 +126,8 @@ pub proof fn a_floor_lasts(
   before: [PointRows],
   after: [PointRows],
   lane: Lane,
-  setpoint_k: F32,
-  coolest_k: F32,
+  setpoint_k: F64,
+  coolest_k: F64,
 ) {
   require blend_rises_with_its_start(laminate)
   require bounds.has_floor(laminate, before, lane, coolest_k)
