@@ -1,6 +1,17 @@
 # Notes
 
 ## Open questions
+- **Should a plan also have to pass with finer slices, and until its peak settles?** The spec only halves
+  the time step once, and so does the program, which gives no warning if that isn't fine enough. With the
+  example's resin and root heater, 6 mm of pure resin on 8 mm of glass passes a limit of 130 °C at 126 °C,
+  but reaches 132 °C with much finer steps and slices. Faster resins were up to 14 °C hotter than printed.
+- **Should the search try waiting at room temperature?** Here every schedule starts with a ramp. If the
+  example's root is 85 mm thick, none passes, though ten hours unheated and then a ramp to 90 °C would.
+- **How long does a zone have to stay under the limit?** Here it's until `max_minutes`, so that setting
+  changes what passes. To cure the example's root to 50%, 720 gives a plan of 174 minutes. 160 gives one
+  of 160, which opens at 97 °C while the root is still heating up, and would reach 106 °C if left there.
+- **Should a long search be refused, or say how long it will take?** Here it runs in silence. In the
+  example, three holds take about 20 seconds, and each further one is roughly a hundred times as much.
 - **What does a zone do while it waits for the others?** The spec doesn't say. Here it keeps its last
   temperature, and a schedule has to stay under the limit through any such wait.
 - **Does the blade have to cool before the mold opens?** The spec gives no temperature for opening, so
@@ -15,6 +26,7 @@
 4. No passing schedule is shorter than the one that's printed for its zone.
 5. The mold never opens on a zone that's still soft, and no zone scorches while it waits.
 6. No schedule asks a heater to go hotter, or to climb faster, than it can.
+7. However short the time step is, rounding loses none of a slow cure or a slow change in temperature.
 
 ## Other rules
 - A schedule has to stay under the limit until `max_minutes`, even if the mold opens sooner. A peak that
@@ -24,8 +36,8 @@
 - Of equally short schedules, the one with the lowest peak wins, and then the one with the fewest ramps.
 - A schedule that both overheats and stays soft is counted as overheating. One that fails with the full
   time step is counted by how it failed there.
-- The mold's face follows the setpoint as closely as the heater's power allows. The mold stores no heat,
-  unless it's given as a layer with no resin.
+- The mold's face follows the setpoint as closely as the heater's power allows, and the report
+  doesn't say if it falls behind. The mold stores no heat, unless it's given as a layer with no resin.
 - A cure is compared to about seven digits, so one that's within 0.000003 points of 100% counts as 100%.
 - A layer with no resin has nothing to cure, but has to stay under the limit too. One with any resin at
   all has to cure.

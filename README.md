@@ -67,7 +67,10 @@ and its last hold lasts until the zone has cured.
 | `max_slice_mm` | 3 | Layers are cut into slices no thicker than this |
 
 The shortest schedule is often close to the limit, and no margin is added, so put yours in `limit_c`.
-In the example, much finer steps and slices move a peak by about half a degree.
+In the example, much finer steps and slices move a peak by about half a degree. With a fast resin, or a
+layer that's mostly resin, the defaults can put it **over 10 °C too low**, with no warning. So before you
+use a plan, run the job again with a higher `steps_per_minute` and a lower `max_slice_mm`, until its
+peaks stop moving.
 
 ## How the search is fast
 
@@ -85,7 +88,8 @@ about 320 °C in a room at 25 °C.
 
 ## What's proved, and what's tested
 
-All of this is about the simulation. Nothing has been compared with a real blade.
+All of this is about the simulation, with the job's own steps and slices. Nothing shows that those are
+fine enough, and nothing has been compared with a real blade.
 
 ### Proved
 
@@ -93,7 +97,8 @@ In both versions:
 - A step never reverses hardening or takes it past 100%, in the plain version or in any SIMD lane.
 - The limits are the job's, but for rounding to 32-bit floats, and every point of a layer with resin
   has to cure. The halved step has twice as many steps in a minute.
-- No ramp that's tried goes hotter or climbs faster than its heater can.
+- No ramp that's tried is set hotter or faster than its heater's maximum. A heater that lacks the power
+  to follow it falls behind in the simulation.
 - The thermostat never overshoots its setpoint, and uses as much of its power as it needs, and no more
   than it has. Turning the job's watts into that power is only tested.
 - The schedule chosen for a zone is in the list that it's chosen from, and none in that list is shorter.
@@ -142,6 +147,7 @@ If one of these checks failed, the command would stop with exit code 101 and pri
   limits that a schedule only just meets, and in the built program.
 - The temperatures, peaks and rates themselves, which both versions take from the same laminate. They're
   compared with exact solutions and with an independent model in 64-bit floats, and each step's balance
-  of heat is held against the job's own numbers.
+  of heat is held against the job's own numbers. So are the sums over many short steps, of heat and of
+  cure, to show that rounding doesn't pile up.
 - Reading the job, the counts of schedules, how src/main.stet puts the parts together, and the printed
   text, which the tests read back as ramps and holds.
