@@ -32,9 +32,9 @@ AVX2 they're about half as long again.
 
 | Job | Schedules | Plan | With `--all` |
 |-|-|-|-|
-| [examples/blade.json](examples/blade.json) | 97,711 | 0.15 s, 4 MB | 0.45 s, 4 MB |
-| [examples/twelve_zones.json](examples/twelve_zones.json) | 390,844 | 0.6 s, 5 MB | 1.4 s, 6 MB |
-| The first, with three holds in 360 minutes | 3,815,067 | 1.7 s, 6 MB | 3.7 s, 13 MB |
+| [examples/blade.json](examples/blade.json) | 97,711 | 0.25 s, 4 MB | 0.6 s, 4 MB |
+| [examples/twelve_zones.json](examples/twelve_zones.json) | 390,844 | 1 s, 5 MB | 2.5 s, 7 MB |
+| The first, with three holds in 360 minutes | 3,815,067 | 3 s, 7 MB | 6 s, 13 MB |
 
 With `--plain`, the first takes about two minutes.
 
