@@ -7,16 +7,6 @@
   but reaches 132 °C with much finer steps and slices. Faster resins were up to 14 °C hotter than printed.
 - **Should the search try waiting at room temperature?** Here every schedule starts with a ramp. If the
   example's root is 85 mm thick, none passes, though ten hours unheated and then a ramp to 90 °C would.
-- **How long does a zone have to stay under the limit?** Here it's until `max_minutes`, so that setting
-  changes what passes. To cure the example's root to 50%, 720 gives a plan of 174 minutes. 160 gives one
-  of 160, which opens at 97 °C while the root is still heating up, and would reach 106 °C if left there.
-- **Should a long search be refused, or say how long it will take?** Here it runs in silence. In the
-  example, three holds take about 20 seconds, and each further one is roughly a hundred times as much.
-- **What does a zone do while it waits for the others?** The spec doesn't say. Here it keeps its last
-  temperature, and a schedule has to stay under the limit through any such wait.
-- **Does the blade have to cool before the mold opens?** The spec gives no temperature for opening, so
-  the opening time is when the slowest zone has cured, with no time for cooling.
-- **Does heat flow between zones?** The spec only steps it through the thickness, so here it doesn't.
 
 ## Rules that always hold
 1. Hardening never reverses, and never exceeds 100%.
@@ -29,8 +19,11 @@
 7. However short the time step is, rounding loses none of a slow cure or a slow change in temperature.
 
 ## Other rules
-- A schedule has to stay under the limit until `max_minutes`, even if the mold opens sooner. A peak that
-  equals the limit fails.
+- A zone has to stay under the limit until `max_minutes`, even if the mold opens sooner, and no longer.
+  A peak that equals the limit fails.
+- A zone that has cured keeps its last temperature until the mold opens.
+- The opening time is when the slowest zone has cured, and allows no time for cooling.
+- No heat flows between zones.
 - A schedule's time is in whole minutes. It's the later of its cure times with the two time steps, and
   never before its last ramp ends. Ramps are rounded up to whole minutes, and never go down.
 - Of equally short schedules, the one with the lowest peak wins, and then the one with the fewest ramps.
@@ -46,5 +39,5 @@
 - If a zone has no passing schedule, the other zones are still printed, but there's no opening time.
 - A job is refused if it has an unknown field, a number outside the ranges in src/job.stet, two zones of
   one name, or a zone with no resin.
-- A job is also refused if a zone has 2^55 schedules or more, which would take centuries. `--plain`
-  doesn't count them first, and just runs.
+- A long search is neither refused nor announced. The one exception is a zone with 2^55 schedules or
+  more, which are too many to number, so its job is refused. `--plain` doesn't count them, and just runs.

@@ -72,6 +72,9 @@ layer that's mostly resin, the defaults can put it **over 10 °C too low**, with
 use a plan, run the job again with a higher `steps_per_minute` and a lower `max_slice_mm`, until its
 peaks stop moving.
 
+A zone has to stay under the limit until `max_minutes`, and no longer. So a low cure target with a short
+`max_minutes` can open the mold on a zone that's still heating up.
+
 ## How the search is fast
 
 It takes the plain version's steps, to the last bit, but far fewer of them.
