@@ -1,5 +1,7 @@
 // These tests run the real main on a simulated machine.
+import json
 import server/scenarios { CommandResult, run_command, start_command }
+import ./samples { pool_job }
 
 const panel_bytes: [u8] = embed "../examples/panel.json"
 
@@ -110,5 +112,33 @@ test "a search with too many schedules to number is refused" with scenarios {
       exit_code: 2,
       stderr: "cureplan: the search has too many schedules to ever finish\n",
     }
+  })
+}
+
+fn run_job(given: Job, options: Str = "") -> CommandResult {
+  run_command("- {options}", input: json.encode(given))
+}
+
+const pool_plan = """
+  Zone pool: 147 min (2 h 27 min)
+    25 of 42 schedules pass, 5 overheat, 12 stay soft
+
+    minute  heater
+    0       ramp to 70 °C in 45 min
+    45      hold 102 min
+
+    layer  thickness  peak       cure at 147 min
+    glass  4 mm       110.78 °C  96.30%
+    resin  6 mm       112.51 °C  95.01%
+
+  Open the mold after 147 min (2 h 27 min).
+  Warning: zone pool peaks at 130.2 °C with finer steps and slices.
+  Raise steps_per_minute, lower max_slice_mm, and plan again.
+
+  """
+
+test "a plan that scorches with finer steps and slices gets a warning" with scenarios {
+  with_tool(() => {
+    expect run_job(pool_job()) == CommandResult { exit_code: 4, stdout: pool_plan }
   })
 }

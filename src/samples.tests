@@ -11,6 +11,26 @@ pub fn blade() -> Job {
   parse(blade_bytes) catch e { panic("{e.message}") }
 }
 
+// A pool of pure resin on glass, whose peak the default steps and slices put far too low.
+pub fn pool_job() -> Job {
+  var job = Job { ..blade(), limit_c: 130, search: Search { max_holds: 1 } }
+  job.materials["resin"] = Material {
+    conductivity_w_per_m_k: 0.2,
+    density_kg_per_m3: 1150.0,
+    specific_heat_j_per_kg_k: 1600.0,
+    resin_mass_percent: 100.0,
+  }
+
+  job.zones = [on_root_heater("pool", [("glass", 4.0), ("resin", 6.0)])]
+  job
+}
+
+// The example's root, with another name and layers of these materials and thicknesses.
+pub fn on_root_heater(name: Str, plies: [(Str, F64)]) -> Zone {
+  layers = plies.map(((material, thickness_mm)) => Layer { material, thickness_mm })
+  Zone { ..blade().zones[0], name, layers }
+}
+
 pub const strong_heater = Heater {
   max_c: 90,
   max_ramp_c_per_hour: 600,
