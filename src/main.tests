@@ -1,7 +1,11 @@
 // These tests run the real main on a simulated machine.
 import json
+import sim
 import server/scenarios { CommandResult, run_command, start_command }
-import ./samples { pool_job }
+import ./job { Layer, Search }
+import ./laminate { Laminate }
+import ./plain { profile_after }
+import ./samples { any_real_resin, on_root_heater, pool_job }
 
 const panel_bytes: [u8] = embed "../examples/panel.json"
 
@@ -140,5 +144,80 @@ const pool_plan = """
 test "a plan that scorches with finer steps and slices gets a warning" with scenarios {
   with_tool(() => {
     expect run_job(pool_job()) == CommandResult { exit_code: 4, stdout: pool_plan }
+  })
+}
+
+// The peak of a zone's chosen schedule in the finer run, if it has one. Each quarter of a slice is
+// a layer of its own here, so that this doesn't rely on how the program cuts them.
+fn finer_peak_c(given: Job, zone: Zone) -> F32? {
+  chosen = try search.plain_search(given, zone).summary().shortest
+  var layers = List<Layer>()
+  for layer in zone.layers {
+    var slices = 1
+    while layer.thickness_mm / F64(slices) > given.search.max_slice_mm { slices += 1 }
+    layers.grow_by(4 * slices, Layer {
+      ..layer,
+      thickness_mm: layer.thickness_mm / F64(4 * slices),
+    })
+  }
+
+  finer = Laminate(given, Zone { ..zone, layers }, 8 * given.search.steps_per_minute)
+  points = profile_after(finer, chosen.schedule, given.search.max_minutes).points
+  (try points.map(point => point.peak_k).max()) - 273.15
+}
+
+// Pools of resin with coarse steps and slices. The limit is just either side of one's finer peak.
+fn any_pools(zone_count: Int) -> Job {
+  var given = pool_job()
+  given.resin = sim.one_of([given.resin, any_real_resin()])
+  given.min_cure_percent = sim.one_of([60.0, 10.0, 90.0])
+  given.zones = List.filled_by(zone_count, i => {
+    on_root_heater("pool {i}", [
+      ("glass", sim.one_of([4.0, 0.5, 7.0])),
+      ("resin", F64(2 + Sim.below(7))),
+    ])
+  })
+
+  given.search = Search {
+    max_minutes: 150 - Sim.below(100),
+    temperature_step_c: 15,
+    hold_step_minutes: 50,
+    ramp_speeds: 1,
+    steps_per_minute: 1 + Sim.below(2),
+    max_slice_mm: sim.one_of([5.0, 3.0, 20.0]),
+  }
+
+  if finer_peak_c(given, sim.one_of(given.zones)) is some(peak_c) {
+    given.limit_c = peak_c.floor().to_int_clamped(given.room_c + 1, 999) + Sim.below(2)
+  }
+
+  given
+}
+
+test "a zone gets a warning exactly when its finer run reaches the limit" (extra_zones: u8)
+    with scenarios {
+  given = any_pools(1 + extra_zones % 3)
+  var expected = List<Text>(), has_plan = true
+  for zone in given.zones {
+    peak_c = finer_peak_c(given, zone)
+    has_plan &= peak_c is not none
+    if peak_c is some(celsius) and celsius >= F32(given.limit_c) {
+      expected.push(
+        "Warning: zone {zone.name} peaks at {celsius.to_fixed(1)} °C with finer steps and slices."
+      )
+    }
+  }
+
+  if not expected.is_empty() {
+    expected.push("Raise steps_per_minute, lower max_slice_mm, and plan again.")
+  }
+
+  with_tool(() => {
+    ran = run_job(given, sim.one_of(["", "--all", "--plain", "--all --plain"]))
+    lines = ran.stdout.lines().map(line => "{line}")
+    opening = lines.find_where(line => line.starts_with("Open ") or line.starts_with("The mold "))
+      else panic("a line should say when the mold opens")
+    expect lines[opening + 1..] == expected
+    expect ran.exit_code == if not has_plan { 1 } else if expected.is_empty() { 0 } else { 4 }
   })
 }
