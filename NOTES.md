@@ -1,10 +1,6 @@
 # Notes
 
 ## Open questions
-- **Should a plan also have to pass with finer slices, and until its peak settles?** The spec only halves
-  the time step once, and so does the program, which gives no warning if that isn't fine enough. With the
-  example's resin and root heater, 6 mm of pure resin on 8 mm of glass passes a limit of 130 °C at 126 °C,
-  but reaches 132 °C with much finer steps and slices. Faster resins were up to 14 °C hotter than printed.
 - **Should the search try waiting at room temperature?** Here every schedule starts with a ramp. If the
   example's root is 85 mm thick, none passes, though ten hours unheated and then a ramp to 90 °C would.
 
@@ -17,6 +13,8 @@
 5. The mold never opens on a zone that's still soft, and no zone scorches while it waits.
 6. No schedule asks a heater to go hotter, or to climb faster, than it can.
 7. However short the time step is, rounding loses none of a slow cure or a slow change in temperature.
+8. A zone gets a warning exactly when the finer run of its printed schedule reaches the limit. That run
+   changes nothing else: not what passes, the choice, or the opening time.
 
 ## Other rules
 - A zone has to stay under the limit until `max_minutes`, even if the mold opens sooner, and no longer.
@@ -37,6 +35,8 @@
 - The table of layers has each one's worst values with either time step, up to the opening time. The
   peaks that `--all` lists go on to `max_minutes`.
 - If a zone has no passing schedule, the other zones are still printed, but there's no opening time.
+  They still get their warnings, and the exit code stays 1.
+- Warnings go to standard output, after the plan, in the job's order of zones.
 - A job is refused if it has an unknown field, a number outside the ranges in src/job.stet, two zones of
   one name, or a zone with no resin.
 - A long search is neither refused nor announced. The one exception is a zone with 2^55 schedules or

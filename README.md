@@ -25,7 +25,7 @@ Open the mold after 252 min (4 h 12 min).
 
 `--all` also lists every passing schedule, and `--plain` uses the slow, plain simulation in place of
 the SIMD one. The exit code is 0 for a plan, 1 if some zone has no passing schedule, 2 for a bad job
-or option, and 3 if the output was lost.
+or option, 3 if the output was lost, and 4 for a plan with a [warning](#the-finer-run).
 
 These times are for four cores with AVX-512, on a shared machine where they vary by a quarter. With
 AVX2 they're about half as long again.
@@ -67,13 +67,28 @@ and its last hold lasts until the zone has cured.
 | `max_slice_mm` | 3 | Layers are cut into slices no thicker than this |
 
 The shortest schedule is often close to the limit, and no margin is added, so put yours in `limit_c`.
-In the example, much finer steps and slices move a peak by about half a degree. With a fast resin, or a
-layer that's mostly resin, the defaults can put it **over 10 °C too low**, with no warning. So before you
-use a plan, run the job again with a higher `steps_per_minute` and a lower `max_slice_mm`, until its
-peaks stop moving.
 
 A zone has to stay under the limit until `max_minutes`, and no longer. So a low cure target with a short
 `max_minutes` can open the mold on a zone that's still heating up.
+
+## The finer run
+
+In the example, much finer steps and slices move a peak by about half a degree. With a fast resin, or a
+layer that's mostly resin, the defaults can put it **over 10 °C too low**. So each zone's chosen schedule
+is run once more, to `max_minutes`, with eight times `steps_per_minute` and each slice cut into four. If
+any point then reaches `limit_c`, the plan ends with a warning:
+
+```text
+Warning: zone pool peaks at 130.2 °C with finer steps and slices.
+Raise steps_per_minute, lower max_slice_mm, and plan again.
+```
+
+There's no tolerance, so examples/twelve_zones.json gets one for a tenth of a degree. The plan itself
+isn't changed.
+
+This is one finer run, of the chosen schedule's peak alone. Still finer steps and slices can give a
+higher peak, so a plan with no warning can still be over the limit. It doesn't check the cure, or the
+other schedules that `--all` lists.
 
 ## How the search is fast
 
@@ -91,8 +106,8 @@ about 320 °C in a room at 25 °C.
 
 ## What's proved, and what's tested
 
-All of this is about the simulation, with the job's own steps and slices. Nothing shows that those are
-fine enough, and nothing has been compared with a real blade.
+All of this is about the simulation, with the job's own steps and slices or the finer run's. Nothing
+shows that those are fine enough, and nothing has been compared with a real blade.
 
 ### Proved
 
@@ -106,6 +121,9 @@ In both versions:
   than it has. Turning the job's watts into that power is only tested.
 - The schedule chosen for a zone is in the list that it's chosen from, and none in that list is shorter.
 - The opening time is when the last of the chosen schedules ends.
+- A zone's warning is made exactly when a point reaches the limit by `max_minutes` in the finer run of its
+  chosen schedule. That run has eight times the job's steps, and four times each layer's slices. Printing
+  the warning, its figure and the exit code are only tested.
 
 In the plain version:
 - A schedule passes exactly when every simulated point cures enough and its recorded peak stays under

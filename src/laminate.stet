@@ -8,7 +8,7 @@
 //
 // Temperatures are stepped in 64-bit floats, since a thick layer can move by less than a 32-bit
 // one's last place in a step. The reaction's rate and the peaks take them rounded to 32 bits.
-import ./job { Job, Zone, max_steps_per_minute }
+import ./job { Job, Layer, Zone, max_steps_per_minute }
 import ./reaction { Reaction }
 
 const zero_c_in_kelvin: F32 = 273.15
@@ -39,8 +39,12 @@ pub fn Point.start_cure(self) -> F32 {
 // The points on a layer's two faces. Neighboring layers share the one between them.
 pub data Span { first: Size, last: Size }
 
-// Up to twice what a job may ask for, because of the halved step.
-type StepCount = Int where 1 <= it <= 2 * max_steps_per_minute
+// The finer run cuts each of the job's steps, and each of its slices, into this many equal parts.
+const finer_step_parts = 8
+const finer_slice_parts = 4
+
+type StepCount = Int where 1 <= it <= finer_step_parts * max_steps_per_minute
+type SliceParts = Int where 1 <= it <= finer_slice_parts
 
 pub data Laminate {
   points: List<Point>,
@@ -78,10 +82,23 @@ spec fn touches_resin(job: Job, zone: Zone, spans: [Span], point: Int) -> Bool {
   }
 }
 
-pub fn Laminate.new(job: Job, zone: Zone, steps_per_minute: StepCount) -> Laminate {
+// Each layer has this many slices for each one that the job asks for.
+spec fn are_cut(job: Job, zone: Zone, spans: [Span], parts: Int) -> Bool {
+  every i, span in spans {
+    zone.layers.get(i) is some(layer) and span.last - span.first == parts * slice_count(job, layer)
+  }
+}
+
+pub fn Laminate.new(
+  job: Job,
+  zone: Zone,
+  steps_per_minute: StepCount,
+  slice_parts: SliceParts = 1,
+) -> Laminate {
   claim result.steps_per_minute == steps_per_minute
   claim (F64(result.room_k) - (F64(job.room_c) + 273.15)).abs() <= 0.001
   claim result.layers.size == zone.layers.size and are_stacked(result.layers, result.points.size)
+  claim are_cut(job, zone, result.layers, slice_parts)
 
   // No layer's resin is left out of what has to cure.
   claim every i, point in result.points {
@@ -89,7 +106,7 @@ pub fn Laminate.new(job: Job, zone: Zone, steps_per_minute: StepCount) -> Lamina
   }
 
   step_seconds = 60.0 / F64(steps_per_minute)
-  (lumps, layers) = slice_layers(job, zone)
+  (lumps, layers) = slice_layers(job, zone, slice_parts)
 
   // `above` is the heat that a point passes upward in a step, for each kelvin that it's hotter than
   // the blend of what's above it. With its own capacity, that makes its `inertia`.
@@ -122,8 +139,22 @@ pub fn Laminate.new(job: Job, zone: Zone, steps_per_minute: StepCount) -> Lamina
   }
 }
 
-pub fn slice_layers(job: Job, zone: Zone) -> (List<Lump>, List<Span>) {
+// The zone as the finer run of its chosen schedule simulates it.
+pub fn Laminate.finer(job: Job, zone: Zone) -> Laminate {
+  claim result.steps_per_minute == 8 * job.search.steps_per_minute
+  claim result.layers.size == zone.layers.size and are_cut(job, zone, result.layers, 4)
+
+  Laminate(job, zone, finer_step_parts * job.search.steps_per_minute, finer_slice_parts)
+}
+
+fn slice_count(job: Job, layer: Layer) -> Int {
+  (layer.thickness_mm / job.search.max_slice_mm).ceil().to_int(1, 10_000)
+    else panic("both lengths have ranges")
+}
+
+pub fn slice_layers(job: Job, zone: Zone, parts: SliceParts = 1) -> (List<Lump>, List<Span>) {
   claim result.1.size == zone.layers.size and are_stacked(result.1, result.0.size)
+  claim are_cut(job, zone, result.1, parts)
   claim every i, lump in result.0 {
     if touches_resin(job, zone, result.1, i) { lump.has_resin }
   }
@@ -136,8 +167,7 @@ pub fn slice_layers(job: Job, zone: Zone) -> (List<Lump>, List<Span>) {
     }
 
     material = job.material_of(layer)
-    slices = (layer.thickness_mm / job.search.max_slice_mm).ceil().to_int(1, 10_000)
-      else panic("both lengths have ranges")
+    slices = parts * slice_count(job, layer)
     slice_m = layer.thickness_mm / 1000.0 / F64(slices)
     half_kg = material.density_kg_per_m3 * slice_m / 2.0
     capacity = half_kg * material.specific_heat_j_per_kg_k

@@ -24,6 +24,7 @@ Options is cli.Cli { job_file as "JOB" }
 const no_schedule_code: u8 = 1
 const bad_input_code: u8 = 2
 const lost_output_code: u8 = 3
+const warning_code: u8 = 4
 
 fn read_job(file: cli.FileOrDash) -> Job {
   source = io.reader_or_stdin(file.path()).read_all() catch e { fail InvalidJob { message: "{e}" } }
@@ -55,6 +56,10 @@ fn plan(given: Job, options: Options) -> u8 {
     report.zone_text(given, given.zones[i], found[i].0, opening_minute)
   })
 
+  warnings = parallel
+    .filled_by(found.size, i => report.warning_line(given, given.zones[i], found[i].0))
+    .filter_map(line => copy line)
+
   io.with_stdout(print => {
     for i, (summary, passes) in found {
       print(texts[i])
@@ -69,9 +74,17 @@ fn plan(given: Job, options: Options) -> u8 {
     }
 
     print(report.opening_line(opening_minute))
+    for warning in warnings { print(warning) }
+    if not warnings.is_empty() { print(report.advice_line) }
   })
 
-  if opening_minute is none { no_schedule_code } else { 0 }
+  if opening_minute is none {
+    no_schedule_code
+  } else if warnings.is_empty() {
+    0
+  } else {
+    warning_code
+  }
 }
 
 fn main() -> u8 {

@@ -147,6 +147,105 @@ test "a plan that scorches with finer steps and slices gets a warning" with scen
   })
 }
 
+test "planned again with finer ones, it gets a cooler schedule and no warning" with scenarios {
+  search = Search { max_holds: 1, max_minutes: 240, steps_per_minute: 24, max_slice_mm: 0.5 }
+  stdout = """
+    Zone pool: 177 min (2 h 57 min)
+      6 of 42 schedules pass, 6 overheat, 30 stay soft
+
+      minute  heater
+      0       ramp to 95 °C in 140 min
+      140     hold 37 min
+
+      layer  thickness  peak      cure at 177 min
+      glass  4 mm       95.00 °C  98.49%
+      resin  6 mm       90.56 °C  95.06%
+
+    Open the mold after 177 min (2 h 57 min).
+
+    """
+  with_tool(() => {
+    expect run_job(Job { ..pool_job(), search }) == CommandResult { stdout }
+  })
+}
+
+test "the finer run goes on after the mold has opened" with scenarios {
+  search = Search { max_holds: 1, max_minutes: 120 }
+  stdout = """
+    Zone pool: 57 min
+      16 of 34 schedules pass, 5 overheat, 13 stay soft
+
+      minute  heater
+      0       ramp to 70 °C in 45 min
+      45      hold 12 min
+
+      layer  thickness  peak      cure at 57 min
+      glass  4 mm       82.08 °C  42.27%
+      resin  6 mm       88.54 °C  37.31%
+
+    Open the mold after 57 min.
+    Warning: zone pool peaks at 130.2 °C with finer steps and slices.
+    Raise steps_per_minute, lower max_slice_mm, and plan again.
+
+    """
+  with_tool(() => {
+    expect run_job(Job { ..pool_job(), min_cure_percent: 35.0, search }, "--plain")
+      == CommandResult { exit_code: 4, stdout }
+  })
+}
+
+test "if a zone has no schedule, the others still get their warnings, in order" with scenarios {
+  var given = Job { ..pool_job(), search: Search { max_holds: 1, max_minutes: 240 } }
+  given.zones.push(on_root_heater("root", [("gelcoat", 0.6), ("glass", 120.0)]))
+  given.zones.push(on_root_heater("skin", [("glass", 3.0)]))
+  given.zones.push(on_root_heater("bead", [("glass", 5.05), ("resin", 5.0)]))
+  stdout = """
+    Zone pool: 147 min (2 h 27 min)
+      7 of 42 schedules pass, 5 overheat, 30 stay soft
+
+      minute  heater
+      0       ramp to 70 °C in 45 min
+      45      hold 102 min
+
+      layer  thickness  peak       cure at 147 min
+      glass  4 mm       110.78 °C  96.30%
+      resin  6 mm       112.51 °C  95.01%
+
+    Zone root: no schedule passes
+      0 of 42 schedules pass, 30 overheat, 12 stay soft
+
+    Zone skin: 100 min (1 h 40 min)
+      17 of 42 schedules pass, 0 overheat, 25 stay soft
+
+      minute  heater
+      0       ramp to 95 °C in 70 min
+      70      hold 30 min
+
+      layer  thickness  peak      cure at 100 min
+      glass  3 mm       95.00 °C  95.06%
+
+    Zone bead: 77 min (1 h 17 min)
+      7 of 42 schedules pass, 4 overheat, 31 stay soft
+
+      minute  heater
+      0       ramp to 75 °C in 50 min
+      50      hold 27 min
+
+      layer  thickness  peak       cure at 77 min
+      glass  5.05 mm    127.10 °C  95.07%
+      resin  5 mm       127.43 °C  95.73%
+
+    The mold has no opening time, since a zone has no schedule.
+    Warning: zone pool peaks at 130.2 °C with finer steps and slices.
+    Warning: zone bead peaks at 134.8 °C with finer steps and slices.
+    Raise steps_per_minute, lower max_slice_mm, and plan again.
+
+    """
+  with_tool(() => {
+    expect run_job(given) == CommandResult { exit_code: 1, stdout }
+  })
+}
+
 // The peak of a zone's chosen schedule in the finer run, if it has one. Each quarter of a slice is
 // a layer of its own here, so that this doesn't rely on how the program cuts them.
 fn finer_peak_c(given: Job, zone: Zone) -> F32? {

@@ -14,6 +14,13 @@ spec fn never_softened(before: Profile, after: Profile) -> Bool {
     and every i in 0..before.points.size { before.points[i].cure <= after.points[i].cure }
 }
 
+// A peak that isn't a number stays that way, and counts as overheating.
+spec fn no_peak_fell(before: Profile, after: Profile) -> Bool {
+  after.points.size == before.points.size and every i in 0..before.points.size {
+    before.points[i].peak_k <= after.points[i].peak_k or after.points[i].peak_k.is_nan()
+  }
+}
+
 pub fn Profile.new(laminate: Laminate) -> Profile {
   claim result.points.size == laminate.points.size
   claim every i, state in result.points {
@@ -33,10 +40,8 @@ fn Profile.step(edit self, laminate: Laminate, setpoint_k: F64) {
   claim never_softened(old self, self)
 
   // The recorded peak misses no temperature, and forgets none.
-  claim every i in 0..@points.size {
-    not @points[i].peak_k < F32(@points[i].kelvin)
-      and not @points[i].peak_k < (old @points)[i].peak_k
-  }
+  claim every state in @points { not state.peak_k < F32(state.kelvin) }
+  claim no_peak_fell(old self, self)
 
   var above_k = F64(laminate.room_k)
   for i, point in reverse laminate.points {
@@ -63,7 +68,7 @@ fn Profile.step(edit self, laminate: Laminate, setpoint_k: F64) {
 
 // Returns the profile a minute later, where that minute ends at `minute`.
 fn Profile.advanced(take self, laminate: Laminate, schedule: Schedule, minute: Int) -> Profile {
-  claim never_softened(old self, result)
+  claim never_softened(old self, result) and no_peak_fell(old self, result)
 
   from_k = to_kelvin(schedule.setpoint_c(minute - 1))
   to_k = to_kelvin(schedule.setpoint_c(minute))
@@ -182,6 +187,26 @@ pub fn profile_at_opening(
   }
 
   if profile.is_cured(limits) { profile } else { none }
+}
+
+// Returns the highest temperature up to max_minutes, if it reaches the limit. Unlike `outcome`,
+// this goes on after it has.
+pub fn overheated_peak_k(laminate: Laminate, limits: Limits, schedule: Schedule) -> F32? {
+  spec end = limits.max_minutes
+  claim (result is none) == stays_cool(laminate, limits, schedule, end)
+  claim if result is some(peak_k) {
+    not peak_k < limits.limit_k and identical(peak_k, profile_at(laminate, schedule, end).peak_k())
+  }
+
+  var profile = Profile(laminate)
+  for done in 0..limits.max_minutes {
+    invariant if profile.stayed_cool(limits) { stays_cool(laminate, limits, schedule, done) }
+
+    profile = profile.advanced(laminate, schedule, done + 1)
+    prove identical(profile, profile_at(laminate, schedule, done + 1))
+  }
+
+  if profile.stayed_cool(limits) { none } else { profile.peak_k() }
 }
 
 pub fn judge(trial: Trial, schedule: Schedule) -> Outcome {

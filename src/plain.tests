@@ -129,6 +129,7 @@ test "a root that warms for two days isn't called cured too soon" {
 test "the thickest layer can be cut into the thinnest slices" {
   job = Job { ..blade(), search: Search { max_slice_mm: 0.1 } }
   expect Laminate(job, slab(1000.0, strong_heater), 1).points.size == 10_001
+  expect Laminate.finer(job, slab(1000.0, strong_heater)).points.size == 40_001
 }
 
 test "each zone of the example behaves as the independent model says" {
@@ -168,6 +169,14 @@ test "a temperature that only reaches the limit isn't under it" {
   job = without_reaction_heat()
   expect judge_hold(Job { ..job, limit_c: 90 }, slab(1.0, strong_heater), 90) == :overheats
   expect judge_hold(Job { ..job, limit_c: 91 }, slab(1.0, strong_heater), 90) is :passes(_)
+}
+
+test "so it is in a run that goes on after overheating" {
+  job = Job { ..without_reaction_heat(), limit_c: each(90, 91), search: Search { max_minutes: 20 } }
+  trial = Trial(job, slab(1.0, strong_heater))
+  schedule = Schedule(strong_heater, 25).then(0, 90, 1)
+  expect overheated_peak_k(trial.full_step, trial.limits, schedule)
+    == if job.limit_c == 90 { to_kelvin(90.0) } else { none }
 }
 
 test "under a blanket, the root scorches even at 35 °C, as the independent model agrees" {
@@ -227,7 +236,9 @@ test "at the ends of every range, temperatures stay finite and no colder than th
   zone = slab(if is_thick { 1000.0 } else { 0.001 }, heater, if is_insulated { 0.0 } else { 1e9 })
   if heater.max_c == job.room_c { return }  // Such a job is refused.
 
-  for state in simulate_hold(job, zone, heater.max_c, 3) {
+  schedule = Schedule(heater, job.room_c).then(0, heater.max_c, 1)
+  finer = profile_after(Laminate.finer(job, zone), schedule, 3).points
+  for state in simulate_hold(job, zone, heater.max_c, 3) + finer {
     expect state.kelvin.is_finite() and celsius_at(state) > -50.1
   }
 }
@@ -292,7 +303,7 @@ test "in generated roots, each step balances every point's heat and keeps to the
 test "however little each step adds, a cure grows by the sum of its rates" (_: u8) {
   resin = Resin { ..any_real_resin(), heat_j_per_g: 0.0 }
   job = Job { ..blade(), room_c: Sim.below(120) - 20, resin }
-  steps_per_minute = sim.one_of([120, 1, 12, 40])
+  steps_per_minute = sim.one_of([120, 1, 12, 40, 480])
   laminate = Laminate(job, slab(1.0, strong_heater), steps_per_minute)
 
   var profile = Profile(laminate)
@@ -313,7 +324,7 @@ test "however little each step moves, a root keeps all the heat that it's given"
   var job = any_root_job(1 + extra_plies % 3)
   job.resin.heat_j_per_g *= sim.one_of([0.001, 1.0])
   zone = job.zones[0]
-  steps_per_minute = sim.one_of([120, 1, 12, 40])
+  steps_per_minute = sim.one_of([120, 1, 12, 40, 480])
   step_s = 60.0 / F64(steps_per_minute)
   laminate = Laminate(job, zone, steps_per_minute)
   (nodes, conductances) = reference.slice(job, zone)

@@ -1,9 +1,9 @@
 // The text that the command prints.
 import unicode
 import ./job { Job, Zone }
-import ./laminate { to_celsius }
+import ./laminate { Laminate, to_celsius }
 import ./listing { Listing, Ranked }
-import ./plain { can_open_with_both_steps, profile_at_opening }
+import ./plain { can_open_with_both_steps, overheated_peak_k, profile_at_opening, stays_cool }
 import ./search { Passing, Summary }
 import ./verdict { Pass, Trial }
 
@@ -135,6 +135,25 @@ pub fn opening_line(opening_minute: Size?) -> Text {
     opening_minute else return "The mold has no opening time, since a zone has no schedule.\n"
   "Open the mold after {duration_text(minute)}.\n"
 }
+
+// Runs a zone's chosen schedule with finer steps and slices, and warns if it then overheats.
+pub fn warning_line(job: Job, zone: Zone, summary: Summary) -> Text? {
+  claim (result is not none)
+    == (summary.shortest is some(chosen)
+      and not stays_cool(
+        Laminate.finer(job, zone),
+        Trial(job, zone).limits,
+        chosen.schedule,
+        job.search.max_minutes,
+      ))
+
+  best = try summary.shortest
+  peak_k = try overheated_peak_k(Laminate.finer(job, zone), Trial(job, zone).limits, best.schedule)
+  "Warning: zone {zone.name} peaks at {to_celsius(peak_k).to_fixed(1)} °C "
+    + "with finer steps and slices.\n"
+}
+
+pub const advice_line = "Raise steps_per_minute, lower max_slice_mm, and plan again.\n"
 
 fn duration_text(minutes: Size) -> Text {
   if minutes < 60 { "{minutes} min" } else { "{minutes} min ({minutes / 60} h {minutes % 60} min)" }

@@ -7,14 +7,18 @@ set -eu
 examples=$(dirname "$0")/../examples
 
 expect_checksum() {
-  expected=$1
-  shift
-  "$PROGRAM" "$@" > out
+  expected_code=$1
+  expected=$2
+  shift 2
+  code=0
+  "$PROGRAM" "$@" > out || code=$?
+  [ "$code" = "$expected_code" ] || { echo "$*: expected exit code $expected_code, but got $code"; exit 1; }
   [ "$(cksum < out)" = "$expected" ] || { echo "$*: the output has changed"; grep -A 1 '^Zone' out; exit 1; }
 }
 
-expect_checksum '1745411653 5566' "$examples/twelve_zones.json"
-expect_checksum '1878195370 13646061' "$examples/twelve_zones.json" --all
+# One of the twelve zones is a tenth of a degree over the limit in the finer run.
+expect_checksum 4 '1302606283 5696' "$examples/twelve_zones.json"
+expect_checksum 4 '1083730380 13646191' "$examples/twelve_zones.json" --all
 
 sed 's/^  "zones"/  "search": { "max_holds": 3, "max_minutes": 360 }, "zones"/' "$examples/blade.json" > three.json
-expect_checksum '3986782814 1466' three.json
+expect_checksum 0 '3986782814 1466' three.json
