@@ -5,7 +5,7 @@ import server/scenarios { CommandResult, run_command, start_command }
 import ./job { Layer, Search }
 import ./laminate { Laminate }
 import ./plain { profile_after }
-import ./samples { any_real_resin, on_root_heater, pool_job }
+import ./samples { any_real_resin, blade, on_root_heater, pool_job }
 
 const panel_bytes: [u8] = embed "../examples/panel.json"
 
@@ -318,5 +318,42 @@ test "a zone gets a warning exactly when its finer run reaches the limit" (extra
       else panic("a line should say when the mold opens")
     expect lines[opening + 1..] == expected
     expect ran.exit_code == if not has_plan { 1 } else if expected.is_empty() { 0 } else { 4 }
+  })
+}
+
+fn thick_root(search: Search) -> Job {
+  Job { ..blade(), zones: [on_root_heater("root", [("gelcoat", 0.6), ("glass", 85.0)])], search }
+}
+
+test "a thick root waits at room temperature before its first ramp" with scenarios {
+  search = Search {
+    max_minutes: 480,
+    temperature_step_c: 35,
+    hold_step_minutes: 120,
+    ramp_speeds: 1,
+  }
+
+  stdout = """
+    Zone root: 333 min (5 h 33 min)
+      3 of 11 schedules pass, 7 overheat, 1 stay soft
+
+      minute  heater
+      0       wait 240 min at 25 °C
+      240     ramp to 95 °C in 70 min
+      310     hold 23 min
+
+      layer    thickness  peak      cure at 333 min
+      gelcoat  0.6 mm     95.18 °C  no resin
+      glass    85 mm      95.38 °C  95.03%
+
+      333 min, peak 95.38 °C: wait 240 min at 25 °C, ramp to 95 °C in 70 min, hold 23 min
+      453 min, peak 95.00 °C: wait 360 min at 25 °C, ramp to 95 °C in 70 min, hold 23 min
+      468 min, peak 93.28 °C: wait 240 min at 25 °C, ramp to 60 °C in 35 min, hold 193 min
+
+    Open the mold after 333 min (5 h 33 min).
+
+    """
+  with_tool(() => {
+    expect run_job(thick_root(search), "--all") == CommandResult { stdout }
   })
 }
