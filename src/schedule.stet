@@ -134,8 +134,14 @@ spec fn is_wanted(job: Job, heater: Heater, ramp: Ramp) -> Bool {
 }
 
 spec fn can_follow(job: Job, heater: Heater, earlier: [Ramp], ramp: Ramp) -> Bool {
-  if not is_wanted(job, heater, ramp) or earlier.size >= job.search.max_holds { return false }
-  last = earlier.last() else return ramp.from_c == job.room_c and ramp.start_minute == 0
+  // A wait before the first ramp counts as a hold.
+  waits = Int((earlier.first() else ramp).start_minute > 0)
+  if not is_wanted(job, heater, ramp) or waits + earlier.size >= job.search.max_holds {
+    return false
+  }
+
+  last = earlier.last()
+    else return ramp.from_c == job.room_c and ramp.start_minute % job.search.hold_step_minutes == 0
   hold_minutes = ramp.start_minute - last.end_minute
   ramp.from_c == last.to_c and hold_minutes > 0 and hold_minutes % job.search.hold_step_minutes == 0
 }

@@ -1,3 +1,4 @@
+import sim
 import ./job { Search }
 import ./samples { blade, strong_heater }
 
@@ -43,6 +44,47 @@ test "max_holds limits the number of ramps" {
   three_ramps = "0-10:35 20-35:50 45-60:65"
   expect not candidates(Job { ..blade(), search }).has(three_ramps)
   expect candidates(Job { ..blade(), search: Search { ..search, max_holds: 3 } }).has(three_ramps)
+}
+
+// The ramps of each candidate that begins with a wait of this long, timed from the wait's end.
+fn after_wait(search: Search, tried: Heater, wait: Size) -> List<List<Ramp>> {
+  var found = List<List<Ramp>>()
+  each_candidate(Job { ..blade(), search }, tried, schedule => {
+    if schedule.ramps[0].start_minute != wait { return }
+    found.push(schedule.ramps.map(ramp => {
+      Ramp { ..ramp, start_minute: ramp.start_minute - wait, end_minute: ramp.end_minute - wait }
+    }))
+  })
+
+  found
+}
+
+test "a wait of whole hold steps leads to every schedule that fits in the holds and time left" (
+  _: u8,
+) {
+  tried = Heater { ..heater, max_ramp_c_per_hour: sim.one_of([600, 170, 100_000]) }
+  search = Search {
+    max_minutes: 24 - Sim.below(24),
+    max_holds: sim.one_of([2, 1, 3, 4]),
+    temperature_step_c: 15 + Sim.below(30),
+    hold_step_minutes: sim.one_of([5, 2, 8]),
+    ramp_speeds: 1 + Sim.below(2),
+  }
+
+  for wait in 1..=search.max_minutes {
+    found = after_wait(search, tried, wait)
+    if wait % search.hold_step_minutes == 0 and wait < search.max_minutes and search.max_holds > 1 {
+      left = Search {
+        ..search,
+        max_minutes: search.max_minutes - wait,
+        max_holds: search.max_holds - 1,
+      }
+
+      expect found == after_wait(left, tried, 0)
+    } else {
+      expect found.is_empty()
+    }
+  }
 }
 
 test "the mold is never set to the temperature limit or above it" {
