@@ -1,20 +1,20 @@
 # Notes
 
 ## Open questions
-- **Should the search try waiting at room temperature?** Here every schedule starts with a ramp. If the
-  example's root is 85 mm thick, none passes, though ten hours unheated and then a ramp to 90 °C would.
+None.
 
 ## Rules that always hold
 1. Hardening never reverses, and never exceeds 100%.
 2. A schedule passes only if every layer cures enough and stays under the temperature limit, both
    with the time step and with half of it.
-3. The passing list is identical to the plain version's.
+3. The passing list, waits and all, is identical to the plain version's.
 4. No passing schedule is shorter than the one that's printed for its zone.
 5. The mold never opens on a zone that's still soft, and no zone scorches while it waits.
 6. No schedule asks a heater to go hotter, or to climb faster, than it can.
 7. However short the time step is, rounding loses none of a slow cure or a slow change in temperature.
 8. A zone gets a warning exactly when the finer run of its printed schedule reaches the limit. That run
    changes nothing else: not what passes, the choice, or the opening time.
+9. Trying waits changes no outcome, time or peak of a schedule that has none.
 
 ## Other rules
 - A zone has to stay under the limit until `max_minutes`, even if the mold opens sooner, and no longer.
@@ -24,7 +24,10 @@
 - No heat flows between zones.
 - A schedule's time is in whole minutes. It's the later of its cure times with the two time steps, and
   never before its last ramp ends. Ramps are rounded up to whole minutes, and never go down.
-- Of equally short schedules, the one with the lowest peak wins, and then the one with the fewest ramps.
+- A wait counts toward a schedule's time, and toward `max_minutes`. Its setpoint is `room_c`, and the
+  heater heats or cools within its power, as in any hold.
+- Of equally short schedules, the one with the lowest peak wins, and then the one with the fewest holds,
+  counting a wait as one. If they're still tied, the shortest wait wins, and no wait is the shortest.
 - A schedule that both overheats and stays soft is counted as overheating. One that fails with the full
   time step is counted by how it failed there.
 - The mold's face follows the setpoint as closely as the heater's power allows, and the report

@@ -8,7 +8,7 @@ turbine blade without the resin overheating itself, and gives one time for openi
 
 ```text
 Zone root: 252 min (4 h 12 min)
-  7,377 of 33,639 schedules pass, 22,015 overheat, 4,247 stay soft
+  7,732 of 35,435 schedules pass, 22,277 overheat, 5,426 stay soft
 
   minute  heater
   0       ramp to 40 °C in 15 min
@@ -54,14 +54,15 @@ ramp rates are whole numbers.
 | `zones[].top_loss_w_per_m2_k` | The heat that the top surface loses to the room |
 
 An optional `search` object says which schedules are tried. Each one ramps up and holds, once or more,
-and its last hold lasts until the zone has cured.
+and its last hold lasts until the zone has cured. It may begin with a wait at `room_c`, which is printed
+as `wait 225 min at 25 °C`. That lets a thick root give off much of its heat before the mold adds more.
 
 | Field | Default | Meaning |
 |-|-|-|
 | `max_minutes` | 720 | The longest time in the mold |
-| `max_holds` | 2 | The most holds in a schedule. Each one more makes hundreds of times as many schedules |
+| `max_holds` | 2 | The most holds in a schedule, counting a wait as one. Each one more makes hundreds of times as many schedules |
 | `temperature_step_c` | 5 | Holds are at the heater's maximum and at these steps below it, if that's under `limit_c` |
-| `hold_step_minutes` | 15 | Every hold but the last is a multiple of this |
+| `hold_step_minutes` | 15 | A wait, and every hold but the last, is a multiple of this |
 | `ramp_speeds` | 3 | A ramp takes 1, 2, … up to this many times as long as the heater's fastest |
 | `steps_per_minute` | 6 | The time step. A schedule also has to pass with twice as many |
 | `max_slice_mm` | 3 | Layers are cut into slices no thicker than this |
@@ -94,7 +95,8 @@ other schedules that `--all` lists.
 
 It takes the plain version's steps, to the last bit, but far fewer of them.
 
-- Schedules that begin alike are simulated as one until they part (src/family.stet, src/vector.stet).
+- Schedules that begin alike, as all those with a wait do, are simulated as one until they part
+  (src/family.stet, src/vector.stet).
 - A lane stops as soon as its outcome is certain (src/forecast.stet). That rests on a ceiling and a
   floor for its temperatures (src/bounds.stet), and on the heat that its resin still needs
   (src/doses.stet). A lane that they leave in doubt keeps running.
@@ -129,8 +131,8 @@ In the plain version:
 - A schedule passes exactly when every simulated point cures enough and its recorded peak stays under
   the limit, both with the time step and with half of it. That's then true at every minute from the
   schedule's end to `max_minutes`, so a zone can wait for the others.
-- The passing list has every schedule described above that passes, and no other.
-- At each whole minute, the setpoint is within 0.001 °C of the schedule's ramp or hold.
+- The passing list has every schedule described above that passes, with or without a wait, and no other.
+- At each whole minute, the setpoint is within 0.001 °C of the schedule's wait, ramp or hold.
 
 In the fast version:
 - **If a batch of schedules gets the plain outcomes,** then `--all` finds exactly the numbered schedules
@@ -171,4 +173,6 @@ If one of these checks failed, the command would stop with exit code 101 and pri
   of heat is held against the job's own numbers. So are the sums over many short steps, of heat and of
   cure, to show that rounding doesn't pile up.
 - Reading the job, the counts of schedules, how src/main.stet puts the parts together, and the printed
-  text, which the tests read back as ramps and holds.
+  text, which the tests read back as waits, ramps and holds.
+- How ties between equally short schedules are broken, and that trying waits changes nothing for the
+  schedules that have none.

@@ -1,5 +1,5 @@
 // A range of ranks that one core judges, and what has become of each.
-import ./entry { Entry, pack, pass_of, place_bits, place_of, ramp_count_of }
+import ./entry { Entry, pack, pass_of, place_bits, place_of, hold_count_of }
 import ./verdict { Pass, is_worse_of }
 
 pub const max_batch_size = 1 << place_bits
@@ -199,19 +199,19 @@ pub fn Batch.fail_all(edit self, from_rank: Size, end_rank: Size, failure: Failu
 }
 
 // Records a pass with one time step. The worse of the two steps' results is kept.
-pub fn Batch.record(edit self, rank: Size, ramp_count: Size, pass: Pass) {
+pub fn Batch.record(edit self, rank: Size, hold_count: Size, pass: Pass) {
   claim identical(self, Batch { ..old self, entries: @entries, passed: @passed })
   claim every other: Size { other == rank or @entry(other) == (old self).entry(other) }
   claim (old self).entry(rank) is some(before)
     and @entry(rank) is some(after)
     and is_worse_of(pass_of(after), pass_of(before), pass)
-    and ramp_count_of(after) == ramp_count
+    and hold_count_of(after) == hold_count
     and @first_rank + place_of(after) == rank
 
   place = rank - @first_rank
   kept = pass_of(@entries[place])
   worse = Pass { minutes: max(kept.minutes, pass.minutes), peak_k: max(kept.peak_k, pass.peak_k) }
-  @entries[place] = pack(worse, ramp_count, place)
+  @entries[place] = pack(worse, hold_count, place)
   @passed[place / 64] |= u64(1) << (place % 64)
 }
 

@@ -2,7 +2,7 @@
 //
 // A schedule's rank is its position in the order of `each_candidate`, where it comes just before
 // all the schedules that extend it. So those have a range of ranks, and a table of counts gives any
-// such range without visiting it.
+// such range without visiting it. The schedules that begin with a wait come last.
 import ./job { Celsius, Heater, Job, Minutes }
 import ./laminate { to_kelvin }
 import ./schedule { Ramp, Schedule, climbing_takes_time, hold_temperatures }
@@ -29,7 +29,7 @@ pub type Family {
   levels: List<Level>,
   max_minutes: Minutes,
   hold_step: Minutes,
-  max_ramps: Size,
+  max_holds: Size,
   pub readonly size: Size = 0,
 }
   claim every level in @levels {
@@ -42,10 +42,13 @@ spec fn can_make(heater: Heater, from_c: Int, move: Move) -> Bool {
 }
 
 // A moment in a hold, at which any move that fits may start.
-pub data Branch { level: u16, ramps_done: u16, minute: u32, first_rank: Size }
+pub data Branch { level: u16, holds_done: u16, minute: u32, first_rank: Size }
 
 // A schedule, with its last ramp. The schedules that extend it have the ranks up to `end_rank`.
-// Hundreds of these wait in each walk, so the fields are narrow.
+// Hundreds of these are queued in each walk, so the fields are narrow.
+//
+// One node is the wait. Its ramp stays at room temperature and ends at minute 0, and it's no
+// schedule itself, so all of its ranks are those of the schedules that extend it.
 pub type Node {
   pub readonly rank: Size,
   pub readonly end_rank: Size,
@@ -53,13 +56,18 @@ pub type Node {
   pub readonly end_minute: u32,
   pub readonly from_c: i16,
   pub readonly to_c: i16,
-  pub readonly ramp_count: u16,
+  pub readonly hold_count: u16,
   level: u16,
   heater: ProofOnly<Heater>,
 }
   // No ramp that the fast search tries goes hotter or climbs faster than its heater can.
-  claim @from_c < @to_c <= @heater.max_c
+  claim @to_c <= @heater.max_c and if @end_minute == 0 { @from_c == @to_c } else { @from_c < @to_c }
   claim 60 * (@to_c - @from_c) <= @heater.max_ramp_c_per_hour * (@end_minute - @start_minute)
+
+// The node's own rank, if it has one, is the only one before this.
+pub inline fn Node.first_extension(self) -> Size {
+  if @end_minute == 0 { @rank } else { @rank + 1 }
+}
 
 pub inline fn Node.ramp(self) -> Ramp {
   Ramp { from_c: @from_c, to_c: @to_c, start_minute: @start_minute, end_minute: @end_minute }
@@ -84,26 +92,27 @@ pub fn Family.new(job: Job, heater: Heater) -> Family {
 
   levels.push(Level(at_start, temperatures, search.ramp_speeds, search.max_minutes))
 
-  // A ramp takes a minute or more, and each but the first comes after a hold.
-  most_in_time = 1 + (search.max_minutes - 1) / (search.hold_step_minutes + 1)
-  max_ramps = min(min(search.max_holds, temperatures.size), most_in_time)
+  // Each hold but the last takes a step or more, and the ramp after it a minute or more.
+  most_in_time = 1 + search.max_minutes / (search.hold_step_minutes + 1)
+  max_holds = min(min(search.max_holds, levels.size), most_in_time)
   var family = Family {
     heater,
     levels,
     max_minutes: search.max_minutes,
     hold_step: search.hold_step_minutes,
-    max_ramps,
+    max_holds,
   }
 
   // A level's counts need those of the hotter ones, of which there are `level`.
-  for level in 0..temperatures.size {
-    for ramps_left in 1..=min(max_ramps - 1, level) { family.add_counts(level, ramps_left) }
+  for level in 0..=temperatures.size {
+    for ramps_left in 1..=min(max_holds - 1, level) { family.add_counts(level, ramps_left) }
   }
 
   for move in copy family.levels[temperatures.size].moves {
-    family.size = add(family.size, family.size_of(move, search.max_minutes, max_ramps))
+    family.size = add(family.size, family.size_of(move, search.max_minutes, max_holds))
   }
 
+  family.size = add(family.size, family.count_with_wait())
   family
 }
 
@@ -227,9 +236,32 @@ inline fn Family.size_of(self, move: Move, minutes_left: Int, ramps_left: Int) -
   1 + @count_from(move.to_level, minutes_left - move.minutes - @hold_step, ramps_left - 1)
 }
 
-// Where every schedule starts.
+fn Family.count_with_wait(self) -> Size {
+  @count_from(@levels.size - 1, @max_minutes - @hold_step, @max_holds - 1)
+}
+
+// Where every schedule with no wait starts.
 pub fn Family.root(self) -> Branch {
-  Branch { level: u16(@levels.size - 1), ramps_done: 0, minute: 0, first_rank: 0 }
+  Branch { level: u16(@levels.size - 1), holds_done: 0, minute: 0, first_rank: 0 }
+}
+
+// The node that all the other schedules extend, or none if no ramp could follow it.
+pub fn Family.wait(self) -> Node? {
+  level = @root().level
+  if @levels[level].moves.is_empty() { return none }
+
+  room_c = i16(@levels[level].celsius)
+  Node {
+    rank: @size - @count_with_wait(),
+    end_rank: @size,
+    start_minute: 0,
+    end_minute: 0,
+    from_c: room_c,
+    to_c: room_c,
+    level,
+    hold_count: 1,
+    heater: proof_only(@heater),
+  }
 }
 
 pub fn Family.chain_count(self, branch: Branch) -> Size { @levels[branch.level].chain_count }
@@ -238,7 +270,7 @@ pub fn Family.chain_count(self, branch: Branch) -> Size { @levels[branch.level].
 pub inline fn Family.each_node(self, branch: Branch, visit: fn(Node, Size)) {
   var rank = branch.first_rank
   for move in @levels[branch.level].moves {
-    size = @size_of(move, @max_minutes - branch.minute, @max_ramps - branch.ramps_done)
+    size = @size_of(move, @max_minutes - branch.minute, @max_holds - branch.holds_done)
     if size > 0 { visit(@node(branch, move, rank, size), move.chain) }
     rank += size
   }
@@ -256,18 +288,18 @@ inline fn Family.node(self, branch: Branch, move: Move, rank: Size, size: Size) 
     from_c: i16(@levels[branch.level].celsius),
     to_c: i16(move.to_c),
     level: u16(move.to_level),
-    ramp_count: branch.ramps_done + 1,
+    hold_count: branch.holds_done + 1,
     heater: proof_only(@heater),
   }
 }
 
 // Returns the branch in a node's hold that leads to this rank.
 pub fn Family.branch_to(self, node: Node, rank: Size) -> Branch {
-  require node.rank < rank < node.end_rank
+  require node.first_extension() <= rank < node.end_rank
 
   // The ways to go on after each hold step are the last of the node's ranks.
-  ramps_left = @max_ramps - node.ramp_count
-  var minute = node.end_minute + @hold_step, first_rank = node.rank + 1
+  ramps_left = @max_holds - node.hold_count
+  var minute = node.end_minute + @hold_step, first_rank = node.first_extension()
   loop {
     later = @count_from(node.level, @max_minutes - minute - @hold_step, ramps_left)
     if rank < node.end_rank - later { break }
@@ -275,7 +307,7 @@ pub fn Family.branch_to(self, node: Node, rank: Size) -> Branch {
     minute += @hold_step
   }
 
-  Branch { level: node.level, ramps_done: node.ramp_count, minute: u32(minute), first_rank }
+  Branch { level: node.level, holds_done: node.hold_count, minute: u32(minute), first_rank }
 }
 
 // This schedule is for the family's heater, ends in time, and holds no higher than its top level.
@@ -289,7 +321,7 @@ spec fn Family.has_room_for(self, schedule: Schedule) -> Bool {
 // Returns a temperature that's not passed by a node, or by what parts from it at this minute or
 // later.
 pub inline fn Family.hottest_c(self, node: Node, minute: Size) -> Int {
-  claim if node.end_rank != node.rank + 1 {
+  claim if node.end_rank != node.first_extension() {
     every schedule: Schedule {
       every ramp in schedule.ramps {
         if @has_room_for(schedule) and ramp.from_c == node.to_c and ramp.start_minute >= minute {
@@ -308,19 +340,20 @@ pub inline fn Family.hottest_c(self, node: Node, minute: Size) -> Int {
     climbing_takes_time(schedule, i, schedule.ramps.size - 1)
   }
 
-  if node.end_rank == node.rank + 1 { return node.to_c }
+  if node.end_rank == node.first_extension() { return node.to_c }
   min(@levels[0].celsius, node.to_c + (@max_minutes - minute) * @heater.max_ramp_c_per_hour / 60)
 }
 
 // Returns the first rank after those that a branch in this node's hold leads to.
 pub fn Family.rank_after(self, node: Node, branch: Branch) -> Size {
-  ramps_left = @max_ramps - node.ramp_count
+  ramps_left = @max_holds - node.hold_count
   node.end_rank - @count_from(node.level, @max_minutes - branch.minute - @hold_step, ramps_left)
 }
 
 // Visits each ramp of the schedule with this rank, along with its slowdown.
 pub inline fn Family.each_ramp(self, rank: Size, visit: fn(Ramp, Size)) {
   var branch = @root()
+  if @wait() is some(wait) and rank >= wait.rank { branch = @branch_to(wait, rank) }
   loop {
     (node, slowdown) = @node_toward(branch, rank)
     visit(node.ramp(), slowdown)
@@ -332,7 +365,7 @@ pub inline fn Family.each_ramp(self, rank: Size, visit: fn(Ramp, Size)) {
 fn Family.node_toward(self, branch: Branch, rank: Size) -> (Node, Size) {
   var first = branch.first_rank
   for move in @levels[branch.level].moves {
-    size = @size_of(move, @max_minutes - branch.minute, @max_ramps - branch.ramps_done)
+    size = @size_of(move, @max_minutes - branch.minute, @max_holds - branch.holds_done)
     if rank < first + size { return (@node(branch, move, first, size), move.slowdown) }
     first += size
   }

@@ -14,7 +14,7 @@ fn expect_candidates(job: Job, heater: Heater) {
 
 test "the example's zones have as many schedules as the plain search visits" {
   job = blade()
-  expect job.zones.map(zone => Family(job, zone.heater).size) == [33_639, 33_639, 30_433]
+  expect job.zones.map(zone => Family(job, zone.heater).size) == [35_435, 35_435, 32_168]
 }
 
 test "a rank is a position in the plain search's order" (max_holds: u8) {

@@ -104,6 +104,37 @@ test "a schedule isn't over until its last ramp is, even if it cured before that
   expect found.any(one => one.schedule.last_hold_start() == one.pass.minutes)
 }
 
+// The resin cures at once and gives no heat, so all that end together on one temperature are tied.
+test "among equal times and peaks, the fewest holds win, and a wait counts as one" {
+  search = Search {
+    ..coarse_search,
+    max_minutes: 4,
+    max_holds: 3,
+    temperature_step_c: 25,
+    hold_step_minutes: 1,
+    ramp_speeds: 4,
+  }
+
+  job = Job {
+    ..blade(),
+    resin: Resin { ..blade().resin, a1_per_s: 1e100, heat_j_per_g: 0.0 },
+    search,
+  }
+
+  zone = Zone {
+    ..job.zones[2],
+    heater: Heater { ..strong_heater, max_c: 60, max_ramp_c_per_hour: 100_000 },
+  }
+
+  tied = expect_listed(job, zone, batch_size: each(1, 1000))
+    .shortest_first()
+    .filter(one => one.pass.minutes == 4 and one.schedule.last_hold_c() == 60)
+
+  // Each is given as its wait and its number of ramps.
+  expect tied.map(one => (one.schedule.ramps[0].start_minute, one.schedule.ramps.size))
+    == [(0, 1), (0, 2), (0, 2), (0, 2), (1, 1), (2, 1), (3, 1), (1, 2)]
+}
+
 // What a controller would do with the schedule, worked out from its ramps alone.
 fn programmed_c(schedule: Schedule, room_c: Int, minute: F64) -> F64 {
   var celsius = F64(room_c)
@@ -170,5 +201,5 @@ test "batches cover every rank once, in order, however many rounds they take" {
     next_rank += size
   }
 
-  expect next_rank == 30_433
+  expect next_rank == 32_168
 }

@@ -50,6 +50,7 @@ pub data PointRows {
 // Each lane's latest ramp.
 type Ramps { from_c: Row, climb_c: Row, start_minute: Row, minutes: Row }
 
+// The wait's ramp takes no minutes, so `climbed` is infinite or NaN, and `lower` makes either 1.
 inline fn Ramps.setpoint_k(self, lane: Lane, minute: F32) -> F32 {
   climbed = (minute - @start_minute[lane]) / @minutes[lane]
   to_kelvin(@from_c[lane] + @climb_c[lane] * lower(climbed, 1.0))

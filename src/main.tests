@@ -2,7 +2,7 @@
 import json
 import sim
 import server/scenarios { CommandResult, run_command, start_command }
-import ./job { Layer, Search }
+import ./job { Heater, Layer, Search }
 import ./laminate { Laminate }
 import ./plain { profile_after }
 import ./samples { any_real_resin, blade, on_root_heater, pool_job }
@@ -17,7 +17,7 @@ fn with_tool(scene: fn()) {
 
 const panel_plan = """
   Zone thick: 159 min (2 h 39 min)
-    2 of 19 schedules pass, 9 overheat, 8 stay soft
+    2 of 30 schedules pass, 13 overheat, 15 stay soft
 
     minute  heater
     0       ramp to 50 °C in 25 min
@@ -29,7 +29,7 @@ const panel_plan = """
     glass  24 mm      95.63 °C  90.11%
 
   Zone thin: 87 min (1 h 27 min)
-    9 of 19 schedules pass, 0 overheat, 10 stay soft
+    11 of 30 schedules pass, 0 overheat, 19 stay soft
 
     minute  heater
     0       ramp to 90 °C in 65 min
@@ -58,7 +58,7 @@ test "--all lists every passing schedule, shortest first" with scenarios {
       .filter(line => line.contains(", peak "))
       .map(line => "{line}")
     expect run_command("panel.json --all") == run_command("panel.json --all --plain")
-    expect listed.size == 2 + 9
+    expect listed.size == 2 + 11
     expect listed[..3] == [
       "  159 min, peak 95.63 °C: ramp to 50 °C in 25 min, hold 45 min, ramp to 70 °C in 20 min, hold 69 min",
       "  176 min, peak 90.00 °C: ramp to 50 °C in 25 min, hold 90 min, ramp to 90 °C in 40 min, hold 21 min",
@@ -355,5 +355,51 @@ test "a thick root waits at room temperature before its first ramp" with scenari
     """
   with_tool(() => {
     expect run_job(thick_root(search), "--all") == CommandResult { stdout }
+  })
+}
+
+test "a wait counts toward max_holds and max_minutes, in both versions" with scenarios {
+  spar = Zone {
+    ..on_root_heater("spar", [("carbon", 18.0)]),
+    heater: Heater { max_c: 90, max_ramp_c_per_hour: 60, max_heating_w_per_m2: 1500.0 },
+    top_loss_w_per_m2_k: 8.0,
+  }
+
+  search = Search {
+    max_minutes: 400,
+    max_holds: 3,
+    temperature_step_c: 40,
+    hold_step_minutes: 110,
+    ramp_speeds: 1,
+  }
+
+  given = Job { ..blade(), room_c: 20, limit_c: 130, min_cure_percent: 90.0, zones: [spar], search }
+  stdout = """
+    Zone spar: 114 min (1 h 54 min)
+      9 of 14 schedules pass, 2 overheat, 3 stay soft
+
+      minute  heater
+      0       ramp to 50 °C in 30 min
+      30      hold 84 min
+
+      layer   thickness  peak       cure at 114 min
+      carbon  18 mm      115.51 °C  91.10%
+
+      114 min, peak 115.51 °C: ramp to 50 °C in 30 min, hold 84 min
+      180 min, peak 115.51 °C: ramp to 50 °C in 30 min, hold 110 min, ramp to 90 °C in 40 min
+      227 min, peak 100.96 °C: wait 110 min at 20 °C, ramp to 50 °C in 30 min, hold 87 min
+      290 min, peak 100.96 °C: wait 110 min at 20 °C, ramp to 50 °C in 30 min, hold 110 min, ramp to 90 °C in 40 min
+      290 min, peak 115.51 °C: ramp to 50 °C in 30 min, hold 220 min, ramp to 90 °C in 40 min
+      297 min, peak 115.18 °C: wait 220 min at 20 °C, ramp to 90 °C in 70 min, hold 7 min
+      400 min, peak 90.00 °C: wait 220 min at 20 °C, ramp to 50 °C in 30 min, hold 110 min, ramp to 90 °C in 40 min
+      400 min, peak 100.96 °C: wait 110 min at 20 °C, ramp to 50 °C in 30 min, hold 220 min, ramp to 90 °C in 40 min
+      400 min, peak 115.51 °C: ramp to 50 °C in 30 min, hold 330 min, ramp to 90 °C in 40 min
+
+    Open the mold after 114 min (1 h 54 min).
+
+    """
+  with_tool(() => {
+    expect run_job(given, "--all") == CommandResult { stdout }
+    expect run_job(given, "--all --plain") == CommandResult { stdout }
   })
 }

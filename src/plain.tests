@@ -148,6 +148,21 @@ test "each zone of the example behaves as the independent model says" {
   expect (F64(pass.minutes) - (expected.cured_minute else panic("it should cure"))).abs() < 1.5
 }
 
+test "in a wait, the heater cools a thick root within its power, as the independent model says" {
+  job = Job { ..blade(), limit_c: 300, search: Search { max_minutes: 400 } }
+  heater = Heater { ..job.zones[0].heater, max_cooling_w_per_m2: each(800.0, 200.0, 100.0) }
+  zone = slab(85.0, heater, 10.0)
+  expected = reference.run(job, zone, 1.0, minute => 25.0 + (minute - 225.0).clamp(0.0, 60.0))
+
+  :passes(pass) =
+    judge(Trial(job, zone), Schedule(heater, 25).then(225, 85, 1)) else panic("it should pass")
+  expect (F64(to_celsius(pass.peak_k)) - expected.peak_c).abs() < 0.5
+
+  // With the weakest cooling, its own heat cures it before the ramp ends.
+  end_minute = max(expected.cured_minute else panic("it should cure"), 285.0)
+  expect (F64(pass.minutes) - end_minute).abs() < 1.5
+}
+
 fn judge_hold(job: Job, zone: Zone, hold_c: Int) -> Outcome {
   judge(Trial(job, zone), Schedule(zone.heater, job.room_c).then(0, hold_c, 1))
 }

@@ -48,9 +48,14 @@ fn counts_text(summary: Summary) -> Text {
     + "{summary.overheated.with_commas()} overheat, {summary.stayed_soft.with_commas()} stay soft"
 }
 
-// Returns each ramp and hold, with the minute that it starts.
+// Returns any wait, and each ramp and hold, with the minute that it starts.
 fn steps(passing: Passing) -> List<(Int, Text)> {
   var found = List<(Int, Text)>()
+  wait_minutes = passing.schedule.wait_minutes()
+  if wait_minutes > 0 {
+    found.push((0, "wait {wait_minutes} min at {passing.schedule.room_c} °C"))
+  }
+
   ramps = passing.schedule.ramps
   for i, ramp in ramps {
     found.push(
@@ -121,7 +126,12 @@ fn add_line(edit text: Text, listing: Listing, ranked: Ranked) {
   text.add("  {minutes} min, peak {to_celsius(peak_k).to_fixed(2)} °C: ")
   var ramp_end: Size = 0
   listing.family.each_ramp(ranked.rank, (ramp, _) => {
-    if ramp_end > 0 { text.add(", hold {ramp.start_minute - ramp_end} min, ") }
+    if ramp_end > 0 {
+      text.add(", hold {ramp.start_minute - ramp_end} min, ")
+    } else if ramp.start_minute > 0 {
+      text.add("wait {ramp.start_minute} min at {ramp.from_c} °C, ")
+    }
+
     text.add("ramp to {ramp.to_c} °C in {ramp.end_minute - ramp.start_minute} min")
     ramp_end = ramp.end_minute
   })

@@ -15,7 +15,14 @@ fn follow_line(job: Job, zone: Zone, line: Str) -> (List<Ramp>, Int) {
   var ramps = List<Ramp>(), celsius = job.room_c, minute = 0
   for action in actions.split(',') {
     match action.words().list() {
-      ["hold", minutes, "min"] => minute += number(minutes)
+      ["wait", minutes, "min", "at", at, "°C"] => {
+        expect minute == 0 and number(at) == job.room_c
+        minute += number(minutes)
+      }
+      ["hold", minutes, "min"] => {
+        expect not ramps.is_empty()
+        minute += number(minutes)
+      }
       ["ramp", "to", to, "°C", "in", minutes, "min"] => {
         to_c = number(to)
         expect celsius < to_c <= zone.heater.max_c
@@ -24,7 +31,7 @@ fn follow_line(job: Job, zone: Zone, line: Str) -> (List<Ramp>, Int) {
         ramps.push(Ramp { from_c: celsius, to_c, start_minute: minute, end_minute })
         (celsius, minute) = (to_c, end_minute)
       }
-      else => panic("\"{action}\" should be a ramp or a hold")
+      else => panic("\"{action}\" should be a wait, a ramp or a hold")
     }
   }
 

@@ -9,7 +9,8 @@ spec fn can_climb(heater: Heater, ramp: Ramp) -> Bool {
       <= heater.max_ramp_c_per_hour * (ramp.end_minute - ramp.start_minute)
 }
 
-// The heater's setpoint starts at room temperature, and holds between the ramps and after the last.
+// The heater's setpoint waits at room temperature until the first ramp, and holds between the ramps
+// and after the last.
 pub type Schedule {
   pub readonly heater: Heater,
   pub readonly room_c: Celsius,
@@ -36,6 +37,11 @@ pub fn Schedule.new(heater: Heater, room_c: Celsius) -> Schedule {
 
 pub fn Schedule.last_hold_c(self) -> Celsius { @ramps.last()?.to_c else @room_c }
 pub fn Schedule.last_hold_start(self) -> Size { @ramps.last()?.end_minute else 0 }
+
+pub fn Schedule.wait_minutes(self) -> Size { @ramps.first()?.start_minute else 0 }
+
+// Each ramp leads to a hold, and a wait counts as one too.
+pub fn Schedule.hold_count(self) -> Int { @ramps.size + Int(@wait_minutes() > 0) }
 
 // From the start of one ramp to the end of a later one, the heater climbs no faster than it can.
 pub proof fn climbing_takes_time(schedule: Schedule, first: Size, last: Size) {
@@ -231,10 +237,12 @@ fn extensions(job: Job, start: Schedule) -> List<Schedule> {
   }
 
   Search { max_holds, max_minutes, hold_step_minutes, .. } = job.search
-  if start.ramps.is_empty() { return after_hold(job, start, 0) }
-  if start.ramps.size >= max_holds { return [] }
+  var found = if start.ramps.is_empty() { after_hold(job, start, 0) } else { List<Schedule>() }
 
-  var found = List<Schedule>(), hold_minutes: Size = hold_step_minutes
+  // Holding before the first ramp is a wait, which takes up one of the holds.
+  if max(start.hold_count(), 1) >= max_holds { return found }
+
+  var hold_minutes: Size = hold_step_minutes
   while start.last_hold_start() + hold_minutes <= max_minutes {
     invariant hold_minutes > 0 and hold_minutes % hold_step_minutes == 0
 

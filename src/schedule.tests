@@ -36,6 +36,13 @@ test "every mix of temperatures, speeds and holds that fits in the time is tried
     "0-20:45 60-80:65",
     "0-40:45",
     "0-40:45 60-80:65",
+    "20-60:65",
+    "20-40:45",
+    "20-60:45",
+    "40-80:65",
+    "40-60:45",
+    "40-80:45",
+    "60-80:45",
   ]
 }
 

@@ -57,9 +57,9 @@ pub fn plain_search(job: Job, zone: Zone) -> Findings {
   findings
 }
 
-// Of equally short schedules, the coolest is best, and then the simplest.
+// Of equally short schedules, the coolest is best, and then the one with the fewest holds.
 fn Passing.rank(self) -> (Int, u32, Int) {
-  (@pass.minutes, @pass.peak_k.ordered_bits(), @schedule.ramps.size)
+  (@pass.minutes, @pass.peak_k.ordered_bits(), @schedule.hold_count())
 }
 
 pub fn Findings.shortest(self) -> read Passing? {

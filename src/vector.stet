@@ -186,7 +186,13 @@ fn Simulator.start_walk(self, model: Model, aim: Aim, take batch: Batch) -> Walk
     runs: List.filled(lane_count, none),
   }
 
-  walk.split(@family.root(), walk.save(0), Known {})
+  saved_at = walk.save(0)
+  walk.split(@family.root(), saved_at, Known {})
+  if @family.wait() is some(wait) and walk.next_branch(wait, wait.rank) is some(branch) {
+    run = Run { node: wait, followers: [], branch, known: Known {} }
+    walk.waiting.push(Waiting { run, minute: 0, saved_at })
+  }
+
   walk
 }
 
@@ -313,7 +319,7 @@ fn Walk.attend(edit self, lane: Lane) {
   if minute < @limits.max_minutes and not known.is_peak_final { return @resume(lane, run, minute) }
   if @aim.is_listing {
     pass = Pass { minutes: max(cured_after, node.end_minute), peak_k: @lanes.peak_k[lane] }
-    @batch.record(node.rank, node.ramp_count, pass)
+    @batch.record(node.rank, node.hold_count, pass)
   } else {
     @pass_all(run, cured_after)
   }
@@ -345,7 +351,7 @@ fn Walk.forecast(edit self) {
 }
 
 fn Walk.is_alive(self, node: Node) -> Bool {
-  @batch.first_alive(node.rank, node.rank + 1) is not none
+  @batch.first_alive(node.rank, node.first_extension()) is not none
 }
 
 fn Walk.next_branch(edit self, node: Node, from_rank: Size) -> Branch? {
@@ -376,12 +382,12 @@ fn Walk.split(edit self, branch: Branch, saved_at: Size, known: Known) {
 // Queues a run for the last of these nodes, with the others as its followers.
 fn Walk.start_chain(edit self, take nodes: List<Node>, minute: Size, saved_at: Size, known: Known) {
   node = nodes.pop() else return
-  run = Run { node, followers: nodes, branch: @next_branch(node, node.rank + 1), known }
+  run = Run { node, followers: nodes, branch: @next_branch(node, node.first_extension()), known }
   @waiting.push(Waiting { run, minute, saved_at })
 }
 
 fn Walk.fail_all(edit self, run: Run, failure: Failure) {
-  @batch.fail_all(run.node.rank, run.node.rank + 1, failure)
+  @batch.fail_all(run.node.rank, run.node.first_extension(), failure)
   if run.branch is some(branch) {
     @batch.fail_all(branch.first_rank, run.node.end_rank, failure)
   }
@@ -390,7 +396,7 @@ fn Walk.fail_all(edit self, run: Run, failure: Failure) {
 }
 
 fn Walk.pass_all(edit self, run: Run, soonest_cure: Size) {
-  @batch.pass_all(run.node.rank, run.node.rank + 1, max(soonest_cure, run.node.end_minute))
+  @batch.pass_all(run.node.rank, run.node.first_extension(), max(soonest_cure, run.node.end_minute))
   if run.branch is some(branch) {
     @batch.pass_all(branch.first_rank, run.node.end_rank, max(soonest_cure, branch.minute))
   }

@@ -167,6 +167,13 @@ test "samples of the example's search are counted as the plain ones, and none as
   expect expect_sample(job, job.zones[2], 0, size, 17) > 20
 }
 
+test "so are samples of the schedules that begin with a wait" {
+  search = Search { max_minutes: 240, max_holds: 3, steps_per_minute: 1, max_slice_mm: 20.0 }
+  job = Job { ..blade(), min_cure_percent: each(5.0, 60.0), search }
+  wait = Family(job, job.zones[2].heater).wait() else panic("a ramp should fit")
+  expect expect_sample(job, job.zones[2], wait.rank, 8192, 17) > 20
+}
+
 test "so are samples from anywhere in a generated root's search of three holds" (offset: u8) {
   var job = any_root_job(1 + offset % 3)
   job.min_cure_percent = sim.one_of([job.min_cure_percent, 10.0])
@@ -193,7 +200,8 @@ test "a temperature that isn't a number counts as overheating" {
 
 // The ranks that a run stands for.
 fn Run.ranks(self) -> List<Size> {
-  var ranks: List<Size> = [@node.rank]
+  var ranks = List<Size>()
+  for rank in @node.rank..@node.first_extension() { ranks.push(rank) }
   for rank in (@branch?.first_rank else @node.end_rank)..@node.end_rank { ranks.push(rank) }
   for node in @followers {
     for rank in node.rank..node.end_rank { ranks.push(rank) }

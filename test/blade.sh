@@ -6,7 +6,7 @@ set -eu
 blade=$(dirname "$0")/../examples/blade.json
 
 "$PROGRAM" "$blade" > plan
-grep -F '7,377 of 33,639 schedules pass' plan
+grep -F '7,732 of 35,435 schedules pass' plan
 grep -Fx 'Open the mold after 252 min (4 h 12 min).' plan
 
 # The plain version would take minutes on all of those, so the two are compared on fewer holds.
@@ -20,4 +20,4 @@ test "$(grep -c ', peak ' vector)" -gt 1000
 "$PROGRAM" fewer.json > vector
 "$PROGRAM" fewer.json --plain > plain
 diff plain vector
-grep -F 'of 1,451 schedules pass' vector
+grep -F 'of 1,561 schedules pass' vector

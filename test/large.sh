@@ -17,8 +17,11 @@ expect_checksum() {
 }
 
 # One of the twelve zones is a tenth of a degree over the limit in the finer run.
-expect_checksum 4 '1302606283 5696' "$examples/twelve_zones.json"
-expect_checksum 4 '1083730380 13646191' "$examples/twelve_zones.json" --all
+expect_checksum 4 '1134618450 5696' "$examples/twelve_zones.json"
+expect_checksum 4 '1218208861 14180840' "$examples/twelve_zones.json" --all
+
+# The passes with no wait, with their times, peaks and order, are those of a search that tries no waits.
+test "$(grep ', peak ' out | grep -v ': wait ' | cksum)" = '18495478 13640483'
 
 sed 's/^  "zones"/  "search": { "max_holds": 3, "max_minutes": 360 }, "zones"/' "$examples/blade.json" > three.json
-expect_checksum 0 '3986782814 1466' three.json
+expect_checksum 0 '3440365311 1466' three.json
