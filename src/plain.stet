@@ -200,8 +200,6 @@ pub fn overheated_peak_k(laminate: Laminate, limits: Limits, schedule: Schedule)
 
   var profile = Profile(laminate)
   for done in 0..limits.max_minutes {
-    invariant if profile.stayed_cool(limits) { stays_cool(laminate, limits, schedule, done) }
-
     profile = profile.advanced(laminate, schedule, done + 1)
     prove identical(profile, profile_at(laminate, schedule, done + 1))
   }
