@@ -3,7 +3,7 @@ import sim
 import ./job { Heater, Job, Layer, Material, Resin, Search, Zone }
 import ./laminate { to_celsius }
 import ./reference
-import ./samples { any_real_resin, any_root_job, blade, strong_heater }
+import ./samples { any_real_resin, any_root_job, blade, on_root_heater, strong_heater }
 
 // The example's glass has these.
 const conductivity = 0.35
@@ -335,31 +335,76 @@ test "however little each step adds, a cure grows by the sum of its rates" (_: u
   expect (F64(profile.points[0].cure - start) - expected).abs() < 1e-3 * expected + 2e-7
 }
 
-test "however little each step moves, a root keeps all the heat that it's given" (extra_plies: u8) {
-  var job = any_root_job(1 + extra_plies % 3)
-  job.resin.heat_j_per_g *= sim.one_of([0.001, 1.0])
+fn expect_heat_kept(job: Job, steps_per_minute: Int, setpoint_c: Int) {
   zone = job.zones[0]
-  steps_per_minute = sim.one_of([120, 1, 12, 40, 480])
   step_s = 60.0 / F64(steps_per_minute)
   laminate = Laminate(job, zone, steps_per_minute)
   (nodes, conductances) = reference.slice(job, zone)
-  setpoint_k = to_kelvin(F32(job.room_c + sim.one_of([1, 10, 40])))
 
   // The heat that has flowed up out of each point, in joules for each square meter.
   var profile = Profile(laminate), flowed_j = List.filled(nodes.size, 0.0)
+  var gained = profile.points.map(state => F64(state.cure))
   for _ in 0..300 {
-    profile.step(laminate, setpoint_k)
+    before = copy profile.points
+    profile.step(laminate, to_kelvin(F32(setpoint_c)))
     for i, state in profile.points {
       above_k = profile.points.get(i + 1)?.kelvin else F64(laminate.room_k)
       conductance = conductances.get(i) else zone.top_loss_w_per_m2_k
       flowed_j[i] += conductance * (state.kelvin - above_k) * step_s
+      gained[i] += F64(state.cure - before[i].cure)
     }
   }
 
   for i in 1..nodes.size {
+    // A gain is only rounded if it more than doubles the cure, so all of those roundings together
+    // are under a cure's last place.
     state = profile.points[i]
-    reaction_j = F64(state.cure) * nodes[i].resin_kg * 1000.0 * job.resin.heat_j_per_g
+    expect (gained[i] - F64(state.cure)).abs() < 6e-8
+
+    reaction_j = gained[i] * nodes[i].resin_kg * 1000.0 * job.resin.heat_j_per_g
     expected_k = (flowed_j[i - 1] - flowed_j[i] + reaction_j) / nodes[i].capacity
     expect (state.kelvin - F64(laminate.room_k) - expected_k).abs() < 1e-5
   }
+}
+
+test "however little each step moves, a root keeps all the heat that it's given" (extra_plies: u8) {
+  var job = any_root_job(1 + extra_plies % 3)
+  job.resin.heat_j_per_g *= sim.one_of([0.001, 1.0])
+  expect_heat_kept(job, sim.one_of([120, 1, 12, 40, 480]), job.room_c + sim.one_of([1, 10, 40]))
+}
+
+test "so does a root whose resin runs away, and gains most of its cure in one step" {
+  resin = Resin {
+    heat_j_per_g: 561.7252873806987,
+    a1_per_s: 5162284016.705798,
+    e1_kj_per_mol: 87.4986567556169,
+    a2_per_s: 109.56552075453875,
+    e2_kj_per_mol: 30.0,
+    m: 0.24464487484832742,
+    n: 1.838888679463727,
+  }
+
+  lean = Material {
+    conductivity_w_per_m_k: 0.15,
+    density_kg_per_m3: 1100.0,
+    specific_heat_j_per_kg_k: 800.0,
+    resin_mass_percent: 20.0,
+  }
+
+  mold = Material { ..lean, conductivity_w_per_m_k: 0.3241128850839468, resin_mass_percent: 0.0 }
+  rich = Material {
+    ..lean,
+    conductivity_w_per_m_k: 0.1527118616719961,
+    density_kg_per_m3: 1309.8328246964716,
+    resin_mass_percent: 43.21190253564981,
+  }
+
+  ply_mm = 43.25762823966206
+  var zone =
+    on_root_heater("root", [("mold", 0.5), ("rich", ply_mm), ("lean", ply_mm), ("lean", ply_mm)])
+  zone.heater.max_heating_w_per_m2 = 3070.306209422578
+  zone.top_loss_w_per_m2_k = 0.0
+  materials = Map<Text, Material>.of_pairs([("mold", mold), ("lean", lean), ("rich", rich)])
+  search = Search { max_slice_mm: ply_mm / 1.5 }
+  expect_heat_kept(Job { ..blade(), resin, materials, zones: [zone], search }, 1, 65)
 }
