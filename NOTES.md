@@ -27,7 +27,7 @@ None.
 - A wait counts toward a schedule's time, and toward `max_minutes`. Its setpoint is `room_c`, and the
   heater heats or cools within its power, as in any hold.
 - Of equally short schedules, the one with the lowest peak wins, and then the one with the fewest holds,
-  counting a wait as one. If they're still tied, the shortest wait wins, and no wait is the shortest.
+  counting a wait as one. If they're still tied, one with no wait wins, or else the shortest wait.
 - A schedule that both overheats and stays soft is counted as overheating. One that fails with the full
   time step is counted by how it failed there.
 - The mold's face follows the setpoint as closely as the heater's power allows, and the report

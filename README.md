@@ -32,11 +32,12 @@ AVX2 they're about half as long again.
 
 | Job | Schedules | Plan | With `--all` |
 |-|-|-|-|
-| [examples/blade.json](examples/blade.json) | 97,711 | 0.25 s, 4 MB | 0.6 s, 4 MB |
-| [examples/twelve_zones.json](examples/twelve_zones.json) | 390,844 | 1 s, 5 MB | 2.5 s, 7 MB |
-| The first, with three holds in 360 minutes | 3,815,067 | 3 s, 7 MB | 6 s, 13 MB |
+| [examples/blade.json](examples/blade.json) | 103,038 | 0.4 s, 5 MB | 0.8 s, 5 MB |
+| [examples/twelve_zones.json](examples/twelve_zones.json) | 412,152 | 1.4 s, 5 MB | 3 s, 7 MB |
+| The first, with three holds in 360 minutes | 4,173,826 | 3 s, 7 MB | 7 s, 14 MB |
 
-With `--plain`, the first takes about two minutes.
+With `--plain`, the first takes about two minutes. The finer run is about 0.1 s of its time. That run has
+no early stops, so with few schedules and a long `max_minutes` it can take longer than the search.
 
 ## The job file
 
@@ -124,8 +125,8 @@ In both versions:
 - The schedule chosen for a zone is in the list that it's chosen from, and none in that list is shorter.
 - The opening time is when the last of the chosen schedules ends.
 - A zone's warning is made exactly when a point reaches the limit by `max_minutes` in the finer run of its
-  chosen schedule. That run has eight times the job's steps, and four times each layer's slices. Printing
-  the warning, its figure and the exit code are only tested.
+  chosen schedule. That run has eight times the job's steps, and four times each layer's slices. That the
+  slices are equal is only tested, and so are printing the warning, its figure and the exit code.
 
 In the plain version:
 - A schedule passes exactly when every simulated point cures enough and its recorded peak stays under
