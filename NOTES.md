@@ -6,15 +6,20 @@ None.
 ## Rules that always hold
 1. Hardening never reverses, and never exceeds 100%.
 2. A schedule passes only if every layer cures enough and stays under the temperature limit, both
-   with the time step and with half of it.
+   with the time step and with half of it, in nominal and in every variant.
 3. The passing list, waits and all, is identical to the plain version's.
 4. No passing schedule is shorter than the one that's printed for its zone.
-5. The mold never opens on a zone that's still soft, and no zone scorches while it waits.
+5. The mold never opens on a zone that's still soft, and no zone scorches while it waits, in nominal or
+   in any variant.
 6. No schedule asks a heater to go hotter, or to climb faster, than it can.
 7. However short the time step is, rounding loses none of a slow cure or a slow change in temperature.
-8. A zone gets a warning exactly when the finer run of its printed schedule reaches the limit. That run
-   changes nothing else: not what passes, the choice, or the opening time.
+8. A zone gets a warning for nominal, or for a variant, exactly when the finer run of its printed schedule
+   reaches the limit there. That run changes nothing else: not what passes, the choice, or the opening time.
 9. Trying waits changes no outcome, time or peak of a schedule that has none.
+10. Adding a variant never makes a schedule pass or get shorter, and reordering the variants changes
+    neither the passing list nor the plan.
+11. Every variant gets the same timetable. The schedules are the nominal job's, and their setpoint starts
+    and waits at the job's `room_c`.
 
 ## Other rules
 - A zone has to stay under the limit until `max_minutes`, even if the mold opens sooner, and no longer.
@@ -24,23 +29,32 @@ None.
 - No heat flows between zones.
 - A schedule's time is in whole minutes. It's the later of its cure times with the two time steps, and
   never before its last ramp ends. Ramps are rounded up to whole minutes, and never go down.
-- A wait counts toward a schedule's time, and toward `max_minutes`. Its setpoint is `room_c`, and the
-  heater heats or cools within its power, as in any hold.
+- A wait counts toward a schedule's time, and toward `max_minutes`. Its setpoint is the job's `room_c`,
+  and the heater heats or cools within its power, as in any hold.
 - Of equally short schedules, the one with the lowest peak wins, and then the one with the fewest holds,
   counting a wait as one. If they're still tied, one with no wait wins, or else the shortest wait.
 - A schedule that both overheats and stays soft is counted as overheating. One that fails with the full
-  time step is counted by how it failed there.
+  time step is counted by how it failed there. With variants, that's in the first row that it fails in.
+- With variants, a schedule's time is the latest of all the rows', and its peak the highest. Reordering
+  them can change `still pass`, how the failures are split between overheating and staying soft, and the
+  order of rows and warnings.
 - The mold's face follows the setpoint as closely as the heater's power allows, and the report
   doesn't say if it falls behind. The mold stores no heat, unless it's given as a layer with no resin.
 - A cure is compared to about seven digits, so one that's within 0.000003 points of 100% counts as 100%.
 - A layer with no resin has nothing to cure, but has to stay under the limit too. One with any resin at
   all has to cure.
-- The table of layers has each one's worst values with either time step, up to the opening time. The
-  peaks that `--all` lists go on to `max_minutes`.
+- The table of layers has each one's worst values with either time step and in any row, up to the opening
+  time. The peaks that `--all` lists go on to `max_minutes`.
 - If a zone has no passing schedule, the other zones are still printed, but there's no opening time.
   They still get their warnings, and the exit code stays 1.
-- Warnings go to standard output, after the plan, in the job's order of zones.
+- Warnings go to standard output, after the plan, in the job's order of zones, and then of rows.
 - A job is refused if it has an unknown field, a number outside the ranges in src/job.stet, two zones of
   one name, or a zone with no resin.
+- A variant is refused if its room isn't below `limit_c` and every heater's `max_c`, or if a number that it
+  scales leaves its range. Its `room_c` is a whole number, as the job's is. Names are compared exactly, so
+  `Nominal` is allowed.
+- A variant's room has no say in which schedules are tried, so it can't make them too many, and a hold may
+  be cooler than that room.
+- A zone with no schedule to try still gets its table of variants, with 0 in every row.
 - A long search is neither refused nor announced. The one exception is a zone with 2^55 schedules or
   more, which are too many to number, so its job is refused. `--plain` doesn't count them, and just runs.
