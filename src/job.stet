@@ -82,6 +82,21 @@ pub data Search is Json {
   max_slice_mm: SliceThickness = 3.0,
 }
 
+type Scale = F64 where 50.0 <= it <= 200.0, "must be 50 to 200"
+
+// A batch, a hall or a layup that differs from the job's, and that the plan has to suit as well.
+pub data Variant {
+  name: Name,
+  heat_percent: Scale = 100.0,
+  speed_percent: Scale = 100.0,
+  thickness_percent: Scale = 100.0,
+  room_c: Celsius? = none,
+}
+
+Variant is Json { null_is_none = false }
+
+pub const nominal = Variant { name: "nominal" }
+
 type CurePercent = F64 where 1.0 < it <= 100.0, "must be a percentage above 1, and at most 100"
 type Zones = List<Zone> where not it.is_empty(), "must have a zone"
 
@@ -93,22 +108,51 @@ pub data Job is Json {
   materials: Map<Text, Material>,
   zones: Zones,
   search: Search = Search {},
+  variants: List<Variant> = [],
+}
+
+// What a schedule has to pass in, in the order of the report's rows.
+pub fn Job.nominal_and_variants(self) -> List<Variant> {
+  claim result.size == 1 + @variants.size and identical(result[0], nominal)
+  claim every i, variant in @variants { identical(result[i + 1], variant) }
+
+  [nominal] + @variants
 }
 
 pub data InvalidJob { message: Text }
 
 pub fn parse(source: [u8]) -> Job {
   job = json.decode_strict<Job>(source) catch e { fail InvalidJob { message: "{e}" } }
-  if job.limit_c <= job.room_c { fail InvalidJob { message: "limit_c must be above room_c" } }
+  job.check()
 
-  var names = Set<Text>()
-  for zone in job.zones {
-    if names.has(zone.name) { fail invalid_zone(zone, "another zone has this name") }
-    names.add(zone.name)
-    job.check_zone(zone)
+  var names = Set<Text>.of([nominal.name])
+  for i, variant in job.variants {
+    if names.has(variant.name) {
+      fail InvalidJob { message: "\"variants[{i}].name\": \"{variant.name}\" is already taken" }
+    }
+
+    names.add(variant.name)
+    job.check_variant(variant) catch e {
+      fail InvalidJob { message: "variant \"{variant.name}\": {e.message}" }
+    }
   }
 
   job
+}
+
+fn Job.check(self) {
+  if @limit_c <= @room_c { fail InvalidJob { message: "limit_c must be above room_c" } }
+
+  var names = Set<Text>()
+  for zone in @zones {
+    if names.has(zone.name) { fail invalid_zone(zone, "another zone has this name") }
+    names.add(zone.name)
+    @check_zone(zone)
+  }
+}
+
+fn Job.check_variant(self, variant: Variant) {
+  Job { ..variant.change_job(self), zones: @zones.map(zone => variant.change_zone(zone)) }.check()
 }
 
 fn Job.check_zone(self, zone: Zone) {
@@ -131,4 +175,60 @@ fn invalid_zone(zone: Zone, problem: Str) -> InvalidJob {
 
 pub fn Job.material_of(self, layer: Layer) -> Material {
   @materials.get(layer.material) else panic("parse checks that every layer's material exists")
+}
+
+// Returns the job and one of its zones with this variant's numbers. They're for simulating that
+// zone, and not for choosing its schedules, which start from the room of the job as it's written.
+pub fn Variant.apply(self, job: Job, zone: Zone) -> (Job, Zone) {
+  claim if identical(self, nominal) { identical(result, (job, zone)) }
+
+  // A variant changes just what it names.
+  claim identical(result.0, Job {
+    ..job,
+    room_c: @room_c else job.room_c,
+    resin: Resin {
+      ..job.resin,
+      heat_j_per_g: scaled(job.resin.heat_j_per_g, @heat_percent),
+      a1_per_s: scaled(job.resin.a1_per_s, @speed_percent),
+      a2_per_s: scaled(job.resin.a2_per_s, @speed_percent),
+    },
+  })
+
+  claim identical(result.1, Zone { ..zone, layers: result.1.layers })
+  claim result.1.layers.size == zone.layers.size and every i, layer in zone.layers {
+    result.1.layers[i].material == layer.material
+      and identical(result.1.layers[i].thickness_mm, scaled(layer.thickness_mm, @thickness_percent))
+  }
+
+  (@change_job(job), @change_zone(zone)) catch _ { panic("parse checks every variant's numbers") }
+}
+
+// This leaves the zones as they are.
+fn Variant.change_job(self, job: Job) -> Job {
+  heat_j_per_g = ReactionHeat.of(scaled(job.resin.heat_j_per_g, @heat_percent))
+    else fail InvalidJob { message: "heat_percent takes heat_j_per_g out of its range" }
+  a1_per_s = StartFactor.of(scaled(job.resin.a1_per_s, @speed_percent))
+    else fail InvalidJob { message: "speed_percent takes a1_per_s out of its range" }
+  a2_per_s = Factor.of(scaled(job.resin.a2_per_s, @speed_percent))
+    else fail InvalidJob { message: "speed_percent takes a2_per_s out of its range" }
+  Job {
+    ..job,
+    room_c: @room_c else job.room_c,
+    resin: Resin { ..job.resin, heat_j_per_g, a1_per_s, a2_per_s },
+  }
+}
+
+fn Variant.change_zone(self, zone: Zone) -> Zone {
+  layers = zone.layers.map(layer => {
+    thickness_mm = Millimeters.of(scaled(layer.thickness_mm, @thickness_percent))
+      else fail invalid_zone(zone, "thickness_percent takes a thickness_mm out of its range")
+    Layer { ..layer, thickness_mm }
+  })
+
+  Zone { ..zone, layers }
+}
+
+// Multiplying first keeps a round result exact, where a last bit too much would add a slice.
+fn scaled(number: F64, percent: Scale) -> F64 {
+  if percent == 100.0 { number } else { number * percent / 100.0 }
 }

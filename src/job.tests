@@ -60,3 +60,96 @@ test "a damaged file is read or refused, without a panic" (position: u16, new_by
     return
   }
 }
+
+// Returns the complaint about the example with these variants, and some of its text replaced.
+fn variant_complaint(variants: Str, from: Str = "root", to: Str = "root") -> Text {
+  source = blade_bytes.replace(from, to).replace(`"zones"`, "\"variants\": [{variants}], \"zones\"")
+  _ = parse(source) catch e { return e.message }
+  "accepted"
+}
+
+test "variants follow nominal in their order, and all but a name is optional" {
+  listed = `"variants": [{"name": "b", "heat_percent": 50.5, "room_c": 20}, {"name": "a"}], "zones"`
+  expect parse(blade_bytes.replace(`"zones"`, listed)).nominal_and_variants() == [
+    Variant { name: "nominal" },
+    Variant { name: "b", heat_percent: 50.5, room_c: 20 },
+    Variant { name: "a" },
+  ]
+}
+
+test "a variant's percentages run from 50 to 200" {
+  field = each("heat_percent", "speed_percent", "thickness_percent")
+  for percent in ["50", "92.5", "200"] {
+    expect variant_complaint("\{\"name\": \"a\", \"{field}\": {percent}}") == "accepted"
+  }
+
+  for percent in ["5", "49.99", "200.01", "-100"] {
+    expect variant_complaint("\{\"name\": \"a\", \"{field}\": {percent}}")
+      == "\"variants[0].{field}\": must be 50 to 200"
+  }
+}
+
+test "any other bad value in a variant is refused by its field's name" {
+  (variant, field) = each(
+    (`{"name": "a", "room_c": 20.5}`, "room_c"),
+    (`{"name": "a", "room_c": -51}`, "room_c"),
+    (`{"name": "a", "room_c": null}`, "room_c"),
+    (`{"name": "a", "heat_percent": "NaN"}`, "heat_percent"),
+    (`{"room_c": 20}`, "name"),
+    (`{"name": " "}`, "name"),
+    (`{"name": "a\nb"}`, "name"),
+  )
+  expect variant_complaint(variant).starts_with("\"variants[0].{field}\": ")
+}
+
+test "a variant can't change any other field of the job" {
+  expect variant_complaint(`{"name": "a", "limit_c": 90}`)
+    == `"variants[0]": line 17: the name at column 30 isn't allowed here`
+}
+
+test "a variant's name is its own" {
+  expect variant_complaint(`{"name": "nominal"}`)
+    == `"variants[0].name": "nominal" is already taken`
+  expect variant_complaint(`{"name": "a"}, {"name": "b"}, {"name": "a"}`)
+    == `"variants[2].name": "a" is already taken`
+}
+
+test "a variant whose numbers would get the job refused is named" {
+  expect variant_complaint(`{"name": "summer", "room_c": 89}, {"name": "sauna", "room_c": 90}`)
+    == `variant "sauna": zone "tip": heater.max_c must be above room_c`
+  expect variant_complaint(`{"name": "a", "room_c": 100}`)
+    == `variant "a": limit_c must be above room_c`
+  expect variant_complaint(`{"name": "a", "heat_percent": 101}`, "430", "10000")
+    == `variant "a": heat_percent takes heat_j_per_g out of its range`
+  expect variant_complaint(`{"name": "a", "speed_percent": 101}`, "1.2e5", "1e100")
+    == `variant "a": speed_percent takes a2_per_s out of its range`
+  expect variant_complaint(`{"name": "a", "speed_percent": 50}`, "2.0e4", "5e-324")
+    == `variant "a": speed_percent takes a1_per_s out of its range`
+  expect variant_complaint(`{"name": "a", "thickness_percent": 101}`, ": 30 ", ": 1000 ")
+    == `variant "a": zone "spar": thickness_percent takes a thickness_mm out of its range`
+  expect variant_complaint(`{"name": "a", "thickness_percent": 99}`, ": 30 ", ": 0.001 ")
+    == `variant "a": zone "spar": thickness_percent takes a thickness_mm out of its range`
+  expect variant_complaint(`{"name": "a", "thickness_percent": 125}`, ": 30 ", ": 800 ")
+    == "accepted"
+}
+
+test "a variant is the job as it would be written with its numbers" {
+  written = blade_bytes
+    .replace(`"room_c": 25`, `"room_c": 20`)
+    .replace("430", "451.5")
+    .replace("2.0e4", "18400")
+    .replace("1.2e5", "110400")
+  expected = parse(written)
+  variant = Variant {
+    name: "a",
+    heat_percent: 105.0,
+    speed_percent: 92.0,
+    thickness_percent: 110.0,
+    room_c: 20,
+  }
+
+  job = parse(blade_bytes)
+  (varied, spar) = variant.apply(job, job.zones[1])
+  expect (varied.room_c, varied.resin) == (expected.room_c, expected.resin)
+  expect spar.layers.map(layer => layer.thickness_mm) == [0.66, 2.2, 33.0, 2.2]
+}
