@@ -142,6 +142,8 @@ pub fn outcome(laminate: Laminate, limits: Limits, schedule: Schedule) -> Outcom
     1 <= pass.minutes <= end and cures_after(laminate, limits, schedule, pass.minutes, end)
   }
 
+  claim if result is :passes(pass) { pass.peak_k < limits.limit_k }
+
   var profile = Profile(laminate), cured_after: Size? = none
   for done in 0..limits.max_minutes {
     invariant cures_after(laminate, limits, schedule, cured_after, done)
@@ -211,6 +213,8 @@ pub fn judge(trial: Trial, schedule: Schedule) -> Outcome {
   claim (result is :passes(_))
     == can_open_with_both_steps(trial, schedule, trial.limits.max_minutes)
 
+  claim if result is :passes(pass) { pass.peak_k < trial.limits.limit_k }
+
   // The mold can open when a passing schedule ends, or after any wait for the other zones.
   claim if result is :passes(pass) {
     every minute in pass.minutes..trial.limits.max_minutes + 1 {
@@ -228,4 +232,76 @@ pub fn judge(trial: Trial, schedule: Schedule) -> Outcome {
   full_step = outcome(trial.full_step, trial.limits, schedule)
   half_step = outcome(trial.half_step, trial.limits, schedule)
   verdict(schedule, full_step, half_step)
+}
+
+// Judges a schedule in each trial in turn, until it fails in one. Also returns how many it passed.
+pub fn judge_in_all(trials: [Trial], schedule: Schedule) -> (Outcome, Size) {
+  require not trials.is_empty()
+  spec passed = result.1
+  claim passed <= trials.size and every i in 0..passed { judge(trials[i], schedule) is :passes(_) }
+  claim (result.0 is :passes(_)) == (passed == trials.size)
+
+  // A failure is that of the first trial that it fails.
+  claim if passed < trials.size { identical(result.0, judge(trials[passed], schedule)) }
+
+  // The mold can open when a passing schedule ends, or after any wait, whichever trial is the real
+  // one.
+  claim if result.0 is :passes(pass) {
+    every trial in trials {
+      every minute in pass.minutes..trial.limits.max_minutes + 1 {
+        can_open_with_both_steps(trial, schedule, minute)
+      }
+    }
+  }
+
+  // A pass has the latest of their times, and the highest of their peaks.
+  claim if result.0 is :passes(worst) { is_worst_in(trials, schedule, worst) }
+
+  var worst: Pass? = none
+  for i, trial in trials {
+    invariant if worst is some(so_far) {
+      is_worst_in(trials[..i], schedule, so_far)
+    } else {
+      i == 0
+    }
+
+    found = judge(trial, schedule)
+    :passes(pass) = found else return (found, i)
+    worst = if worst is some(earlier) {
+      Pass { minutes: max(earlier.minutes, pass.minutes), peak_k: max(earlier.peak_k, pass.peak_k) }
+    } else {
+      pass
+    }
+  }
+
+  (:passes(worst else panic("there's a trial")), trials.size)
+}
+
+spec fn is_worst_in(trials: [Trial], schedule: Schedule, worst: Pass) -> Bool {
+  (every trial in trials {
+    judge(trial, schedule) is :passes(own)
+      and own.minutes <= worst.minutes
+      and own.peak_k <= worst.peak_k
+  })
+    and (any trial in trials {
+      judge(trial, schedule) is :passes(own) and own.minutes == worst.minutes
+    })
+    and (any trial in trials {
+      judge(trial, schedule) is :passes(own) and own.peak_k == worst.peak_k
+    })
+}
+
+// More trials never make a schedule pass, or get shorter or cooler. Two orders of the same trials
+// each have all of the other's, so they give the same pass.
+pub proof fn more_trials_never_help(fewer: List<Trial>, more: List<Trial>, schedule: Schedule) {
+  require not fewer.is_empty(), not more.is_empty()
+  require every trial in fewer {
+    any other in more { identical(other, trial) }
+  }
+
+  claim if judge_in_all(more, schedule).0 is :passes(after) {
+    judge_in_all(fewer, schedule).0 is :passes(before)
+      and before.minutes <= after.minutes
+      and before.peak_k <= after.peak_k
+  }
 }

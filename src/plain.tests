@@ -1,9 +1,10 @@
 import math { pi }
 import sim
-import ./job { Heater, Job, Layer, Material, Resin, Search, Zone }
+import ./job { Heater, Job, Layer, Material, Resin, Search, Variant, Zone }
 import ./laminate { to_celsius }
 import ./reference
 import ./samples { any_real_resin, any_root_job, blade, on_root_heater, strong_heater }
+import ./verdict { trials_of }
 
 // The example's glass has these.
 const conductivity = 0.35
@@ -407,4 +408,51 @@ test "so does a root whose resin runs away, and gains most of its cure in one st
   materials = Map<Text, Material>.of_pairs([("mold", mold), ("lean", lean), ("rich", rich)])
   search = Search { max_slice_mm: ply_mm / 1.5 }
   expect_heat_kept(Job { ..blade(), resin, materials, zones: [zone], search }, 1, 65)
+}
+
+test "in a colder or warmer room, the setpoint still starts at the job's, as the model says" {
+  room_c = each(10, 32)
+  job = Job { ..blade(), limit_c: 300, search: Search { max_minutes: 400 } }
+  heater = Heater {
+    ..job.zones[0].heater,
+    max_heating_w_per_m2: each(1500.0, 700.0),
+    max_cooling_w_per_m2: each(800.0, 0.0),
+  }
+
+  zone = slab(30.0, heater, 10.0)
+  expected = reference.run(Job { ..job, room_c }, zone, 1.0, minute => {
+    25.0 + (minute - 90.0).clamp(0.0, 60.0)
+  })
+
+  trial = Trial.of_variant(job, zone, Variant { name: "hall", room_c })
+  :passes(pass) = judge(trial, Schedule(heater, 25).then(90, 85, 1)) else panic("it should pass")
+  expect (F64(to_celsius(pass.peak_k)) - expected.peak_c).abs() < 1.0
+  expect (F64(pass.minutes) - (expected.cured_minute else panic("it should cure"))).abs() < 1.5
+}
+
+const hot = Variant { name: "hot", heat_percent: 110.0 }
+const slow = Variant { name: "slow", speed_percent: 90.0 }
+const scorching = Variant { name: "scorching", heat_percent: 200.0 }
+const sluggish = Variant { name: "sluggish", speed_percent: 50.0 }
+
+fn judge_with(variants: List<Variant>) -> (Outcome, Size) {
+  search = Search { steps_per_minute: 1, max_minutes: 300 }
+  job = Job { ..blade(), limit_c: 140, search, variants }
+  schedule = Schedule(strong_heater, 25).then(0, 60, 1)
+  judge_in_all(trials_of(job, slab(20.0, strong_heater, 2.0)), schedule)
+}
+
+test "a schedule's time can come from one variant, and its peak from another" {
+  (:passes(alone), 1) = judge_with([]) else panic("it should pass")
+  (:passes(with_hot), 2) = judge_with([hot]) else panic("it should pass")
+  (:passes(with_slow), 2) = judge_with([slow]) else panic("it should pass")
+  expect with_hot.minutes == alone.minutes and with_hot.peak_k > alone.peak_k
+  expect with_slow.minutes > alone.minutes and with_slow.peak_k == alone.peak_k
+  expect judge_with([hot, slow])
+    == (:passes(Pass { minutes: with_slow.minutes, peak_k: with_hot.peak_k }), 3)
+}
+
+test "a schedule fails as it does in the first variant that it fails in" {
+  expect judge_with([hot, scorching, sluggish]) == (:overheats, 2)
+  expect judge_with([sluggish, scorching, hot]) == (:stays_soft, 1)
 }

@@ -1,5 +1,5 @@
 // What it takes for a schedule to pass.
-import ./job { Job, Minutes, Zone }
+import ./job { Job, Minutes, Variant, Zone }
 import ./laminate { Laminate, to_kelvin }
 import ./schedule { Schedule }
 
@@ -26,6 +26,16 @@ pub fn Trial.new(job: Job, zone: Zone) -> Trial {
     full_step: Laminate(job, zone, job.search.steps_per_minute),
     half_step: Laminate(job, zone, 2 * job.search.steps_per_minute),
   }
+}
+
+pub fn Trial.of_variant(job: Job, zone: Zone, variant: Variant) -> Trial {
+  (varied_job, varied_zone) = variant.apply(job, zone)
+  Trial(varied_job, varied_zone)
+}
+
+// A zone's trials in nominal and in each variant, in that order.
+pub fn trials_of(job: Job, zone: Zone) -> List<Trial> {
+  job.nominal_and_variants().map(variant => Trial.of_variant(job, zone, variant))
 }
 
 // A simulation always goes on to max_minutes unless it overheats, since the zone may have to wait
