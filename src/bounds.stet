@@ -240,6 +240,8 @@ inline fn Bounds.check_ceiling(
   step_bound(edit @rows, laminate, setpoint_k)
 
   (lowest_k, highest_k) = (lowest_exact_k(laminate), 2.0 * lowest_exact_k(laminate))
+  if laminate.room_k > highest_k { return [F32.infinity(); lane_count] }
+
   var holds =
     fits & masks.bitmask_x32(k => (lowest_k <= setpoint_k[k]) & (setpoint_k[k] <= highest_k))
   var ceiling_k = [F32(0); lane_count]

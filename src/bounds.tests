@@ -1,12 +1,14 @@
-import ./job { Search }
+import ./job { Heater, Search, Variant, nominal }
 import ./lanes { Lanes }
-import ./samples { any_job, any_root_job, blade, start_ramps }
+import ./samples { any_job, any_root_job, any_variant, blade, start_ramps, strong_heater }
+import ./verdict { Trial }
 
 // Finds bounds at every minute, and checks each against all that comes after it. Returns the lowest
 // ceiling of each lane, less its last setpoint.
-fn check_bounds(job: Job, zone: Zone) -> Row {
-  laminate = Laminate(job, zone, job.search.steps_per_minute)
-  balance = Balance(job, zone, job.search.steps_per_minute)
+fn check_bounds(job: Job, zone: Zone, variant: Variant = nominal) -> Row {
+  laminate = Trial.of_variant(job, zone, variant).full_step
+  (varied_job, varied_zone) = variant.apply(job, zone)
+  balance = Balance(varied_job, varied_zone, job.search.steps_per_minute)
   var lanes = Lanes(laminate), bounds = Bounds(balance)
   last_k = start_ramps(job, zone, edit lanes)
 
@@ -27,7 +29,10 @@ fn check_bounds(job: Job, zone: Zone) -> Row {
     peak_k = copy lanes.peak_k
     lanes.advance_minute(laminate, u32.max_value())
     for k in 0..lane_count {
+      // The bounds and the doses both take it as given that nothing gets colder than this.
+      expect lowest_exact_k(laminate) <= lanes.setpoints_k()[k]
       for i, point in lanes.points {
+        expect lowest_exact_k(laminate) <= point.kelvin[k]
         expect floors_k[i][k] <= F32(point.kelvin[k]) <= ceiling_k[k]
       }
 
@@ -59,4 +64,24 @@ test "a lane that's too hot to subtract exactly gets no ceiling" {
   var zone = copy job.zones[2]
   zone.heater.max_c = 400
   expect check_bounds(job, zone)[0] == F32.infinity()
+}
+
+test "in generated variants, no bound is passed" (extra_layers: u8) {
+  job = if extra_layers % 2 == 0 { any_job(1 + extra_layers % 3) } else { any_root_job(2) }
+  _ = check_bounds(job, job.zones[0], any_variant(job))
+}
+
+test "a lane that the heater keeps cooler than a warm room still gets a ceiling" {
+  search = Search { max_minutes: 400, steps_per_minute: 1, max_slice_mm: 15.0 }
+  job = Job { ..blade(), search }
+  above_k = check_bounds(job, job.zones[1], Variant { name: "summer", room_c: 40 })
+  expect above_k.all(kelvin => kelvin.is_finite())
+}
+
+test "no lane gets a ceiling in a room that's too hot to subtract exactly" {
+  job = Job { ..blade(), limit_c: 500, search: Search { max_minutes: 60 } }
+  var zone = copy job.zones[2]
+  zone.heater = Heater { ..strong_heater, max_c: 400 }
+  above_k = check_bounds(job, zone, Variant { name: "oven", room_c: 330 })
+  expect above_k.all(kelvin => kelvin == F32.infinity())
 }

@@ -3,7 +3,7 @@
 import ./laminate { Laminate, Share, blend }
 
 // Bounds are only used from this temperature up to twice it.
-pub inline fn lowest_exact_k(laminate: Laminate) -> F64 { F64(laminate.room_k) - 1.0 }
+pub inline fn lowest_exact_k(laminate: Laminate) -> F64 { F64(laminate.coldest_k) - 1.0 }
 
 pub spec fn is_exact(laminate: Laminate, kelvin: F64) -> Bool {
   lowest_exact_k(laminate) <= kelvin <= 2.0 * lowest_exact_k(laminate)
@@ -66,8 +66,10 @@ proof fn blend_keeps_order(laminate: Laminate, from: (F64, F64), toward: (F64, F
   prove blend(from.1, toward.1, share) <= blend(high, toward.1, share) <= high
 }
 
+// So it is at every point, and the room is in the exact range too.
 pub spec fn all_in_order(laminate: Laminate, cool_k: [F64], hot_k: [F64]) -> Bool {
-  cool_k.size == laminate.points.size
+  is_exact(laminate, laminate.room_k)
+    and cool_k.size == laminate.points.size
     and hot_k.size == laminate.points.size
     and every i in 0..cool_k.size { in_order(laminate, cool_k[i], hot_k[i]) }
 }

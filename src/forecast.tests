@@ -1,5 +1,5 @@
-import ./job { Search }
-import ./samples { any_root_job, any_slow_job, blade, start_ramps }
+import ./job { Search, Variant, nominal }
+import ./samples { any_root_job, any_slow_job, any_variant, blade, start_ramps }
 import ./verdict { Trial }
 
 // The lanes that a forecast has been sure of, at any minute so far.
@@ -7,9 +7,10 @@ data Sure { stays_cool: u32 = 0, fails_somehow: u32 = 0, passes: u32 = 0 }
 
 // Forecasts at every minute, and holds each forecast against what then happens. Returns what was
 // sure by half time.
-fn check_forecasts(job: Job, zone: Zone) -> Sure {
-  Trial { limits, full_step, .. } = Trial(job, zone)
-  forecaster = Forecaster(job, zone, full_step, limits)
+fn check_forecasts(job: Job, zone: Zone, variant: Variant = nominal) -> Sure {
+  Trial { limits, full_step, .. } = Trial.of_variant(job, zone, variant)
+  (varied_job, varied_zone) = variant.apply(job, zone)
+  forecaster = Forecaster(varied_job, varied_zone, full_step, limits)
   aim = Aim { last_minute: limits.max_minutes, is_listing: false }
   var lanes = Lanes(full_step), bounds = Bounds(forecaster.balance)
   last_k = start_ramps(job, zone, edit lanes)
@@ -64,6 +65,11 @@ test "in generated jobs, every forecast comes true" (extra_layers: u8) {
 test "in generated roots, every forecast comes true" (extra_plies: u8) {
   job = any_root_job(1 + extra_plies % 5)
   _ = check_forecasts(job, job.zones[0])
+}
+
+test "in generated variants, every forecast comes true" (extra_layers: u8) {
+  job = if extra_layers % 2 == 0 { any_slow_job(1 + extra_layers % 3) } else { any_root_job(2) }
+  _ = check_forecasts(job, job.zones[0], any_variant(job))
 }
 
 test "a lane that has overheated and cooled again isn't said to stay cool" {

@@ -8,7 +8,7 @@
 //
 // Temperatures are stepped in 64-bit floats, since a thick layer can move by less than a 32-bit
 // one's last place in a step. The reaction's rate and the peaks take them rounded to 32 bits.
-import ./job { Job, Layer, Zone, max_steps_per_minute }
+import ./job { Celsius, Job, Layer, Zone, max_steps_per_minute }
 import ./reaction { Reaction }
 
 const zero_c_in_kelvin: F32 = 273.15
@@ -52,9 +52,10 @@ pub data Laminate {
   reaction: Reaction,
   steps_per_minute: StepCount,
   room_k: F32,
+  coldest_k: F32,        // The room's temperature, or the first setpoint if that's lower.
   max_heating_k: Swing,  // How far the heater can raise the mold's temperature in one step.
   max_cooling_k: Swing,
-} where points.size > 0, 223.0 <= room_k <= 1274.0
+} where points.size > 0, 223.0 <= coldest_k <= room_k <= 1274.0
 
 // A point's properties for each square meter of mold, in SI units.
 pub data Lump {
@@ -128,15 +129,25 @@ pub fn Laminate.new(
   }
 
   points.reverse()
+  room_k = to_kelvin(F32(job.room_c))
   Laminate {
     points,
     layers,
     reaction: Reaction(job.resin, step_seconds),
     steps_per_minute,
-    room_k: to_kelvin(F32(job.room_c)),
+    room_k,
+    coldest_k: room_k,
     max_heating_k: zone.heater.max_heating_w_per_m2 * step_seconds / inertia,
     max_cooling_k: zone.heater.max_cooling_w_per_m2 * step_seconds / inertia,
   }
+}
+
+// A variant's room can be warmer than the first setpoint, and the heater may then cool the mold
+// below it. This changes no step, but the fast search's early stops have to know.
+pub fn Laminate.set_first_setpoint(edit self, celsius: Celsius) {
+  claim identical(self, Laminate { ..old self, coldest_k: @coldest_k })
+
+  @coldest_k = min(@room_k, to_kelvin(F32(celsius)))
 }
 
 // The zone as the finer run of its chosen schedule simulates it.

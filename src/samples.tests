@@ -1,6 +1,6 @@
 // Jobs for the tests of several modules.
 import sim
-import ./job { Heater, Job, Layer, Material, Resin, Search, Zone, parse }
+import ./job { Heater, Job, Layer, Material, Resin, Search, Variant, Zone, parse }
 import ./laminate { to_kelvin }
 import ./lanes { Lanes, Row, lane_count }
 import ./schedule { Schedule }
@@ -192,6 +192,24 @@ pub fn any_root_job(ply_count: Int) -> Job {
       steps_per_minute: 1,
       max_slice_mm: thickness_mm / 4.5,
     },
+  }
+}
+
+// A variant that the job could list. Its room may be far from the job's, and above the cooler
+// holds.
+pub fn any_variant(job: Job, name: Str = "any") -> Variant {
+  heater_c = job.zones.map(zone => zone.heater.max_c).min() else panic("a job has a zone")
+  warmest_c = min(job.limit_c, heater_c) - 1
+  is_thinnest = job.zones.any(zone => zone.layers.any(layer => layer.thickness_mm < 0.002))
+  is_fastest = job.resin.a1_per_s > 5e99
+  Variant {
+    name,
+    heat_percent: sim.one_of([100.0, 105.0, 90.0, 50.0, 200.0]),
+    speed_percent: sim.one_of(
+      if is_fastest { [100.0, 92.5, 50.0, 75.0] } else { [100.0, 92.5, 50.0, 200.0] }
+    ),
+    thickness_percent: sim.one_of([100.0, 103.0, 200.0, if is_thinnest { 150.0 } else { 50.0 }]),
+    room_c: min(job.room_c + sim.one_of([0, 7, -5, 30, -30, 1000]), warmest_c),
   }
 }
 

@@ -30,7 +30,10 @@ pub fn Trial.new(job: Job, zone: Zone) -> Trial {
 
 pub fn Trial.of_variant(job: Job, zone: Zone, variant: Variant) -> Trial {
   (varied_job, varied_zone) = variant.apply(job, zone)
-  Trial(varied_job, varied_zone)
+  var trial = Trial(varied_job, varied_zone)
+  trial.full_step.set_first_setpoint(job.room_c)
+  trial.half_step.set_first_setpoint(job.room_c)
+  trial
 }
 
 // A zone's trials in nominal and in each variant, in that order.

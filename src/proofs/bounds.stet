@@ -44,6 +44,7 @@ pub spec fn Bounds.has_ceiling(
   points.size == laminate.points.size
     and points.size == @rows.size
     and is_exact(laminate, setpoint_k)
+    and is_exact(laminate, laminate.room_k)
     and every i, rows in @rows {
       rows.fits(laminate, laminate.points[i], lane)
         and in_order(laminate, points[i].kelvin[lane], rows.bound_k[lane])
@@ -118,8 +119,8 @@ proof fn heat_keeps_order(gains: (F32, F32), rise_k: Swing, cool_k: F64, hot_k: 
   claim cool_k <= F64(gains.0).mul_add(rise_k, cool_k) <= F64(gains.1).mul_add(rise_k, hot_k)
 }
 
-// A lane keeps its floor too, as long as its resin only warms it, and not beyond the exact range. A
-// ceiling sees to that.
+// A lane keeps its floor too, as long as its resin only warms it, and not beyond the exact range,
+// which the room has to be in too. A ceiling sees to both.
 pub proof fn a_floor_lasts(
   bounds: Bounds,
   laminate: Laminate,
@@ -130,7 +131,7 @@ pub proof fn a_floor_lasts(
   coolest_k: F64,
 ) {
   require blend_rises_with_its_start(laminate)
-  require bounds.has_floor(laminate, before, lane, coolest_k)
+  require bounds.has_floor(laminate, before, lane, coolest_k), is_exact(laminate, laminate.room_k)
   require is_step(laminate, before, after, lane, setpoint_k),
     in_order(laminate, coolest_k, setpoint_k)
   require every i, point in laminate.points {
