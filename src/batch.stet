@@ -12,7 +12,8 @@ pub type Batch {
   pub readonly end_rank: Size,
   pub readonly overheated: Size = 0,
   pub readonly stayed_soft: Size = 0,
-  alive: List<u64>,   // A bit for each schedule that hasn't failed.
+  pub readonly still_pass: List<Size> = [],  // How many were alive after nominal and each variant.
+  alive: List<u64>,  // A bit for each schedule that hasn't failed.
   passed: List<u64>,  // A bit for each that has passed with the current time step.
   entries: List<Entry> = [],
 
@@ -198,7 +199,7 @@ pub fn Batch.fail_all(edit self, from_rank: Size, end_rank: Size, failure: Failu
   }
 }
 
-// Records a pass with one time step. The worse of the two steps' results is kept.
+// Records a pass with one time step. The worst of all the steps' and variants' results is kept.
 pub fn Batch.record(edit self, rank: Size, hold_count: Size, pass: Pass) {
   claim identical(self, Batch { ..old self, entries: @entries, passed: @passed })
   claim every other: Size { other == rank or @entry(other) == (old self).entry(other) }
@@ -230,6 +231,13 @@ pub fn Batch.finish_step(edit self) {
   }
 
   @passed.fill(0)
+}
+
+// Ends the judging in nominal or a variant, with both time steps.
+pub fn Batch.finish_variant(edit self) {
+  claim identical(self, Batch { ..old self, still_pass: @still_pass })
+
+  @still_pass.push(@alive_count())
 }
 
 pub fn Batch.alive_count(self) -> Size {

@@ -100,7 +100,7 @@ fn FastSearch.list(self) -> (Summary, Listing) {
     }
   }
 
-  var summary = Summary {}, listing = Listing { family: @simulator.family, parts: [] }
+  var summary = @no_counts(), listing = Listing { family: @simulator.family, parts: [] }
   for i, (counts, part) in take judged {
     invariant identical(listing.parts, parts[..i])
 
@@ -151,7 +151,7 @@ fn FastSearch.count(self) -> Summary {
     }
   }
 
-  var summary = Summary {}
+  var summary = @no_counts()
   for i, batch in counted {
     invariant summary.passed > 0 or every j in 0..i { counted[j].alive_count() == 0 }
 
@@ -262,11 +262,16 @@ fn FastSearch.map_batches<T>(self, judge: pure fn(Size, BatchSize) -> T) -> List
   results
 }
 
+fn FastSearch.no_counts(self) -> Summary {
+  Summary { still_pass: List.filled(@simulator.trial_count(), 0) }
+}
+
 fn counts_of(batch: Batch) -> Summary {
   Summary {
     passed: batch.alive_count(),
     overheated: batch.overheated,
     stayed_soft: batch.stayed_soft,
+    still_pass: batch.still_pass,
   }
 }
 
@@ -274,6 +279,7 @@ fn add_counts(edit total: Summary, counts: Summary) {
   total.passed += counts.passed
   total.overheated += counts.overheated
   total.stayed_soft += counts.stayed_soft
+  for i, count in counts.still_pass { total.still_pass[i] += count }
 }
 
 fn shortest_in(listing: Listing) -> Passing? {

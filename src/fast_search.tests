@@ -1,14 +1,15 @@
 import sim
-import ./job { Heater, Resin, Search }
+import ./job { Heater, Resin, Search, Variant }
 import ./laminate { to_celsius }
 import ./plain
 import ./reference
 import ./samples {
   any_brief_job, any_job, any_root_job, any_slow_job, blade, coarse_search, strong_heater,
+  with_any_variants,
 }
 import ./schedule { Schedule, each_candidate }
 import ./search { Findings, opening_minute }
-import ./verdict { Trial }
+import ./verdict { Trial, trials_of }
 
 const small_search = Search {
   max_minutes: 400,
@@ -58,14 +59,16 @@ fn with_tight_limits(job: Job) -> Job {
   var schedules = List<Schedule>()
   each_candidate(job, zone.heater, schedule => schedules.push(schedule))
 
-  trial = Trial(job, zone)
+  trial = copy sim.one_of(trials_of(job, zone))
   laminate = sim.one_of([trial.full_step, trial.half_step])
   points = plain.profile_after(laminate, sim.one_of(schedules), job.search.max_minutes).points
   peak_k = points.map(point => point.peak_k).max() else panic("a laminate has points")
   cure = points.map(point => point.cure).min() else panic("a laminate has points")
+  warmest_c = job.nominal_and_variants().map(variant => variant.room_c else job.room_c).max()
+    else panic("there's always nominal")
   Job {
     ..job,
-    limit_c: to_celsius(peak_k).floor().to_int_clamped(job.room_c + 1, 999) + Sim.below(2),
+    limit_c: to_celsius(peak_k).floor().to_int_clamped(warmest_c + 1, 999) + Sim.below(2),
     min_cure_percent: (100.0 * F64(cure) + sim.one_of([0.0, 1e-5, -0.01])).clamp(1.1, 100.0),
   }
 }
@@ -73,6 +76,58 @@ fn with_tight_limits(job: Job) -> Job {
 test "so do roots in which a schedule only just passes or fails" (extra_plies: u8) {
   job = with_tight_limits(any_root_job(1 + extra_plies % 5))
   expect_listed(job, job.zones[0], 64)
+}
+
+test "so do generated jobs with variants" (kind: u8, batch_size: u8) {
+  given = match kind % 3 {
+    0 => any_job(1 + kind % 2)
+    1 => any_slow_job(1)
+    else => any_brief_job()
+  }
+
+  job = with_any_variants(given, 1 + Sim.below(3))
+  expect_listed(job, job.zones[0], 1 + Int(batch_size))
+}
+
+test "so do roots in which a schedule only just passes or fails in a variant" (extra_plies: u8) {
+  job = with_tight_limits(with_any_variants(any_root_job(1 + extra_plies % 2), 1 + Sim.below(2)))
+  expect_listed(job, job.zones[0], 64)
+}
+
+// Each pass of the second job is one of the first's, and is no shorter and no cooler.
+fn expect_no_better(fewer: Job, more: Job) {
+  before = unpack(FastSearch(fewer, fewer.zones[0]).list().1)
+  for after in unpack(FastSearch(more, more.zones[0]).list().1) {
+    same = before.first_where(one => one.schedule == after.schedule) else panic("it passed before")
+    expect same.pass.minutes <= after.pass.minutes and same.pass.peak_k <= after.pass.peak_k
+  }
+}
+
+test "adding a variant anywhere never makes a schedule pass or get shorter" (kind: u8) {
+  more =
+    with_any_variants(if kind % 2 == 0 { any_brief_job() } else { any_root_job(1) }, 1 + kind % 3)
+  var fewer = copy more
+  fewer.variants.remove(Sim.below(more.variants.size))
+  expect_no_better(fewer, more)
+}
+
+test "reordering the variants changes neither the passing list nor the plan" (kind: u8) {
+  job = with_any_variants(
+    if kind % 2 == 0 { any_brief_job() } else { any_root_job(1) },
+    2 + kind % 3 % 2,
+  )
+  search = FastSearch(job, job.zones[0])
+  reordered = FastSearch(Job { ..job, variants: job.variants.reversed() }, job.zones[0])
+  expect unpack(reordered.list().1) == unpack(search.list().1)
+  expect reordered.count().shortest == search.count().shortest
+}
+
+test "a variant that changes nothing rules nothing out, however many batches there are" {
+  job = Job { ..blade(), search: small_search }
+  alone = plain_search(job, job.zones[1])
+  twice = Job { ..job, variants: [Variant { name: "same", room_c: job.room_c }] }
+  expect expect_listed(twice, job.zones[1], batch_size: each(4, 1000))
+    == Findings { ..alone, still_pass: [alone.passing.size, alone.passing.size] }
 }
 
 test "the findings are those of judging each candidate alone, whatever the batch size" {
@@ -86,6 +141,7 @@ test "the findings are those of judging each candidate alone, whatever the batch
     expected.stayed_soft += Int(outcome == :stays_soft)
   })
 
+  expected.still_pass = [expected.passing.size]
   expect expected.passing.size > 0 and expected.overheated > 0 and expected.stayed_soft > 0
   expect plain_search(job, zone) == expected
   expect_listed(job, zone, batch_size: each(1, 4, 1000))

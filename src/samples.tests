@@ -213,6 +213,10 @@ pub fn any_variant(job: Job, name: Str = "any") -> Variant {
   }
 }
 
+pub fn with_any_variants(job: Job, count: Size) -> Job {
+  Job { ..job, variants: List.filled_by(count, i => any_variant(job, "variant {i}")) }
+}
+
 // Starts each lane on a ramp of its own, and returns the temperatures that they end at.
 pub fn start_ramps(job: Job, zone: Zone, edit lanes: Lanes) -> Row {
   var last_k = [F32(0); lane_count]

@@ -2,7 +2,7 @@
 import ./job { Job, Zone }
 import ./plain
 import ./schedule { Candidates, Schedule }
-import ./verdict { Pass, Trial }
+import ./verdict { Pass, Trial, trials_of }
 
 pub data Passing { schedule: Schedule, pass: Pass }
 
@@ -11,6 +11,8 @@ pub data Summary {
   passed: Size = 0,
   overheated: Size = 0,
   stayed_soft: Size = 0,
+  // For nominal and each variant, how many pass in it and all before it.
+  still_pass: List<Size> = [],
   shortest: Passing? = none,
 }
 
@@ -18,36 +20,44 @@ pub fn Summary.tried(self) -> Int { @passed + @overheated + @stayed_soft }
 
 // What the plain search found for one zone. `passing` is in the order that the schedules were
 // tried.
-pub data Findings { passing: List<Passing> = [], overheated: Size = 0, stayed_soft: Size = 0 }
+pub data Findings {
+  passing: List<Passing> = [],
+  overheated: Size = 0,
+  stayed_soft: Size = 0,
+  still_pass: List<Size> = [],
+}
 
 // The plain simulation gives this schedule this pass. To a proof, it's none if that doesn't return.
-fn pass_in(trial: Trial, schedule: Schedule) -> Pass? {
-  :passes(pass) = plain.judge(trial, schedule) else return none
+fn pass_in(trials: [Trial], schedule: Schedule) -> Pass? {
+  :passes(pass) = plain.judge_in_all(trials, schedule).0 else return none
   pass
 }
 
-spec fn is_passing(job: Job, zone: Zone, trial: Trial, one: Passing) -> Bool {
-  one.schedule.is_for(job, zone.heater) and identical(pass_in(trial, one.schedule), one.pass)
+spec fn is_passing(job: Job, zone: Zone, trials: [Trial], one: Passing) -> Bool {
+  one.schedule.is_for(job, zone.heater) and identical(pass_in(trials, one.schedule), one.pass)
 }
 
 pub fn plain_search(job: Job, zone: Zone) -> Findings {
-  // It lists every candidate that passes, and nothing else.
+  // It lists every candidate that passes in nominal and in every variant, and nothing else.
   claim every one: Passing {
-    is_passing(job, zone, Trial(job, zone), one)
+    is_passing(job, zone, trials_of(job, zone), one)
       == any listed in result.passing { identical(listed, one) }
   }
 
-  trial = Trial(job, zone)
-  var findings = Findings {}, candidates = Candidates(job, zone.heater)
+  trials = trials_of(job, zone)
+  var findings = Findings { still_pass: List.filled(trials.size, 0) }
+  var candidates = Candidates(job, zone.heater)
   while candidates.next() is some(schedule) {
-    invariant every listed in findings.passing { is_passing(job, zone, trial, listed) }
+    invariant every listed in findings.passing { is_passing(job, zone, trials, listed) }
     invariant every one: Passing {
-      if is_passing(job, zone, trial, one) and not candidates.will_reach(one.schedule.ramps) {
+      if is_passing(job, zone, trials, one) and not candidates.will_reach(one.schedule.ramps) {
         any listed in findings.passing { identical(listed, one) }
       }
     }
 
-    match plain.judge(trial, schedule) {
+    (outcome, trials_passed) = plain.judge_in_all(trials, schedule)
+    for i in 0..trials_passed { findings.still_pass[i] += 1 }
+    match outcome {
       :overheats => findings.overheated += 1
       :stays_soft => findings.stayed_soft += 1
       :passes(pass) => findings.passing.push(Passing { schedule, pass })
@@ -84,6 +94,7 @@ pub fn Findings.summary(self) -> Summary {
     passed: @passing.size,
     overheated: @overheated,
     stayed_soft: @stayed_soft,
+    still_pass: @still_pass,
     shortest: @shortest(),
   }
 }

@@ -8,11 +8,11 @@ import ./batch { Batch, Failure }
 import ./bounds { Bounds }
 import ./family { Branch, Family, Node }
 import ./forecast { Aim, Forecaster }
-import ./job { Job, Zone }
+import ./job { Job, Variant, Zone }
 import ./laminate { Laminate, to_kelvin }
 import ./lanes { Lane, Lanes, Row, lane_count }
 import ./plain
-import ./verdict { Limits, Outcome, Pass, Trial }
+import ./verdict { Limits, Outcome, Pass, Trial, trials_of }
 
 // What's known about every schedule of a run.
 data Known { cured_after: Size? = none, is_peak_final: Bool = false }
@@ -30,25 +30,35 @@ type Waiting { run: Run, minute: Size, saved_at: Size }
 // A zone with one time step.
 type Model { laminate: Laminate, forecaster: Forecaster }
 
+// A zone in nominal or in one variant.
+type Models { full_step: Model, half_step: Model }
+
 // All that the batches of a zone share.
 pub type Simulator {
   pub readonly limits: Limits,
   pub readonly family: Frozen<Family>,
-  full_step: Model,
-  half_step: Model,
+  models: List<Models>,  // Nominal's, and then each variant's.
 }
 
 pub fn Simulator.new(job: Job, zone: Zone) -> Simulator {
   claim if succeeds {
-    identical(result.trial(), Trial(job, zone)) and identical(result.family.heater, zone.heater)
+    identical(result.trials(), trials_of(job, zone))
+      and identical(result.family.heater, zone.heater)
   }
 
-  Trial { limits, full_step, half_step } = Trial(job, zone)
   Simulator {
-    limits,
+    limits: Trial(job, zone).limits,
     family: Frozen.of(Family(job, zone.heater)),
-    full_step: Model(job, zone, limits, full_step),
-    half_step: Model(job, zone, limits, half_step),
+    models: job.nominal_and_variants().map(variant => Models(job, zone, variant)),
+  }
+}
+
+fn Models.new(job: Job, zone: Zone, variant: Variant) -> Models {
+  Trial { limits, full_step, half_step } = Trial.of_variant(job, zone, variant)
+  (varied_job, varied_zone) = variant.apply(job, zone)
+  Models {
+    full_step: Model(varied_job, varied_zone, limits, full_step),
+    half_step: Model(varied_job, varied_zone, limits, half_step),
   }
 }
 
@@ -56,13 +66,17 @@ fn Model.new(job: Job, zone: Zone, limits: Limits, take laminate: Laminate) -> M
   Model { forecaster: Forecaster(job, zone, laminate, limits), laminate }
 }
 
-fn Simulator.trial(self) -> Trial {
-  Trial { limits: @limits, full_step: @full_step.laminate, half_step: @half_step.laminate }
+pub fn Simulator.trial_count(self) -> Size { @models.size }
+
+fn Simulator.trials(self) -> List<Trial> {
+  @models.map(one => {
+    Trial { limits: @limits, full_step: one.full_step.laminate, half_step: one.half_step.laminate }
+  })
 }
 
 // A schedule's pass in the plain simulation, if it has one. Only claims use this.
 fn Simulator.judge_plainly(self, rank: Size) -> Pass? {
-  :passes(pass) = plain.judge(@trial(), @family.schedule(rank)) else return none
+  :passes(pass) = plain.judge_in_all(@trials(), @family.schedule(rank)).0 else return none
   pass
 }
 
@@ -115,16 +129,31 @@ pub spec fn Simulator.is_faithful(self) -> Bool {
   }
 }
 
-// Judges a batch of the family's schedules. Only those that pass need the halved step.
+// Judges a batch of the family's schedules. Only those that still pass go on to the next variant.
 //
 // If the aim's last minute is before max_minutes, the counts of how schedules failed mean nothing.
 pub fn Simulator.judge(self, aim: Aim, take batch: Batch) -> Batch {
-  claim any Simulator.walk(_, model, _, _) returned _ { identical(model, @full_step) }
-  claim any Simulator.walk(_, model, _, _) returned judged {
-    identical(model, @half_step) and identical(judged, result)
+  claim every models in @models {
+    any Simulator.judge_in(_, given, _, _) returned _ { identical(given, models) }
   }
 
-  @walk(@half_step, aim, @walk(@full_step, aim, batch))
+  var judged = batch
+  for models in @models {
+    judged = @judge_in(models, aim, judged)
+    judged.finish_variant()
+  }
+
+  judged
+}
+
+// Only the schedules that pass need the halved step.
+fn Simulator.judge_in(self, models: Models, aim: Aim, take batch: Batch) -> Batch {
+  claim any Simulator.walk(_, model, _, _) returned _ { identical(model, models.full_step) }
+  claim any Simulator.walk(_, model, _, _) returned judged {
+    identical(model, models.half_step) and identical(judged, result)
+  }
+
+  @walk(models.half_step, aim, @walk(models.full_step, aim, batch))
 }
 
 // The claim isn't on `judge`, since it only holds if a simulator's parts come from one zone.

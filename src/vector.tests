@@ -2,7 +2,9 @@ import sim
 import ./batch { BatchSize }
 import ./entry { pass_of, place_of }
 import ./job { Heater, Job, Resin, Search, Zone }
-import ./samples { any_brief_job, any_job, any_root_job, blade, coarse_search, strong_heater }
+import ./samples {
+  any_brief_job, any_job, any_root_job, blade, with_any_variants, coarse_search, strong_heater,
+}
 import ./schedule { Schedule, each_candidate }
 
 data Judged { passes: List<(Size, Pass)> = [], overheated: Size = 0, stayed_soft: Size = 0 }
@@ -25,7 +27,7 @@ fn compare(job: Job, zone: Zone, trial: Trial, first_rank: Size, size: Size) -> 
   }
 
   var simulator = Simulator(job, zone)
-  simulator.half_step.laminate = trial.half_step
+  simulator.models[0].half_step.laminate = trial.half_step
   last_minute = job.search.max_minutes
   counted =
     simulator.judge(Aim { last_minute, is_listing: false }, Batch.to_count(first_rank, size))
@@ -78,12 +80,12 @@ fn expect_passes_by(job: Job, zone: Zone, deadline: Size, is_gap: fn(Size) -> Bo
   schedules = candidates(job, zone)
   if schedules.is_empty() { return }
 
-  trial = Trial(job, zone)
+  trials = trials_of(job, zone)
   var batch = Batch.to_count(0, schedules.size), expected = List<(Size, Pass)>()
   for rank, schedule in schedules {
     if is_gap(rank) {
       batch.fail_all(rank, rank + 1, :stays_soft)
-    } else if plain.judge(trial, schedule) is :passes(pass) and pass.minutes <= deadline {
+    } else if plain.judge_in_all(trials, schedule).0 is :passes(pass) and pass.minutes <= deadline {
       expected.push((rank, pass))
     }
   }
@@ -108,6 +110,13 @@ test "in the example, a deadline keeps just the passes that end by it" {
 
 test "so it does in generated jobs" (extra_layers: u8) {
   job = if extra_layers % 2 == 0 { any_job(1 + extra_layers % 3) } else { any_root_job(2) }
+  deadline = job.search.max_minutes - Sim.below(job.search.max_minutes)
+  expect_passes_by(job, job.zones[0], deadline, _ => Sim.below(3) == 1)
+}
+
+test "so it does with variants" (extra_layers: u8) {
+  given = if extra_layers % 2 == 0 { any_job(1 + extra_layers % 3) } else { any_root_job(1) }
+  job = with_any_variants(given, 2)
   deadline = job.search.max_minutes - Sim.below(job.search.max_minutes)
   expect_passes_by(job, job.zones[0], deadline, _ => Sim.below(3) == 1)
 }
@@ -231,7 +240,7 @@ fn expect_shared_setpoints(job: Job, zone: Zone, is_gap: fn(Schedule) -> Bool) {
     if is_gap(schedule) { batch.fail_all(rank, rank + 1, :stays_soft) }
   }
 
-  var walk = simulator.start_walk(simulator.full_step, aim, batch)
+  var walk = simulator.start_walk(simulator.models[0].full_step, aim, batch)
   while walk.fill_lanes() {
     (runs, hottest_k) = (copy walk.runs, copy walk.hottest_k)
     walk.advance_minute()
