@@ -2,7 +2,7 @@
 import json
 import sim
 import server/scenarios { CommandResult, run_command, start_command }
-import ./job { Heater, Layer, Search }
+import ./job { Heater, Layer, Search, Variant }
 import ./laminate { Laminate }
 import ./plain { profile_after }
 import ./samples { any_real_resin, blade, on_root_heater, pool_job }
@@ -401,5 +401,239 @@ test "a wait counts toward max_holds and max_minutes, in both versions" with sce
   with_tool(() => {
     expect run_job(given, "--all") == CommandResult { stdout }
     expect run_job(given, "--all --plain") == CommandResult { stdout }
+  })
+}
+
+test "variants apply to every zone, up to the opening time" with scenarios {
+  variants: List<Variant> = [
+    Variant { name: "winter", room_c: 20, speed_percent: 86.0 },
+    Variant { name: "hot batch", heat_percent: 105.0, speed_percent: 106.0 },
+  ]
+
+  search = Search {
+    max_minutes: 300,
+    temperature_step_c: 10,
+    hold_step_minutes: 45,
+    ramp_speeds: 2,
+  }
+
+  given = Job { ..blade(), zones: blade().zones[1..], search, variants }
+  stdout = """
+    Zone spar: 212 min (3 h 32 min)
+      25 of 458 schedules pass, 288 overheat, 145 stay soft
+
+      minute  heater
+      0       ramp to 45 °C in 20 min
+      20      hold 90 min
+      110     ramp to 95 °C in 100 min
+      210     hold 2 min
+      212     cured; keep 95 °C until the mold opens
+
+      layer    thickness  peak      cure at 227 min
+      gelcoat  0.6 mm     95.00 °C  no resin
+      glass    2 mm       94.47 °C  97.40%
+      carbon   30 mm      94.39 °C  97.11%
+      glass    2 mm       92.57 °C  96.68%
+
+      variant    still pass  time     peak      cure at 227 min
+      nominal    50          210 min  95.00 °C  97.00%
+      winter     25          212 min  95.00 °C  96.68%
+      hot batch  25          210 min  95.00 °C  98.75%
+
+    Zone tip: 227 min (3 h 47 min)
+      54 of 513 schedules pass, 1 overheat, 458 stay soft
+
+      minute  heater
+      0       ramp to 80 °C in 37 min
+      37      hold 45 min
+      82      ramp to 90 °C in 7 min
+      89      hold 138 min
+
+      layer    thickness  peak      cure at 227 min
+      gelcoat  0.6 mm     95.99 °C  no resin
+      glass    2 mm       95.99 °C  99.55%
+      balsa    6 mm       95.75 °C  95.83%
+      glass    2 mm       87.04 °C  95.00%
+
+      variant    still pass  time     peak      cure at 227 min
+      nominal    118         173 min  90.00 °C  97.41%
+      winter     55          227 min  90.00 °C  95.00%
+      hot batch  54          148 min  95.99 °C  98.07%
+
+    Open the mold after 227 min (3 h 47 min).
+
+    """
+  with_tool(() => { expect run_job(given) == CommandResult { stdout } })
+}
+
+test "--all has each schedule's latest time and highest peak, after the variants" with scenarios {
+  variants: List<Variant> = [
+    Variant { name: "summer", room_c: 32 },
+    Variant { name: "thin and slow", thickness_percent: 92.5, speed_percent: 83.0 },
+  ]
+
+  search = Search { max_minutes: 300, max_holds: 1 }
+  given = Job { ..blade(), zones: [blade().zones[2]], search, variants }
+  stdout = """
+    Zone tip: 219 min (3 h 39 min)
+      6 of 39 schedules pass, 2 overheat, 31 stay soft
+
+      minute  heater
+      0       ramp to 90 °C in 88 min
+      88      hold 131 min
+
+      layer    thickness  peak      cure at 219 min
+      gelcoat  0.6 mm     90.00 °C  no resin
+      glass    2 mm       89.91 °C  99.35%
+      balsa    6 mm       89.49 °C  95.74%
+      glass    2 mm       79.25 °C  95.02%
+
+      variant        still pass  time     peak      cure at 219 min
+      nominal        11          195 min  90.00 °C  96.36%
+      summer         9           176 min  90.00 °C  97.30%
+      thin and slow  6           219 min  90.00 °C  95.02%
+
+      219 min, peak 90.00 °C: ramp to 90 °C in 88 min, hold 131 min
+      248 min, peak 86.01 °C: ramp to 85 °C in 80 min, hold 168 min
+      251 min, peak 90.00 °C: ramp to 90 °C in 132 min, hold 119 min
+      264 min, peak 99.54 °C: ramp to 80 °C in 37 min, hold 227 min
+      276 min, peak 85.00 °C: ramp to 85 °C in 120 min, hold 156 min
+      288 min, peak 83.78 °C: ramp to 80 °C in 74 min, hold 214 min
+
+    Open the mold after 219 min (3 h 39 min).
+
+    """
+  with_tool(() => { expect run_job(given, "--all") == CommandResult { stdout } })
+}
+
+test "a wait is at the job's room temperature in every variant, in both versions" with scenarios {
+  variants: List<Variant> = [
+    Variant { name: "winter", room_c: 17 },
+    Variant { name: "summer", room_c: 27 },
+  ]
+
+  var root = on_root_heater("root", [("gelcoat", 0.6), ("glass", 39.0)])
+  root.heater.max_cooling_w_per_m2 = 0.0
+  search = Search {
+    max_minutes: 360,
+    temperature_step_c: 35,
+    hold_step_minutes: 70,
+    ramp_speeds: 2,
+  }
+
+  given = Job { ..blade(), limit_c: 120, zones: [root], search, variants }
+  stdout = """
+    Zone root: 218 min (3 h 38 min)
+      6 of 32 schedules pass, 20 overheat, 6 stay soft
+
+      minute  heater
+      0       wait 70 min at 25 °C
+      70      ramp to 95 °C in 140 min
+      210     hold 8 min
+
+      layer    thickness  peak       cure at 218 min
+      gelcoat  0.6 mm     116.99 °C  no resin
+      glass    39 mm      118.17 °C  95.03%
+
+      variant  still pass  time     peak       cure at 218 min
+      nominal  13          210 min  116.99 °C  96.58%
+      winter   6           218 min  118.17 °C  95.03%
+      summer   6           210 min  115.54 °C  96.62%
+
+      218 min, peak 118.17 °C: wait 70 min at 25 °C, ramp to 95 °C in 140 min, hold 8 min
+      230 min, peak 116.67 °C: wait 70 min at 25 °C, ramp to 60 °C in 70 min, hold 90 min
+      293 min, peak 112.61 °C: wait 140 min at 25 °C, ramp to 60 °C in 35 min, hold 118 min
+      316 min, peak 112.61 °C: wait 140 min at 25 °C, ramp to 95 °C in 140 min, hold 36 min
+      332 min, peak 112.61 °C: wait 140 min at 25 °C, ramp to 60 °C in 70 min, hold 122 min
+      344 min, peak 112.61 °C: wait 210 min at 25 °C, ramp to 95 °C in 70 min, hold 64 min
+
+    Open the mold after 218 min (3 h 38 min).
+
+    """
+  with_tool(() => {
+    expect run_job(given, "--all") == CommandResult { stdout }
+    expect run_job(given, "--all --plain") == CommandResult { stdout }
+  })
+}
+
+test "a zone with no schedule shows which variant ruled out the last one" with scenarios {
+  variants: List<Variant> = [
+    Variant { name: "thick", thickness_percent: 103.0 },
+    Variant { name: "cold hall", room_c: 19, speed_percent: 94.0 },
+    Variant { name: "summer", room_c: 28 },
+  ]
+
+  root = on_root_heater("root", [("gelcoat", 0.6), ("glass", 35.0)])
+  search = Search { max_minutes: 300, max_holds: 1 }
+  given = Job { ..blade(), zones: [root, blade().zones[2]], search, variants }
+  stdout = """
+    Zone root: no schedule passes
+      0 of 42 schedules pass, 21 overheat, 21 stay soft
+
+      variant    still pass
+      nominal    8
+      thick      2
+      cold hall  0
+      summer     0
+
+    Zone tip: 226 min (3 h 46 min)
+      7 of 39 schedules pass, 1 overheat, 31 stay soft
+
+      minute  heater
+      0       ramp to 90 °C in 88 min
+      88      hold 138 min
+
+      layer    thickness  peak      cure at 226 min
+      gelcoat  0.6 mm     90.00 °C  no resin
+      glass    2 mm       89.87 °C  99.55%
+      balsa    6 mm       89.37 °C  95.88%
+      glass    2 mm       78.19 °C  95.04%
+
+      variant    still pass  time     peak      cure at 226 min
+      nominal    11          195 min  90.00 °C  96.65%
+      thick      11          197 min  90.00 °C  96.53%
+      cold hall  8           226 min  90.00 °C  95.04%
+      summer     7           186 min  90.00 °C  97.05%
+
+    The mold has no opening time, since a zone has no schedule.
+
+    """
+  with_tool(() => {
+    expect run_job(given) == CommandResult { exit_code: 1, stdout }
+  })
+}
+
+fn panel_with(variants: Str) -> Text {
+  panel().replace(`"search"`, "\"variants\": [{variants}], \"search\"")
+}
+
+test "an empty list of variants changes nothing" with scenarios {
+  with_tool(() => {
+    expect run_command("-", input: panel_with("")) == CommandResult { stdout: panel_plan }
+  })
+}
+
+test "a bad variant ends the tool with 2" with scenarios {
+  with_tool(() => {
+    expect run_command("-", input: panel_with(`{"name": "hot batch", "heat_percent": 5}`))
+      == CommandResult {
+        exit_code: 2,
+        stderr: "cureplan: \"variants[0].heat_percent\": must be 50 to 200\n",
+      }
+
+    sauna = panel_with(`{"name": "summer", "room_c": 30}, {"name": "sauna", "room_c": 90}`)
+    expect run_command("-", input: sauna) == CommandResult {
+      exit_code: 2,
+      stderr: "cureplan: variant \"sauna\": zone \"thick\": heater.max_c must be above room_c\n",
+    }
+  })
+}
+
+test "with no schedule to try, none still passes in any variant" with scenarios {
+  with_tool(() => {
+    input = panel_with(`{"name": "a"}`).replace(`"max_minutes": 180`, `"max_minutes": 4`)
+    ran = run_command(each("-", "- --all", "- --plain"), input: input)
+    expect ran.exit_code == 1
+    expect ran.stdout.count("_c.\n\n  variant  still pass\n  nominal  0\n  a        0\n\n") == 2
   })
 }

@@ -1,28 +1,38 @@
 // The text that the command prints.
+import parallel
 import unicode
 import ./job { Job, Zone }
 import ./laminate { Laminate, to_celsius }
 import ./listing { Listing, Ranked }
-import ./plain { can_open_with_both_steps, overheated_peak_k, profile_at_opening, stays_cool }
+import ./plain {
+  can_open_with_both_steps, judge, overheated_peak_k, profile_at_opening, stays_cool,
+}
+import ./schedule { Schedule }
 import ./search { Passing, Summary }
-import ./verdict { Pass, Trial }
+import ./verdict { Pass, Trial, trials_of }
 
 const lines_per_block = 1024
 const lines_per_text = 64
 
 pub fn zone_text(job: Job, zone: Zone, summary: Summary, opening_minute: Size?) -> Text {
   // Whatever the search did, no plan is printed that leaves a zone soft or scorched as the mold
-  // opens. That's checked on every call.
+  // opens, in nominal or any variant. That's checked on every call.
   claim if summary.shortest is some(chosen) {
-    can_open_with_both_steps(
-      Trial(job, zone),
-      chosen.schedule,
-      opening_minute else chosen.pass.minutes,
-    )
+    every trial in trials_of(job, zone) {
+      can_open_with_both_steps(trial, chosen.schedule, opening_minute else chosen.pass.minutes)
+    }
   }
 
   counts = counts_text(summary)
-  best = summary.shortest else return "Zone {zone.name}: no schedule passes\n  {counts}\n"
+  best = summary.shortest else {
+    text = "Zone {zone.name}: no schedule passes\n  {counts}\n"
+    return if job.variants.is_empty() {
+      text
+    } else {
+      "{text}\n{table_text(count_rows(job, summary))}"
+    }
+  }
+
   title = "Zone {zone.name}: {duration_text(best.pass.minutes)}\n  {counts}\n"
 
   var timetable: List<List<Text>> = [["minute", "heater"]]
@@ -36,7 +46,20 @@ pub fn zone_text(job: Job, zone: Zone, summary: Summary, opening_minute: Size?) 
     ])
   }
 
-  "{title}\n{table_text(timetable)}\n{table_text(layer_rows(job, zone, best, last_minute))}"
+  trials = trials_of(job, zone)
+  opened = parallel.map(trials, trial => layers_at_opening(trial, best.schedule, last_minute))
+  text =
+    "{title}\n{table_text(timetable)}\n{table_text(layer_rows(job, zone, opened, last_minute))}"
+  if job.variants.is_empty() { return text }
+
+  var rows = count_rows(job, summary)
+  rows[0].append(["time", "peak", "cure at {last_minute} min"])
+  for i, minutes in parallel.map(trials, trial => minutes_alone(trial, best.schedule)) {
+    worst = worst_of(opened[i])
+    rows[i + 1].append(["{minutes} min", worst.peak_text(), worst.cure_text()])
+  }
+
+  "{text}\n{table_text(rows)}"
 }
 
 fn counts_text(summary: Summary) -> Text {
@@ -68,30 +91,64 @@ fn steps(passing: Passing) -> List<(Int, Text)> {
   found
 }
 
+// The highest peak and the least cure among some points.
+type Worst { peak_k: F32, cure: F32 }
+
+fn worst_of(parts: [Worst]) -> Worst {
+  Worst {
+    peak_k: parts.map(part => part.peak_k).max() else panic("there's always a point"),
+    cure: parts.map(part => part.cure).min() else panic("there's always a point"),
+  }
+}
+
+fn Worst.peak_text(self) -> Text { "{to_celsius(@peak_k).to_fixed(2)} °C" }
+fn Worst.cure_text(self) -> Text { "{(100.0 * @cure).to_fixed(2)}%" }
+
 // Simulates the schedule again, and gives each layer's worst values with either time step.
-fn layer_rows(job: Job, zone: Zone, best: Passing, minutes: Size) -> List<List<Text>> {
-  trial = Trial(job, zone)
-  full = profile_at_opening(trial.full_step, trial.limits, best.schedule, minutes)
+fn layers_at_opening(trial: Trial, schedule: Schedule, minutes: Size) -> List<Worst> {
+  claim can_open_with_both_steps(trial, schedule, minutes)
+
+  full = profile_at_opening(trial.full_step, trial.limits, schedule, minutes)
     else panic("a chosen schedule passes with the full time step")
-  half = profile_at_opening(trial.half_step, trial.limits, best.schedule, minutes)
+  half = profile_at_opening(trial.half_step, trial.limits, schedule, minutes)
     else panic("a chosen schedule passes with the halved time step")
 
+  trial.full_step.layers.map(span => {
+    states = full.points[span.first..=span.last] + half.points[span.first..=span.last]
+    worst_of(states.map(state => Worst { peak_k: state.peak_k, cure: state.cure }))
+  })
+}
+
+// `opened` has the layers in nominal, and then in each variant.
+fn layer_rows(job: Job, zone: Zone, opened: [List<Worst>], minutes: Size) -> List<List<Text>> {
   var rows: List<List<Text>> = [["layer", "thickness", "peak", "cure at {minutes} min"]]
   for i, layer in zone.layers {
-    span = trial.full_step.layers[i]
-    states = full.points[span.first..=span.last] + half.points[span.first..=span.last]
-    peak_k = states.map(state => state.peak_k).max() else panic("a layer has two faces")
-    cure = states.map(state => state.cure).min() else panic("a layer has two faces")
+    worst = worst_of(opened.map(layers => layers[i]))
     has_resin = job.material_of(layer).resin_mass_percent > 0.0
     rows.push([
       layer.material,
       "{layer.thickness_mm} mm",
-      "{to_celsius(peak_k).to_fixed(2)} °C",
-      if has_resin { "{(100.0 * cure).to_fixed(2)}%" } else { "no resin" },
+      worst.peak_text(),
+      if has_resin { worst.cure_text() } else { "no resin" },
     ])
   }
 
   rows
+}
+
+// The first two columns of the table of variants.
+fn count_rows(job: Job, summary: Summary) -> List<List<Text>> {
+  var rows: List<List<Text>> = [["variant", "still pass"]]
+  for i, variant in job.nominal_and_variants() {
+    rows.push([variant.name, summary.still_pass[i].with_commas()])
+  }
+
+  rows
+}
+
+fn minutes_alone(trial: Trial, schedule: Schedule) -> Size {
+  :passes(pass) = judge(trial, schedule) else panic("a chosen schedule passes in every variant")
+  pass.minutes
 }
 
 pub fn passing_line(passing: Passing) -> Text {

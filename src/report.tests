@@ -1,8 +1,8 @@
 // These tests read the report back, as the person who programs the heaters would.
 import ./fast_search
-import ./job { Search }
+import ./job { Search, Variant }
 import ./plain { profile_after }
-import ./samples { any_brief_job, any_root_job, blade, coarse_search }
+import ./samples { any_brief_job, any_root_job, blade, coarse_search, with_any_variants }
 import ./schedule { Ramp }
 import ./search { plain_search }
 
@@ -62,22 +62,38 @@ test "so it does in the example" {
   expect_lines(job, job.zones[2])
 }
 
+// Returns the cells of the table whose heading starts with this word, or nothing if there's none.
+fn read_table(text: Str, word: Str) -> List<List<Text>> {
+  var rows = List<List<Text>>()
+  for line in text.lines() {
+    if rows.is_empty() and not line.starts_with("  {word} ") { continue }
+    if line.is_empty() { break }
+    rows.push(
+      line.split_text("  ").filter(cell => not cell.is_empty()).map(cell => "{cell.trim()}")
+    )
+  }
+
+  rows
+}
+
 // Each layer is one slice here, so its points are the faces with its own number and the next.
 fn expect_layer_rows(job: Job, zone: Zone, wait: Size) {
-  best = fast_search.summarize(job, zone).shortest else return
+  summary = fast_search.summarize(job, zone)
+  best = summary.shortest else return
   minutes = min(best.pass.minutes + wait, job.search.max_minutes)
-  trial = Trial(job, zone)
-  full = profile_after(trial.full_step, best.schedule, minutes).points
-  half = profile_after(trial.half_step, best.schedule, minutes).points
+  profiles = trials_of(job, zone)
+    .flat_map(trial => [trial.full_step, trial.half_step])
+    .map(laminate => profile_after(laminate, best.schedule, minutes))
 
-  rows = layer_rows(job, zone, best, minutes)
+  rows = read_table(zone_text(job, zone, summary, minutes), "layer")
   expect rows.size == 1 + zone.layers.size
   for i, layer in zone.layers {
     var peak_k = F32(0), cure = F32(1)
-    for state in [full[i], full[i + 1], half[i], half[i + 1]] {
+    for state in profiles.flat_map(profile => [profile.points[i], profile.points[i + 1]]) {
       (peak_k, cure) = (max(peak_k, state.peak_k), min(cure, state.cure))
     }
 
+    expect rows[i + 1][1] == "{layer.thickness_mm} mm"
     expect rows[i + 1][2] == "{(peak_k - 273.15).to_fixed(2)} °C"
     expect rows[i + 1][3]
       == if layer.material == "mold" { "no resin" } else { "{(100.0 * cure).to_fixed(2)}%" }
@@ -88,4 +104,49 @@ test "the table has each layer's own worst values, with either time step" (plies
   var job = any_root_job(2 + plies % 3)
   job.search = Search { ..job.search, max_slice_mm: 1000.0 }
   expect_layer_rows(job, job.zones[0], wait)
+}
+
+test "so it does in any variant, with the job's thicknesses" (plies: u8, wait: u8) {
+  var job = with_any_variants(any_root_job(2), 1 + plies % 2)
+  job.search = Search { ..job.search, max_slice_mm: 1000.0 }
+
+  // These are easy to meet, so that there's usually a plan to print.
+  (job.limit_c, job.min_cure_percent) = (500, 20.0)
+  expect_layer_rows(job, job.zones[0], wait)
+}
+
+test "each variant's row has its own values, and counts what passes down to it" (wait: u8) {
+  job = with_any_variants(if wait % 2 == 0 { any_brief_job() } else { any_root_job(1) }, 2)
+  zone = job.zones[0]
+  summary = fast_search.summarize(job, zone)
+  opening = summary.shortest.map(best => min(best.pass.minutes + wait, job.search.max_minutes))
+  rows = read_table(zone_text(job, zone, summary, opening), "variant")
+  expect rows.size == 4
+  for i, variant in job.nominal_and_variants() {
+    passed = plain_search(Job { ..job, variants: job.variants[..i] }, zone).passing.size
+    var expected: List<Text> = [variant.name, passed.with_commas()]
+    if summary.shortest is some(best) and opening is some(minutes) {
+      trial = Trial.of_variant(job, zone, variant)
+      :passes(pass) = judge(trial, best.schedule) else panic("it should pass")
+      var peak_k = F32(0), cure = F32(1)
+      for laminate in [trial.full_step, trial.half_step] {
+        for state in profile_after(laminate, best.schedule, minutes).points {
+          (peak_k, cure) = (max(peak_k, state.peak_k), min(cure, state.cure))
+        }
+      }
+
+      expected.push("{pass.minutes} min")
+      expected.push("{(peak_k - 273.15).to_fixed(2)} °C")
+      expected.push("{(100.0 * cure).to_fixed(2)}%")
+    }
+
+    expect rows[i + 1] == expected
+  }
+}
+
+test "what still passes has commas for thousands" {
+  job = Job { ..blade(), variants: [Variant { name: "winter" }] }
+  summary = Summary { stayed_soft: 1_234_567, still_pass: [1_234_567, 0] }
+  expect read_table(zone_text(job, job.zones[0], summary, none), "variant")[1..]
+    == [["nominal", "1,234,567"], ["winter", "0"]]
 }

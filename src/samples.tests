@@ -195,21 +195,24 @@ pub fn any_root_job(ply_count: Int) -> Job {
   }
 }
 
+// Most are near 100, so that some schedules pass in several variants.
+fn any_percent(can_fall: Bool = true, can_rise: Bool = true) -> F64 {
+  percent = sim.one_of([100.0, 103.0, 92.5, 100.0, 110.0, 97.0, 50.0, 200.0])
+  if (if percent < 100.0 { can_fall } else { can_rise }) { percent } else { 100.0 }
+}
+
 // A variant that the job could list. Its room may be far from the job's, and above the cooler
 // holds.
 pub fn any_variant(job: Job, name: Str = "any") -> Variant {
   heater_c = job.zones.map(zone => zone.heater.max_c).min() else panic("a job has a zone")
   warmest_c = min(job.limit_c, heater_c) - 1
   is_thinnest = job.zones.any(zone => zone.layers.any(layer => layer.thickness_mm < 0.002))
-  is_fastest = job.resin.a1_per_s > 5e99
   Variant {
     name,
-    heat_percent: sim.one_of([100.0, 105.0, 90.0, 50.0, 200.0]),
-    speed_percent: sim.one_of(
-      if is_fastest { [100.0, 92.5, 50.0, 75.0] } else { [100.0, 92.5, 50.0, 200.0] }
-    ),
-    thickness_percent: sim.one_of([100.0, 103.0, 200.0, if is_thinnest { 150.0 } else { 50.0 }]),
-    room_c: min(job.room_c + sim.one_of([0, 7, -5, 30, -30, 1000]), warmest_c),
+    heat_percent: any_percent(),
+    speed_percent: any_percent(can_rise: job.resin.a1_per_s < 1e99),
+    thickness_percent: any_percent(can_fall: not is_thinnest),
+    room_c: min(job.room_c + sim.one_of([0, 7, -5, 3, 30, -30, 1000]), warmest_c),
   }
 }
 
