@@ -5,7 +5,7 @@ import ./plain
 import ./reference
 import ./samples {
   any_brief_job, any_job, any_root_job, any_slow_job, blade, coarse_search, strong_heater,
-  with_any_variants,
+  warmest_room_c, with_any_variants,
 }
 import ./schedule { Schedule, each_candidate }
 import ./search { Findings, opening_minute }
@@ -64,11 +64,9 @@ fn with_tight_limits(job: Job) -> Job {
   points = plain.profile_after(laminate, sim.one_of(schedules), job.search.max_minutes).points
   peak_k = points.map(point => point.peak_k).max() else panic("a laminate has points")
   cure = points.map(point => point.cure).min() else panic("a laminate has points")
-  warmest_c = job.nominal_and_variants().map(variant => variant.room_c else job.room_c).max()
-    else panic("there's always nominal")
   Job {
     ..job,
-    limit_c: to_celsius(peak_k).floor().to_int_clamped(warmest_c + 1, 999) + Sim.below(2),
+    limit_c: to_celsius(peak_k).floor().to_int_clamped(warmest_room_c(job) + 1, 999) + Sim.below(2),
     min_cure_percent: (100.0 * F64(cure) + sim.one_of([0.0, 1e-5, -0.01])).clamp(1.1, 100.0),
   }
 }

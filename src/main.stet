@@ -57,8 +57,8 @@ fn plan(given: Job, options: Options) -> u8 {
   })
 
   warnings = parallel
-    .filled_by(found.size, i => report.warning_line(given, given.zones[i], found[i].0))
-    .filter_map(line => copy line)
+    .filled_by(found.size, i => report.warning_lines(given, given.zones[i], found[i].0))
+    .flat_map(lines => lines.filter_map(line => copy line))
 
   io.with_stdout(print => {
     for i, (summary, passes) in found {

@@ -2,10 +2,12 @@
 import json
 import sim
 import server/scenarios { CommandResult, run_command, start_command }
-import ./job { Heater, Layer, Search, Variant }
+import ./job { Heater, Layer, Search, Variant, nominal }
 import ./laminate { Laminate }
 import ./plain { profile_after }
-import ./samples { any_real_resin, blade, on_root_heater, pool_job }
+import ./samples {
+  any_real_resin, blade, on_root_heater, pool_job, warmest_room_c, with_any_variants,
+}
 
 const panel_bytes: [u8] = embed "../examples/panel.json"
 
@@ -248,10 +250,11 @@ test "if a zone has no schedule, the others still get their warnings, in order" 
 
 // The peak of a zone's chosen schedule in the finer run, if it has one. Each quarter of a slice is
 // a layer of its own here, so that this doesn't rely on how the program cuts them.
-fn finer_peak_c(given: Job, zone: Zone) -> F32? {
+fn finer_peak_c(given: Job, zone: Zone, variant: Variant) -> F32? {
   chosen = try search.plain_search(given, zone).summary().shortest
+  (varied, varied_zone) = variant.apply(given, zone)
   var layers = List<Layer>()
-  for layer in zone.layers {
+  for layer in varied_zone.layers {
     var slices = 1
     while layer.thickness_mm / F64(slices) > given.search.max_slice_mm { slices += 1 }
     layers.grow_by(4 * slices, Layer {
@@ -260,13 +263,13 @@ fn finer_peak_c(given: Job, zone: Zone) -> F32? {
     })
   }
 
-  finer = Laminate(given, Zone { ..zone, layers }, 8 * given.search.steps_per_minute)
+  finer = Laminate(varied, Zone { ..zone, layers }, 8 * given.search.steps_per_minute)
   points = profile_after(finer, chosen.schedule, given.search.max_minutes).points
   (try points.map(point => point.peak_k).max()) - 273.15
 }
 
 // Pools of resin with coarse steps and slices. The limit is just either side of one's finer peak.
-fn any_pools(zone_count: Int) -> Job {
+fn any_pools(zone_count: Int, variant_count: Int) -> Job {
   var given = pool_job()
   given.resin = sim.one_of([given.resin, any_real_resin()])
   given.min_cure_percent = sim.one_of([60.0, 10.0, 90.0])
@@ -286,24 +289,27 @@ fn any_pools(zone_count: Int) -> Job {
     max_slice_mm: sim.one_of([5.0, 3.0, 20.0]),
   }
 
-  if finer_peak_c(given, sim.one_of(given.zones)) is some(peak_c) {
-    given.limit_c = peak_c.floor().to_int_clamped(given.room_c + 1, 999) + Sim.below(2)
+  given = with_any_variants(given, variant_count)
+  variant = copy sim.one_of(given.nominal_and_variants())
+  if finer_peak_c(given, sim.one_of(given.zones), variant) is some(peak_c) {
+    given.limit_c = peak_c.floor().to_int_clamped(warmest_room_c(given) + 1, 999) + Sim.below(2)
   }
 
   given
 }
 
-test "a zone gets a warning exactly when its finer run reaches the limit" (extra_zones: u8)
-    with scenarios {
-  given = any_pools(1 + extra_zones % 3)
+fn expect_warnings(given: Job) {
   var expected = List<Text>(), has_plan = true
   for zone in given.zones {
-    peak_c = finer_peak_c(given, zone)
-    has_plan &= peak_c is not none
-    if peak_c is some(celsius) and celsius >= F32(given.limit_c) {
-      expected.push(
-        "Warning: zone {zone.name} peaks at {celsius.to_fixed(1)} °C with finer steps and slices."
-      )
+    for variant in given.nominal_and_variants() {
+      peak_c = finer_peak_c(given, zone, variant)
+      has_plan &= peak_c is not none
+      if peak_c is some(celsius) and celsius >= F32(given.limit_c) {
+        expected.push(
+          "Warning: zone {zone.name} peaks at {celsius.to_fixed(1)} °C with finer steps and slices"
+            + if variant == nominal { "." } else { ", in variant {variant.name}." }
+        )
+      }
     }
   }
 
@@ -319,6 +325,16 @@ test "a zone gets a warning exactly when its finer run reaches the limit" (extra
     expect lines[opening + 1..] == expected
     expect ran.exit_code == if not has_plan { 1 } else if expected.is_empty() { 0 } else { 4 }
   })
+}
+
+test "a zone gets a warning exactly when its finer run reaches the limit" (extra_zones: u8)
+    with scenarios {
+  expect_warnings(any_pools(1 + extra_zones % 3, 0))
+}
+
+test "so does each variant, by zone and then in the table's order" (extra_zones: u8)
+    with scenarios {
+  expect_warnings(any_pools(1 + extra_zones % 2, 1 + Sim.below(2)))
 }
 
 fn thick_root(search: Search) -> Job {
@@ -405,6 +421,7 @@ test "a wait counts toward max_holds and max_minutes, in both versions" with sce
 }
 
 test "variants apply to every zone, up to the opening time" with scenarios {
+  set_time_limit(120s)
   variants: List<Variant> = [
     Variant { name: "winter", room_c: 20, speed_percent: 86.0 },
     Variant { name: "hot batch", heat_percent: 105.0, speed_percent: 106.0 },
@@ -600,6 +617,60 @@ test "a zone with no schedule shows which variant ruled out the last one" with s
     """
   with_tool(() => {
     expect run_job(given) == CommandResult { exit_code: 1, stdout }
+  })
+}
+
+test "nominal and each variant get their own warnings" with scenarios {
+  variants: List<Variant> = [
+    Variant { name: "lean", heat_percent: 99.5 },
+    Variant { name: "fast", speed_percent: 101.5 },
+  ]
+
+  given = Job { ..pool_job(), search: Search { max_holds: 1, max_minutes: 240 }, variants }
+  stdout = """
+    Zone pool: 171 min (2 h 51 min)
+      7 of 42 schedules pass, 5 overheat, 30 stay soft
+
+      minute  heater
+      0       ramp to 70 °C in 45 min
+      45      hold 126 min
+
+      layer  thickness  peak       cure at 171 min
+      glass  4 mm       120.14 °C  96.90%
+      resin  6 mm       121.10 °C  95.03%
+
+      variant  still pass  time     peak       cure at 171 min
+      nominal  7           147 min  112.51 °C  95.81%
+      lean     7           171 min  107.65 °C  95.03%
+      fast     7           101 min  121.10 °C  97.04%
+
+    Open the mold after 171 min (2 h 51 min).
+    Warning: zone pool peaks at 130.2 °C with finer steps and slices.
+    Warning: zone pool peaks at 137.1 °C with finer steps and slices, in variant fast.
+    Raise steps_per_minute, lower max_slice_mm, and plan again.
+
+    """
+  with_tool(() => {
+    expect run_job(given) == CommandResult { exit_code: 4, stdout }
+  })
+}
+
+test "a variant's warning is enough for exit code 4, and warnings come by zone" with scenarios {
+  var given = Job { ..pool_job(), limit_c: 131, search: Search { max_holds: 1, max_minutes: 240 } }
+  given.zones.push(Zone { ..given.zones[0], name: "twin" })
+  given.variants = ["z", "a"].map(name => Variant { name, speed_percent: 101.5 })
+  with_tool(() => {
+    ran = run_job(given)
+    expect ran.exit_code == 4
+    expect ran.stdout.ends_with("""
+      Open the mold after 147 min (2 h 27 min).
+      Warning: zone pool peaks at 137.1 °C with finer steps and slices, in variant z.
+      Warning: zone pool peaks at 137.1 °C with finer steps and slices, in variant a.
+      Warning: zone twin peaks at 137.1 °C with finer steps and slices, in variant z.
+      Warning: zone twin peaks at 137.1 °C with finer steps and slices, in variant a.
+      Raise steps_per_minute, lower max_slice_mm, and plan again.
+
+      """)
   })
 }
 

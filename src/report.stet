@@ -1,7 +1,7 @@
 // The text that the command prints.
 import parallel
 import unicode
-import ./job { Job, Zone }
+import ./job { Job, Variant, Zone, nominal }
 import ./laminate { Laminate, to_celsius }
 import ./listing { Listing, Ranked }
 import ./plain {
@@ -203,21 +203,34 @@ pub fn opening_line(opening_minute: Size?) -> Text {
   "Open the mold after {duration_text(minute)}.\n"
 }
 
+// A zone's warnings for nominal and then for each variant, or none for those that need none.
+pub fn warning_lines(job: Job, zone: Zone, summary: Summary) -> List<Text?> {
+  claim result.size == 1 + job.variants.size
+  claim every i, variant in job.nominal_and_variants() {
+    identical(result[i], warning_line(job, zone, variant, summary))
+  }
+
+  parallel.map(job.nominal_and_variants(), variant => warning_line(job, zone, variant, summary))
+}
+
 // Runs a zone's chosen schedule with finer steps and slices, and warns if it then overheats.
-pub fn warning_line(job: Job, zone: Zone, summary: Summary) -> Text? {
+fn warning_line(job: Job, zone: Zone, variant: Variant, summary: Summary) -> Text? {
   claim (result is not none)
     == (summary.shortest is some(chosen)
       and not stays_cool(
-        Laminate.finer(job, zone),
+        Laminate.finer(variant.apply(job, zone).0, variant.apply(job, zone).1),
         Trial(job, zone).limits,
         chosen.schedule,
         job.search.max_minutes,
       ))
 
   best = try summary.shortest
-  peak_k = try overheated_peak_k(Laminate.finer(job, zone), Trial(job, zone).limits, best.schedule)
+  (varied_job, varied_zone) = variant.apply(job, zone)
+  finer = Laminate.finer(varied_job, varied_zone)
+  peak_k = try overheated_peak_k(finer, Trial(job, zone).limits, best.schedule)
+  ending = if variant.name == nominal.name { "" } else { ", in variant {variant.name}" }
   "Warning: zone {zone.name} peaks at {to_celsius(peak_k).to_fixed(1)} °C "
-    + "with finer steps and slices.\n"
+    + "with finer steps and slices{ending}.\n"
 }
 
 pub const advice_line = "Raise steps_per_minute, lower max_slice_mm, and plan again.\n"

@@ -220,6 +220,11 @@ pub fn with_any_variants(job: Job, count: Size) -> Job {
   Job { ..job, variants: List.filled_by(count, i => any_variant(job, "variant {i}")) }
 }
 
+pub fn warmest_room_c(job: Job) -> Int {
+  rooms_c = job.nominal_and_variants().map(variant => variant.room_c else job.room_c)
+  rooms_c.max() else panic("there's always nominal")
+}
+
 // Starts each lane on a ramp of its own, and returns the temperatures that they end at.
 pub fn start_ramps(job: Job, zone: Zone, edit lanes: Lanes) -> Row {
   var last_k = [F32(0); lane_count]
