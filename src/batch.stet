@@ -233,11 +233,21 @@ pub fn Batch.finish_step(edit self) {
   @passed.fill(0)
 }
 
-// Ends the judging in nominal or a variant, with both time steps.
-pub fn Batch.finish_variant(edit self) {
-  claim identical(self, Batch { ..old self, still_pass: @still_pass })
+// Makes room for the next variant's soonest ends, and returns those so far.
+pub fn Batch.start_variant(edit self) -> List<u32> {
+  claim identical(self, Batch { ..old self, soonest: @soonest })
+
+  blank = List.filled(@soonest.size, u32.max_value())
+  replace(edit @soonest, blank)
+}
+
+// Ends the judging in nominal or a variant. A schedule ends no sooner than it does in any of them,
+// so the later of the soonest ends is kept, which leaves fewer schedules to time.
+pub fn Batch.finish_variant(edit self, earlier: [u32]) {
+  claim identical(self, Batch { ..old self, still_pass: @still_pass, soonest: @soonest })
 
   @still_pass.push(@alive_count())
+  for word, soonest in earlier { @soonest[word] = max(@soonest[word], soonest) }
 }
 
 pub fn Batch.alive_count(self) -> Size {

@@ -138,9 +138,10 @@ pub fn Simulator.judge(self, aim: Aim, take batch: Batch) -> Batch {
   }
 
   var judged = batch
-  for models in @models {
+  for i, models in @models {
+    earlier = if i > 0 { judged.start_variant() } else { List<u32>() }
     judged = @judge_in(models, aim, judged)
-    judged.finish_variant()
+    judged.finish_variant(earlier)
   }
 
   judged

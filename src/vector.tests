@@ -1,7 +1,7 @@
 import sim
 import ./batch { BatchSize }
 import ./entry { pass_of, place_of }
-import ./job { Heater, Job, Resin, Search, Zone }
+import ./job { Heater, Job, Resin, Search, Variant, Zone }
 import ./samples {
   any_brief_job, any_job, any_root_job, blade, with_any_variants, coarse_search, strong_heater,
 }
@@ -197,6 +197,29 @@ test "so are samples from anywhere in a generated root's search of three holds" 
   size = Family(job, job.zones[0].heater).size
   first_rank = Sim.below(size)
   _ = expect_sample(job, job.zones[0], first_rank, min(size - first_rank, 1024), offset % 64)
+}
+
+const fast_resin = Variant { name: "fast", speed_percent: 150.0 }
+const slow_resin = Variant { name: "slow", speed_percent: 60.0, room_c: 30 }
+
+test "so are samples with variants, whichever of them is slowest" {
+  search = Search { max_minutes: 240, steps_per_minute: 1, max_slice_mm: 20.0 }
+  variants: List<Variant> = each([fast_resin, slow_resin], [slow_resin, fast_resin], [fast_resin])
+  job = Job { ..blade(), min_cure_percent: 60.0, search, variants }
+  expect expect_sample(job, job.zones[2], 0, Family(job, job.zones[2].heater).size, 17) > 10
+}
+
+// The search times passes from this minute on, so one that's too early makes it slow.
+fn soonest_pass_with(variants: List<Variant>) -> Size {
+  job = Job { ..blade(), search: coarse_search, variants }
+  simulator = Simulator(job, job.zones[2])
+  aim = Aim { last_minute: job.search.max_minutes, is_listing: false }
+  simulator.judge(aim, Batch.to_count(0, simulator.family.size)).soonest_pass()
+}
+
+test "a slow variant puts off the soonest end, and a fast one doesn't bring it forward" {
+  expect soonest_pass_with([slow_resin, fast_resin]) > soonest_pass_with([])
+  expect soonest_pass_with([fast_resin]) >= soonest_pass_with([])
 }
 
 test "a temperature that isn't a number counts as overheating" {
