@@ -237,8 +237,9 @@ pub fn Batch.finish_step(edit self) {
 pub fn Batch.start_variant(edit self) -> List<u32> {
   claim identical(self, Batch { ..old self, soonest: @soonest })
 
-  blank = List.filled(@soonest.size, u32.max_value())
-  replace(edit @soonest, blank)
+  earlier = copy @soonest
+  @soonest.fill(u32.max_value())
+  earlier
 }
 
 // Ends the judging in nominal or a variant. A schedule ends no sooner than it does in any of them,

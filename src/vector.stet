@@ -46,15 +46,18 @@ pub fn Simulator.new(job: Job, zone: Zone) -> Simulator {
       and identical(result.family.heater, zone.heater)
   }
 
+  (variants, trials) = (job.nominal_and_variants(), trials_of(job, zone))
   Simulator {
-    limits: Trial(job, zone).limits,
+    limits: Limits(job),
     family: Frozen.of(Family(job, zone.heater)),
-    models: job.nominal_and_variants().map(variant => Models(job, zone, variant)),
+    models: List.filled_by(trials.size, i => Models(job, zone, variants[i], trials[i])),
   }
 }
 
-fn Models.new(job: Job, zone: Zone, variant: Variant) -> Models {
-  Trial { limits, full_step, half_step } = Trial.of_variant(job, zone, variant)
+fn Models.new(job: Job, zone: Zone, variant: Variant, take trial: Trial) -> Models {
+  claim identical(result.trial(old trial.limits), old trial)
+
+  Trial { limits, full_step, half_step } = take trial
   (varied_job, varied_zone) = variant.apply(job, zone)
   Models {
     full_step: Model(varied_job, varied_zone, limits, full_step),
@@ -68,11 +71,11 @@ fn Model.new(job: Job, zone: Zone, limits: Limits, take laminate: Laminate) -> M
 
 pub fn Simulator.trial_count(self) -> Size { @models.size }
 
-fn Simulator.trials(self) -> List<Trial> {
-  @models.map(one => {
-    Trial { limits: @limits, full_step: one.full_step.laminate, half_step: one.half_step.laminate }
-  })
+fn Models.trial(self, limits: Limits) -> Trial {
+  Trial { limits, full_step: @full_step.laminate, half_step: @half_step.laminate }
 }
+
+fn Simulator.trials(self) -> List<Trial> { @models.map(models => models.trial(@limits)) }
 
 // A schedule's pass in the plain simulation, if it has one. Only claims use this.
 fn Simulator.judge_plainly(self, rank: Size) -> Pass? {

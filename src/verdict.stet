@@ -5,6 +5,14 @@ import ./schedule { Schedule }
 
 pub data Limits { limit_k: F32, min_cure: F32, max_minutes: Minutes }
 
+pub fn Limits.new(job: Job) -> Limits {
+  Limits {
+    limit_k: to_kelvin(F32(job.limit_c)),
+    min_cure: F32(job.min_cure_percent / 100.0),
+    max_minutes: job.search.max_minutes,
+  }
+}
+
 // One zone, ready to be simulated with the job's time step and with half of it.
 pub data Trial { limits: Limits, full_step: Laminate, half_step: Laminate }
 
@@ -18,17 +26,25 @@ pub fn Trial.new(job: Job, zone: Zone) -> Trial {
   claim result.limits.max_minutes == job.search.max_minutes
 
   Trial {
-    limits: Limits {
-      limit_k: to_kelvin(F32(job.limit_c)),
-      min_cure: F32(job.min_cure_percent / 100.0),
-      max_minutes: job.search.max_minutes,
-    },
+    limits: Limits(job),
     full_step: Laminate(job, zone, job.search.steps_per_minute),
     half_step: Laminate(job, zone, 2 * job.search.steps_per_minute),
   }
 }
 
 pub fn Trial.of_variant(job: Job, zone: Zone, variant: Variant) -> Trial {
+  // It's the trial of a job with the variant's numbers, but for the first setpoint.
+  claim if Trial(variant.apply(job, zone).0, variant.apply(job, zone).1) returns own {
+    identical(own.full_step, Laminate { ..result.full_step, coldest_k: own.full_step.coldest_k })
+      and identical(own.half_step, Laminate {
+        ..result.half_step,
+        coldest_k: own.half_step.coldest_k,
+      })
+  }
+
+  claim max(result.full_step.coldest_k, result.half_step.coldest_k) <= to_kelvin(F32(job.room_c))
+  claim identical(result.limits, Limits(job))
+
   (varied_job, varied_zone) = variant.apply(job, zone)
   var trial = Trial(varied_job, varied_zone)
   trial.full_step.set_first_setpoint(job.room_c)
@@ -38,6 +54,12 @@ pub fn Trial.of_variant(job: Job, zone: Zone, variant: Variant) -> Trial {
 
 // A zone's trials in nominal and in each variant, in that order.
 pub fn trials_of(job: Job, zone: Zone) -> List<Trial> {
+  claim result.size == 1 + job.variants.size
+  claim every trial in result { identical(trial.limits, Limits(job)) }
+  claim every i, variant in job.nominal_and_variants() {
+    identical(result[i], Trial.of_variant(job, zone, variant))
+  }
+
   job.nominal_and_variants().map(variant => Trial.of_variant(job, zone, variant))
 }
 
