@@ -34,6 +34,7 @@ AVX2 they're about half as long again.
 |-|-|-|-|
 | [examples/blade.json](examples/blade.json) | 103,038 | 0.4 s, 5 MB | 0.8 s, 5 MB |
 | [examples/twelve_zones.json](examples/twelve_zones.json) | 412,152 | 1.4 s, 5 MB | 3 s, 7 MB |
+| The first, with the four [variants](#variants) below | 103,038 | 1.3 s, 5 MB | 3 s, 5 MB |
 | The first, with three holds in 360 minutes | 4,173,826 | 3 s, 7 MB | 7 s, 14 MB |
 
 With `--plain`, the first takes about two minutes. The finer run is about 0.1 s of its time. That run has
@@ -73,6 +74,59 @@ The shortest schedule is often close to the limit, and no margin is added, so pu
 A zone has to stay under the limit until `max_minutes`, and no longer. So a low cure target with a short
 `max_minutes` can open the mold on a zone that's still heating up.
 
+## Variants
+
+Batches, halls and layups vary, and a plan that's close to the limit for one set of numbers can scorch
+with another. A colder day is no safer, since more resin is left to react in the last ramp. List
+`variants`, as [examples/variants.json](examples/variants.json) does, to get one timetable for them all:
+
+```json
+"variants": [
+  { "name": "hot batch", "heat_percent": 105, "speed_percent": 110 },
+  { "name": "summer", "room_c": 30 },
+  { "name": "winter", "room_c": 20, "speed_percent": 92 },
+  { "name": "thick", "thickness_percent": 103 }
+]
+```
+
+Each is the job with just these changes, in every zone. Percentages run from 50 to 200, and only the name
+is required.
+
+| Field | Meaning |
+|-|-|
+| `name` | One line, unlike the others. The unchanged job is called `nominal` |
+| `heat_percent` | Scales `heat_j_per_g` |
+| `speed_percent` | Scales `a1_per_s` and `a2_per_s` |
+| `thickness_percent` | Scales every layer, which is then sliced as usual |
+| `room_c` | The air's temperature, and the blade's at the start. The setpoint still starts, and waits, at the job's `room_c` |
+
+**Only the listed variants are checked, not their mixtures or anything between them.** If a hot batch can
+come in summer, list that as a variant too.
+
+The schedules tried are the nominal job's. One passes only if it passes in nominal and in every variant.
+Its time is the latest of theirs, and its peak the highest. One that fails is counted by how it fails in
+the first of them that it fails. The table of layers has the worst values of them all, and another follows:
+
+```text
+  layer    thickness  peak      cure at 361 min
+  gelcoat  0.6 mm     95.00 °C  no resin
+  glass    60 mm      99.24 °C  95.03%
+
+  variant    still pass  time     peak      cure at 361 min
+  nominal    223         320 min  95.00 °C  96.23%
+  hot batch  202         320 min  99.24 °C  97.89%
+  summer     202         320 min  95.00 °C  97.50%
+  winter     47          361 min  98.19 °C  95.03%
+  thick      47          320 min  95.00 °C  96.56%
+```
+
+`still pass` counts the schedules that pass in this row and all above it. The other columns are the chosen
+schedule's in that row alone. A zone with no passing schedule gets the first two, which show the variant
+that ruled out the last one.
+
+Four variants take up to about five times as long as none, and less if they rule out many schedules. Much
+thicker ones have more slices, and take longer: four at 200% took six times as long in the example's tip.
+
 ## The finer run
 
 In the example, much finer steps and slices move a peak by about half a degree. With a fast resin, or a
@@ -84,6 +138,8 @@ any point then reaches `limit_c`, the plan ends with a warning:
 Warning: zone pool peaks at 130.2 °C with finer steps and slices.
 Raise steps_per_minute, lower max_slice_mm, and plan again.
 ```
+
+It's made in nominal and in each variant, and a variant's warning ends with `, in variant fast.`
 
 There's no tolerance, so examples/twelve_zones.json gets one for a tenth of a degree. The plan itself
 isn't changed.
@@ -103,9 +159,10 @@ It takes the plain version's steps, to the last bit, but far fewer of them.
   (src/doses.stet). A lane that they leave in doubt keeps running.
 - Without `--all`, passes are only counted, and just those that could be the shortest are timed
   (src/fast_search.stet).
+- A variant only simulates the schedules that have passed in nominal and the variants before it.
 
 A zone gets no early stops where its temperatures could reach twice the room's in kelvin, which is
-about 320 °C in a room at 25 °C.
+about 320 °C in a room at 25 °C. In a variant, that's the colder of its room and the job's.
 
 ## What's proved, and what's tested
 
@@ -122,16 +179,23 @@ In both versions:
   to follow it falls behind in the simulation.
 - The thermostat never overshoots its setpoint, and uses as much of its power as it needs, and no more
   than it has. Turning the job's watts into that power is only tested.
+- A variant is simulated as the job with the changes that it names and no others, and nominal as the job
+  itself. The arithmetic of a percentage is only tested.
 - The schedule chosen for a zone is in the list that it's chosen from, and none in that list is shorter.
 - The opening time is when the last of the chosen schedules ends.
-- A zone's warning is made exactly when a point reaches the limit by `max_minutes` in the finer run of its
-  chosen schedule. That run has eight times the job's steps, and four times each layer's slices. That the
-  slices are equal is only tested, and so are printing the warning, its figure and the exit code.
+- A zone's warning for nominal or a variant is made exactly when a point reaches the limit by `max_minutes`
+  in that one's finer run of the chosen schedule. That run has eight times the job's steps, and four times
+  each layer's slices. That the slices are equal is only tested, and so are printing the warning, its
+  figure and the exit code.
 
 In the plain version:
 - A schedule passes exactly when every simulated point cures enough and its recorded peak stays under
-  the limit, both with the time step and with half of it. That's then true at every minute from the
-  schedule's end to `max_minutes`, so a zone can wait for the others.
+  the limit, both with the time step and with half of it, in nominal and in every variant. That's then
+  true at every minute from the schedule's end to `max_minutes`, so a zone can wait for the others.
+- A pass has the latest time and the highest peak of nominal and the variants. A failure is that of the
+  first of them that it fails in.
+- Judging a schedule in more variants never makes it pass, or get shorter or cooler, and their order
+  changes neither whether it passes nor its time or peak.
 - The passing list has every schedule described above that passes, with or without a wait, and no other.
 - At each whole minute, the setpoint is within 0.001 °C of the schedule's wait, ramp or hold.
 
@@ -155,9 +219,9 @@ In the fast version:
 
 If one of these checks failed, the command would stop with exit code 101 and print no plan.
 - Each chosen schedule is run again in the plain simulation, with both time steps, up to the opening
-  time. It's proved that a zone's text is only made if that leaves every point cured and under the
-  limit. So a slip in the fast search could miss a shorter schedule or spoil the list, but can't get a
-  soft or scorched zone into the plan.
+  time, in nominal and in every variant. It's proved that a zone's text is only made if that leaves every
+  point cured and under the limit. So a slip in the fast search could miss a shorter schedule or spoil the
+  list, but can't get a soft or scorched zone into the plan.
 - The fast search has given every schedule an outcome, so that none passes by being overlooked.
 
 ### Only tested
@@ -168,12 +232,12 @@ If one of these checks failed, the command would stop with exit code 101 and pri
 - That the fast search numbers the plain version's schedules, and so that its counts, its shortest
   schedule and its passing list are identical, in the same order. They're compared on generated jobs,
   from thin panels with ramps of a minute to 150 mm roots with their own resins and up to 16 hours, at
-  limits that a schedule only just meets, and in the built program.
+  limits that a schedule only just meets, with and without variants, and in the built program.
 - The temperatures, peaks and rates themselves, which both versions take from the same laminate. They're
   compared with exact solutions and with an independent model in 64-bit floats, and each step's balance
   of heat is held against the job's own numbers. So are the sums over many short steps, of heat and of
   cure, to show that rounding doesn't pile up.
-- Reading the job, the counts of schedules, how src/main.stet puts the parts together, and the printed
-  text, which the tests read back as waits, ramps and holds.
+- Reading the job, the counts of schedules and of those that still pass, how src/main.stet puts the parts
+  together, and the printed text, which the tests read back as waits, ramps and holds.
 - How ties between equally short schedules are broken, and that trying waits changes nothing for the
-  schedules that have none.
+  schedules that have none. So is that reordering the variants changes neither the list's order nor the plan.
