@@ -136,17 +136,24 @@ pub spec fn Simulator.is_faithful(self) -> Bool {
 //
 // If the aim's last minute is before max_minutes, the counts of how schedules failed mean nothing.
 pub fn Simulator.judge(self, aim: Aim, take batch: Batch) -> Batch {
-  claim every models in @models {
-    any Simulator.judge_in(_, given, _, _) returned _ { identical(given, models) }
+  claim every i in 0..@models.size {
+    any Simulator.judge_variant(_, variant, _, _) returned _ { variant == i }
   }
 
   var judged = batch
-  for i, models in @models {
-    earlier = if i > 0 { judged.start_variant() } else { List<u32>() }
-    judged = @judge_in(models, aim, judged)
-    judged.finish_variant(earlier)
-  }
+  for variant in 0..@models.size { judged = @judge_variant(variant, aim, judged) }
 
+  judged
+}
+
+// Nominal is variant 0. This is apart from `judge`, whose callers are far slower to prove with it
+// there.
+fn Simulator.judge_variant(self, variant: Size, aim: Aim, take batch: Batch) -> Batch {
+  claim any Simulator.judge_in(_, models, _, _) returned _ { identical(models, @models[variant]) }
+
+  earlier = if variant > 0 { batch.start_variant() } else { List<u32>() }
+  var judged = @judge_in(@models[variant], aim, batch)
+  judged.finish_variant(earlier)
   judged
 }
 
