@@ -1,7 +1,12 @@
 # Notes
 
 ## Open questions
-None.
+- May a cured zone keep its heater on for a while, with `switch_off`? A heater that's off can't cool, so
+  the resin's remaining heat can scorch the zone, against rule 5. For now it stays on until it's safe
+  (rule 12), with a row such as `cured; keep 50 °C for 12 min`, which the ticket doesn't have.
+- Does switching off have to be safe until `max_minutes`, or only until the mold opens? For now it's
+  `max_minutes`, as for any schedule, so that a late opening does no harm. The other answer would switch a
+  few heaters off sooner.
 
 ## Rules that always hold
 1. Hardening never reverses, and never exceeds 100%.
@@ -10,21 +15,29 @@ None.
 3. The passing list, waits and all, is identical to the plain version's.
 4. No passing schedule is shorter than the one that's printed for its zone.
 5. The mold never opens on a zone that's still soft, and no zone scorches while it waits, in nominal or
-   in any variant.
+   in any variant, with its heater on or off.
 6. No schedule asks a heater to go hotter, or to climb faster, than it can.
 7. However short the time step is, rounding loses none of a slow cure or a slow change in temperature.
-8. A zone gets a warning for nominal, or for a variant, exactly when the finer run of its printed schedule
-   reaches the limit there. That run changes nothing else: not what passes, the choice, or the opening time.
+8. A zone gets a warning for nominal, or for a variant, exactly when the finer run of its printed timetable
+   reaches the limit there. That run changes nothing else: not what passes, the choice, the opening time, or
+   when a heater goes off.
 9. Trying waits changes no outcome, time or peak of a schedule that has none.
 10. Adding a variant never makes a schedule pass or get shorter, and reordering the variants changes
     neither the passing list nor the plan.
 11. Every variant gets the same timetable. The schedules are the nominal job's, and their setpoint starts
     and waits at the job's `room_c`.
+12. With `switch_off`, no waiting zone keeps its heater on without need. It goes off at the first whole
+    minute, from the zone's time on and before the opening time, with which the schedule still passes by
+    rule 2. If there's none, it stays on.
+13. `switch_off` changes no count, no chosen schedule or its time, no line of the `--all` list, and not the
+    opening time.
 
 ## Other rules
 - A zone has to stay under the limit until `max_minutes`, even if the mold opens sooner, and no longer.
   A peak that equals the limit fails.
-- A zone that has cured keeps its last temperature until the mold opens.
+- A zone that has cured keeps its last temperature until the mold opens, or until its heater is switched off.
+- A heater that's off neither heats nor cools, and stays off to `max_minutes`. The peaks that `--all` lists,
+  and that break ties, are with it on.
 - The opening time is when the slowest zone has cured, and allows no time for cooling.
 - No heat flows between zones.
 - A schedule's time is in whole minutes. It's the later of its cure times with the two time steps, and
