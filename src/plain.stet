@@ -35,7 +35,8 @@ pub fn Profile.new(laminate: Laminate) -> Profile {
   }
 }
 
-fn Profile.step(edit self, laminate: Laminate, setpoint_k: F64) {
+// A heater that's off has no setpoint, and then no heat crosses the mold's face.
+fn Profile.step(edit self, laminate: Laminate, setpoint_k: F64?) {
   require @points.size == laminate.points.size
   claim never_softened(old self, self)
 
@@ -54,7 +55,12 @@ fn Profile.step(edit self, laminate: Laminate, setpoint_k: F64) {
     state.kelvin = above_k
   }
 
-  var below_k = laminate.thermostat(above_k, setpoint_k)
+  var below_k = if setpoint_k is some(kelvin) {
+    laminate.thermostat(above_k, kelvin)
+  } else {
+    above_k
+  }
+
   for i, point in laminate.points {
     edit state = @points[i]
     if i > 0 {
@@ -66,17 +72,29 @@ fn Profile.step(edit self, laminate: Laminate, setpoint_k: F64) {
   }
 }
 
+// The setpoints at the start and the end of the minute that ends at `minute`, or none if the heater
+// is off by then.
+fn setpoints_k(schedule: Schedule, minute: Int) -> (F32, F32)? {
+  if schedule.off_minute is some(off) and off < minute { return none }
+  (to_kelvin(schedule.setpoint_c(minute - 1)), to_kelvin(schedule.setpoint_c(minute)))
+}
+
+fn Profile.a_minute_later(take self, laminate: Laminate, ends_k: (F32, F32)?) -> Profile {
+  claim never_softened(old self, result) and no_peak_fell(old self, result)
+
+  for step in 1..=laminate.steps_per_minute {
+    share = F64(step) / F64(laminate.steps_per_minute)
+    @step(laminate, ends_k.map(((from_k, to_k)) => blend(from_k, to_k, share)))
+  }
+
+  self
+}
+
 // Returns the profile a minute later, where that minute ends at `minute`.
 fn Profile.advanced(take self, laminate: Laminate, schedule: Schedule, minute: Int) -> Profile {
   claim never_softened(old self, result) and no_peak_fell(old self, result)
 
-  from_k = to_kelvin(schedule.setpoint_c(minute - 1))
-  to_k = to_kelvin(schedule.setpoint_c(minute))
-  for step in 1..=laminate.steps_per_minute {
-    @step(laminate, blend(from_k, to_k, F64(step) / F64(laminate.steps_per_minute)))
-  }
-
-  self
+  @a_minute_later(laminate, setpoints_k(schedule, minute))
 }
 
 // The history of a simulation, which the claims below speak of.

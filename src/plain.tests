@@ -164,6 +164,38 @@ test "in a wait, the heater cools a thick root within its power, as the independ
   expect (F64(pass.minutes) - end_minute).abs() < 1.5
 }
 
+test "a heater is on up to the minute that it's switched off, and no longer" {
+  laminate = Laminate(without_reaction_heat(), slab(3.0, strong_heater, 10.0), 6)
+  heated = Schedule(strong_heater, 25).then(0, 85, 1)
+  switched = heated.switched_off(20)
+  expect profile_after(laminate, switched, 20) == profile_after(laminate, heated, 20)
+  expect celsius_at(profile_after(laminate, switched, 21).points[0]) < 82.0
+}
+
+test "with its heater off, a thin slab cools through its top alone, as Newton's law says" {
+  laminate = Laminate(without_reaction_heat(), slab(1.0, strong_heater, 2.0), 60)
+  schedule = Schedule(strong_heater, 25).then(0, 85, 1).switched_off(20)
+  left = (-2.0 * 900.0 / (0.001 * density * specific_heat)).exp()
+  for state in profile_after(laminate, schedule, 35).points {
+    expect (celsius_at(state) - (25.0 + 60.0 * left)).abs() < 0.15
+  }
+}
+
+test "with its heater off, a zone cures on and can heat itself, as the independent model says" {
+  job = Job { ..blade(), limit_c: 300, min_cure_percent: 85.0, search: Search { max_minutes: 200 } }
+  zone = slab(12.0, job.zones[0].heater, 2.0)
+  off_minute = each(60, 75)
+  expected = reference.run(job, zone, 0.5, minute => {
+    if minute <= F64(off_minute) { min(25.0 + minute, 50.0) } else { none }
+  })
+
+  schedule = Schedule(zone.heater, 25).then(0, 50, 1).switched_off(off_minute)
+  :passes(pass) = judge(Trial(job, zone), schedule) else panic("it should pass")
+  expect expected.peak_c > 70.0
+  expect (F64(to_celsius(pass.peak_k)) - expected.peak_c).abs() < 0.5
+  expect (F64(pass.minutes) - (expected.cured_minute else panic("it should cure"))).abs() < 1.5
+}
+
 fn judge_hold(job: Job, zone: Zone, hold_c: Int) -> Outcome {
   judge(Trial(job, zone), Schedule(zone.heater, job.room_c).then(0, hold_c, 1))
 }
@@ -273,11 +305,12 @@ test "in generated roots, each step balances every point's heat and keeps to the
 
   var profile = Profile(laminate)
   expect profile.points.size == nodes.size
-  for step in 0..150 {
-    // The heater has to climb, then hold, and then cool.
+  for step in 0..170 {
+    // The heater has to climb, then hold, and then cool. Then it's switched off.
     setpoint_c = if step < 120 { zone.heater.max_c } else { job.room_c }
+    is_off = step >= 150
     before = copy profile.points
-    profile.step(laminate, to_kelvin(F32(setpoint_c)))
+    profile.step(laminate, if is_off { none } else { F64(to_kelvin(F32(setpoint_c))) })
 
     after_c = profile.points.map(celsius_at)
     for i, node in nodes {
@@ -302,7 +335,7 @@ test "in generated roots, each step balances every point's heat and keeps to the
       // Rounding moves each temperature by less than this many kelvin.
       rounding_k = 0.0002
       slack_w = rounding_k * (node.capacity / step_s + above + below)
-      (least_w, most_w) = if i > 0 {
+      (least_w, most_w) = if i > 0 or is_off {
         (0.0, 0.0)
       } else {
         (-zone.heater.max_cooling_w_per_m2, zone.heater.max_heating_w_per_m2)

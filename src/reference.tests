@@ -36,7 +36,8 @@ pub fn cure_rate(resin: Resin, cure: F64, celsius: F64) -> F64 {
   (k1 + k2 * cure.pow(resin.m)) * (1.0 - cure).pow(resin.n)
 }
 
-pub fn run(job: Job, zone: Zone, step_s: F64, setpoint_c: fn(F64) -> F64) -> Reference {
+// `setpoint_c` gives none while the heater is off.
+pub fn run(job: Job, zone: Zone, step_s: F64, setpoint_c: fn(F64) -> F64?) -> Reference {
   (room, resin) = (F64(job.room_c), job.resin)
   (at_start, conductances) = slice(job, zone)
   var nodes = copy at_start
@@ -56,8 +57,8 @@ pub fn run(job: Job, zone: Zone, step_s: F64, setpoint_c: fn(F64) -> F64) -> Ref
       rate = cure_rate(resin, node.cure, node.celsius)
       node.cure += rate * step_s
       watts[i] += rate * node.resin_kg * resin.heat_j_per_g * 1000.0
-      if i == 0 {
-        wanted = (setpoint_c(seconds / 60.0) - node.celsius) * node.capacity / step_s - watts[0]
+      if i == 0 and setpoint_c(seconds / 60.0) is some(celsius) {
+        wanted = (celsius - node.celsius) * node.capacity / step_s - watts[0]
         watts[0] += wanted.clamp(
           -zone.heater.max_cooling_w_per_m2,
           zone.heater.max_heating_w_per_m2,

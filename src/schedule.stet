@@ -15,6 +15,7 @@ pub type Schedule {
   pub readonly heater: Heater,
   pub readonly room_c: Celsius,
   pub readonly ramps: List<Ramp>,
+  pub readonly off_minute: Size? = none,  // The search only tries schedules that have none.
 }
   // No ramp goes hotter or climbs faster than the heater can.
   claim every ramp in @ramps { can_climb(@heater, ramp) }
@@ -42,6 +43,11 @@ pub fn Schedule.wait_minutes(self) -> Size { @ramps.first()?.start_minute else 0
 
 // Each ramp leads to a hold, and a wait counts as one too.
 pub fn Schedule.hold_count(self) -> Int { @ramps.size + Int(@wait_minutes() > 0) }
+
+// Returns this schedule with its heater off from this minute on.
+pub fn Schedule.switched_off(self, minute: Size) -> Schedule {
+  Schedule { ..self, off_minute: minute }
+}
 
 // From the start of one ramp to the end of a later one, the heater climbs no faster than it can.
 pub proof fn climbing_takes_time(schedule: Schedule, first: Size, last: Size) {
@@ -158,7 +164,10 @@ pub spec fn is_candidate(job: Job, heater: Heater, ramps: [Ramp]) -> Bool {
 }
 
 pub spec fn Schedule.is_for(self, job: Job, heater: Heater) -> Bool {
-  identical(@heater, heater) and @room_c == job.room_c and is_candidate(job, heater, @ramps)
+  identical(@heater, heater)
+    and @room_c == job.room_c
+    and @off_minute is none
+    and is_candidate(job, heater, @ramps)
 }
 
 // Goes through the schedules that the search tries on a heater, each just before those that extend
@@ -201,6 +210,7 @@ pub fn each_candidate(job: Job, heater: Heater, visit: fn(Schedule)) {
 // Adds the candidates that have one ramp more than `start`, so that the first is on top.
 fn push_extensions(edit pending: List<Schedule>, job: Job, start: Schedule) {
   proved require start.room_c == job.room_c
+    and start.off_minute is none
     and (start.ramps.is_empty() or is_candidate(job, start.heater, start.ramps))
   claim (old pending).is_prefix_of(pending)
   claim every i in old pending.size..pending.size { pending[i].is_for(job, start.heater) }
@@ -219,7 +229,10 @@ fn push_extensions(edit pending: List<Schedule>, job: Job, start: Schedule) {
 
 // This is `start` with one more ramp.
 spec fn Schedule.adds(self, start: Schedule, ramp: Ramp) -> Bool {
-  identical(@heater, start.heater) and @room_c == start.room_c and @ramps == start.ramps + [ramp]
+  identical(@heater, start.heater)
+    and @room_c == start.room_c
+    and @off_minute == start.off_minute
+    and @ramps == start.ramps + [ramp]
 }
 
 fn extensions(job: Job, start: Schedule) -> List<Schedule> {
