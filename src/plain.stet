@@ -91,7 +91,7 @@ fn Profile.a_minute_later(take self, laminate: Laminate, ends_k: (F32, F32)?) ->
 }
 
 // Returns the profile a minute later, where that minute ends at `minute`.
-fn Profile.advanced(take self, laminate: Laminate, schedule: Schedule, minute: Int) -> Profile {
+pub fn Profile.advanced(take self, laminate: Laminate, schedule: Schedule, minute: Int) -> Profile {
   claim never_softened(old self, result) and no_peak_fell(old self, result)
 
   @a_minute_later(laminate, setpoints_k(schedule, minute))

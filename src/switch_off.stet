@@ -1,0 +1,87 @@
+// When a zone that has cured can switch its heater off.
+//
+// A heater that's off can't cool, and a zone that has cured enough still has resin left to heat it.
+// So it may have to stay on for a while. A later minute isn't always safer, since a heater that's
+// still on may add heat, and so each one is tried in turn.
+import ./laminate { Laminate }
+import ./plain { Profile, profile_after, profile_at, stays_cool }
+import ./schedule { Schedule }
+import ./verdict { Limits, Trial }
+
+// With the heater off from this minute on, no point reaches the limit by max_minutes.
+spec fn is_safe(laminate: Laminate, limits: Limits, schedule: Schedule, off_minute: Size) -> Bool {
+  stays_cool(laminate, limits, schedule.switched_off(off_minute), limits.max_minutes)
+}
+
+pub spec fn is_safe_in_all(trials: [Trial], schedule: Schedule, off_minute: Size) -> Bool {
+  every trial in trials {
+    is_safe(trial.full_step, trial.limits, schedule, off_minute)
+      and is_safe(trial.half_step, trial.limits, schedule, off_minute)
+  }
+}
+
+// Returns the first minute from `start` on that's safe with both time steps in every trial, or
+// `end` if none before it is.
+pub fn first_safe_in_all(trials: [Trial], schedule: Schedule, start: Size, end: Size) -> Size {
+  require start <= end, schedule.off_minute is none
+  claim start <= result <= end
+  claim if result < end { is_safe_in_all(trials, schedule, result) }
+  claim every minute in start..result { not is_safe_in_all(trials, schedule, minute) }
+
+  // Each simulation puts the minute off as far as it needs to, until none of them moves it.
+  var minute = start
+  while minute < end {
+    proposed = minute
+    for trial in trials {
+      minute = first_safe(trial.full_step, trial.limits, schedule, minute, end)
+      minute = first_safe(trial.half_step, trial.limits, schedule, minute, end)
+    }
+
+    if minute == proposed { break }
+  }
+
+  minute
+}
+
+fn first_safe(
+  laminate: Laminate,
+  limits: Limits,
+  schedule: Schedule,
+  start: Size,
+  end: Size,
+) -> Size {
+  require start <= end, schedule.off_minute is none
+  claim start <= result <= end
+  claim if result < end { is_safe(laminate, limits, schedule, result) }
+  claim every minute in start..result { not is_safe(laminate, limits, schedule, minute) }
+
+  var heated = profile_after(laminate, schedule, start)
+  for minute in start..end {
+    if stays_cool_from(copy heated, minute, laminate, limits, schedule.switched_off(minute)) {
+      return minute
+    }
+
+    heated = heated.advanced(laminate, schedule, minute + 1)
+  }
+
+  end
+}
+
+// Goes on with a simulation that has got as far as `start`.
+fn stays_cool_from(
+  take profile: Profile,
+  start: Size,
+  laminate: Laminate,
+  limits: Limits,
+  schedule: Schedule,
+) -> Bool {
+  proved require identical(profile, profile_at(laminate, schedule, start))
+  claim result == stays_cool(laminate, limits, schedule, limits.max_minutes)
+
+  for done in start..limits.max_minutes {
+    profile = profile.advanced(laminate, schedule, done + 1)
+    if not profile.stayed_cool(limits) { return false }
+  }
+
+  true
+}
