@@ -109,6 +109,7 @@ pub data Job is Json {
   zones: Zones,
   search: Search = Search {},
   variants: List<Variant> = [],
+  switch_off: Bool = false,  // A zone that has cured may switch its heater off while it waits.
 }
 
 // What a schedule has to pass in, in the order of the report's rows.

@@ -9,6 +9,7 @@ import ./job { InvalidJob, Job, Zone }
 import ./listing { Listing }
 import ./report
 import ./search { Passing, Summary }
+import ./switch_off
 
 // Finds the shortest heating schedule that cures each zone of a blade's mold without overheating
 // it.
@@ -52,12 +53,16 @@ fn search_zone(given: Job, zone: Zone, options: Options) -> (Summary, Passes) {
 fn plan(given: Job, options: Options) -> u8 {
   found = parallel.map(given.zones, zone => search_zone(given, zone, options))
   opening_minute = search.opening_minute(found.map(((summary, _)) => copy summary))
+  planned = parallel.filled_by(found.size, i => {
+    switch_off.plan(given, given.zones[i], found[i].0, opening_minute)
+  })
+
   texts = parallel.filled_by(found.size, i => {
-    report.zone_text(given, given.zones[i], found[i].0, opening_minute)
+    report.zone_text(given, given.zones[i], planned[i], opening_minute)
   })
 
   warnings = parallel
-    .filled_by(found.size, i => report.warning_lines(given, given.zones[i], found[i].0))
+    .filled_by(found.size, i => report.warning_lines(given, given.zones[i], planned[i]))
     .flat_map(lines => lines.filter_map(line => copy line))
 
   io.with_stdout(print => {

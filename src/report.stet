@@ -35,15 +35,10 @@ pub fn zone_text(job: Job, zone: Zone, summary: Summary, opening_minute: Size?) 
 
   title = "Zone {zone.name}: {duration_text(best.pass.minutes)}\n  {counts}\n"
 
-  var timetable: List<List<Text>> = [["minute", "heater"]]
-  for (minute, action) in steps(best) { timetable.push(["{minute}", action]) }
-
   last_minute = opening_minute else best.pass.minutes
-  if last_minute > best.pass.minutes {
-    timetable.push([
-      "{best.pass.minutes}",
-      "cured; keep {best.schedule.last_hold_c()} °C until the mold opens",
-    ])
+  var timetable: List<List<Text>> = [["minute", "heater"]]
+  for (minute, action) in steps(best) + steps_once_cured(best, last_minute) {
+    timetable.push(["{minute}", action])
   }
 
   trials = trials_of(job, zone)
@@ -86,6 +81,21 @@ fn steps(passing: Passing) -> List<(Int, Text)> {
     )
     hold_minutes = (ramps.get(i + 1)?.start_minute else passing.pass.minutes) - ramp.end_minute
     if hold_minutes > 0 { found.push((ramp.end_minute, "hold {hold_minutes} min")) }
+  }
+
+  found
+}
+
+// Returns what the heater does while the zone waits for the mold to open.
+fn steps_once_cured(passing: Passing, opening_minute: Size) -> List<(Int, Text)> {
+  cured = passing.pass.minutes
+  keep = "cured; keep {passing.schedule.last_hold_c()} °C"
+  var found = List<(Int, Text)>()
+  if passing.schedule.off_minute is some(off) {
+    if off > cured { found.push((cured, "{keep} for {off - cured} min")) }
+    found.push((off, "cured; switch the heater off"))
+  } else if opening_minute > cured {
+    found.push((cured, "{keep} until the mold opens"))
   }
 
   found

@@ -3,17 +3,72 @@
 // A heater that's off can't cool, and a zone that has cured enough still has resin left to heat it.
 // So it may have to stay on for a while. A later minute isn't always safer, since a heater that's
 // still on may add heat, and so each one is tried in turn.
+import ./job { Job, Zone }
 import ./laminate { Laminate }
 import ./plain { Profile, profile_after, profile_at, stays_cool }
 import ./schedule { Schedule }
-import ./verdict { Limits, Trial }
+import ./search { Passing, Summary }
+import ./verdict { Limits, Trial, trials_of }
+
+// Returns a zone's summary with the minute, if any, at which its chosen schedule switches off.
+pub fn plan(job: Job, zone: Zone, summary: Summary, opening_minute: Size?) -> Summary {
+  require summary.shortest?.schedule.off_minute is none
+
+  // Nothing changes but that minute.
+  claim identical(result, Summary { ..summary, shortest: result.shortest })
+  claim if not job.switch_off or opening_minute is none or summary.shortest is none {
+    identical(result, summary)
+  }
+
+  claim if summary.shortest is some(chosen) {
+    result.shortest is some(planned)
+      and identical(planned.pass, chosen.pass)
+      and identical(
+        planned.schedule,
+        if planned.schedule.off_minute is some(off) {
+          chosen.schedule.switched_off(off)
+        } else {
+          chosen.schedule
+        },
+      )
+  }
+
+  // A heater only goes off while its zone waits, and never if that would scorch it.
+  claim if result.shortest is some(planned) and planned.schedule.off_minute is some(off) {
+    opening_minute is some(opening)
+      and planned.pass.minutes <= off < opening
+      and every trial in trials_of(job, zone) {
+        stays_cool(trial.full_step, trial.limits, planned.schedule, job.search.max_minutes)
+          and stays_cool(trial.half_step, trial.limits, planned.schedule, job.search.max_minutes)
+      }
+  }
+
+  // No waiting zone keeps its heater on without need.
+  claim if job.switch_off
+      and opening_minute is some(opening)
+      and summary.shortest is some(chosen)
+      and result.shortest is some(planned) {
+    every minute in chosen.pass.minutes..(planned.schedule.off_minute else opening) {
+      not is_safe_in_all(trials_of(job, zone), chosen.schedule, minute)
+    }
+  }
+
+  if not job.switch_off { return summary }
+  (some(chosen), some(opening)) = (summary.shortest, opening_minute) else return summary
+  minute = first_safe_in_all(trials_of(job, zone), chosen.schedule, chosen.pass.minutes, opening)
+  if minute == opening { return summary }
+  Summary {
+    ..summary,
+    shortest: Passing { ..chosen, schedule: chosen.schedule.switched_off(minute) },
+  }
+}
 
 // With the heater off from this minute on, no point reaches the limit by max_minutes.
 spec fn is_safe(laminate: Laminate, limits: Limits, schedule: Schedule, off_minute: Size) -> Bool {
   stays_cool(laminate, limits, schedule.switched_off(off_minute), limits.max_minutes)
 }
 
-pub spec fn is_safe_in_all(trials: [Trial], schedule: Schedule, off_minute: Size) -> Bool {
+spec fn is_safe_in_all(trials: [Trial], schedule: Schedule, off_minute: Size) -> Bool {
   every trial in trials {
     is_safe(trial.full_step, trial.limits, schedule, off_minute)
       and is_safe(trial.half_step, trial.limits, schedule, off_minute)
@@ -22,7 +77,7 @@ pub spec fn is_safe_in_all(trials: [Trial], schedule: Schedule, off_minute: Size
 
 // Returns the first minute from `start` on that's safe with both time steps in every trial, or
 // `end` if none before it is.
-pub fn first_safe_in_all(trials: [Trial], schedule: Schedule, start: Size, end: Size) -> Size {
+fn first_safe_in_all(trials: [Trial], schedule: Schedule, start: Size, end: Size) -> Size {
   require start <= end, schedule.off_minute is none
   claim start <= result <= end
   claim if result < end { is_safe_in_all(trials, schedule, result) }
