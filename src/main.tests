@@ -1056,3 +1056,36 @@ test "the finer run has the heater off too, and doesn't move the minute" with sc
     expect ran.stdout.contains("Warning: zone thin peaks at 81.1 °C with finer steps and slices.\n")
   })
 }
+
+// Panels of any thickness and cover, many of which still have much of their heat to give once
+// they've cured enough.
+fn any_panels(variant_count: Int) -> Job {
+  var given = switching_panel()
+  given.min_cure_percent = sim.one_of([50.0, 10.0, 30.0, 80.0])
+  given.limit_c = 85 + Sim.below(40)
+  given.search = Search { ..given.search, max_minutes: 130, steps_per_minute: 1, max_slice_mm: 8.0 }
+  for edit zone in given.zones {
+    zone.layers[0].thickness_mm = sim.one_of([4.0, 2.0, 8.0, 16.0])
+    zone.top_loss_w_per_m2_k = sim.one_of([1.0, 0.0, 5.0, 20.0])
+  }
+
+  with_any_variants(given, variant_count)
+}
+
+// The lines with a count, a chosen schedule or its time, a schedule of --all or the opening time.
+fn search_lines(stdout: Str) -> List<Text> {
+  marks = ["Zone ", " schedules pass", " ramp ", " hold ", " wait ", "Open ", "no opening time"]
+  stdout.lines().filter(line => marks.any(mark => line.contains(mark))).map(line => "{line}")
+}
+
+test "switch_off changes nothing that the search found, in either version" (variant_count: u8)
+    with scenarios {
+  given = any_panels(variant_count % 2)
+  with_tool(() => {
+    switched = run_job(given, "--all")
+    kept = run_job(Job { ..given, switch_off: false }, "--all")
+    expect switched.exit_code is 0 | 1 | 4
+    expect search_lines(switched.stdout) == search_lines(kept.stdout)
+    expect run_job(given, "--all --plain") == switched
+  })
+}
