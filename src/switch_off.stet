@@ -5,7 +5,7 @@
 // still on may add heat, and so each one is tried in turn.
 import ./job { Job, Zone }
 import ./laminate { Laminate }
-import ./plain { Profile, profile_after, profile_at, stays_cool }
+import ./plain { Profile, profile_at, stays_cool }
 import ./schedule { Schedule }
 import ./search { Passing, Summary }
 import ./verdict { Limits, Trial, trials_of }
@@ -86,8 +86,15 @@ fn first_safe_in_all(trials: [Trial], schedule: Schedule, start: Size, end: Size
   // Each simulation puts the minute off as far as it needs to, until none of them moves it.
   var minute = start
   while minute < end {
+    invariant start <= minute <= end
+    invariant every earlier in start..minute { not is_safe_in_all(trials, schedule, earlier) }
+
     proposed = minute
-    for trial in trials {
+    for i, trial in trials {
+      invariant proposed <= minute <= end
+      invariant every earlier in start..minute { not is_safe_in_all(trials, schedule, earlier) }
+      invariant if minute == proposed { is_safe_in_all(trials[..i], schedule, proposed) }
+
       minute = first_safe(trial.full_step, trial.limits, schedule, minute, end)
       minute = first_safe(trial.half_step, trial.limits, schedule, minute, end)
     }
@@ -110,16 +117,39 @@ fn first_safe(
   claim if result < end { is_safe(laminate, limits, schedule, result) }
   claim every minute in start..result { not is_safe(laminate, limits, schedule, minute) }
 
-  var heated = profile_after(laminate, schedule, start)
-  for minute in start..end {
-    if stays_cool_from(copy heated, minute, laminate, limits, schedule.switched_off(minute)) {
+  var heated = Profile(laminate)
+  for minute in 0..end {
+    // Up to here, it's the same simulation whichever of the later minutes the heater goes off at.
+    invariant every off in minute..end + 1 {
+      has_reached(heated, minute, laminate, limits, schedule.switched_off(off))
+    }
+
+    invariant every earlier in start..minute { not is_safe(laminate, limits, schedule, earlier) }
+
+    if minute >= start
+        and stays_cool_from(copy heated, minute, laminate, limits, schedule.switched_off(minute)) {
       return minute
     }
 
     heated = heated.advanced(laminate, schedule, minute + 1)
+    prove every off in minute + 1..end + 1 {
+      identical(heated, profile_at(laminate, schedule.switched_off(off), minute + 1))
+    }
   }
 
   end
+}
+
+// This is the schedule's profile at this minute, and its peaks cover all the minutes before.
+spec fn has_reached(
+  profile: Profile,
+  minute: Size,
+  laminate: Laminate,
+  limits: Limits,
+  schedule: Schedule,
+) -> Bool {
+  identical(profile, profile_at(laminate, schedule, minute))
+    and (not profile.stayed_cool(limits) or stays_cool(laminate, limits, schedule, minute))
 }
 
 // Goes on with a simulation that has got as far as `start`.
@@ -130,11 +160,16 @@ fn stays_cool_from(
   limits: Limits,
   schedule: Schedule,
 ) -> Bool {
-  proved require identical(profile, profile_at(laminate, schedule, start))
+  require start < limits.max_minutes
+  proved require has_reached(profile, start, laminate, limits, schedule)
   claim result == stays_cool(laminate, limits, schedule, limits.max_minutes)
 
   for done in start..limits.max_minutes {
+    invariant has_reached(profile, done, laminate, limits, schedule)
+    invariant done == start or profile.stayed_cool(limits)
+
     profile = profile.advanced(laminate, schedule, done + 1)
+    prove identical(profile, profile_at(laminate, schedule, done + 1))
     if not profile.stayed_cool(limits) { return false }
   }
 
