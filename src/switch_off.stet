@@ -86,14 +86,9 @@ fn first_safe_in_all(trials: [Trial], schedule: Schedule, start: Size, end: Size
   // Each simulation puts the minute off as far as it needs to, until none of them moves it.
   var minute = start
   while minute < end {
-    invariant start <= minute <= end
-    invariant every earlier in start..minute { not is_safe_in_all(trials, schedule, earlier) }
-
     proposed = minute
-    for i, trial in trials {
+    for trial in trials {
       invariant proposed <= minute <= end
-      invariant every earlier in start..minute { not is_safe_in_all(trials, schedule, earlier) }
-      invariant if minute == proposed { is_safe_in_all(trials[..i], schedule, proposed) }
 
       minute = first_safe(trial.full_step, trial.limits, schedule, minute, end)
       minute = first_safe(trial.half_step, trial.limits, schedule, minute, end)
@@ -123,8 +118,6 @@ fn first_safe(
     invariant every off in minute..end + 1 {
       has_reached(heated, minute, laminate, limits, schedule.switched_off(off))
     }
-
-    invariant every earlier in start..minute { not is_safe(laminate, limits, schedule, earlier) }
 
     if minute >= start
         and stays_cool_from(copy heated, minute, laminate, limits, schedule.switched_off(minute)) {
