@@ -54,6 +54,7 @@ ramp rates are whole numbers.
 | `zones[].layers` | Materials and thicknesses, from the heated mold upward |
 | `zones[].heater` | Its highest temperature, fastest ramp, heating power and cooling power. Without `max_cooling_w_per_m2`, the mold takes no heat away |
 | `zones[].top_loss_w_per_m2_k` | The heat that the top surface loses to the room |
+| `switch_off` | `true` lets a zone that has cured [switch its heater off](#switching-heaters-off). The default is `false` |
 
 An optional `search` object says which schedules are tried. Each one ramps up and holds, once or more,
 and its last hold lasts until the zone has cured. It may begin with a wait at `room_c`, which is printed
@@ -127,6 +128,39 @@ that ruled out the last one.
 Four variants take up to about five times as long as none, and less if they rule out many schedules. Much
 thicker ones have more slices, and take longer: four at 200% took six times as long in the example's tip.
 
+## Switching heaters off
+
+A zone that has cured keeps its last temperature until the mold opens. With `"switch_off": true`, it
+switches its heater off, as the example's tip then does:
+
+```text
+  minute  heater
+  0       ramp to 90 °C in 44 min
+  44      hold 104 min
+  148     cured; switch the heater off
+```
+
+No heat then crosses the mold's face, either way. The top still loses heat to the room, and the resin goes
+on curing. So **a heater that's off can't cool**, and a zone with much of its resin left could scorch
+itself. Such a zone keeps its temperature for as long as it has to:
+
+```text
+  45      hold 18 min
+  63      cured; keep 70 °C for 3 min
+  66      cured; switch the heater off
+```
+
+The heater goes off at the first minute that leaves every layer under the limit until `max_minutes`, with
+both time steps, in nominal and in every variant. No margin is added here either. If no minute before the
+opening time will do, the zone is printed as without the setting. So is a zone that doesn't wait, and every
+zone if the mold has no opening time.
+
+The tables' peaks and cures follow the timetable as it's printed. So does the finer run, and so the setting
+can add or remove a warning. It changes no count, chosen schedule, time or line of `--all`.
+
+It adds little to the examples' times. Each minute that's too soon takes a simulation, so a very long cure
+can take longer: ruling out 9,100 minutes, with a `max_minutes` of 100,000, took 15 s.
+
 ## The finer run
 
 In the example, much finer steps and slices move a peak by about half a degree. With a fast resin, or a
@@ -183,6 +217,11 @@ In both versions:
   itself. The arithmetic of a percentage is only tested.
 - The schedule chosen for a zone is in the list that it's chosen from, and none in that list is shorter.
 - The opening time is when the last of the chosen schedules ends.
+- A heater is only switched off with `switch_off`, from its zone's time on and before the opening time, and
+  only if every point then stays under the limit until `max_minutes`, with both time steps, in nominal and
+  in every variant. No earlier minute of the wait would do, and if it stays on, none would. Choosing that
+  minute changes nothing else that the search found. That no heat crosses the mold's face from that minute
+  on is only tested, and so is printing it.
 - A zone's warning for nominal or a variant is made exactly when a point reaches the limit by `max_minutes`
   in that one's finer run of the chosen schedule. That run has eight times the job's steps, and four times
   each layer's slices. That the slices are equal is only tested, and so are printing the warning, its
@@ -219,9 +258,10 @@ In the fast version:
 
 If one of these checks failed, the command would stop with exit code 101 and print no plan.
 - Each chosen schedule is run again in the plain simulation, with both time steps, up to the opening
-  time, in nominal and in every variant. It's proved that a zone's text is only made if that leaves every
-  point cured and under the limit. So a slip in the fast search could miss a shorter schedule or spoil the
-  list, but can't get a soft or scorched zone into the plan.
+  time, in nominal and in every variant, and with its heater off where the timetable says so. It's proved
+  that a zone's text is only made if that leaves every point cured and under the limit. So a slip in the
+  fast search could miss a shorter schedule or spoil the list, but can't get a soft or scorched zone into
+  the plan.
 - The fast search has given every schedule an outcome, so that none passes by being overlooked.
 
 ### Only tested
@@ -241,3 +281,4 @@ If one of these checks failed, the command would stop with exit code 101 and pri
   together, and the printed text, which the tests read back as waits, ramps and holds.
 - How ties between equally short schedules are broken, and that trying waits changes nothing for the
   schedules that have none. So is that reordering the variants changes neither the list's order nor the plan.
+- That the search itself finds the same with `switch_off` as without it.
