@@ -65,6 +65,7 @@ pub fn list(job: Job, zone: Zone) -> (Summary, Listing) {
 }
 
 pub fn summarize(job: Job, zone: Zone) -> Summary {
+  require job.can_simulate(zone)
   tested claim same as plain_summary
   claim if Simulator(job, zone) returns simulator and simulator.is_faithful() {
     succeeds and is_shortest(simulator, result.shortest)
@@ -81,6 +82,8 @@ fn unpack(listing: Listing) -> List<Passing> {
 }
 
 fn plain_summary(job: Job, zone: Zone) -> Summary {
+  require job.can_simulate(zone)
+
   _ = Simulator(job, zone)  // This fails where the plain search would never finish.
   plain_search(job, zone).summary()
 }

@@ -178,6 +178,15 @@ pub fn Job.material_of(self, layer: Layer) -> Material {
   @materials.get(layer.material) else panic("parse checks that every layer's material exists")
 }
 
+// This is true of every zone of a job that `parse` accepts.
+pub fn Job.can_simulate(self, zone: Zone) -> Bool {
+  for variant in @variants {
+    _ = (variant.change_job(self), variant.change_zone(zone)) catch _ { return false }
+  }
+
+  zone.layers.all(layer => @materials.has(layer.material))
+}
+
 // Returns the job and one of its zones with this variant's numbers. They're for simulating that
 // zone, and not for choosing its schedules, which start from the room of the job as it's written.
 pub fn Variant.apply(self, job: Job, zone: Zone) -> (Job, Zone) {

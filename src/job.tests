@@ -133,6 +133,14 @@ test "a variant whose numbers would get the job refused is named" {
     == "accepted"
 }
 
+test "a zone can be simulated unless it lacks a material, or a variant is out of range" {
+  job = Job { ..parse(blade_bytes), variants: [Variant { name: "a", thickness_percent: 101.0 }] }
+  expect job.zones.all(zone => job.can_simulate(zone))
+
+  (material, thickness_mm) = each(("foam", 1.0), ("glass", 1000.0))
+  expect not job.can_simulate(Zone { ..job.zones[0], layers: [Layer { material, thickness_mm }] })
+}
+
 test "a variant is the job as it would be written with its numbers" {
   written = blade_bytes
     .replace(`"room_c": 25`, `"room_c": 20`)
