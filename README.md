@@ -201,54 +201,59 @@ about 320 °C in a room at 25 °C. In a variant, that's the colder of its room a
 ## What's proved, and what's tested
 
 All of this is about the simulation, with the job's own steps and slices or the finer run's. Nothing
-shows that those are fine enough, and nothing has been compared with a real blade.
+shows that those are fine enough, and nothing has been compared with a real blade. In a layer that's all
+resin, the defaults have put a peak 80 °C too low, and a cure 8 points too high, with no warning
+([REVIEWS.md](REVIEWS.md)).
+
+The *fast* version is the default, and the *plain* one is `--plain`. **That they find the same passing list
+is only tested.** So are the simulated temperatures and cures themselves. The proofs below are about what's
+decided from those numbers, and none shows that the simulation takes the steps, or follows the setpoints,
+that it's given.
 
 ### Proved
 
 In both versions:
-- A step never reverses hardening or takes it past 100%, in the plain version or in any SIMD lane.
+- A step never reverses hardening or takes it past 100%.
 - The limits are the job's, but for rounding to 32-bit floats, and every point of a layer with resin
-  has to cure. The halved step has twice as many steps in a minute.
-- No ramp that's tried is set hotter or faster than its heater's maximum. A heater that lacks the power
-  to follow it falls behind in the simulation.
+  has to cure. The halved step is set to twice as many steps in a minute.
+- No ramp that's tried is set hotter or faster than its heater's maximum.
 - The thermostat never overshoots its setpoint, and uses as much of its power as it needs, and no more
-  than it has. Turning the job's watts into that power is only tested.
+  than it has. So a weak heater falls behind its ramp. Turning the job's watts into that power is only tested.
 - A variant is simulated as the job with the changes that it names and no others, and nominal as the job
   itself. The arithmetic of a percentage is only tested.
-- The schedule chosen for a zone is in the list that it's chosen from, and none in that list is shorter.
+- A zone's chosen schedule is one of the passes that the search found, and none of those is shorter.
 - The opening time is when the last of the chosen schedules ends.
-- A heater is only switched off with `switch_off`, from its zone's time on and before the opening time, and
-  only if every point then stays under the limit until `max_minutes`, with both time steps, in nominal and
-  in every variant. No earlier minute of the wait would do, and if it stays on, none would. Choosing that
-  minute changes nothing else that the search found. That no heat crosses the mold's face from that minute
-  on is only tested, and so is printing it.
-- A zone's warning for nominal or a variant is made exactly when a point reaches the limit by `max_minutes`
-  in that one's finer run of the chosen schedule. That run has eight times the job's steps, and four times
-  each layer's slices. That the slices are equal is only tested, and so are printing the warning, its
-  figure and the exit code.
+- A heater is only switched off with `switch_off`. It goes off at the first safe minute from its zone's time
+  on, and stays on if none before the opening time is safe. A minute is safe if every point then stays under
+  the limit until `max_minutes`, with both time steps, in nominal and in every variant. Choosing it changes
+  nothing else that the search found. That no heat crosses the mold's face from then on is only tested.
+- A zone gets a warning, for nominal or for a variant, exactly when a point reaches the limit by
+  `max_minutes` in that finer run. The run is set to eight times the job's steps, and four times each layer's
+  slices. That the slices are equal is only tested, and so are the warning's figure and the exit code.
 
 In the plain version:
 - A schedule passes exactly when every simulated point cures enough and its recorded peak stays under
   the limit, both with the time step and with half of it, in nominal and in every variant. That's then
   true at every minute from the schedule's end to `max_minutes`, so a zone can wait for the others.
-- A pass has the latest time and the highest peak of nominal and the variants. A failure is that of the
-  first of them that it fails in.
+- A schedule that passes gets the latest time and the highest peak of nominal and the variants. One that
+  fails gets the reason from the first of them that it fails in.
 - Judging a schedule in more variants never makes it pass, or get shorter or cooler, and their order
   changes neither whether it passes nor its time or peak.
-- The passing list has every schedule described above that passes, with or without a wait, and no other.
-- At each whole minute, the setpoint is within 0.001 °C of the schedule's wait, ramp or hold.
+- Of the schedules that `search` describes, with or without a wait, the passing list has all those that pass,
+  and no other.
+- The setpoint that's worked out for each whole minute is within 0.001 °C of the schedule's wait, ramp or hold.
 
-In the fast version:
-- **If a batch of schedules gets the plain outcomes,** then `--all` finds exactly the numbered schedules
-  that pass, with their plain times and peaks. With or without it, no numbered schedule that passes is
-  shorter than the chosen one. That covers the batches, the deadlines, the packed entries and their
-  merge. The condition is only tested, and so is that the numbered schedules are the plain version's.
+The fast version numbers the schedules, and simulates them in batches, with one schedule in each SIMD lane:
+- **If every batch gets the same outcomes as in the plain version,** then `--all` finds exactly the numbered
+  schedules that pass, with the same times and peaks. With or without `--all`, none of them is then shorter
+  than the chosen one. The condition is only tested, and so is that the numbering misses no schedule.
 - A lane's peak misses no point after any step, and its least cure is its softest point's. Saving and
   restoring a lane loses nothing, and the two time steps' passes are joined as in the plain version.
-- Two ramps are only put in one chain, to share a lane, if their setpoints are the same to the last bit
-  until the shorter one ends.
-- A lane is only forecast to stay cool if it has a checked ceiling under the limit. It's only forecast
-  to pass if it also has a checked floor, or has cured already.
+- Two ramps are only grouped to share a lane if their setpoints are the same to the last bit until the
+  shorter one ends.
+- A lane is only forecast to stay cool if it has a *ceiling* under the limit: temperatures above its own
+  that one more step wouldn't raise. It's only forecast to pass if it has cured already, or also has a *floor*:
+  temperatures below its own that a step wouldn't lower. That it then cures in time is only tested.
 - A lane that's between a ceiling and a floor is still there after a step, and so after any number. That
   takes three things as given, which are only tested: rounding keeps two blended temperatures in order,
   the resin gains no more than the ceiling allows for, and the setpoint stays in the range that the
@@ -257,11 +262,14 @@ In the fast version:
 ### Checked on every run
 
 If one of these checks failed, the command would stop with exit code 101 and print no plan.
-- Each chosen schedule is run again in the plain simulation, with both time steps, up to the opening
-  time, in nominal and in every variant, and with its heater off where the timetable says so. It's proved
-  that a zone's text is only made if that leaves every point cured and under the limit. So a slip in the
-  fast search could miss a shorter schedule or spoil the list, but can't get a soft or scorched zone into
-  the plan.
+- **At the opening time, every point is cured and has stayed under the limit.** Each chosen schedule is run
+  again in the plain simulation, with both time steps, in nominal and in every variant, and with its heater
+  off where the timetable says so. It's proved that a zone's text is only made if it passes that run. If the
+  mold has no opening time, the run ends at the zone's own.
+
+  So a slip in the fast search can't leave a zone soft or scorched at the opening. It could still miss a
+  shorter schedule, spoil the list, call a waiting zone `cured` too soon, or pick a schedule that scorches if
+  the mold opens late.
 - The fast search has given every schedule an outcome, so that none passes by being overlooked.
 
 ### Only tested
