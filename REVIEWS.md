@@ -50,3 +50,42 @@ same schedule's line of `--all` with `steps_per_minute` 60 and `max_slice_mm` 0.
    that: with 140, it prints minute 125 and exits with 0.
 7. **A long search gives no sign.** The whole example takes 17 s with `max_holds` 3. With 4 it had printed
    nothing when I stopped it after two minutes.
+
+## 2027-01-07, second review, of 088645b
+
+**No bug found.** I looked where the first review didn't, and add four gaps to its seven.
+
+### What I tried
+- The search that only counts, which needs over 1,024 schedules. In about 16,000 random zones, 13,000 of them
+  that large, it gave the same counts, plan and exit code as `--all`. In 3,400 large ones, `--all` also equalled
+  `--all --plain`. They aimed at the early stops: cure targets of 2% to 100%, orders and activation energies of 0,
+  limits 19 to 21 °C above the heater's maximum, rooms of -50 to 120 °C, and up to six holds. Nothing panicked.
+- A build without AVX-512, on one core. Its `--all` was the same, byte for byte, in the examples and 1,000 jobs.
+- Twenty changes to the example that might slow it, such as steps of 1 °C and 5 minutes, a week in the mold, no
+  cooling, a 380 °C heater, an aluminum mold and 100 plies. The slowest took 14 s, for 8 million schedules.
+- A model of my own, with its points in the middle of the slices. None of the 200 shortest lines of `--all`
+  scorches in it, in any of the example's zones. Following the warning's advice clears twelve_zones.json's.
+- A job through a link, a slow pipe or a name that isn't UTF-8; a link loop, a folder, and closed input and output;
+  CRLF, misspelled fields, and names with wide characters, joiners or 300 letters.
+
+### For the owner to decide
+Each job is examples/blade.json with just the zone that's named. All of them exit with 0, with no warning.
+
+8. **A cold variant's mold warms far faster than `max_ramp_c_per_hour`, and the plan relies on it.** Give the
+   spar the variant `{"name": "winter", "room_c": 10}`. It prints a plan of 192 min, with a winter peak of
+   97.08 °C. The setpoint starts at the job's 25 °C, so the simulated mold climbs 16 °C in the first minute, on a
+   heater whose fastest ramp is 1 °C a minute. Held to that ramp, my model peaks at **107.7 °C**, against a limit
+   of 100. With `limit_c` 130 and a winter of 5 °C, it peaks at 138 °C and opens **83% cured**, for a target of 95.
+   The ticket for variants asked for this start, so I don't call it a bug. But it sits badly with NOTES.md's
+   rule 6, and README.md doesn't say that the jump ignores the ramp limit. Can a real mold make that jump?
+9. **A cautious figure for the heater's power isn't safe.** Give the spar `max_heating_w_per_m2` 150. Its plan
+   drops from 174 min to 166, with a peak of 99.62 °C, and only passes because the heater lags. The mold is at
+   43 °C when the timetable says 50, which the report doesn't show. If the heater really gives 225 W/m², my model
+   peaks at 103 °C. No variant can change the power. Should the report say when a heater falls behind?
+10. **A thickness between two that pass can fail.** Give the root a variant with `thickness_percent` 50. The plan
+    of 307 min cures both, but only reaches 94.0% at 80% of the thickness in my model. The spar, with that variant
+    and `limit_c` 96, peaks at 97.9 °C at 70%. README.md says in bold that these aren't checked. The misses were
+    small, 2 °C and 1.2 points at most, and I found none between two rooms or two speeds.
+11. **A resin share written as a fraction is accepted.** Give the root's glass `resin_mass_percent` 0.28 for 28.
+    It prints `ramp to 95 °C in 70 min` with a peak of 94.23 °C, which takes the real glass to 156 °C in my model.
+    The same slip in `min_cure_percent` is refused. Should a share above 0 and under 1 be refused too?
