@@ -1089,3 +1089,50 @@ test "switch_off changes nothing that the search found, in either version" (vari
     expect run_job(given, "--all --plain") == switched
   })
 }
+
+test "no line of --all counts on a mold that's faster than its heater" with scenarios {
+  var given = Job { ..blade(), min_cure_percent: 90.0 }
+  given.resin.heat_j_per_g = 430.5
+  given.zones = [Zone { ..on_root_heater("panel", [("glass", 8.0)]), top_loss_w_per_m2_k: 5.0 }]
+  given.zones[0].heater.max_c = 90
+  given.search = Search {
+    max_minutes: 180,
+    temperature_step_c: 30,
+    hold_step_minutes: 45,
+    ramp_speeds: 2,
+  }
+
+  given.variants = [Variant { name: "frost", room_c: 2 }, Variant { name: "summer", room_c: 33 }]
+  stdout = """
+    Zone panel: 116 min (1 h 56 min)
+      9 of 41 schedules pass, 0 overheat, 32 stay soft
+
+      minute  heater
+      0       ramp to 90 °C in 65 min
+      65      hold 51 min
+
+      layer  thickness  peak      cure at 116 min
+      glass  8 mm       92.10 °C  90.33%
+
+      variant  still pass  time     peak      cure at 116 min
+      nominal  15          87 min   91.76 °C  96.44%
+      frost    9           116 min  91.06 °C  90.33%
+      summer   9           85 min   92.10 °C  96.75%
+
+      116 min, peak 92.10 °C: ramp to 90 °C in 65 min, hold 51 min
+      135 min, peak 90.00 °C: ramp to 60 °C in 35 min, hold 45 min, ramp to 90 °C in 30 min, hold 25 min
+      137 min, peak 91.29 °C: ramp to 30 °C in 5 min, hold 45 min, ramp to 90 °C in 60 min, hold 27 min
+      137 min, peak 91.46 °C: wait 45 min at 25 °C, ramp to 90 °C in 65 min, hold 27 min
+      142 min, peak 91.25 °C: ramp to 30 °C in 10 min, hold 45 min, ramp to 90 °C in 60 min, hold 27 min
+      143 min, peak 90.00 °C: ramp to 90 °C in 130 min, hold 13 min
+      151 min, peak 90.00 °C: ramp to 60 °C in 35 min, hold 45 min, ramp to 90 °C in 60 min, hold 11 min
+      165 min, peak 90.00 °C: ramp to 60 °C in 70 min, hold 45 min, ramp to 90 °C in 30 min, hold 20 min
+      173 min, peak 90.00 °C: ramp to 60 °C in 35 min, hold 90 min, ramp to 90 °C in 30 min, hold 18 min
+
+    Open the mold after 116 min (1 h 56 min).
+
+    """
+  with_tool(() => {
+    expect run_job(given, each("--all --plain", "--all")) == CommandResult { stdout }
+  })
+}
