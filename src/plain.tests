@@ -3,7 +3,7 @@ import sim
 import ./job { Heater, Job, Layer, Material, Resin, Search, Variant, Zone }
 import ./laminate { to_celsius }
 import ./reference
-import ./samples { any_real_resin, any_root_job, blade, on_root_heater, strong_heater }
+import ./samples { any_real_resin, any_root_job, any_variant, blade, on_root_heater, strong_heater }
 import ./verdict { trials_of }
 
 // The example's glass has these.
@@ -461,6 +461,36 @@ test "in a colder or warmer room, the setpoint still starts at the job's, as the
   :passes(pass) = judge(trial, Schedule(heater, 25).then(90, 85, 1)) else panic("it should pass")
   expect (F64(to_celsius(pass.peak_k)) - expected.peak_c).abs() < 1.0
   expect (F64(pass.minutes) - (expected.cured_minute else panic("it should cure"))).abs() < 1.5
+}
+
+// With no heat from the resin and no limit on the heater's power, the mold's face is its setpoint.
+test "in any variant and any run, the mold climbs as its timetable asks, but never too fast" (
+  _: u8,
+) {
+  job = Job {
+    ..without_reaction_heat(),
+    room_c: Sim.below(40),
+    search: Search { steps_per_minute: 1 },
+  }
+
+  heater = Heater { ..strong_heater, max_ramp_c_per_hour: sim.one_of([60, 7, 47, 600, 100_000]) }
+  zone = slab(1.0, heater, 5.0)
+  schedule = Schedule(heater, job.room_c)
+    .then(Sim.below(20), 40 + Sim.below(20), 1 + Sim.below(3))
+    .then(1 + Sim.below(20), 90, 1 + Sim.below(3))
+
+  variant = any_variant(job)
+  trial = Trial.of_variant(job, zone, variant)
+  (varied_job, varied_zone) = variant.apply(job, zone)
+  for laminate in [trial.full_step, trial.half_step, Laminate.finer(varied_job, varied_zone)] {
+    var profile = Profile(laminate)
+    for minute in 1..=90 {
+      fastest_c = celsius_at(profile.points[0]) + F64(heater.max_ramp_c_per_hour) / 60.0
+      profile = profile.advanced(laminate, schedule, minute)
+      expected_c = min(F64(schedule.setpoint_c(minute)), fastest_c)
+      expect (celsius_at(profile.points[0]) - expected_c).abs() < 0.001
+    }
+  }
 }
 
 const hot = Variant { name: "hot", heat_percent: 110.0 }
