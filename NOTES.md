@@ -16,7 +16,9 @@
 4. No passing schedule is shorter than the one that's printed for its zone.
 5. The mold never opens on a zone that's still soft, and no zone scorches while it waits, in nominal or
    in any variant, with its heater on or off.
-6. No schedule asks a heater to go hotter, or to climb faster, than it can.
+6. No plan relies on a setpoint that goes hotter, or climbs faster, than its heater can, in any variant. So at
+   each step of every run in a variant that's colder than the job, the setpoint is the lower of the timetable's
+   and the heater's fastest ramp from that variant's room.
 7. However short the time step is, rounding loses none of a slow cure or a slow change in temperature.
 8. A zone gets a warning for nominal, or for a variant, exactly when the finer run of its printed timetable
    reaches the limit there. That run changes nothing else: not what passes, the choice, the opening time, or
@@ -24,8 +26,8 @@
 9. Trying waits changes no outcome, time or peak of a schedule that has none.
 10. Adding a variant never makes a schedule pass or get shorter, and reordering the variants changes
     neither the passing list nor the plan.
-11. Every variant gets the same timetable. The schedules are the nominal job's, and their setpoint starts
-    and waits at the job's `room_c`.
+11. Every variant gets the same timetable. The schedules are the nominal job's, and they start and wait at
+    the job's `room_c`, even while rule 6 keeps a cold variant's setpoint lower.
 12. With `switch_off`, no waiting zone keeps its heater on without need. It goes off at the first whole
     minute, from the zone's time on and before the opening time, with which the schedule still passes by
     rule 2. If there's none, it stays on.
@@ -43,7 +45,7 @@
 - A schedule's time is in whole minutes. It's the later of its cure times with the two time steps, and
   never before its last ramp ends. Ramps are rounded up to whole minutes, and never go down.
 - A wait counts toward a schedule's time, and toward `max_minutes`. Its setpoint is the job's `room_c`,
-  and the heater heats or cools within its power, as in any hold.
+  within rule 6, and the heater heats or cools within its power, as in any hold.
 - Of equally short schedules, the one with the lowest peak wins, and then the one with the fewest holds,
   counting a wait as one. If they're still tied, one with no wait wins, or else the shortest wait.
 - A schedule that both overheats and stays soft is counted as overheating. One that fails with the full

@@ -99,7 +99,11 @@ is required.
 | `heat_percent` | Scales `heat_j_per_g` |
 | `speed_percent` | Scales `a1_per_s` and `a2_per_s` |
 | `thickness_percent` | Scales every layer, which is then sliced as usual |
-| `room_c` | The air's temperature, and the blade's at the start. The setpoint still starts, and waits, at the job's `room_c` |
+| `room_c` | The air's temperature, and the blade's at the start. The timetable still starts, and waits, at the job's `room_c` |
+
+In a variant that's colder than the job, the mold has to warm up first. Its setpoint is the lower of the
+timetable's and the variant's `room_c` plus `max_ramp_c_per_hour` times the hours since the start. The
+timetable is printed and timed as usual, so it doesn't show that the mold is behind.
 
 **Only the listed variants are checked, not their mixtures or anything between them.** If a hot batch can
 come in summer, list that as a variant too.
@@ -109,16 +113,16 @@ Its time is the latest of theirs, and its peak the highest. One that fails is co
 the first of them that it fails. The table of layers has the worst values of them all, and another follows:
 
 ```text
-  layer    thickness  peak      cure at 361 min
+  layer    thickness  peak      cure at 359 min
   gelcoat  0.6 mm     95.00 °C  no resin
-  glass    60 mm      99.24 °C  95.03%
+  glass    60 mm      99.24 °C  95.01%
 
-  variant    still pass  time     peak      cure at 361 min
-  nominal    223         320 min  95.00 °C  96.23%
-  hot batch  202         320 min  99.24 °C  97.89%
-  summer     202         320 min  95.00 °C  97.50%
-  winter     47          361 min  98.19 °C  95.03%
-  thick      47          320 min  95.00 °C  96.56%
+  variant    still pass  time     peak      cure at 359 min
+  nominal    223         320 min  95.00 °C  96.19%
+  hot batch  202         320 min  99.24 °C  97.87%
+  summer     202         320 min  95.00 °C  97.48%
+  winter     49          359 min  98.40 °C  95.01%
+  thick      49          320 min  95.00 °C  96.52%
 ```
 
 `still pass` counts the schedules that pass in this row and all above it. The other columns are the chosen
@@ -217,6 +221,9 @@ In both versions:
 - The limits are the job's, but for rounding to 32-bit floats, and every point of a layer with resin
   has to cure. The halved step is set to twice as many steps in a minute.
 - No ramp that's tried is set hotter or faster than its heater's maximum.
+- A run whose room is colder than the job's, the finer run included, is limited by its heater's fastest ramp,
+  and no other is. The setpoint that's worked out for it is within 0.001 °C of the lower of the timetable's and
+  that ramp from its room. That each step gets the setpoint for its own moment is only tested.
 - The thermostat never overshoots its setpoint, and uses as much of its power as it needs, and no more
   than it has. So a weak heater falls behind its ramp. Turning the job's watts into that power is only tested.
 - A variant is simulated as the job with the changes that it names and no others, and nominal as the job

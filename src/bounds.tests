@@ -17,7 +17,7 @@ fn check_bounds(job: Job, zone: Zone, variant: Variant = nominal) -> Row {
   for _ in 0..job.search.max_minutes {
     found_k = bounds.find_ceiling(laminate, lanes.points, last_k)
     ceiling_k = row(k => min(ceiling_k[k], found_k[k]))
-    has_floor = bounds.find_floor(laminate, lanes.points, lanes.setpoints_k())
+    has_floor = bounds.find_floor(laminate, lanes.points, lanes.setpoints_k(laminate))
     for i, edit floor_k in floors_k {
       for k in 0..lane_count {
         if (has_floor >> k) & 1 == 1 and found_k[k].is_finite() {
@@ -30,7 +30,7 @@ fn check_bounds(job: Job, zone: Zone, variant: Variant = nominal) -> Row {
     lanes.advance_minute(laminate, u32.max_value())
     for k in 0..lane_count {
       // The bounds and the doses both take it as given that nothing gets colder than this.
-      expect lowest_exact_k(laminate) <= lanes.setpoints_k()[k]
+      expect lowest_exact_k(laminate) <= lanes.setpoints_k(laminate)[k]
       for i, point in lanes.points {
         expect lowest_exact_k(laminate) <= point.kelvin[k]
         expect floors_k[i][k] <= F32(point.kelvin[k]) <= ceiling_k[k]
@@ -84,4 +84,12 @@ test "no lane gets a ceiling in a room that's too hot to subtract exactly" {
   zone.heater = Heater { ..strong_heater, max_c: 400 }
   above_k = check_bounds(job, zone, Variant { name: "oven", room_c: 330 })
   expect above_k.all(kelvin => kelvin == F32.infinity())
+}
+
+// The resin warms the mold at once, and it then cools again, though the timetable is hotter still.
+test "a cold mold's floor doesn't count on a setpoint that it has yet to reach" {
+  var job = Job { ..blade(), search: Search { max_minutes: 60, steps_per_minute: 1 } }
+  (job.resin.a1_per_s, job.resin.heat_j_per_g) = (1e9, 100.0)
+  job.zones[2].heater.max_ramp_c_per_hour = 6
+  _ = check_bounds(job, job.zones[2], Variant { name: "frost", room_c: -10 })
 }

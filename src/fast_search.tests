@@ -92,6 +92,15 @@ test "so do roots in which a schedule only just passes or fails in a variant" (e
   expect_listed(job, job.zones[0], 64)
 }
 
+test "so do panels whose mold takes hours to warm up in a cold variant" (_: u8) {
+  var job = any_root_job(1)
+  job.resin.heat_j_per_g = sim.one_of([0.0, 100.0])
+  job.zones[0].layers[1].thickness_mm = 2.0
+  job.zones[0].heater.max_ramp_c_per_hour = sim.one_of([12, 7, 20])
+  job.variants = [Variant { name: "frost", room_c: job.room_c - 60 + Sim.below(50) }]
+  expect_listed(job, job.zones[0], 64)
+}
+
 // Each pass of the second job is one of the first's, and is no shorter and no cooler.
 fn expect_no_better(fewer: Job, more: Job) {
   before = unpack(FastSearch(fewer, fewer.zones[0]).list().1)

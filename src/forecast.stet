@@ -67,7 +67,7 @@ pub simd fn Forecaster.forecast(
       any Bounds.find_floor(_, of, points, setpoint_k) returned has_floor {
         identical(of, laminate)
           and identical(points, lanes.points)
-          and identical(setpoint_k, lanes.setpoints_k())
+          and identical(setpoint_k, lanes.setpoints_k(laminate))
           and has_bit32(has_floor, k)
       }
     }
@@ -109,7 +109,7 @@ pub simd fn Forecaster.forecast(
   if aim.is_listing or stays_cool & ~forecast.fails_somehow == 0 { return forecast }
 
   // No point takes longer than one that's as soft as the softest, and as cold as the coldest.
-  has_floor = bounds.find_floor(laminate, lanes.points, lanes.setpoints_k())
+  has_floor = bounds.find_floor(laminate, lanes.points, lanes.setpoints_k(laminate))
   min_cure = limits.min_cure
   coldest_k = coldest_soft_point(lanes.points, bounds, limits)
   least_dose = row(k => steps_left[k] * doses.least_per_step(coldest_k[k]))

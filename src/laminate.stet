@@ -8,7 +8,9 @@
 //
 // Temperatures are stepped in 64-bit floats, since a thick layer can move by less than a 32-bit
 // one's last place in a step. The reaction's rate and the peaks take them rounded to 32 bits.
-import ./job { Celsius, Job, Layer, Zone, max_steps_per_minute }
+import ./job {
+  Celsius, Heater, Job, Layer, RampRate, Variant, Zone, max_steps_per_minute, most_minutes,
+}
 import ./reaction { Reaction }
 
 const zero_c_in_kelvin: F32 = 273.15
@@ -55,6 +57,9 @@ pub data Laminate {
   coldest_k: F32,        // The room's temperature, or the first setpoint if that's lower.
   max_heating_k: Swing,  // How far the heater can raise the mold's temperature in one step.
   max_cooling_k: Swing,
+
+  // The heater's fastest ramp, if the room is colder than the timetable's first setpoint.
+  warm_up_c_per_hour: RampRate? = none,
 } where points.size > 0, 223.0 <= coldest_k <= room_k <= 1274.0
 
 // A point's properties for each square meter of mold, in SI units.
@@ -142,20 +147,52 @@ pub fn Laminate.new(
   }
 }
 
-// A variant's room can be warmer than the first setpoint, and the heater may then cool the mold
-// below it. This changes no step, but the fast search's early stops have to know.
-pub fn Laminate.set_first_setpoint(edit self, celsius: Celsius) {
-  claim identical(self, Laminate { ..old self, coldest_k: @coldest_k })
+// A variant's room needn't be at the timetable's first setpoint. If it's colder, the mold has to
+// warm up from there. If it's warmer, the heater may cool the mold below it, which the fast
+// search's early stops have to know.
+pub fn Laminate.set_first_setpoint(edit self, celsius: Celsius, heater: Heater) {
+  claim (old self).differs_only_in_start(self) and @starts_at(celsius, heater)
 
-  @coldest_k = min(@room_k, to_kelvin(F32(celsius)))
+  first_k = to_kelvin(F32(celsius))
+  @coldest_k = min(@room_k, first_k)
+  @warm_up_c_per_hour = if @room_k < first_k { heater.max_ramp_c_per_hour } else { none }
 }
 
-// The zone as the finer run of its chosen schedule simulates it.
-pub fn Laminate.finer(job: Job, zone: Zone) -> Laminate {
-  claim result.steps_per_minute == 8 * job.search.steps_per_minute
-  claim result.layers.size == zone.layers.size and are_cut(job, zone, result.layers, 4)
+pub spec fn Laminate.differs_only_in_start(self, other: Laminate) -> Bool {
+  identical(self, Laminate {
+    ..other,
+    coldest_k: @coldest_k,
+    warm_up_c_per_hour: @warm_up_c_per_hour,
+  })
+}
 
-  Laminate(job, zone, finer_step_parts * job.search.steps_per_minute, finer_slice_parts)
+// It's ready for a timetable that starts at this temperature, on this heater.
+pub spec fn Laminate.starts_at(self, celsius: Celsius, heater: Heater) -> Bool {
+  first_k = to_kelvin(F32(celsius))
+  @coldest_k <= first_k
+    and if @room_k < first_k {
+      @warm_up_c_per_hour == heater.max_ramp_c_per_hour
+    } else {
+      @warm_up_c_per_hour is none
+    }
+}
+
+// The zone as the finer run of its chosen schedule simulates it, in nominal or a variant.
+pub fn Laminate.finer(job: Job, zone: Zone, variant: Variant) -> Laminate {
+  spec varied = variant.apply(job, zone)
+  claim result.steps_per_minute == 8 * job.search.steps_per_minute
+  claim result.layers.size == zone.layers.size and are_cut(varied.0, varied.1, result.layers, 4)
+  claim if Laminate(varied.0, varied.1, 8 * job.search.steps_per_minute, 4) returns own {
+    own.differs_only_in_start(result)
+  }
+
+  claim result.starts_at(job.room_c, zone.heater)
+
+  (varied_job, varied_zone) = variant.apply(job, zone)
+  steps_per_minute = finer_step_parts * job.search.steps_per_minute
+  var finer = Laminate(varied_job, varied_zone, steps_per_minute, finer_slice_parts)
+  finer.set_first_setpoint(job.room_c, zone.heater)
+  finer
 }
 
 fn slice_count(job: Job, layer: Layer) -> Int {
@@ -210,6 +247,23 @@ pub fn slice_layers(job: Job, zone: Zone, parts: SliceParts = 1) -> (List<Lump>,
   }
 
   (lumps, spans)
+}
+
+// Returns the setpoint this long after the start, given the timetable's. A mold that has to warm up
+// gets no further than its fastest ramp from the room would take it.
+pub inline fn Laminate.setpoint_k(self, timetable_k: F64, minutes: F64) -> F64 {
+  claim if @warm_up_c_per_hour is none { identical(result, timetable_k) }
+  claim if @warm_up_c_per_hour is some(rate)
+      and 0.0 <= minutes <= F64(most_minutes)
+      and 0.0 < timetable_k <= 1274.0 {
+    (result - min(timetable_k, F64(@room_k) + F64(rate) / 60.0 * minutes)).abs() <= 0.001
+  }
+
+  c_per_hour = @warm_up_c_per_hour else return timetable_k
+
+  // A whole minute's setpoint has to fit in 32 bits, since the fast search's floors count on it.
+  fastest_k = F64(F32(F64(@room_k) + F64(c_per_hour) / 60.0 * minutes))
+  if fastest_k < timetable_k { fastest_k } else { timetable_k }
 }
 
 // Returns the mold's temperature after a step, given what it would be with the heater off. The

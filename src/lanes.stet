@@ -99,7 +99,12 @@ pub fn Lanes.follow(edit self, lane: Lane, ramp: Ramp, minute: Size) {
   @minutes[lane] = F32(minute)
 }
 
-pub inline fn Lanes.setpoints_k(self) -> Row { row(k => @ramps.setpoint_k(k, @minutes[k])) }
+inline fn Lanes.timetables_k(self) -> Row { row(k => @ramps.setpoint_k(k, @minutes[k])) }
+
+pub inline fn Lanes.setpoints_k(self, laminate: Laminate) -> Row {
+  asked_k = @timetables_k()
+  row(k => F32(laminate.setpoint_k(asked_k[k], @minutes[k])))
+}
 
 pub fn Lanes.minute(self, lane: Lane) -> Size {
   @minutes[lane].to_int() else panic("a lane's time is a whole number")
@@ -215,9 +220,9 @@ pub simd fn Lanes.advance_minute(edit self, laminate: Laminate, busy: u32) {
   }
 
   rates = Rates(laminate.reaction)
-  from_k = @setpoints_k()
+  from_k = @timetables_k()
   for k in 0..lane_count { @minutes[k] += 1.0 }
-  to_k = @setpoints_k()
+  to_k = @timetables_k()
   var peak_k = copy @peak_k
 
   for i, point in laminate.points {
@@ -233,7 +238,10 @@ pub simd fn Lanes.advance_minute(edit self, laminate: Laminate, busy: u32) {
 
     if rates.can_overflow() { cap_exponents(edit @points) }
     elapsed = F64(done + 1) / F64(laminate.steps_per_minute)
-    setpoint_k = wide_row(k => blend(from_k[k], to_k[k], elapsed))
+    setpoint_k = wide_row(k => {
+      laminate.setpoint_k(blend(from_k[k], to_k[k], elapsed), F64(@minutes[k] - 1.0) + elapsed)
+    })
+
     is_last = done + 1 == laminate.steps_per_minute
     step(edit @points, edit peak_k, laminate, setpoint_k, rates, @are_late, is_last)
     @steps = proof_only(@steps + [@points])

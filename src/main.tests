@@ -263,7 +263,8 @@ fn finer_peak_c(given: Job, zone: Zone, variant: Variant) -> F32? {
     })
   }
 
-  finer = Laminate(varied, Zone { ..zone, layers }, 8 * given.search.steps_per_minute)
+  var finer = Laminate(varied, Zone { ..zone, layers }, 8 * given.search.steps_per_minute)
+  if varied.room_c < given.room_c { finer.warm_up_c_per_hour = zone.heater.max_ramp_c_per_hour }
   points = profile_after(finer, chosen.schedule, given.search.max_minutes).points
   (try points.map(point => point.peak_k).max()) - 273.15
 }
@@ -434,10 +435,11 @@ test "variants apply to every zone, up to the opening time" with scenarios {
     ramp_speeds: 2,
   }
 
-  given = Job { ..blade(), zones: blade().zones[1..], search, variants }
+  var given = Job { ..blade(), zones: blade().zones[1..], search, variants }
+  given.resin.heat_j_per_g = 427.7
   stdout = """
     Zone spar: 212 min (3 h 32 min)
-      25 of 458 schedules pass, 288 overheat, 145 stay soft
+      24 of 458 schedules pass, 289 overheat, 145 stay soft
 
       minute  heater
       0       ramp to 45 °C in 20 min
@@ -446,38 +448,38 @@ test "variants apply to every zone, up to the opening time" with scenarios {
       210     hold 2 min
       212     cured; keep 95 °C until the mold opens
 
-      layer    thickness  peak      cure at 227 min
+      layer    thickness  peak      cure at 229 min
       gelcoat  0.6 mm     95.00 °C  no resin
-      glass    2 mm       94.47 °C  97.40%
-      carbon   30 mm      94.39 °C  97.11%
-      glass    2 mm       92.57 °C  96.68%
+      glass    2 mm       94.48 °C  97.57%
+      carbon   30 mm      93.45 °C  97.41%
+      glass    2 mm       90.81 °C  97.01%
 
-      variant    still pass  time     peak      cure at 227 min
-      nominal    50          210 min  95.00 °C  97.00%
-      winter     25          212 min  95.00 °C  96.68%
-      hot batch  25          210 min  95.00 °C  98.75%
+      variant    still pass  time     peak      cure at 229 min
+      nominal    50          210 min  95.00 °C  97.10%
+      winter     24          212 min  95.00 °C  97.01%
+      hot batch  24          210 min  95.00 °C  98.65%
 
-    Zone tip: 227 min (3 h 47 min)
+    Zone tip: 229 min (3 h 49 min)
       54 of 513 schedules pass, 1 overheat, 458 stay soft
 
       minute  heater
       0       ramp to 80 °C in 37 min
       37      hold 45 min
       82      ramp to 90 °C in 7 min
-      89      hold 138 min
+      89      hold 140 min
 
-      layer    thickness  peak      cure at 227 min
-      gelcoat  0.6 mm     95.99 °C  no resin
-      glass    2 mm       95.99 °C  99.55%
-      balsa    6 mm       95.75 °C  95.83%
-      glass    2 mm       87.04 °C  95.00%
+      layer    thickness  peak      cure at 229 min
+      gelcoat  0.6 mm     95.39 °C  no resin
+      glass    2 mm       95.39 °C  99.55%
+      balsa    6 mm       95.15 °C  95.84%
+      glass    2 mm       86.38 °C  95.01%
 
-      variant    still pass  time     peak      cure at 227 min
-      nominal    118         173 min  90.00 °C  97.41%
-      winter     55          227 min  90.00 °C  95.00%
-      hot batch  54          148 min  95.99 °C  98.07%
+      variant    still pass  time     peak      cure at 229 min
+      nominal    118         174 min  90.00 °C  97.44%
+      winter     55          229 min  90.00 °C  95.01%
+      hot batch  54          150 min  95.39 °C  98.08%
 
-    Open the mold after 227 min (3 h 47 min).
+    Open the mold after 229 min (3 h 49 min).
 
     """
   with_tool(() => { expect run_job(given) == CommandResult { stdout } })
@@ -538,7 +540,8 @@ test "a wait is at the job's room temperature in every variant, in both versions
     ramp_speeds: 2,
   }
 
-  given = Job { ..blade(), limit_c: 120, zones: [root], search, variants }
+  var given = Job { ..blade(), limit_c: 120, zones: [root], search, variants }
+  given.resin.heat_j_per_g = 429.8
   stdout = """
     Zone root: 218 min (3 h 38 min)
       6 of 32 schedules pass, 20 overheat, 6 stay soft
@@ -549,20 +552,20 @@ test "a wait is at the job's room temperature in every variant, in both versions
       210     hold 8 min
 
       layer    thickness  peak       cure at 218 min
-      gelcoat  0.6 mm     116.99 °C  no resin
-      glass    39 mm      118.17 °C  95.03%
+      gelcoat  0.6 mm     116.94 °C  no resin
+      glass    39 mm      118.33 °C  95.07%
 
       variant  still pass  time     peak       cure at 218 min
-      nominal  13          210 min  116.99 °C  96.58%
-      winter   6           218 min  118.17 °C  95.03%
-      summer   6           210 min  115.54 °C  96.62%
+      nominal  13          210 min  116.94 °C  96.57%
+      winter   6           218 min  118.33 °C  95.07%
+      summer   6           210 min  115.49 °C  96.60%
 
-      218 min, peak 118.17 °C: wait 70 min at 25 °C, ramp to 95 °C in 140 min, hold 8 min
-      230 min, peak 116.67 °C: wait 70 min at 25 °C, ramp to 60 °C in 70 min, hold 90 min
-      293 min, peak 112.61 °C: wait 140 min at 25 °C, ramp to 60 °C in 35 min, hold 118 min
-      316 min, peak 112.61 °C: wait 140 min at 25 °C, ramp to 95 °C in 140 min, hold 36 min
-      332 min, peak 112.61 °C: wait 140 min at 25 °C, ramp to 60 °C in 70 min, hold 122 min
-      344 min, peak 112.61 °C: wait 210 min at 25 °C, ramp to 95 °C in 70 min, hold 64 min
+      218 min, peak 118.33 °C: wait 70 min at 25 °C, ramp to 95 °C in 140 min, hold 8 min
+      230 min, peak 116.62 °C: wait 70 min at 25 °C, ramp to 60 °C in 70 min, hold 90 min
+      292 min, peak 112.55 °C: wait 140 min at 25 °C, ramp to 60 °C in 35 min, hold 117 min
+      315 min, peak 112.55 °C: wait 140 min at 25 °C, ramp to 95 °C in 140 min, hold 35 min
+      331 min, peak 112.55 °C: wait 140 min at 25 °C, ramp to 60 °C in 70 min, hold 121 min
+      343 min, peak 112.55 °C: wait 210 min at 25 °C, ramp to 95 °C in 70 min, hold 63 min
 
     Open the mold after 218 min (3 h 38 min).
 
@@ -582,13 +585,14 @@ test "a zone with no schedule shows which variant ruled out the last one" with s
 
   root = on_root_heater("root", [("gelcoat", 0.6), ("glass", 35.0)])
   search = Search { max_minutes: 300, max_holds: 1 }
-  given = Job { ..blade(), zones: [root, blade().zones[2]], search, variants }
+  var given = Job { ..blade(), zones: [root, blade().zones[2]], search, variants }
+  given.resin.heat_j_per_g = 429.8
   stdout = """
     Zone root: no schedule passes
       0 of 42 schedules pass, 21 overheat, 21 stay soft
 
       variant    still pass
-      nominal    8
+      nominal    9
       thick      2
       cold hall  0
       summer     0
@@ -603,7 +607,7 @@ test "a zone with no schedule shows which variant ruled out the last one" with s
       layer    thickness  peak      cure at 226 min
       gelcoat  0.6 mm     90.00 °C  no resin
       glass    2 mm       89.87 °C  99.55%
-      balsa    6 mm       89.37 °C  95.88%
+      balsa    6 mm       89.37 °C  95.87%
       glass    2 mm       78.19 °C  95.04%
 
       variant    still pass  time     peak      cure at 226 min
@@ -829,7 +833,7 @@ test "each waiting zone switches off at its own minute" with scenarios {
 
 test "the heater goes off at the same minute in every variant" with scenarios {
   var given = Job { ..switching_panel(), limit_c: 110 }
-  given.resin.heat_j_per_g = 429.0
+  given.resin.heat_j_per_g = 428.9
   given.search.max_minutes = 240
   given.variants = [
     Variant { name: "winter", room_c: 18, speed_percent: 92.0 },
@@ -847,28 +851,28 @@ test "the heater goes off at the same minute in every variant" with scenarios {
       90      hold 78 min
 
       layer  thickness  peak      cure at 168 min
-      glass  24 mm      99.43 °C  90.03%
+      glass  24 mm      99.41 °C  90.01%
 
       variant    still pass  time     peak      cure at 168 min
-      nominal    9           159 min  95.46 °C  91.67%
-      winter     7           168 min  95.58 °C  90.03%
-      hot batch  5           154 min  99.43 °C  92.41%
+      nominal    9           159 min  95.44 °C  91.66%
+      winter     7           168 min  98.14 °C  90.01%
+      hot batch  5           154 min  99.41 °C  92.40%
 
-    Zone thin: 91 min (1 h 31 min)
+    Zone thin: 98 min (1 h 38 min)
       20 of 41 schedules pass, 0 overheat, 21 stay soft
 
       minute  heater
       0       ramp to 90 °C in 65 min
-      65      hold 26 min
-      91      cured; switch the heater off
+      65      hold 33 min
+      98      cured; switch the heater off
 
       layer  thickness  peak      cure at 168 min
-      glass  4 mm       90.00 °C  93.92%
+      glass  4 mm       90.00 °C  93.91%
 
       variant    still pass  time    peak      cure at 168 min
-      nominal    21          87 min  90.00 °C  95.43%
-      winter     20          91 min  90.00 °C  93.92%
-      hot batch  20          87 min  90.00 °C  95.46%
+      nominal    21          87 min  90.00 °C  96.35%
+      winter     20          98 min  90.00 °C  93.91%
+      hot batch  20          87 min  90.00 °C  96.37%
 
     Open the mold after 168 min (2 h 48 min).
 

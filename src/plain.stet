@@ -72,19 +72,25 @@ fn Profile.step(edit self, laminate: Laminate, setpoint_k: F64?) {
   }
 }
 
-// The setpoints at the start and the end of the minute that ends at `minute`, or none if the heater
-// is off by then.
-fn setpoints_k(schedule: Schedule, minute: Int) -> (F32, F32)? {
+// The timetable's setpoints at the start and the end of the minute that ends at `minute`, or none
+// if the heater is off by then.
+fn timetable_k(schedule: Schedule, minute: Int) -> (F32, F32)? {
   if schedule.off_minute is some(off) and off < minute { return none }
   (to_kelvin(schedule.setpoint_c(minute - 1)), to_kelvin(schedule.setpoint_c(minute)))
 }
 
-fn Profile.a_minute_later(take self, laminate: Laminate, ends_k: (F32, F32)?) -> Profile {
+fn Profile.a_minute_later(
+  take self,
+  laminate: Laminate,
+  minute: Int,
+  ends_k: (F32, F32)?,
+) -> Profile {
   claim never_softened(old self, result) and no_peak_fell(old self, result)
 
   for step in 1..=laminate.steps_per_minute {
     share = F64(step) / F64(laminate.steps_per_minute)
-    @step(laminate, ends_k.map(((from_k, to_k)) => blend(from_k, to_k, share)))
+    asked_k = ends_k.map(((from_k, to_k)) => blend(from_k, to_k, share))
+    @step(laminate, asked_k.map(kelvin => laminate.setpoint_k(kelvin, F64(minute - 1) + share)))
   }
 
   self
@@ -94,7 +100,7 @@ fn Profile.a_minute_later(take self, laminate: Laminate, ends_k: (F32, F32)?) ->
 pub fn Profile.advanced(take self, laminate: Laminate, schedule: Schedule, minute: Int) -> Profile {
   claim never_softened(old self, result) and no_peak_fell(old self, result)
 
-  @a_minute_later(laminate, setpoints_k(schedule, minute))
+  @a_minute_later(laminate, minute, timetable_k(schedule, minute))
 }
 
 // The history of a simulation, which the claims below speak of.

@@ -1,6 +1,6 @@
 import math { pi }
 import sim
-import ./job { Heater, Job, Layer, Material, Resin, Search, Variant, Zone }
+import ./job { Heater, Job, Layer, Material, Resin, Search, Variant, Zone, nominal }
 import ./laminate { to_celsius }
 import ./reference
 import ./samples { any_real_resin, any_root_job, any_variant, blade, on_root_heater, strong_heater }
@@ -130,7 +130,7 @@ test "a root that warms for two days isn't called cured too soon" {
 test "the thickest layer can be cut into the thinnest slices" {
   job = Job { ..blade(), search: Search { max_slice_mm: 0.1 } }
   expect Laminate(job, slab(1000.0, strong_heater), 1).points.size == 10_001
-  expect Laminate.finer(job, slab(1000.0, strong_heater)).points.size == 40_001
+  expect Laminate.finer(job, slab(1000.0, strong_heater), nominal).points.size == 40_001
 }
 
 test "each zone of the example behaves as the independent model says" {
@@ -285,7 +285,7 @@ test "at the ends of every range, temperatures stay finite and no colder than th
   if heater.max_c == job.room_c { return }  // Such a job is refused.
 
   schedule = Schedule(heater, job.room_c).then(0, heater.max_c, 1)
-  finer = profile_after(Laminate.finer(job, zone), schedule, 3).points
+  finer = profile_after(Laminate.finer(job, zone, nominal), schedule, 3).points
   for state in simulate_hold(job, zone, heater.max_c, 3) + finer {
     expect state.kelvin.is_finite() and celsius_at(state) > -50.1
   }
@@ -443,7 +443,7 @@ test "so does a root whose resin runs away, and gains most of its cure in one st
   expect_heat_kept(Job { ..blade(), resin, materials, zones: [zone], search }, 1, 65)
 }
 
-test "in a colder or warmer room, the setpoint still starts at the job's, as the model says" {
+test "a colder room's setpoint climbs to the job's, and a warmer one's starts there" {
   room_c = each(10, 32)
   job = Job { ..blade(), limit_c: 300, search: Search { max_minutes: 400 } }
   heater = Heater {
@@ -454,7 +454,7 @@ test "in a colder or warmer room, the setpoint still starts at the job's, as the
 
   zone = slab(30.0, heater, 10.0)
   expected = reference.run(Job { ..job, room_c }, zone, 1.0, minute => {
-    25.0 + (minute - 90.0).clamp(0.0, 60.0)
+    min(25.0 + (minute - 90.0).clamp(0.0, 60.0), F64(room_c) + minute)
   })
 
   trial = Trial.of_variant(job, zone, Variant { name: "hall", room_c })
@@ -481,8 +481,7 @@ test "in any variant and any run, the mold climbs as its timetable asks, but nev
 
   variant = any_variant(job)
   trial = Trial.of_variant(job, zone, variant)
-  (varied_job, varied_zone) = variant.apply(job, zone)
-  for laminate in [trial.full_step, trial.half_step, Laminate.finer(varied_job, varied_zone)] {
+  for laminate in [trial.full_step, trial.half_step, Laminate.finer(job, zone, variant)] {
     var profile = Profile(laminate)
     for minute in 1..=90 {
       fastest_c = celsius_at(profile.points[0]) + F64(heater.max_ramp_c_per_hour) / 60.0
@@ -491,6 +490,15 @@ test "in any variant and any run, the mold climbs as its timetable asks, but nev
       expect (celsius_at(profile.points[0]) - expected_c).abs() < 0.001
     }
   }
+}
+
+test "a heater that can warm a cold mold within one step isn't held back for a minute" {
+  (job, heater) = (blade(), Heater { ..strong_heater, max_ramp_c_per_hour: 6000 })
+  zone = slab(3.0, heater)
+  schedule = Schedule(heater, 25).then(5, 85, 1)
+  winter = Trial.of_variant(job, zone, Variant { name: "winter", room_c: 10 }).full_step
+  unlimited = Laminate { ..winter, warm_up_c_per_hour: none }
+  expect profile_after(winter, schedule, 1) == profile_after(unlimited, schedule, 1)
 }
 
 const hot = Variant { name: "hot", heat_percent: 110.0 }

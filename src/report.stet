@@ -228,15 +228,14 @@ fn warning_line(job: Job, zone: Zone, variant: Variant, summary: Summary) -> Tex
   claim (result is not none)
     == (summary.shortest is some(chosen)
       and not stays_cool(
-        Laminate.finer(variant.apply(job, zone).0, variant.apply(job, zone).1),
+        Laminate.finer(job, zone, variant),
         Trial(job, zone).limits,
         chosen.schedule,
         job.search.max_minutes,
       ))
 
   best = try summary.shortest
-  (varied_job, varied_zone) = variant.apply(job, zone)
-  finer = Laminate.finer(varied_job, varied_zone)
+  finer = Laminate.finer(job, zone, variant)
   peak_k = try overheated_peak_k(finer, Trial(job, zone).limits, best.schedule)
   ending = if variant.name == nominal.name { "" } else { ", in variant {variant.name}" }
   "Warning: zone {zone.name} peaks at {to_celsius(peak_k).to_fixed(1)} °C "

@@ -267,7 +267,7 @@ fn expect_shared_setpoints(job: Job, zone: Zone, is_gap: fn(Schedule) -> Bool) {
   while walk.fill_lanes() {
     (runs, hottest_k) = (copy walk.runs, copy walk.hottest_k)
     walk.advance_minute()
-    setpoints_k = walk.lanes.setpoints_k()
+    setpoints_k = walk.lanes.setpoints_k(walk.laminate)
     for lane, in_lane in runs {
       run = in_lane else continue
       minute = walk.lanes.minute(lane)

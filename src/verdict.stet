@@ -35,20 +35,18 @@ pub fn Trial.new(job: Job, zone: Zone) -> Trial {
 pub fn Trial.of_variant(job: Job, zone: Zone, variant: Variant) -> Trial {
   // It's the trial of a job with the variant's numbers, but for the first setpoint.
   claim if Trial(variant.apply(job, zone).0, variant.apply(job, zone).1) returns own {
-    identical(own.full_step, Laminate { ..result.full_step, coldest_k: own.full_step.coldest_k })
-      and identical(own.half_step, Laminate {
-        ..result.half_step,
-        coldest_k: own.half_step.coldest_k,
-      })
+    own.full_step.differs_only_in_start(result.full_step)
+      and own.half_step.differs_only_in_start(result.half_step)
   }
 
-  claim max(result.full_step.coldest_k, result.half_step.coldest_k) <= to_kelvin(F32(job.room_c))
+  claim result.full_step.starts_at(job.room_c, zone.heater)
+  claim result.half_step.starts_at(job.room_c, zone.heater)
   claim identical(result.limits, Limits(job))
 
   (varied_job, varied_zone) = variant.apply(job, zone)
   var trial = Trial(varied_job, varied_zone)
-  trial.full_step.set_first_setpoint(job.room_c)
-  trial.half_step.set_first_setpoint(job.room_c)
+  trial.full_step.set_first_setpoint(job.room_c, zone.heater)
+  trial.half_step.set_first_setpoint(job.room_c, zone.heater)
   trial
 }
 
