@@ -72,6 +72,9 @@ as `wait 225 min at 25 °C`. That lets a thick root give off much of its heat be
 
 The shortest schedule is often close to the limit, and no margin is added, so put yours in `limit_c`.
 
+**Understating a heater's power isn't cautious,** since a plan may then only pass because the heater lags.
+The spar's plan for 150 W/m² reaches 103 °C, against a limit of 100, if the heater gives 225.
+
 A zone has to stay under the limit until `max_minutes`, and no longer. So a low cure target with a short
 `max_minutes` can open the mold on a zone that's still heating up.
 
