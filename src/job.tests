@@ -1,10 +1,12 @@
 const blade_bytes: [u8] = embed "../examples/blade.json"
 
-// Returns the complaint about the example, once some of its text has been replaced.
-fn complaint(from: Str, to: Str) -> Text {
-  _ = parse(blade_bytes.replace(from, to)) catch e { return e.message }
+fn complaint_about(source: [u8]) -> Text {
+  _ = parse(source) catch e { return e.message }
   "accepted"
 }
+
+// Returns the complaint about the example, once some of its text has been replaced.
+fn complaint(from: Str, to: Str) -> Text { complaint_about(blade_bytes.replace(from, to)) }
 
 test "the example is read, with the default search" {
   job = parse(blade_bytes)
@@ -21,6 +23,23 @@ test "a number in the wrong unit is refused" {
     == `"min_cure_percent": must be a percentage above 1, and at most 100`
   expect complaint(`"thickness_mm": 60`, `"thickness_mm": 0`)
     == `"zones[0].layers[1].thickness_mm": must be 0.001 to 1000`
+}
+
+// The fields are found by their names, so this also covers any that's added later.
+test "no percentage of a job can be written as a fraction" (drawn: u16) {
+  fraction = each(1.0, 5e-324, (F64(drawn) + 1.0) / 65_536.0)
+  source = json.encode(Job { ..parse(blade_bytes), variants: [Variant { name: "a", room_c: 20 }] })
+  parts = source.split_text(`_percent":`).map(part => "{part}")
+  expect parse(source) succeeds
+  expect parts.size > 8
+
+  for i in 1..parts.size {
+    var changed = copy parts
+    end = parts[i].find_in(ascii_set(",}")) else panic("a number should end")
+    changed[i] = "{fraction}{parts[i][end..]}"
+    (_, some(name)) = parts[i - 1].cut_last('"') else panic("a field should have a name")
+    expect complaint_about(changed.join(`_percent":`)).contains("{name}_percent\": must be ")
+  }
 }
 
 test "a number that isn't finite is refused" {
@@ -64,8 +83,7 @@ test "a damaged file is read or refused, without a panic" (position: u16, new_by
 // Returns the complaint about the example with these variants, and some of its text replaced.
 fn variant_complaint(variants: Str, from: Str = "root", to: Str = "root") -> Text {
   source = blade_bytes.replace(from, to).replace(`"zones"`, "\"variants\": [{variants}], \"zones\"")
-  _ = parse(source) catch e { return e.message }
-  "accepted"
+  complaint_about(source)
 }
 
 test "variants follow nominal in their order, and all but a name is optional" {
