@@ -50,7 +50,7 @@ ramp rates are whole numbers.
 | `room_c` | The air's temperature, and everything's at the start |
 | `limit_c`, `min_cure_percent` | Every layer has to stay under the first, and reach the second |
 | `resin` | Its heat of reaction, and its Kamal-Sourour constants. The cure c grows at the rate (k1 + k2 c^m)(1 − c)^n, where each k is a exp(−e / RT) |
-| `materials` | The conductivity, density, specific heat and share of resin of each, with its resin in it |
+| `materials` | The conductivity, density, specific heat and share of resin of each, with its resin in it. The share is a percentage, so one above 0 and at most 1, such as 0.28 for 28, is refused, even if no layer uses it |
 | `zones[].layers` | Materials and thicknesses, from the heated mold upward |
 | `zones[].heater` | Its highest temperature, fastest ramp, heating power and cooling power. Without `max_cooling_w_per_m2`, the mold takes no heat away |
 | `zones[].top_loss_w_per_m2_k` | The heat that the top surface loses to the room |

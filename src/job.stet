@@ -37,14 +37,17 @@ pub data Resin is Json {
 }
 
 type Conductivity = F64 where 0.001 <= it <= 10_000.0, "must be 0.001 to 10000"
-type Percent = F64 where 0.0 <= it <= 100.0, "must be 0 to 100"
+
+// A share of 1 or less is far likelier to be a fraction than a percentage.
+type ResinPercent = F64
+  where it == 0.0 or 1.0 < it <= 100.0, "must be 0, or a percentage above 1 and at most 100"
 
 // A material as it lies in the mold, with its resin in it.
 pub data Material is Json {
   conductivity_w_per_m_k: Conductivity,
   density_kg_per_m3: Bulk,
   specific_heat_j_per_kg_k: Bulk,
-  resin_mass_percent: Percent,
+  resin_mass_percent: ResinPercent,
 }
 
 pub data Layer is Json { material: Name, thickness_mm: Millimeters }

@@ -1144,16 +1144,16 @@ test "no line of --all counts on a mold that's faster than its heater" with scen
 fn panel_with_shares(glass: Str, unused: Str) -> Text {
   foam =
     `"conductivity_w_per_m_k": 0.04, "density_kg_per_m3": 100, "specific_heat_j_per_kg_k": 1400`
-  panel().replace(": 28 }", ": {glass} }, \"foam\": \{ {foam}, \"resin_mass_percent\": {unused} }")
+  panel().replace(": 28 }", ": {glass} },\n\"foam\": \{ {foam}, \"resin_mass_percent\": {unused} }")
 }
 
 test "a share of resin written as a fraction ends the tool with 2, in any material" with scenarios {
-  (glass, unused, name) = each(("0.28", "0", "glass"), ("28", "1", "foam"))
+  (glass, unused, line) = each(("0.28", "0", 12), ("28", "1", 13))
   problem = "must be 0, or a percentage above 1 and at most 100"
   with_tool(() => {
     expect run_command("-", input: panel_with_shares(glass, unused)) == CommandResult {
       exit_code: 2,
-      stderr: "cureplan: \"materials.{name}.resin_mass_percent\": {problem}\n",
+      stderr: "cureplan: \"materials.*.resin_mass_percent, line {line}\": {problem}\n",
     }
   })
 }

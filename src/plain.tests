@@ -83,9 +83,9 @@ test "only the points that touch resin have to cure" {
   expect Profile(laminate).points.map(state => state.cure) == [1.0, 0.0, 0.0, 0.0, 0.0, 0.0]
 }
 
-test "a layer has to cure even if its resin is too little to weigh" {
+test "a layer has to cure even with the least resin that a job may give it" {
   var job = blade()
-  job.materials["glass"].resin_mass_percent = 5e-324
+  job.materials["glass"].resin_mass_percent = 1.0 + F64.epsilon()
   expect judge_hold(job, slab(1.0, strong_heater), 30) == :stays_soft
 }
 
