@@ -4,10 +4,11 @@ import sim
 import server/scenarios { CommandResult, run_command, start_command }
 import ./job { Heater, Layer, Search, Variant, nominal }
 import ./laminate { Laminate }
-import ./plain { profile_after }
+import ./plain { judge_in_all, profile_after }
 import ./samples {
   any_real_resin, blade, on_root_heater, pool_job, warmest_room_c, with_any_variants,
 }
+import ./verdict { trials_of }
 
 const panel_bytes: [u8] = embed "../examples/panel.json"
 
@@ -1229,5 +1230,39 @@ test "the mold stays shut until no zone needs its cooling" with scenarios {
     """
   with_tool(() => {
     expect run_job(given, each("", "--plain")) == CommandResult { stdout }
+  })
+}
+
+// The slow model, which judges every zone's whole schedule again for each minute. Returns the
+// slowest zone's time, and the opening time.
+fn slowest_and_opening(given: Job) -> (Size, Size)? {
+  chosen = given.zones.filter_map(zone => search.plain_search(given, zone).summary().shortest)
+  if chosen.size < given.zones.size { return none }
+
+  slowest = try chosen.map(one => one.pass.minutes).max()
+  for minute in slowest..given.search.max_minutes {
+    var is_safe = true
+    for i, zone in given.zones {
+      opened = chosen[i].schedule.switched_off(minute)
+      is_safe &= judge_in_all(trials_of(given, zone), opened).0 is :passes(_)
+    }
+
+    if is_safe { return (slowest, minute) }
+  }
+
+  (slowest, given.search.max_minutes)
+}
+
+test "the mold opens as soon as every zone has cured and is safe without it" (variant_count: u8)
+    with scenarios {
+  given = Job { ..any_panels(variant_count % 3), switch_off: sim.one_of([false, true]) }
+  (slowest, opening) = slowest_and_opening(given) else return
+  with_tool(() => {
+    ran = run_job(given, sim.one_of(["", "--all", "--plain"]))
+    expect ran.stdout.contains("\nOpen the mold after {opening} min")
+    expect ran.stdout.count("cure at ") == ran.stdout.count("cure at {opening} min")
+    expect ran.stdout.contains(".\nOpening any sooner would let a zone scorch.\n")
+      == (opening > slowest)
+    expect ran.exit_code == if ran.stdout.contains("Warning: ") { 4 } else { 0 }
   })
 }
