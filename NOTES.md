@@ -33,6 +33,10 @@
     rule 2. If there's none, it stays on.
 13. `switch_off` changes no count, no chosen schedule or its time, no line of the `--all` list, and not the
     opening time.
+14. The mold opens at the first whole minute when every zone has cured and none would scorch without it. A zone
+    is safe at a minute if, with its heater on until then and no heat crossing its face afterwards, it stays
+    under the limit until `max_minutes`, with both time steps, in nominal and in every variant. `max_minutes`
+    itself is always safe.
 
 ## Other rules
 - A zone has to stay under the limit until `max_minutes`, even if the mold opens sooner, and no longer.
@@ -40,7 +44,8 @@
 - A zone that has cured keeps its last temperature until the mold opens, or until its heater is switched off.
 - A heater that's off neither heats nor cools, and stays off to `max_minutes`. The peaks that `--all` lists,
   and that break ties, are with it on.
-- The opening time is when the slowest zone has cured, and allows no time for cooling.
+- The opening time allows no time for the blade to cool down. If it's later than the slowest zone's time, that
+  zone waits as the others do, and the line that says why doesn't affect the exit code.
 - No heat flows between zones.
 - A schedule's time is in whole minutes. It's the later of its cure times with the two time steps, and
   never before its last ramp ends. Ramps are rounded up to whole minutes, and never go down.

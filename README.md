@@ -75,8 +75,25 @@ The shortest schedule is often close to the limit, and no margin is added, so pu
 **Understating a heater's power isn't cautious,** since a plan may then only pass because the heater lags.
 The spar's plan for 150 W/m² reaches 103 °C, against a limit of 100, if the heater gives 225.
 
-A zone has to stay under the limit until `max_minutes`, and no longer. So a low cure target with a short
-`max_minutes` can open the mold on a zone that's still heating up.
+## When the mold opens
+
+A zone that has cured enough can still have resin left to heat it, and need the mold's cooling. So the mold
+opens at the first whole minute, from the slowest zone's time on, at which every zone is safe without it.
+A zone is safe if, with its heater on until then and no heat crossing its face afterwards, it stays under the
+limit until `max_minutes`, with both time steps, in nominal and in every variant.
+
+Every zone waits for that minute, and the tables run to it. With a `min_cure_percent` of 50, the example's
+root has cured after 174 minutes, but its plan ends:
+
+```text
+Open the mold after 194 min (3 h 14 min).
+Opening any sooner would let a zone scorch.
+```
+
+No margin is added, and the tables don't show the peak that comes after the opening.
+
+**A zone has to stay under the limit until `max_minutes`, and no longer,** so that minute is always safe. A low
+cure target with a short `max_minutes` can open the mold on a zone that's still heating up.
 
 ## Variants
 
@@ -232,11 +249,12 @@ In both versions:
 - A variant is simulated as the job with the changes that it names and no others, and nominal as the job
   itself. The arithmetic of a percentage is only tested.
 - A zone's chosen schedule is one of the passes that the search found, and none of those is shorter.
-- The opening time is when the last of the chosen schedules ends.
+- The opening time is the first minute by which every chosen schedule has ended, and that's either
+  `max_minutes` or safe for every zone. A minute is safe if, with the heater off from then on, every point stays
+  under the limit until `max_minutes`, with both time steps, in nominal and in every variant. That no heat then
+  crosses the mold's face is only tested.
 - A heater is only switched off with `switch_off`. It goes off at the first safe minute from its zone's time
-  on, and stays on if none before the opening time is safe. A minute is safe if every point then stays under
-  the limit until `max_minutes`, with both time steps, in nominal and in every variant. Choosing it changes
-  nothing else that the search found. That no heat crosses the mold's face from then on is only tested.
+  on, and stays on if none before the opening time is safe. Choosing it changes nothing else that the search found.
 - A zone gets a warning, for nominal or for a variant, exactly when a point reaches the limit by
   `max_minutes` in that finer run. The run is set to eight times the job's steps, and four times each layer's
   slices. That the slices are equal is only tested, and so are the warning's figure and the exit code.
@@ -299,4 +317,4 @@ If one of these checks failed, the command would stop with exit code 101 and pri
   together, and the printed text, which the tests read back as waits, ramps and holds.
 - How ties between equally short schedules are broken, and that trying waits changes nothing for the
   schedules that have none. So is that reordering the variants changes neither the list's order nor the plan.
-- That the search itself finds the same with `switch_off` as without it.
+- That the search itself, and the opening time, are the same with `switch_off` as without it.

@@ -1,6 +1,7 @@
 import sim
 import ./job { Heater, Resin, Search, Variant }
 import ./laminate { to_celsius }
+import ./opening { first_minute }
 import ./plain
 import ./reference
 import ./samples {
@@ -8,7 +9,7 @@ import ./samples {
   warmest_room_c, with_any_variants,
 }
 import ./schedule { Schedule, each_candidate }
-import ./search { Findings, opening_minute }
+import ./search { Findings }
 import ./verdict { Trial, trials_of }
 
 const small_search = Search {
@@ -213,7 +214,7 @@ test "in the independent model, no zone is soft or scorched when the mold opens"
   search = Search { ..small_search, hold_step_minutes: 150, steps_per_minute: 6 }
   job = Job { ..blade(), min_cure_percent: each(20.0, 90.0), search }
   findings = job.zones.map(zone => FastSearch(job, zone).count())
-  opening = opening_minute(findings) else panic("every zone should have a schedule")
+  opening = first_minute(job, findings) else panic("every zone should have a schedule")
 
   until_opening = Job { ..job, search: Search { ..search, max_minutes: opening } }
   for i, zone in job.zones {

@@ -7,6 +7,7 @@ import ./family { TooManySchedules }
 import ./fast_search
 import ./job { InvalidJob, Job, Zone }
 import ./listing { Listing }
+import ./opening
 import ./report
 import ./search { Passing, Summary }
 import ./switch_off
@@ -52,9 +53,10 @@ fn search_zone(given: Job, zone: Zone, options: Options) -> (Summary, Passes) {
 // Prints the plan, and returns the exit code.
 fn plan(given: Job, options: Options) -> u8 {
   found = parallel.map(given.zones, zone => search_zone(given, zone, options))
-  opening_minute = search.opening_minute(found.map(((summary, _)) => copy summary))
+  summaries = found.map(((summary, _)) => copy summary)
+  opening_minute = opening.first_minute(given, summaries)
   planned = parallel.filled_by(found.size, i => {
-    switch_off.plan(given, given.zones[i], found[i].0, opening_minute)
+    switch_off.plan(given, given.zones[i], summaries[i], opening_minute)
   })
 
   texts = parallel.filled_by(found.size, i => {
@@ -79,6 +81,7 @@ fn plan(given: Job, options: Options) -> u8 {
     }
 
     print(report.opening_line(opening_minute))
+    if opening_minute != search.slowest_minutes(summaries) { print(report.late_opening_line) }
     for warning in warnings { print(warning) }
     if not warnings.is_empty() { print(report.advice_line) }
   })

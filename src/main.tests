@@ -174,6 +174,8 @@ test "planned again with finer ones, it gets a cooler schedule and no warning" w
 
 test "the finer run goes on after the mold has opened" with scenarios {
   search = Search { max_holds: 1, max_minutes: 120 }
+  var given = Job { ..pool_job(), min_cure_percent: 35.0, search }
+  given.resin.heat_j_per_g = 430.31
   stdout = """
     Zone pool: 57 min
       16 of 34 schedules pass, 5 overheat, 13 stay soft
@@ -181,19 +183,20 @@ test "the finer run goes on after the mold has opened" with scenarios {
       minute  heater
       0       ramp to 70 °C in 45 min
       45      hold 12 min
+      57      cured; keep 70 °C until the mold opens
 
-      layer  thickness  peak      cure at 57 min
-      glass  4 mm       82.08 °C  42.27%
-      resin  6 mm       88.54 °C  37.31%
+      layer  thickness  peak       cure at 66 min
+      glass  4 mm       108.29 °C  65.38%
+      resin  6 mm       112.35 °C  73.30%
 
-    Open the mold after 57 min.
-    Warning: zone pool peaks at 130.2 °C with finer steps and slices.
+    Open the mold after 66 min (1 h 6 min).
+    Opening any sooner would let a zone scorch.
+    Warning: zone pool peaks at 130.9 °C with finer steps and slices.
     Raise steps_per_minute, lower max_slice_mm, and plan again.
 
     """
   with_tool(() => {
-    expect run_job(Job { ..pool_job(), min_cure_percent: 35.0, search }, "--plain")
-      == CommandResult { exit_code: 4, stdout }
+    expect run_job(given, "--plain") == CommandResult { exit_code: 4, stdout }
   })
 }
 
@@ -1030,10 +1033,11 @@ test "a zone that would scorch without its heater's cooling switches off later" 
         63      cured; keep 70 °C for 3 min
         66      cured; switch the heater off
 
-        layer  thickness  peak      cure at 101 min
-        glass  4 mm       99.09 °C  95.04%
+        layer  thickness  peak      cure at 115 min
+        glass  4 mm       99.09 °C  97.61%
 
-      Open the mold after 101 min (1 h 41 min).
+      Open the mold after 115 min (1 h 55 min).
+      Opening any sooner would let a zone scorch.
 
       """)
   })

@@ -213,6 +213,8 @@ pub fn opening_line(opening_minute: Size?) -> Text {
   "Open the mold after {duration_text(minute)}.\n"
 }
 
+pub const late_opening_line = "Opening any sooner would let a zone scorch.\n"
+
 // A zone's warnings for nominal and then for each variant, or none for those that need none.
 pub fn warning_lines(job: Job, zone: Zone, summary: Summary) -> List<Text?> {
   claim result.size == 1 + job.variants.size

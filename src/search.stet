@@ -1,4 +1,4 @@
-// The plain search, which tries each of a zone's candidates in turn, and the plan for the mold.
+// The plain search, which tries each of a zone's candidates in turn, and what either search finds.
 import ./job { Job, Zone }
 import ./plain
 import ./schedule { Candidates, Schedule }
@@ -101,15 +101,15 @@ pub fn Findings.summary(self) -> Summary {
 
 // Returns the first minute by which every zone has finished, or none if one has no passing
 // schedule.
-pub fn opening_minute(zones: [Summary]) -> Size? {
+pub fn slowest_minutes(zones: [Summary]) -> Size? {
   claim (result is none) == zones.any(zone => zone.shortest is none)
 
-  // The mold never opens before a zone's schedule is over.
+  // Every zone's schedule is over by then.
   claim if result is some(minute) {
     every zone in zones { zone.shortest is some(best) and best.pass.minutes <= minute }
   }
 
-  // Nor does it wait for nothing: some zone's schedule isn't over any sooner.
+  // Some zone's schedule isn't over any sooner.
   claim if result is some(minute) and minute > 0 {
     any zone in zones { zone.shortest is some(best) and minute <= best.pass.minutes }
   }

@@ -10,9 +10,9 @@ test "the coolest of the shortest schedules wins" {
   expect findings.shortest_first().map(one => one.pass.peak_k) == [350.0, 360.0, 300.0]
 }
 
-test "the mold opens when the slowest zone has finished" {
+test "the slowest zone's time is that of its shortest schedule" {
   slow = Findings { passing: [passing(400), passing(300)] }.summary()
   quick = Findings { passing: [passing(60), passing(500)] }.summary()
-  expect opening_minute([quick, slow, quick]) == 300
-  expect opening_minute([slow, Summary { overheated: 3 }]) is none
+  expect slowest_minutes([quick, slow, quick]) == 300
+  expect slowest_minutes([slow, Summary { overheated: 3 }]) is none
 }

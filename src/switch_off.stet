@@ -68,7 +68,7 @@ spec fn is_safe(laminate: Laminate, limits: Limits, schedule: Schedule, off_minu
   stays_cool(laminate, limits, schedule.switched_off(off_minute), limits.max_minutes)
 }
 
-spec fn is_safe_in_all(trials: [Trial], schedule: Schedule, off_minute: Size) -> Bool {
+pub spec fn is_safe_in_all(trials: [Trial], schedule: Schedule, off_minute: Size) -> Bool {
   every trial in trials {
     is_safe(trial.full_step, trial.limits, schedule, off_minute)
       and is_safe(trial.half_step, trial.limits, schedule, off_minute)
@@ -77,7 +77,7 @@ spec fn is_safe_in_all(trials: [Trial], schedule: Schedule, off_minute: Size) ->
 
 // Returns the first minute from `start` on that's safe with both time steps in every trial, or
 // `end` if none before it is.
-fn first_safe_in_all(trials: [Trial], schedule: Schedule, start: Size, end: Size) -> Size {
+pub fn first_safe_in_all(trials: [Trial], schedule: Schedule, start: Size, end: Size) -> Size {
   require start <= end, schedule.off_minute is none
   claim start <= result <= end
   claim if result < end { is_safe_in_all(trials, schedule, result) }

@@ -1,0 +1,58 @@
+// When the mold opens.
+//
+// A zone without its mold gets no cooling, just as one whose heater is off, so the same minutes are
+// safe for both.
+import parallel
+import ./job { Job, Zone }
+import ./search { Summary, slowest_minutes }
+import ./switch_off { first_safe_in_all, is_safe_in_all }
+import ./verdict { trials_of }
+
+// Every zone's schedule is over by this minute, and none would scorch if the mold opened then.
+spec fn may_open(job: Job, summaries: [Summary], minute: Size) -> Bool {
+  every i, zone in job.zones {
+    summaries.get(i) is some(summary)
+      and summary.shortest is some(chosen)
+      and chosen.pass.minutes <= minute
+      and (minute >= job.search.max_minutes or is_safe(job, zone, summary, minute))
+  }
+}
+
+spec fn is_safe(job: Job, zone: Zone, summary: Summary, minute: Size) -> Bool {
+  summary.shortest is some(chosen) and is_safe_in_all(trials_of(job, zone), chosen.schedule, minute)
+}
+
+// Given each zone's summary, returns the first minute at which the mold may open, or none if a zone
+// has no passing schedule.
+pub fn first_minute(job: Job, summaries: [Summary]) -> Size? {
+  require summaries.size == job.zones.size
+  claim (result is none) == summaries.any(summary => summary.shortest is none)
+  claim if result is some(opening) { may_open(job, summaries, opening) }
+  claim if result is some(opening) {
+    every sooner in 0..opening { not may_open(job, summaries, sooner) }
+  }
+
+  // A later minute isn't always safer, so every zone is asked again whenever one puts it off.
+  var minute = try slowest_minutes(summaries)
+  while minute < job.search.max_minutes {
+    invariant every sooner in 0..minute { not may_open(job, summaries, sooner) }
+
+    proposed = minute
+    firsts =
+      parallel.filled_by(summaries.size, i => first_safe(job, job.zones[i], summaries[i], proposed))
+    minute = firsts.max() else panic("a job has a zone")
+    if minute == proposed { break }
+  }
+
+  minute
+}
+
+// Returns the first minute from `start` on at which this zone is safe, or else max_minutes.
+fn first_safe(job: Job, zone: Zone, summary: Summary, start: Size) -> Size {
+  claim start <= result <= job.search.max_minutes
+  claim if result < job.search.max_minutes { is_safe(job, zone, summary, result) }
+  claim every minute in start..result { not is_safe(job, zone, summary, minute) }
+
+  chosen = summary.shortest else panic("every zone has a schedule")
+  first_safe_in_all(trials_of(job, zone), chosen.schedule, start, job.search.max_minutes)
+}
