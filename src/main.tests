@@ -1270,3 +1270,83 @@ test "the mold opens as soon as every zone has cured and is safe without it" (va
     expect ran.exit_code == if ran.stdout.contains("Warning: ") { 4 } else { 0 }
   })
 }
+
+// 12 mm of pure resin under a blanket, whose cure the default steps and slices put far too high.
+fn deep_pool(search: Search) -> Job {
+  var given = Job { ..pool_job(), limit_c: 150, search }
+  given.materials["resin"].specific_heat_j_per_kg_k = 1500.0
+  given.zones = [Zone { ..on_root_heater("pool", [("resin", 12.0)]), top_loss_w_per_m2_k: 0.0 }]
+  given.zones[0].heater.max_c = 85
+  given
+}
+
+test "a plan that opens on a soft zone with finer steps and slices gets a warning" with scenarios {
+  given = deep_pool(Search { max_minutes: 180, temperature_step_c: 15 })
+  stdout = """
+    Zone pool: 141 min (2 h 21 min)
+      10 of 384 schedules pass, 284 overheat, 90 stay soft
+
+      minute  heater
+      0       ramp to 40 °C in 30 min
+      30      hold 60 min
+      90      ramp to 55 °C in 45 min
+      135     hold 6 min
+
+      layer  thickness  peak       cure at 141 min
+      resin  12 mm      144.80 °C  95.93%
+
+    Open the mold after 141 min (2 h 21 min).
+    Warning: zone pool is only 88.9% cured with finer steps and slices.
+    Raise steps_per_minute, lower max_slice_mm, and plan again.
+
+    """
+  with_tool(() => {
+    expect run_job(given) == CommandResult { exit_code: 4, stdout }
+  })
+}
+
+test "with no opening time, that's at the zone's own time, in each variant" with scenarios {
+  var given = deep_pool(Search { max_minutes: 150, temperature_step_c: 15, hold_step_minutes: 60 })
+  given.zones.push(Zone { ..on_root_heater("cold", [("glass", 4.0)]), top_loss_w_per_m2_k: 5.0 })
+  given.zones[1].heater.max_c = 40
+  given.variants = [
+    Variant { name: "slow", speed_percent: 99.6 },
+    Variant { name: "rich", heat_percent: 100.2 },
+  ]
+  stdout = """
+    Zone pool: 141 min (2 h 21 min)
+      1 of 52 schedules pass, 39 overheat, 12 stay soft
+
+      minute  heater
+      0       ramp to 40 °C in 30 min
+      30      hold 60 min
+      90      ramp to 55 °C in 45 min
+      135     hold 6 min
+
+      layer  thickness  peak       cure at 141 min
+      resin  12 mm      147.92 °C  95.93%
+
+      variant  still pass  time     peak       cure at 141 min
+      nominal  1           141 min  144.80 °C  95.93%
+      slow     1           140 min  147.92 °C  96.76%
+      rich     1           140 min  147.67 °C  97.25%
+
+    Zone cold: no schedule passes
+      0 of 8 schedules pass, 0 overheat, 8 stay soft
+
+      variant  still pass
+      nominal  0
+      slow     0
+      rich     0
+
+    The mold has no opening time, since a zone has no schedule.
+    Warning: zone pool is only 88.9% cured with finer steps and slices.
+    Warning: zone pool is only 91.9% cured with finer steps and slices, in variant slow.
+    Warning: zone pool is only 92.3% cured with finer steps and slices, in variant rich.
+    Raise steps_per_minute, lower max_slice_mm, and plan again.
+
+    """
+  with_tool(() => {
+    expect run_job(given) == CommandResult { exit_code: 1, stdout }
+  })
+}
