@@ -2,12 +2,13 @@
 import json
 import sim
 import server/scenarios { CommandResult, run_command, start_command }
-import ./job { Heater, Layer, Search, Variant, nominal }
+import ./job { Heater, Layer, Resin, Search, Variant, nominal }
 import ./laminate { Laminate }
 import ./plain { judge_in_all, profile_after }
 import ./samples {
   any_real_resin, blade, on_root_heater, pool_job, warmest_room_c, with_any_variants,
 }
+import ./schedule { Schedule }
 import ./verdict { trials_of }
 
 const panel_bytes: [u8] = embed "../examples/panel.json"
@@ -252,10 +253,9 @@ test "if a zone has no schedule, the others still get their warnings, in order" 
   })
 }
 
-// The peak of a zone's chosen schedule in the finer run, if it has one. Each quarter of a slice is
-// a layer of its own here, so that this doesn't rely on how the program cuts them.
-fn finer_peak_c(given: Job, zone: Zone, variant: Variant) -> F32? {
-  chosen = try search.plain_search(given, zone).summary().shortest
+// The laminate of a finer run. Each quarter of a slice is a layer of its own here, so that this
+// doesn't rely on how the program cuts them.
+fn finer_laminate(given: Job, zone: Zone, variant: Variant) -> Laminate {
   (varied, varied_zone) = variant.apply(given, zone)
   var layers = List<Layer>()
   for layer in varied_zone.layers {
@@ -269,8 +269,17 @@ fn finer_peak_c(given: Job, zone: Zone, variant: Variant) -> F32? {
 
   var finer = Laminate(varied, Zone { ..zone, layers }, 8 * given.search.steps_per_minute)
   if varied.room_c < given.room_c { finer.warm_up_c_per_hour = zone.heater.max_ramp_c_per_hour }
-  points = profile_after(finer, chosen.schedule, given.search.max_minutes).points
-  (try points.map(point => point.peak_k).max()) - 273.15
+  finer
+}
+
+fn peak_c_of(given: Job, laminate: Laminate, schedule: Schedule) -> F32 {
+  points = profile_after(laminate, schedule, given.search.max_minutes).points
+  (points.map(point => point.peak_k).max() else panic("a laminate has points")) - 273.15
+}
+
+fn cure_percent_of(laminate: Laminate, schedule: Schedule, minutes: Size) -> F64 {
+  points = profile_after(laminate, schedule, minutes).points
+  100.0 * F64(points.map(point => point.cure).min() else panic("a laminate has points"))
 }
 
 // Pools of resin with coarse steps and slices. The limit is just either side of one's finer peak.
@@ -296,28 +305,43 @@ fn any_pools(zone_count: Int, variant_count: Int) -> Job {
 
   given = with_any_variants(given, variant_count)
   variant = copy sim.one_of(given.nominal_and_variants())
-  if finer_peak_c(given, sim.one_of(given.zones), variant) is some(peak_c) {
+  zone = copy sim.one_of(given.zones)
+  if search.plain_search(given, zone).summary().shortest is some(chosen) {
+    peak_c = peak_c_of(given, finer_laminate(given, zone, variant), chosen.schedule)
     given.limit_c = peak_c.floor().to_int_clamped(warmest_room_c(given) + 1, 999) + Sim.below(2)
   }
 
   given
 }
 
-fn expect_warnings(given: Job) {
-  var expected = List<Text>(), has_plan = true
-  for zone in given.zones {
-    for variant in given.nominal_and_variants() {
-      peak_c = finer_peak_c(given, zone, variant)
-      has_plan &= peak_c is not none
-      if peak_c is some(celsius) and celsius >= F32(given.limit_c) {
-        expected.push(
-          "Warning: zone {zone.name} peaks at {celsius.to_fixed(1)} °C with finer steps and slices"
-            + if variant == nominal { "." } else { ", in variant {variant.name}." }
-        )
-      }
+fn expected_warnings(given: Job, zone: Zone, opening_minute: Size?) -> List<Text> {
+  summary = search.plain_search(given, zone).summary()
+  chosen = switch_off.plan(given, zone, summary, opening_minute).shortest else return []
+  var expected = List<Text>()
+  for variant in given.nominal_and_variants() {
+    finer = finer_laminate(given, zone, variant)
+    ending = "with finer steps and slices"
+      + if variant == nominal { "." } else { ", in variant {variant.name}." }
+    peak_c = peak_c_of(given, finer, chosen.schedule)
+    if peak_c >= F32(given.limit_c) {
+      expected.push("Warning: zone {zone.name} peaks at {peak_c.to_fixed(1)} °C {ending}")
+    }
+
+    percent = cure_percent_of(finer, chosen.schedule, opening_minute else chosen.pass.minutes)
+    if given.min_cure_percent - percent > 1.0 {
+      expected.push("Warning: zone {zone.name} is only {percent.to_fixed(1)}% cured {ending}")
     }
   }
 
+  expected
+}
+
+fn expect_warnings(given: Job) {
+  times = slowest_and_opening(given)
+  opening_minute = times.map(((_, minute)) => minute)
+  is_late = times is some((slowest, minute)) and minute > slowest
+  has_plan = opening_minute is not none
+  var expected = given.zones.flat_map(zone => expected_warnings(given, zone, opening_minute))
   if not expected.is_empty() {
     expected.push("Raise steps_per_minute, lower max_slice_mm, and plan again.")
   }
@@ -327,12 +351,16 @@ fn expect_warnings(given: Job) {
     lines = ran.stdout.lines().map(line => "{line}")
     opening = lines.find_where(line => line.starts_with("Open ") or line.starts_with("The mold "))
       else panic("a line should say when the mold opens")
-    expect lines[opening + 1..] == expected
+    if is_late {
+      expect lines[opening + 1] == "Opening any sooner would let a zone scorch."
+    }
+
+    expect lines[opening + 1 + Int(is_late)..] == expected
     expect ran.exit_code == if not has_plan { 1 } else if expected.is_empty() { 0 } else { 4 }
   })
 }
 
-test "a zone gets a warning exactly when its finer run reaches the limit" (extra_zones: u8)
+test "a zone gets a warning exactly when its finer run scorches or is soft" (extra_zones: u8)
     with scenarios {
   expect_warnings(any_pools(1 + extra_zones % 3, 0))
 }
@@ -340,6 +368,27 @@ test "a zone gets a warning exactly when its finer run reaches the limit" (extra
 test "so does each variant, by zone and then in the table's order" (extra_zones: u8)
     with scenarios {
   expect_warnings(any_pools(1 + extra_zones % 2, 1 + Sim.below(2)))
+}
+
+// These resins cure in a few steps, which puts their cure too high by anything up to many points.
+test "so it is with fast resins, for any cure target, with the heaters on or off" (extra_zones: u8)
+    with scenarios {
+  var given = Job { ..blade(), limit_c: 60 + Sim.below(60), switch_off: sim.one_of([false, true]) }
+  given.min_cure_percent = F64(20 + Sim.below(80))
+  given.resin = Resin {
+    ..given.resin,
+    heat_j_per_g: F64(Sim.below(300)),
+    a1_per_s: F64(2 + Sim.below(10)) / 1000.0,
+    e1_kj_per_mol: 0.0,
+  }
+
+  given.zones = List.filled_by(1 + extra_zones % 2, i => {
+    zone = on_root_heater("skin {i}", [("glass", F64(1 + Sim.below(6)))])
+    Zone { ..zone, heater: Heater { ..zone.heater, max_ramp_c_per_hour: 150 + Sim.below(900) } }
+  })
+
+  given.search = Search { max_minutes: 12, temperature_step_c: 20, steps_per_minute: 1 }
+  expect_warnings(with_any_variants(given, Sim.below(3)))
 }
 
 fn thick_root(search: Search) -> Job {
