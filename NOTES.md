@@ -21,8 +21,9 @@
    and the heater's fastest ramp from that variant's room.
 7. However short the time step is, rounding loses none of a slow cure or a slow change in temperature.
 8. A zone gets a warning for nominal, or for a variant, exactly when the finer run of its printed timetable
-   reaches the limit there. That run changes nothing else: not what passes, the choice, the opening time, or
-   when a heater goes off.
+   reaches the limit there. It gets another exactly when that run's least cure is more than one point below
+   `min_cure_percent` at the opening time, or at the zone's own time if there's none. That run changes nothing
+   else: not what passes, the choice, the opening time, or when a heater goes off.
 9. Trying waits changes no outcome, time or peak of a schedule that has none.
 10. Adding a variant never makes a schedule pass or get shorter, and reordering the variants changes
     neither the passing list nor the plan.
@@ -67,7 +68,9 @@
   time. The peaks that `--all` lists go on to `max_minutes`.
 - If a zone has no passing schedule, the other zones are still printed, but there's no opening time.
   They still get their warnings, and the exit code stays 1.
-- Warnings go to standard output, after the plan, in the job's order of zones, and then of rows.
+- Warnings go to standard output, after the plan, in the job's order of zones, and then of rows. If a row has
+  both, the peak's comes first. A cure is compared before it's rounded, so 93.96% for a target of 95 is
+  warned of as 94.0%.
 - A job is refused if it has an unknown field, a number outside the ranges in src/job.stet, two zones of
   one name, or a zone with no resin.
 - A variant is refused if its room isn't below `limit_c` and every heater's `max_c`, or if a number that it

@@ -197,14 +197,22 @@ Warning: zone pool peaks at 130.2 °C with finer steps and slices.
 Raise steps_per_minute, lower max_slice_mm, and plan again.
 ```
 
-It's made in nominal and in each variant, and a variant's warning ends with `, in variant fast.`
+The same run takes the zone's least cure at the opening time, or at the zone's own time if there's no opening.
+It warns if that's more than one point below `min_cure_percent`:
 
-There's no tolerance, so examples/twelve_zones.json gets one for a tenth of a degree. The plan itself
+```text
+Warning: zone pool is only 88.9% cured with finer steps and slices.
+```
+
+The run is made in nominal and in each variant, and a variant's warning ends with `, in variant fast.`
+
+A peak has no tolerance, so examples/twelve_zones.json gets a warning for a tenth of a degree. The plan itself
 isn't changed.
 
-This is one finer run, of the chosen schedule's peak alone. Still finer steps and slices can give a
-higher peak, so a plan with no warning can still be over the limit. It doesn't check the cure, or the
-other schedules that `--all` lists.
+**This is one finer run, with a point of tolerance for the cure.** So a plan with no warning can be up to a
+point short of its target in that run, and still finer steps and slices can give a lower cure, or a peak over
+the limit. The run leaves the mold on until `max_minutes`, so it doesn't check that a zone is safe without it.
+Nor does it check the other schedules that `--all` lists.
 
 ## How the search is fast
 
@@ -226,8 +234,7 @@ about 320 °C in a room at 25 °C. In a variant, that's the colder of its room a
 
 All of this is about the simulation, with the job's own steps and slices or the finer run's. Nothing
 shows that those are fine enough, and nothing has been compared with a real blade. In a layer that's all
-resin, the defaults have put a peak 80 °C too low, and a cure 8 points too high, with no warning
-([REVIEWS.md](REVIEWS.md)).
+resin, the defaults have put a peak 80 °C too low with no warning ([REVIEWS.md](REVIEWS.md)).
 
 The *fast* version is the default, and the *plain* one is `--plain`. **That they find the same passing list
 is only tested.** So are the simulated temperatures and cures themselves. The proofs below are about what's
@@ -255,9 +262,11 @@ In both versions:
   crosses the mold's face is only tested.
 - A heater is only switched off with `switch_off`. It goes off at the first safe minute from its zone's time
   on, and stays on if none before the opening time is safe. Choosing it changes nothing else that the search found.
-- A zone gets a warning, for nominal or for a variant, exactly when a point reaches the limit by
-  `max_minutes` in that finer run. The run is set to eight times the job's steps, and four times each layer's
-  slices. That the slices are equal is only tested, and so are the warning's figure and the exit code.
+- A zone gets a peak's warning, for nominal or for a variant, exactly when a point reaches the limit by
+  `max_minutes` in that finer run. It gets a cure's exactly when a point there is more than one percentage point
+  below `min_cure_percent` at the opening time, or else at the zone's own. The run is set to eight times the job's
+  steps, and four times each layer's slices. That the slices are equal is only tested, and so are the warnings'
+  figures and order, and the exit code.
 
 In the plain version:
 - A schedule passes exactly when every simulated point cures enough and its recorded peak stays under

@@ -64,8 +64,11 @@ fn plan(given: Job, options: Options) -> u8 {
   })
 
   warnings = parallel
-    .filled_by(found.size, i => report.warning_lines(given, given.zones[i], planned[i]))
-    .flat_map(lines => lines.filter_map(line => copy line))
+    .filled_by(
+      found.size,
+      i => report.zone_warnings(given, given.zones[i], planned[i], opening_minute),
+    )
+    .flat_map(rows => rows.flat_map(row => row.lines()))
 
   io.with_stdout(print => {
     for i, (summary, passes) in found {

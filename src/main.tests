@@ -6,7 +6,7 @@ import ./job { Heater, Layer, Resin, Search, Variant, nominal }
 import ./laminate { Laminate }
 import ./plain { judge_in_all, profile_after }
 import ./samples {
-  any_real_resin, blade, on_root_heater, pool_job, warmest_room_c, with_any_variants,
+  any_real_resin, blade, on_root_heater, pool_job, strong_heater, warmest_room_c, with_any_variants,
 }
 import ./schedule { Schedule }
 import ./verdict { trials_of }
@@ -1397,5 +1397,31 @@ test "with no opening time, that's at the zone's own time, in each variant" with
     """
   with_tool(() => {
     expect run_job(given) == CommandResult { exit_code: 1, stdout }
+  })
+}
+
+// Each of the finer run's 24 steps cures 3.75% of what's left, which makes 60.04%.
+test "a cure may fall one point short, and its warning comes after the peak's" with scenarios {
+  (min_cure_percent, soft) = each(
+    (61.0, ""),
+    (61.1, "Warning: zone skin is only 60.0% cured with finer steps and slices.\n"),
+  )
+  resin = Resin { ..blade().resin, a1_per_s: 0.005, e1_kj_per_mol: 0.0, a2_per_s: 0.0, n: 1.0 }
+  skin = Zone {
+    ..on_root_heater("skin", [("glass", 12.0)]),
+    heater: Heater { ..strong_heater, max_c: 40 },
+    top_loss_w_per_m2_k: 1000.0,
+  }
+
+  search = Search { max_minutes: 4, max_holds: 1, steps_per_minute: 1, max_slice_mm: 40.0 }
+  with_tool(() => {
+    ran = run_job(Job { ..blade(), limit_c: 50, min_cure_percent, resin, zones: [skin], search })
+    expect ran.exit_code == 4
+    expect ran.stdout.ends_with("""
+      Open the mold after 3 min.
+      Warning: zone skin peaks at 57.2 °C with finer steps and slices.
+      {soft}Raise steps_per_minute, lower max_slice_mm, and plan again.
+
+      """)
   })
 }

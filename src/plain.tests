@@ -223,7 +223,7 @@ test "so it is in a run that goes on after overheating" {
   job = Job { ..without_reaction_heat(), limit_c: each(90, 91), search: Search { max_minutes: 20 } }
   trial = Trial(job, slab(1.0, strong_heater))
   schedule = Schedule(strong_heater, 25).then(0, 90, 1)
-  expect overheated_peak_k(trial.full_step, trial.limits, schedule)
+  expect extremes(trial.full_step, trial.limits, schedule, 20).overheated_peak_k
     == if job.limit_c == 90 { to_kelvin(90.0) } else { none }
 }
 

@@ -5,7 +5,7 @@ import ./job { Job, Variant, Zone, nominal }
 import ./laminate { Laminate, to_celsius }
 import ./listing { Listing, Ranked }
 import ./plain {
-  can_open_with_both_steps, judge, overheated_peak_k, profile_at_opening, stays_cool,
+  can_open_with_both_steps, extremes, judge, profile_at, profile_at_opening, stays_cool,
 }
 import ./schedule { Schedule }
 import ./search { Passing, Summary }
@@ -13,6 +13,9 @@ import ./verdict { Pass, Trial, trials_of }
 
 const lines_per_block = 1024
 const lines_per_text = 64
+
+// The finer run's cure may fall this many percentage points short without a warning.
+const cure_tolerance = 1.0
 
 pub fn zone_text(job: Job, zone: Zone, summary: Summary, opening_minute: Size?) -> Text {
   // Whatever the search did, no plan is printed that leaves a zone soft or scorched as the mold
@@ -215,19 +218,38 @@ pub fn opening_line(opening_minute: Size?) -> Text {
 
 pub const late_opening_line = "Opening any sooner would let a zone scorch.\n"
 
-// A zone's warnings for nominal and then for each variant, or none for those that need none.
-pub fn warning_lines(job: Job, zone: Zone, summary: Summary) -> List<Text?> {
+// The lines that warn of what one finer run found, if any.
+pub data Warnings { peak: Text? = none, cure: Text? = none }
+
+pub fn Warnings.lines(self) -> List<Text> { [@peak, @cure].filter_map(line => copy line) }
+
+// A zone's warnings for nominal and then for each variant.
+pub fn zone_warnings(
+  job: Job,
+  zone: Zone,
+  summary: Summary,
+  opening_minute: Size?,
+) -> List<Warnings> {
   claim result.size == 1 + job.variants.size
   claim every i, variant in job.nominal_and_variants() {
-    identical(result[i], warning_line(job, zone, variant, summary))
+    identical(result[i], warnings_in(job, zone, variant, summary, opening_minute))
   }
 
-  parallel.map(job.nominal_and_variants(), variant => warning_line(job, zone, variant, summary))
+  parallel.map(job.nominal_and_variants(), variant => {
+    warnings_in(job, zone, variant, summary, opening_minute)
+  })
 }
 
-// Runs a zone's chosen schedule with finer steps and slices, and warns if it then overheats.
-fn warning_line(job: Job, zone: Zone, variant: Variant, summary: Summary) -> Text? {
-  claim (result is not none)
+// Runs a zone's chosen schedule with finer steps and slices, and warns if it then overheats, or is
+// soft as the mold opens.
+fn warnings_in(
+  job: Job,
+  zone: Zone,
+  variant: Variant,
+  summary: Summary,
+  opening_minute: Size?,
+) -> Warnings {
+  claim (result.peak is not none)
     == (summary.shortest is some(chosen)
       and not stays_cool(
         Laminate.finer(job, zone, variant),
@@ -236,12 +258,40 @@ fn warning_line(job: Job, zone: Zone, variant: Variant, summary: Summary) -> Tex
         job.search.max_minutes,
       ))
 
-  best = try summary.shortest
+  claim (result.cure is not none)
+    == (summary.shortest is some(chosen)
+      and is_soft(
+        job,
+        Laminate.finer(job, zone, variant),
+        chosen.schedule,
+        opening_minute else chosen.pass.minutes,
+      ))
+
+  best = summary.shortest else return Warnings {}
   finer = Laminate.finer(job, zone, variant)
-  peak_k = try overheated_peak_k(finer, Trial(job, zone).limits, best.schedule)
-  ending = if variant.name == nominal.name { "" } else { ", in variant {variant.name}" }
-  "Warning: zone {zone.name} peaks at {to_celsius(peak_k).to_fixed(1)} °C "
-    + "with finer steps and slices{ending}.\n"
+  last_minute = opening_minute else best.pass.minutes
+  found = extremes(finer, Trial(job, zone).limits, best.schedule, last_minute)
+
+  row = if variant.name == nominal.name { "" } else { ", in variant {variant.name}" }
+  (start, end) = ("Warning: zone {zone.name}", "with finer steps and slices{row}.\n")
+  var warnings = Warnings {}
+  if found.overheated_peak_k is some(peak_k) {
+    warnings.peak = "{start} peaks at {to_celsius(peak_k).to_fixed(1)} °C {end}"
+  }
+
+  percent = 100.0 * F64(found.least_cure)
+  if percent < job.min_cure_percent - cure_tolerance {
+    warnings.cure = "{start} is only {percent.to_fixed(1)}% cured {end}"
+  }
+
+  warnings
+}
+
+// At this minute, some point is more than one percentage point short of the job's target.
+spec fn is_soft(job: Job, laminate: Laminate, schedule: Schedule, minute: Size) -> Bool {
+  any state in profile_at(laminate, schedule, minute).points {
+    100.0 * F64(state.cure) < job.min_cure_percent - 1.0
+  }
 }
 
 pub const advice_line = "Raise steps_per_minute, lower max_slice_mm, and plan again.\n"
