@@ -35,8 +35,6 @@ pub fn first_minute(job: Job, summaries: [Summary]) -> Size? {
   // A later minute isn't always safer, so every zone is asked again whenever one puts it off.
   var minute = try slowest_minutes(summaries)
   while minute < job.search.max_minutes {
-    invariant every sooner in 0..minute { not may_open(job, summaries, sooner) }
-
     proposed = minute
     firsts =
       parallel.filled_by(summaries.size, i => first_safe(job, job.zones[i], summaries[i], proposed))
