@@ -7,6 +7,8 @@
 - Does switching off have to be safe until `max_minutes`, or only until the mold opens? For now it's
   `max_minutes`, as for any schedule, so that a late opening does no harm. The other answer would switch a
   few heaters off sooner.
+- Should the finer run also take the mold away at the opening time? For now it leaves it on until `max_minutes`,
+  so rule 14 rests on the job's own steps and slices, with no margin, and no warning if they're too coarse for it.
 
 ## Rules that always hold
 1. Hardening never reverses, and never exceeds 100%.

@@ -92,6 +92,10 @@ Opening any sooner would let a zone scorch.
 
 No margin is added, and the tables don't show the peak that comes after the opening.
 
+This adds little to the examples' times. But each minute that's too soon takes a simulation, so a cure of many
+days is slow to plan. With a `max_minutes` of 100,000, a root under a blanket took 26 s with a resin 100 times
+slower than the example's, and hadn't finished after 100 s with one 1,000 times slower.
+
 **A zone has to stay under the limit until `max_minutes`, and no longer,** so that minute is always safe. A low
 cure target with a short `max_minutes` can open the mold on a zone that's still heating up.
 

@@ -1,5 +1,8 @@
 # Reviews
 
+Gaps 2, 3, 8 and 11 below have since been closed, and README.md now warns of 9. The owner has chosen to keep
+the others as built.
+
 ## 2027-01-07, of e6fe900
 
 **No bug found.** The gaps below are all named in README.md or NOTES.md, but could hurt a user.
