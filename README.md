@@ -23,6 +23,9 @@ Zone root: 252 min (4 h 12 min)
 Open the mold after 252 min (4 h 12 min).
 ```
 
+The table of layers has each one's worst values with either time step, up to the opening time. If a zone
+has no passing schedule, the other zones are still printed, but there's no opening time.
+
 `--all` also lists every passing schedule, and `--plain` uses the slow, plain simulation in place of
 the SIMD one. The exit code is 0 for a plan, 1 if some zone has no passing schedule, 2 for a bad job
 or option, 3 if the output was lost, and 4 for a plan with a [warning](#the-finer-run).
