@@ -1,6 +1,6 @@
 // The schedules that the search tries on one heater, as a tree that's never built.
 //
-// A schedule's rank is its position in the order of `each_candidate`, where it comes just before
+// A schedule's rank is its position in the order of `Candidates`, where it comes just before
 // all the schedules that extend it. So those have a range of ranks, and a table of counts gives any
 // such range without visiting it. The schedules that begin with a wait come last.
 import ./job { Celsius, Heater, Job, Minutes }

@@ -1,12 +1,10 @@
 import sim
 import ./job { Search }
 import ./samples { blade, strong_heater }
-import ./schedule { each_candidate }
+import ./schedule { all_candidates }
 
 fn expect_candidates(job: Job, heater: Heater) {
-  var expected = List<Schedule>()
-  each_candidate(job, heater, schedule => expected.push(schedule))
-
+  expected = all_candidates(job, heater)
   family = Family(job, heater)
   expect family.size == expected.size
   for rank, schedule in expected { expect family.schedule(rank) == schedule }

@@ -8,7 +8,7 @@ import ./samples {
   any_brief_job, any_job, any_root_job, any_slow_job, blade, coarse_search, strong_heater,
   warmest_room_c, with_any_variants,
 }
-import ./schedule { Schedule, each_candidate }
+import ./schedule { Schedule, all_candidates }
 import ./search { Findings }
 import ./verdict { Trial, trials_of }
 
@@ -57,9 +57,7 @@ test "so do generated roots" (extra_plies: u8) {
 // stop has the least room to be wrong.
 fn with_tight_limits(job: Job) -> Job {
   zone = job.zones[0]
-  var schedules = List<Schedule>()
-  each_candidate(job, zone.heater, schedule => schedules.push(schedule))
-
+  schedules = all_candidates(job, zone.heater)
   trial = copy sim.one_of(trials_of(job, zone))
   laminate = sim.one_of([trial.full_step, trial.half_step])
   points = plain.profile_after(laminate, sim.one_of(schedules), job.search.max_minutes).points
@@ -142,12 +140,12 @@ test "the findings are those of judging each candidate alone, whatever the batch
   job = Job { ..blade(), search: small_search }
   zone = job.zones[1]
   var expected = Findings {}
-  each_candidate(job, zone.heater, schedule => {
+  for schedule in all_candidates(job, zone.heater) {
     outcome = plain.judge(Trial(job, zone), schedule)
     if outcome is :passes(pass) { expected.passing.push(Passing { schedule, pass }) }
     expected.overheated += Int(outcome == :overheats)
     expected.stayed_soft += Int(outcome == :stays_soft)
-  })
+  }
 
   expected.still_pass = [expected.passing.size]
   expect expected.passing.size > 0 and expected.overheated > 0 and expected.stayed_soft > 0

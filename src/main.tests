@@ -15,6 +15,11 @@ const panel_bytes: [u8] = embed "../examples/panel.json"
 
 fn panel() -> Text { panel_bytes.utf8_lossy() }
 
+// The same, with one more field, whose value is written in JSON.
+fn panel_with(field: Str, value: Str) -> Text {
+  panel().replace(`"search"`, "\"{field}\": {value}, \"search\"")
+}
+
 fn with_tool(scene: fn()) {
   scenarios.run(main, autostart: false, files: [("panel.json", panel())], scene)
 }
@@ -731,25 +736,26 @@ test "a variant's warning is enough for exit code 4, and warnings come by zone" 
   })
 }
 
-fn panel_with(variants: Str) -> Text {
-  panel().replace(`"search"`, "\"variants\": [{variants}], \"search\"")
-}
-
 test "an empty list of variants changes nothing" with scenarios {
   with_tool(() => {
-    expect run_command("-", input: panel_with("")) == CommandResult { stdout: panel_plan }
+    expect run_command("-", input: panel_with("variants", "[]"))
+      == CommandResult { stdout: panel_plan }
   })
 }
 
 test "a bad variant ends the tool with 2" with scenarios {
   with_tool(() => {
-    expect run_command("-", input: panel_with(`{"name": "hot batch", "heat_percent": 5}`))
+    expect run_command(
+      "-",
+      input: panel_with("variants", `[{"name": "hot batch", "heat_percent": 5}]`),
+    )
       == CommandResult {
         exit_code: 2,
         stderr: "cureplan: \"variants[0].heat_percent\": must be 50 to 200\n",
       }
 
-    sauna = panel_with(`{"name": "summer", "room_c": 30}, {"name": "sauna", "room_c": 90}`)
+    sauna =
+      panel_with("variants", `[{"name": "summer", "room_c": 30}, {"name": "sauna", "room_c": 90}]`)
     expect run_command("-", input: sauna) == CommandResult {
       exit_code: 2,
       stderr: "cureplan: variant \"sauna\": zone \"thick\": heater.max_c must be above room_c\n",
@@ -759,19 +765,16 @@ test "a bad variant ends the tool with 2" with scenarios {
 
 test "with no schedule to try, none still passes in any variant" with scenarios {
   with_tool(() => {
-    input = panel_with(`{"name": "a"}`).replace(`"max_minutes": 180`, `"max_minutes": 4`)
+    input =
+      panel_with("variants", `[{"name": "a"}]`).replace(`"max_minutes": 180`, `"max_minutes": 4`)
     ran = run_command(each("-", "- --all", "- --plain"), input: input)
     expect ran.exit_code == 1
     expect ran.stdout.count("_c.\n\n  variant  still pass\n  nominal  0\n  a        0\n\n") == 2
   })
 }
 
-fn panel_switching(setting: Str) -> Text {
-  panel().replace(`"search"`, "\"switch_off\": {setting}, \"search\"")
-}
-
 fn switching_panel() -> Job {
-  job.parse(panel_switching("true")) catch e { panic("{e.message}") }
+  job.parse(panel_with("switch_off", "true")) catch e { panic("{e.message}") }
 }
 
 const switched_panel_plan = """
@@ -804,22 +807,23 @@ const switched_panel_plan = """
 
 test "with switch_off, a zone that has cured switches its heater off" with scenarios {
   with_tool(() => {
-    expect run_command(each("-", "- --plain"), input: panel_switching("true"))
+    expect run_command(each("-", "- --plain"), input: panel_with("switch_off", "true"))
       == CommandResult { stdout: switched_panel_plan }
   })
 }
 
 test "a switch_off of false changes nothing" with scenarios {
   with_tool(() => {
-    expect run_command("-", input: panel_switching("false")) == CommandResult { stdout: panel_plan }
+    expect run_command("-", input: panel_with("switch_off", "false"))
+      == CommandResult { stdout: panel_plan }
   })
 }
 
 test "any other switch_off ends the tool with 2" with scenarios {
   with_tool(() => {
-    expect run_command("-", input: panel_switching(each(`"yes"`, `"true"`, "1")))
+    expect run_command("-", input: panel_with("switch_off", each(`"yes"`, `"true"`, "1")))
       == CommandResult { exit_code: 2, stderr: "cureplan: \"switch_off\": must be true or false\n" }
-    expect run_command("-", input: panel_switching("null"))
+    expect run_command("-", input: panel_with("switch_off", "null"))
       == CommandResult { exit_code: 2, stderr: "cureplan: \"switch_off\": is null\n" }
   })
 }

@@ -202,11 +202,6 @@ pub fn Candidates.next(edit self) -> Schedule? {
   schedule
 }
 
-pub fn each_candidate(job: Job, heater: Heater, visit: fn(Schedule)) {
-  var candidates = Candidates(job, heater)
-  while candidates.next() is some(schedule) { visit(schedule) }
-}
-
 // Adds the candidates that have one ramp more than `start`, so that the first is on top.
 fn push_extensions(edit pending: List<Schedule>, job: Job, start: Schedule) {
   proved require start.room_c == job.room_c

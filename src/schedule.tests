@@ -4,14 +4,19 @@ import ./samples { blade, strong_heater }
 
 const heater = Heater { ..strong_heater, max_c: 65, max_ramp_c_per_hour: 60 }
 
-// Writes each candidate as the start, end and temperature of its ramps.
-fn candidates(job: Job) -> List<Text> {
-  var found = List<Text>()
-  each_candidate(job, heater, schedule => {
-    found.push(schedule.ramps.map(r => "{r.start_minute}-{r.end_minute}:{r.to_c}").join(" "))
-  })
+// The schedules that the plain search tries on a heater, in its order.
+pub fn all_candidates(job: Job, tried: Heater) -> List<Schedule> {
+  var candidates = Candidates(job, tried), found = List<Schedule>()
+  while candidates.next() is some(schedule) { found.push(schedule) }
 
   found
+}
+
+// Writes each candidate as the start, end and temperature of its ramps.
+fn candidate_texts(job: Job) -> List<Text> {
+  all_candidates(job, heater).map(schedule => {
+    schedule.ramps.map(r => "{r.start_minute}-{r.end_minute}:{r.to_c}").join(" ")
+  })
 }
 
 test "the setpoint climbs along each ramp, and holds after it" {
@@ -27,7 +32,7 @@ test "a ramp's time is rounded up to whole minutes" {
 
 test "every mix of temperatures, speeds and holds that fits in the time is tried" {
   search = Search { max_minutes: 80, temperature_step_c: 20, hold_step_minutes: 20, ramp_speeds: 2 }
-  expect candidates(Job { ..blade(), search }) == [
+  expect candidate_texts(Job { ..blade(), search }) == [
     "0-40:65",
     "0-80:65",
     "0-20:45",
@@ -49,19 +54,20 @@ test "every mix of temperatures, speeds and holds that fits in the time is tried
 test "max_holds limits the number of ramps" {
   search = Search { max_minutes: 60, temperature_step_c: 15, hold_step_minutes: 10, ramp_speeds: 1 }
   three_ramps = "0-10:35 20-35:50 45-60:65"
-  expect not candidates(Job { ..blade(), search }).has(three_ramps)
-  expect candidates(Job { ..blade(), search: Search { ..search, max_holds: 3 } }).has(three_ramps)
+  expect not candidate_texts(Job { ..blade(), search }).has(three_ramps)
+  expect candidate_texts(Job { ..blade(), search: Search { ..search, max_holds: 3 } })
+    .has(three_ramps)
 }
 
 // The ramps of each candidate that begins with a wait of this long, timed from the wait's end.
 fn after_wait(search: Search, tried: Heater, wait: Size) -> List<List<Ramp>> {
   var found = List<List<Ramp>>()
-  each_candidate(Job { ..blade(), search }, tried, schedule => {
-    if schedule.ramps[0].start_minute != wait { return }
+  for schedule in all_candidates(Job { ..blade(), search }, tried) {
+    if schedule.ramps[0].start_minute != wait { continue }
     found.push(schedule.ramps.map(ramp => {
       Ramp { ..ramp, start_minute: ramp.start_minute - wait, end_minute: ramp.end_minute - wait }
     }))
-  })
+  }
 
   found
 }
@@ -96,17 +102,17 @@ test "a wait of whole hold steps leads to every schedule that fits in the holds 
 
 test "the mold is never set to the temperature limit or above it" {
   search = Search { max_holds: 1, temperature_step_c: 10, ramp_speeds: 1 }
-  expect candidates(Job { ..blade(), limit_c: 55, search }) == ["0-20:45", "0-10:35"]
+  expect candidate_texts(Job { ..blade(), limit_c: 55, search }) == ["0-20:45", "0-10:35"]
 }
 
 test "minute by minute, no setpoint is beyond its heater" (rate: u8, extra_c: u8) {
   tried = Heater { ..heater, max_c: 26 + Int(extra_c), max_ramp_c_per_hour: 1 + Int(rate) }
   search = Search { max_minutes: 60, temperature_step_c: 17, hold_step_minutes: 19, ramp_speeds: 2 }
-  each_candidate(Job { ..blade(), search }, tried, schedule => {
+  for schedule in all_candidates(Job { ..blade(), search }, tried) {
     for minute in 1..=60 {
       climb = schedule.setpoint_c(minute) - schedule.setpoint_c(minute - 1)
       expect 0.0 <= climb <= F32(tried.max_ramp_c_per_hour) / 60.0 + 0.0001
       expect schedule.setpoint_c(minute) <= F32(tried.max_c)
     }
-  })
+  }
 }

@@ -5,20 +5,14 @@ import ./job { Heater, Job, Resin, Search, Variant, Zone }
 import ./samples {
   any_brief_job, any_job, any_root_job, blade, with_any_variants, coarse_search, strong_heater,
 }
-import ./schedule { Schedule, each_candidate }
+import ./schedule { Schedule, all_candidates }
 
 data Judged { passes: List<(Size, Pass)> = [], overheated: Size = 0, stayed_soft: Size = 0 }
-
-fn candidates(job: Job, zone: Zone) -> List<Schedule> {
-  var found = List<Schedule>()
-  each_candidate(job, zone.heater, schedule => found.push(schedule))
-  found
-}
 
 // Judges a range of a zone's schedules in both ways, and returns what they agree on.
 fn compare(job: Job, zone: Zone, trial: Trial, first_rank: Size, size: Size) -> Judged {
   var expected = Judged {}
-  for i, schedule in candidates(job, zone)[first_rank..first_rank + size] {
+  for i, schedule in all_candidates(job, zone.heater)[first_rank..first_rank + size] {
     match plain.judge(trial, schedule) {
       :overheats => expected.overheated += 1
       :stays_soft => expected.stayed_soft += 1
@@ -46,7 +40,7 @@ fn compare(job: Job, zone: Zone, trial: Trial, first_rank: Size, size: Size) -> 
 test "lanes that are reused give the plain outcomes, in each zone of the example" {
   job = Job { ..blade(), search: coarse_search }
   zone = job.zones[each(0..3)]
-  size = candidates(job, zone).size
+  size = all_candidates(job, zone.heater).size
   found = compare(job, zone, Trial(job, zone), 0, size)
   expect size > 2 * lane_count
   expect found.stayed_soft > 0 and found.passes.size > 0
@@ -66,7 +60,7 @@ test "a batch that doesn't fill the lanes, or just does, gives the plain outcome
 test "generated jobs give the plain outcomes, whole and in any part" (extra_layers: u8) {
   job = any_job(1 + extra_layers % 3)
   zone = job.zones[0]
-  size = candidates(job, zone).size
+  size = all_candidates(job, zone.heater).size
   if size == 0 { return }
 
   _ = compare(job, zone, Trial(job, zone), 0, size)
@@ -77,7 +71,7 @@ test "generated jobs give the plain outcomes, whole and in any part" (extra_laye
 // Leaves gaps in a zone's schedules, counts the rest, and lists those that end by a deadline.
 // `is_faithful` has to hold of any such batch, or the fast search's proofs would say nothing.
 fn expect_passes_by(job: Job, zone: Zone, deadline: Size, is_gap: fn(Size) -> Bool) {
-  schedules = candidates(job, zone)
+  schedules = all_candidates(job, zone.heater)
   if schedules.is_empty() { return }
 
   trials = trials_of(job, zone)
@@ -253,7 +247,7 @@ fn Walk.soonest_if_stopped(edit self, run: Run, rank: Size) -> Size {
 // only right if the schedules' setpoints are the same. Stopping it is only right if none goes
 // hotter than it allows for, and none is then counted as ending later than it can.
 fn expect_shared_setpoints(job: Job, zone: Zone, is_gap: fn(Schedule) -> Bool) {
-  schedules = candidates(job, zone)
+  schedules = all_candidates(job, zone.heater)
   if schedules.is_empty() { return }
 
   simulator = Simulator(job, zone)
