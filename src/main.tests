@@ -3,22 +3,11 @@ import json
 import sim
 import server/scenarios { CommandResult, run_command, start_command }
 import ./job { Heater, Layer, Resin, Search, Variant, nominal }
-import ./laminate { Laminate }
-import ./plain { judge_in_all, profile_after }
 import ./samples {
-  any_real_resin, blade, on_root_heater, pool_job, strong_heater, warmest_room_c, with_any_variants,
+  any_panels, any_real_resin, blade, deep_pool, half_cured_panel, on_root_heater, panel, panel_with,
+  pool_job, strong_heater, switching_panel, warmest_room_c, with_any_variants,
 }
-import ./schedule { Schedule }
-import ./verdict { trials_of }
-
-const panel_bytes: [u8] = embed "../examples/panel.json"
-
-fn panel() -> Text { panel_bytes.utf8_lossy() }
-
-// The same, with one more field, whose value is written in JSON.
-fn panel_with(field: Str, value: Str) -> Text {
-  panel().replace(`"search"`, "\"{field}\": {value}, \"search\"")
-}
+import ./slow_models { expected_warnings, finer_laminate, peak_c_of, slowest_and_opening }
 
 fn with_tool(scene: fn()) {
   scenarios.run(main, autostart: false, files: [("panel.json", panel())], scene)
@@ -258,35 +247,6 @@ test "if a zone has no schedule, the others still get their warnings, in order" 
   })
 }
 
-// The laminate of a finer run. Each quarter of a slice is a layer of its own here, so that this
-// doesn't rely on how the program cuts them.
-fn finer_laminate(given: Job, zone: Zone, variant: Variant) -> Laminate {
-  (varied, varied_zone) = variant.apply(given, zone)
-  var layers = List<Layer>()
-  for layer in varied_zone.layers {
-    var slices = 1
-    while layer.thickness_mm / F64(slices) > given.search.max_slice_mm { slices += 1 }
-    layers.grow_by(4 * slices, Layer {
-      ..layer,
-      thickness_mm: layer.thickness_mm / F64(4 * slices),
-    })
-  }
-
-  var finer = Laminate(varied, Zone { ..zone, layers }, 8 * given.search.steps_per_minute)
-  if varied.room_c < given.room_c { finer.warm_up_c_per_hour = zone.heater.max_ramp_c_per_hour }
-  finer
-}
-
-fn peak_c_of(given: Job, laminate: Laminate, schedule: Schedule) -> F32 {
-  points = profile_after(laminate, schedule, given.search.max_minutes).points
-  (points.map(point => point.peak_k).max() else panic("a laminate has points")) - 273.15
-}
-
-fn cure_percent_of(laminate: Laminate, schedule: Schedule, minutes: Size) -> F64 {
-  points = profile_after(laminate, schedule, minutes).points
-  100.0 * F64(points.map(point => point.cure).min() else panic("a laminate has points"))
-}
-
 // Pools of resin with coarse steps and slices. The limit is just either side of one's finer peak.
 fn any_pools(zone_count: Int, variant_count: Int) -> Job {
   var given = pool_job()
@@ -317,28 +277,6 @@ fn any_pools(zone_count: Int, variant_count: Int) -> Job {
   }
 
   given
-}
-
-fn expected_warnings(given: Job, zone: Zone, opening_minute: Size?) -> List<Text> {
-  summary = search.plain_search(given, zone).summary()
-  chosen = switch_off.plan(given, zone, summary, opening_minute).shortest else return []
-  var expected = List<Text>()
-  for variant in given.nominal_and_variants() {
-    finer = finer_laminate(given, zone, variant)
-    ending = "with finer steps and slices"
-      + if variant == nominal { "." } else { ", in variant {variant.name}." }
-    peak_c = peak_c_of(given, finer, chosen.schedule)
-    if peak_c >= F32(given.limit_c) {
-      expected.push("Warning: zone {zone.name} peaks at {peak_c.to_fixed(1)} °C {ending}")
-    }
-
-    percent = cure_percent_of(finer, chosen.schedule, opening_minute else chosen.pass.minutes)
-    if given.min_cure_percent - percent > 1.0 {
-      expected.push("Warning: zone {zone.name} is only {percent.to_fixed(1)}% cured {ending}")
-    }
-  }
-
-  expected
 }
 
 fn expect_warnings(given: Job) {
@@ -773,10 +711,6 @@ test "with no schedule to try, none still passes in any variant" with scenarios 
   })
 }
 
-fn switching_panel() -> Job {
-  job.parse(panel_with("switch_off", "true")) catch e { panic("{e.message}") }
-}
-
 const switched_panel_plan = """
   Zone thick: 159 min (2 h 39 min)
     2 of 30 schedules pass, 13 overheat, 15 stay soft
@@ -1069,14 +1003,6 @@ test "nor does any zone, if the mold has no opening time" with scenarios {
   })
 }
 
-// The thin zone is under a blanket, and has half of its heat still to give when it has cured
-// enough.
-fn half_cured_panel() -> Job {
-  var given = Job { ..switching_panel(), min_cure_percent: 50.0 }
-  given.zones[1].top_loss_w_per_m2_k = 1.0
-  given
-}
-
 test "a zone that would scorch without its heater's cooling switches off later" with scenarios {
   with_tool(() => {
     ran = run_job(half_cured_panel())
@@ -1117,21 +1043,6 @@ test "the finer run has the heater off too, and doesn't move the minute" with sc
     expect ran.stdout.contains("  50      cured; switch the heater off\n")
     expect ran.stdout.contains("Warning: zone thin peaks at 81.1 °C with finer steps and slices.\n")
   })
-}
-
-// Panels of any thickness and cover, many of which still have much of their heat to give once
-// they've cured enough.
-fn any_panels(variant_count: Int) -> Job {
-  var given = switching_panel()
-  given.min_cure_percent = sim.one_of([50.0, 10.0, 30.0, 80.0])
-  given.limit_c = 85 + Sim.below(40)
-  given.search = Search { ..given.search, max_minutes: 130, steps_per_minute: 1, max_slice_mm: 8.0 }
-  for edit zone in given.zones {
-    zone.layers[0].thickness_mm = sim.one_of([4.0, 2.0, 8.0, 16.0])
-    zone.top_loss_w_per_m2_k = sim.one_of([1.0, 0.0, 5.0, 20.0])
-  }
-
-  with_any_variants(given, variant_count)
 }
 
 // The lines with a count, a chosen schedule or its time, a schedule of --all or the opening time.
@@ -1290,26 +1201,6 @@ test "the mold stays shut until no zone needs its cooling" with scenarios {
   })
 }
 
-// The slow model, which judges every zone's whole schedule again for each minute. Returns the
-// slowest zone's time, and the opening time.
-fn slowest_and_opening(given: Job) -> (Size, Size)? {
-  chosen = given.zones.filter_map(zone => search.plain_search(given, zone).summary().shortest)
-  if chosen.size < given.zones.size { return none }
-
-  slowest = try chosen.map(one => one.pass.minutes).max()
-  for minute in slowest..given.search.max_minutes {
-    var is_safe = true
-    for i, zone in given.zones {
-      opened = chosen[i].schedule.switched_off(minute)
-      is_safe &= judge_in_all(trials_of(given, zone), opened).0 is :passes(_)
-    }
-
-    if is_safe { return (slowest, minute) }
-  }
-
-  (slowest, given.search.max_minutes)
-}
-
 test "the mold opens as soon as every zone has cured and is safe without it" (variant_count: u8)
     with scenarios {
   given = Job { ..any_panels(variant_count % 3), switch_off: sim.one_of([false, true]) }
@@ -1322,15 +1213,6 @@ test "the mold opens as soon as every zone has cured and is safe without it" (va
       == (opening > slowest)
     expect ran.exit_code == if ran.stdout.contains("Warning: ") { 4 } else { 0 }
   })
-}
-
-// 12 mm of pure resin under a blanket, whose cure the default steps and slices put far too high.
-fn deep_pool(search: Search) -> Job {
-  var given = Job { ..pool_job(), limit_c: 150, search }
-  given.materials["resin"].specific_heat_j_per_kg_k = 1500.0
-  given.zones = [Zone { ..on_root_heater("pool", [("resin", 12.0)]), top_loss_w_per_m2_k: 0.0 }]
-  given.zones[0].heater.max_c = 85
-  given
 }
 
 test "a plan that opens on a soft zone with finer steps and slices gets a warning" with scenarios {

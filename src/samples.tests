@@ -11,6 +11,28 @@ pub fn blade() -> Job {
   parse(blade_bytes) catch e { panic("{e.message}") }
 }
 
+const panel_bytes: [u8] = embed "../examples/panel.json"
+
+// The text of a job with a thick and a thin panel, and few schedules.
+pub fn panel() -> Text { panel_bytes.utf8_lossy() }
+
+// The same, with one more field, whose value is written in JSON.
+pub fn panel_with(field: Str, value: Str) -> Text {
+  panel().replace(`"search"`, "\"{field}\": {value}, \"search\"")
+}
+
+pub fn switching_panel() -> Job {
+  parse(panel_with("switch_off", "true")) catch e { panic("{e.message}") }
+}
+
+// The thin zone is under a blanket, and has half of its heat still to give when it has cured
+// enough.
+pub fn half_cured_panel() -> Job {
+  var given = Job { ..switching_panel(), min_cure_percent: 50.0 }
+  given.zones[1].top_loss_w_per_m2_k = 1.0
+  given
+}
+
 // A pool of pure resin on glass, whose peak the default steps and slices put far too low.
 pub fn pool_job() -> Job {
   var job = Job { ..blade(), limit_c: 130, search: Search { max_holds: 1 } }
@@ -23,6 +45,15 @@ pub fn pool_job() -> Job {
 
   job.zones = [on_root_heater("pool", [("glass", 4.0), ("resin", 6.0)])]
   job
+}
+
+// 12 mm of pure resin under a blanket, whose cure the default steps and slices put far too high.
+pub fn deep_pool(search: Search) -> Job {
+  var given = Job { ..pool_job(), limit_c: 150, search }
+  given.materials["resin"].specific_heat_j_per_kg_k = 1500.0
+  given.zones = [Zone { ..on_root_heater("pool", [("resin", 12.0)]), top_loss_w_per_m2_k: 0.0 }]
+  given.zones[0].heater.max_c = 85
+  given
 }
 
 // The example's root, with another name and layers of these materials and thicknesses.
@@ -123,6 +154,21 @@ pub fn any_brief_job() -> Job {
   }
 
   job
+}
+
+// Panels of any thickness and cover, many of which still have much of their heat to give once
+// they've cured enough.
+pub fn any_panels(variant_count: Int) -> Job {
+  var given = switching_panel()
+  given.min_cure_percent = sim.one_of([50.0, 10.0, 30.0, 80.0])
+  given.limit_c = 85 + Sim.below(40)
+  given.search = Search { ..given.search, max_minutes: 130, steps_per_minute: 1, max_slice_mm: 8.0 }
+  for edit zone in given.zones {
+    zone.layers[0].thickness_mm = sim.one_of([4.0, 2.0, 8.0, 16.0])
+    zone.top_loss_w_per_m2_k = sim.one_of([1.0, 0.0, 5.0, 20.0])
+  }
+
+  with_any_variants(given, variant_count)
 }
 
 // Returns a number in this range, as likely to be in one doubling as in another.
