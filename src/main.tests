@@ -1,19 +1,23 @@
-// These tests run the real main on a simulated machine.
+// These tests run the real main on a simulated machine. So do those in command/, which has a file
+// for each topic.
 import json
 import sim
 import server/scenarios { CommandResult, run_command, start_command }
-import ./job { Heater, Layer, Resin, Search, Variant, nominal }
+import ./job { Heater, Layer, Search, Variant, nominal }
 import ./samples {
-  any_panels, any_real_resin, blade, deep_pool, half_cured_panel, on_root_heater, panel, panel_with,
-  pool_job, strong_heater, switching_panel, warmest_room_c, with_any_variants,
+  any_panels, blade, half_cured_panel, on_root_heater, panel, panel_with, switching_panel,
 }
-import ./slow_models { expected_warnings, finer_laminate, peak_c_of, slowest_and_opening }
+import ./slow_models { slowest_and_opening }
 
-fn with_tool(scene: fn()) {
+pub fn with_tool(scene: fn()) {
   scenarios.run(main, autostart: false, files: [("panel.json", panel())], scene)
 }
 
-const panel_plan = """
+pub fn run_job(given: Job, options: Str = "") -> CommandResult {
+  run_command("- {options}", input: json.encode(given))
+}
+
+pub const panel_plan = """
   Zone thick: 159 min (2 h 39 min)
     2 of 30 schedules pass, 13 overheat, 15 stay soft
 
@@ -115,223 +119,6 @@ test "a search with too many schedules to number is refused" with scenarios {
       stderr: "cureplan: the search has too many schedules to ever finish\n",
     }
   })
-}
-
-fn run_job(given: Job, options: Str = "") -> CommandResult {
-  run_command("- {options}", input: json.encode(given))
-}
-
-const pool_plan = """
-  Zone pool: 147 min (2 h 27 min)
-    25 of 42 schedules pass, 5 overheat, 12 stay soft
-
-    minute  heater
-    0       ramp to 70 °C in 45 min
-    45      hold 102 min
-
-    layer  thickness  peak       cure at 147 min
-    glass  4 mm       110.78 °C  96.30%
-    resin  6 mm       112.51 °C  95.01%
-
-  Open the mold after 147 min (2 h 27 min).
-  Warning: zone pool peaks at 130.2 °C with finer steps and slices.
-  Raise steps_per_minute, lower max_slice_mm, and plan again.
-
-  """
-
-test "a plan that scorches with finer steps and slices gets a warning" with scenarios {
-  with_tool(() => {
-    expect run_job(pool_job()) == CommandResult { exit_code: 4, stdout: pool_plan }
-  })
-}
-
-test "planned again with finer ones, it gets a cooler schedule and no warning" with scenarios {
-  search = Search { max_holds: 1, max_minutes: 240, steps_per_minute: 24, max_slice_mm: 0.5 }
-  stdout = """
-    Zone pool: 177 min (2 h 57 min)
-      6 of 42 schedules pass, 6 overheat, 30 stay soft
-
-      minute  heater
-      0       ramp to 95 °C in 140 min
-      140     hold 37 min
-
-      layer  thickness  peak      cure at 177 min
-      glass  4 mm       95.00 °C  98.49%
-      resin  6 mm       90.56 °C  95.06%
-
-    Open the mold after 177 min (2 h 57 min).
-
-    """
-  with_tool(() => {
-    expect run_job(Job { ..pool_job(), search }) == CommandResult { stdout }
-  })
-}
-
-test "the finer run goes on after the mold has opened" with scenarios {
-  search = Search { max_holds: 1, max_minutes: 120 }
-  var given = Job { ..pool_job(), min_cure_percent: 35.0, search }
-  given.resin.heat_j_per_g = 430.31
-  stdout = """
-    Zone pool: 57 min
-      16 of 34 schedules pass, 5 overheat, 13 stay soft
-
-      minute  heater
-      0       ramp to 70 °C in 45 min
-      45      hold 12 min
-      57      cured; keep 70 °C until the mold opens
-
-      layer  thickness  peak       cure at 66 min
-      glass  4 mm       108.29 °C  65.38%
-      resin  6 mm       112.35 °C  73.30%
-
-    Open the mold after 66 min (1 h 6 min).
-    Opening any sooner would let a zone scorch.
-    Warning: zone pool peaks at 130.9 °C with finer steps and slices.
-    Raise steps_per_minute, lower max_slice_mm, and plan again.
-
-    """
-  with_tool(() => {
-    expect run_job(given, "--plain") == CommandResult { exit_code: 4, stdout }
-  })
-}
-
-test "if a zone has no schedule, the others still get their warnings, in order" with scenarios {
-  var given = Job { ..pool_job(), search: Search { max_holds: 1, max_minutes: 240 } }
-  given.zones.push(on_root_heater("root", [("gelcoat", 0.6), ("glass", 120.0)]))
-  given.zones.push(on_root_heater("skin", [("glass", 3.0)]))
-  given.zones.push(on_root_heater("bead", [("glass", 5.05), ("resin", 5.0)]))
-  stdout = """
-    Zone pool: 147 min (2 h 27 min)
-      7 of 42 schedules pass, 5 overheat, 30 stay soft
-
-      minute  heater
-      0       ramp to 70 °C in 45 min
-      45      hold 102 min
-
-      layer  thickness  peak       cure at 147 min
-      glass  4 mm       110.78 °C  96.30%
-      resin  6 mm       112.51 °C  95.01%
-
-    Zone root: no schedule passes
-      0 of 42 schedules pass, 30 overheat, 12 stay soft
-
-    Zone skin: 100 min (1 h 40 min)
-      17 of 42 schedules pass, 0 overheat, 25 stay soft
-
-      minute  heater
-      0       ramp to 95 °C in 70 min
-      70      hold 30 min
-
-      layer  thickness  peak      cure at 100 min
-      glass  3 mm       95.00 °C  95.06%
-
-    Zone bead: 77 min (1 h 17 min)
-      7 of 42 schedules pass, 4 overheat, 31 stay soft
-
-      minute  heater
-      0       ramp to 75 °C in 50 min
-      50      hold 27 min
-
-      layer  thickness  peak       cure at 77 min
-      glass  5.05 mm    127.10 °C  95.07%
-      resin  5 mm       127.43 °C  95.73%
-
-    The mold has no opening time, since a zone has no schedule.
-    Warning: zone pool peaks at 130.2 °C with finer steps and slices.
-    Warning: zone bead peaks at 134.8 °C with finer steps and slices.
-    Raise steps_per_minute, lower max_slice_mm, and plan again.
-
-    """
-  with_tool(() => {
-    expect run_job(given) == CommandResult { exit_code: 1, stdout }
-  })
-}
-
-// Pools of resin with coarse steps and slices. The limit is just either side of one's finer peak.
-fn any_pools(zone_count: Int, variant_count: Int) -> Job {
-  var given = pool_job()
-  given.resin = sim.one_of([given.resin, any_real_resin()])
-  given.min_cure_percent = sim.one_of([60.0, 10.0, 90.0])
-  given.zones = List.filled_by(zone_count, i => {
-    on_root_heater("pool {i}", [
-      ("glass", sim.one_of([4.0, 0.5, 7.0])),
-      ("resin", F64(2 + Sim.below(7))),
-    ])
-  })
-
-  given.search = Search {
-    max_minutes: 150 - Sim.below(100),
-    temperature_step_c: 15,
-    hold_step_minutes: 50,
-    ramp_speeds: 1,
-    steps_per_minute: 1 + Sim.below(2),
-    max_slice_mm: sim.one_of([5.0, 3.0, 20.0]),
-  }
-
-  given = with_any_variants(given, variant_count)
-  variant = copy sim.one_of(given.nominal_and_variants())
-  zone = copy sim.one_of(given.zones)
-  if search.plain_search(given, zone).summary().shortest is some(chosen) {
-    peak_c = peak_c_of(given, finer_laminate(given, zone, variant), chosen.schedule)
-    given.limit_c = peak_c.floor().to_int_clamped(warmest_room_c(given) + 1, 999) + Sim.below(2)
-  }
-
-  given
-}
-
-fn expect_warnings(given: Job) {
-  times = slowest_and_opening(given)
-  opening_minute = times.map(((_, minute)) => minute)
-  is_late = times is some((slowest, minute)) and minute > slowest
-  has_plan = opening_minute is not none
-  var expected = given.zones.flat_map(zone => expected_warnings(given, zone, opening_minute))
-  if not expected.is_empty() {
-    expected.push("Raise steps_per_minute, lower max_slice_mm, and plan again.")
-  }
-
-  with_tool(() => {
-    ran = run_job(given, sim.one_of(["", "--all", "--plain", "--all --plain"]))
-    lines = ran.stdout.lines().map(line => "{line}")
-    opening = lines.find_where(line => line.starts_with("Open ") or line.starts_with("The mold "))
-      else panic("a line should say when the mold opens")
-    if is_late {
-      expect lines[opening + 1] == "Opening any sooner would let a zone scorch."
-    }
-
-    expect lines[opening + 1 + Int(is_late)..] == expected
-    expect ran.exit_code == if not has_plan { 1 } else if expected.is_empty() { 0 } else { 4 }
-  })
-}
-
-test "a zone gets a warning exactly when its finer run scorches or is soft" (extra_zones: u8)
-    with scenarios {
-  expect_warnings(any_pools(1 + extra_zones % 3, 0))
-}
-
-test "so does each variant, by zone and then in the table's order" (extra_zones: u8)
-    with scenarios {
-  expect_warnings(any_pools(1 + extra_zones % 2, 1 + Sim.below(2)))
-}
-
-// These resins cure in a few steps, which puts their cure too high by anything up to many points.
-test "so it is with fast resins, for any cure target, with the heaters on or off" (extra_zones: u8)
-    with scenarios {
-  var given = Job { ..blade(), limit_c: 60 + Sim.below(60), switch_off: sim.one_of([false, true]) }
-  given.min_cure_percent = F64(20 + Sim.below(80))
-  given.resin = Resin {
-    ..given.resin,
-    heat_j_per_g: F64(Sim.below(300)),
-    a1_per_s: F64(2 + Sim.below(10)) / 1000.0,
-    e1_kj_per_mol: 0.0,
-  }
-
-  given.zones = List.filled_by(1 + extra_zones % 2, i => {
-    zone = on_root_heater("skin {i}", [("glass", F64(1 + Sim.below(6)))])
-    Zone { ..zone, heater: Heater { ..zone.heater, max_ramp_c_per_hour: 150 + Sim.below(900) } }
-  })
-
-  given.search = Search { max_minutes: 12, temperature_step_c: 20, steps_per_minute: 1 }
-  expect_warnings(with_any_variants(given, Sim.below(3)))
 }
 
 fn thick_root(search: Search) -> Job {
@@ -617,60 +404,6 @@ test "a zone with no schedule shows which variant ruled out the last one" with s
     """
   with_tool(() => {
     expect run_job(given) == CommandResult { exit_code: 1, stdout }
-  })
-}
-
-test "nominal and each variant get their own warnings" with scenarios {
-  variants: List<Variant> = [
-    Variant { name: "lean", heat_percent: 99.5 },
-    Variant { name: "fast", speed_percent: 101.5 },
-  ]
-
-  given = Job { ..pool_job(), search: Search { max_holds: 1, max_minutes: 240 }, variants }
-  stdout = """
-    Zone pool: 171 min (2 h 51 min)
-      7 of 42 schedules pass, 5 overheat, 30 stay soft
-
-      minute  heater
-      0       ramp to 70 °C in 45 min
-      45      hold 126 min
-
-      layer  thickness  peak       cure at 171 min
-      glass  4 mm       120.14 °C  96.90%
-      resin  6 mm       121.10 °C  95.03%
-
-      variant  still pass  time     peak       cure at 171 min
-      nominal  7           147 min  112.51 °C  95.81%
-      lean     7           171 min  107.65 °C  95.03%
-      fast     7           101 min  121.10 °C  97.04%
-
-    Open the mold after 171 min (2 h 51 min).
-    Warning: zone pool peaks at 130.2 °C with finer steps and slices.
-    Warning: zone pool peaks at 137.1 °C with finer steps and slices, in variant fast.
-    Raise steps_per_minute, lower max_slice_mm, and plan again.
-
-    """
-  with_tool(() => {
-    expect run_job(given) == CommandResult { exit_code: 4, stdout }
-  })
-}
-
-test "a variant's warning is enough for exit code 4, and warnings come by zone" with scenarios {
-  var given = Job { ..pool_job(), limit_c: 131, search: Search { max_holds: 1, max_minutes: 240 } }
-  given.zones.push(Zone { ..given.zones[0], name: "twin" })
-  given.variants = ["z", "a"].map(name => Variant { name, speed_percent: 101.5 })
-  with_tool(() => {
-    ran = run_job(given)
-    expect ran.exit_code == 4
-    expect ran.stdout.ends_with("""
-      Open the mold after 147 min (2 h 27 min).
-      Warning: zone pool peaks at 137.1 °C with finer steps and slices, in variant z.
-      Warning: zone pool peaks at 137.1 °C with finer steps and slices, in variant a.
-      Warning: zone twin peaks at 137.1 °C with finer steps and slices, in variant z.
-      Warning: zone twin peaks at 137.1 °C with finer steps and slices, in variant a.
-      Raise steps_per_minute, lower max_slice_mm, and plan again.
-
-      """)
   })
 }
 
@@ -1032,19 +765,6 @@ test "if that isn't safe before the mold opens, it's printed as without switch_o
   })
 }
 
-test "the finer run has the heater off too, and doesn't move the minute" with scenarios {
-  var given = Job { ..switching_panel(), limit_c: 81, min_cure_percent: 10.0 }
-  given.zones[1].layers[0].thickness_mm = 2.0
-  given.zones[1].top_loss_w_per_m2_k = 1.0
-  with_tool(() => {
-    expect run_job(Job { ..given, switch_off: false }).exit_code == 0
-    ran = run_job(given)
-    expect ran.exit_code == 4
-    expect ran.stdout.contains("  50      cured; switch the heater off\n")
-    expect ran.stdout.contains("Warning: zone thin peaks at 81.1 °C with finer steps and slices.\n")
-  })
-}
-
 // The lines with a count, a chosen schedule or its time, a schedule of --all or the opening time.
 fn search_lines(stdout: Str) -> List<Text> {
   marks = ["Zone ", " schedules pass", " ramp ", " hold ", " wait ", "Open ", "no opening time"]
@@ -1212,102 +932,5 @@ test "the mold opens as soon as every zone has cured and is safe without it" (va
     expect ran.stdout.contains(".\nOpening any sooner would let a zone scorch.\n")
       == (opening > slowest)
     expect ran.exit_code == if ran.stdout.contains("Warning: ") { 4 } else { 0 }
-  })
-}
-
-test "a plan that opens on a soft zone with finer steps and slices gets a warning" with scenarios {
-  given = deep_pool(Search { max_minutes: 180, temperature_step_c: 15 })
-  stdout = """
-    Zone pool: 141 min (2 h 21 min)
-      10 of 384 schedules pass, 284 overheat, 90 stay soft
-
-      minute  heater
-      0       ramp to 40 °C in 30 min
-      30      hold 60 min
-      90      ramp to 55 °C in 45 min
-      135     hold 6 min
-
-      layer  thickness  peak       cure at 141 min
-      resin  12 mm      144.80 °C  95.93%
-
-    Open the mold after 141 min (2 h 21 min).
-    Warning: zone pool is only 88.9% cured with finer steps and slices.
-    Raise steps_per_minute, lower max_slice_mm, and plan again.
-
-    """
-  with_tool(() => {
-    expect run_job(given) == CommandResult { exit_code: 4, stdout }
-  })
-}
-
-test "with no opening time, that's at the zone's own time, in each variant" with scenarios {
-  var given = deep_pool(Search { max_minutes: 150, temperature_step_c: 15, hold_step_minutes: 60 })
-  given.zones.push(Zone { ..on_root_heater("cold", [("glass", 4.0)]), top_loss_w_per_m2_k: 5.0 })
-  given.zones[1].heater.max_c = 40
-  given.variants = [
-    Variant { name: "slow", speed_percent: 99.6 },
-    Variant { name: "rich", heat_percent: 100.2 },
-  ]
-  stdout = """
-    Zone pool: 141 min (2 h 21 min)
-      1 of 52 schedules pass, 39 overheat, 12 stay soft
-
-      minute  heater
-      0       ramp to 40 °C in 30 min
-      30      hold 60 min
-      90      ramp to 55 °C in 45 min
-      135     hold 6 min
-
-      layer  thickness  peak       cure at 141 min
-      resin  12 mm      147.92 °C  95.93%
-
-      variant  still pass  time     peak       cure at 141 min
-      nominal  1           141 min  144.80 °C  95.93%
-      slow     1           140 min  147.92 °C  96.76%
-      rich     1           140 min  147.67 °C  97.25%
-
-    Zone cold: no schedule passes
-      0 of 8 schedules pass, 0 overheat, 8 stay soft
-
-      variant  still pass
-      nominal  0
-      slow     0
-      rich     0
-
-    The mold has no opening time, since a zone has no schedule.
-    Warning: zone pool is only 88.9% cured with finer steps and slices.
-    Warning: zone pool is only 91.9% cured with finer steps and slices, in variant slow.
-    Warning: zone pool is only 92.3% cured with finer steps and slices, in variant rich.
-    Raise steps_per_minute, lower max_slice_mm, and plan again.
-
-    """
-  with_tool(() => {
-    expect run_job(given) == CommandResult { exit_code: 1, stdout }
-  })
-}
-
-// Each of the finer run's 24 steps cures 3.75% of what's left, which makes 60.04%.
-test "a cure may fall one point short, and its warning comes after the peak's" with scenarios {
-  (min_cure_percent, soft) = each(
-    (61.0, ""),
-    (61.1, "Warning: zone skin is only 60.0% cured with finer steps and slices.\n"),
-  )
-  resin = Resin { ..blade().resin, a1_per_s: 0.005, e1_kj_per_mol: 0.0, a2_per_s: 0.0, n: 1.0 }
-  skin = Zone {
-    ..on_root_heater("skin", [("glass", 12.0)]),
-    heater: Heater { ..strong_heater, max_c: 40 },
-    top_loss_w_per_m2_k: 1000.0,
-  }
-
-  search = Search { max_minutes: 4, max_holds: 1, steps_per_minute: 1, max_slice_mm: 40.0 }
-  with_tool(() => {
-    ran = run_job(Job { ..blade(), limit_c: 50, min_cure_percent, resin, zones: [skin], search })
-    expect ran.exit_code == 4
-    expect ran.stdout.ends_with("""
-      Open the mold after 3 min.
-      Warning: zone skin peaks at 57.2 °C with finer steps and slices.
-      {soft}Raise steps_per_minute, lower max_slice_mm, and plan again.
-
-      """)
   })
 }
