@@ -119,7 +119,7 @@ test "the bounds hold where rounding changes a step's gain the most" {
   expect_bounds_on_the_way(reaction, 0.75 - 0.000_05, 0.75 + 0.000_05, _ => kelvin)
 }
 
-test "so they do for a resin that's only that slow when it's cold" {
+test "the bounds hold for a resin whose gain is only lost in rounding when it's cold" {
   reaction = two_term_reaction(each(2e-4, 3.3e-4, 8e-4), (150.0, 150.0), 0.0, 0.0)
   expect_bounds_on_the_way(reaction, 0.75 - 0.000_05, 0.75 + 0.000_05, _ => 297.0)
 }

@@ -38,17 +38,17 @@ test "generated jobs give the plain search's list" (extra_layers: u8, batch_size
   expect_listed(job, job.zones[0], 1 + Int(batch_size))
 }
 
-test "so do generated jobs that run long enough for many forecasts" (extra_layers: u8) {
+test "jobs that run long enough for many forecasts give the plain list" (extra_layers: u8) {
   job = any_slow_job(1 + extra_layers % 2)
   expect_listed(job, job.zones[0], 64)
 }
 
-test "so do generated jobs with ramps and holds of a minute" (batch_size: u8) {
+test "jobs with ramps and holds of a minute give the plain list" (batch_size: u8) {
   job = any_brief_job()
   expect_listed(job, job.zones[0], 1 + Int(batch_size))
 }
 
-test "so do generated roots" (extra_plies: u8) {
+test "generated roots give the plain list" (extra_plies: u8) {
   job = any_root_job(1 + extra_plies % 5)
   expect_listed(job, job.zones[0], 64)
 }
@@ -70,12 +70,12 @@ fn with_tight_limits(job: Job) -> Job {
   }
 }
 
-test "so do roots in which a schedule only just passes or fails" (extra_plies: u8) {
+test "roots where a schedule only just passes or fails give the plain list" (extra_plies: u8) {
   job = with_tight_limits(any_root_job(1 + extra_plies % 5))
   expect_listed(job, job.zones[0], 64)
 }
 
-test "so do generated jobs with variants" (kind: u8, batch_size: u8) {
+test "generated jobs with variants give the plain list" (kind: u8, batch_size: u8) {
   given = match kind % 3 {
     0 => any_job(1 + kind % 2)
     1 => any_slow_job(1)
@@ -86,12 +86,12 @@ test "so do generated jobs with variants" (kind: u8, batch_size: u8) {
   expect_listed(job, job.zones[0], 1 + Int(batch_size))
 }
 
-test "so do roots in which a schedule only just passes or fails in a variant" (extra_plies: u8) {
+test "roots with limits that a variant only just meets give the plain list" (extra_plies: u8) {
   job = with_tight_limits(with_any_variants(any_root_job(1 + extra_plies % 2), 1 + Sim.below(2)))
   expect_listed(job, job.zones[0], 64)
 }
 
-test "so do panels whose mold takes hours to warm up in a cold variant" (_: u8) {
+test "panels whose mold takes hours to warm up in a cold variant give the plain list" (_: u8) {
   var job = any_root_job(1)
   job.resin.heat_j_per_g = sim.one_of([0.0, 100.0])
   job.zones[0].layers[1].thickness_mm = 2.0

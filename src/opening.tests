@@ -37,6 +37,6 @@ test "if no sooner minute is safe, the mold opens at max_minutes" {
   expect open([panel(1.0, 0.0, 1500.0)], limit_c: 61, max_minutes: 30) == (11, 30)
 }
 
-test "a scorch that would come after max_minutes doesn't keep it shut" {
+test "a scorch that would come after max_minutes doesn't keep the mold shut" {
   expect open([panel(1.0, 0.0, 1500.0)], limit_c: 61, max_minutes: 13) == (11, 12)
 }

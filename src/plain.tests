@@ -219,7 +219,7 @@ test "a temperature that only reaches the limit isn't under it" {
   expect judge_hold(Job { ..job, limit_c: 91 }, slab(1.0, strong_heater), 90) is :passes(_)
 }
 
-test "so it is in a run that goes on after overheating" {
+test "reaching the limit counts as overheating in a run that goes on afterwards" {
   job = Job { ..without_reaction_heat(), limit_c: each(90, 91), search: Search { max_minutes: 20 } }
   trial = Trial(job, slab(1.0, strong_heater))
   schedule = Schedule(strong_heater, 25).then(0, 90, 1)
@@ -407,7 +407,7 @@ test "however little each step moves, a root keeps all the heat that it's given"
   expect_heat_kept(job, sim.one_of([120, 1, 12, 40, 480]), job.room_c + sim.one_of([1, 10, 40]))
 }
 
-test "so does a root whose resin runs away, and gains most of its cure in one step" {
+test "a root keeps all its heat when its resin runs away, and mostly cures in one step" {
   resin = Resin {
     heat_j_per_g: 561.7252873806987,
     a1_per_s: 5162284016.705798,

@@ -37,7 +37,7 @@ test "the example's resin gains the plain cure, to the last bit" {
   }
 }
 
-test "so does any other resin" (resin: Resin, cure: u16, kelvin: u16) {
+test "any resin gains the plain cure, to the last bit" (resin: Resin, cure: u16, kelvin: u16) {
   expect_plain_cure(Reaction(resin, 10.0), F32(cure) / 65_535.0, 223.0 + F32(kelvin) / 60.0)
 }
 

@@ -57,7 +57,7 @@ test "each line of --all spells out its schedule, down to holds of a minute" (_:
   expect_lines(job, job.zones[0])
 }
 
-test "so it does in the example" {
+test "each line of --all spells out its schedule in the example's tip" {
   job = Job { ..blade(), search: coarse_search }
   expect_lines(job, job.zones[2])
 }
@@ -106,7 +106,10 @@ test "the table has each layer's own worst values, with either time step" (plies
   expect_layer_rows(job, job.zones[0], wait)
 }
 
-test "so it does in any variant, with the job's thicknesses" (plies: u8, wait: u8) {
+test "each layer's row has its worst in any variant, and the job's thickness" (
+  plies: u8,
+  wait: u8,
+) {
   var job = with_any_variants(any_root_job(2), 1 + plies % 2)
   job.search = Search { ..job.search, max_slice_mm: 1000.0 }
 

@@ -38,27 +38,27 @@ fn try_hold(job: Job, hold_c: Int, wait: Size) -> (Size, Size, List<Size>) {
   try_minutes(job, schedule, wait) else panic("it should pass")
 }
 
-test "a zone with little heat left switches off as soon as it has cured" {
+test "a zone with little heat left is safe as soon as it has cured" {
   expect try_hold(Job { ..blanketed(), min_cure_percent: 80.0 }, 60, 4) is (141, 141, _)
 }
 
-test "one that would scorch itself keeps its heater on until it wouldn't" {
+test "a zone that would scorch itself isn't safe until it has given off more heat" {
   expect try_hold(blanketed(), 60, 25) is (57, 77, _)
 }
 
-test "no minute is found at or after the end" {
+test "no safe minute is found at or after the end of the wait" {
   wait = each(0, 1, 19, 20)
   expect try_hold(blanketed(), 60, wait) == (57, 57 + wait, [])
 }
 
-test "a scorch counts even if it would come after the end" {
+test "a scorch makes a minute unsafe even if it would come after the wait" {
   job = blanketed()
   expect try_hold(Job { ..job, search: Search { ..job.search, max_minutes: 59 } }, 60, 2)
     is (57, 57, _)
   expect try_hold(job, 60, 2) is (57, 59, _)
 }
 
-test "the variant with the most heat left holds up the others" {
+test "the variant with the most heat left puts off the first safe minute" {
   variants: List<Variant> = [Variant { name: "hot", heat_percent: 120.0 }]
   expect try_hold(Job { ..blanketed(), variants }, 60, 35) is (57, 87, _)
 }
@@ -76,7 +76,7 @@ test "a later minute can be less safe, so each variant is asked again when anoth
   expect try_hold(job, 60, 25) is (_, 42, _)
 }
 
-test "in generated jobs, it's the first minute with which the schedule still passes" (wait: u8) {
+test "in generated jobs, the first safe minute is the slow model's" (wait: u8) {
   var job = with_any_variants(any_slow_job(1 + wait % 2), Sim.below(3))
   job.min_cure_percent = sim.one_of([10.0, 2.0, 40.0])
   job.resin.heat_j_per_g = 430.0

@@ -102,20 +102,20 @@ test "in the example, a deadline keeps just the passes that end by it" {
   expect_passes_by(job, job.zones[each(1, 2)], 200, rank => rank % 3 == 0)
 }
 
-test "so it does in generated jobs" (extra_layers: u8) {
+test "in generated jobs, a deadline keeps just the passes that end by it" (extra_layers: u8) {
   job = if extra_layers % 2 == 0 { any_job(1 + extra_layers % 3) } else { any_root_job(2) }
   deadline = job.search.max_minutes - Sim.below(job.search.max_minutes)
   expect_passes_by(job, job.zones[0], deadline, _ => Sim.below(3) == 1)
 }
 
-test "so it does with variants" (extra_layers: u8) {
+test "with variants, a deadline keeps just the passes that end by it" (extra_layers: u8) {
   given = if extra_layers % 2 == 0 { any_job(1 + extra_layers % 3) } else { any_root_job(1) }
   job = with_any_variants(given, 2)
   deadline = job.search.max_minutes - Sim.below(job.search.max_minutes)
   expect_passes_by(job, job.zones[0], deadline, _ => Sim.below(3) == 1)
 }
 
-test "so does every deadline, where a last ramp of one minute can end just on it" {
+test "every deadline keeps just its passes, where a last ramp of one minute can end just on it" {
   search = Search {
     ..coarse_search,
     max_minutes: 6,
@@ -170,14 +170,14 @@ test "samples of the example's search are counted as the plain ones, and none as
   expect expect_sample(job, job.zones[2], 0, size, 17) > 20
 }
 
-test "so are samples of the schedules that begin with a wait" {
+test "samples of the schedules that begin with a wait are counted as the plain ones" {
   search = Search { max_minutes: 240, max_holds: 3, steps_per_minute: 1, max_slice_mm: 20.0 }
   job = Job { ..blade(), min_cure_percent: each(5.0, 60.0), search }
   wait = Family(job, job.zones[2].heater).wait() else panic("a ramp should fit")
   expect expect_sample(job, job.zones[2], wait.rank, 8192, 17) > 20
 }
 
-test "so are samples from anywhere in a generated root's search of three holds" (offset: u8) {
+test "samples from anywhere in a root's three holds are counted as the plain ones" (offset: u8) {
   var job = any_root_job(1 + offset % 3)
   job.min_cure_percent = sim.one_of([job.min_cure_percent, 10.0])
   job.search = Search {
@@ -196,7 +196,7 @@ test "so are samples from anywhere in a generated root's search of three holds" 
 const fast_resin = Variant { name: "fast", speed_percent: 150.0 }
 const slow_resin = Variant { name: "slow", speed_percent: 60.0, room_c: 30 }
 
-test "so are samples with variants, whichever of them is slowest" {
+test "samples with variants are counted as the plain ones, whichever variant is slowest" {
   search = Search { max_minutes: 240, steps_per_minute: 1, max_slice_mm: 20.0 }
   variants: List<Variant> = each([fast_resin, slow_resin], [slow_resin, fast_resin], [fast_resin])
   job = Job { ..blade(), min_cure_percent: 60.0, search, variants }
@@ -287,7 +287,7 @@ test "a lane has the setpoint of each schedule that it stands for, and knows the
   })
 }
 
-test "so it does in generated jobs with ramps and holds of a minute" (_: u8) {
+test "a lane has each of its schedules' setpoints, with ramps and holds of a minute" (_: u8) {
   job = any_brief_job()
   expect_shared_setpoints(job, job.zones[0], _ => false)
   expect_shared_setpoints(job, job.zones[0], _ => Sim.below(2) == 1)
