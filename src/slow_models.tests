@@ -47,8 +47,8 @@ pub fn finer_laminate(given: Job, zone: Zone, variant: Variant) -> Laminate {
   finer
 }
 
-pub fn peak_c_of(given: Job, laminate: Laminate, schedule: Schedule) -> F32 {
-  points = profile_after(laminate, schedule, given.search.max_minutes).points
+pub fn peak_c_of(laminate: Laminate, schedule: Schedule, minutes: Size) -> F32 {
+  points = profile_after(laminate, schedule, minutes).points
   (points.map(point => point.peak_k).max() else panic("a laminate has points")) - 273.15
 }
 
@@ -66,7 +66,7 @@ pub fn expected_warnings(given: Job, zone: Zone, opening_minute: Size?) -> List<
     finer = finer_laminate(given, zone, variant)
     ending = "with finer steps and slices"
       + if variant == nominal { "." } else { ", in variant {variant.name}." }
-    peak_c = peak_c_of(given, finer, chosen.schedule)
+    peak_c = peak_c_of(finer, chosen.schedule, given.search.max_minutes)
     if peak_c >= F32(given.limit_c) {
       expected.push("Warning: zone {zone.name} peaks at {peak_c.to_fixed(1)} °C {ending}")
     }

@@ -1,12 +1,13 @@
 // The finer run's warnings, as the command prints them.
 import sim
 import server/scenarios { CommandResult }
-import ../job { Heater, Job, Resin, Search, Variant, Zone }
+import ../job { Heater, Job, Resin, Search, Variant, Zone, nominal }
 import ../main { run_job, with_tool }
 import ../samples {
   any_real_resin, blade, deep_pool, on_root_heater, pool_job, strong_heater, switching_panel,
   warmest_room_c, with_any_variants,
 }
+import ../schedule { Schedule }
 import ../search { plain_search }
 import ../slow_models { expected_warnings, finer_laminate, peak_c_of, slowest_and_opening }
 
@@ -57,6 +58,43 @@ test "with finer steps and slices, the pool gets a cooler schedule and no warnin
 }
 
 test "the finer run goes on after the mold has opened" with scenarios {
+  search = Search { max_minutes: 120, max_holds: 1, temperature_step_c: 10 }
+  var given = Job { ..pool_job(), limit_c: 138, min_cure_percent: 20.0, search }
+  given.resin.heat_j_per_g = 426.6
+  given.zones[0].heater = Heater {
+    max_c: 60,
+    max_ramp_c_per_hour: 60,
+    max_heating_w_per_m2: 1500.0,
+  }
+
+  stdout = """
+    Zone pool: 93 min (1 h 33 min)
+      4 of 12 schedules pass, 5 overheat, 3 stay soft
+
+      minute  heater
+      0       ramp to 50 °C in 75 min
+      75      hold 18 min
+
+      layer  thickness  peak      cure at 93 min
+      glass  4 mm       56.39 °C  25.81%
+      resin  6 mm       56.18 °C  20.26%
+
+    Open the mold after 93 min (1 h 33 min).
+    Warning: zone pool peaks at 143.7 °C with finer steps and slices.
+    Raise steps_per_minute, lower max_slice_mm, and plan again.
+
+    """
+  with_tool(() => {
+    expect run_job(given) == CommandResult { exit_code: 4, stdout }
+  })
+
+  // A run that stopped at the opening would have had nothing to warn of.
+  zone = given.zones[0]
+  schedule = Schedule(zone.heater, 25).then(0, 50, 3)
+  expect peak_c_of(finer_laminate(given, zone, nominal), schedule, 93) < 60.0
+}
+
+test "a warning comes after the line that says why the mold opens late" with scenarios {
   search = Search { max_holds: 1, max_minutes: 120 }
   var given = Job { ..pool_job(), min_cure_percent: 35.0, search }
   given.resin.heat_j_per_g = 430.31
@@ -351,7 +389,8 @@ fn any_pools(zone_count: Int, variant_count: Int) -> Job {
   variant = copy sim.one_of(given.nominal_and_variants())
   zone = copy sim.one_of(given.zones)
   if plain_search(given, zone).summary().shortest is some(chosen) {
-    peak_c = peak_c_of(given, finer_laminate(given, zone, variant), chosen.schedule)
+    peak_c =
+      peak_c_of(finer_laminate(given, zone, variant), chosen.schedule, given.search.max_minutes)
     given.limit_c = peak_c.floor().to_int_clamped(warmest_room_c(given) + 1, 999) + Sim.below(2)
   }
 
