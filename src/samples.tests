@@ -21,8 +21,16 @@ pub fn panel_with(field: Str, value: Str) -> Text {
   panel().replace(`"search"`, "\"{field}\": {value}, \"search\"")
 }
 
-pub fn switching_panel() -> Job {
-  parse(panel_with("switch_off", "true")) catch e { panic("{e.message}") }
+pub fn panel_job() -> Job {
+  parse(panel_bytes) catch e { panic("{e.message}") }
+}
+
+pub fn switching_panel() -> Job { Job { ..panel_job(), switch_off: true } }
+
+// One layer of glass on the panel's heater.
+pub fn glass_panel(name: Str, thickness_mm: F64, top_loss_w_per_m2_k: F64) -> Zone {
+  layers: List<Layer> = [Layer { material: "glass", thickness_mm }]
+  Zone { ..panel_job().zones[0], name, layers, top_loss_w_per_m2_k }
 }
 
 // The thin zone is under a blanket, and has half of its heat still to give when it has cured

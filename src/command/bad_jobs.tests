@@ -1,7 +1,8 @@
 // Jobs that the command refuses, and some that it only just accepts.
 import server/scenarios { CommandResult, run_command }
-import ../main { panel_plan, with_tool }
-import ../samples { panel, panel_with }
+import ../job { Job, Search }
+import ../main { panel_plan, run_job, with_tool }
+import ../samples { panel, panel_job, panel_with }
 
 test "a job that can't be read or used ends the tool with 2" with scenarios {
   with_tool(() => {
@@ -22,6 +23,16 @@ test "a search with too many schedules to number is refused" with scenarios {
         `"temperature_step_c": 2, "hold_step_minutes": 1`,
       )
     expect run_command("-", input: endless) == CommandResult {
+      exit_code: 2,
+      stderr: "cureplan: the search has too many schedules to ever finish\n",
+    }
+  })
+}
+
+test "steps of one degree and one minute for twelve hours are too many to number" with scenarios {
+  search = Search { max_holds: 1000, temperature_step_c: 1, hold_step_minutes: 1, ramp_speeds: 1 }
+  with_tool(() => {
+    expect run_job(Job { ..panel_job(), search }) == CommandResult {
       exit_code: 2,
       stderr: "cureplan: the search has too many schedules to ever finish\n",
     }

@@ -1,9 +1,9 @@
 // When the command says to open the mold.
 import sim
 import server/scenarios { CommandResult }
-import ../job { Heater, Job, Layer, Variant, Zone }
+import ../job { Heater, Job, Layer, Search, Variant, Zone }
 import ../main { run_job, with_tool }
-import ../samples { any_panels, switching_panel }
+import ../samples { any_panels, glass_panel, panel_job, switching_panel }
 import ../slow_models { slowest_and_opening }
 
 test "the mold stays shut until no zone needs its cooling" with scenarios {
@@ -71,6 +71,88 @@ test "the mold stays shut until no zone needs its cooling" with scenarios {
   with_tool(() => {
     expect run_job(given, each("", "--plain")) == CommandResult { stdout }
   })
+}
+
+test "with no sooner minute safe, the mold opens at max_minutes, and says why" with scenarios {
+  var skin = glass_panel("skin", 1.0, 0.0)
+  skin.heater = Heater { ..skin.heater, max_c: 60, max_ramp_c_per_hour: 600 }
+  search = Search { max_minutes: 30, max_holds: 1, temperature_step_c: 10, ramp_speeds: 2 }
+  var given = Job { ..panel_job(), limit_c: 61, min_cure_percent: 10.0, zones: [skin], search }
+  given.resin.heat_j_per_g = 432.6
+  stdout = """
+    Zone skin: 17 min
+      4 of 8 schedules pass, 0 overheat, 4 stay soft
+
+      minute  heater
+      0       ramp to 60 °C in 4 min
+      4       hold 13 min
+      17      cured; keep 60 °C until the mold opens
+
+      layer  thickness  peak      cure at 30 min
+      glass  1 mm       60.05 °C  22.61%
+
+      17 min, peak 60.05 °C: ramp to 60 °C in 4 min, hold 13 min
+      19 min, peak 60.05 °C: ramp to 60 °C in 8 min, hold 11 min
+      27 min, peak 50.03 °C: ramp to 50 °C in 3 min, hold 24 min
+      28 min, peak 50.03 °C: ramp to 50 °C in 6 min, hold 22 min
+
+    Open the mold after 30 min.
+    Opening any sooner would let a zone scorch.
+
+    """
+  with_tool(() => { expect run_job(given, "--all") == CommandResult { stdout } })
+}
+
+test "the mold stays shut for a zone that was safe before another put the opening off"
+    with scenarios {
+  var weak = glass_panel("weak", 6.0, 4.0), strong = glass_panel("strong", 6.0, 3.5)
+  strong.heater = Heater { ..strong.heater, max_c: 60, max_ramp_c_per_hour: 600 }
+  weak.heater = Heater { ..strong.heater, max_heating_w_per_m2: 200.0 }
+  search = Search {
+    max_minutes: 150,
+    max_holds: 1,
+    temperature_step_c: 40,
+    ramp_speeds: 1,
+    steps_per_minute: 1,
+  }
+
+  var given = Job {
+    ..panel_job(),
+    limit_c: 90,
+    min_cure_percent: 5.0,
+    zones: [weak, strong],
+    search,
+  }
+
+  given.resin.heat_j_per_g = 425.7
+  stdout = """
+    Zone weak: 28 min
+      1 of 1 schedules pass, 0 overheat, 0 stay soft
+
+      minute  heater
+      0       ramp to 60 °C in 4 min
+      4       hold 24 min
+      28      cured; keep 60 °C until the mold opens
+
+      layer  thickness  peak      cure at 46 min
+      glass  6 mm       60.13 °C  17.41%
+
+    Zone strong: 13 min
+      1 of 1 schedules pass, 0 overheat, 0 stay soft
+
+      minute  heater
+      0       ramp to 60 °C in 4 min
+      4       hold 9 min
+      13      cured; keep 60 °C until the mold opens
+
+      layer  thickness  peak      cure at 46 min
+      glass  6 mm       60.33 °C  33.93%
+
+    Open the mold after 46 min.
+    Opening any sooner would let a zone scorch.
+
+    """
+  with_tool(() => { expect run_job(given) == CommandResult { stdout } })
 }
 
 test "the mold opens as soon as every zone has cured and is safe without it" (variant_count: u8)

@@ -2,7 +2,7 @@
 import server/scenarios { CommandResult, run_command }
 import ../job { Job, Layer, Search, Variant, Zone }
 import ../main { panel_plan, run_job, with_tool }
-import ../samples { any_panels, blade, half_cured_panel, panel_with, switching_panel }
+import ../samples { any_panels, blade, glass_panel, half_cured_panel, panel_with, switching_panel }
 
 const switched_panel_plan = """
   Zone thick: 159 min (2 h 39 min)
@@ -304,6 +304,38 @@ test "a zone that would scorch without its heater's cooling switches off later" 
 
       """)
   })
+}
+
+test "a zone under a perfect blanket keeps its heater on until the mold opens" with scenarios {
+  zones = [glass_panel("thick", 12.0, 20.0), glass_panel("thin", 4.0, 0.0)]
+  var given = Job { ..switching_panel(), limit_c: 105, min_cure_percent: 50.0, zones }
+  given.resin.heat_j_per_g = 434.5
+  stdout = """
+    Zone thick: 79 min (1 h 19 min)
+      14 of 30 schedules pass, 0 overheat, 16 stay soft
+
+      minute  heater
+      0       ramp to 90 °C in 65 min
+      65      hold 14 min
+
+      layer  thickness  peak      cure at 79 min
+      glass  12 mm      90.00 °C  51.29%
+
+    Zone thin: 63 min (1 h 3 min)
+      20 of 30 schedules pass, 0 overheat, 10 stay soft
+
+      minute  heater
+      0       ramp to 70 °C in 45 min
+      45      hold 18 min
+      63      cured; keep 70 °C until the mold opens
+
+      layer  thickness  peak      cure at 79 min
+      glass  4 mm       71.55 °C  67.84%
+
+    Open the mold after 79 min (1 h 19 min).
+
+    """
+  with_tool(() => { expect run_job(given) == CommandResult { stdout } })
 }
 
 test "a zone with no safe minute before the opening is printed as without switch_off"

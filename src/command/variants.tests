@@ -2,7 +2,7 @@
 import server/scenarios { CommandResult, run_command }
 import ../job { Job, Search, Variant, Zone, nominal }
 import ../main { panel_plan, run_job, with_tool }
-import ../samples { blade, on_root_heater, panel_with }
+import ../samples { blade, glass_panel, on_root_heater, panel_job, panel_with }
 
 test "variants apply to every zone, up to the opening time" with scenarios {
   set_time_limit(120s)
@@ -261,6 +261,43 @@ test "with no schedule to try, none still passes in any variant" with scenarios 
     ran = run_command(each("-", "- --all", "- --plain"), input: input)
     expect ran.exit_code == 1
     expect ran.stdout.count("_c.\n\n  variant  still pass\n  nominal  0\n  a        0\n\n") == 2
+  })
+}
+
+test "a zone with nothing to try doesn't keep another's variants from being shown" with scenarios {
+  var given = Job { ..panel_job(), variants: [Variant { name: "winter", room_c: 15 }] }
+  given.resin.heat_j_per_g = 429.3
+  given.search.max_minutes = 60
+  given.zones = [glass_panel("slow", 4.0, 5.0), glass_panel("quick", 4.0, 5.0)]
+  given.zones[0].heater.max_ramp_c_per_hour = 4
+  given.zones[1].heater.max_ramp_c_per_hour = 300
+  stdout = """
+    Zone slow: no schedule passes
+      The search has none to try. Raise max_minutes, or lower temperature_step_c.
+
+      variant  still pass
+      nominal  0
+      winter   0
+
+    Zone quick: 52 min
+      1 of 14 schedules pass, 0 overheat, 13 stay soft
+
+      minute  heater
+      0       ramp to 90 °C in 13 min
+      13      hold 39 min
+
+      layer  thickness  peak      cure at 52 min
+      glass  4 mm       91.26 °C  90.28%
+
+      variant  still pass  time    peak      cure at 52 min
+      nominal  1           49 min  91.26 °C  91.61%
+      winter   1           52 min  90.93 °C  90.28%
+
+    The mold has no opening time, since a zone has no schedule.
+
+    """
+  with_tool(() => {
+    expect run_job(given) == CommandResult { exit_code: 1, stdout }
   })
 }
 

@@ -4,8 +4,8 @@ import server/scenarios { CommandResult }
 import ../job { Heater, Job, Resin, Search, Variant, Zone, nominal }
 import ../main { run_job, with_tool }
 import ../samples {
-  any_real_resin, blade, deep_pool, on_root_heater, pool_job, strong_heater, switching_panel,
-  warmest_room_c, with_any_variants,
+  any_real_resin, blade, deep_pool, glass_panel, on_root_heater, panel_job, pool_job, strong_heater,
+  switching_panel, warmest_room_c, with_any_variants,
 }
 import ../schedule { Schedule }
 import ../search { plain_search }
@@ -144,6 +144,82 @@ test "a plan that opens on a soft zone with finer steps and slices gets a warnin
     """
   with_tool(() => {
     expect run_job(given) == CommandResult { exit_code: 4, stdout }
+  })
+}
+
+// A resin that cures at one rate whatever its temperature, with steps of a minute and one slice.
+fn coarse_skin(heat_j_per_g: F64, max_minutes: Size) -> Job {
+  var given = panel_job()
+  given.resin = Resin {
+    ..given.resin,
+    heat_j_per_g,
+    a1_per_s: 0.005,
+    e1_kj_per_mol: 0.0,
+    a2_per_s: 0.0,
+    n: 1.0,
+  }
+
+  heater = Heater {
+    max_c: 40,
+    max_ramp_c_per_hour: 600,
+    max_heating_w_per_m2: 1e5,
+    max_cooling_w_per_m2: 1e5,
+  }
+
+  given.zones = [Zone { ..glass_panel("skin", 12.0, 1000.0), heater }]
+  given.search = Search {
+    max_minutes,
+    max_holds: 1,
+    temperature_step_c: 10,
+    ramp_speeds: 1,
+    steps_per_minute: 1,
+    max_slice_mm: 40.0,
+  }
+
+  given
+}
+
+// The finer run's cure is 70.57%.
+test "a finer cure that's less than a point short gets no warning" with scenarios {
+  given = Job { ..coarse_skin(431.4, 8), min_cure_percent: 71.0 }
+  stdout = """
+    Zone skin: 4 min
+      2 of 2 schedules pass, 0 overheat, 0 stay soft
+
+      minute  heater
+      0       ramp to 30 °C in 1 min
+      1       hold 3 min
+
+      layer  thickness  peak      cure at 4 min
+      glass  12 mm      30.68 °C  72.75%
+
+    Open the mold after 4 min.
+
+    """
+  with_tool(() => { expect run_job(given) == CommandResult { stdout } })
+}
+
+test "a plan that ends at max_minutes can get both warnings from one finer run" with scenarios {
+  given = Job { ..coarse_skin(432.1, 5), limit_c: 57, min_cure_percent: 80.0 }
+  stdout = """
+    Zone skin: 5 min
+      2 of 2 schedules pass, 0 overheat, 0 stay soft
+
+      minute  heater
+      0       ramp to 30 °C in 1 min
+      1       hold 4 min
+
+      layer  thickness  peak      cure at 5 min
+      glass  12 mm      30.69 °C  80.31%
+
+    Open the mold after 5 min.
+    Warning: zone skin peaks at 58.1 °C with finer steps and slices.
+    Warning: zone skin is only 78.3% cured with finer steps and slices.
+    Raise steps_per_minute, lower max_slice_mm, and plan again.
+
+    """
+  with_tool(() => {
+    expect run_job(given, "--plain") == CommandResult { exit_code: 4, stdout }
   })
 }
 
