@@ -2,31 +2,16 @@
 # Runs the built program, $PROGRAM, on the example's root with a cure target of 50%. It has so much heat
 # left to give that it still needs the mold's cooling after it has cured.
 set -eu
+. "$(dirname "$0")/example_zone"
 
-cat > job.json <<'END'
-{
-  "room_c": 25,
-  "limit_c": 100,
-  "min_cure_percent": 50,
-  "resin": { "heat_j_per_g": 430.7, "a1_per_s": 20000.0, "e1_kj_per_mol": 53, "a2_per_s": 120000.0, "e2_kj_per_mol": 54, "m": 0.8, "n": 1.4 },
-  "materials": {
-    "gelcoat": { "conductivity_w_per_m_k": 0.2, "density_kg_per_m3": 1200, "specific_heat_j_per_kg_k": 1400, "resin_mass_percent": 0 },
-    "glass": { "conductivity_w_per_m_k": 0.35, "density_kg_per_m3": 1900, "specific_heat_j_per_kg_k": 1100, "resin_mass_percent": 28 }
-  },
-  "zones": [
-    {
-      "name": "root",
-      "layers": [
-        { "material": "gelcoat", "thickness_mm": 0.6 },
-        { "material": "glass", "thickness_mm": 60 }
-      ],
-      "heater": { "max_c": 95, "max_ramp_c_per_hour": 60, "max_heating_w_per_m2": 1500, "max_cooling_w_per_m2": 800 },
-      "top_loss_w_per_m2_k": 10
-    }
-  ],
-  "search": { "max_minutes": 240 }
-}
-END
+example_zone root | sed 's/"min_cure_percent": 95/"min_cure_percent": 50/' > example.json
+"$PROGRAM" example.json > plan
+grep -Fx 'Open the mold after 194 min (3 h 14 min).' plan  # README.md quotes this.
+
+# The owner gave this plan for a heat of 430.7, so that's kept in place of the example's 430.
+example_zone root '"search": { "max_minutes": 240 }' |
+  sed -e 's/"min_cure_percent": 95/"min_cure_percent": 50/' \
+    -e 's/"heat_j_per_g": 430/"heat_j_per_g": 430.7/' > job.json
 
 "$PROGRAM" job.json > plan
 diff - plan <<'END'
