@@ -1,11 +1,8 @@
-// When the mold opens.
-//
-// A zone without its mold gets no cooling, just as one whose heater is off, so the same minutes are
-// safe for both.
+// When the mold opens, which is as soon as every zone has cured and is safe without it.
 import parallel
 import ./job { Job, Zone }
+import ./safe_minute { first_safe_in_all, is_safe_in_all }
 import ./search { Summary, slowest_minutes }
-import ./switch_off { first_safe_in_all, is_safe_in_all }
 import ./verdict { trials_of }
 
 // Every zone's schedule is over by this minute, and none would scorch if the mold opened then.
@@ -14,11 +11,11 @@ spec fn may_open(job: Job, summaries: [Summary], minute: Size) -> Bool {
     summaries.get(i) is some(summary)
       and summary.shortest is some(chosen)
       and chosen.pass.minutes <= minute
-      and (minute >= job.search.max_minutes or is_safe(job, zone, summary, minute))
+      and (minute >= job.search.max_minutes or is_zone_safe(job, zone, summary, minute))
   }
 }
 
-spec fn is_safe(job: Job, zone: Zone, summary: Summary, minute: Size) -> Bool {
+spec fn is_zone_safe(job: Job, zone: Zone, summary: Summary, minute: Size) -> Bool {
   summary.shortest is some(chosen) and is_safe_in_all(trials_of(job, zone), chosen.schedule, minute)
 }
 
@@ -36,8 +33,10 @@ pub fn first_minute(job: Job, summaries: [Summary]) -> Size? {
   var minute = try slowest_minutes(summaries)
   while minute < job.search.max_minutes {
     proposed = minute
-    firsts =
-      parallel.filled_by(summaries.size, i => first_safe(job, job.zones[i], summaries[i], proposed))
+    firsts = parallel.filled_by(
+      summaries.size,
+      i => first_safe_for_zone(job, job.zones[i], summaries[i], proposed),
+    )
     minute = firsts.max() else panic("a job has a zone")
     if minute == proposed { break }
   }
@@ -46,10 +45,10 @@ pub fn first_minute(job: Job, summaries: [Summary]) -> Size? {
 }
 
 // Returns the first minute from `start` on at which this zone is safe, or else max_minutes.
-fn first_safe(job: Job, zone: Zone, summary: Summary, start: Size) -> Size {
+fn first_safe_for_zone(job: Job, zone: Zone, summary: Summary, start: Size) -> Size {
   claim start <= result <= job.search.max_minutes
-  claim if result < job.search.max_minutes { is_safe(job, zone, summary, result) }
-  claim every minute in start..result { not is_safe(job, zone, summary, minute) }
+  claim if result < job.search.max_minutes { is_zone_safe(job, zone, summary, result) }
+  claim every minute in start..result { not is_zone_safe(job, zone, summary, minute) }
 
   chosen = summary.shortest else panic("every zone has a schedule")
   first_safe_in_all(trials_of(job, zone), chosen.schedule, start, job.search.max_minutes)
