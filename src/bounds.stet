@@ -15,7 +15,7 @@ import ./flow {
   all_in_order, blend_rises_with_its_start, flow_keeps_order, flowed, in_order, is_exact,
   lowest_exact_k, swept_down,
 }
-import ./job { Job, Zone }
+import ./job { Setup }
 import ./laminate { Laminate, Point, Swing, blend, max_swing_k, slice_layers }
 import ./lanes {
   Lane, PointRows, Row, WideRow, higher, is_step, lane_count, lower, row, warmed_lane, wide_row,
@@ -49,7 +49,8 @@ pub type Balance { links: List<Link>, max_heating: F64, max_cooling: F64 }
 
 pub type Bounds { links: [Link], max_heating: F64, max_cooling: F64, rows: List<BoundRows> }
 
-pub fn Balance.new(job: Job, zone: Zone, steps_per_minute: Size) -> Balance {
+pub fn Balance.new(setup: Setup, steps_per_minute: Size) -> Balance {
+  Setup { job, zone, .. } = setup
   step_seconds = 60.0 / F64(steps_per_minute)
   (lumps, _) = slice_layers(job, zone)
 

@@ -1,4 +1,4 @@
-import ./job { Heater, Search, Variant, nominal }
+import ./job { Heater, Job, Search, Variant, Zone, nominal }
 import ./lanes { Lanes }
 import ./samples { any_job, any_root_job, any_variant, blade, start_ramps, strong_heater }
 import ./verdict { Trial }
@@ -6,9 +6,9 @@ import ./verdict { Trial }
 // Finds bounds at every minute, and checks each against all that comes after it. Returns the lowest
 // ceiling of each lane, less its last setpoint.
 fn check_bounds(job: Job, zone: Zone, variant: Variant = nominal) -> Row {
-  laminate = Trial.of_variant(job, zone, variant).full_step
-  (varied_job, varied_zone) = variant.apply(job, zone)
-  balance = Balance(varied_job, varied_zone, job.search.steps_per_minute)
+  setup = Setup(job, zone, variant)
+  laminate = Trial(setup).full_step
+  balance = Balance(setup, job.search.steps_per_minute)
   var lanes = Lanes(laminate), bounds = Bounds(balance)
   last_k = start_ramps(job, zone, edit lanes)
 

@@ -1,5 +1,5 @@
 import sim
-import ./job { Heater, Resin, Search, Variant }
+import ./job { Heater, Resin, Search, Setup, Variant }
 import ./laminate { to_celsius }
 import ./opening { first_minute }
 import ./plain
@@ -141,7 +141,7 @@ test "the findings are those of judging each candidate alone, whatever the batch
   zone = job.zones[1]
   var expected = Findings {}
   for schedule in all_candidates(job, zone.heater) {
-    outcome = plain.judge(Trial(job, zone), schedule)
+    outcome = plain.judge(Trial(Setup(job, zone)), schedule)
     if outcome is :passes(pass) { expected.passing.push(Passing { schedule, pass }) }
     expected.overheated += Int(outcome == :overheats)
     expected.stayed_soft += Int(outcome == :stays_soft)

@@ -3,7 +3,7 @@ import masks
 import ./bounds { Balance, Bounds }
 import ./doses { Doses, Need }
 import ./flow { lowest_exact_k }
-import ./job { Job, Zone }
+import ./job { Setup }
 import ./laminate { Laminate, to_kelvin }
 import ./lanes { Lane, Lanes, PointRows, Row, higher, lane_count, lower, row }
 import ./verdict { Limits }
@@ -28,10 +28,10 @@ pub data Forecast {
 
 pub type Forecaster { pub readonly balance: Balance, doses: Doses }
 
-pub fn Forecaster.new(job: Job, zone: Zone, laminate: Laminate, limits: Limits) -> Forecaster {
-  hottest_k = to_kelvin(F32(min(job.limit_c, zone.heater.max_c + most_overshoot_k)))
+pub fn Forecaster.new(setup: Setup, laminate: Laminate, limits: Limits) -> Forecaster {
+  hottest_k = to_kelvin(F32(min(setup.job.limit_c, setup.zone.heater.max_c + most_overshoot_k)))
   Forecaster {
-    balance: Balance(job, zone, laminate.steps_per_minute),
+    balance: Balance(setup, laminate.steps_per_minute),
     doses: Doses(laminate.reaction, limits.min_cure, F32(lowest_exact_k(laminate)), hottest_k),
   }
 }

@@ -1,4 +1,4 @@
-import ./job { Search, Variant, nominal }
+import ./job { Job, Search, Variant, Zone, nominal }
 import ./samples { any_root_job, any_slow_job, any_variant, blade, start_ramps }
 import ./verdict { Trial }
 
@@ -8,9 +8,9 @@ data Sure { stays_cool: u32 = 0, fails_somehow: u32 = 0, passes: u32 = 0 }
 // Forecasts at every minute, and holds each forecast against what then happens. Returns what was
 // sure by half time.
 fn check_forecasts(job: Job, zone: Zone, variant: Variant = nominal) -> Sure {
-  Trial { limits, full_step, .. } = Trial.of_variant(job, zone, variant)
-  (varied_job, varied_zone) = variant.apply(job, zone)
-  forecaster = Forecaster(varied_job, varied_zone, full_step, limits)
+  setup = Setup(job, zone, variant)
+  Trial { limits, full_step, .. } = Trial(setup)
+  forecaster = Forecaster(setup, full_step, limits)
   aim = Aim { last_minute: limits.max_minutes, is_listing: false }
   var lanes = Lanes(full_step), bounds = Bounds(forecaster.balance)
   last_k = start_ramps(job, zone, edit lanes)

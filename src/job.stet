@@ -190,30 +190,46 @@ pub fn Job.can_simulate(self, zone: Zone) -> Bool {
   zone.layers.all(layer => @materials.has(layer.material))
 }
 
-// Returns the job and one of its zones with this variant's numbers. They're for simulating that
-// zone, and not for choosing its schedules, which start from the room of the job as it's written.
-pub fn Variant.apply(self, job: Job, zone: Zone) -> (Job, Zone) {
-  claim if identical(self, nominal) { identical(result, (job, zone)) }
+// A zone as it's simulated, in nominal or in one variant. The job and the zone have the variant's
+// numbers, so they aren't for choosing schedules.
+pub type Setup {
+  pub readonly job: Job,
+  pub readonly zone: Zone,
+
+  // Every variant gets the same timetable, which starts at the room of the job as it's written.
+  pub readonly first_setpoint_c: Celsius,
+}
+
+pub fn Setup.new(job: Job, zone: Zone, variant: Variant = nominal) -> Setup {
+  claim result.first_setpoint_c == job.room_c
+  claim if identical(variant, nominal) { identical((result.job, result.zone), (job, zone)) }
 
   // A variant changes just what it names.
-  claim identical(result.0, Job {
+  claim identical(result.job, Job {
     ..job,
-    room_c: @room_c else job.room_c,
+    room_c: variant.room_c else job.room_c,
     resin: Resin {
       ..job.resin,
-      heat_j_per_g: scaled(job.resin.heat_j_per_g, @heat_percent),
-      a1_per_s: scaled(job.resin.a1_per_s, @speed_percent),
-      a2_per_s: scaled(job.resin.a2_per_s, @speed_percent),
+      heat_j_per_g: scaled(job.resin.heat_j_per_g, variant.heat_percent),
+      a1_per_s: scaled(job.resin.a1_per_s, variant.speed_percent),
+      a2_per_s: scaled(job.resin.a2_per_s, variant.speed_percent),
     },
   })
 
-  claim identical(result.1, Zone { ..zone, layers: result.1.layers })
-  claim result.1.layers.size == zone.layers.size and every i, layer in zone.layers {
-    result.1.layers[i].material == layer.material
-      and identical(result.1.layers[i].thickness_mm, scaled(layer.thickness_mm, @thickness_percent))
+  claim identical(result.zone, Zone { ..zone, layers: result.zone.layers })
+  claim result.zone.layers.size == zone.layers.size and every i, layer in zone.layers {
+    result.zone.layers[i].material == layer.material
+      and identical(
+        result.zone.layers[i].thickness_mm,
+        scaled(layer.thickness_mm, variant.thickness_percent),
+      )
   }
 
-  (@change_job(job), @change_zone(zone)) catch _ { panic("parse checks every variant's numbers") }
+  (varied_job, varied_zone) = (variant.change_job(job), variant.change_zone(zone)) catch _ {
+    panic("parse checks every variant's numbers")
+  }
+
+  Setup { job: varied_job, zone: varied_zone, first_setpoint_c: job.room_c }
 }
 
 // This leaves the zones as they are.

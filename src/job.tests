@@ -175,7 +175,8 @@ test "a variant is the job as it would be written with its numbers" {
   }
 
   job = parse(blade_bytes)
-  (varied, spar) = variant.apply(job, job.zones[1])
+  Setup { job: varied, zone: spar, first_setpoint_c } = Setup(job, job.zones[1], variant)
+  expect first_setpoint_c == 25
   expect (varied.room_c, varied.resin) == (expected.room_c, expected.resin)
   expect spar.layers.map(layer => layer.thickness_mm) == [0.66, 2.2, 33.0, 2.2]
 }

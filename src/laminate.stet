@@ -9,7 +9,7 @@
 // Temperatures are stepped in 64-bit floats, since a thick layer can move by less than a 32-bit
 // one's last place in a step. The reaction's rate and the peaks take them rounded to 32 bits.
 import ./job {
-  Celsius, Heater, Job, Layer, RampRate, Variant, Zone, max_steps_per_minute, most_minutes,
+  Celsius, Heater, Job, Layer, RampRate, Setup, Zone, max_steps_per_minute, most_minutes,
 }
 import ./reaction { Reaction }
 
@@ -59,7 +59,7 @@ pub data Laminate {
   max_cooling_k: Swing,
 
   // The heater's fastest ramp, if the room is colder than the timetable's first setpoint.
-  warm_up_c_per_hour: RampRate? = none,
+  warm_up_c_per_hour: RampRate?,
 } where points.size > 0, 223.0 <= coldest_k <= room_k <= 1274.0
 
 // A point's properties for each square meter of mold, in SI units.
@@ -96,23 +96,48 @@ spec fn are_cut(job: Job, zone: Zone, spans: [Span], parts: Int) -> Bool {
 }
 
 pub fn Laminate.new(
-  job: Job,
-  zone: Zone,
+  setup: Setup,
   steps_per_minute: StepCount,
   slice_parts: SliceParts = 1,
 ) -> Laminate {
   claim result.steps_per_minute == steps_per_minute
-  claim (F64(result.room_k) - (F64(job.room_c) + 273.15)).abs() <= 0.001
-  claim result.layers.size == zone.layers.size and are_stacked(result.layers, result.points.size)
-  claim are_cut(job, zone, result.layers, slice_parts)
+  claim (F64(result.room_k) - (F64(setup.job.room_c) + 273.15)).abs() <= 0.001
+  claim result.starts_at(setup.first_setpoint_c, setup.zone.heater)
+  claim result.layers.size == setup.zone.layers.size
+    and are_stacked(result.layers, result.points.size)
+  claim are_cut(setup.job, setup.zone, result.layers, slice_parts)
 
   // No layer's resin is left out of what has to cure.
   claim every i, point in result.points {
-    if touches_resin(job, zone, result.layers, i) { point.has_resin }
+    if touches_resin(setup.job, setup.zone, result.layers, i) { point.has_resin }
   }
 
+  Setup { job, zone, first_setpoint_c } = setup
   step_seconds = 60.0 / F64(steps_per_minute)
   (lumps, layers) = slice_layers(job, zone, slice_parts)
+  (points, mold_inertia) = factor(job, zone, lumps, step_seconds)
+
+  // A variant's room needn't be at the timetable's first setpoint. If it's colder, the mold has to
+  // warm up from there. If it's warmer, the heater may cool the mold below it, which the fast
+  // search's early stops have to know.
+  (room_k, first_k) = (to_kelvin(F32(job.room_c)), to_kelvin(F32(first_setpoint_c)))
+  Laminate {
+    points,
+    layers,
+    reaction: Reaction(job.resin, step_seconds),
+    steps_per_minute,
+    room_k,
+    coldest_k: min(room_k, first_k),
+    max_heating_k: zone.heater.max_heating_w_per_m2 * step_seconds / mold_inertia,
+    max_cooling_k: zone.heater.max_cooling_w_per_m2 * step_seconds / mold_inertia,
+    warm_up_c_per_hour: if room_k < first_k { zone.heater.max_ramp_c_per_hour } else { none },
+  }
+}
+
+// Factors one step's flow of heat. Returns a point for each lump, and the inertia of the mold's.
+fn factor(job: Job, zone: Zone, lumps: [Lump], step_seconds: F64) -> (List<Point>, F64) {
+  claim result.0.size == lumps.size
+    and every i, point in result.0 { point.has_resin == lumps[i].has_resin }
 
   // `above` is the heat that a point passes upward in a step, for each kelvin that it's hotter than
   // the blend of what's above it. With its own capacity, that makes its `inertia`.
@@ -134,36 +159,7 @@ pub fn Laminate.new(
   }
 
   points.reverse()
-  room_k = to_kelvin(F32(job.room_c))
-  Laminate {
-    points,
-    layers,
-    reaction: Reaction(job.resin, step_seconds),
-    steps_per_minute,
-    room_k,
-    coldest_k: room_k,
-    max_heating_k: zone.heater.max_heating_w_per_m2 * step_seconds / inertia,
-    max_cooling_k: zone.heater.max_cooling_w_per_m2 * step_seconds / inertia,
-  }
-}
-
-// A variant's room needn't be at the timetable's first setpoint. If it's colder, the mold has to
-// warm up from there. If it's warmer, the heater may cool the mold below it, which the fast
-// search's early stops have to know.
-pub fn Laminate.set_first_setpoint(edit self, celsius: Celsius, heater: Heater) {
-  claim (old self).differs_only_in_start(self) and @starts_at(celsius, heater)
-
-  first_k = to_kelvin(F32(celsius))
-  @coldest_k = min(@room_k, first_k)
-  @warm_up_c_per_hour = if @room_k < first_k { heater.max_ramp_c_per_hour } else { none }
-}
-
-pub spec fn Laminate.differs_only_in_start(self, other: Laminate) -> Bool {
-  identical(self, Laminate {
-    ..other,
-    coldest_k: @coldest_k,
-    warm_up_c_per_hour: @warm_up_c_per_hour,
-  })
+  (points, inertia)
 }
 
 // It's ready for a timetable that starts at this temperature, on this heater.
@@ -177,22 +173,28 @@ pub spec fn Laminate.starts_at(self, celsius: Celsius, heater: Heater) -> Bool {
     }
 }
 
-// The zone as the finer run of its chosen schedule simulates it, in nominal or a variant.
-pub fn Laminate.finer(job: Job, zone: Zone, variant: Variant) -> Laminate {
-  spec varied = variant.apply(job, zone)
-  claim result.steps_per_minute == 8 * job.search.steps_per_minute
-  claim result.layers.size == zone.layers.size and are_cut(varied.0, varied.1, result.layers, 4)
-  claim if Laminate(varied.0, varied.1, 8 * job.search.steps_per_minute, 4) returns own {
-    own.differs_only_in_start(result)
+// Where the timetable starts changes nothing else, so a variant's laminate is otherwise that of a
+// job that's written with its numbers.
+pub proof fn differs_only_in_start(
+  setup: Setup,
+  steps_per_minute: StepCount,
+  slice_parts: SliceParts,
+) {
+  claim if Laminate(setup, steps_per_minute, slice_parts) returns varied
+      and Laminate(Setup(setup.job, setup.zone), steps_per_minute, slice_parts) returns written {
+    identical(varied, Laminate {
+      ..written,
+      coldest_k: varied.coldest_k,
+      warm_up_c_per_hour: varied.warm_up_c_per_hour,
+    })
   }
+}
 
-  claim result.starts_at(job.room_c, zone.heater)
+// The zone as the finer run of its chosen schedule simulates it.
+pub fn Laminate.finer(setup: Setup) -> Laminate {
+  claim identical(result, Laminate(setup, 8 * setup.job.search.steps_per_minute, 4))
 
-  (varied_job, varied_zone) = variant.apply(job, zone)
-  steps_per_minute = finer_step_parts * job.search.steps_per_minute
-  var finer = Laminate(varied_job, varied_zone, steps_per_minute, finer_slice_parts)
-  finer.set_first_setpoint(job.room_c, zone.heater)
-  finer
+  Laminate(setup, finer_step_parts * setup.job.search.steps_per_minute, finer_slice_parts)
 }
 
 fn slice_count(job: Job, layer: Layer) -> Int {

@@ -1,4 +1,4 @@
-import ./job { Celsius, Heater, RampRate }
+import ./job { Celsius, Heater, RampRate, Setup }
 import ./samples { blade, strong_heater }
 import ./schedule { Schedule }
 
@@ -14,7 +14,7 @@ test "a lane's setpoints are its schedule's, to the last bit" (
   heater = Heater { ..strong_heater, max_c: 1000, max_ramp_c_per_hour: rate }
   schedule = Schedule(heater, min(a, b)).then(start, max(a, b), 1)
   job = blade()
-  laminate = Laminate(job, job.zones[2], 1)
+  laminate = Laminate(Setup(job, job.zones[2]), 1)
   var lanes = Lanes(laminate)
   minutes = schedule.last_hold_start() - start
   for elapsed in [0, 1, minutes / 3, minutes / 2, minutes - 1, minutes, minutes + 1, 100_000] {

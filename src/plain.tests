@@ -1,6 +1,6 @@
 import math { pi }
 import sim
-import ./job { Heater, Job, Layer, Material, Resin, Search, Variant, Zone, nominal }
+import ./job { Heater, Job, Layer, Material, Resin, Search, Setup, Variant, Zone }
 import ./laminate { to_celsius }
 import ./reference
 import ./samples { any_real_resin, any_root_job, any_variant, blade, on_root_heater, strong_heater }
@@ -23,7 +23,7 @@ fn without_reaction_heat() -> Job {
 
 fn simulate_hold(job: Job, zone: Zone, hold_c: Int, minutes: Int) -> List<PointState> {
   schedule = Schedule(zone.heater, job.room_c).then(0, hold_c, 1)
-  profile_after(Laminate(job, zone, 6), schedule, minutes).points
+  profile_after(Laminate(Setup(job, zone), 6), schedule, minutes).points
 }
 
 fn celsius_at(state: PointState) -> F64 { state.kelvin - 273.15 }
@@ -78,7 +78,7 @@ test "a very thin layer doesn't make the temperatures swing" {
 
 test "only the points that touch resin have to cure" {
   job = blade()
-  laminate = Laminate(job, job.zones[2], 6)
+  laminate = Laminate(Setup(job, job.zones[2]), 6)
   expect laminate.layers.map(span => (span.first, span.last)) == [(0, 1), (1, 2), (2, 4), (4, 5)]
   expect Profile(laminate).points.map(state => state.cure) == [1.0, 0.0, 0.0, 0.0, 0.0, 0.0]
 }
@@ -123,14 +123,14 @@ test "a root that warms for two days isn't called cured too soon" {
   heater = Heater { max_c: 127, max_ramp_c_per_hour: 60, max_heating_w_per_m2: 2000.0 }
   schedule = Schedule(heater, 26).then(0, 47, 1).then(2304, 87, 1)
   :passes(pass) =
-    judge(Trial(job, slab(100.0, heater, 10.0)), schedule) else panic("it should pass")
+    judge(Trial(Setup(job, slab(100.0, heater, 10.0))), schedule) else panic("it should pass")
   expect pass.minutes == 2638
 }
 
 test "the thickest layer can be cut into the thinnest slices" {
   job = Job { ..blade(), search: Search { max_slice_mm: 0.1 } }
-  expect Laminate(job, slab(1000.0, strong_heater), 1).points.size == 10_001
-  expect Laminate.finer(job, slab(1000.0, strong_heater), nominal).points.size == 40_001
+  expect Laminate(Setup(job, slab(1000.0, strong_heater)), 1).points.size == 10_001
+  expect Laminate.finer(Setup(job, slab(1000.0, strong_heater))).points.size == 40_001
 }
 
 test "each zone of the example behaves as the independent model says" {
@@ -144,7 +144,7 @@ test "each zone of the example behaves as the independent model says" {
       + 40.0 * ((minute - ramp - 120.0) / (2.0 * ramp)).clamp(0.0, 1.0)
   })
 
-  :passes(pass) = judge(Trial(job, zone), schedule) else panic("it should pass")
+  :passes(pass) = judge(Trial(Setup(job, zone)), schedule) else panic("it should pass")
   expect (F64(to_celsius(pass.peak_k)) - expected.peak_c).abs() < 0.5
   expect (F64(pass.minutes) - (expected.cured_minute else panic("it should cure"))).abs() < 1.5
 }
@@ -155,8 +155,8 @@ test "in a wait, the heater cools a thick root within its power, as the independ
   zone = slab(85.0, heater, 10.0)
   expected = reference.run(job, zone, 1.0, minute => 25.0 + (minute - 225.0).clamp(0.0, 60.0))
 
-  :passes(pass) =
-    judge(Trial(job, zone), Schedule(heater, 25).then(225, 85, 1)) else panic("it should pass")
+  :passes(pass) = judge(Trial(Setup(job, zone)), Schedule(heater, 25).then(225, 85, 1))
+    else panic("it should pass")
   expect (F64(to_celsius(pass.peak_k)) - expected.peak_c).abs() < 0.5
 
   // With the weakest cooling, its own heat cures it before the ramp ends.
@@ -165,7 +165,7 @@ test "in a wait, the heater cools a thick root within its power, as the independ
 }
 
 test "a heater is on up to the minute that it's switched off, and no longer" {
-  laminate = Laminate(without_reaction_heat(), slab(3.0, strong_heater, 10.0), 6)
+  laminate = Laminate(Setup(without_reaction_heat(), slab(3.0, strong_heater, 10.0)), 6)
   heated = Schedule(strong_heater, 25).then(0, 85, 1)
   switched = heated.switched_off(20)
   expect profile_after(laminate, switched, 20) == profile_after(laminate, heated, 20)
@@ -173,7 +173,7 @@ test "a heater is on up to the minute that it's switched off, and no longer" {
 }
 
 test "with its heater off, a thin slab cools through its top alone, as Newton's law says" {
-  laminate = Laminate(without_reaction_heat(), slab(1.0, strong_heater, 2.0), 60)
+  laminate = Laminate(Setup(without_reaction_heat(), slab(1.0, strong_heater, 2.0)), 60)
   schedule = Schedule(strong_heater, 25).then(0, 85, 1).switched_off(20)
   left = (-2.0 * 900.0 / (0.001 * density * specific_heat)).exp()
   for state in profile_after(laminate, schedule, 35).points {
@@ -190,14 +190,14 @@ test "with its heater off, a zone cures on and can heat itself, as the independe
   })
 
   schedule = Schedule(zone.heater, 25).then(0, 50, 1).switched_off(off_minute)
-  :passes(pass) = judge(Trial(job, zone), schedule) else panic("it should pass")
+  :passes(pass) = judge(Trial(Setup(job, zone)), schedule) else panic("it should pass")
   expect expected.peak_c > 70.0
   expect (F64(to_celsius(pass.peak_k)) - expected.peak_c).abs() < 0.5
   expect (F64(pass.minutes) - (expected.cured_minute else panic("it should cure"))).abs() < 1.5
 }
 
 fn judge_hold(job: Job, zone: Zone, hold_c: Int) -> Outcome {
-  judge(Trial(job, zone), Schedule(zone.heater, job.room_c).then(0, hold_c, 1))
+  judge(Trial(Setup(job, zone)), Schedule(zone.heater, job.room_c).then(0, hold_c, 1))
 }
 
 test "one hold can't suit the root: a hot one scorches it, and a cool one leaves it soft" {
@@ -221,7 +221,7 @@ test "a temperature that only reaches the limit isn't under it" {
 
 test "reaching the limit counts as overheating in a run that goes on afterwards" {
   job = Job { ..without_reaction_heat(), limit_c: each(90, 91), search: Search { max_minutes: 20 } }
-  trial = Trial(job, slab(1.0, strong_heater))
+  trial = Trial(Setup(job, slab(1.0, strong_heater)))
   schedule = Schedule(strong_heater, 25).then(0, 90, 1)
   expect extremes(trial.full_step, trial.limits, schedule, 20).overheated_peak_k
     == if job.limit_c == 90 { to_kelvin(90.0) } else { none }
@@ -237,7 +237,7 @@ test "under a blanket, the root scorches even at 35 °C, as the independent mode
 // Returns the outcome with one step a minute, and then the verdict that includes the halved step.
 fn judge_coarsely(hold_c: Int, limit_c: Int, max_minutes: Int) -> (Outcome, Outcome) {
   job = Job { ..blade(), limit_c, search: Search { steps_per_minute: 1, max_minutes } }
-  trial = Trial(job, slab(20.0, strong_heater, 2.0))
+  trial = Trial(Setup(job, slab(20.0, strong_heater, 2.0)))
   schedule = Schedule(strong_heater, 25).then(0, hold_c, 1)
   (outcome(trial.full_step, trial.limits, schedule), judge(trial, schedule))
 }
@@ -257,7 +257,7 @@ test "the finest steps and slices that a job may ask for lose no heat to roundin
   schedule = Schedule(strong_heater, 25).then(0, 80, 1)
   peaks = [(20, 0.5), (60, 0.1)].map(((steps_per_minute, max_slice_mm)) => {
     search = Search { max_minutes: 30, steps_per_minute, max_slice_mm }
-    trial = Trial(Job { ..blade(), search }, zone)
+    trial = Trial(Setup(Job { ..blade(), search }, zone))
     profile_after(trial.half_step, schedule, 30).peak_k()
   })
 
@@ -285,7 +285,7 @@ test "at the ends of every range, temperatures stay finite and no colder than th
   if heater.max_c == job.room_c { return }  // Such a job is refused.
 
   schedule = Schedule(heater, job.room_c).then(0, heater.max_c, 1)
-  finer = profile_after(Laminate.finer(job, zone, nominal), schedule, 3).points
+  finer = profile_after(Laminate.finer(Setup(job, zone)), schedule, 3).points
   for state in simulate_hold(job, zone, heater.max_c, 3) + finer {
     expect state.kelvin.is_finite() and celsius_at(state) > -50.1
   }
@@ -300,7 +300,7 @@ test "in generated roots, each step balances every point's heat and keeps to the
   zone = job.zones[0]
   steps_per_minute = sim.one_of([1, 2, 6])
   step_s = 60.0 / F64(steps_per_minute)
-  laminate = Laminate(job, zone, steps_per_minute)
+  laminate = Laminate(Setup(job, zone), steps_per_minute)
   (nodes, conductances) = reference.slice(job, zone)
 
   var profile = Profile(laminate)
@@ -353,7 +353,7 @@ test "however little each step adds, a cure grows by the sum of its rates" (_: u
   resin = Resin { ..any_real_resin(), heat_j_per_g: 0.0 }
   job = Job { ..blade(), room_c: Sim.below(120) - 20, resin }
   steps_per_minute = sim.one_of([120, 1, 12, 40, 480])
-  laminate = Laminate(job, slab(1.0, strong_heater), steps_per_minute)
+  laminate = Laminate(Setup(job, slab(1.0, strong_heater)), steps_per_minute)
 
   var profile = Profile(laminate)
   start = F32(sim.one_of([0.999, 0.0, 0.3, 0.6, 0.95, 0.999_99]))
@@ -372,7 +372,7 @@ test "however little each step adds, a cure grows by the sum of its rates" (_: u
 fn expect_heat_kept(job: Job, steps_per_minute: Int, setpoint_c: Int) {
   zone = job.zones[0]
   step_s = 60.0 / F64(steps_per_minute)
-  laminate = Laminate(job, zone, steps_per_minute)
+  laminate = Laminate(Setup(job, zone), steps_per_minute)
   (nodes, conductances) = reference.slice(job, zone)
 
   // The heat that has flowed up out of each point, in joules for each square meter.
@@ -457,7 +457,7 @@ test "a colder room's setpoint climbs to the job's, and a warmer one's starts th
     min(25.0 + (minute - 90.0).clamp(0.0, 60.0), F64(room_c) + minute)
   })
 
-  trial = Trial.of_variant(job, zone, Variant { name: "hall", room_c })
+  trial = Trial(Setup(job, zone, Variant { name: "hall", room_c }))
   :passes(pass) = judge(trial, Schedule(heater, 25).then(90, 85, 1)) else panic("it should pass")
   expect (F64(to_celsius(pass.peak_k)) - expected.peak_c).abs() < 1.0
   expect (F64(pass.minutes) - (expected.cured_minute else panic("it should cure"))).abs() < 1.5
@@ -480,8 +480,8 @@ test "in any variant and any run, the mold climbs as its timetable asks, but nev
     .then(1 + Sim.below(20), 90, 1 + Sim.below(3))
 
   variant = any_variant(job)
-  trial = Trial.of_variant(job, zone, variant)
-  for laminate in [trial.full_step, trial.half_step, Laminate.finer(job, zone, variant)] {
+  trial = Trial(Setup(job, zone, variant))
+  for laminate in [trial.full_step, trial.half_step, Laminate.finer(Setup(job, zone, variant))] {
     var profile = Profile(laminate)
     for minute in 1..=90 {
       fastest_c = celsius_at(profile.points[0]) + F64(heater.max_ramp_c_per_hour) / 60.0
@@ -496,7 +496,7 @@ test "a heater that can warm a cold mold within one step isn't held back for a m
   (job, heater) = (blade(), Heater { ..strong_heater, max_ramp_c_per_hour: 6000 })
   zone = slab(3.0, heater)
   schedule = Schedule(heater, 25).then(5, 85, 1)
-  winter = Trial.of_variant(job, zone, Variant { name: "winter", room_c: 10 }).full_step
+  winter = Trial(Setup(job, zone, Variant { name: "winter", room_c: 10 })).full_step
   unlimited = Laminate { ..winter, warm_up_c_per_hour: none }
   expect profile_after(winter, schedule, 1) == profile_after(unlimited, schedule, 1)
 }

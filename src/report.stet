@@ -1,7 +1,7 @@
 // The text that the command prints.
 import parallel
 import unicode
-import ./job { Job, Variant, Zone, nominal }
+import ./job { Job, Setup, Variant, Zone, nominal }
 import ./laminate { Laminate, to_celsius }
 import ./listing { Listing, Ranked }
 import ./plain {
@@ -9,7 +9,7 @@ import ./plain {
 }
 import ./schedule { Schedule }
 import ./search { Passing, Summary }
-import ./verdict { Pass, Trial, trials_of }
+import ./verdict { Limits, Pass, Trial, trials_of }
 
 const lines_per_block = 1024
 const lines_per_text = 64
@@ -252,8 +252,8 @@ fn warnings_in(
   claim (result.peak is not none)
     == (summary.shortest is some(chosen)
       and not stays_cool(
-        Laminate.finer(job, zone, variant),
-        Trial(job, zone).limits,
+        Laminate.finer(Setup(job, zone, variant)),
+        Limits(job),
         chosen.schedule,
         job.search.max_minutes,
       ))
@@ -262,15 +262,15 @@ fn warnings_in(
     == (summary.shortest is some(chosen)
       and is_soft(
         job,
-        Laminate.finer(job, zone, variant),
+        Laminate.finer(Setup(job, zone, variant)),
         chosen.schedule,
         opening_minute else chosen.pass.minutes,
       ))
 
   best = summary.shortest else return Warnings {}
-  finer = Laminate.finer(job, zone, variant)
+  finer = Laminate.finer(Setup(job, zone, variant))
   last_minute = opening_minute else best.pass.minutes
-  found = extremes(finer, Trial(job, zone).limits, best.schedule, last_minute)
+  found = extremes(finer, Limits(job), best.schedule, last_minute)
 
   row = if variant.name == nominal.name { "" } else { ", in variant {variant.name}" }
   (start, end) = ("Warning: zone {zone.name}", "with finer steps and slices{row}.\n")

@@ -129,7 +129,7 @@ test "each variant's row has its own values, and counts what passes down to it" 
     passed = plain_search(Job { ..job, variants: job.variants[..i] }, zone).passing.size
     var expected: List<Text> = [variant.name, passed.with_commas()]
     if summary.shortest is some(best) and opening is some(minutes) {
-      trial = Trial.of_variant(job, zone, variant)
+      trial = Trial(Setup(job, zone, variant))
       :passes(pass) = judge(trial, best.schedule) else panic("it should pass")
       var peak_k = F32(0), cure = F32(1)
       for laminate in [trial.full_step, trial.half_step] {

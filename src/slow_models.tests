@@ -1,6 +1,6 @@
 // Slow, plain answers for when the mold opens and what's warned of, to hold the command against.
 // Keep them apart from the code that they check, or one slip would change both.
-import ./job { Job, Layer, Variant, Zone, nominal }
+import ./job { Job, Layer, Setup, Variant, Zone, nominal }
 import ./laminate { Laminate }
 import ./plain { judge_in_all, profile_after }
 import ./schedule { Schedule }
@@ -31,9 +31,9 @@ pub fn slowest_and_opening(given: Job) -> (Size, Size)? {
 // The laminate of a finer run. Each quarter of a slice is a layer of its own here, so that this
 // doesn't rely on how the program cuts them.
 pub fn finer_laminate(given: Job, zone: Zone, variant: Variant) -> Laminate {
-  (varied, varied_zone) = variant.apply(given, zone)
+  varied = Setup(given, zone, variant)
   var layers = List<Layer>()
-  for layer in varied_zone.layers {
+  for layer in varied.zone.layers {
     var slices = 1
     while layer.thickness_mm / F64(slices) > given.search.max_slice_mm { slices += 1 }
     layers.grow_by(4 * slices, Layer {
@@ -42,8 +42,9 @@ pub fn finer_laminate(given: Job, zone: Zone, variant: Variant) -> Laminate {
     })
   }
 
-  var finer = Laminate(varied, Zone { ..zone, layers }, 8 * given.search.steps_per_minute)
-  if varied.room_c < given.room_c { finer.warm_up_c_per_hour = zone.heater.max_ramp_c_per_hour }
+  var finer =
+    Laminate(Setup(varied.job, Zone { ..zone, layers }), 8 * given.search.steps_per_minute)
+  if varied.job.room_c < given.room_c { finer.warm_up_c_per_hour = zone.heater.max_ramp_c_per_hour }
   finer
 }
 

@@ -8,7 +8,7 @@ import ./batch { Batch, Failure }
 import ./bounds { Bounds }
 import ./family { Branch, Family, Node }
 import ./forecast { Aim, Forecaster }
-import ./job { Job, Variant, Zone }
+import ./job { Job, Setup, Zone }
 import ./laminate { Laminate, to_kelvin }
 import ./lanes { Lane, Lanes, Row, lane_count }
 import ./plain
@@ -46,27 +46,22 @@ pub fn Simulator.new(job: Job, zone: Zone) -> Simulator {
       and identical(result.family.heater, zone.heater)
   }
 
-  (variants, trials) = (job.nominal_and_variants(), trials_of(job, zone))
   Simulator {
     limits: Limits(job),
     family: Frozen.of(Family(job, zone.heater)),
-    models: List.filled_by(trials.size, i => Models(job, zone, variants[i], trials[i])),
+    models: job.nominal_and_variants().map(variant => Models(Setup(job, zone, variant))),
   }
 }
 
-fn Models.new(job: Job, zone: Zone, variant: Variant, take trial: Trial) -> Models {
-  claim identical(result.trial(old trial.limits), old trial)
+fn Models.new(setup: Setup) -> Models {
+  claim identical(result.trial(Limits(setup.job)), Trial(setup))
 
-  Trial { limits, full_step, half_step } = take trial
-  (varied_job, varied_zone) = variant.apply(job, zone)
-  Models {
-    full_step: Model(varied_job, varied_zone, limits, full_step),
-    half_step: Model(varied_job, varied_zone, limits, half_step),
-  }
+  Trial { limits, full_step, half_step } = Trial(setup)
+  Models { full_step: Model(setup, limits, full_step), half_step: Model(setup, limits, half_step) }
 }
 
-fn Model.new(job: Job, zone: Zone, limits: Limits, take laminate: Laminate) -> Model {
-  Model { forecaster: Forecaster(job, zone, laminate, limits), laminate }
+fn Model.new(setup: Setup, limits: Limits, take laminate: Laminate) -> Model {
+  Model { forecaster: Forecaster(setup, laminate, limits), laminate }
 }
 
 pub fn Simulator.trial_count(self) -> Size { @models.size }

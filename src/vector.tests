@@ -41,7 +41,7 @@ test "lanes that are reused give the plain outcomes, in each zone of the example
   job = Job { ..blade(), search: coarse_search }
   zone = job.zones[each(0..3)]
   size = all_candidates(job, zone.heater).size
-  found = compare(job, zone, Trial(job, zone), 0, size)
+  found = compare(job, zone, Trial(Setup(job, zone)), 0, size)
   expect size > 2 * lane_count
   expect found.stayed_soft > 0 and found.passes.size > 0
 }
@@ -54,7 +54,7 @@ test "a batch that doesn't fill the lanes, or just does, gives the plain outcome
   }
 
   size = each(1, lane_count - 1, lane_count, lane_count + 1)
-  _ = compare(job, job.zones[1], Trial(job, job.zones[1]), 0, size)
+  _ = compare(job, job.zones[1], Trial(Setup(job, job.zones[1])), 0, size)
 }
 
 test "generated jobs give the plain outcomes, whole and in any part" (extra_layers: u8) {
@@ -63,9 +63,9 @@ test "generated jobs give the plain outcomes, whole and in any part" (extra_laye
   size = all_candidates(job, zone.heater).size
   if size == 0 { return }
 
-  _ = compare(job, zone, Trial(job, zone), 0, size)
+  _ = compare(job, zone, Trial(Setup(job, zone)), 0, size)
   first_rank = Sim.below(size)
-  _ = compare(job, zone, Trial(job, zone), first_rank, 1 + Sim.below(size - first_rank))
+  _ = compare(job, zone, Trial(Setup(job, zone)), first_rank, 1 + Sim.below(size - first_rank))
 }
 
 // Leaves gaps in a zone's schedules, counts the rest, and lists those that end by a deadline.
@@ -218,7 +218,7 @@ test "a slow variant puts off the soonest end, and a fast one doesn't bring it f
 
 test "a temperature that isn't a number counts as overheating" {
   job = Job { ..blade(), search: coarse_search }
-  var trial = Trial(job, job.zones[2])
+  var trial = Trial(Setup(job, job.zones[2]))
   expect compare(job, job.zones[2], trial, 0, 1).passes.size == 1
   trial.half_step.points[1].full_cure_rise_k = F64.nan()
   expect compare(job, job.zones[2], trial, 0, 1) == Judged { overheated: 1 }

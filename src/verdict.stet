@@ -1,11 +1,16 @@
 // What it takes for a schedule to pass.
-import ./job { Job, Minutes, Variant, Zone }
+import ./job { Job, Minutes, Setup, Zone }
 import ./laminate { Laminate, to_kelvin }
 import ./schedule { Schedule }
 
 pub data Limits { limit_k: F32, min_cure: F32, max_minutes: Minutes }
 
 pub fn Limits.new(job: Job) -> Limits {
+  // The limits are the job's, but for rounding to 32-bit floats.
+  claim (F64(result.limit_k) - (F64(job.limit_c) + 273.15)).abs() <= 0.001
+  claim (100.0 * F64(result.min_cure) - job.min_cure_percent).abs() <= 0.000_01
+  claim result.max_minutes == job.search.max_minutes
+
   Limits {
     limit_k: to_kelvin(F32(job.limit_c)),
     min_cure: F32(job.min_cure_percent / 100.0),
@@ -13,52 +18,36 @@ pub fn Limits.new(job: Job) -> Limits {
   }
 }
 
-// One zone, ready to be simulated with the job's time step and with half of it.
+// A setup, ready to be simulated with the job's time step and with half of it.
 pub data Trial { limits: Limits, full_step: Laminate, half_step: Laminate }
 
-pub fn Trial.new(job: Job, zone: Zone) -> Trial {
-  claim result.full_step.steps_per_minute == job.search.steps_per_minute
-  claim result.half_step.steps_per_minute == 2 * job.search.steps_per_minute
+pub fn Trial.new(setup: Setup) -> Trial {
+  claim identical(result.full_step, Laminate(setup, setup.job.search.steps_per_minute))
+  claim identical(result.half_step, Laminate(setup, 2 * setup.job.search.steps_per_minute))
+  claim identical(result.limits, Limits(setup.job))
 
-  // The limits are the job's, but for rounding to 32-bit floats.
-  claim (F64(result.limits.limit_k) - (F64(job.limit_c) + 273.15)).abs() <= 0.001
-  claim (100.0 * F64(result.limits.min_cure) - job.min_cure_percent).abs() <= 0.000_01
-  claim result.limits.max_minutes == job.search.max_minutes
-
+  steps_per_minute = setup.job.search.steps_per_minute
   Trial {
-    limits: Limits(job),
-    full_step: Laminate(job, zone, job.search.steps_per_minute),
-    half_step: Laminate(job, zone, 2 * job.search.steps_per_minute),
+    limits: Limits(setup.job),
+    full_step: Laminate(setup, steps_per_minute),
+    half_step: Laminate(setup, 2 * steps_per_minute),
   }
-}
-
-pub fn Trial.of_variant(job: Job, zone: Zone, variant: Variant) -> Trial {
-  // It's the trial of a job with the variant's numbers, but for the first setpoint.
-  claim if Trial(variant.apply(job, zone).0, variant.apply(job, zone).1) returns own {
-    own.full_step.differs_only_in_start(result.full_step)
-      and own.half_step.differs_only_in_start(result.half_step)
-  }
-
-  claim result.full_step.starts_at(job.room_c, zone.heater)
-  claim result.half_step.starts_at(job.room_c, zone.heater)
-  claim identical(result.limits, Limits(job))
-
-  (varied_job, varied_zone) = variant.apply(job, zone)
-  var trial = Trial(varied_job, varied_zone)
-  trial.full_step.set_first_setpoint(job.room_c, zone.heater)
-  trial.half_step.set_first_setpoint(job.room_c, zone.heater)
-  trial
 }
 
 // A zone's trials in nominal and in each variant, in that order.
 pub fn trials_of(job: Job, zone: Zone) -> List<Trial> {
   claim result.size == 1 + job.variants.size
   claim every trial in result { identical(trial.limits, Limits(job)) }
-  claim every i, variant in job.nominal_and_variants() {
-    identical(result[i], Trial.of_variant(job, zone, variant))
+  claim every trial in result {
+    trial.full_step.starts_at(job.room_c, zone.heater)
+      and trial.half_step.starts_at(job.room_c, zone.heater)
   }
 
-  job.nominal_and_variants().map(variant => Trial.of_variant(job, zone, variant))
+  claim every i, variant in job.nominal_and_variants() {
+    identical(result[i], Trial(Setup(job, zone, variant)))
+  }
+
+  job.nominal_and_variants().map(variant => Trial(Setup(job, zone, variant)))
 }
 
 // A simulation always goes on to max_minutes unless it overheats, since the zone may have to wait
