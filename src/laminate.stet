@@ -41,12 +41,9 @@ pub fn Point.start_cure(self) -> F32 {
 // The points on a layer's two faces. Neighboring layers share the one between them.
 pub data Span { first: Size, last: Size }
 
-// The finer run cuts each of the job's steps, and each of its slices, into this many equal parts.
-const finer_step_parts = 8
-const finer_slice_parts = 4
-
-type StepCount = Int where 1 <= it <= finer_step_parts * max_steps_per_minute
-type SliceParts = Int where 1 <= it <= finer_slice_parts
+// The finer run has the most of both.
+type StepCount = Int where 1 <= it <= 8 * max_steps_per_minute
+type SliceParts = Int where 1 <= it <= 4
 
 pub data Laminate {
   points: List<Point>,
@@ -188,13 +185,6 @@ pub proof fn differs_only_in_start(
       warm_up_c_per_hour: varied.warm_up_c_per_hour,
     })
   }
-}
-
-// The zone as the finer run of its chosen schedule simulates it.
-pub fn Laminate.finer(setup: Setup) -> Laminate {
-  claim identical(result, Laminate(setup, 8 * setup.job.search.steps_per_minute, 4))
-
-  Laminate(setup, finer_step_parts * setup.job.search.steps_per_minute, finer_slice_parts)
 }
 
 fn slice_count(job: Job, layer: Layer) -> Int {

@@ -5,6 +5,7 @@ import parallel
 import system
 import ./family { TooManySchedules }
 import ./fast_search
+import ./finer_run
 import ./job { InvalidJob, Job, Zone }
 import ./listing { Listing }
 import ./opening
@@ -64,11 +65,13 @@ fn plan(given: Job, options: Options) -> u8 {
   })
 
   warnings = parallel
-    .filled_by(
-      found.size,
-      i => report.zone_warnings(given, given.zones[i], planned[i], opening_minute),
-    )
-    .flat_map(rows => rows.flat_map(row => row.lines()))
+    .filled_by(found.size, i => {
+      best = planned[i].shortest else return ""
+      zone = given.zones[i]
+      finer = finer_run.warnings(given, zone, best.schedule, opening_minute else best.pass.minutes)
+      report.warning_lines(given, zone, finer)
+    })
+    .join("")
 
   io.with_stdout(print => {
     for i, (summary, passes) in found {
@@ -85,7 +88,7 @@ fn plan(given: Job, options: Options) -> u8 {
 
     print(report.opening_line(opening_minute))
     if opening_minute != search.slowest_minutes(summaries) { print(report.late_opening_line) }
-    for warning in warnings { print(warning) }
+    print(warnings)
     if not warnings.is_empty() { print(report.advice_line) }
   })
 

@@ -130,15 +130,15 @@ pub fn Profile.stayed_cool(self, limits: Limits) -> Bool {
   @points.all(state => state.peak_k < limits.limit_k)
 }
 
-fn Profile.peak_k(self) -> F32 {
+pub fn Profile.peak_k(self) -> F32 {
   @points.map(state => state.peak_k).max() else panic("a laminate has points")
 }
 
-spec fn Profile.is_softest(self, cure: F32) -> Bool {
+pub spec fn Profile.is_softest(self, cure: F32) -> Bool {
   (any state in @points { state.cure == cure }) and every state in @points { cure <= state.cure }
 }
 
-fn Profile.least_cure(self) -> F32 {
+pub fn Profile.least_cure(self) -> F32 {
   claim @is_softest(result)
 
   @points.map(state => state.cure).min() else panic("a laminate has points")
@@ -223,42 +223,6 @@ pub fn profile_at_opening(
   }
 
   if profile.is_cured(limits) { profile } else { none }
-}
-
-// The highest temperature up to max_minutes, if it reaches the limit, and the softest point's cure
-// as the mold opens.
-pub data Extremes { overheated_peak_k: F32?, least_cure: F32 }
-
-// Unlike `outcome`, this goes on after overheating.
-pub fn extremes(
-  laminate: Laminate,
-  limits: Limits,
-  schedule: Schedule,
-  opening_minute: Size,
-) -> Extremes {
-  require opening_minute <= limits.max_minutes
-  spec end = limits.max_minutes
-  claim (result.overheated_peak_k is none) == stays_cool(laminate, limits, schedule, end)
-  claim if result.overheated_peak_k is some(peak_k) {
-    not peak_k < limits.limit_k and identical(peak_k, profile_at(laminate, schedule, end).peak_k())
-  }
-
-  claim profile_at(laminate, schedule, opening_minute).is_softest(result.least_cure)
-
-  var profile = Profile(laminate)
-  var least_cure = profile.least_cure()
-  for done in 0..limits.max_minutes {
-    invariant if opening_minute <= done {
-      profile_at(laminate, schedule, opening_minute).is_softest(least_cure)
-    }
-
-    profile = profile.advanced(laminate, schedule, done + 1)
-    prove identical(profile, profile_at(laminate, schedule, done + 1))
-    if done + 1 == opening_minute { least_cure = profile.least_cure() }
-  }
-
-  overheated_peak_k = if profile.stayed_cool(limits) { none } else { profile.peak_k() }
-  Extremes { overheated_peak_k, least_cure }
 }
 
 pub fn judge(trial: Trial, schedule: Schedule) -> Outcome {

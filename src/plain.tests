@@ -1,5 +1,6 @@
 import math { pi }
 import sim
+import ./finer_run { finer_laminate }
 import ./job { Heater, Job, Layer, Material, Resin, Search, Setup, Variant, Zone }
 import ./laminate { to_celsius }
 import ./reference
@@ -130,7 +131,7 @@ test "a root that warms for two days isn't called cured too soon" {
 test "the thickest layer can be cut into the thinnest slices" {
   job = Job { ..blade(), search: Search { max_slice_mm: 0.1 } }
   expect Laminate(Setup(job, slab(1000.0, strong_heater)), 1).points.size == 10_001
-  expect Laminate.finer(Setup(job, slab(1000.0, strong_heater))).points.size == 40_001
+  expect finer_laminate(Setup(job, slab(1000.0, strong_heater))).points.size == 40_001
 }
 
 test "each zone of the example behaves as the independent model says" {
@@ -219,14 +220,6 @@ test "a temperature that only reaches the limit isn't under it" {
   expect judge_hold(Job { ..job, limit_c: 91 }, slab(1.0, strong_heater), 90) is :passes(_)
 }
 
-test "reaching the limit counts as overheating in a run that goes on afterwards" {
-  job = Job { ..without_reaction_heat(), limit_c: each(90, 91), search: Search { max_minutes: 20 } }
-  trial = Trial(Setup(job, slab(1.0, strong_heater)))
-  schedule = Schedule(strong_heater, 25).then(0, 90, 1)
-  expect extremes(trial.full_step, trial.limits, schedule, 20).overheated_peak_k
-    == if job.limit_c == 90 { to_kelvin(90.0) } else { none }
-}
-
 test "under a blanket, the root scorches even at 35 °C, as the independent model agrees" {
   job = blade()
   zone = Zone { ..job.zones[0], top_loss_w_per_m2_k: 4.0 }
@@ -285,7 +278,7 @@ test "at the ends of every range, temperatures stay finite and no colder than th
   if heater.max_c == job.room_c { return }  // Such a job is refused.
 
   schedule = Schedule(heater, job.room_c).then(0, heater.max_c, 1)
-  finer = profile_after(Laminate.finer(Setup(job, zone)), schedule, 3).points
+  finer = profile_after(finer_laminate(Setup(job, zone)), schedule, 3).points
   for state in simulate_hold(job, zone, heater.max_c, 3) + finer {
     expect state.kelvin.is_finite() and celsius_at(state) > -50.1
   }
@@ -481,7 +474,7 @@ test "in any variant and any run, the mold climbs as its timetable asks, but nev
 
   variant = any_variant(job)
   trial = Trial(Setup(job, zone, variant))
-  for laminate in [trial.full_step, trial.half_step, Laminate.finer(Setup(job, zone, variant))] {
+  for laminate in [trial.full_step, trial.half_step, finer_laminate(Setup(job, zone, variant))] {
     var profile = Profile(laminate)
     for minute in 1..=90 {
       fastest_c = celsius_at(profile.points[0]) + F64(heater.max_ramp_c_per_hour) / 60.0

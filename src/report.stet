@@ -1,21 +1,17 @@
 // The text that the command prints.
 import parallel
 import unicode
-import ./job { Job, Setup, Variant, Zone, nominal }
-import ./laminate { Laminate, to_celsius }
+import ./finer_run { Warnings }
+import ./job { Job, Zone }
+import ./laminate { to_celsius }
 import ./listing { Listing, Ranked }
-import ./plain {
-  can_open_with_both_steps, extremes, judge, profile_at, profile_at_opening, stays_cool,
-}
+import ./plain { can_open_with_both_steps, judge, profile_at_opening }
 import ./schedule { Schedule }
 import ./search { Passing, Summary }
-import ./verdict { Limits, Pass, Trial, trials_of }
+import ./verdict { Pass, Trial, trials_of }
 
 const lines_per_block = 1024
 const lines_per_text = 64
-
-// The finer run's cure may fall this many percentage points short without a warning.
-const cure_tolerance = 1.0
 
 pub fn zone_text(job: Job, zone: Zone, summary: Summary, opening_minute: Size?) -> Text {
   // Whatever the search did, no plan is printed that leaves a zone soft or scorched as the mold
@@ -218,80 +214,22 @@ pub fn opening_line(opening_minute: Size?) -> Text {
 
 pub const late_opening_line = "Opening any sooner would let a zone scorch.\n"
 
-// The lines that warn of what one finer run found, if any.
-pub data Warnings { peak: Text? = none, cure: Text? = none }
+// `found` has the zone's warnings for nominal, and then for each variant.
+pub fn warning_lines(job: Job, zone: Zone, found: [Warnings]) -> Text {
+  var text = ""
+  for i, warnings in found {
+    row = if i == 0 { "" } else { ", in variant {job.variants[i - 1].name}" }
+    (start, end) = ("Warning: zone {zone.name}", "with finer steps and slices{row}.\n")
+    if warnings.peak_k is some(peak_k) {
+      text.add("{start} peaks at {to_celsius(peak_k).to_fixed(1)} °C {end}")
+    }
 
-pub fn Warnings.lines(self) -> List<Text> { [@peak, @cure].filter_map(line => copy line) }
-
-// A zone's warnings for nominal and then for each variant.
-pub fn zone_warnings(
-  job: Job,
-  zone: Zone,
-  summary: Summary,
-  opening_minute: Size?,
-) -> List<Warnings> {
-  claim result.size == 1 + job.variants.size
-  claim every i, variant in job.nominal_and_variants() {
-    identical(result[i], warnings_in(job, zone, variant, summary, opening_minute))
+    if warnings.cure_percent is some(percent) {
+      text.add("{start} is only {percent.to_fixed(1)}% cured {end}")
+    }
   }
 
-  parallel.map(job.nominal_and_variants(), variant => {
-    warnings_in(job, zone, variant, summary, opening_minute)
-  })
-}
-
-// Runs a zone's chosen schedule with finer steps and slices, and warns if it then overheats, or is
-// soft as the mold opens.
-fn warnings_in(
-  job: Job,
-  zone: Zone,
-  variant: Variant,
-  summary: Summary,
-  opening_minute: Size?,
-) -> Warnings {
-  claim (result.peak is not none)
-    == (summary.shortest is some(chosen)
-      and not stays_cool(
-        Laminate.finer(Setup(job, zone, variant)),
-        Limits(job),
-        chosen.schedule,
-        job.search.max_minutes,
-      ))
-
-  claim (result.cure is not none)
-    == (summary.shortest is some(chosen)
-      and is_soft(
-        job,
-        Laminate.finer(Setup(job, zone, variant)),
-        chosen.schedule,
-        opening_minute else chosen.pass.minutes,
-      ))
-
-  best = summary.shortest else return Warnings {}
-  finer = Laminate.finer(Setup(job, zone, variant))
-  last_minute = opening_minute else best.pass.minutes
-  found = extremes(finer, Limits(job), best.schedule, last_minute)
-
-  row = if variant.name == nominal.name { "" } else { ", in variant {variant.name}" }
-  (start, end) = ("Warning: zone {zone.name}", "with finer steps and slices{row}.\n")
-  var warnings = Warnings {}
-  if found.overheated_peak_k is some(peak_k) {
-    warnings.peak = "{start} peaks at {to_celsius(peak_k).to_fixed(1)} °C {end}"
-  }
-
-  percent = 100.0 * F64(found.least_cure)
-  if percent < job.min_cure_percent - cure_tolerance {
-    warnings.cure = "{start} is only {percent.to_fixed(1)}% cured {end}"
-  }
-
-  warnings
-}
-
-// At this minute, some point is more than one percentage point short of the job's target.
-spec fn is_soft(job: Job, laminate: Laminate, schedule: Schedule, minute: Size) -> Bool {
-  any state in profile_at(laminate, schedule, minute).points {
-    100.0 * F64(state.cure) < job.min_cure_percent - 1.0
-  }
+  text
 }
 
 pub const advice_line = "Raise steps_per_minute, lower max_slice_mm, and plan again.\n"

@@ -1,6 +1,6 @@
 // These tests read the report back, as the person who programs the heaters would.
 import ./fast_search
-import ./job { Search, Variant }
+import ./job { Search, Setup, Variant }
 import ./plain { profile_after }
 import ./samples { any_brief_job, any_root_job, blade, coarse_search, with_any_variants }
 import ./schedule { Ramp }

@@ -30,7 +30,7 @@ pub fn slowest_and_opening(given: Job) -> (Size, Size)? {
 
 // The laminate of a finer run. Each quarter of a slice is a layer of its own here, so that this
 // doesn't rely on how the program cuts them.
-pub fn finer_laminate(given: Job, zone: Zone, variant: Variant) -> Laminate {
+pub fn slow_finer_laminate(given: Job, zone: Zone, variant: Variant) -> Laminate {
   varied = Setup(given, zone, variant)
   var layers = List<Layer>()
   for layer in varied.zone.layers {
@@ -64,7 +64,7 @@ pub fn expected_warnings(given: Job, zone: Zone, opening_minute: Size?) -> List<
   chosen = switch_off.plan(given, zone, summary, opening_minute).shortest else return []
   var expected = List<Text>()
   for variant in given.nominal_and_variants() {
-    finer = finer_laminate(given, zone, variant)
+    finer = slow_finer_laminate(given, zone, variant)
     ending = "with finer steps and slices"
       + if variant == nominal { "." } else { ", in variant {variant.name}." }
     peak_c = peak_c_of(finer, chosen.schedule, given.search.max_minutes)

@@ -9,7 +9,7 @@ import ../samples {
 }
 import ../schedule { Schedule }
 import ../search { plain_search }
-import ../slow_models { expected_warnings, finer_laminate, peak_c_of, slowest_and_opening }
+import ../slow_models { expected_warnings, slow_finer_laminate, peak_c_of, slowest_and_opening }
 
 const pool_plan = """
   Zone pool: 147 min (2 h 27 min)
@@ -91,7 +91,7 @@ test "the finer run goes on after the mold has opened" with scenarios {
   // A run that stopped at the opening would have had nothing to warn of.
   zone = given.zones[0]
   schedule = Schedule(zone.heater, 25).then(0, 50, 3)
-  expect peak_c_of(finer_laminate(given, zone, nominal), schedule, 93) < 60.0
+  expect peak_c_of(slow_finer_laminate(given, zone, nominal), schedule, 93) < 60.0
 }
 
 test "a warning comes after the line that says why the mold opens late" with scenarios {
@@ -465,8 +465,11 @@ fn any_pools(zone_count: Int, variant_count: Int) -> Job {
   variant = copy sim.one_of(given.nominal_and_variants())
   zone = copy sim.one_of(given.zones)
   if plain_search(given, zone).summary().shortest is some(chosen) {
-    peak_c =
-      peak_c_of(finer_laminate(given, zone, variant), chosen.schedule, given.search.max_minutes)
+    peak_c = peak_c_of(
+      slow_finer_laminate(given, zone, variant),
+      chosen.schedule,
+      given.search.max_minutes,
+    )
     given.limit_c = peak_c.floor().to_int_clamped(warmest_room_c(given) + 1, 999) + Sim.below(2)
   }
 
