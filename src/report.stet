@@ -1,14 +1,13 @@
 // The text that the command prints.
-import parallel
 import unicode
 import ./finer_run { Warnings }
 import ./job { Job, Zone }
 import ./laminate { to_celsius }
 import ./listing { Listing, Ranked }
-import ./plain { can_open_with_both_steps, judge, profile_at_opening }
-import ./schedule { Schedule }
+import ./plain { can_open_with_both_steps }
+import ./recheck { Worst }
 import ./search { Passing, Summary }
-import ./verdict { Pass, Trial, trials_of }
+import ./verdict { Pass, trials_of }
 
 const lines_per_block = 1024
 const lines_per_text = 64
@@ -40,17 +39,14 @@ pub fn zone_text(job: Job, zone: Zone, summary: Summary, opening_minute: Size?) 
     timetable.push(["{minute}", action])
   }
 
-  trials = trials_of(job, zone)
-  opened = parallel.map(trials, trial => layers_at_opening(trial, best.schedule, last_minute))
-  text =
-    "{title}\n{table_text(timetable)}\n{table_text(layer_rows(job, zone, opened, last_minute))}"
+  figures = recheck.figures(job, zone, best.schedule, last_minute)
+  text = "{title}\n{table_text(timetable)}\n{table_text(layer_rows(job, zone, figures.layers, last_minute))}"
   if job.variants.is_empty() { return text }
 
   var rows = count_rows(job, summary)
   rows[0].append(["time", "peak", "cure at {last_minute} min"])
-  for i, minutes in parallel.map(trials, trial => minutes_alone(trial, best.schedule)) {
-    worst = worst_of(opened[i])
-    rows[i + 1].append(["{minutes} min", worst.peak_text(), worst.cure_text()])
+  for i, alone in figures.variants {
+    rows[i + 1].append(["{alone.minutes} min", peak_text(alone.worst), cure_text(alone.worst)])
   }
 
   "{text}\n{table_text(rows)}"
@@ -100,45 +96,18 @@ fn steps_once_cured(passing: Passing, opening_minute: Size) -> List<(Int, Text)>
   found
 }
 
-// The highest peak and the least cure among some points.
-type Worst { peak_k: F32, cure: F32 }
+fn peak_text(worst: Worst) -> Text { "{to_celsius(worst.peak_k).to_fixed(2)} °C" }
+fn cure_text(worst: Worst) -> Text { "{(100.0 * worst.cure).to_fixed(2)}%" }
 
-fn worst_of(parts: [Worst]) -> Worst {
-  Worst {
-    peak_k: parts.map(part => part.peak_k).max() else panic("there's always a point"),
-    cure: parts.map(part => part.cure).min() else panic("there's always a point"),
-  }
-}
-
-fn Worst.peak_text(self) -> Text { "{to_celsius(@peak_k).to_fixed(2)} °C" }
-fn Worst.cure_text(self) -> Text { "{(100.0 * @cure).to_fixed(2)}%" }
-
-// Simulates the schedule again, and gives each layer's worst values with either time step.
-fn layers_at_opening(trial: Trial, schedule: Schedule, minutes: Size) -> List<Worst> {
-  claim can_open_with_both_steps(trial, schedule, minutes)
-
-  full = profile_at_opening(trial.full_step, trial.limits, schedule, minutes)
-    else panic("a chosen schedule passes with the full time step")
-  half = profile_at_opening(trial.half_step, trial.limits, schedule, minutes)
-    else panic("a chosen schedule passes with the halved time step")
-
-  trial.full_step.layers.map(span => {
-    states = full.points[span.first..=span.last] + half.points[span.first..=span.last]
-    worst_of(states.map(state => Worst { peak_k: state.peak_k, cure: state.cure }))
-  })
-}
-
-// `opened` has the layers in nominal, and then in each variant.
-fn layer_rows(job: Job, zone: Zone, opened: [List<Worst>], minutes: Size) -> List<List<Text>> {
+fn layer_rows(job: Job, zone: Zone, worst: [Worst], minutes: Size) -> List<List<Text>> {
   var rows: List<List<Text>> = [["layer", "thickness", "peak", "cure at {minutes} min"]]
   for i, layer in zone.layers {
-    worst = worst_of(opened.map(layers => layers[i]))
     has_resin = job.material_of(layer).resin_mass_percent > 0.0
     rows.push([
       layer.material,
       "{layer.thickness_mm} mm",
-      worst.peak_text(),
-      if has_resin { worst.cure_text() } else { "no resin" },
+      peak_text(worst[i]),
+      if has_resin { cure_text(worst[i]) } else { "no resin" },
     ])
   }
 
@@ -153,11 +122,6 @@ fn count_rows(job: Job, summary: Summary) -> List<List<Text>> {
   }
 
   rows
-}
-
-fn minutes_alone(trial: Trial, schedule: Schedule) -> Size {
-  :passes(pass) = judge(trial, schedule) else panic("a chosen schedule passes in every variant")
-  pass.minutes
 }
 
 pub fn passing_line(passing: Passing) -> Text {

@@ -1,10 +1,11 @@
 // These tests read the report back, as the person who programs the heaters would.
 import ./fast_search
 import ./job { Search, Setup, Variant }
-import ./plain { profile_after }
+import ./plain { judge, profile_after }
 import ./samples { any_brief_job, any_root_job, blade, coarse_search, with_any_variants }
 import ./schedule { Ramp }
 import ./search { plain_search }
+import ./verdict { Trial }
 
 fn number(word: Str) -> Int { word.to_int() else panic("\"{word}\" should be a number") }
 
