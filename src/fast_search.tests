@@ -1,7 +1,7 @@
 import sim
 import ./job { Heater, Resin, Search, Setup, Variant }
 import ./laminate { to_celsius }
-import ./opening { first_minute }
+import ./opening
 import ./plain
 import ./reference
 import ./samples {
@@ -212,9 +212,10 @@ test "in the independent model, no zone is soft or scorched when the mold opens"
   search = Search { ..small_search, hold_step_minutes: 150, steps_per_minute: 6 }
   job = Job { ..blade(), min_cure_percent: each(20.0, 90.0), search }
   findings = job.zones.map(zone => FastSearch(job, zone).count())
-  opening = first_minute(job, findings) else panic("every zone should have a schedule")
+  opening_minute =
+    opening.find(job, findings)?.minute else panic("every zone should have a schedule")
 
-  until_opening = Job { ..job, search: Search { ..search, max_minutes: opening } }
+  until_opening = Job { ..job, search: Search { ..search, max_minutes: opening_minute } }
   for i, zone in job.zones {
     best = findings[i].shortest else panic("every zone should have a schedule")
     found = reference.run(

@@ -55,7 +55,8 @@ fn search_zone(given: Job, zone: Zone, options: Options) -> (Summary, Passes) {
 fn plan(given: Job, options: Options) -> u8 {
   found = parallel.map(given.zones, zone => search_zone(given, zone, options))
   summaries = found.map(((summary, _)) => copy summary)
-  opening_minute = opening.first_minute(given, summaries)
+  mold_opening = opening.find(given, summaries)
+  opening_minute = mold_opening?.minute
   planned = parallel.filled_by(found.size, i => {
     switch_off.plan(given, given.zones[i], summaries[i], opening_minute)
   })
@@ -86,8 +87,7 @@ fn plan(given: Job, options: Options) -> u8 {
       print("\n")
     }
 
-    print(report.opening_line(opening_minute))
-    if opening_minute != search.slowest_minutes(summaries) { print(report.late_opening_line) }
+    print(report.opening_lines(mold_opening))
     print(warnings)
     if not warnings.is_empty() { print(report.advice_line) }
   })

@@ -19,18 +19,23 @@ spec fn is_zone_safe(job: Job, zone: Zone, summary: Summary, minute: Size) -> Bo
   summary.shortest is some(chosen) and is_safe_in_all(trials_of(job, zone), chosen.schedule, minute)
 }
 
-// Given each zone's summary, returns the first minute at which the mold may open, or none if a zone
-// has no passing schedule.
-pub fn first_minute(job: Job, summaries: [Summary]) -> Size? {
+// It's late if it's after the slowest zone's time, since a zone wasn't safe then.
+pub data Opening { minute: Size, is_late: Bool }
+
+// Given each zone's summary, finds the first minute at which the mold may open. Returns none if a
+// zone has no passing schedule.
+pub fn find(job: Job, summaries: [Summary]) -> Opening? {
   require summaries.size == job.zones.size
   claim (result is none) == summaries.any(summary => summary.shortest is none)
-  claim if result is some(opening) { may_open(job, summaries, opening) }
+  claim if result is some(opening) { may_open(job, summaries, opening.minute) }
   claim if result is some(opening) {
-    every sooner in 0..opening { not may_open(job, summaries, sooner) }
+    every sooner in 0..opening.minute { not may_open(job, summaries, sooner) }
   }
 
+  slowest = try slowest_minutes(summaries)
+
   // A later minute isn't always safer, so every zone is asked again whenever one puts it off.
-  var minute = try slowest_minutes(summaries)
+  var minute = slowest
   while minute < job.search.max_minutes {
     proposed = minute
     firsts = parallel.filled_by(
@@ -41,7 +46,7 @@ pub fn first_minute(job: Job, summaries: [Summary]) -> Size? {
     if minute == proposed { break }
   }
 
-  minute
+  Opening { minute, is_late: minute > slowest }
 }
 
 // Returns the first minute from `start` on at which this zone is safe, or else max_minutes.

@@ -23,7 +23,7 @@ fn open(zones: List<Zone>, limit_c: Int = 95, max_minutes: Size = 150) -> (Size?
     Summary { shortest: Passing { schedule, pass } }
   })
 
-  (slowest_minutes(summaries), first_minute(job, summaries))
+  (slowest_minutes(summaries), find(job, summaries)?.minute)
 }
 
 test "a later minute can be less safe, so each zone is asked again when another puts it off" {

@@ -4,6 +4,7 @@ import ./finer_run { Warnings }
 import ./job { Job, Zone }
 import ./laminate { to_celsius }
 import ./listing { Listing, Ranked }
+import ./opening { Opening }
 import ./plain { can_open_with_both_steps }
 import ./recheck { Worst }
 import ./search { Passing, Summary }
@@ -170,13 +171,11 @@ fn add_line(edit text: Text, listing: Listing, ranked: Ranked) {
   text.push('\n')
 }
 
-pub fn opening_line(opening_minute: Size?) -> Text {
-  minute =
-    opening_minute else return "The mold has no opening time, since a zone has no schedule.\n"
-  "Open the mold after {duration_text(minute)}.\n"
+pub fn opening_lines(found: Opening?) -> Text {
+  opening = found else return "The mold has no opening time, since a zone has no schedule.\n"
+  reason = if opening.is_late { "Opening any sooner would let a zone scorch.\n" } else { "" }
+  "Open the mold after {duration_text(opening.minute)}.\n{reason}"
 }
-
-pub const late_opening_line = "Opening any sooner would let a zone scorch.\n"
 
 // `found` has the zone's warnings for nominal, and then for each variant.
 pub fn warning_lines(job: Job, zone: Zone, found: [Warnings]) -> Text {
