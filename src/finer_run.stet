@@ -17,6 +17,8 @@ const cure_tolerance = 1.0
 // What one finer run found. Each figure is only given if it's to be warned of.
 pub data Warnings { peak_k: F32?, cure_percent: F64? }
 
+pub fn Warnings.is_empty(self) -> Bool { @peak_k is none and @cure_percent is none }
+
 // Returns a zone's warnings for nominal and then for each variant.
 pub fn warnings(job: Job, zone: Zone, schedule: Schedule, cure_minute: Size) -> List<Warnings> {
   claim result.size == 1 + job.variants.size

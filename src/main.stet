@@ -5,13 +5,11 @@ import parallel
 import system
 import ./family { TooManySchedules }
 import ./fast_search
-import ./finer_run
 import ./job { InvalidJob, Job, Zone }
 import ./listing { Listing }
-import ./opening
+import ./plan { Plan }
 import ./report
 import ./search { Passing, Summary }
-import ./switch_off
 
 // Finds the shortest heating schedule that cures each zone of a blade's mold without overheating
 // it.
@@ -51,29 +49,11 @@ fn search_zone(given: Job, zone: Zone, options: Options) -> (Summary, Passes) {
   (summary, :packed(listing))
 }
 
-// Prints the plan, and returns the exit code.
-fn plan(given: Job, options: Options) -> u8 {
+// Searches every zone, prints the plan, and returns the exit code.
+fn plan_and_print(given: Job, options: Options) -> u8 {
   found = parallel.map(given.zones, zone => search_zone(given, zone, options))
-  summaries = found.map(((summary, _)) => copy summary)
-  mold_opening = opening.find(given, summaries)
-  opening_minute = mold_opening?.minute
-  planned = parallel.filled_by(found.size, i => {
-    switch_off.plan(given, given.zones[i], summaries[i], opening_minute)
-  })
-
-  texts = parallel.filled_by(found.size, i => {
-    report.zone_text(given, given.zones[i], planned[i], opening_minute)
-  })
-
-  warnings = parallel
-    .filled_by(found.size, i => {
-      best = planned[i].shortest else return ""
-      zone = given.zones[i]
-      finer = finer_run.warnings(given, zone, best.schedule, opening_minute else best.pass.minutes)
-      report.warning_lines(given, zone, finer)
-    })
-    .join("")
-
+  planned = Plan(given, found.map(((summary, _)) => copy summary))
+  texts = parallel.map(planned.zones, zone => report.zone_text(zone))
   io.with_stdout(print => {
     for i, (summary, passes) in found {
       print(texts[i])
@@ -87,17 +67,15 @@ fn plan(given: Job, options: Options) -> u8 {
       print("\n")
     }
 
-    print(report.opening_lines(mold_opening))
-    print(warnings)
-    if not warnings.is_empty() { print(report.advice_line) }
+    print(report.ending(planned))
   })
 
-  if opening_minute is none {
+  if planned.opening is none {
     no_schedule_code
-  } else if warnings.is_empty() {
-    0
-  } else {
+  } else if planned.has_warning() {
     warning_code
+  } else {
+    0
   }
 }
 
@@ -107,7 +85,7 @@ fn main() -> u8 {
     return io.report(bad_input_code, "cureplan: {system.unquoted_line(e.message)}")
   }
 
-  plan(given, options) catch e {
+  plan_and_print(given, options) catch e {
     match e {
       TooManySchedules(_) =>
         io.report(bad_input_code, "cureplan: the search has too many schedules to ever finish")

@@ -5,25 +5,18 @@ import ./job { Job, Zone }
 import ./laminate { to_celsius }
 import ./listing { Listing, Ranked }
 import ./opening { Opening }
-import ./plain { can_open_with_both_steps }
+import ./plan { Chosen, Plan, ZonePlan }
 import ./recheck { Worst }
 import ./search { Passing, Summary }
-import ./verdict { Pass, trials_of }
+import ./verdict { Pass }
 
 const lines_per_block = 1024
 const lines_per_text = 64
 
-pub fn zone_text(job: Job, zone: Zone, summary: Summary, opening_minute: Size?) -> Text {
-  // Whatever the search did, no plan is printed that leaves a zone soft or scorched as the mold
-  // opens, in nominal or any variant. That's checked on every call.
-  claim if summary.shortest is some(chosen) {
-    every trial in trials_of(job, zone) {
-      can_open_with_both_steps(trial, chosen.schedule, opening_minute else chosen.pass.minutes)
-    }
-  }
-
+pub fn zone_text(planned: ZonePlan) -> Text {
+  ZonePlan { job, zone, summary, .. } = planned
   counts = counts_text(summary)
-  best = summary.shortest else {
+  Chosen { passing: best, last_minute, figures } = planned.chosen else {
     text = "Zone {zone.name}: no schedule passes\n  {counts}\n"
     return if job.variants.is_empty() {
       text
@@ -34,13 +27,11 @@ pub fn zone_text(job: Job, zone: Zone, summary: Summary, opening_minute: Size?) 
 
   title = "Zone {zone.name}: {duration_text(best.pass.minutes)}\n  {counts}\n"
 
-  last_minute = opening_minute else best.pass.minutes
   var timetable: List<List<Text>> = [["minute", "heater"]]
   for (minute, action) in steps(best) + steps_once_cured(best, last_minute) {
     timetable.push(["{minute}", action])
   }
 
-  figures = recheck.figures(job, zone, best.schedule, last_minute)
   text = "{title}\n{table_text(timetable)}\n{table_text(layer_rows(job, zone, figures.layers, last_minute))}"
   if job.variants.is_empty() { return text }
 
@@ -171,14 +162,28 @@ fn add_line(edit text: Text, listing: Listing, ranked: Ranked) {
   text.push('\n')
 }
 
-pub fn opening_lines(found: Opening?) -> Text {
+// The lines that follow the last zone.
+pub fn ending(whole: Plan) -> Text {
+  var text = opening_lines(whole.opening)
+  for i, planned in whole.zones {
+    text.add(warning_lines(planned.job, planned.zone, whole.warnings[i]))
+  }
+
+  if whole.has_warning() {
+    text.add("Raise steps_per_minute, lower max_slice_mm, and plan again.\n")
+  }
+
+  text
+}
+
+fn opening_lines(found: Opening?) -> Text {
   opening = found else return "The mold has no opening time, since a zone has no schedule.\n"
   reason = if opening.is_late { "Opening any sooner would let a zone scorch.\n" } else { "" }
   "Open the mold after {duration_text(opening.minute)}.\n{reason}"
 }
 
 // `found` has the zone's warnings for nominal, and then for each variant.
-pub fn warning_lines(job: Job, zone: Zone, found: [Warnings]) -> Text {
+fn warning_lines(job: Job, zone: Zone, found: [Warnings]) -> Text {
   var text = ""
   for i, warnings in found {
     row = if i == 0 { "" } else { ", in variant {job.variants[i - 1].name}" }
@@ -194,8 +199,6 @@ pub fn warning_lines(job: Job, zone: Zone, found: [Warnings]) -> Text {
 
   text
 }
-
-pub const advice_line = "Raise steps_per_minute, lower max_slice_mm, and plan again.\n"
 
 fn duration_text(minutes: Size) -> Text {
   if minutes < 60 { "{minutes} min" } else { "{minutes} min ({minutes / 60} h {minutes % 60} min)" }

@@ -5,7 +5,7 @@ import ./plain { judge, profile_after }
 import ./samples { any_brief_job, any_root_job, blade, coarse_search, with_any_variants }
 import ./schedule { Ramp }
 import ./search { plain_search }
-import ./verdict { Trial }
+import ./verdict { Trial, trials_of }
 
 fn number(word: Str) -> Int { word.to_int() else panic("\"{word}\" should be a number") }
 
@@ -86,7 +86,7 @@ fn expect_layer_rows(job: Job, zone: Zone, wait: Size) {
     .flat_map(trial => [trial.full_step, trial.half_step])
     .map(laminate => profile_after(laminate, best.schedule, minutes))
 
-  rows = read_table(zone_text(job, zone, summary, minutes), "layer")
+  rows = read_table(zone_text(ZonePlan(job, zone, summary, minutes)), "layer")
   expect rows.size == 1 + zone.layers.size
   for i, layer in zone.layers {
     var peak_k = F32(0), cure = F32(1)
@@ -124,7 +124,7 @@ test "each variant's row has its own values, and counts what passes down to it" 
   zone = job.zones[0]
   summary = fast_search.summarize(job, zone)
   opening = summary.shortest.map(best => min(best.pass.minutes + wait, job.search.max_minutes))
-  rows = read_table(zone_text(job, zone, summary, opening), "variant")
+  rows = read_table(zone_text(ZonePlan(job, zone, summary, opening)), "variant")
   expect rows.size == 4
   for i, variant in job.nominal_and_variants() {
     passed = plain_search(Job { ..job, variants: job.variants[..i] }, zone).passing.size
@@ -151,6 +151,6 @@ test "each variant's row has its own values, and counts what passes down to it" 
 test "what still passes has commas for thousands" {
   job = Job { ..blade(), variants: [Variant { name: "winter" }] }
   summary = Summary { stayed_soft: 1_234_567, still_pass: [1_234_567, 0] }
-  expect read_table(zone_text(job, job.zones[0], summary, none), "variant")[1..]
+  expect read_table(zone_text(ZonePlan(job, job.zones[0], summary, none)), "variant")[1..]
     == [["nominal", "1,234,567"], ["winter", "0"]]
 }
