@@ -68,7 +68,7 @@ pub fn plain_search(job: Job, zone: Zone) -> Findings {
 }
 
 // Of equally short schedules, the coolest is best, and then the one with the fewest holds.
-fn Passing.rank(self) -> (Int, u32, Int) {
+fn Passing.sort_key(self) -> (Int, u32, Int) {
   (@pass.minutes, @pass.peak_k.ordered_bits(), @schedule.hold_count())
 }
 
@@ -82,11 +82,11 @@ pub fn Findings.shortest(self) -> read Passing? {
     every other in @passing { best.pass.minutes <= other.pass.minutes }
   }
 
-  @passing.min_by(passing => passing.rank())
+  @passing.min_by(passing => passing.sort_key())
 }
 
 pub fn Findings.shortest_first(self) -> List<Passing> {
-  @passing.sorted_by(passing => passing.rank())
+  @passing.sorted_by(passing => passing.sort_key())
 }
 
 pub fn Findings.summary(self) -> Summary {

@@ -3,6 +3,8 @@
 // Schedules that begin alike are simulated as one until they part. The lane's state is then saved,
 // and each way on waits for a free lane. If a lane overheats, so does every schedule that had yet
 // to part from it.
+part proofs/vector
+
 import masks
 import ./batch { Batch, Failure }
 import ./bounds { Bounds }
@@ -27,17 +29,17 @@ type Run {
 
 type Waiting { run: Run, minute: Size, saved_at: Size }
 
-// A zone with one time step.
-type Model { laminate: Laminate, forecaster: Forecaster }
+// What the lanes need to simulate a zone with one time step, and to stop early.
+type StepModel { laminate: Laminate, forecaster: Forecaster }
 
-// A zone in nominal or in one variant.
-type Models { full_step: Model, half_step: Model }
+// A Trial, which is a zone in nominal or in one variant, with a forecaster for each time step.
+type FastTrial { full_step: StepModel, half_step: StepModel }
 
 // All that the batches of a zone share.
 pub type Simulator {
   pub readonly limits: Limits,
   pub readonly family: Frozen<Family>,
-  models: List<Models>,  // Nominal's, and then each variant's.
+  fast_trials: List<FastTrial>,  // Nominal's, and then each variant's.
 }
 
 pub fn Simulator.new(job: Job, zone: Zone) -> Simulator {
@@ -49,126 +51,61 @@ pub fn Simulator.new(job: Job, zone: Zone) -> Simulator {
   Simulator {
     limits: Limits(job),
     family: Frozen.of(Family(job, zone.heater)),
-    models: job.nominal_and_variants().map(variant => Models(Setup(job, zone, variant))),
+    fast_trials: job.nominal_and_variants().map(variant => FastTrial(Setup(job, zone, variant))),
   }
 }
 
-fn Models.new(setup: Setup) -> Models {
-  claim identical(result.trial(Limits(setup.job)), Trial(setup))
+fn FastTrial.new(setup: Setup) -> FastTrial {
+  claim identical(result.plain_trial(Limits(setup.job)), Trial(setup))
 
   Trial { limits, full_step, half_step } = Trial(setup)
-  Models { full_step: Model(setup, limits, full_step), half_step: Model(setup, limits, half_step) }
-}
-
-fn Model.new(setup: Setup, limits: Limits, take laminate: Laminate) -> Model {
-  Model { forecaster: Forecaster(setup, laminate, limits), laminate }
-}
-
-pub fn Simulator.trial_count(self) -> Size { @models.size }
-
-fn Models.trial(self, limits: Limits) -> Trial {
-  Trial { limits, full_step: @full_step.laminate, half_step: @half_step.laminate }
-}
-
-fn Simulator.trials(self) -> List<Trial> { @models.map(models => models.trial(@limits)) }
-
-// A schedule's pass in the plain simulation, if it has one. Only claims use this.
-fn Simulator.judge_plainly(self, rank: Size) -> Pass? {
-  :passes(pass) = plain.judge_in_all(@trials(), @family.schedule(rank)).0 else return none
-  pass
-}
-
-// The same, if it ends by this minute.
-pub spec fn Simulator.plain_pass(self, rank: Int, last_minute: Int) -> Pass? {
-  if not 0 <= rank < @family.size { return none }
-  pass = try @judge_plainly(rank)
-  if pass.minutes <= last_minute { pass } else { none }
-}
-
-pub spec fn Simulator.can_judge(self, aim: Aim, batch: Batch) -> Bool {
-  batch.is_blank(aim.is_listing)
-    and batch.end_rank <= @family.size
-    and 1 <= aim.last_minute <= @limits.max_minutes
-    and (aim.is_listing or aim.last_minute == @limits.max_minutes)
-}
-
-// Just the live schedules that pass in the plain simulation are left alive. If they're listed, it's
-// with the plain time and peak, and if they're counted, it's not as ending later than they do.
-pub spec fn Simulator.is_plain(self, aim: Aim, before: Batch, after: Batch) -> Bool {
-  after.first_rank == before.first_rank
-    and after.end_rank == before.end_rank
-    and every rank in before.first_rank..before.end_rank {
-      if before.is_alive(rank) and @plain_pass(rank, aim.last_minute) is some(pass) {
-        after.is_alive(rank)
-          and if aim.is_listing {
-            after.lists(rank, pass)
-          } else {
-            after.may_end_by(rank, pass.minutes)
-          }
-      } else {
-        not after.is_alive(rank)
-      }
-    }
-}
-
-// To a proof, this is none if `judge` doesn't return.
-fn Simulator.judged(self, aim: Aim, batch: Batch) -> Batch? { @judge(aim, batch) }
-
-// `judge` gives the plain outcomes for every batch. The fast search's proofs take this as their
-// condition. It's only tested, by the claim on `judge_in_zone`.
-pub spec fn Simulator.is_faithful(self) -> Bool {
-  opaque
-  every aim: Aim {
-    every batch: Batch {
-      if @can_judge(aim, batch) and @judged(aim, batch) is some(judged) {
-        @is_plain(aim, batch, judged)
-      }
-    }
+  FastTrial {
+    full_step: StepModel(setup, limits, full_step),
+    half_step: StepModel(setup, limits, half_step),
   }
 }
+
+fn StepModel.new(setup: Setup, limits: Limits, take laminate: Laminate) -> StepModel {
+  StepModel { forecaster: Forecaster(setup, laminate, limits), laminate }
+}
+
+pub fn Simulator.trial_count(self) -> Size { @fast_trials.size }
 
 // Judges a batch of the family's schedules. Only those that still pass go on to the next variant.
 //
 // If the aim's last minute is before max_minutes, the counts of how schedules failed mean nothing.
 pub fn Simulator.judge(self, aim: Aim, take batch: Batch) -> Batch {
-  claim every i in 0..@models.size {
-    any Simulator.judge_variant(_, variant, _, _) returned _ { variant == i }
+  claim every i in 0..@fast_trials.size {
+    any Simulator.judge_in_trial(_, index, _, _) returned _ { index == i }
   }
 
   var judged = batch
-  for variant in 0..@models.size { judged = @judge_variant(variant, aim, judged) }
+  for index in 0..@fast_trials.size { judged = @judge_in_trial(index, aim, judged) }
 
   judged
 }
 
-// Nominal is variant 0. This is apart from `judge`, whose callers are far slower to prove with it
+// Nominal's index is 0. This is apart from `judge`, whose callers are far slower to prove with it
 // there.
-fn Simulator.judge_variant(self, variant: Size, aim: Aim, take batch: Batch) -> Batch {
-  claim any Simulator.judge_in(_, models, _, _) returned _ { identical(models, @models[variant]) }
+fn Simulator.judge_in_trial(self, index: Size, aim: Aim, take batch: Batch) -> Batch {
+  claim any Simulator.walk_both_steps(_, trial, _, _) returned _ {
+    identical(trial, @fast_trials[index])
+  }
 
-  earlier = if variant > 0 { batch.start_variant() } else { List<u32>() }
-  var judged = @judge_in(@models[variant], aim, batch)
+  earlier = if index > 0 { batch.start_variant() } else { List<u32>() }
+  var judged = @walk_both_steps(@fast_trials[index], aim, batch)
   judged.finish_variant(earlier)
   judged
 }
 
 // Only the schedules that pass need the halved step.
-fn Simulator.judge_in(self, models: Models, aim: Aim, take batch: Batch) -> Batch {
-  claim any Simulator.walk(_, model, _, _) returned _ { identical(model, models.full_step) }
+fn Simulator.walk_both_steps(self, trial: FastTrial, aim: Aim, take batch: Batch) -> Batch {
+  claim any Simulator.walk(_, model, _, _) returned _ { identical(model, trial.full_step) }
   claim any Simulator.walk(_, model, _, _) returned judged {
-    identical(model, models.half_step) and identical(judged, result)
+    identical(model, trial.half_step) and identical(judged, result)
   }
 
-  @walk(models.half_step, aim, @walk(models.full_step, aim, batch))
-}
-
-// The claim isn't on `judge`, since it only holds if a simulator's parts come from one zone.
-fn judge_in_zone(job: Job, zone: Zone, aim: Aim, batch: Batch) -> Batch {
-  tested claim if Simulator(job, zone) returns simulator and simulator.can_judge(aim, batch) {
-    succeeds and simulator.is_plain(aim, batch, result)
-  }
-
-  Simulator(job, zone).judge(aim, batch)
+  @walk(trial.half_step, aim, @walk(trial.full_step, aim, batch))
 }
 
 // A walk through a batch's live schedules, with one time step. It goes depth first, so that few
@@ -190,7 +127,7 @@ type Walk {
   chains: List<List<Node>> = [],  // Scratch space for `split`.
 }
 
-fn Simulator.walk(self, model: Model, aim: Aim, take batch: Batch) -> Batch {
+fn Simulator.walk(self, model: StepModel, aim: Aim, take batch: Batch) -> Batch {
   claim Batch.finish_step called
 
   // A lane only follows a node's ramp, which is within its heater's limits.
@@ -208,7 +145,7 @@ fn Simulator.walk(self, model: Model, aim: Aim, take batch: Batch) -> Batch {
   take walk.batch
 }
 
-fn Simulator.start_walk(self, model: Model, aim: Aim, take batch: Batch) -> Walk {
+fn Simulator.start_walk(self, model: StepModel, aim: Aim, take batch: Batch) -> Walk {
   var walk = Walk {
     family: @family.value,
     laminate: model.laminate,

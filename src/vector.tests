@@ -21,7 +21,7 @@ fn compare(job: Job, zone: Zone, trial: Trial, first_rank: Size, size: Size) -> 
   }
 
   var simulator = Simulator(job, zone)
-  simulator.models[0].half_step.laminate = trial.half_step
+  simulator.fast_trials[0].half_step.laminate = trial.half_step
   last_minute = job.search.max_minutes
   counted =
     simulator.judge(Aim { last_minute, is_listing: false }, Batch.to_count(first_rank, size))
@@ -86,8 +86,8 @@ fn expect_passes_by(job: Job, zone: Zone, deadline: Size, is_gap: fn(Size) -> Bo
 
   counting = Aim { last_minute: job.search.max_minutes, is_listing: false }
   var found = List<(Size, Pass)>()
-  if judge_in_zone(job, zone, counting, batch).contenders(deadline) is some(contenders) {
-    timed = judge_in_zone(job, zone, Aim { last_minute: deadline, is_listing: true }, contenders)
+  if judge_for_tests(job, zone, counting, batch).contenders(deadline) is some(contenders) {
+    timed = judge_for_tests(job, zone, Aim { last_minute: deadline, is_listing: true }, contenders)
     for entry in timed.passes() {
       found.push((timed.first_rank + place_of(entry), pass_of(entry)))
     }
@@ -146,7 +146,7 @@ fn expect_sample(job: Job, zone: Zone, first_rank: Size, size: BatchSize, offset
 
   counted = simulator.judge(Aim { last_minute: job.search.max_minutes, is_listing: false }, batch)
   for rank in first_rank + offset..first_rank + size by 64 {
-    pass = simulator.judge_plainly(rank)
+    pass = simulator.plain_pass_for_checks(rank)
     expect (counted.first_alive(rank, rank + 1) == rank) == (pass is not none)
     if pass is some(found) {
       expect counted.contenders(found.minutes)?.first_alive(rank, rank + 1) == rank
@@ -257,7 +257,7 @@ fn expect_shared_setpoints(job: Job, zone: Zone, is_gap: fn(Schedule) -> Bool) {
     if is_gap(schedule) { batch.fail_all(rank, rank + 1, :stays_soft) }
   }
 
-  var walk = simulator.start_walk(simulator.models[0].full_step, aim, batch)
+  var walk = simulator.start_walk(simulator.fast_trials[0].full_step, aim, batch)
   while walk.fill_lanes() {
     (runs, hottest_k) = (copy walk.runs, copy walk.hottest_k)
     walk.advance_minute()
