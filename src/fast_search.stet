@@ -75,6 +75,7 @@ pub fn summarize(job: Job, zone: Zone) -> Summary {
   if search.size() <= few_schedules { search.list().0 } else { search.count() }
 }
 
+// Only the tested claims above, and the tests, call this and `plain_summary`.
 fn unpack(listing: Listing) -> List<Passing> {
   listing.shortest_first().map(one => {
     Passing { schedule: listing.family.schedule(one.rank), pass: one.pass }

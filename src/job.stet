@@ -181,7 +181,9 @@ pub fn Job.material_of(self, layer: Layer) -> Material {
   @materials.get(layer.material) else panic("parse checks that every layer's material exists")
 }
 
-// This is true of every zone of a job that `parse` accepts.
+// This is true of every zone of a job that `parse` accepts, so a real run decides nothing by it.
+// It's only a `require`, which keeps other jobs out of the generated calls that test the fast
+// search.
 pub fn Job.can_simulate(self, zone: Zone) -> Bool {
   for variant in @variants {
     _ = (variant.change_job(self), variant.change_zone(zone)) catch _ { return false }

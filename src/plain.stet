@@ -109,6 +109,7 @@ pub spec fn profile_at(laminate: Laminate, schedule: Schedule, minute: Size) -> 
   profile_at(laminate, schedule, minute - 1).advanced(laminate, schedule, minute)
 }
 
+// The same, as code that a test can run. A real run never calls it.
 pub fn profile_after(laminate: Laminate, schedule: Schedule, minutes: Size) -> Profile {
   claim identical(result, profile_at(laminate, schedule, minutes))
 

@@ -7,8 +7,16 @@ import ./reaction { Arrhenius, Reaction }
 // and m and n are divided by it. Neither changes any rounding.
 const log_scale: F32 = 8_388_608.0
 
+// These three are as in powers.stet. They and the fits are written out again, since the plain
+// version uses that file's, and is what this one is checked against.
 const sqrt_half_bits: u32 = 0x3f35_04f3
+
+// This is 1.5 * 2^23, where an F32's last place is 1, plus the bias of its exponent. Adding it to a
+// small number rounds that to a whole one, and leaves it in the sum's low bits, ready to shift.
 const rounder: F32 = 12_582_912.0 + 127.0
+
+// Powers stop at 2^-100, since subnormal numbers are very slow on some processors.
+const lowest_exponent: F32 = -100.0
 
 // The fits and their rounding can move a rate by 0.04% of itself, for the largest m and n. A bound
 // on one rate that comes from another allows several times that.
@@ -98,7 +106,7 @@ pub inline fn gain(first: F32, second: F32) -> F32 {
 
 // Returns two numbers whose product is 2^x, by the fit in powers.stet.
 inline fn split_exp2(x: F32) -> (F32, F32) {
-  exponent = if x > -100.0 { x } else { F32(-100) }
+  exponent = if x > lowest_exponent { x } else { lowest_exponent }
   rounded = exponent + rounder
   rest = exponent - (rounded - rounder)
   fit = rest
