@@ -43,15 +43,23 @@ pub type Simulator {
 }
 
 pub fn Simulator.new(job: Job, zone: Zone) -> Simulator {
+  claim if succeeds { identical(result.family.heater, zone.heater) }
+
+  // Its trials are those that `trials_of` gives the plain version.
   claim if succeeds {
-    identical(result.trials(), trials_of(job, zone))
-      and identical(result.family.heater, zone.heater)
+    result.trials().size == 1 + job.variants.size
+      and every i, variant in job.nominal_and_variants() {
+        identical(result.trials()[i], Trial(Setup(job, zone, variant)))
+      }
   }
 
+  claim if succeeds and trials_of(job, zone) returns trials { identical(result.trials(), trials) }
+
+  variants = job.nominal_and_variants()
   Simulator {
     limits: Limits(job),
     family: Frozen.of(Family(job, zone.heater)),
-    fast_trials: job.nominal_and_variants().map(variant => FastTrial(Setup(job, zone, variant))),
+    fast_trials: List.filled_by(variants.size, i => FastTrial(Setup(job, zone, variants[i]))),
   }
 }
 
