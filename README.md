@@ -1,7 +1,18 @@
 # Blade Resin Cure Planner
 
-`cureplan` searches mold heating schedules for the shortest one that hardens each zone of a wind
-turbine blade without the resin overheating itself, and gives one time for opening the mold.
+Resin gives off heat as it hardens, or *cures*. So the thick root of a wind turbine blade can scorch in its
+mold while the thin tip stays soft. `cureplan` is a command for the process engineer who sets the mold's heaters.
+
+You give it the layers and the heater of each zone of the mold, and the resin's measured constants. It
+simulates thousands of heating schedules, and prints the shortest one for each zone that cures every layer
+without overheating any. It also gives one time for opening the mold.
+
+Its answers come from a simulation that hasn't been compared with a real blade, and it adds no margin. Read
+[what's proved, and what's tested](#whats-proved-and-whats-tested) before you rely on a plan.
+
+## Planning a blade
+
+From this folder, build the program and run it on the example blade, which has three zones:
 
     stet build -o tmp/cureplan
     tmp/cureplan examples/blade.json
@@ -19,34 +30,70 @@ Zone root: 252 min (4 h 12 min)
   layer    thickness  peak      cure at 252 min
   gelcoat  0.6 mm     95.21 °C  no resin
   glass    60 mm      96.06 °C  95.01%
-…
+
+Zone spar: 174 min (2 h 54 min)
+  13,881 of 35,435 schedules pass, 17,247 overheat, 4,307 stay soft
+
+  minute  heater
+  0       ramp to 45 °C in 20 min
+  20      hold 90 min
+  110     ramp to 95 °C in 50 min
+  160     hold 14 min
+  174     cured; keep 95 °C until the mold opens
+
+  layer    thickness  peak      cure at 252 min
+  gelcoat  0.6 mm     95.04 °C  no resin
+  glass    2 mm       95.04 °C  99.61%
+  carbon   30 mm      95.01 °C  99.28%
+  glass    2 mm       87.61 °C  99.17%
+
+Zone tip: 148 min (2 h 28 min)
+  23,004 of 32,168 schedules pass, 0 overheat, 9,164 stay soft
+
+  minute  heater
+  0       ramp to 90 °C in 44 min
+  44      hold 104 min
+  148     cured; keep 90 °C until the mold opens
+
+  layer    thickness  peak      cure at 252 min
+  gelcoat  0.6 mm     98.84 °C  no resin
+  glass    2 mm       98.84 °C  99.84%
+  balsa    6 mm       98.60 °C  98.67%
+  glass    2 mm       89.82 °C  98.41%
+
 Open the mold after 252 min (4 h 12 min).
 ```
 
-The table of layers has each one's worst values with either time step, up to the opening time. If a zone
-has no passing schedule, the other zones are still printed, but there's no opening time.
+The example asks for every layer to stay under 100 °C, and to be at least 95% cured. Each zone has these parts:
 
-`--all` also lists every passing schedule, and `--plain` uses the slow, plain simulation in place of
-the SIMD one. The exit code is 0 for a plan, 1 if some zone has no passing schedule, 2 for a bad job
-or option, 3 if the output was lost, and 4 for a plan with a [warning](#the-finer-run).
+- **The heading** gives the time that its shortest passing schedule takes. The next line counts the schedules
+  that were tried, by whether they passed, got too hot or didn't cure in time.
+- **The timetable** is what to program into its heater, with the minute that each step starts. The root is held
+  at 40 °C while it gives off much of its own heat, and is only then taken to 95 °C. The spar and the tip cure
+  sooner, and keep their last temperatures while they wait for it.
+- **The table of layers** runs from the mold upward. It has each layer's highest temperature up to the opening
+  time, and the cure of its softest point then. Every schedule is simulated with the job's time step and with
+  half of it, and the table has the worse of the two.
 
-These times are for four cores with AVX-512, on a shared machine where they vary by a quarter. With
-AVX2 they're about half as long again.
+The last line says [when to open the mold](#when-the-mold-opens). If a zone has no passing schedule, the other
+zones are still printed, but there's no opening time.
 
-| Job | Schedules | Plan | With `--all` |
-|-|-|-|-|
-| [examples/blade.json](examples/blade.json) | 103,038 | 0.4 s, 5 MB | 0.8 s, 5 MB |
-| [examples/twelve_zones.json](examples/twelve_zones.json) | 412,152 | 1.4 s, 5 MB | 3 s, 7 MB |
-| The first, with the four [variants](#variants) below | 103,038 | 1.3 s, 5 MB | 3 s, 5 MB |
-| The first, with three holds in 360 minutes | 4,173,826 | 3 s, 7 MB | 7 s, 14 MB |
+Add `--all` to list every passing schedule too. Add `--plain` to use the *plain* version of the search, which is
+slow and simple, and is there to check the default *fast* one against. Give `-` in place of a file to read the
+job from standard input.
 
-With `--plain`, the first takes about two minutes. The finer run is about 0.1 s of its time. That run has
-no early stops, so with few schedules and a long `max_minutes` it can take longer than the search.
+| Exit code | Meaning |
+|-|-|
+| 0 | There's a plan |
+| 1 | Some zone has no passing schedule |
+| 2 | The job or an option is bad |
+| 3 | The output was lost |
+| 4 | There's a plan, with a [warning](#the-finer-run) |
 
 ## The job file
 
-Start from [examples/blade.json](examples/blade.json), whose constants are made up. Temperatures and
-ramp rates are whole numbers.
+A job is a JSON file. Start from [examples/blade.json](examples/blade.json), whose constants are made up.
+Temperatures and ramp rates are whole numbers.
 
 | Field | Meaning |
 |-|-|
@@ -83,7 +130,8 @@ The spar's plan for 150 W/m² reaches 103 °C, against a limit of 100, if the he
 A zone that has cured enough can still have resin left to heat it, and need the mold's cooling. So the mold
 opens at the first whole minute, from the slowest zone's time on, at which every zone is safe without it.
 A zone is safe if, with its heater on until then and no heat crossing its face afterwards, it stays under the
-limit until `max_minutes`, with both time steps, in nominal and in every variant.
+limit until `max_minutes`. That has to hold with both time steps, for the job as it's written (*nominal*) and
+in each of its [variants](#variants).
 
 Every zone waits for that minute, and the tables run to it. With a `min_cure_percent` of 50, the example's
 root has cured after 174 minutes, but its plan ends:
@@ -221,14 +269,55 @@ point short of its target in that run, and still finer steps and slices can give
 the limit. The run leaves the mold on until `max_minutes`, so it doesn't check that a zone is safe without it.
 Nor does it check the other schedules that `--all` lists.
 
-## How the search is fast
+## How long it takes
 
-It takes the plain version's steps, to the last bit, but far fewer of them.
+These times are for four cores with AVX-512, on a shared machine where they vary by a quarter. With
+AVX2 they're about half as long again.
+
+| Job | Schedules | Plan | With `--all` |
+|-|-|-|-|
+| [examples/blade.json](examples/blade.json) | 103,038 | 0.4 s, 5 MB | 0.8 s, 5 MB |
+| [examples/twelve_zones.json](examples/twelve_zones.json) | 412,152 | 1.4 s, 5 MB | 3 s, 7 MB |
+| The first, with the four [variants](#variants) above | 103,038 | 1.3 s, 5 MB | 3 s, 5 MB |
+| The first, with three holds in 360 minutes | 4,173,826 | 3 s, 7 MB | 7 s, 14 MB |
+
+With `--plain`, the first takes about two minutes. The finer run takes about 0.1 s of that job's time. It's
+never cut short, so with few schedules and a long `max_minutes` it can take longer than the search.
+
+## What's proved, and what's tested
+
+A rule that's *proved* has been shown by the compiler to hold for every job. One that's *tested* has held
+in the jobs that were tried, many of them drawn at random.
+
+- **These rules are proved, taking the simulated numbers as right.** Hardening never reverses or passes
+  100%. No ramp is set hotter or faster than its heater allows. The chosen schedule is the shortest of those
+  that the search found to pass. The mold opens at the first minute when every zone has finished and is safe,
+  and a heater only goes off when that's safe.
+- **Every plan is checked before it's printed.** Its schedules are simulated again in the plain way. If any
+  layer would be soft or scorched as the mold opens, the command stops and prints no plan.
+- **The simulated temperatures and cures are only tested,** against exact solutions and a second model of the
+  physics. So are reading the job and printing the plan.
+- **That the fast version finds the same passing list as the plain one is only tested.** A slip there could miss
+  a shorter schedule, or pick one that scorches if the mold opens late. To compare them on your own job, run it
+  with and without `--plain`.
+- **Nothing has been compared with a real blade, and nothing shows that the steps and slices are fine enough.**
+  In a layer that's all resin, the defaults have put a peak **80 °C too low with no warning**. With 3 mm of
+  pure resin, a ramp of 300 °C an hour and a limit of 160 °C, the printed peak was 95 °C. The finer run
+  stayed under the limit, but the finest steps and slices gave 176 °C. So for such a layer, plan again with a
+  higher `steps_per_minute` and a lower `max_slice_mm`, and see whether the answer moves.
+
+The rest of this section gives the details, for a programmer or a reviewer.
+
+### How the fast version works
+
+It takes the plain version's steps, to the last bit, but far fewer of them. It numbers the schedules, and
+simulates them in *batches*. The processor's vector (SIMD) instructions step many schedules side by side, each
+in its own *lane*.
 
 - Schedules that begin alike, as all those with a wait do, are simulated as one until they part
   (src/family.stet, src/vector.stet).
-- A lane stops as soon as its outcome is certain (src/forecast.stet). That rests on a ceiling and a
-  floor for its temperatures (src/bounds.stet), and on the heat that its resin still needs
+- A lane stops as soon as its outcome is certain (src/forecast.stet). That rests on a *ceiling* and a
+  *floor* that its temperatures will stay between (src/bounds.stet), and on the heat that its resin still needs
   (src/doses.stet). A lane that they leave in doubt keeps running.
 - Without `--all`, passes are only counted, and just those that could be the shortest are timed
   (src/fast_search.stet).
@@ -237,18 +326,11 @@ It takes the plain version's steps, to the last bit, but far fewer of them.
 A zone gets no early stops where its temperatures could reach twice the room's in kelvin, which is
 about 320 °C in a room at 25 °C. In a variant, that's the colder of its room and the job's.
 
-## What's proved, and what's tested
-
-All of this is about the simulation, with the job's own steps and slices or the finer run's. Nothing
-shows that those are fine enough, and nothing has been compared with a real blade. In a layer that's all
-resin, the defaults have put a peak 80 °C too low with no warning ([REVIEWS.md](REVIEWS.md)).
-
-The *fast* version is the default, and the *plain* one is `--plain`. **That they find the same passing list
-is only tested.** So are the simulated temperatures and cures themselves. The proofs below are about what's
-decided from those numbers, and none shows that the simulation takes the steps, or follows the setpoints,
-that it's given.
-
 ### Proved
+
+All of this is about the simulation, with the job's own steps and slices or the finer run's. The proofs are
+about what's decided from its numbers, and none shows that it takes the steps, or follows the setpoints, that
+it's given.
 
 In both versions:
 - A step never reverses hardening or takes it past 100%.
@@ -287,7 +369,7 @@ In the plain version:
   and no other.
 - The setpoint that's worked out for each whole minute is within 0.001 °C of the schedule's wait, ramp or hold.
 
-The fast version numbers the schedules, and simulates them in batches, with one schedule in each SIMD lane:
+In the fast version:
 - **If every batch gets the same outcomes as in the plain version,** then `--all` finds exactly the numbered
   schedules that pass, with the same times and peaks. With or without `--all`, none of them is then shorter
   than the chosen one. The condition is only tested, and so is that the numbering misses no schedule.
@@ -295,8 +377,8 @@ The fast version numbers the schedules, and simulates them in batches, with one 
   restoring a lane loses nothing, and the two time steps' passes are joined as in the plain version.
 - Two ramps are only grouped to share a lane if their setpoints are the same to the last bit until the
   shorter one ends.
-- A lane is only forecast to stay cool if it has a *ceiling* under the limit: temperatures above its own
-  that one more step wouldn't raise. It's only forecast to pass if it has cured already, or also has a *floor*:
+- A lane is only forecast to stay cool if it has a ceiling under the limit: temperatures above its own
+  that one more step wouldn't raise. It's only forecast to pass if it has cured already, or also has a floor:
   temperatures below its own that a step wouldn't lower. That it then cures in time is only tested.
 - A lane that's between a ceiling and a floor is still there after a step, and so after any number. That
   takes three things as given, which are only tested: rounding keeps two blended temperatures in order,
@@ -329,8 +411,25 @@ If one of these checks failed, the command would stop with exit code 101 and pri
   compared with exact solutions and with an independent model in 64-bit floats, and each step's balance
   of heat is held against the job's own numbers. So are the sums over many short steps, of heat and of
   cure, to show that rounding doesn't pile up.
-- Reading the job, the counts of schedules and of those that still pass, how src/main.stet puts the parts
-  together, and the printed text, which the tests read back as waits, ramps and holds.
+- Reading the job, the counts of schedules and of those that still pass, how src/main.stet and
+  src/plan.stet put the parts together, and the printed text, which the tests read back as waits, ramps and holds.
 - How ties between equally short schedules are broken, and that trying waits changes nothing for the
   schedules that have none. So is that reordering the variants changes neither the list's order nor the plan.
 - That the search itself, and the opening time, are the same with `switch_off` as without it.
+
+## Where things are
+
+src/main.stet reads a job (src/job.stet) and searches each zone, by src/fast_search.stet or by the plain
+src/search.stet. src/plan.stet then decides the rest, and src/report.stet puts it into words.
+
+| File in src/ | Its part in the plan |
+|-|-|
+| opening.stet, switch_off.stet | When the mold opens, and when a heater goes off |
+| safe_minute.stet | The first minute at which a zone is safe, which both of those need |
+| recheck.stet | The check before printing, which also gives the tables' figures |
+| finer_run.stet | The finer run, and what it warns of |
+
+Each module's tests are beside it. Those of the whole command are in src/main.tests and, by topic, in
+src/command/. The tests share the jobs in src/samples.tests, and the models in src/slow_models.tests and
+src/reference.tests. The scripts in test/ run the built program. To check everything, run
+`stet prove --thorough` and then `stet test --thorough --scripts`.

@@ -9,6 +9,9 @@ blade=$(dirname "$0")/../examples/blade.json
 grep -F '7,732 of 35,435 schedules pass' plan
 grep -Fx 'Open the mold after 252 min (4 h 12 min).' plan
 
+# README.md's first block of text is this whole plan.
+sed -e '1,/^```text$/d' -e '/^```$/,$d' "$(dirname "$0")/../README.md" | diff - plan
+
 # The plain version would take minutes on all of those, so the two are compared on fewer holds.
 sed 's/^  "zones"/  "search": { "hold_step_minutes": 150, "ramp_speeds": 2 }, "zones"/' "$blade" > fewer.json
 "$PROGRAM" fewer.json --all > vector
