@@ -32,7 +32,8 @@ pub fn zone_text(planned: ZonePlan) -> Text {
     timetable.push(["{minute}", action])
   }
 
-  text = "{title}\n{table_text(timetable)}\n{table_text(layer_rows(job, zone, figures.layers, last_minute))}"
+  layers = layer_rows(job, zone, figures.layers, last_minute)
+  text = "{title}\n{table_text(timetable)}\n{table_text(layers)}"
   if job.variants.is_empty() { return text }
 
   var rows = count_rows(job, summary)
