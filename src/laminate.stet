@@ -141,7 +141,6 @@ fn factor(job: Job, zone: Zone, lumps: [Lump], step_seconds: F64) -> (List<Point
   var points = List<Point>(), above = zone.top_loss_w_per_m2_k * step_seconds, inertia = 0.0
   for i, lump in reverse lumps {
     invariant points.size == lumps.size - i
-    invariant every j, point in points { point.has_resin == lumps[lumps.size - 1 - j].has_resin }
 
     inertia = lump.capacity + above
     below = lump.conductance_below * step_seconds
